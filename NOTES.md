@@ -1,0 +1,35 @@
+# Notes
+
+## Open questions
+The brief is silent on these. Each says what the app does until the owner decides otherwise.
+
+1. **Do the five clean visits have to be in a row?** No. A new fault joins the back of the queue, and doesn't undo progress on the oldest one.
+2. **Can a mark be contested after it has been worked off?** Yes, with no deadline. Canceling it frees the clean visits that went to it for later marks.
+3. **Does a mark count while its contest is waiting?** Yes. Otherwise a contest would be a way to skip a supervised loading.
+4. **Can the manager cancel a mark that nobody has contested?** No. So a driver needs an email address, and a sign-in, to have a mark canceled.
+5. **May a manager decide on a mark that they gave themselves?** Yes, since a site may have only one manager. The contest shows who gave the mark.
+
+## Rules that always hold
+
+### Standing
+- Every five clean visits erase the oldest remaining mark, whatever its points.
+- Clean visits can't be saved up. One that's made with no mark left counts for nothing, so no mark goes until five clean visits have followed it.
+- Canceling a mark gives exactly the standing that would have followed if that visit had been clean.
+- Winning a contest never leaves a driver worse off, and losing one changes nothing.
+- A driver's points are those of their remaining marks. The points alone decide whether they need a warning or a supervised loading.
+
+### Who may see what
+- A driver sees their own record, and nothing of anyone else's. They aren't told which clerk rated them.
+- Clerks and managers see every driver's visits and standing.
+- What a driver writes in a contest, and the manager's reply, are seen only by that driver and the managers. A clerk sees how the contest stands.
+- Someone who isn't signed in sees nothing.
+
+### Who may do what
+- Only clerks and managers add drivers, correct their details, give them a sign-in and rate their visits. A driver is never removed.
+- A sign-in belongs to one driver at most, and a driver has one at most.
+- A visit is rated in the name of whoever rated it, at the time that they did, as clean or with one fault from the site's list.
+- A visit is never rewritten. The clerk who rated it can take it back within ten minutes, if it's the driver's latest and hasn't been contested.
+- Only the driver can contest their mark, and only once. A contest is never withdrawn or reworded.
+- Only a manager decides a contest, and the decision is final.
+- Nobody rates their own visit, or decides their own contest.
+- Only a manager changes the list of faults, their points and the two limits.
