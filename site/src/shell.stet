@@ -1,0 +1,42 @@
+// The frame around the screens that need an account.
+import avatar { Avatar }
+import icons { Icon }
+import router
+import ../../src/account
+import ./layout { Layout }
+
+pub view Shell(children: view()) in Layout {
+  live me = await Server.account.me()
+
+  // Shows what other people have done meanwhile.
+  task live { await Server.follow_changes() }
+
+  <div class="shell">
+    <header class="dark">
+      <a class="brand" href="/"><Icon name={icons.mountain}/>"Quarry scale"</a>
+      <nav>
+        if @me.role is not :driver {
+          <Tab path="drivers" icon={icons.truck}>"Drivers"</Tab>
+        }
+        if @me.role is :manager {
+          <Tab path="people" icon={icons.users}>"People"</Tab>
+        }
+      </nav>
+      <div class="row">
+        <a class="me" href="/account" aria-label="Your account">
+          <Avatar name={@me.name}/>
+          <span class="wide-only">{@me.name}</span>
+        </a>
+        <button class="ghost small" on.click={Server.sign_out("/")}>"Sign out"</button>
+      </div>
+    </header>
+    <main class="flow">children()</main>
+  </div>
+}
+
+view Tab(path: Str, icon: icons.Drawing, children: view()) {
+  <a href="/{path}" aria-current={if router.segments().first() == path { "page" }}>
+    <Icon name={icon}/>
+    children()
+  </a>
+}

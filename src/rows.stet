@@ -1,0 +1,25 @@
+// The rows that the server saves. A form shows the message that follows each `where`.
+import unicode
+import server/store
+
+pub type Name = Text
+  where not it.is_blank() and it.char_count() <= 100, "Enter a name of up to 100 characters."
+
+// ## Drivers
+
+pub type Plate = Text
+  where not it.is_blank() and it.char_count() <= 16, "Enter a plate of up to 16 characters."
+
+// A record follows the person. `plate` is only their usual truck's, which others may drive too.
+pub data Driver { name: Name, haulier: Name, plate: Plate }
+
+// Two entries that have the same identity would split one person's record in two.
+pub fn Driver.identity(self) -> (Text, Text) {
+  (unicode.name_key(@name), unicode.name_key(@haulier))
+}
+
+pub data DriverIndexes { identity: store.Index<(Text, Text)> }
+
+pub DriverIndexes is store.Indexes<Text, Driver> {
+  fn add_keys(edit self, _id: Text, driver: Driver) { @identity.add_unique(driver.identity()) }
+}
