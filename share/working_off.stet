@@ -1,0 +1,2 @@
+// How many clean visits it takes to erase one mark.
+pub const visits_per_mark = 5

@@ -1,0 +1,140 @@
+// What's promised about a standing, and why it's true of every history. None of this runs.
+part of standing
+
+// ## The rule, as the brief words it
+
+spec fn marks_left(outcomes: [Outcome]) -> [OpenMark] {
+  latest = outcomes.last() else return []
+  earlier = outcomes[..outcomes.size - 1]
+  marks = marks_left(earlier)
+  if latest is :marked(points) { return marks + [OpenMark { position: earlier.size, points }] }
+  if marks.size > 0 and progress_made(earlier) == 4 { marks[1..] } else { marks }
+}
+
+spec fn progress_made(outcomes: [Outcome]) -> Int {
+  claim 0 <= result < 5
+
+  latest = outcomes.last() else return 0
+  earlier = outcomes[..outcomes.size - 1]
+  if latest is :marked(_) { return progress_made(earlier) }
+  if marks_left(earlier).size == 0 { 0 } else { (progress_made(earlier) + 1) % 5 }
+}
+
+// ## The promises
+
+// Canceling marks gives exactly the standing that would have followed if those visits had been
+// clean.
+pub proof fn canceled_is_as_clean(real: [Outcome], imagined: [Outcome]) {
+  require imagined.size == real.size
+  require every i, outcome in real {
+    imagined[i] == if outcome is :canceled { :clean } else { outcome }
+  }
+
+  claim marks_left(real) == marks_left(imagined)
+  claim progress_made(real) == progress_made(imagined)
+
+  if real.size > 0 {
+    canceled_is_as_clean(real[..real.size - 1], imagined[..real.size - 1])
+  }
+}
+
+// However many clean visits came before a mark, it stays until five have followed it.
+pub proof fn nothing_is_saved_up(outcomes: [Outcome], position: Size, points: Points) {
+  require outcomes.get(position) == some(:marked(points))
+  require outcomes[position + 1..].count(is_clean) < 5
+  claim marks_left(outcomes).has(OpenMark { position, points })
+
+  if position < outcomes.size - 1 {
+    earlier = outcomes[..outcomes.size - 1]
+    nothing_is_saved_up(earlier, position, points)
+    progress_is_earned(earlier)
+  }
+}
+
+// Canceling marks never leaves a driver with more points.
+pub proof fn canceling_never_hurts(before: [Outcome], now: [Outcome]) {
+  require only_cancels(before, now)
+  claim marks_left(now).sum(mark => mark.points) <= marks_left(before).sum(mark => mark.points)
+
+  canceling_keeps_ahead(before, now)
+  points_are_the_latest(before)
+  points_are_the_latest(now)
+  marks_are_the_latest(before)
+  marks_are_the_latest(now)
+  canceling_adds_no_points(before, now, oldest_left(now))
+}
+
+// ## Steps toward those
+
+spec fn is_clean(outcome: Outcome) -> Bool { outcome is not :marked(_) }
+
+spec fn points_of(outcome: Outcome) -> Int {
+  if outcome is :marked(points) { points } else { 0 }
+}
+
+spec fn only_cancels(before: [Outcome], now: [Outcome]) -> Bool {
+  now.size == before.size
+    and every i, outcome in now { outcome == before[i] or outcome is :canceled }
+}
+
+// The position of the oldest mark that's left, or the history's end if there's none.
+spec fn oldest_left(outcomes: [Outcome]) -> Int {
+  marks_left(outcomes).first()?.position else outcomes.size
+}
+
+// The marks that are left are in order, and are all of those from the oldest one on.
+proof fn marks_are_the_latest(outcomes: [Outcome]) {
+  spec marks = marks_left(outcomes)
+  claim every mark in marks { outcomes.get(mark.position) == some(:marked(mark.points)) }
+  claim every k, mark in marks {
+    next = marks.get(k + 1)?.position else outcomes.size
+    mark.position < next and every i in mark.position + 1..next { is_clean(outcomes[i]) }
+  }
+
+  if outcomes.size > 0 { marks_are_the_latest(outcomes[..outcomes.size - 1]) }
+}
+
+proof fn progress_is_earned(outcomes: [Outcome]) {
+  claim if marks_left(outcomes).size > 0 {
+    progress_made(outcomes) <= outcomes[oldest_left(outcomes) + 1..].count(is_clean)
+  } else {
+    progress_made(outcomes) == 0
+  }
+
+  marks_are_the_latest(outcomes)
+  if outcomes.size > 0 {
+    marks_are_the_latest(outcomes[..outcomes.size - 1])
+    progress_is_earned(outcomes[..outcomes.size - 1])
+  }
+}
+
+proof fn points_are_the_latest(outcomes: [Outcome]) {
+  claim marks_left(outcomes).sum(mark => mark.points)
+    == outcomes[oldest_left(outcomes)..].sum(points_of)
+
+  marks_are_the_latest(outcomes)
+  if outcomes.size > 0 {
+    marks_are_the_latest(outcomes[..outcomes.size - 1])
+    points_are_the_latest(outcomes[..outcomes.size - 1])
+  }
+}
+
+// A driver whose marks are canceled is working on a later mark, or is as far along with the same
+// one.
+proof fn canceling_keeps_ahead(before: [Outcome], now: [Outcome]) {
+  require only_cancels(before, now)
+  claim oldest_left(now) >= oldest_left(before)
+  claim if oldest_left(now) == oldest_left(before) { progress_made(now) >= progress_made(before) }
+
+  if now.size > 0 {
+    last = now.size - 1
+    canceling_keeps_ahead(before[..last], now[..last])
+    marks_are_the_latest(before[..last])
+    marks_are_the_latest(now[..last])
+  }
+}
+
+proof fn canceling_adds_no_points(before: [Outcome], now: [Outcome], start: Int) {
+  require only_cancels(before, now) and 0 <= start <= now.size
+  claim now[start..].sum(points_of) <= before[start..].sum(points_of)
+}
