@@ -26,3 +26,10 @@
 .sign-in-again[open] { display: grid; gap: 1rem }
 .sign-in-again > .row { order: -1 }
 .sign-in-again::backdrop { background: var(--background) }
+
+/* The site's rules */
+.plain-words { display: grid; gap: .5rem; margin: 0; padding-inline-start: 1.25rem; list-style: disc }
+.rules-form { max-width: 38rem }
+.fault-fields { display: grid; grid-template-columns: 1fr 5.5rem auto; gap: .5rem; align-items: start }
+.fault-fields input { width: 100% }
+.limits { display: grid; grid-template-columns: 1fr 1fr; gap: 1rem; align-items: end }

@@ -9,7 +9,9 @@ import ./people { invited, new_clerk }
 // anyone can use what's above their role.
 test "each route keeps drivers apart" with scenarios {
   set_time_limit(5m)
-  access_test.run(play, set_up_users, [:shared("/_calls/reset/*")])
+  access_test.run(play, set_up_users, [
+    :shared("/_calls/reset/*"), :shared("/_calls/site_rules/current"),
+  ])
 }
 
 // This plays a scene twice, changing only a secret, and fails if any route then sends an outsider
@@ -27,7 +29,7 @@ test "only a manager can tell what a clerk's email address is" with scenarios {
   })
 }
 
-const only_for_managers = "/_calls/people/*"
+const only_for_managers = "/_calls/people/* /_calls/site_rules/change"
 
 // This is called for each of two drivers, on one server.
 fn set_up_users(name: Str) -> Customer {
@@ -38,7 +40,7 @@ fn set_up_users(name: Str) -> Customer {
   Customer {
     people: [driver],
     staff: [copy manager, copy clerk],
-    staff_only: ["/_calls/people/*", "/_calls/drivers/*"],
+    staff_only: ["/_calls/people/*", "/_calls/drivers/*", "/_calls/site_rules/change"],
     refused: [(signed_out, "/_calls/account/me"), (clerk, only_for_managers)],
     leavers: [(leaver, manager.new_call(Server.people.set_disabled(leaver_id, true)))],
   }

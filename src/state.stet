@@ -3,6 +3,8 @@
 import server/members
 import server/saved_state
 import server/store
+import ./policy
+import ./policy { Policy }
 import ./roles
 import ./roles { Role }
 import ./rows { Driver, DriverIndexes, Name }
@@ -10,6 +12,7 @@ import ./rows { Driver, DriverIndexes, Name }
 pub type State {
   pub names: store.Table<Text, Name> = store.Table(),  // by account id
   pub drivers: store.Table<Text, Driver, store.InMemory, DriverIndexes> = store.Table(),  // by id
+  pub policy: Policy = policy.usual(),
 }
 
 pub State is store.Tables
@@ -33,7 +36,7 @@ pub State is saved_state.Stored {
   // This runs after every change, and nothing is saved if a rule is broken. Each `proved require`
   // has `stet prove` show that no mutation can break that rule.
   fn rules(before: State, after: State, edit tx: saved_state.Tx) {
-    State { names, drivers } = after
+    State { names, drivers, policy: new_policy } = after
     is_staff = roles.is_staff(tx.role)
 
     only_own_name = names.all_changes(before.names, (id, _, _) => is_staff or id == tx.user_id)
@@ -44,5 +47,9 @@ pub State is saved_state.Stored {
     kept_drivers =
       tx.keeps_rule("only staff add or edit a driver, and none is removed", staff_list_drivers)
     proved require kept_drivers
+
+    manager_sets_policy = new_policy == before.policy or roles.is_manager(tx.role)
+    kept_policy = tx.keeps_rule("only a manager changes the policy", manager_sets_policy)
+    proved require kept_policy
   }
 }

@@ -36,3 +36,8 @@ test "only staff add or edit a driver, and none is removed" {
   expect not is_allowed("dan", db => db.drivers.put(id, driver_named("Don")))
   expect not is_allowed("mo", db => db.drivers.remove("d1"))
 }
+
+test "only a manager changes the policy" {
+  expect is_allowed("mo", db => db.policy.warning_at = 1)
+  expect not is_allowed(each("cy", "dan"), db => db.policy.warning_at = 1)
+}

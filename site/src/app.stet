@@ -7,6 +7,8 @@ import ./account_screen
 import ./drivers_screen
 import ./people_screen
 import ./reset_screens
+import ./rules_editor
+import ./rules_screen
 import ./shell { Shell }
 import ./sign_in { SignInForm }
 

@@ -18,6 +18,7 @@ pub view Shell(children: view()) in Layout {
         if @me.role is not :driver {
           <Tab path="drivers" icon={icons.truck}>"Drivers"</Tab>
         }
+        <Tab path="rules" icon={icons.book_open}>"Rules"</Tab>
         if @me.role is :manager {
           <Tab path="people" icon={icons.users}>"People"</Tab>
         }

@@ -1,0 +1,55 @@
+import test_tabs { css }
+import server/scenarios { TestClient }
+import ./account { as_manager }
+import ./main { play }
+import ./people { invited }
+
+with scenarios
+
+pub fn change_policy(manager: TestClient, make_edit: fn(edit Policy)) {
+  saved = manager.send(Server.site_rules.current())
+  var changed = copy saved
+  make_edit(edit changed)
+  _ = manager.send(Server.site_rules.change(Edit.of(saved, changed)))
+}
+
+test "a manager edits the rules, and a driver reads the new ones" with test_tabs {
+  play(() => {
+    office = as_manager().open_tab("/rules")
+    office.click("Edit the rules")
+    office.type("Points for fault 1", "5")
+    for fault in ["Overloaded", "Speeding on site", "No hard hat or hi-vis"] {
+      office.click("Remove {fault}")
+    }
+
+    office.click("Add a fault")
+    office.type("Fault 4", "Littering")
+    office.type("Points for fault 4", "2")
+    office.type("Warning from", "9")
+    office.click("Save")
+    expect office.is_visible("A warning has to come at fewer points than a supervised loading.")
+    office.type("Supervised loading from", "12")
+    office.click("Save")
+
+    cab = invited("dan", :driver).0.open_tab("/rules")
+    expect cab.texts(css(".faults .name"))
+      == ["Uncovered load", "Ignoring directions", "Skipped the wheel wash", "Littering"]
+    expect cab.texts(css(".faults .badge")) == ["5 points", "4 points", "1 point", "2 points"]
+    expect cab.texts(css(".bands .range"))
+      == ["0 to 8 points", "9 to 11 points", "12 points or more"]
+    expect not cab.is_visible("Edit the rules")
+  })
+}
+
+test "only a manager changes the rules, and not over another's change" {
+  play(() => {
+    (other, _) = invited("ann", each(:driver, :clerk))
+    expect change_policy(other, policy => policy.warning_at = 5) fails e and e.kind is :forbidden
+
+    manager = as_manager()
+    seen = manager.send(Server.site_rules.current())
+    change_policy(manager, policy => policy.warning_at = 5)
+    stale = Edit.of(seen, Policy { ..seen, supervised_at: 9 })
+    expect manager.send(Server.site_rules.change(stale)) fails e and e.code == "changed_elsewhere"
+  })
+}
