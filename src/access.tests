@@ -40,7 +40,10 @@ fn set_up_users(name: Str) -> Customer {
   Customer {
     people: [driver],
     staff: [copy manager, copy clerk],
-    staff_only: ["/_calls/people/*", "/_calls/drivers/*", "/_calls/site_rules/change"],
+    staff_only: [
+      "/_calls/people/*", "/_calls/drivers/*", "/_calls/scale/*", "/_calls/records/*",
+      "/_calls/site_rules/change",
+    ],
     refused: [(signed_out, "/_calls/account/me"), (clerk, only_for_managers)],
     leavers: [(leaver, manager.new_call(Server.people.set_disabled(leaver_id, true)))],
   }

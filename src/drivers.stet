@@ -41,6 +41,10 @@ fn save(edit db: State, id: Str, details: Details) {
   db.drivers.put(id, driver)
 }
 
+pub fn Details.new(driver: Driver) -> Details {
+  Details { name: driver.name, haulier: driver.haulier, plate: driver.plate }
+}
+
 fn tidied(details: Details) -> Driver {
   Driver {
     name: Name.of(unicode.trim(details.name)) else details.name,

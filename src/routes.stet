@@ -5,7 +5,9 @@ import ./account
 import ./account_mail
 import ./drivers
 import ./people
+import ./records
 import ./reset
+import ./scale
 import ./site_rules
 import ./state { database }
 
@@ -21,7 +23,9 @@ pub fn add(edit router: backend.Router) {
   account.add_routes(edit router)
   drivers.add_routes(edit router)
   people.add_routes(edit router)
+  records.add_routes(edit router)
   reset.add_routes(edit router)
+  scale.add_routes(edit router)
   site_rules.add_routes(edit router)
   backend.add_sign_out(edit router, database)
   router.background(() => account_mail.send_links(database))

@@ -1,6 +1,8 @@
 // The rows that the server saves. A form shows the message that follows each `where`.
 import unicode
+import server/private_rows { Private }
 import server/store
+import ./policy { Fault }
 
 pub type Name = Text
   where not it.is_blank() and it.char_count() <= 100, "Enter a name of up to 100 characters."
@@ -22,4 +24,25 @@ pub data DriverIndexes { identity: store.Index<(Text, Text)> }
 
 pub DriverIndexes is store.Indexes<Text, Driver> {
   fn add_keys(edit self, _id: Text, driver: Driver) { @identity.add_unique(driver.identity()) }
+}
+
+// ## Visits
+
+// A driver's id, and the visit's number among theirs, from 1.
+pub type VisitKey = (Text, Int)
+
+pub type Note = Text where it.char_count() <= 500, "Keep it to 500 characters."
+
+// `fault` is a copy, so a later change to the site's list doesn't rewrite anyone's record.
+pub data Mark { fault: Fault, note: Note }
+
+// A visit that has no mark was clean.
+pub data Visit { at: Moment, clerk_id: Text, mark: Mark? }
+
+pub data VisitIndexes { time: store.Index<Moment> }
+
+pub VisitIndexes is store.Indexes<VisitKey, Private<Visit>> {
+  fn add_keys(edit self, _key: VisitKey, stored: Private<Visit>) {
+    @time.add(stored.read_for_index(@time).at)
+  }
 }

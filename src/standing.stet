@@ -9,6 +9,10 @@ pub type Points = Int where 1 <= it <= 20, "Choose from 1 to 20 points."
 // What came of one visit. `canceled` is a visit whose mark the manager has canceled.
 pub type Outcome = clean | marked(Points) | canceled
 
+pub fn Outcome.points(self) -> Int {
+  if self is :marked(points) { points } else { 0 }
+}
+
 // A mark that hasn't been erased. `position` is its visit's place among the driver's, from 0.
 pub data OpenMark { position: Size, points: Points }
 
@@ -17,39 +21,53 @@ pub type Standing { pub readonly marks: List<OpenMark> = [], pub readonly progre
   claim @progress < 5
   claim if @marks.is_empty() { @progress == 0 }
 
-pub fn spotless() -> Standing { Standing {} }
+// What one visit did to a standing. `counted` has the progress that it brought the oldest mark to.
+pub type Effect = added_mark | nothing_to_work_off | counted(Size) | erased(OpenMark)
 
 // `outcomes` has all of a driver's visits, oldest first.
 pub fn after(outcomes: [Outcome]) -> Standing {
   claim result.marks == marks_left(outcomes) and result.progress == progress_made(outcomes)
 
-  var standing = spotless()
+  var standing = Standing {}
   for position, outcome in outcomes {
     invariant standing.marks == marks_left(outcomes[..position])
     invariant standing.progress == progress_made(outcomes[..position])
 
-    standing.add(position, outcome)
+    _ = standing.add(position, outcome)
   }
 
   standing
 }
 
-pub fn Standing.add(edit self, position: Size, outcome: Outcome) {
-  match outcome {
-    :marked(points) => @marks.push(OpenMark { position, points })
-    :clean | :canceled => @add_clean_visit()
+pub data Step { effect: Effect, points_after: Int }
+
+// Explains `after`, a visit at a time.
+pub fn steps(outcomes: [Outcome]) -> List<Step> {
+  var standing = Standing {}, taken = List<Step>()
+  for position, outcome in outcomes {
+    effect = standing.add(position, outcome)
+    taken.push(Step { effect, points_after: standing.points() })
   }
+
+  taken
 }
 
-fn Standing.add_clean_visit(edit self) {
-  if @marks.is_empty() { return }
+fn Standing.add(edit self, position: Size, outcome: Outcome) -> Effect {
+  :marked(points) = outcome else return @add_clean_visit()
+  @marks.push(OpenMark { position, points })
+  :added_mark
+}
+
+fn Standing.add_clean_visit(edit self) -> Effect {
+  if @marks.is_empty() { return :nothing_to_work_off }
 
   if @progress + 1 < visits_per_mark {
     @progress += 1
-  } else {
-    @progress = 0
-    _ = @marks.remove(0)
+    return :counted(@progress)
   }
+
+  @progress = 0
+  :erased(@marks.remove(0))
 }
 
 pub fn Standing.points(self) -> Int { @marks.sum(mark => mark.points) }

@@ -1,18 +1,23 @@
 // What the server saves, and the rules that every change has to follow. Rows are held in memory,
 // and each change is synced to a log on disk before the reply is sent.
 import server/members
+import server/private_rows
+import server/private_rows { Private }
 import server/saved_state
 import server/store
 import ./policy
 import ./policy { Policy }
 import ./roles
 import ./roles { Role }
-import ./rows { Driver, DriverIndexes, Name }
+import ./rows { Driver, DriverIndexes, Name, Visit, VisitIndexes, VisitKey }
 
 pub type State {
   pub names: store.Table<Text, Name> = store.Table(),  // by account id
   pub drivers: store.Table<Text, Driver, store.InMemory, DriverIndexes> = store.Table(),  // by id
   pub policy: Policy = policy.usual(),
+
+  // Each of these rows is owned by its driver's id, and is read through access.stet.
+  pub visits: store.Table<VisitKey, Private<Visit>, store.InMemory, VisitIndexes> = store.Table(),
 }
 
 pub State is store.Tables
@@ -36,7 +41,7 @@ pub State is saved_state.Stored {
   // This runs after every change, and nothing is saved if a rule is broken. Each `proved require`
   // has `stet prove` show that no mutation can break that rule.
   fn rules(before: State, after: State, edit tx: saved_state.Tx) {
-    State { names, drivers, policy: new_policy } = after
+    State { names, drivers, policy: new_policy, visits } = after
     is_staff = roles.is_staff(tx.role)
 
     only_own_name = names.all_changes(before.names, (id, _, _) => is_staff or id == tx.user_id)
@@ -51,5 +56,38 @@ pub State is saved_state.Stored {
     manager_sets_policy = new_policy == before.policy or roles.is_manager(tx.role)
     kept_policy = tx.keeps_rule("only a manager changes the policy", manager_sets_policy)
     proved require kept_policy
+
+    fairly_rated = visits.all_changes(before.visits, (key, was, now) => {
+      was is not none
+        or (opened(key, now) is some(visit) and is_fair_rating(before, tx, key, visit))
+    })
+
+    kept_ratings =
+      tx.keeps_rule("staff rate a visit in their own name, as it happens", fairly_rated)
+    proved require kept_ratings
+
+    never_rewritten = visits.all_old_rows(before.visits, _ => false)
+    kept_visits = tx.keeps_rule("a visit is never rewritten", never_rewritten)
+    proved require kept_visits
   }
+}
+
+// Returns what's in a row, unless it's missing or is filed under someone other than its owner.
+fn opened<T: Copy + Owned>(key: VisitKey, stored: Private<T>?) -> T? {
+  (try stored).read(private_rows.read_as(key.0))
+}
+
+fn is_fair_rating(before: State, tx: saved_state.Tx, key: VisitKey, visit: Visit) -> Bool {
+  is_next = before.drivers.has(key.0) and key.1 == before.visits.count_under(key.0) + 1
+  has_listed_fault = if visit.mark is some(mark) {
+    before.policy.faults.has(mark.fault)
+  } else {
+    true
+  }
+
+  roles.is_staff(tx.role)
+    and visit.clerk_id == tx.user_id
+    and visit.at == tx.now
+    and has_listed_fault
+    and is_next
 }

@@ -13,7 +13,16 @@ fn driver_named(name: Name) -> Driver { Driver { name, haulier: "Tor Haulage", p
 fn sample_state() -> State {
   var sample = State {}
   sample.drivers.insert("d1", driver_named("Dan"))
+  put_visit(edit sample, 1, marked_by("cy"))
   sample
+}
+
+fn marked_by(clerk_id: Str, fault: policy.Fault = policy.usual().faults[0]) -> Visit {
+  Visit { at: Moment.epoch(), clerk_id, mark: rows.Mark { fault, note: "" } }
+}
+
+fn put_visit(edit db: State, number: Int, visit: Visit, owner: Str = "d1") {
+  db.visits.put(("d1", number), Private(owner, visit))
 }
 
 fn is_allowed(user_id: Str, make_edit: fn(edit State)) -> Bool {
@@ -40,4 +49,24 @@ test "only staff add or edit a driver, and none is removed" {
 test "only a manager changes the policy" {
   expect is_allowed("mo", db => db.policy.warning_at = 1)
   expect not is_allowed(each("cy", "dan"), db => db.policy.warning_at = 1)
+}
+
+test "staff rate a visit in their own name, as it happens" {
+  expect is_allowed("cy", db => put_visit(edit db, 2, marked_by("cy")))
+  expect not is_allowed("dan", db => put_visit(edit db, 2, marked_by("dan")))
+  expect not is_allowed("cy", db => put_visit(edit db, 2, marked_by("cleo")))
+  expect not is_allowed("cy", db => put_visit(edit db, 2, marked_by("cy"), owner: "d2"))
+
+  expect not is_allowed("cy", db => put_visit(edit db, each(0, 3), marked_by("cy")))
+
+  backdated = Visit { ..marked_by("cy"), at: Moment.epoch() - 1h }
+  expect not is_allowed("cy", db => put_visit(edit db, 2, backdated))
+  harsher = policy.Fault { ..policy.usual().faults[0], points: 20 }
+  expect not is_allowed("cy", db => put_visit(edit db, 2, marked_by("cy", fault: harsher)))
+}
+
+test "a visit is never rewritten" {
+  cleaned = Visit { ..marked_by("cy"), mark: none }
+  expect not is_allowed(each("cy", "mo"), db => put_visit(edit db, 1, cleaned))
+  expect not is_allowed("mo", db => db.visits.remove(("d1", 1)))
 }

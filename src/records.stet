@@ -1,0 +1,107 @@
+// A driver's record, as it's shown to them and to the staff.
+import server/backend { User }
+import ./access
+import ./access { OpenRecord }
+import ./drivers { Details }
+import ./policy { Handling, Policy }
+import ./standing
+import ./standing { Outcome, Standing }
+import ./state { State }
+
+// `marks` has every mark that the driver has had, oldest first. `latest` has the points of each of
+// their last few visits, in the same order, with 0 for one that counts as clean.
+pub data Record {
+  driver_id: Text,
+  details: Details,
+  summary: Summary,
+  marks: List<ShownMark>,
+  visit_count: Int,
+  latest: List<Int>,
+  last_visit: Moment?,
+}
+
+// The counts are of further clean visits. `visits_to_ease` is how many bring a milder handling.
+pub data Summary { points: Int, handling: Handling, visits_to_ease: Int, visits_to_clear: Int }
+
+pub data ShownMark { key visit: Int, at: Moment, fault: Text, points: Int, note: Text, fate: Fate }
+
+pub type Fate = remaining(Progress) | worked_off(Moment)
+
+// The clean visits that have gone toward a mark, and how many more will erase it. A mark that's
+// behind others in the queue needs theirs too.
+pub data Progress { done: Int, needed: Int }
+
+const latest_count = 20
+
+export query get(user: User, db: State, driver_id: Text) -> Record {
+  record = access.open_record(db, user, driver_id)
+  outcomes = record.outcomes(db)
+  Record {
+    driver_id,
+    details: Details(record.driver),
+    summary: summary(db.policy, outcomes),
+    marks: marks(db, record, outcomes),
+    visit_count: outcomes.size,
+    latest: outcomes[max(0, outcomes.size - latest_count)..].map(outcome => outcome.points()),
+    last_visit: record.visit(db, outcomes.size)?.at,
+  }
+}
+
+pub fn summary(policy: Policy, outcomes: [Outcome]) -> Summary {
+  now = standing.after(outcomes)
+  Summary {
+    points: now.points(),
+    handling: policy.handling(now.points()),
+    visits_to_ease: now.visits_to_erase(marks_to_ease(policy, now)),
+    visits_to_clear: now.visits_to_erase(now.marks.size),
+  }
+}
+
+// How many of the oldest marks have to go for the driver's handling to change.
+fn marks_to_ease(policy: Policy, now: Standing) -> Size {
+  handling = policy.handling(now.points())
+  var points = now.points()
+  for i, mark in now.marks {
+    points -= mark.points
+    if policy.handling(points) != handling { return i + 1 }
+  }
+
+  0
+}
+
+fn marks(db: State, record: OpenRecord, outcomes: [Outcome]) -> List<ShownMark> {
+  var shown = List<ShownMark>()
+  for position, fate in fates(db, record, outcomes) {
+    visit = record.visit_at(db, position)
+    mark = visit.mark else panic("only a marked visit has a fate")
+    shown.push(ShownMark {
+      visit: position + 1,
+      at: visit.at,
+      fault: mark.fault.name,
+      points: mark.fault.points,
+      note: mark.note,
+      fate,
+    })
+  }
+
+  shown.sort_by(mark => mark.visit)
+  shown
+}
+
+// What has become of each mark, by its visit's position.
+fn fates(db: State, record: OpenRecord, outcomes: [Outcome]) -> Map<Size, Fate> {
+  var found = Map<Size, Fate>()
+  for position, step in standing.steps(outcomes) {
+    if step.effect is :erased(mark) {
+      found[mark.position] = :worked_off(record.visit_at(db, position).at)
+    }
+  }
+
+  now = standing.after(outcomes)
+  for i, mark in now.marks {
+    done = if i == 0 { now.progress } else { 0 }
+    found[mark.position] = :remaining(Progress { done, needed: now.visits_to_erase(i + 1) })
+  }
+
+  found
+}
