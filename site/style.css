@@ -33,3 +33,59 @@
 .fault-fields { display: grid; grid-template-columns: 1fr 5.5rem auto; gap: .5rem; align-items: start }
 .fault-fields input { width: 100% }
 .limits { display: grid; grid-template-columns: 1fr 1fr; gap: 1rem; align-items: end }
+
+/* A driver's standing. The banner has the colors of site signs, which read the same in the dark. */
+:root { --go: #17703f; --caution: #f7bd2f; --stop: #b3261e }
+
+.two-columns { display: grid; grid-template-columns: repeat(auto-fit, minmax(min(100%, 24rem), 1fr)); gap: 2rem; align-items: start }
+.two-columns > .stack { --gap: 2rem }
+.two-columns section.stack { --gap: .75rem; margin: 0; padding: 0; border: 0 }
+.driver p { display: flex; flex-wrap: wrap; align-items: center; gap: .6rem; margin-top: .4rem }
+.plate {
+  padding: .05em .45em; border: 1.5px solid #292524; border-radius: 4px; background: #fffbeb; color: #1c1917;
+  font: 700 .85em/1.5 ui-monospace, monospace; letter-spacing: .04em; white-space: nowrap;
+}
+
+.banner {
+  display: grid; grid-template-columns: auto 1fr auto; align-items: center; gap: 1.25rem;
+  padding: 1.5rem; border: 0; border-radius: calc(var(--radius) * 1.5); print-color-adjust: exact;
+}
+.banner-normal { background: var(--go); color: white }
+.banner-warning { background: var(--caution); color: #231a00 }
+.banner-supervised { background: var(--stop); color: white }
+.banner > svg { width: 3.5rem; height: 3.5rem }
+.banner h2 { margin-bottom: .25rem; color: inherit; font-size: 1.9rem; font-weight: 700; line-height: 1.15 }
+.banner .points { display: grid; justify-items: center; line-height: 1.1 }
+.banner .points strong { font-size: 2.75rem }
+@media (width < 40rem) {
+  .banner { grid-template-columns: 1fr auto; gap: .75rem; padding: 1.1rem }
+  .banner > svg { width: 2.5rem; height: 2.5rem }
+  .banner > div { grid-area: 2 / 1 / 3 / 3 }
+  .banner h2 { font-size: 1.5rem }
+  .banner .points { display: block }
+  .banner .points strong { font-size: 2rem }
+}
+
+.strip ol { display: flex; flex-wrap: wrap; gap: 4px; margin: 0; padding: 0; list-style: none }
+.strip li {
+  display: grid; place-items: center; width: 1.9rem; height: 1.9rem; margin: 0; border-radius: 6px;
+  background: #1f9d5526; color: var(--success); font-weight: 700;
+}
+.strip li.marked { background: var(--stop); color: white }
+.strip figcaption { margin-top: .4rem; color: var(--muted-foreground); font-size: .85rem }
+
+/* Marks */
+.mark { display: grid; gap: .75rem }
+.mark > header { display: flex; align-items: start; justify-content: space-between; gap: 1rem }
+.mark hgroup p { font-size: .85rem }
+.remaining .mark { border-inline-start: 4px solid var(--stop) }
+.past .mark { background: none; box-shadow: none }
+.written { white-space: pre-line; overflow-wrap: anywhere }
+.fate { color: var(--muted-foreground); font-size: .9rem }
+.progress { display: flex; flex-wrap: wrap; align-items: center; gap: .4rem .75rem }
+.pips { display: flex; gap: 4px }
+.pips > span {
+  display: grid; place-items: center; width: 1.6rem; height: 1.6rem;
+  border: 1.5px dashed var(--input); border-radius: 50%; color: transparent;
+}
+.pips > .done { border: 0; background: var(--go); color: white }

@@ -15,9 +15,6 @@ pub fn check_manager(rank: Int) {
   if not roles.is_manager(rank) { fail calls.forbidden("Only the site manager can do that.") }
 }
 
-// Every driver, with their id.
-pub fn drivers(db: State, _staff: Staff) -> List<(Text, Driver)> { db.drivers.all().to_list() }
-
 // The right to read one driver's record. Only `open_record` makes one.
 pub check OpenRecord { reader: Reader, pub readonly driver: Driver }
 
@@ -28,6 +25,10 @@ pub fn open_record(db: State, user: User, driver_id: Str) -> OpenRecord {
   driver = db.drivers.get(driver_id) else fail no_such_record()
   if not roles.is_staff(user.role) { fail no_such_record() }
   OpenRecord { reader: private_rows.read_as(driver_id), driver }
+}
+
+pub fn all_records(db: State, staff: Staff) -> List<OpenRecord> {
+  db.drivers.all().keys().map(id => open_record(db, User.of_staff(staff), id))
 }
 
 // Someone else's record gets the same answer as one that doesn't exist.

@@ -1,35 +1,64 @@
 // The staff's list of the drivers who visit.
-import calls
+import calls { Edit }
 import fields
 import unicode
-import server/backend { Staff, Tx }
+import server/backend { Staff, Tx, User }
 import ./access
+import ./access { OpenRecord }
+import ./policy { Handling }
 import ./rows { Driver, Name, Plate }
+import ./standing
 import ./state { State }
 
 pub data Details { name: Name, haulier: Name, plate: Plate }
 
-pub data ListedDriver { key id: Text, name: Text, haulier: Text, plate: Text }
+pub data ListedDriver {
+  key id: Text,
+  name: Text,
+  haulier: Text,
+  plate: Text,
+  points: Int,
+  handling: Handling,
+  visit_count: Int,
+  last_visit: Moment?,
+}
+
 pub ListedDriver is fields.Fields
 
 export query list(staff: Staff, db: State) -> List<ListedDriver> {
-  access.drivers(db, staff).map(((id, driver)) => ListedDriver {
-    id,
-    name: driver.name,
-    haulier: driver.haulier,
-    plate: driver.plate,
-  })
+  access.all_records(db, staff).map(record => listed(db, record))
+}
+
+fn listed(db: State, record: OpenRecord) -> ListedDriver {
+  outcomes = record.outcomes(db)
+  points = standing.after(outcomes).points()
+  ListedDriver {
+    id: record.driver_id(),
+    name: record.driver.name,
+    haulier: record.driver.haulier,
+    plate: record.driver.plate,
+    points,
+    handling: db.policy.handling(points),
+    visit_count: outcomes.size,
+    last_visit: record.visit(db, outcomes.size)?.at,
+  }
 }
 
 // Returns the new driver's id.
 export mutation add(_: Staff, edit db: State, edit tx: Tx, details: Details) -> Text {
   id = tx.new_id()
-  save(edit db, id, details)
+  save(edit db, id, tidied(details))
   id
 }
 
-fn save(edit db: State, id: Str, details: Details) {
-  driver = tidied(details)
+export mutation update(staff: Staff, edit db: State, id: Text, details: Edit<Details>) -> Details {
+  saved = access.open_record(db, User.of_staff(staff), id).driver
+  driver = tidied(details.over(Details(saved)))
+  save(edit db, id, driver)
+  Details(driver)
+}
+
+fn save(edit db: State, id: Str, driver: Driver) {
   if db.drivers.find(it => it.identity, driver.identity()) is some((other_id, other))
       and other_id != id {
     fail calls.invalid(

@@ -6,6 +6,7 @@ import ./layout { Narrow }
 import ./account_screen
 import ./drivers_screen
 import ./people_screen
+import ./record_screens
 import ./reset_screens
 import ./rules_editor
 import ./rules_screen

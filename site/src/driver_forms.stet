@@ -1,7 +1,8 @@
 // The forms for a driver's details.
+import editing { Draft }
 import icons { Icon }
 import widgets/dialog
-import ../../src/drivers
+import ../../src/drivers { Details }
 import ./layout { Field }
 
 // `on.add` is given the new driver's id.
@@ -29,4 +30,37 @@ pub view NewDriverButton(on.add: Text) {
       </form>
     </dialog.Dialog>
   }
+}
+
+pub view EditDriverButton(id: Text, details: Details) {
+  var is_open = false
+
+  <button on.click={@is_open = true}><Icon name={icons.pencil}/>"Edit details"</button>
+  if @is_open {
+    <dialog.Dialog aria-label="Driver's details" on.close={@is_open = false}>
+      <DetailsEditor id={id} details={details} on.close={@is_open = false}/>
+    </dialog.Dialog>
+  }
+}
+
+view DetailsEditor(id: Text, details: Details, on.close) {
+  var draft = Draft.of(details)
+
+  <form
+    edits={edit @draft}
+    key={id}
+    on.submit={
+      await Server.drivers.update(id, form)
+      on.close()
+    }
+  >
+    <h2>"Driver's details"</h2>
+    <Field label="Name" value={edit @draft.name} required autofocus/>
+    <Field label="Haulier" value={edit @draft.haulier} required/>
+    <Field label="Plate" value={edit @draft.plate} required/>
+    <footer>
+      <button type="button" on.click={on.close()}>"Cancel"</button>
+      <button class="primary">"Save"</button>
+    </footer>
+  </form>
 }

@@ -1,0 +1,66 @@
+// A driver's marks, and how far each is from being erased.
+import icons { Icon }
+import locale
+import ../../share/working_off { visits_per_mark }
+import ../../src/records { Progress, Record, ShownMark }
+import ./handling { points_text }
+import ./standing_views { more_visits }
+
+pub view RemainingMarks(record: Record) {
+  live remaining = record.marks.filter(mark => mark.fate is :remaining(_))
+
+  <section class="stack remaining">
+    <h2>"Marks to work off"</h2>
+    if @remaining.is_empty() { <p class="empty">"None. The record is clear."</p> }
+    for mark in @remaining { <MarkCard mark={mark}/> }
+  </section>
+}
+
+const first_past_marks = 3
+
+pub view PastMarks(record: Record) {
+  var shows_all = false
+  live past = record.marks.filter(mark => mark.fate is not :remaining(_)).reversed()
+
+  if not @past.is_empty() {
+    <section class="stack past">
+      <h2>"Past marks"</h2>
+      for i, mark in @past if @shows_all or i < first_past_marks { <MarkCard mark={mark}/> }
+      if not @shows_all and @past.size > first_past_marks {
+        <button on.click={@shows_all = true}>"Show all {@past.size} past marks"</button>
+      }
+    </section>
+  }
+}
+
+view MarkCard(mark: ShownMark) {
+  <article class="card mark" tabindex="-1">
+    <MarkHeading mark={mark}/>
+    match mark.fate {
+      :remaining(progress) => <ProgressLine progress={progress}/>
+      :worked_off(at) => <p class="fate">"Worked off on {locale.moment_date(at)}"</p>
+    }
+  </article>
+}
+
+pub view MarkHeading(mark: ShownMark) {
+  <header>
+    <hgroup>
+      <h3>{mark.fault}</h3>
+      <p>"Visit {mark.visit} · {locale.date_time(mark.at)}"</p>
+    </hgroup>
+    <span class="badge worth">{points_text(mark.points)}</span>
+  </header>
+  if not mark.note.is_empty() { <p class="written">{mark.note}</p> }
+}
+
+view ProgressLine(progress: Progress) {
+  <div class="progress">
+    <span class="pips" role="img" aria-label="{progress.done} of {visits_per_mark} clean visits">
+      for pip in 0..visits_per_mark {
+        <span class.done={pip < progress.done}><Icon name={icons.check}/></span>
+      }
+    </span>
+    <p class="fate">"Gone after {more_visits(progress.needed)}"</p>
+  </div>
+}
