@@ -69,7 +69,7 @@
 .strip ol { display: flex; flex-wrap: wrap; gap: 4px; margin: 0; padding: 0; list-style: none }
 .strip li {
   display: grid; place-items: center; width: 1.9rem; height: 1.9rem; margin: 0; border-radius: 6px;
-  background: #1f9d5526; color: var(--success); font-weight: 700;
+  background: var(--success-soft); color: var(--success); font-weight: 700;
 }
 .strip li.marked { background: var(--stop); color: white }
 .strip figcaption { margin-top: .4rem; color: var(--muted-foreground); font-size: .85rem }
@@ -89,3 +89,6 @@
   border: 1.5px dashed var(--input); border-radius: 50%; color: transparent;
 }
 .pips > .done { border: 0; background: var(--go); color: white }
+
+.history td { padding-block: .45rem }
+.history td small { display: block; color: var(--muted-foreground) }

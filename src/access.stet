@@ -16,7 +16,11 @@ pub fn check_manager(rank: Int) {
 }
 
 // The right to read one driver's record. Only `open_record` makes one.
-pub check OpenRecord { reader: Reader, pub readonly driver: Driver }
+pub check OpenRecord {
+  reader: Reader,
+  pub readonly driver: Driver,
+  pub readonly shows_clerks: Bool,
+}
 
 pub fn open_record(db: State, user: User, driver_id: Str) -> OpenRecord {
   claim succeeds == (db.drivers.has(driver_id) and user.role >= 1)
@@ -24,7 +28,11 @@ pub fn open_record(db: State, user: User, driver_id: Str) -> OpenRecord {
 
   driver = db.drivers.get(driver_id) else fail no_such_record()
   if not roles.is_staff(user.role) { fail no_such_record() }
-  OpenRecord { reader: private_rows.read_as(driver_id), driver }
+  OpenRecord {
+    reader: private_rows.read_as(driver_id),
+    driver,
+    shows_clerks: roles.is_staff(user.role),
+  }
 }
 
 pub fn all_records(db: State, staff: Staff) -> List<OpenRecord> {

@@ -42,7 +42,7 @@ fn set_up_users(name: Str) -> Customer {
     staff: [copy manager, copy clerk],
     staff_only: [
       "/_calls/people/*", "/_calls/drivers/*", "/_calls/scale/*", "/_calls/records/*",
-      "/_calls/site_rules/change",
+      "/_calls/history/*", "/_calls/site_rules/change",
     ],
     refused: [(signed_out, "/_calls/account/me"), (clerk, only_for_managers)],
     leavers: [(leaver, manager.new_call(Server.people.set_disabled(leaver_id, true)))],

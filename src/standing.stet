@@ -22,7 +22,7 @@ pub type Standing { pub readonly marks: List<OpenMark> = [], pub readonly progre
   claim if @marks.is_empty() { @progress == 0 }
 
 // What one visit did to a standing. `counted` has the progress that it brought the oldest mark to.
-pub type Effect = added_mark | nothing_to_work_off | counted(Size) | erased(OpenMark)
+pub type Effect = added_mark(Points) | nothing_to_work_off | counted(Size) | erased(OpenMark)
 
 // `outcomes` has all of a driver's visits, oldest first.
 pub fn after(outcomes: [Outcome]) -> Standing {
@@ -55,7 +55,7 @@ pub fn steps(outcomes: [Outcome]) -> List<Step> {
 fn Standing.add(edit self, position: Size, outcome: Outcome) -> Effect {
   :marked(points) = outcome else return @add_clean_visit()
   @marks.push(OpenMark { position, points })
-  :added_mark
+  :added_mark(points)
 }
 
 fn Standing.add_clean_visit(edit self) -> Effect {

@@ -1,6 +1,7 @@
 // A driver's whole record.
 import ../../src/records { Record }
 import ./driver_forms { EditDriverButton }
+import ./history_table { HistoryTable }
 import ./mark_views { PastMarks, RemainingMarks }
 import ./shell { Shell }
 import ./standing_views { Plate, StandingBanner, VisitStrip }
@@ -31,5 +32,6 @@ view RecordBody(record: Record) {
       <RemainingMarks record={record}/>
       <PastMarks record={record}/>
     </div>
+    <HistoryTable driver_id={record.driver_id}/>
   </div>
 }

@@ -1,0 +1,53 @@
+// Every visit that a driver has made, and what it did to their standing.
+import fields
+import extra/data_table { Query, ServerPage }
+import server/backend { User }
+import ../share/working_off { visits_per_mark }
+import ./access
+import ./access { OpenRecord }
+import ./account
+import ./standing
+import ./standing { Effect, Step }
+import ./state { State }
+
+// `fault` is none for a clean visit, and `clerk` is none if the reader isn't told who rated it.
+pub data Line {
+  key visit: Int,
+  at: Moment,
+  fault: Text?,
+  effect: Text,
+  points_after: Int,
+  clerk: Text?,
+}
+
+pub Line is fields.Fields
+
+// The newest visit comes first.
+export query page(user: User, db: State, driver_id: Text, query: Query) -> ServerPage<Line> {
+  record = access.open_record(db, user, driver_id)
+  steps = standing.steps(record.outcomes(db))
+  found = query.page_of(List.filled_by(steps.size, i => Size(steps.size - 1 - i)))
+  rows = found.rows.map(position => line(db, record, position, steps[position]))
+  ServerPage { rows, total: found.total, query: found.query }
+}
+
+fn line(db: State, record: OpenRecord, position: Size, step: Step) -> Line {
+  visit = record.visit_at(db, position)
+  Line {
+    visit: position + 1,
+    at: visit.at,
+    fault: visit.mark.map(mark => Text(mark.fault.name)),
+    effect: describe(step.effect),
+    points_after: step.points_after,
+    clerk: if record.shows_clerks { account.name_of(db, visit.clerk_id) } else { none },
+  }
+}
+
+fn describe(effect: Effect) -> Text {
+  match effect {
+    :added_mark(points) => "Added {points.with_noun("point", "points")}"
+    :nothing_to_work_off => "Nothing to work off"
+    :counted(done) => "Counted {done} of {visits_per_mark}"
+    :erased(mark) => "Erased the mark from visit {mark.position + 1}"
+  }
+}

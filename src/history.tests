@@ -1,0 +1,29 @@
+import test_tabs { css }
+import server/scenarios
+import ./drivers { add_driver }
+import ./main { play }
+import ./people { new_clerk }
+import ./scale { rate }
+
+test "the history says what each visit did, ten to a page" with scenarios, test_tabs {
+  play(() => {
+    cy = new_clerk("cy")
+    dan = add_driver(cy, "Dan")
+    rate(cy, dan, "..3..1......")
+    tab = cy.open_tab("/drivers/{dan}")
+    expect tab.texts(css(".history td:nth-child(4)")).join(" ") == "1 1 1 1 4 4 4 3 3 3"
+    expect tab.texts(css(".history td:nth-child(3) small"))[2..7] == [
+      "Counted 1 of 5",
+      "Erased the mark from visit 3",
+      "Counted 4 of 5",
+      "Counted 3 of 5",
+      "Added 1 point",
+    ]
+    expect tab.texts(css(".history .danger")) == ["Skipped the wheel wash", "Uncovered load"]
+
+    tab.click("Next page")
+    expect tab.texts(css(".history td:nth-child(1)")) == ["2", "1"]
+    expect tab.texts(css(".history td:nth-child(3) small"))[0] == "Nothing to work off"
+    expect tab.texts(css(".history td:nth-child(2) small"))[0] == "9:00 AM · cy"
+  })
+}
