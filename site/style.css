@@ -92,3 +92,17 @@
 
 .history td { padding-block: .45rem }
 .history td small { display: block; color: var(--muted-foreground) }
+
+/* The scale. Its controls are large, for a clerk who's looking out of the window. */
+@media (width >= 60rem) { .two-columns.scale { grid-template-columns: 3fr 2fr; gap: 3rem } }
+.finder input { width: 100%; height: 3.5rem; padding-inline: 1rem; font-size: 1.3rem }
+.finder [role=listbox] { max-height: none }
+.finder [role=option] { display: flex; flex-wrap: wrap; align-items: center; gap: .25rem 1rem; padding: .6rem .75rem; cursor: pointer }
+.finder .plate { min-width: 6.5rem; text-align: center }
+.who { display: grid; flex: 1; min-width: 8rem }
+.who small { color: var(--muted-foreground) }
+
+.rating .clean { height: 4.5rem; border: 2px solid var(--success); background: var(--success-soft); color: var(--success); font-size: 1.35rem; font-weight: 700 }
+.rating .clean:hover { border-color: var(--go); background: var(--go); color: white }
+.fault-buttons { display: grid; grid-template-columns: repeat(auto-fit, minmax(14rem, 1fr)); gap: .5rem }
+.fault-buttons button { justify-content: space-between; height: auto; min-height: 3.5rem; text-align: start; white-space: normal }

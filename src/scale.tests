@@ -1,5 +1,6 @@
 import tasks
-import server/scenarios { TestClient }
+import test_tabs { css }
+import server/scenarios { TestClient, kill, start, wait }
 import ./account { as_manager }
 import ./drivers { add_driver }
 import ./main { play }
@@ -85,5 +86,90 @@ test "only staff rate a visit, and only a listed driver's" {
     expect eve.send(Server.scale.rate_clean(seen)) fails e and e.kind is :forbidden
     nobody = Seen.of(Arrival { driver_id: "nobody", visit_count: 0 })
     expect cy.send(Server.scale.rate_clean(nobody)) fails e and e.kind is :not_found
+  })
+}
+
+test "a rating is saved once, even if it's sent again after the server is killed" {
+  play(() => {
+    cy = new_clerk("cy")
+    dan = add_driver(cy, "Dan")
+    same_call = cy.with_header("idempotency-key", "k1")
+    marking = Server.scale.mark_fault(arrival(cy, dan), fault_worth(3), "")
+    same_call.send(marking)
+    kill()
+    start([])
+    same_call.send(marking)
+    record = cy.send(Server.records.get(dan))
+    expect record.visit_count == 1 and record.summary.points == 3
+  })
+}
+
+// ## Through the page
+
+test "a clerk adds a newcomer, marks a fault, and is told to warn them next time" with test_tabs {
+  play(() => {
+    tab = new_clerk("cy").open_tab("/")
+    tab.click("New driver")
+    tab.type("Name", "Dan Reyes")
+    tab.type("Haulier", "Tor Haulage")
+    tab.type("Plate", "AB 123")
+    tab.click("Add driver")
+    expect tab.texts(css(".banner h2")) == ["Load as usual"]
+    tab.click("Mark: Uncovered load")
+    tab.type("What happened?", "Left with the sheet rolled up.")
+    tab.click("Mark the fault")
+    expect tab.address() == "/scale"
+
+    tab.type("Find a driver", "ab123")
+    tab.press_in("Find a driver", "enter")
+    expect tab.texts(css(".banner h2")) == ["Give a warning"]
+    expect tab.is_visible("Left with the sheet rolled up.")
+    tab.click("Clean visit")
+    expect tab.texts(css(".latest .status")) == ["Clean", "Uncovered load"]
+  })
+}
+
+test "the search has the latest visitor first, and matches a name or a plate" with test_tabs {
+  play(() => {
+    cy = new_clerk("cy")
+    _ = add_driver(cy, "Ada Núñez", "KL-77")
+    rate(cy, add_driver(cy, "Dan Reyes", "AB 123"), "42")
+    wait(1m)
+    rate(cy, add_driver(cy, "Eve Marsh", "AB 999"), ".")
+    tab = cy.open_tab("/scale")
+    expect tab.texts(css(".finder b")) == ["Eve Marsh", "Dan Reyes", "Ada Núñez"]
+    expect tab.texts(css(".finder .badge"))
+      == ["Load as usual", "Supervised loading", "Load as usual"]
+    expect tab.texts(css(".latest a")) == ["Eve Marsh", "Dan Reyes", "Dan Reyes"]
+
+    tab.type("Find a driver", each("nunez", "kl77", "tor ada"))
+    expect tab.texts(css(".finder b")) == ["Ada Núñez"]
+  })
+}
+
+test "a clerk is stopped once if another has rated the driver on their screen" with test_tabs {
+  play(() => {
+    (cy, cleo) = (new_clerk("cy"), new_clerk("cleo"))
+    dan = add_driver(cy, "Dan")
+    tab = cy.open_tab("/scale/{dan}")
+    rate(cleo, dan, "3")
+    wait(5s)
+    tab.click("Clean visit")
+    expect tab.has_text(css("body"), "has changed since")
+    expect cy.send(Server.records.get(dan)).visit_count == 1
+    tab.click("Clean visit")
+    expect cy.send(Server.records.get(dan)).visit_count == 2
+  })
+}
+
+test "a visit is rated once, whatever the network does" with test_tabs {
+  play(() => {
+    cy = new_clerk("cy")
+    dan = add_driver(cy, "Dan")
+    tab = cy.open_tab("/scale/{dan}")
+    tab.set_network(each(:lost_request(1), :lost_reply(1), :repeat(5s)))
+    tab.click("Clean visit")
+    wait(45s)
+    expect cy.send(Server.records.get(dan)).visit_count == 1 and tab.address() == "/scale"
   })
 }

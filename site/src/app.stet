@@ -4,12 +4,14 @@ import router
 import ../../src/account
 import ./layout { Narrow }
 import ./account_screen
+import ./arrival_screen
 import ./drivers_screen
 import ./people_screen
 import ./record_screens
 import ./reset_screens
 import ./rules_editor
 import ./rules_screen
+import ./scale_screen
 import ./shell { Shell }
 import ./sign_in { SignInForm }
 
@@ -18,7 +20,7 @@ view Home() at "/" in Shell {
   live me = await Server.account.me()
 
   task go_on {
-    router.replace(if @me.role is :driver { "/account" } else { "/drivers" })
+    router.replace(if @me.role is :driver { "/account" } else { "/scale" })
   }
 }
 

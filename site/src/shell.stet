@@ -16,6 +16,7 @@ pub view Shell(children: view()) in Layout {
       <a class="brand" href="/"><Icon name={icons.mountain}/>"Quarry scale"</a>
       <nav>
         if @me.role is not :driver {
+          <Tab path="scale" icon={icons.scale}>"Scale"</Tab>
           <Tab path="drivers" icon={icons.truck}>"Drivers"</Tab>
         }
         <Tab path="rules" icon={icons.book_open}>"Rules"</Tab>

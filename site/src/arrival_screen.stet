@@ -1,0 +1,100 @@
+// One driver at the scale: what to do with them, and the buttons that rate their visit.
+import calls
+import icons { Icon }
+import router
+import widgets/dialog
+import widgets/relative_time { RelativeTime }
+import widgets/toasts
+import ../../src/policy { Fault }
+import ../../src/records { Record }
+import ../../src/scale { Arrival }
+import ../../src/site_rules
+import ./handling { points_text }
+import ./mark_views { RemainingMarks }
+import ./record_screens { DriverHeading }
+import ./shell { Shell }
+import ./standing_views { StandingBanner, VisitStrip }
+
+view ArrivalScreen(id: Text) at "/scale/{id}" in Shell {
+  live record = await Server.records.get(id)
+  live rules = await Server.site_rules.current()
+
+  <title>"{@record.details.name} on the scale"</title>
+  <header>
+    <DriverHeading record={@record}/>
+    <a class="button" href="/drivers/{id}">"Full record"</a>
+    <a class="button ghost" href="/scale">"Someone else"</a>
+  </header>
+  <StandingBanner summary={@record.summary}/>
+  <div class="two-columns">
+    <RatingButtons record={@record} faults={@rules.faults}/>
+    <div class="stack">
+      <RemainingMarks record={@record}/>
+      <VisitStrip record={@record}/>
+    </div>
+  </div>
+}
+
+view RatingButtons(record: Record, faults: [Fault]) {
+  live arrival = Arrival { driver_id: record.driver_id, visit_count: record.visit_count }
+  live decision = calls.deciding_on(@arrival)
+  var chosen: Fault? = none
+
+  fn finish(rating: Str) {
+    toasts.show("{record.details.name}: {rating}", kind: :success)
+    router.push("/scale")
+  }
+
+  <section class="stack rating">
+    <h2>"How did this visit go?"</h2>
+    <button
+      class="clean"
+      on.click={
+        await Server.scale.rate_clean(@decision.seen)
+        finish("clean visit")
+      }
+    >
+      <Icon name={icons.check}/>
+      "Clean visit"
+    </button>
+    <div class="fault-buttons">
+      for fault in faults {
+        <button aria-label="Mark: {fault.name}" on.click={@chosen = fault}>
+          <span>{fault.name}</span>
+          <span class="badge danger">"+{fault.points}"</span>
+        </button>
+      }
+    </div>
+    if record.last_visit is some(at) {
+      <p class="muted">"Their last visit was rated " <RelativeTime at={at} is_past={true}/>"."</p>
+    }
+  </section>
+  if @chosen is some(fault) {
+    <dialog.Dialog aria-label="Mark a fault" on.close={@chosen = none}>
+      <form
+        on.submit={
+          await Server.scale.mark_fault(@decision.seen, fault, form)
+          finish(fault.name)
+        }
+      >
+        <hgroup>
+          <h2>{fault.name}</h2>
+          <p>"This adds {points_text(fault.points)} to {record.details.name}'s record."</p>
+        </hgroup>
+        <label>
+          "What happened?"
+          <textarea
+            name="note"
+            rows="3"
+            placeholder="Optional. The driver will read this."
+            autofocus
+          ></textarea>
+        </label>
+        <footer>
+          <button type="button" on.click={@chosen = none}>"Cancel"</button>
+          <button class="danger">"Mark the fault"</button>
+        </footer>
+      </form>
+    </dialog.Dialog>
+  }
+}
