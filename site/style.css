@@ -29,6 +29,7 @@
 
 /* The site's rules */
 .plain-words { display: grid; gap: .5rem; margin: 0; padding-inline-start: 1.25rem; list-style: disc }
+.columns > .card { align-self: start }
 .rules-form { max-width: 38rem }
 .fault-fields { display: grid; grid-template-columns: 1fr 5.5rem auto; gap: .5rem; align-items: start }
 .fault-fields input { width: 100% }
@@ -37,7 +38,7 @@
 /* A driver's standing. The banner has the colors of site signs, which read the same in the dark. */
 :root { --go: #17703f; --caution: #f7bd2f; --stop: #b3261e }
 
-.two-columns { display: grid; grid-template-columns: repeat(auto-fit, minmax(min(100%, 24rem), 1fr)); gap: 2rem; align-items: start }
+.two-columns { display: grid; grid-template-columns: repeat(auto-fit, minmax(min(100%, 24rem), 1fr)); gap: 2rem; align-items: start; margin-top: 1.75rem }
 .two-columns > .stack { --gap: 2rem }
 .two-columns section.stack { --gap: .75rem; margin: 0; padding: 0; border: 0 }
 .driver p { display: flex; flex-wrap: wrap; align-items: center; gap: .6rem; margin-top: .4rem }
@@ -50,6 +51,7 @@
   display: grid; grid-template-columns: auto 1fr auto; align-items: center; gap: 1.25rem;
   padding: 1.5rem; border: 0; border-radius: calc(var(--radius) * 1.5); print-color-adjust: exact;
 }
+.banner > *, .mark > * { margin: 0 }
 .banner-normal { background: var(--go); color: white }
 .banner-warning { background: var(--caution); color: #231a00 }
 .banner-supervised { background: var(--stop); color: white }
@@ -102,7 +104,7 @@
 .who { display: grid; flex: 1; min-width: 8rem }
 .who small { color: var(--muted-foreground) }
 
-.rating .clean { height: 4.5rem; border: 2px solid var(--success); background: var(--success-soft); color: var(--success); font-size: 1.35rem; font-weight: 700 }
+.rating .clean { width: 100%; height: 4.5rem; border: 2px solid var(--success); background: var(--success-soft); color: var(--success); font-size: 1.35rem; font-weight: 700 }
 .rating .clean:hover { border-color: var(--go); background: var(--go); color: white }
 .fault-buttons { display: grid; grid-template-columns: repeat(auto-fit, minmax(14rem, 1fr)); gap: .5rem }
 .fault-buttons button { justify-content: space-between; height: auto; min-height: 3.5rem; text-align: start; white-space: normal }

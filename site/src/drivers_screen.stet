@@ -24,7 +24,7 @@ view DriversScreen() at "/drivers" in Shell {
     data_table.column("last_visit", "Last visit"),
   ]
   live table =
-    data_table.table(@everyone, driver => driver.id, @columns, default_sort: "-points,name")
+    data_table.table(@everyone, driver => driver.id, @columns, default_sort: "-points")
 
   <title>"Drivers"</title>
   <header>
