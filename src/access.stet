@@ -1,7 +1,8 @@
 // Who may see and do what. Queries and mutations get their rows from these functions, and don't
 // test the user themselves.
 import calls
-import server/backend { Staff, User }
+import server/backend { Staff, Tx, User }
+import server/members { Member }
 import server/private_rows
 import server/private_rows { Reader }
 import ./roles
@@ -15,6 +16,41 @@ pub fn check_manager(rank: Int) {
   if not roles.is_manager(rank) { fail calls.forbidden("Only the site manager can do that.") }
 }
 
+pub fn own_driver_id(db: State, user: User) -> Text? { db.sign_ins.get(user.id) }
+
+fn is_own(db: State, user_id: Str, driver_id: Str) -> Bool { db.sign_ins.get(user_id) == driver_id }
+
+pub fn check_may_rate(db: State, tx: Tx, driver_id: Str) {
+  if is_own(db, tx.user_id, driver_id) {
+    fail calls.forbidden("You can't rate your own visit. Ask another clerk.")
+  }
+}
+
+// ## Sign-ins
+
+// Staff invite a new address. This is for linking a record to an account that already exists.
+pub fn check_may_link(db: State, tx: Tx, account_id: Str) {
+  if db.sign_ins.has(account_id) {
+    fail calls.invalid("That address belongs to another driver.", field: "email")
+  }
+
+  if not roles.is_manager(tx.role) or account_id == tx.user_id {
+    fail calls.forbidden(
+      "That address already has an account. Ask a manager to link it. Nobody can link their own."
+    )
+  }
+}
+
+// A clerk can undo a mistyped invitation, but can't take a driver's place and use up their
+// contests.
+pub fn unlink_refusal(user_id: Str, rank: Int, account: Member) -> Str? {
+  if account.id == user_id { return "You can't remove your own sign-in." }
+  if account.invited or roles.is_manager(rank) { return none }
+  "That sign-in is in use, so only the site manager can remove it."
+}
+
+// ## Records
+
 // The right to read one driver's record. Only `open_record` makes one.
 pub check OpenRecord {
   reader: Reader,
@@ -23,11 +59,13 @@ pub check OpenRecord {
 }
 
 pub fn open_record(db: State, user: User, driver_id: Str) -> OpenRecord {
-  claim succeeds == (db.drivers.has(driver_id) and user.role >= 1)
+  // Staff can open any record, and a driver can open their own and no other.
+  claim succeeds
+    == (db.drivers.has(driver_id) and (user.role >= 1 or db.sign_ins.get(user.id) == driver_id))
   claim if succeeds { result.reader.owner == driver_id }
 
   driver = db.drivers.get(driver_id) else fail no_such_record()
-  if not roles.is_staff(user.role) { fail no_such_record() }
+  if not roles.is_staff(user.role) and not is_own(db, user.id, driver_id) { fail no_such_record() }
   OpenRecord {
     reader: private_rows.read_as(driver_id),
     driver,

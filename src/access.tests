@@ -4,6 +4,8 @@ import server/two_worlds
 import ./account { as_manager }
 import ./main { play }
 import ./people { invited, new_clerk }
+import ./scale { rate }
+import ./sign_ins { new_driver }
 
 // This finds each export by itself, and fails if a driver can see or change what's another's, or if
 // anyone can use what's above their role.
@@ -34,15 +36,19 @@ const only_for_managers = "/_calls/people/* /_calls/site_rules/change"
 // This is called for each of two drivers, on one server.
 fn set_up_users(name: Str) -> Customer {
   (manager, clerk) = (as_manager(), new_clerk("clerk-{name}"))
-  ((driver, _), (signed_out, _)) = (invited(name, :driver), invited("old-{name}", :driver))
+  ((driver, id), (signed_out, _)) = (new_driver(clerk, name), invited("old-{name}", :driver))
+  rate(clerk, id, "3.4")
   expect signed_out.post("/_calls/sign_out", "").status() == 204
   (leaver, leaver_id) = invited("left-{name}", :clerk)
   Customer {
     people: [driver],
     staff: [copy manager, copy clerk],
     staff_only: [
-      "/_calls/people/*", "/_calls/drivers/*", "/_calls/scale/*", "/_calls/records/*",
-      "/_calls/history/*", "/_calls/site_rules/change",
+      "/_calls/drivers/*",
+      "/_calls/people/*",
+      "/_calls/scale/*",
+      "/_calls/sign_ins/*",
+      "/_calls/site_rules/change",
     ],
     refused: [(signed_out, "/_calls/account/me"), (clerk, only_for_managers)],
     leavers: [(leaver, manager.new_call(Server.people.set_disabled(leaver_id, true)))],

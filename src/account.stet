@@ -1,16 +1,22 @@
 // Signing in, and a user's own account. Nobody joins by themselves, or a driver could leave a bad
 // record behind by joining again.
 import server/backend { Password, Session, User }
+import ./access
 import ./roles
 import ./roles { Role }
 import ./state { database, State }
 
-pub data Me { name: Text, role: Role }
+// `driver_id` is their own record's, if they have one.
+pub data Me { name: Text, role: Role, driver_id: Text? }
 
 pub fn name_of(db: State, user_id: Str) -> Text { db.names.get(user_id) else "" }
 
 export query me(user: User, db: State) -> Me {
-  Me { name: name_of(db, user.id), role: roles.with_rank(user.role) }
+  Me {
+    name: name_of(db, user.id),
+    role: roles.with_rank(user.role),
+    driver_id: access.own_driver_id(db, user),
+  }
 }
 
 export mutation sign_in(edit session: Session, email: Text, password: Password) by anyone {

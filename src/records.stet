@@ -34,10 +34,17 @@ pub data Progress { done: Int, needed: Int }
 const latest_count = 20
 
 export query get(user: User, db: State, driver_id: Text) -> Record {
-  record = access.open_record(db, user, driver_id)
+  shown_record(db, access.open_record(db, user, driver_id))
+}
+
+export query mine(user: User, db: State) -> Record? {
+  shown_record(db, access.open_record(db, user, try access.own_driver_id(db, user)))
+}
+
+fn shown_record(db: State, record: OpenRecord) -> Record {
   outcomes = record.outcomes(db)
   Record {
-    driver_id,
+    driver_id: record.driver_id(),
     details: Details(record.driver),
     summary: summary(db.policy, outcomes),
     marks: marks(db, record, outcomes),

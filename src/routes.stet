@@ -9,6 +9,7 @@ import ./people
 import ./records
 import ./reset
 import ./scale
+import ./sign_ins
 import ./site_rules
 import ./state { database }
 
@@ -28,6 +29,7 @@ pub fn add(edit router: backend.Router) {
   records.add_routes(edit router)
   reset.add_routes(edit router)
   scale.add_routes(edit router)
+  sign_ins.add_routes(edit router)
   site_rules.add_routes(edit router)
   backend.add_sign_out(edit router, database)
   router.background(() => account_mail.send_links(database))

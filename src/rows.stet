@@ -26,6 +26,12 @@ pub DriverIndexes is store.Indexes<Text, Driver> {
   fn add_keys(edit self, _id: Text, driver: Driver) { @identity.add_unique(driver.identity()) }
 }
 
+pub data SignInIndexes { driver: store.Index<Text> }
+
+pub SignInIndexes is store.Indexes<Text, Text> {
+  fn add_keys(edit self, _account_id: Text, driver_id: Text) { @driver.add_unique(driver_id) }
+}
+
 // ## Visits
 
 // A driver's id, and the visit's number among theirs, from 1.

@@ -61,6 +61,7 @@ export mutation mark_fault(
 fn add_visit(staff: Staff, edit db: State, tx: Tx, seen: Seen<Arrival>, mark: Mark?) {
   driver_id = seen.value.driver_id
   visit_count = access.open_record(db, User.of_staff(staff), driver_id).visit_count(db)
+  access.check_may_rate(db, tx, driver_id)
   seen.check_unchanged(
     Arrival { driver_id, visit_count },
     message: "Someone else has just rated this driver. Check that this is a different visit.",

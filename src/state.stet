@@ -9,11 +9,13 @@ import ./policy
 import ./policy { Policy }
 import ./roles
 import ./roles { Role }
-import ./rows { Driver, DriverIndexes, Name, Visit, VisitIndexes, VisitKey }
+import ./rows { Driver, DriverIndexes, Name, SignInIndexes, Visit, VisitIndexes, VisitKey }
 
 pub type State {
   pub names: store.Table<Text, Name> = store.Table(),  // by account id
   pub drivers: store.Table<Text, Driver, store.InMemory, DriverIndexes> = store.Table(),  // by id
+  // The id of the driver whose record an account opens, by account id.
+  pub sign_ins: store.Table<Text, Text, store.InMemory, SignInIndexes> = store.Table(),
   pub policy: Policy = policy.usual(),
 
   // Each of these rows is owned by its driver's id, and is read through access.stet.
@@ -21,6 +23,11 @@ pub type State {
 }
 
 pub State is store.Tables
+
+pub fn State.account_of(self, driver_id: Str) -> Text? {
+  (account_id, _) = try @sign_ins.find(it => it.driver, driver_id)
+  account_id
+}
 
 pub const database = saved_state.Database<State>.new()
 
@@ -41,7 +48,7 @@ pub State is saved_state.Stored {
   // This runs after every change, and nothing is saved if a rule is broken. Each `proved require`
   // has `stet prove` show that no mutation can break that rule.
   fn rules(before: State, after: State, edit tx: saved_state.Tx) {
-    State { names, drivers, policy: new_policy, visits } = after
+    State { names, drivers, sign_ins, policy: new_policy, visits } = after
     is_staff = roles.is_staff(tx.role)
 
     only_own_name = names.all_changes(before.names, (id, _, _) => is_staff or id == tx.user_id)
@@ -52,6 +59,9 @@ pub State is saved_state.Stored {
     kept_drivers =
       tx.keeps_rule("only staff add or edit a driver, and none is removed", staff_list_drivers)
     proved require kept_drivers
+
+    staff_link = sign_ins.all_changes(before.sign_ins, (id, _, _) => is_staff and id != tx.user_id)
+    tx.guard_rule("only staff give or remove a sign-in, and never their own", staff_link)
 
     manager_sets_policy = new_policy == before.policy or roles.is_manager(tx.role)
     kept_policy = tx.keeps_rule("only a manager changes the policy", manager_sets_policy)
@@ -90,4 +100,5 @@ fn is_fair_rating(before: State, tx: saved_state.Tx, key: VisitKey, visit: Visit
     and visit.at == tx.now
     and has_listed_fault
     and is_next
+    and before.sign_ins.get(tx.user_id) != key.0
 }

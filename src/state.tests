@@ -1,10 +1,11 @@
 // These tests break each rule in `State.rules` on purpose. The mutations never do, so nothing else
 // would notice if a rule were weakened or removed.
 
-// Cy and Cleo are clerks, Mo is the manager, and everyone else is a driver.
+// Cy and Cleo are clerks, Mo and Max are managers, and everyone else is a driver. Dan's record is
+// d1, and Max, who also drives, has d2.
 table role_of(user_id: Str) -> Role {
   "cy" or "cleo" => :clerk
-  "mo"           => :manager
+  "mo" or "max"  => :manager
   else           => :driver
 }
 
@@ -13,6 +14,9 @@ fn driver_named(name: Name) -> Driver { Driver { name, haulier: "Tor Haulage", p
 fn sample_state() -> State {
   var sample = State {}
   sample.drivers.insert("d1", driver_named("Dan"))
+  sample.drivers.insert("d2", driver_named("Max"))
+  sample.sign_ins.insert("dan", "d1")
+  sample.sign_ins.insert("max", "d2")
   put_visit(edit sample, 1, marked_by("cy"))
   sample
 }
@@ -46,6 +50,13 @@ test "only staff add or edit a driver, and none is removed" {
   expect not is_allowed("mo", db => db.drivers.remove("d1"))
 }
 
+test "only staff give or remove a sign-in, and never their own" {
+  expect is_allowed("mo", db => db.sign_ins.remove("dan"))
+  expect not is_allowed("dan", db => db.sign_ins.remove("dan"))
+  expect not is_allowed("dan", db => db.sign_ins.put("eve", "d3"))
+  expect not is_allowed("cy", db => db.sign_ins.put("cy", "d3"))
+}
+
 test "only a manager changes the policy" {
   expect is_allowed("mo", db => db.policy.warning_at = 1)
   expect not is_allowed(each("cy", "dan"), db => db.policy.warning_at = 1)
@@ -63,6 +74,11 @@ test "staff rate a visit in their own name, as it happens" {
   expect not is_allowed("cy", db => put_visit(edit db, 2, backdated))
   harsher = policy.Fault { ..policy.usual().faults[0], points: 20 }
   expect not is_allowed("cy", db => put_visit(edit db, 2, marked_by("cy", fault: harsher)))
+}
+
+test "nobody rates their own visit" {
+  expect is_allowed("mo", db => db.visits.put(("d2", 1), Private("d2", marked_by("mo"))))
+  expect not is_allowed("max", db => db.visits.put(("d2", 1), Private("d2", marked_by("max"))))
 }
 
 test "a visit is never rewritten" {

@@ -20,7 +20,7 @@ view Home() at "/" in Shell {
   live me = await Server.account.me()
 
   task go_on {
-    router.replace(if @me.role is :driver { "/account" } else { "/scale" })
+    router.replace(if @me.role is :driver { "/record" } else { "/scale" })
   }
 }
 

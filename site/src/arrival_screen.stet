@@ -8,16 +8,19 @@ import widgets/toasts
 import ../../src/policy { Fault }
 import ../../src/records { Record }
 import ../../src/scale { Arrival }
+import ../../src/sign_ins
 import ../../src/site_rules
 import ./handling { points_text }
 import ./mark_views { RemainingMarks }
 import ./record_screens { DriverHeading }
 import ./shell { Shell }
+import ./sign_in_panel { SignInPanel }
 import ./standing_views { StandingBanner, VisitStrip }
 
 view ArrivalScreen(id: Text) at "/scale/{id}" in Shell {
   live record = await Server.records.get(id)
   live rules = await Server.site_rules.current()
+  live sign_in = await Server.sign_ins.of_driver(id)
 
   <title>"{@record.details.name} on the scale"</title>
   <header>
@@ -27,7 +30,11 @@ view ArrivalScreen(id: Text) at "/scale/{id}" in Shell {
   </header>
   <StandingBanner summary={@record.summary}/>
   <div class="two-columns">
-    <RatingButtons record={@record} faults={@rules.faults}/>
+    <div class="stack">
+      <RatingButtons record={@record} faults={@rules.faults}/>
+      // This is the moment to ask for an address, while the driver is at the window.
+      if @sign_in?.sign_in.is_invited != false { <SignInPanel driver_id={id} shown={@sign_in}/> }
+    </div>
     <div class="stack">
       <RemainingMarks record={@record}/>
       <VisitStrip record={@record}/>

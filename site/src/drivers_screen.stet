@@ -23,8 +23,7 @@ view DriversScreen() at "/drivers" in Shell {
     data_table.column("visit_count", "Visits", cell_class: "wide-only"),
     data_table.column("last_visit", "Last visit"),
   ]
-  live table =
-    data_table.table(@everyone, driver => driver.id, @columns, default_sort: "-points")
+  live table = data_table.table(@everyone, driver => driver.id, @columns, default_sort: "-points")
 
   <title>"Drivers"</title>
   <header>

@@ -1,13 +1,16 @@
-// A driver's whole record.
+// A driver's whole record, as staff see it and as the driver does.
 import ../../src/records { Record }
+import ../../src/sign_ins
 import ./driver_forms { EditDriverButton }
 import ./history_table { HistoryTable }
 import ./mark_views { PastMarks, RemainingMarks }
 import ./shell { Shell }
+import ./sign_in_panel { SignInPanel }
 import ./standing_views { Plate, StandingBanner, VisitStrip }
 
 view DriverScreen(id: Text) at "/drivers/{id}" in Shell {
   live record = await Server.records.get(id)
+  live sign_in = await Server.sign_ins.of_driver(id)
 
   <title>{@record.details.name}</title>
   <header>
@@ -15,7 +18,21 @@ view DriverScreen(id: Text) at "/drivers/{id}" in Shell {
     <EditDriverButton id={id} details={@record.details}/>
   </header>
   <StandingBanner summary={@record.summary}/>
-  <RecordBody record={@record}/>
+  <RecordBody record={@record}><SignInPanel driver_id={id} shown={@sign_in}/></RecordBody>
+}
+
+view OwnRecordScreen() at "/record" in Shell {
+  live own = await Server.records.mine()
+
+  <title>"My record"</title>
+  if @own is some(record) {
+    <header><DriverHeading record={record}/></header>
+    <StandingBanner summary={record.summary} is_own={true}/>
+    <RecordBody record={record}/>
+  } else {
+    <h1>"My record"</h1>
+    <p class="empty">"No driver's record is linked to your account. Ask the site manager."</p>
+  }
 }
 
 pub view DriverHeading(record: Record) {
@@ -25,12 +42,13 @@ pub view DriverHeading(record: Record) {
   </hgroup>
 }
 
-view RecordBody(record: Record) {
+view RecordBody(record: Record, children: view()) {
   <VisitStrip record={record}/>
   <div class="two-columns">
     <div class="stack">
       <RemainingMarks record={record}/>
       <PastMarks record={record}/>
+      children()
     </div>
     <HistoryTable driver_id={record.driver_id}/>
   </div>

@@ -19,6 +19,9 @@ pub view Shell(children: view()) in Layout {
           <Tab path="scale" icon={icons.scale}>"Scale"</Tab>
           <Tab path="drivers" icon={icons.truck}>"Drivers"</Tab>
         }
+        if @me.role is :driver or @me.driver_id is not none {
+          <Tab path="record" icon={icons.clipboard_list}>"My record"</Tab>
+        }
         <Tab path="rules" icon={icons.book_open}>"Rules"</Tab>
         if @me.role is :manager {
           <Tab path="people" icon={icons.users}>"People"</Tab>

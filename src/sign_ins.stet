@@ -1,0 +1,76 @@
+// Giving a driver a sign-in for their record, and taking one away.
+import calls
+import calls { Seen }
+import server/backend { After, Staff, Tx, User }
+import server/members
+import server/members { Member }
+import server/password_reset
+import ./access
+import ./account_mail
+import ./state { database, State }
+
+// `is_invited` is true until they've chosen a password.
+pub data SignIn { key driver_id: Text, email: Text, is_invited: Bool }
+
+pub data ShownSignIn { sign_in: SignIn, is_disabled: Bool, may_remove: Bool }
+
+export query of_driver(staff: Staff, driver_id: Text) -> ShownSignIn? {
+  db = database.state()
+  _ = access.open_record(db, User.of_staff(staff), driver_id)
+  member = try database.members().get(try db.account_of(driver_id))
+  ShownSignIn {
+    sign_in: SignIn(driver_id, member),
+    is_disabled: member.disabled,
+    may_remove: access.unlink_refusal(staff.id, staff.role, member) is none,
+  }
+}
+
+fn SignIn.new(driver_id: Str, member: Member) -> SignIn {
+  SignIn { driver_id, email: member.name, is_invited: member.invited }
+}
+
+// Mails the driver a link to choose a password. Until they've used it, this sends a new one.
+export mutation give(_: Staff, driver_id: Text, email: Text) -> After<Invitation, ()> {
+  account_mail.check_can_send()
+  After(Invitation { driver_id, email })
+}
+
+data Invitation { driver_id: Text, email: Text }
+
+Invitation is backend.Change {
+  fn save(self, staff: Staff, edit db: State, edit tx: Tx) {
+    driver = access.open_record(db, User.of_staff(staff), @driver_id).driver
+    existing = tx.members.by_name(@email)
+    if db.account_of(@driver_id) is some(account_id) {
+      if existing?.id != account_id or existing?.invited != true {
+        fail calls.invalid("{driver.name} already has a sign-in.")
+      }
+
+      _ = password_reset.invite(edit tx, @email, members.as_staff(staff), database)
+    } else if existing is some(member) {
+      access.check_may_link(db, tx, member.id)
+      db.sign_ins.insert(member.id, @driver_id)
+    } else {
+      member = password_reset.invite(edit tx, @email, members.as_staff(staff), database)
+      db.sign_ins.insert(member.id, @driver_id)
+      db.names.put(member.id, driver.name)
+    }
+  }
+}
+
+// The record stays. An account that has been used stays too, but no longer opens it.
+export mutation remove(staff: Staff, edit db: State, edit tx: Tx, seen: Seen<SignIn>) {
+  driver_id = seen.value.driver_id
+  account_id = db.account_of(driver_id) else return
+  member = tx.members.get(account_id) else panic("a sign-in goes when its account does")
+  seen.check_unchanged(SignIn(driver_id, member))
+  if access.unlink_refusal(tx.user_id, tx.role, member) is some(reason) {
+    fail calls.forbidden(reason)
+  }
+
+  db.sign_ins.remove(account_id)
+  if member.invited and member.role == 0 {
+    members.withdraw_invitation(edit tx, account_id, members.as_staff(staff), database)
+    db.names.remove(account_id)
+  }
+}

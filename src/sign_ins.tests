@@ -1,0 +1,119 @@
+import test_tabs { css }
+import extra/data_table { Query }
+import server/scenarios { TestClient, anonymous, checkpoint }
+import ./account { as_manager, mailed_code, signed_in }
+import ./drivers { add_driver }
+import ./history
+import ./main { play }
+import ./people { id_of, invited, new_clerk }
+import ./records
+import ./reset
+import ./scale { rate }
+
+with scenarios
+
+// Returns a driver who has been listed and has signed in, and their record's id.
+pub fn new_driver(clerk: TestClient, name: Str) -> (TestClient, Text) {
+  (id, since) = (add_driver(clerk, name), checkpoint())
+  clerk.send(Server.sign_ins.give(id, "{name}@example.com"))
+  anonymous().send(Server.reset.set_password(mailed_code(name, since), "a-password"))
+  (signed_in(name), id)
+}
+
+fn removal(staff: TestClient, driver_id: Str) -> calls.ExportCall<()> {
+  shown = staff.send(Server.sign_ins.of_driver(driver_id)) else panic("they have none")
+  Server.sign_ins.remove(Seen.of(shown.sign_in))
+}
+
+test "a clerk corrects a mistyped address, and the driver then sees their record" with test_tabs {
+  play(() => {
+    (cy, since) = (new_clerk("cy"), checkpoint())
+    dan = add_driver(cy, "Dan Reyes")
+    rate(cy, dan, "3..")
+    tab = cy.open_tab("/scale/{dan}")
+    tab.type("Driver's email", "don@example.com")
+    tab.click("Give a sign-in")
+    strangers_code = mailed_code("don", since)
+    tab.click("Remove")
+    tab.click("Remove it")
+    expect anonymous().send(Server.reset.set_password(strangers_code, "a-password")) fails _
+
+    tab.type("Driver's email", "dan@example.com")
+    tab.click("Give a sign-in")
+    _ = mailed_code("dan", since)
+    again = checkpoint()
+    tab.click("Send again")
+    anonymous().send(Server.reset.set_password(mailed_code("dan", again), "a-password"))
+
+    cab = signed_in("dan").open_tab("/", browser: "phone")
+    expect cab.texts(css("h1, .banner h2")) == ["Dan Reyes", "You'll get a warning"]
+    expect cab.texts(css(".shell > header nav a")) == ["My record", "Rules"]
+    expect cab.texts(css(".history td:nth-child(2) small"))[0] == "9:00 AM"
+  })
+}
+
+test "someone else's record is refused as if it didn't exist" {
+  play(() => {
+    cy = new_clerk("cy")
+    ((dan, _), (_, eve_id)) = (new_driver(cy, "dan"), new_driver(cy, "eve"))
+    id = each(eve_id, "nobody")
+    expect dan.send(Server.records.get(id)) fails e and e.message == "That record wasn't found."
+    expect dan.send(Server.history.page(id, Query {})) fails e and e.kind is :not_found
+    expect anonymous().send(Server.records.get(id)) fails e and e.kind is :signed_out
+  })
+}
+
+test "a driver has one sign-in, and a sign-in has one driver" {
+  play(() => {
+    manager = as_manager()
+    ((_, dan), eve) = (new_driver(manager, "dan"), add_driver(manager, "eve"))
+    expect manager.send(
+      Server.sign_ins.give(dan, each("dan@example.com", "new@example.com"))
+    ) fails e and e.message == "dan already has a sign-in."
+    expect manager.send(Server.sign_ins.give(eve, "DAN@example.com")) fails e
+      and e.message == "That address belongs to another driver."
+  })
+}
+
+test "only a manager removes a sign-in that's in use, or links an account that exists" {
+  play(() => {
+    (manager, cy) = (as_manager(), new_clerk("cy"))
+    (dan, id) = new_driver(cy, "dan")
+    expect cy.send(Server.sign_ins.of_driver(id))?.may_remove == false
+    expect cy.send(removal(cy, id)) fails e and e.kind is :forbidden
+    manager.send(removal(manager, id))
+    expect dan.send(Server.records.get(id)) fails e and e.kind is :not_found
+
+    expect cy.send(Server.sign_ins.give(id, "dan@example.com")) fails e and e.kind is :forbidden
+    manager.send(Server.sign_ins.give(id, "dan@example.com"))
+    expect dan.send(Server.records.get(id)).details.name == "dan"
+  })
+}
+
+test "a driver who joins the staff can't rate their own visits, or cut loose from their record" {
+  play(() => {
+    manager = as_manager()
+    (dan, id) = new_driver(manager, "dan")
+    manager.send(Server.people.set_role(id_of(manager, "dan"), :manager))
+    expect rate(dan, id, ".") fails e and e.message.contains("your own visit")
+    expect dan.send(removal(dan, id)) fails e and e.kind is :forbidden
+  })
+}
+
+test "withdrawing a driver's invitation on the People screen frees their record" {
+  play(() => {
+    manager = as_manager()
+    id = add_driver(manager, "dan")
+    manager.send(Server.sign_ins.give(id, "dan@example.com"))
+    manager.send(Server.people.withdraw(id_of(manager, "dan")))
+    manager.send(Server.sign_ins.give(id, "other@example.com"))
+    expect manager.send(Server.sign_ins.of_driver(id))?.sign_in.email == "other@example.com"
+  })
+}
+
+test "an account that has no record says so" with test_tabs {
+  play(() => {
+    tab = invited("dan", :driver).0.open_tab("/")
+    expect tab.has_text(css("main"), "No driver's record is linked to your account.")
+  })
+}
