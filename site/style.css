@@ -108,3 +108,10 @@
 .rating .clean:hover { border-color: var(--go); background: var(--go); color: white }
 .fault-buttons { display: grid; grid-template-columns: repeat(auto-fit, minmax(14rem, 1fr)); gap: .5rem }
 .fault-buttons button { justify-content: space-between; height: auto; min-height: 3.5rem; text-align: start; white-space: normal }
+
+/* Contests */
+.mark > button { justify-self: start }
+.thread { display: grid; gap: .5rem; padding-top: .75rem; border-top: 1px solid var(--border) }
+.thread > * { margin: 0 }
+.said { margin: 0; padding: .6rem .8rem; border: 0; border-radius: var(--radius); background: var(--secondary); color: inherit }
+.said small { color: var(--muted-foreground) }

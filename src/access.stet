@@ -6,7 +6,7 @@ import server/members { Member }
 import server/private_rows
 import server/private_rows { Reader }
 import ./roles
-import ./rows { Driver, Visit }
+import ./rows { Contest, Driver, Visit }
 import ./standing { Outcome }
 import ./state { State }
 
@@ -55,7 +55,9 @@ pub fn unlink_refusal(user_id: Str, rank: Int, account: Member) -> Str? {
 pub check OpenRecord {
   reader: Reader,
   pub readonly driver: Driver,
+  pub readonly is_own: Bool,
   pub readonly shows_clerks: Bool,
+  shows_words: Bool,
 }
 
 pub fn open_record(db: State, user: User, driver_id: Str) -> OpenRecord {
@@ -64,13 +66,27 @@ pub fn open_record(db: State, user: User, driver_id: Str) -> OpenRecord {
     == (db.drivers.has(driver_id) and (user.role >= 1 or db.sign_ins.get(user.id) == driver_id))
   claim if succeeds { result.reader.owner == driver_id }
 
+  // What's written in a contest is for its driver and the managers.
+  claim if succeeds {
+    result.shows_words == (user.role >= 5 or db.sign_ins.get(user.id) == driver_id)
+  }
+
   driver = db.drivers.get(driver_id) else fail no_such_record()
-  if not roles.is_staff(user.role) and not is_own(db, user.id, driver_id) { fail no_such_record() }
+  is_theirs = is_own(db, user.id, driver_id)
+  if not is_theirs and not roles.is_staff(user.role) { fail no_such_record() }
   OpenRecord {
     reader: private_rows.read_as(driver_id),
     driver,
+    is_own: is_theirs,
     shows_clerks: roles.is_staff(user.role),
+    shows_words: is_theirs or roles.is_manager(user.role),
   }
+}
+
+pub fn record_to_contest(db: State, user: User, tx: Tx) -> OpenRecord {
+  driver_id =
+    db.sign_ins.get(tx.user_id) else fail calls.forbidden("Only a driver can contest a mark.")
+  open_record(db, user, driver_id)
 }
 
 pub fn all_records(db: State, staff: Staff) -> List<OpenRecord> {
@@ -92,6 +108,22 @@ pub fn OpenRecord.visit(self, db: State, number: Int) -> Visit? {
 // `position` is the visit's place in `outcomes`.
 pub fn OpenRecord.visit_at(self, db: State, position: Size) -> Visit {
   @visit(db, position + 1) else panic("a driver's visits are numbered with no gaps")
+}
+
+pub fn OpenRecord.contested_at(self, db: State, number: Int) -> Moment? {
+  @any_contest(db, number)?.at
+}
+
+// Returns none to a clerk, who isn't shown what was written.
+pub fn OpenRecord.contest(self, db: State, number: Int) -> Contest? {
+  claim if result is not none { @shows_words }
+
+  if @shows_words { @any_contest(db, number) } else { none }
+}
+
+fn OpenRecord.any_contest(self, db: State, number: Int) -> Contest? {
+  stored = try db.contests.get((@driver_id(), number))
+  stored.read(@reader)
 }
 
 // What came of each of the driver's visits, oldest first.

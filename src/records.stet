@@ -12,6 +12,7 @@ import ./state { State }
 // their last few visits, in the same order, with 0 for one that counts as clean.
 pub data Record {
   driver_id: Text,
+  is_own: Bool,
   details: Details,
   summary: Summary,
   marks: List<ShownMark>,
@@ -23,13 +24,25 @@ pub data Record {
 // The counts are of further clean visits. `visits_to_ease` is how many bring a milder handling.
 pub data Summary { points: Int, handling: Handling, visits_to_ease: Int, visits_to_clear: Int }
 
-pub data ShownMark { key visit: Int, at: Moment, fault: Text, points: Int, note: Text, fate: Fate }
+pub data ShownMark {
+  key visit: Int,
+  at: Moment,
+  fault: Text,
+  points: Int,
+  note: Text,
+  fate: Fate,
+  contest: ShownContest?,
+}
 
 pub type Fate = remaining(Progress) | worked_off(Moment)
 
 // The clean visits that have gone toward a mark, and how many more will erase it. A mark that's
 // behind others in the queue needs theirs too.
 pub data Progress { done: Int, needed: Int }
+
+// A clerk gets no `words`.
+pub data ShownContest { at: Moment, words: Words? }
+pub data Words { reason: Text }
 
 const latest_count = 20
 
@@ -45,6 +58,7 @@ fn shown_record(db: State, record: OpenRecord) -> Record {
   outcomes = record.outcomes(db)
   Record {
     driver_id: record.driver_id(),
+    is_own: record.is_own,
     details: Details(record.driver),
     summary: summary(db.policy, outcomes),
     marks: marks(db, record, outcomes),
@@ -88,11 +102,19 @@ fn marks(db: State, record: OpenRecord, outcomes: [Outcome]) -> List<ShownMark> 
       points: mark.fault.points,
       note: mark.note,
       fate,
+      contest: shown_contest(db, record, position + 1),
     })
   }
 
   shown.sort_by(mark => mark.visit)
   shown
+}
+
+fn shown_contest(db: State, record: OpenRecord, visit: Int) -> ShownContest? {
+  ShownContest {
+    at: try record.contested_at(db, visit),
+    words: record.contest(db, visit).map(contest => Words { reason: contest.reason }),
+  }
 }
 
 // What has become of each mark, by its visit's position.

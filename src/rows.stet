@@ -52,3 +52,11 @@ pub VisitIndexes is store.Indexes<VisitKey, Private<Visit>> {
     @time.add(stored.read_for_index(@time).at)
   }
 }
+
+// ## Contests
+
+pub type Reason = Text
+  where not it.is_blank() and it.char_count() <= 1_000, "Say why, in up to 1,000 characters."
+
+// It has the same key as its visit, so there's room for only one.
+pub data Contest { at: Moment, reason: Reason }

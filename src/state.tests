@@ -11,6 +11,7 @@ table role_of(user_id: Str) -> Role {
 
 fn driver_named(name: Name) -> Driver { Driver { name, haulier: "Tor Haulage", plate: "AB 123" } }
 
+// Dan's first and third visits were marked, and he has contested the first.
 fn sample_state() -> State {
   var sample = State {}
   sample.drivers.insert("d1", driver_named("Dan"))
@@ -18,6 +19,9 @@ fn sample_state() -> State {
   sample.sign_ins.insert("dan", "d1")
   sample.sign_ins.insert("max", "d2")
   put_visit(edit sample, 1, marked_by("cy"))
+  put_visit(edit sample, 2, Visit { ..marked_by("cy"), mark: none })
+  put_visit(edit sample, 3, marked_by("cy"))
+  put_contest(edit sample, 1, waiting())
   sample
 }
 
@@ -27,6 +31,12 @@ fn marked_by(clerk_id: Str, fault: policy.Fault = policy.usual().faults[0]) -> V
 
 fn put_visit(edit db: State, number: Int, visit: Visit, owner: Str = "d1") {
   db.visits.put(("d1", number), Private(owner, visit))
+}
+
+fn waiting() -> Contest { Contest { at: Moment.epoch(), reason: "It was covered." } }
+
+fn put_contest(edit db: State, number: Int, contest: Contest) {
+  db.contests.put(("d1", number), Private("d1", contest))
 }
 
 fn is_allowed(user_id: Str, make_edit: fn(edit State)) -> Bool {
@@ -63,17 +73,17 @@ test "only a manager changes the policy" {
 }
 
 test "staff rate a visit in their own name, as it happens" {
-  expect is_allowed("cy", db => put_visit(edit db, 2, marked_by("cy")))
-  expect not is_allowed("dan", db => put_visit(edit db, 2, marked_by("dan")))
-  expect not is_allowed("cy", db => put_visit(edit db, 2, marked_by("cleo")))
-  expect not is_allowed("cy", db => put_visit(edit db, 2, marked_by("cy"), owner: "d2"))
+  expect is_allowed("cy", db => put_visit(edit db, 4, marked_by("cy")))
+  expect not is_allowed("dan", db => put_visit(edit db, 4, marked_by("dan")))
+  expect not is_allowed("cy", db => put_visit(edit db, 4, marked_by("cleo")))
+  expect not is_allowed("cy", db => put_visit(edit db, 4, marked_by("cy"), owner: "d2"))
 
-  expect not is_allowed("cy", db => put_visit(edit db, each(0, 3), marked_by("cy")))
+  expect not is_allowed("cy", db => put_visit(edit db, each(0, 5), marked_by("cy")))
 
   backdated = Visit { ..marked_by("cy"), at: Moment.epoch() - 1h }
-  expect not is_allowed("cy", db => put_visit(edit db, 2, backdated))
+  expect not is_allowed("cy", db => put_visit(edit db, 4, backdated))
   harsher = policy.Fault { ..policy.usual().faults[0], points: 20 }
-  expect not is_allowed("cy", db => put_visit(edit db, 2, marked_by("cy", fault: harsher)))
+  expect not is_allowed("cy", db => put_visit(edit db, 4, marked_by("cy", fault: harsher)))
 }
 
 test "nobody rates their own visit" {
@@ -85,4 +95,20 @@ test "a visit is never rewritten" {
   cleaned = Visit { ..marked_by("cy"), mark: none }
   expect not is_allowed(each("cy", "mo"), db => put_visit(edit db, 1, cleaned))
   expect not is_allowed("mo", db => db.visits.remove(("d1", 1)))
+}
+
+test "only its driver contests a mark" {
+  expect is_allowed("dan", db => put_contest(edit db, 3, waiting()))
+  expect not is_allowed(each("eve", "cy", "mo", "max"), db => put_contest(edit db, 3, waiting()))
+  expect not is_allowed("dan", db => put_contest(edit db, each(2, 4), waiting()))
+}
+
+test "a mark is contested only once" {
+  who = each("dan", "mo")
+  expect not is_allowed(who, db => put_contest(edit db, 1, Contest {
+    ..waiting(),
+    reason: "Again",
+  }))
+
+  expect not is_allowed(who, db => db.contests.remove(("d1", 1)))
 }

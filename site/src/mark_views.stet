@@ -3,6 +3,7 @@ import icons { Icon }
 import locale
 import ../../share/working_off { visits_per_mark }
 import ../../src/records { Progress, Record, ShownMark }
+import ./contest_views { ContestButton, ContestThread }
 import ./handling { points_text }
 import ./standing_views { more_visits }
 
@@ -12,7 +13,7 @@ pub view RemainingMarks(record: Record) {
   <section class="stack remaining">
     <h2>"Marks to work off"</h2>
     if @remaining.is_empty() { <p class="empty">"None. The record is clear."</p> }
-    for mark in @remaining { <MarkCard mark={mark}/> }
+    for mark in @remaining { <MarkCard mark={mark} is_own={record.is_own}/> }
   </section>
 }
 
@@ -25,7 +26,9 @@ pub view PastMarks(record: Record) {
   if not @past.is_empty() {
     <section class="stack past">
       <h2>"Past marks"</h2>
-      for i, mark in @past if @shows_all or i < first_past_marks { <MarkCard mark={mark}/> }
+      for i, mark in @past if @shows_all or i < first_past_marks {
+        <MarkCard mark={mark} is_own={record.is_own}/>
+      }
       if not @shows_all and @past.size > first_past_marks {
         <button on.click={@shows_all = true}>"Show all {@past.size} past marks"</button>
       }
@@ -33,12 +36,17 @@ pub view PastMarks(record: Record) {
   }
 }
 
-view MarkCard(mark: ShownMark) {
+view MarkCard(mark: ShownMark, is_own: Bool) {
   <article class="card mark" tabindex="-1">
     <MarkHeading mark={mark}/>
     match mark.fate {
       :remaining(progress) => <ProgressLine progress={progress}/>
       :worked_off(at) => <p class="fate">"Worked off on {locale.moment_date(at)}"</p>
+    }
+    if mark.contest is some(contest) {
+      <ContestThread contest={contest}/>
+    } else if is_own {
+      <ContestButton mark={mark}/>
     }
   </article>
 }

@@ -1,0 +1,60 @@
+// Contesting a mark, and what has come of that.
+import locale
+import widgets/dialog
+import widgets/toasts
+import ../../src/contests
+import ../../src/records { ShownContest, ShownMark }
+
+pub view ContestButton(mark: ShownMark) {
+  var is_open = false
+
+  <button
+    class="small"
+    aria-label="Contest the mark from visit {mark.visit}"
+    on.click={@is_open = true}
+  >
+    "Contest this mark"
+  </button>
+  if @is_open {
+    <dialog.Dialog aria-label="Contest a mark" on.close={@is_open = false}>
+      <form
+        on.submit={
+          await Server.contests.raise(mark.visit, form)
+          toasts.show("Your contest has gone to the site manager.", kind: :success)
+        }
+      >
+        <hgroup>
+          <h2>"Contest “{mark.fault}”"</h2>
+          <p>{locale.date_time(mark.at)}</p>
+        </hgroup>
+        <label>
+          "Why is it wrong?"
+          <textarea name="reason" rows="5" required autofocus></textarea>
+        </label>
+        <p class="muted">
+          "You can do this only once, so say all that matters. The site manager reads it, and the clerks don't."
+        </p>
+        <footer>
+          <button type="button" on.click={@is_open = false}>"Not now"</button>
+          <button class="primary">"Send contest"</button>
+        </footer>
+      </form>
+    </dialog.Dialog>
+  }
+}
+
+pub view ContestThread(contest: ShownContest) {
+  <div class="thread">
+    <p class="status warning">"Contested, and waiting for the manager"</p>
+    if contest.words is some(words) {
+      <Said who="Driver" at={contest.at} text={words.reason}/>
+    }
+  </div>
+}
+
+pub view Said(who: Str, at: Moment, text: Str) {
+  <blockquote class="said">
+    <small>"{who} · {locale.moment_date(at)}"</small>
+    <p class="written">{text}</p>
+  </blockquote>
+}

@@ -1,0 +1,83 @@
+// The rules that every change has to follow. Nothing is saved if one is broken, and each
+// `proved require` has `stet prove` show that no mutation can break that rule.
+part of state
+
+pub State is saved_state.Stored {
+  keeps_members = true
+  keeps_jobs = true
+  staff_role = Role.clerk.rank()
+
+  fn rules(before: State, after: State, edit tx: saved_state.Tx) {
+    State { names, drivers, sign_ins, policy: new_policy, visits, contests } = after
+    is_staff = roles.is_staff(tx.role)
+
+    // ## People and policy
+
+    only_own_name = names.all_changes(before.names, (id, _, _) => is_staff or id == tx.user_id)
+    tx.guard_rule("only staff set someone else's name", only_own_name)
+
+    staff_list_drivers =
+      drivers.all_changes(before.drivers, (_, _, driver) => is_staff and driver is not none)
+    kept_drivers =
+      tx.keeps_rule("only staff add or edit a driver, and none is removed", staff_list_drivers)
+    proved require kept_drivers
+
+    staff_link = sign_ins.all_changes(before.sign_ins, (id, _, _) => is_staff and id != tx.user_id)
+    tx.guard_rule("only staff give or remove a sign-in, and never their own", staff_link)
+
+    manager_sets_policy = new_policy == before.policy or roles.is_manager(tx.role)
+    kept_policy = tx.keeps_rule("only a manager changes the policy", manager_sets_policy)
+    proved require kept_policy
+
+    // ## Visits
+
+    fairly_rated = visits.all_changes(before.visits, (key, was, now) => {
+      was is not none or is_fair_rating(before, tx, key, opened(key, now))
+    })
+
+    kept_ratings =
+      tx.keeps_rule("staff rate a visit in their own name, as it happens", fairly_rated)
+    proved require kept_ratings
+
+    never_rewritten = visits.all_old_rows(before.visits, _ => false)
+    kept_visits = tx.keeps_rule("a visit is never rewritten", never_rewritten)
+    proved require kept_visits
+
+    // ## Contests
+
+    fairly_raised = contests.all_changes(before.contests, (key, was, now) => {
+      was is not none or is_fair_contest(before, tx, key, opened(key, now))
+    })
+
+    kept_raising = tx.keeps_rule("only its driver contests a mark", fairly_raised)
+    proved require kept_raising
+
+    only_once = contests.all_old_rows(before.contests, _ => false)
+    kept_once = tx.keeps_rule("a mark is contested only once", only_once)
+    proved require kept_once
+  }
+}
+
+// Returns what's in a row, unless it's missing or is filed under someone other than its owner.
+fn opened<T: Copy + Owned>(key: VisitKey, stored: Private<T>?) -> T? {
+  (try stored).read(private_rows.read_as(key.0))
+}
+
+fn is_the_driver(before: State, tx: saved_state.Tx, key: VisitKey) -> Bool {
+  before.sign_ins.get(tx.user_id) == key.0
+}
+
+fn is_fair_rating(before: State, tx: saved_state.Tx, key: VisitKey, added: Visit?) -> Bool {
+  visit = added else return false
+  if visit.mark is some(mark) and not before.policy.faults.has(mark.fault) { return false }
+
+  is_next = before.drivers.has(key.0) and key.1 == before.visits.count_under(key.0) + 1
+  may_rate = roles.is_staff(tx.role) and not is_the_driver(before, tx, key)
+  is_next and may_rate and visit.clerk_id == tx.user_id and visit.at == tx.now
+}
+
+fn is_fair_contest(before: State, tx: saved_state.Tx, key: VisitKey, added: Contest?) -> Bool {
+  contest = added else return false
+  is_marked = opened(key, before.visits.get(key))?.mark is not none
+  is_marked and is_the_driver(before, tx, key) and contest.at == tx.now
+}
