@@ -82,6 +82,7 @@
 .mark hgroup p { font-size: .85rem }
 .remaining .mark { border-inline-start: 4px solid var(--stop) }
 .past .mark { background: none; box-shadow: none }
+.canceled :is(h3, .worth) { text-decoration: line-through }
 .written { white-space: pre-line; overflow-wrap: anywhere }
 .fate { color: var(--muted-foreground); font-size: .9rem }
 .progress { display: flex; flex-wrap: wrap; align-items: center; gap: .4rem .75rem }

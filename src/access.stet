@@ -6,7 +6,7 @@ import server/members { Member }
 import server/private_rows
 import server/private_rows { Reader }
 import ./roles
-import ./rows { Contest, Driver, Visit }
+import ./rows { Contest, Driver, Verdict, Visit }
 import ./standing { Outcome }
 import ./state { State }
 
@@ -23,6 +23,13 @@ fn is_own(db: State, user_id: Str, driver_id: Str) -> Bool { db.sign_ins.get(use
 pub fn check_may_rate(db: State, tx: Tx, driver_id: Str) {
   if is_own(db, tx.user_id, driver_id) {
     fail calls.forbidden("You can't rate your own visit. Ask another clerk.")
+  }
+}
+
+pub fn check_may_decide(db: State, tx: Tx, driver_id: Str) {
+  check_manager(tx.role)
+  if is_own(db, tx.user_id, driver_id) {
+    fail calls.forbidden("You can't decide your own contest. Ask another manager.")
   }
 }
 
@@ -110,8 +117,13 @@ pub fn OpenRecord.visit_at(self, db: State, position: Size) -> Visit {
   @visit(db, position + 1) else panic("a driver's visits are numbered with no gaps")
 }
 
-pub fn OpenRecord.contested_at(self, db: State, number: Int) -> Moment? {
-  @any_contest(db, number)?.at
+// How a contest stands, which anyone who can open the record may know. `verdict` is none while it's
+// waiting.
+pub data ContestStatus { at: Moment, verdict: Verdict? }
+
+pub fn OpenRecord.contest_status(self, db: State, number: Int) -> ContestStatus? {
+  contest = try @any_contest(db, number)
+  ContestStatus { at: contest.at, verdict: contest.decision?.verdict }
 }
 
 // Returns none to a clerk, who isn't shown what was written.
@@ -130,6 +142,7 @@ fn OpenRecord.any_contest(self, db: State, number: Int) -> Contest? {
 pub fn OpenRecord.outcomes(self, db: State) -> List<Outcome> {
   db.visits.all().under(@driver_id()).map(row => row.read(stored => {
     visit = stored.read(@reader) else panic("a visit is filed under its owner")
-    if visit.mark is some(mark) { Outcome.marked(mark.fault.points) } else { Outcome.clean }
+    if visit.mark is none { return Outcome.clean }
+    visit.outcome(@contest_status(db, row.key().1)?.verdict)
   }))
 }

@@ -2,6 +2,7 @@ import server/access_test { Customer }
 import server/scenarios { anonymous }
 import server/two_worlds
 import ./account { as_manager }
+import ./contests { contest, rule_on }
 import ./main { play }
 import ./people { invited, new_clerk }
 import ./scale { rate }
@@ -31,19 +32,23 @@ test "only a manager can tell what a clerk's email address is" with scenarios {
   })
 }
 
-const only_for_managers = "/_calls/people/* /_calls/site_rules/change"
+const only_for_managers = "/_calls/contests/* /_calls/people/* /_calls/site_rules/change"
 
 // This is called for each of two drivers, on one server.
 fn set_up_users(name: Str) -> Customer {
   (manager, clerk) = (as_manager(), new_clerk("clerk-{name}"))
   ((driver, id), (signed_out, _)) = (new_driver(clerk, name), invited("old-{name}", :driver))
-  rate(clerk, id, "3.4")
+  rate(clerk, id, "3.42")
+  contest(driver, 1, "{name} had it covered.")
+  contest(driver, 3, "{name} got no directions.")
   expect signed_out.post("/_calls/sign_out", "").status() == 204
   (leaver, leaver_id) = invited("left-{name}", :clerk)
+  rule_on(manager, id, 1, :upheld)
   Customer {
     people: [driver],
     staff: [copy manager, copy clerk],
     staff_only: [
+      "/_calls/contests/decide",
       "/_calls/drivers/*",
       "/_calls/people/*",
       "/_calls/scale/*",

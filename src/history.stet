@@ -15,6 +15,7 @@ pub data Line {
   key visit: Int,
   at: Moment,
   fault: Text?,
+  is_canceled: Bool,
   effect: Text,
   points_after: Int,
   clerk: Text?,
@@ -37,6 +38,7 @@ fn line(db: State, record: OpenRecord, position: Size, step: Step) -> Line {
     visit: position + 1,
     at: visit.at,
     fault: visit.mark.map(mark => Text(mark.fault.name)),
+    is_canceled: visit.mark is not none and step.effect is not :added_mark(_),
     effect: describe(step.effect),
     points_after: step.points_after,
     clerk: if record.shows_clerks { account.name_of(db, visit.clerk_id) } else { none },

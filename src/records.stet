@@ -2,8 +2,10 @@
 import server/backend { User }
 import ./access
 import ./access { OpenRecord }
+import ./account
 import ./drivers { Details }
 import ./policy { Handling, Policy }
+import ./rows { Contest, Verdict }
 import ./standing
 import ./standing { Outcome, Standing }
 import ./state { State }
@@ -34,15 +36,16 @@ pub data ShownMark {
   contest: ShownContest?,
 }
 
-pub type Fate = remaining(Progress) | worked_off(Moment)
+pub type Fate = remaining(Progress) | worked_off(Moment) | canceled
 
 // The clean visits that have gone toward a mark, and how many more will erase it. A mark that's
 // behind others in the queue needs theirs too.
 pub data Progress { done: Int, needed: Int }
 
 // A clerk gets no `words`.
-pub data ShownContest { at: Moment, words: Words? }
-pub data Words { reason: Text }
+pub data ShownContest { at: Moment, verdict: Verdict?, words: Words? }
+pub data Words { reason: Text, reply: Reply? }
+pub data Reply { manager: Text, at: Moment, text: Text }
 
 const latest_count = 20
 
@@ -111,16 +114,29 @@ fn marks(db: State, record: OpenRecord, outcomes: [Outcome]) -> List<ShownMark> 
 }
 
 fn shown_contest(db: State, record: OpenRecord, visit: Int) -> ShownContest? {
+  status = try record.contest_status(db, visit)
   ShownContest {
-    at: try record.contested_at(db, visit),
-    words: record.contest(db, visit).map(contest => Words { reason: contest.reason }),
+    at: status.at,
+    verdict: status.verdict,
+    words: record.contest(db, visit).map(contest => words(db, contest)),
   }
+}
+
+fn words(db: State, contest: Contest) -> Words {
+  reply = contest.decision.map(decision => Reply {
+    manager: account.name_of(db, decision.manager_id),
+    at: decision.at,
+    text: decision.reply,
+  })
+
+  Words { reason: contest.reason, reply }
 }
 
 // What has become of each mark, by its visit's position.
 fn fates(db: State, record: OpenRecord, outcomes: [Outcome]) -> Map<Size, Fate> {
   var found = Map<Size, Fate>()
   for position, step in standing.steps(outcomes) {
+    if outcomes[position] is :canceled { found[position] = :canceled }
     if step.effect is :erased(mark) {
       found[mark.position] = :worked_off(record.visit_at(db, position).at)
     }

@@ -3,6 +3,7 @@ import unicode
 import server/private_rows { Private }
 import server/store
 import ./policy { Fault }
+import ./standing { Outcome }
 
 pub type Name = Text
   where not it.is_blank() and it.char_count() <= 100, "Enter a name of up to 100 characters."
@@ -58,5 +59,19 @@ pub VisitIndexes is store.Indexes<VisitKey, Private<Visit>> {
 pub type Reason = Text
   where not it.is_blank() and it.char_count() <= 1_000, "Say why, in up to 1,000 characters."
 
+pub type Verdict = upheld | canceled
+
+pub data Decision { verdict: Verdict, reply: Note, manager_id: Text, at: Moment }
+
 // It has the same key as its visit, so there's room for only one.
-pub data Contest { at: Moment, reason: Reason }
+pub data Contest { at: Moment, reason: Reason, decision: Decision? = none }
+
+// A visit's row never changes. This is what makes a canceled mark count as a clean visit.
+pub fn Visit.outcome(self, verdict: Verdict?) -> Outcome {
+  claim (result is :clean) == (@mark is none)
+  claim (result is :canceled) == (@mark is not none and verdict is some(:canceled))
+  claim if result is :marked(points) { @mark?.fault.points == points }
+
+  mark = @mark else return :clean
+  if verdict is some(:canceled) { :canceled } else { :marked(mark.fault.points) }
+}

@@ -52,8 +52,11 @@ pub State is saved_state.Stored {
     kept_raising = tx.keeps_rule("only its driver contests a mark", fairly_raised)
     proved require kept_raising
 
-    only_once = contests.all_old_rows(before.contests, _ => false)
-    kept_once = tx.keeps_rule("a mark is contested only once", only_once)
+    only_once = contests.all_changes(before.contests, (key, was, now) => {
+      was is none or is_fair_decision(before, tx, key, opened(key, was), opened(key, now))
+    })
+
+    kept_once = tx.keeps_rule("a contest only changes once, when a manager decides it", only_once)
     proved require kept_once
   }
 }
@@ -79,5 +82,19 @@ fn is_fair_rating(before: State, tx: saved_state.Tx, key: VisitKey, added: Visit
 fn is_fair_contest(before: State, tx: saved_state.Tx, key: VisitKey, added: Contest?) -> Bool {
   contest = added else return false
   is_marked = opened(key, before.visits.get(key))?.mark is not none
-  is_marked and is_the_driver(before, tx, key) and contest.at == tx.now
+  is_marked and is_the_driver(before, tx, key) and contest.at == tx.now and contest.decision is none
+}
+
+fn is_fair_decision(
+  before: State,
+  tx: saved_state.Tx,
+  key: VisitKey,
+  was: Contest?,
+  now: Contest?,
+) -> Bool {
+  (some(waiting), some(decided)) = (was, now) else return false
+  decision = decided.decision else return false
+  only_decides = waiting == Contest { ..decided, decision: none }
+  may_decide = roles.is_manager(tx.role) and not is_the_driver(before, tx, key)
+  only_decides and may_decide and decision.manager_id == tx.user_id and decision.at == tx.now
 }

@@ -39,8 +39,7 @@ fn put_contest(edit db: State, number: Int, contest: Contest) {
   db.contests.put(("d1", number), Private("d1", contest))
 }
 
-fn is_allowed(user_id: Str, make_edit: fn(edit State)) -> Bool {
-  before = sample_state()
+fn is_allowed(user_id: Str, before: State = sample_state(), make_edit: fn(edit State)) -> Bool {
   var after = copy before
   var tx = saved_state.fake_tx(user_id, Moment.epoch(), role_of(user_id).rank())
   make_edit(edit after)
@@ -103,12 +102,38 @@ test "only its driver contests a mark" {
   expect not is_allowed("dan", db => put_contest(edit db, each(2, 4), waiting()))
 }
 
-test "a mark is contested only once" {
-  who = each("dan", "mo")
-  expect not is_allowed(who, db => put_contest(edit db, 1, Contest {
+fn decided_by(manager_id: Str, verdict: rows.Verdict = :canceled) -> Contest {
+  Contest {
     ..waiting(),
-    reason: "Again",
-  }))
+    decision: rows.Decision { verdict, reply: "", manager_id, at: Moment.epoch() },
+  }
+}
 
+test "a contest is never withdrawn or reworded" {
+  who = each("dan", "mo")
+  reworded = Contest { ..each(waiting(), decided_by(who)), reason: "Again" }
+  expect not is_allowed(who, db => put_contest(edit db, 1, reworded))
   expect not is_allowed(who, db => db.contests.remove(("d1", 1)))
+}
+
+test "only a manager decides a contest, in their own name" {
+  expect is_allowed("mo", db => put_contest(edit db, 1, decided_by("mo")))
+  expect not is_allowed("mo", db => put_contest(edit db, 1, decided_by("max")))
+  who = each("dan", "cy")
+  expect not is_allowed(who, db => put_contest(edit db, each(1, 3), decided_by(who)))
+}
+
+test "nobody decides their own contest" {
+  var start = sample_state()
+  start.contests.put(("d2", 1), Private("d2", waiting()))
+  who = each("mo", "max")
+  decided = Private("d2", decided_by(who))
+  expect is_allowed(who, before: start, db => db.contests.put(("d2", 1), decided)) == (who == "mo")
+}
+
+test "a decision is final" {
+  var start = sample_state()
+  put_contest(edit start, 1, decided_by("mo"))
+  changed = each(waiting(), decided_by("mo", verdict: :upheld))
+  expect not is_allowed("mo", before: start, db => put_contest(edit db, 1, changed))
 }

@@ -45,9 +45,16 @@ pub view ContestButton(mark: ShownMark) {
 
 pub view ContestThread(contest: ShownContest) {
   <div class="thread">
-    <p class="status warning">"Contested, and waiting for the manager"</p>
+    match contest.verdict {
+      none => <p class="status warning">"Contested, and waiting for the manager"</p>
+      some(:upheld) => <p class="status danger">"Contested, and upheld"</p>
+      some(:canceled) => <p class="status success">"Contested, and canceled"</p>
+    }
     if contest.words is some(words) {
       <Said who="Driver" at={contest.at} text={words.reason}/>
+      if words.reply is some(reply) and not reply.text.is_blank() {
+        <Said who={reply.manager} at={reply.at} text={reply.text}/>
+      }
     }
   </div>
 }

@@ -48,7 +48,11 @@ view Cell(line: Line, field: Str) {
       </small>
     }
     "fault" => {
-      <span class.danger={line.fault is not none}>{line.fault else "Clean"}</span>
+      match line.fault {
+        none => <span>"Clean"</span>
+        some(fault) if line.is_canceled => <span><s>{fault}</s>" canceled"</span>
+        some(fault) => <span class="danger">{fault}</span>
+      }
       <small>{line.effect}</small>
     }
     else => "{line.points_after}"

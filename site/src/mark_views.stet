@@ -37,10 +37,11 @@ pub view PastMarks(record: Record) {
 }
 
 view MarkCard(mark: ShownMark, is_own: Bool) {
-  <article class="card mark" tabindex="-1">
+  <article class="card mark" class.canceled={mark.fate is :canceled} tabindex="-1">
     <MarkHeading mark={mark}/>
     match mark.fate {
       :remaining(progress) => <ProgressLine progress={progress}/>
+      :canceled => <p class="fate">"This now counts as a clean visit."</p>
       :worked_off(at) => <p class="fate">"Worked off on {locale.moment_date(at)}"</p>
     }
     if mark.contest is some(contest) {
