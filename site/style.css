@@ -7,6 +7,7 @@
 
 .shell > header { border-bottom: 3px solid #f2b01e }
 .me { display: flex; align-items: center; gap: .5rem; color: inherit; text-decoration: none }
+.badge.count { background: #f2b01e; color: #1c1917; font-weight: 700 }
 .short-form { max-width: 28rem }
 
 /* Signing in */
@@ -41,6 +42,7 @@
 .two-columns { display: grid; grid-template-columns: repeat(auto-fit, minmax(min(100%, 24rem), 1fr)); gap: 2rem; align-items: start; margin-top: 1.75rem }
 .two-columns > .stack { --gap: 2rem }
 .two-columns section.stack { --gap: .75rem; margin: 0; padding: 0; border: 0 }
+@media (width >= 60rem) { .two-columns.uneven { grid-template-columns: 3fr 2fr; gap: 3rem } }
 .driver p { display: flex; flex-wrap: wrap; align-items: center; gap: .6rem; margin-top: .4rem }
 .plate {
   padding: .05em .45em; border: 1.5px solid #292524; border-radius: 4px; background: #fffbeb; color: #1c1917;
@@ -97,7 +99,6 @@
 .history td small { display: block; color: var(--muted-foreground) }
 
 /* The scale. Its controls are large, for a clerk who's looking out of the window. */
-@media (width >= 60rem) { .two-columns.scale { grid-template-columns: 3fr 2fr; gap: 3rem } }
 .finder input { width: 100%; height: 3.5rem; padding-inline: 1rem; font-size: 1.3rem }
 .finder [role=listbox] { max-height: none }
 .finder [role=option] { display: flex; flex-wrap: wrap; align-items: center; gap: .25rem 1rem; padding: .6rem .75rem; cursor: pointer }
@@ -116,3 +117,8 @@
 .thread > * { margin: 0 }
 .said { margin: 0; padding: .6rem .8rem; border: 0; border-radius: var(--radius); background: var(--secondary); color: inherit }
 .said small { color: var(--muted-foreground) }
+.outcomes { display: grid; grid-template-columns: 1fr 1fr; gap: .75rem }
+.outcome { display: grid; align-content: start; gap: .25rem; padding: .6rem .8rem; border: 1px solid var(--border); border-radius: var(--radius) }
+.outcome > * { margin: 0 }
+.outcome small { color: var(--muted-foreground) }
+.outcomes button { height: 2.75rem }

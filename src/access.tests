@@ -32,7 +32,8 @@ test "only a manager can tell what a clerk's email address is" with scenarios {
   })
 }
 
-const only_for_managers = "/_calls/contests/* /_calls/people/* /_calls/site_rules/change"
+const only_for_managers =
+  "/_calls/contest_queue/* /_calls/contests/* /_calls/people/* /_calls/site_rules/change"
 
 // This is called for each of two drivers, on one server.
 fn set_up_users(name: Str) -> Customer {
@@ -48,6 +49,7 @@ fn set_up_users(name: Str) -> Customer {
     people: [driver],
     staff: [copy manager, copy clerk],
     staff_only: [
+      "/_calls/contest_queue/*",
       "/_calls/contests/decide",
       "/_calls/drivers/*",
       "/_calls/people/*",

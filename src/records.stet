@@ -93,7 +93,7 @@ fn marks_to_ease(policy: Policy, now: Standing) -> Size {
   0
 }
 
-fn marks(db: State, record: OpenRecord, outcomes: [Outcome]) -> List<ShownMark> {
+pub fn marks(db: State, record: OpenRecord, outcomes: [Outcome]) -> List<ShownMark> {
   var shown = List<ShownMark>()
   for position, fate in fates(db, record, outcomes) {
     visit = record.visit_at(db, position)

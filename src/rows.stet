@@ -66,6 +66,19 @@ pub data Decision { verdict: Verdict, reply: Note, manager_id: Text, at: Moment 
 // It has the same key as its visit, so there's room for only one.
 pub data Contest { at: Moment, reason: Reason, decision: Decision? = none }
 
+pub data ContestIndexes { waiting: store.Index<Moment>, decided: store.Index<Moment> }
+
+pub ContestIndexes is store.Indexes<VisitKey, Private<Contest>> {
+  fn add_keys(edit self, _key: VisitKey, stored: Private<Contest>) {
+    contest = stored.read_for_index(@waiting)
+    if contest.decision is some(decision) {
+      @decided.add(decision.at)
+    } else {
+      @waiting.add(contest.at)
+    }
+  }
+}
+
 // A visit's row never changes. This is what makes a canceled mark count as a clean visit.
 pub fn Visit.outcome(self, verdict: Verdict?) -> Outcome {
   claim (result is :clean) == (@mark is none)

@@ -11,7 +11,10 @@ import ./policy
 import ./policy { Policy }
 import ./roles
 import ./roles { Role }
-import ./rows { Contest, Driver, DriverIndexes, Name, SignInIndexes, Visit, VisitIndexes, VisitKey }
+import ./rows {
+  Contest, ContestIndexes, Driver, DriverIndexes, Name, SignInIndexes, Visit, VisitIndexes,
+  VisitKey,
+}
 
 pub type State {
   pub names: store.Table<Text, Name> = store.Table(),  // by account id
@@ -22,7 +25,8 @@ pub type State {
 
   // Each of these rows is owned by its driver's id, and is read through access.stet.
   pub visits: store.Table<VisitKey, Private<Visit>, store.InMemory, VisitIndexes> = store.Table(),
-  pub contests: store.Table<VisitKey, Private<Contest>> = store.Table(),
+  pub contests: store.Table<VisitKey, Private<Contest>, store.InMemory, ContestIndexes> =
+    store.Table(),
 }
 
 pub State is store.Tables

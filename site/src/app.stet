@@ -5,6 +5,7 @@ import ../../src/account
 import ./layout { Narrow }
 import ./account_screen
 import ./arrival_screen
+import ./contests_screen
 import ./drivers_screen
 import ./people_screen
 import ./record_screens

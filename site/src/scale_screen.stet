@@ -23,7 +23,7 @@ view ScaleScreen() at "/scale" in Shell {
     <h1>"Who's on the scale?"</h1>
     <NewDriverButton on.add={router.push("/scale/{value}")}/>
   </header>
-  <div class="two-columns scale">
+  <div class="two-columns uneven">
     <section class="stack finder">
       <Combobox
         aria-label="Find a driver"

@@ -3,6 +3,7 @@ import avatar { Avatar }
 import icons { Icon }
 import router
 import ../../src/account
+import ../../src/contest_queue
 import ./layout { Layout }
 
 pub view Shell(children: view()) in Layout {
@@ -19,6 +20,7 @@ pub view Shell(children: view()) in Layout {
           <Tab path="scale" icon={icons.scale}>"Scale"</Tab>
           <Tab path="drivers" icon={icons.truck}>"Drivers"</Tab>
         }
+        if @me.role is :manager { <ContestsTab/> }
         if @me.role is :driver or @me.driver_id is not none {
           <Tab path="record" icon={icons.clipboard_list}>"My record"</Tab>
         }
@@ -44,4 +46,13 @@ view Tab(path: Str, icon: icons.Drawing, children: view()) {
     <Icon name={icon}/>
     children()
   </a>
+}
+
+view ContestsTab() {
+  live waiting = Server.contest_queue.waiting_count()
+
+  <Tab path="contests" icon={icons.gavel}>
+    "Contests"
+    if @waiting is some(count) and count > 0 { <span class="badge count">"{count}"</span> }
+  </Tab>
 }

@@ -1,0 +1,129 @@
+// Where a manager decides the contests.
+import locale
+import widgets/dialog
+import widgets/relative_time { RelativeTime }
+import widgets/toasts
+import ../../src/contest_queue { Case, DecidedCase }
+import ../../src/contests
+import ../../src/records { Summary }
+import ../../src/rows { Note, Verdict }
+import ./contest_views { Said }
+import ./handling { HandlingBadge, points_text }
+import ./shell { Shell }
+
+view ContestsScreen() at "/contests" in Shell {
+  live queue = await Server.contest_queue.get()
+
+  <title>"Contests"</title>
+  <h1>"Contests"</h1>
+  <div class="two-columns uneven">
+    <section class="stack" tabindex="-1">
+      <h2>"Waiting for a decision"</h2>
+      if @queue.waiting.is_empty() { <p class="empty">"Nothing is waiting."</p> }
+      for case in @queue.waiting key (case.driver_id, case.mark.visit) { <CaseCard case={case}/> }
+    </section>
+    <section class="stack decided">
+      <h2>"Latest decisions"</h2>
+      if @queue.decided.is_empty() { <p class="empty">"None yet."</p> }
+      <ul class="list">
+        for case in @queue.decided key (case.driver_id, case.visit) { <DecidedRow case={case}/> }
+      </ul>
+    </section>
+  </div>
+}
+
+view CaseCard(case: Case) {
+  live mark = case.mark
+
+  <article class="card mark case">
+    <header>
+      <hgroup>
+        <h3><a href="/drivers/{case.driver_id}">{case.driver.name}</a>": {@mark.fault}"</h3>
+        <p>"{case.driver.haulier} · Visit {@mark.visit} · {locale.date_time(@mark.at)}"</p>
+      </hgroup>
+      <span class="badge worth">{points_text(@mark.points)}</span>
+    </header>
+    note = if @mark.note.is_blank() { "No note was left." } else { @mark.note }
+    <Said who="Marked by {case.clerk}" at={@mark.at} text={note}/>
+    if @mark.contest is some(contest) and contest.words is some(words) {
+      <Said who={case.driver.name} at={contest.at} text={words.reason}/>
+    }
+    if @mark.fate is :worked_off(_) {
+      <p class="fate">
+        "This mark has been worked off, so canceling it can only help with later ones."
+      </p>
+    }
+    <div class="outcomes">
+      <Outcome label="If upheld" summary={case.if_upheld}/>
+      <Outcome label="If canceled" summary={case.if_canceled}/>
+    </div>
+    if case.may_decide {
+      <DecisionForm case={case}/>
+    } else {
+      <p class="alert">"This is your own contest, so another manager has to decide it."</p>
+    }
+  </article>
+}
+
+view Outcome(label: Str, summary: Summary) {
+  <div class="outcome">
+    <small>{label}</small>
+    <p class="row">
+      <b>{points_text(summary.points)}</b><HandlingBadge handling={summary.handling}/>
+    </p>
+    if summary.points > 0 {
+      <small>
+        "Clear after {summary.visits_to_clear.with_noun("clean visit", "clean visits")}"
+      </small>
+    }
+  </div>
+}
+
+view DecisionForm(case: Case) {
+  live which = "{case.driver.name}'s mark from visit {case.mark.visit}"
+
+  fn decide(verdict: Verdict, reply: Note) {
+    verb = if verdict is :upheld { "Uphold" } else { "Cancel" }
+    detail = "The decision is final, and the mark can't be contested again."
+    if await dialog.confirm(
+      "{verb} {@which}?",
+      detail: detail,
+      accept: "{verb} it",
+      decline: "Go back",
+    ) {
+      await Server.contests.decide(case.driver_id, case.mark.visit, verdict, reply)
+      toasts.show("The mark has been {verdict.name}.", kind: :success)
+    }
+  }
+
+  <form on.submit={await decide(form)}>
+    <label>
+      "Your reply to the driver"
+      <textarea
+        name="reply"
+        rows="2"
+        aria-label="Reply about {@which}"
+        placeholder="Needed if you uphold the mark"
+      ></textarea>
+    </label>
+    <div class="outcomes">
+      <button name="verdict" value="upheld" aria-label="Uphold {@which}">"Uphold the mark"</button>
+      <button name="verdict" value="canceled" aria-label="Cancel {@which}">
+        "Cancel the mark"
+      </button>
+    </div>
+  </form>
+}
+
+view DecidedRow(case: DecidedCase) {
+  <li>
+    <div>
+      <a href="/drivers/{case.driver_id}">{case.driver}</a>
+      <small>"{case.fault} · " <RelativeTime at={case.at} is_past={true}/></small>
+    </div>
+    match case.verdict {
+      :upheld => <span class="status danger">"Upheld"</span>
+      :canceled => <span class="status success">"Canceled"</span>
+    }
+  </li>
+}

@@ -1,0 +1,82 @@
+// What a manager sees of the contests: those that are waiting, and the latest decisions.
+import server/backend { Staff, User }
+import ./access
+import ./account
+import ./drivers { Details }
+import ./records
+import ./records { ShownMark, Summary }
+import ./rows { Verdict, VisitKey }
+import ./state { State }
+
+// `waiting` has the oldest first, and `decided` the newest.
+pub data Queue { waiting: List<Case>, decided: List<DecidedCase> }
+
+pub data Case {
+  driver_id: Text,
+  driver: Details,
+  mark: ShownMark,
+  clerk: Text,
+  if_upheld: Summary,
+  if_canceled: Summary,
+  may_decide: Bool,
+}
+
+pub data DecidedCase {
+  driver_id: Text,
+  visit: Int,
+  driver: Text,
+  fault: Text,
+  verdict: Verdict,
+  at: Moment,
+}
+
+const decided_count = 10
+
+export query get(staff: Staff, db: State) -> Queue {
+  access.check_manager(staff.role)
+  user = User.of_staff(staff)
+  waiting = db.contests.all_by(it => it.waiting).keys()
+  decided = db.contests.all_by(it => it.decided).reversed().limit(decided_count).keys()
+  Queue {
+    waiting: waiting.map(key => waiting_case(db, user, key)),
+    decided: decided.map(key => decided_case(db, user, key)),
+  }
+}
+
+export query waiting_count(staff: Staff, db: State) -> Int {
+  access.check_manager(staff.role)
+  db.contests.all_by(it => it.waiting).count()
+}
+
+fn waiting_case(db: State, user: User, key: VisitKey) -> Case {
+  (driver_id, number) = key
+  record = access.open_record(db, user, driver_id)
+  outcomes = record.outcomes(db)
+  var imagined = copy outcomes
+  imagined[number - 1] = :canceled
+  Case {
+    driver_id,
+    driver: Details(record.driver),
+    mark: records.marks(db, record, outcomes).first_where(mark => mark.visit == number)
+      else panic("only a mark is contested"),
+    clerk: account.name_of(db, record.visit_at(db, number - 1).clerk_id),
+    if_upheld: records.summary(db.policy, outcomes),
+    if_canceled: records.summary(db.policy, imagined),
+    may_decide: not record.is_own,
+  }
+}
+
+fn decided_case(db: State, user: User, key: VisitKey) -> DecidedCase {
+  (driver_id, number) = key
+  record = access.open_record(db, user, driver_id)
+  mark = record.visit(db, number)?.mark else panic("only a mark is contested")
+  decision = record.contest(db, number)?.decision else panic("the index has just listed it")
+  DecidedCase {
+    driver_id,
+    visit: number,
+    driver: record.driver.name,
+    fault: mark.fault.name,
+    verdict: decision.verdict,
+    at: decision.at,
+  }
+}

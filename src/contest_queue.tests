@@ -1,0 +1,76 @@
+import test_tabs { css }
+import server/scenarios { wait }
+import ./account { as_manager }
+import ./contests { contest, rule_on }
+import ./main { play }
+import ./people { id_of, new_clerk }
+import ./scale { rate }
+import ./sign_ins { new_driver }
+
+with scenarios
+
+test "a manager sees what each verdict would do, and works through the queue" with test_tabs {
+  play(() => {
+    cy = new_clerk("cy")
+    ((dan, dan_id), (eve, eve_id)) = (new_driver(cy, "dan"), new_driver(cy, "eve"))
+    rate(cy, dan_id, "34..")
+    rate(cy, eve_id, "1")
+    office = as_manager().open_tab("/contests")
+    expect office.is_visible("Nothing is waiting.") and office.count(css("nav .badge")) == 0
+
+    contest(eve, 1)
+    wait(1m)
+    contest(dan, 2)
+    wait(5s)
+    expect office.texts(css("nav .badge")) == ["2"]
+    expect office.texts(css(".case h3"))
+      == ["eve: Skipped the wheel wash", "dan: Ignoring directions"]
+    expect office.texts(css(".case:nth-of-type(2) .outcome :is(b, .badge, small)")) == [
+      "If upheld", "7 points", "Supervised loading", "Clear after 8 clean visits",
+      "If canceled", "3 points", "Warning", "Clear after 2 clean visits",
+    ]
+
+    office.click("Cancel dan's mark from visit 2")
+    office.click("Cancel it")
+    expect dan.send(Server.records.get(dan_id)).summary.visits_to_clear == 2
+
+    office.click("Uphold eve's mark from visit 1")
+    office.click("Uphold it")
+    expect office.is_visible("Tell the driver why the mark stands.")
+    office.type("Reply about eve's mark from visit 1", "There's mud on the road.")
+    office.click("Uphold eve's mark from visit 1")
+    office.click("Uphold it")
+    expect office.texts(css(".decided a, .decided .status")) == ["eve", "Upheld", "dan", "Canceled"]
+    expect office.is_visible("Nothing is waiting.") and office.count(css("nav .badge")) == 0
+  })
+}
+
+test "a manager whose decision arrives second is told what was decided" with test_tabs {
+  play(() => {
+    manager = as_manager()
+    (dan, id) = new_driver(manager, "dan")
+    rate(manager, id, "3")
+    contest(dan, 1)
+    office = manager.open_tab("/contests")
+    office.click("Cancel dan's mark from visit 1")
+    office.set_network(:late_request(2s))
+    office.click("Cancel it")
+    rule_on(as_manager(), id, 1, :upheld)
+    wait(5s)
+    expect office.has_text(css("body"), "This mark has already been upheld, and that's final.")
+    expect dan.send(Server.records.get(id)).summary.points == 3
+  })
+}
+
+test "the queue is only for managers, who get no buttons for their own contest" with test_tabs {
+  play(() => {
+    (manager, cy) = (as_manager(), new_clerk("cy"))
+    (dan, id) = new_driver(cy, "dan")
+    rate(cy, id, "3")
+    contest(dan, 1)
+    expect cy.open_tab("/contests").is_visible("Only the site manager can do that.")
+    manager.send(Server.people.set_role(id_of(manager, "dan"), :manager))
+    office = dan.open_tab("/contests")
+    expect office.count(css(".case")) == 1 and office.count(css(".case button")) == 0
+  })
+}
