@@ -6,7 +6,7 @@ import server/members { Member }
 import server/private_rows
 import server/private_rows { Reader }
 import ./roles
-import ./rows { Contest, Driver, Verdict, Visit }
+import ./rows { Contest, Driver, Verdict, Visit, VisitKey }
 import ./standing { Outcome }
 import ./state { State }
 
@@ -24,6 +24,28 @@ pub fn check_may_rate(db: State, tx: Tx, driver_id: Str) {
   if is_own(db, tx.user_id, driver_id) {
     fail calls.forbidden("You can't rate your own visit. Ask another clerk.")
   }
+}
+
+// Returns why this member of staff can't take back a rating, or none if they can. The list asks
+// this too, so the page offers only what the server would allow.
+pub fn take_back_refusal(
+  db: State,
+  user_id: Str,
+  now: Moment,
+  key: VisitKey,
+  visit: Visit,
+) -> Str? {
+  if visit.clerk_id != user_id { return "Only the clerk who rated a visit can take it back." }
+  if now > visit.take_back_deadline() { return "A rating can only be taken back for ten minutes." }
+  if key.1 != db.visits.count_under(key.0) {
+    return "The driver has made a later visit, so this one stays."
+  }
+
+  if db.contests.has(key) {
+    return "The driver has contested this mark, so it's for the manager to decide."
+  }
+
+  none
 }
 
 pub fn check_may_decide(db: State, tx: Tx, driver_id: Str) {

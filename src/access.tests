@@ -40,10 +40,10 @@ fn set_up_users(name: Str) -> Customer {
   (manager, clerk) = (as_manager(), new_clerk("clerk-{name}"))
   ((driver, id), (signed_out, _)) = (new_driver(clerk, name), invited("old-{name}", :driver))
   rate(clerk, id, "3.42")
-  contest(driver, 1, "{name} had it covered.")
-  contest(driver, 3, "{name} got no directions.")
   expect signed_out.post("/_calls/sign_out", "").status() == 204
   (leaver, leaver_id) = invited("left-{name}", :clerk)
+  contest(driver, 1, "{name} had it covered.")
+  contest(driver, 3, "{name} got no directions.")
   rule_on(manager, id, 1, :upheld)
   Customer {
     people: [driver],
@@ -53,6 +53,7 @@ fn set_up_users(name: Str) -> Customer {
       "/_calls/contests/decide",
       "/_calls/drivers/*",
       "/_calls/people/*",
+      "/_calls/ratings/*",
       "/_calls/scale/*",
       "/_calls/sign_ins/*",
       "/_calls/site_rules/change",

@@ -1,15 +1,27 @@
 // A driver contests a mark, and a manager upholds or cancels it.
-import calls
+import calls { Seen }
 import server/backend { Staff, Tx, User }
 import server/private_rows { Private }
 import ./access
-import ./rows { Contest, Decision, Note, Reason, Verdict }
+import ./rows { Contest, Decision, Note, Reason, Verdict, Visit }
 import ./state { State }
 
-// The visit is one of the caller's own.
-export mutation raise(user: User, edit db: State, edit tx: Tx, visit: Int, reason: Reason) {
+// One of the caller's own marks, as they saw it. A clerk may have taken it back and given another,
+// whose one contest mustn't be used up by mistake.
+pub data SeenMark { key visit: Int, at: Moment, fault: Text }
+
+export mutation raise(
+  user: User,
+  edit db: State,
+  edit tx: Tx,
+  seen: Seen<SeenMark>,
+  reason: Reason,
+) {
   record = access.record_to_contest(db, user, tx)
-  if record.visit(db, visit)?.mark is none { fail calls.not_found("That visit has no mark.") }
+  visit = seen.value.visit
+  some(Visit { at, mark: some(mark), .. }) = record.visit(db, visit)
+    else fail calls.not_found("That mark isn't on your record. The clerk may have taken it back.")
+  seen.check_unchanged(SeenMark { visit, at, fault: mark.fault.name })
 
   key = (Text(record.driver_id()), visit)
   if db.contests.has(key) {

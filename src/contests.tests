@@ -10,8 +10,16 @@ import ./sign_ins { new_driver }
 
 with scenarios
 
+// The call that contests the mark on this visit. If there's none, it makes one up.
+pub fn contesting(driver: TestClient, visit: Int, reason: Reason) -> calls.ExportCall<()> {
+  marks = driver.send(Server.records.mine())?.marks else []
+  mark = marks.first_where(it => it.visit == visit)
+  seen = SeenMark { visit, at: mark?.at else Moment.epoch(), fault: mark?.fault else "" }
+  Server.contests.raise(Seen.of(seen), reason)
+}
+
 pub fn contest(driver: TestClient, visit: Int, reason: Reason = "It wasn't me.") {
-  driver.send(Server.contests.raise(visit, reason))
+  driver.send(contesting(driver, visit, reason))
 }
 
 pub fn rule_on(manager: TestClient, driver_id: Str, visit: Int, verdict: Verdict) {
@@ -45,7 +53,7 @@ test "a mark is contested once, even from two devices at the same time" {
     cy = new_clerk("cy")
     (dan, id) = new_driver(cy, "dan")
     rate(cy, id, "34")
-    replies = tasks.map_index(2, i => dan.post_call(Server.contests.raise(1, "Reason {i}")))
+    replies = tasks.map_index(2, i => dan.post_call(contesting(dan, 1, "Reason {i}")))
     expect replies.count(reply => reply.status() < 300) == 1
     expect replies.count(reply => reply.contains("only once")) == 1
     contest(dan, 2)
@@ -58,8 +66,8 @@ test "only a mark can be contested, and only by its driver" with test_tabs {
     ((dan, id), (eve, _)) = (new_driver(cy, "dan"), new_driver(cy, "eve"))
     rate(cy, id, "3.")
     expect contest(dan, each(-1, 0, 2, 3)) fails e and e.kind is :not_found
-    expect contest(eve, 1) fails e and e.kind is :not_found
-    expect contest(cy, 1) fails e and e.kind is :forbidden
+    expect eve.send(contesting(dan, 1, "For Dan")) fails e and e.kind is :not_found
+    expect cy.send(contesting(dan, 1, "For Dan")) fails e and e.kind is :forbidden
     expect cy.open_tab("/drivers/{id}").count(css(".mark button")) == 0
     expect dan.send(Server.records.get(id)).marks[0].contest is none
   })

@@ -8,6 +8,7 @@ import ./contests
 import ./drivers
 import ./history
 import ./people
+import ./ratings
 import ./records
 import ./reset
 import ./scale
@@ -30,6 +31,7 @@ pub fn add(edit router: backend.Router) {
   drivers.add_routes(edit router)
   history.add_routes(edit router)
   people.add_routes(edit router)
+  ratings.add_routes(edit router)
   records.add_routes(edit router)
   reset.add_routes(edit router)
   scale.add_routes(edit router)

@@ -39,8 +39,15 @@ pub State is saved_state.Stored {
       tx.keeps_rule("staff rate a visit in their own name, as it happens", fairly_rated)
     proved require kept_ratings
 
-    never_rewritten = visits.all_old_rows(before.visits, _ => false)
-    kept_visits = tx.keeps_rule("a visit is never rewritten", never_rewritten)
+    never_rewritten = visits.all_changes(before.visits, (key, was, now) => {
+      was is none
+        or (now is none
+          and not contests.has(key)
+          and is_fair_take_back(before, tx, key, opened(key, was)))
+    })
+
+    kept_visits =
+      tx.keeps_rule("a visit is never rewritten, and only a slip is taken back", never_rewritten)
     proved require kept_visits
 
     // ## Contests
@@ -77,6 +84,15 @@ fn is_fair_rating(before: State, tx: saved_state.Tx, key: VisitKey, added: Visit
   is_next = before.drivers.has(key.0) and key.1 == before.visits.count_under(key.0) + 1
   may_rate = roles.is_staff(tx.role) and not is_the_driver(before, tx, key)
   is_next and may_rate and visit.clerk_id == tx.user_id and visit.at == tx.now
+}
+
+fn is_fair_take_back(before: State, tx: saved_state.Tx, key: VisitKey, removed: Visit?) -> Bool {
+  visit = removed else return false
+  is_latest = key.1 == before.visits.count_under(key.0)
+  is_latest
+    and roles.is_staff(tx.role)
+    and visit.clerk_id == tx.user_id
+    and tx.now <= visit.at + 10m
 }
 
 fn is_fair_contest(before: State, tx: saved_state.Tx, key: VisitKey, added: Contest?) -> Bool {

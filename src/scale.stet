@@ -5,38 +5,12 @@ import unicode
 import server/backend { Staff, Tx, User }
 import server/private_rows { Private }
 import ./access
-import ./account
 import ./policy { Fault }
-import ./rows { Mark, Note, Visit, VisitKey }
+import ./rows { Mark, Note, Visit }
 import ./state { State }
 
 // A driver as the clerk saw them. The count keeps two clerks from both rating the same visit.
 pub data Arrival { key driver_id: Text, visit_count: Int }
-
-// `fault` is none for a clean visit.
-pub data Rating { driver_id: Text, visit: Int, driver: Text, at: Moment, clerk: Text, fault: Text? }
-
-const latest_count = 8
-
-// The newest comes first.
-export query latest(staff: Staff, db: State) -> List<Rating> {
-  keys = db.visits.all_by(it => it.time).reversed().limit(latest_count).keys()
-  keys.map(key => rating(db, User.of_staff(staff), key))
-}
-
-fn rating(db: State, user: User, key: VisitKey) -> Rating {
-  (driver_id, number) = key
-  record = access.open_record(db, user, driver_id)
-  visit = record.visit(db, number) else panic("the index has just listed it")
-  Rating {
-    driver_id,
-    visit: number,
-    driver: record.driver.name,
-    at: visit.at,
-    clerk: account.name_of(db, visit.clerk_id),
-    fault: visit.mark.map(mark => Text(mark.fault.name)),
-  }
-}
 
 export mutation rate_clean(staff: Staff, edit db: State, edit tx: Tx, seen: Seen<Arrival>) {
   add_visit(staff, edit db, tx, seen, none)

@@ -92,8 +92,18 @@ test "nobody rates their own visit" {
 
 test "a visit is never rewritten" {
   cleaned = Visit { ..marked_by("cy"), mark: none }
-  expect not is_allowed(each("cy", "mo"), db => put_visit(edit db, 1, cleaned))
-  expect not is_allowed("mo", db => db.visits.remove(("d1", 1)))
+  expect not is_allowed(each("cy", "mo"), db => put_visit(edit db, each(1, 3), cleaned))
+}
+
+test "only its clerk takes back a visit, while it's fresh, the latest and uncontested" {
+  expect is_allowed("cy", db => db.visits.remove(("d1", 3)))
+  expect not is_allowed(each("cleo", "mo", "dan"), db => db.visits.remove(("d1", 3)))
+  expect not is_allowed("cy", db => db.visits.remove(("d1", 2)))
+
+  var stale = sample_state(), contested = sample_state()
+  put_visit(edit stale, 3, Visit { ..marked_by("cy"), at: Moment.epoch() - 601s })
+  put_contest(edit contested, 3, waiting())
+  expect not is_allowed("cy", before: each(stale, contested), db => db.visits.remove(("d1", 3)))
 }
 
 test "only its driver contests a mark" {

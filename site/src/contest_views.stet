@@ -1,11 +1,14 @@
 // Contesting a mark, and what has come of that.
+import calls
 import locale
 import widgets/dialog
 import widgets/toasts
-import ../../src/contests
+import ../../src/contests { SeenMark }
 import ../../src/records { ShownContest, ShownMark }
 
 pub view ContestButton(mark: ShownMark) {
+  live shown = SeenMark { visit: mark.visit, at: mark.at, fault: mark.fault }
+  live decision = calls.deciding_on(@shown)
   var is_open = false
 
   <button
@@ -19,7 +22,7 @@ pub view ContestButton(mark: ShownMark) {
     <dialog.Dialog aria-label="Contest a mark" on.close={@is_open = false}>
       <form
         on.submit={
-          await Server.contests.raise(mark.visit, form)
+          await Server.contests.raise(@decision.seen, form)
           toasts.show("Your contest has gone to the site manager.", kind: :success)
         }
       >

@@ -1,27 +1,63 @@
 // What's been rated at the scale lately, by any clerk.
+import calls
+import widgets/dialog
 import widgets/relative_time { RelativeTime }
-import ../../src/scale { Rating }
+import widgets/toasts
+import ../../src/ratings { ListedRating }
 
-pub view LatestRatings(ratings: [Rating]) {
+pub view LatestRatings(latest: [ListedRating]) {
   <section class="stack latest">
     <h2>"Latest ratings"</h2>
-    if ratings.is_empty() {
+    if latest.is_empty() {
       <p class="empty">"Visits will be listed here as they're rated."</p>
     }
     <ul class="list" tabindex="-1">
-      for rating in ratings key (rating.driver_id, rating.visit) { <RatingRow rating={rating}/> }
+      for listed in latest key (listed.rating.driver_id, listed.rating.visit) {
+        <RatingRow listed={listed}/>
+      }
     </ul>
   </section>
 }
 
-view RatingRow(rating: Rating) {
+view RatingRow(listed: ListedRating) {
+  live rating = listed.rating
+  live time_left = listed.time_to_take_back
+  live decision = calls.deciding_on(@rating)
+  var is_too_late = false
+
+  task count_down {
+    restart on @time_left
+
+    @is_too_late = false
+    await sleep(@time_left else 0s)
+    @is_too_late = true
+  }
+
   <li>
     <div>
-      <a href="/drivers/{rating.driver_id}">{rating.driver}</a>
-      <small><RelativeTime at={rating.at} is_past={true}/>" · {rating.clerk}"</small>
+      <a href="/drivers/{@rating.driver_id}">{listed.driver}</a>
+      <small><RelativeTime at={@rating.at} is_past={true}/>" · {listed.clerk}"</small>
     </div>
-    <span class="status {if rating.fault is none { "success" } else { "danger" }}">
-      {rating.fault else "Clean"}
+    <span class="status {if @rating.fault is none { "success" } else { "danger" }}">
+      {@rating.fault else "Clean"}
     </span>
+    if @time_left is not none and not @is_too_late {
+      <button
+        class="small"
+        aria-label="Take back {listed.driver}'s rating"
+        on.click={
+          if await dialog.confirm(
+            "Take back {listed.driver}'s rating?",
+            detail: "The visit comes off their record, and can be rated again.",
+            accept: "Take it back",
+          ) {
+            await Server.ratings.take_back(@decision.seen)
+            toasts.show("The rating has been taken back.")
+          }
+        }
+      >
+        "Take back"
+      </button>
+    }
   </li>
 }

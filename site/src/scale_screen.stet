@@ -8,13 +8,13 @@ import ./handling { HandlingBadge }
 import ./latest_ratings { LatestRatings }
 import ./shell { Shell }
 import ./standing_views { Plate }
-import ../../src/scale
+import ../../src/ratings
 
 const most_offered = 8
 
 view ScaleScreen() at "/scale" in Shell {
   live everyone = await Server.drivers.list()
-  live ratings = await Server.scale.latest()
+  live latest = await Server.ratings.latest()
   var typed = ""
   live found = matching(@everyone, @typed)
 
@@ -44,7 +44,7 @@ view ScaleScreen() at "/scale" in Shell {
         <p class="muted">"And {@found.size - most_offered} more. Type to narrow the list."</p>
       }
     </section>
-    <LatestRatings ratings={@ratings}/>
+    <LatestRatings latest={@latest}/>
   </div>
 }
 

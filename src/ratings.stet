@@ -1,0 +1,57 @@
+// The latest ratings at the scale, and taking back one that was a slip.
+import calls
+import calls { Seen }
+import time
+import server/backend { Now, Staff, Tx, User }
+import ./access
+import ./account
+import ./rows { Visit, VisitKey }
+import ./state { State }
+
+// `fault` is none for a clean visit.
+pub data Rating { driver_id: Text, visit: Int, at: Moment, fault: Text? }
+
+// `time_to_take_back` is none if the reader can't.
+pub data ListedRating {
+  rating: Rating,
+  driver: Text,
+  clerk: Text,
+  time_to_take_back: time.Milliseconds?,
+}
+
+fn Rating.new(key: VisitKey, visit: Visit) -> Rating {
+  fault = visit.mark.map(mark => Text(mark.fault.name))
+  Rating { driver_id: key.0, visit: key.1, at: visit.at, fault }
+}
+
+const latest_count = 10
+
+// The newest comes first.
+export query latest(staff: Staff, db: State, now: Now) -> List<ListedRating> {
+  keys = db.visits.all_by(it => it.time).reversed().limit(latest_count).keys()
+  keys.map(key => listed(db, User.of_staff(staff), now, key))
+}
+
+fn listed(db: State, user: User, now: Moment, key: VisitKey) -> ListedRating {
+  record = access.open_record(db, user, key.0)
+  visit = record.visit(db, key.1) else panic("the index has just listed it")
+  may_take_back = access.take_back_refusal(db, user.id, now, key, visit) is none
+  ListedRating {
+    rating: Rating(key, visit),
+    driver: record.driver.name,
+    clerk: account.name_of(db, visit.clerk_id),
+    time_to_take_back: if may_take_back { visit.take_back_deadline() - now } else { none },
+  }
+}
+
+export mutation take_back(staff: Staff, edit db: State, edit tx: Tx, seen: Seen<Rating>) {
+  key = (copy seen.value.driver_id, seen.value.visit)
+  visit = access.open_record(db, User.of_staff(staff), key.0).visit(db, key.1)
+    else fail calls.not_found("That rating has already been taken back.")
+  seen.check_unchanged(Rating(key, visit))
+  if access.take_back_refusal(db, tx.user_id, tx.now, key, visit) is some(reason) {
+    fail calls.forbidden(reason)
+  }
+
+  db.visits.remove(key)
+}

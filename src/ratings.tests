@@ -1,0 +1,78 @@
+import test_tabs { css }
+import server/scenarios { TestClient, wait }
+import ./account { as_manager }
+import ./contests { contest, contesting }
+import ./drivers { add_driver }
+import ./main { play }
+import ./people { new_clerk }
+import ./records
+import ./scale { rate }
+import ./sign_ins { new_driver }
+
+with scenarios
+
+// The call that takes back whatever is now the latest rating.
+pub fn taking_back(clerk: TestClient) -> calls.ExportCall<()> {
+  Server.ratings.take_back(Seen.of(clerk.send(Server.ratings.latest())[0].rating))
+}
+
+test "taking back a fifth clean visit brings back the mark that it erased" with test_tabs {
+  play(() => {
+    cy = new_clerk("cy")
+    dan = add_driver(cy, "Dan")
+    rate(cy, dan, "3.....")
+    tab = cy.open_tab("/scale")
+    expect tab.count(css(".latest button")) == 1
+    tab.click("Take back Dan's rating")
+    tab.click("Take it back")
+    expect tab.texts(css(".finder .badge")) == ["Warning"]
+    expect cy.send(Server.records.get(dan)).summary.visits_to_clear == 1
+  })
+}
+
+test "a rating can be taken back for ten minutes" with test_tabs {
+  play(() => {
+    cy = new_clerk("cy")
+    rate(cy, add_driver(cy, "Dan"), "3")
+    tab = cy.open_tab("/scale")
+    wait(590s)
+    expect tab.is_visible("Take back Dan's rating")
+    wait(20s)
+    expect not tab.is_visible("Take back Dan's rating")
+    expect cy.send(taking_back(cy)) fails e and e.message.contains("ten minutes")
+  })
+}
+
+test "a rating stays if it's someone else's, has been followed or has been contested" {
+  play(() => {
+    (manager, cy) = (as_manager(), new_clerk("cy"))
+    (dan, id) = new_driver(cy, "dan")
+    rate(cy, id, "3")
+    first = taking_back(cy)
+    expect dan.send(first) fails e and e.kind is :forbidden
+    expect manager.send(first) fails e and e.message.contains("Only the clerk who rated")
+
+    rate(cy, id, "4")
+    expect cy.send(first) fails e and e.message.contains("a later visit")
+    contest(dan, 2)
+    expect cy.send(taking_back(cy)) fails e and e.message.contains("has contested")
+    expect cy.send(Server.ratings.latest()).all(listed => listed.time_to_take_back is none)
+  })
+}
+
+test "a screen that's behind can't take back or contest the mark that has replaced another" {
+  play(() => {
+    cy = new_clerk("cy")
+    (dan, id) = new_driver(cy, "dan")
+    rate(cy, id, "3")
+    stale_contest = contesting(dan, 1, "It was covered.")
+    stale_take_back = taking_back(cy)
+    cy.send(stale_take_back)
+    expect cy.send(stale_take_back) fails e and e.message.contains("already been taken back")
+    expect dan.send(stale_contest) fails e and e.kind is :not_found
+
+    rate(cy, id, "4")
+    expect cy.send(stale_take_back) fails e and e.code == "changed_elsewhere"
+    expect dan.send(stale_contest) fails e and e.code == "changed_elsewhere"
+  })
+}
