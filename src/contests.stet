@@ -3,6 +3,7 @@ import calls { Seen }
 import server/backend { Staff, Tx, User }
 import server/private_rows { Private }
 import ./access
+import ./notices
 import ./rows { Contest, Decision, Note, Reason, Verdict, Visit }
 import ./state { State }
 
@@ -29,6 +30,7 @@ export mutation raise(
   }
 
   db.contests.insert(key, Private(key.0, Contest { at: tx.now, reason }))
+  notices.tell_managers(edit tx, :contested)
 }
 
 // A contest can't change until it's decided, so the manager has seen all that there is to see.
@@ -55,4 +57,5 @@ export mutation decide(
 
   contest.decision = Decision { verdict, reply, manager_id: tx.user_id, at: tx.now }
   db.contests.put((driver_id, visit), Private(driver_id, contest))
+  notices.tell_driver(db, edit tx, driver_id, :decided)
 }

@@ -7,6 +7,7 @@ import ./contest_queue
 import ./contests
 import ./drivers
 import ./history
+import ./notices
 import ./people
 import ./ratings
 import ./records
@@ -39,6 +40,7 @@ pub fn add(edit router: backend.Router) {
   site_rules.add_routes(edit router)
   backend.add_sign_out(edit router, database)
   router.background(() => account_mail.send_links(database))
+  router.background(() => notices.send_queued())
 }
 
 // Says who sent each request.

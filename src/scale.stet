@@ -5,6 +5,7 @@ import unicode
 import server/backend { Staff, Tx, User }
 import server/private_rows { Private }
 import ./access
+import ./notices
 import ./policy { Fault }
 import ./rows { Mark, Note, Visit }
 import ./state { State }
@@ -30,6 +31,7 @@ export mutation mark_fault(
   }
 
   add_visit(staff, edit db, tx, seen, Mark { fault, note: Note.of(unicode.trim(note)) else note })
+  notices.tell_driver(db, edit tx, seen.value.driver_id, :marked)
 }
 
 fn add_visit(staff: Staff, edit db: State, tx: Tx, seen: Seen<Arrival>, mark: Mark?) {
