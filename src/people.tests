@@ -1,4 +1,4 @@
-import test_tabs
+import test_tabs { css }
 import server/scenarios { TestClient, anonymous, checkpoint }
 import ./account { as_manager, mailed_code, signed_in }
 import ./main { play }
@@ -26,17 +26,24 @@ test "a manager invites a clerk, demotes them, and disables them" with scenarios
   play(() => {
     (office, since) = (as_manager().open_tab("/account"), checkpoint())
     office.click("People")
+    office.click("Invite staff")
     office.type("Their name", "ann")
     office.type("Their email", "ann@example.com")
     office.type("Their role", "clerk")
-    office.click("Invite")
+    office.click("Send invitation")
+    expect office.texts(css("tbody tr:nth-child(2) td"))[..4]
+      == ["ann", "ann@example.com", "Clerk", "Invited"]
     anonymous().send(Server.reset.set_password(mailed_code("ann", since), "a-password"))
 
     ann = signed_in("ann")
     expect ann.send(Server.drivers.list()).is_empty()
-    office.click("Make ann@example.com driver")
+    office.click("Change ann@example.com")
+    office.click("Make a driver")
+    office.click("Change role")
     expect ann.send(Server.drivers.list()) fails e and e.kind is :forbidden
-    office.click("Disable ann@example.com")
+    office.click("Change ann@example.com")
+    office.click("Disable")
+    expect office.texts(css("tbody .status")) == ["Active", "Disabled"]
     expect ann.send(Server.account.me()) fails e and e.kind is :signed_out
   })
 }
