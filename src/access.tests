@@ -1,12 +1,16 @@
+import calls { Edit }
 import server/access_test { Customer }
-import server/scenarios { anonymous }
+import server/scenarios { Reply, TestClient, anonymous }
 import server/two_worlds
 import ./account { as_manager }
-import ./contests { contest, rule_on }
+import ./contests { contest, contesting, rule_on }
+import ./drivers { add_driver }
 import ./main { play }
 import ./people { invited, new_clerk }
-import ./scale { rate }
+import ./policy
+import ./scale { arrival, fault_worth, rate }
 import ./sign_ins { new_driver }
+import ./site_rules
 
 // This finds each export by itself, and fails if a driver can see or change what's another's, or if
 // anyone can use what's above their role.
@@ -17,8 +21,8 @@ test "each route keeps drivers apart" with scenarios {
   ])
 }
 
-// This plays a scene twice, changing only a secret, and fails if any route then sends an outsider
-// something different.
+// Each of these plays a scene twice, changing only a secret, and fails if any route then sends an
+// outsider something different.
 test "only a manager can tell what a clerk's email address is" with scenarios {
   set_time_limit(5m)
   two_worlds.run(play, worlds => {
@@ -29,7 +33,56 @@ test "only a manager can tell what a clerk's email address is" with scenarios {
       () => manager.post_call(Server.people.invite("Ann", "ann@example.com", :clerk)),
       () => manager.post_call(Server.people.invite("Ann", "amy@example.com", :clerk)),
     )
+
+    marking =
+      Server.scale.mark_fault(arrival(manager, add_driver(manager, "Dan")), fault_worth(3), "")
+    try_staff_calls([copy bo, anonymous()], marking)
   })
+}
+
+test "a driver can't tell that another has been marked, or has contested it" with scenarios {
+  set_time_limit(5m)
+  two_worlds.run(play, worlds => {
+    cy = new_clerk("cy")
+    ((dan, dan_id), (eve, eve_id)) = (new_driver(cy, "dan"), new_driver(cy, "eve"))
+    rate(cy, eve_id, "2")
+    marking = Server.scale.mark_fault(arrival(cy, dan_id), fault_worth(3), "Sheet rolled up")
+    _ = worlds.secretly(owner: dan, outsiders: [eve, anonymous()], () => {
+      cy.send(marking)
+      dan.post_call(contesting(dan, 1, "It was empty."))
+    })
+
+    try_staff_calls([copy eve, anonymous()], marking)
+  })
+}
+
+test "a clerk can't tell what a driver and the manager wrote in a contest" with scenarios {
+  set_time_limit(5m)
+  two_worlds.run(play, worlds => {
+    (manager, cy) = (as_manager(), new_clerk("cy"))
+    (dan, id) = new_driver(cy, "dan")
+    rate(cy, id, "3")
+    _ = worlds.secretly_either(
+      owner: dan,
+      outsiders: [cy],
+      () => argue(dan, manager, id, "The clerk was rude."),
+      () => argue(dan, manager, id, "The truck was empty."),
+    )
+    try_staff_calls([copy cy], Server.scale.mark_fault(arrival(cy, id), fault_worth(3), ""))
+  })
+}
+
+fn argue(driver: TestClient, manager: TestClient, driver_id: Str, words: Str) -> Reply {
+  contest(driver, 1, words)
+  manager.post_call(Server.contests.decide(driver_id, 1, :upheld, "You say: {words}"))
+}
+
+// two_worlds can't make up these two calls by itself.
+fn try_staff_calls(outsiders: [TestClient], marking: calls.ExportCall<()>) {
+  for outsider in outsiders {
+    _ = outsider.post_call(marking)
+    _ = outsider.post_call(Server.site_rules.change(Edit.of(policy.usual(), policy.usual())))
+  }
 }
 
 const only_for_managers =

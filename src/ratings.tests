@@ -1,3 +1,4 @@
+import tasks
 import test_tabs { css }
 import server/scenarios { TestClient, wait }
 import ./account { as_manager }
@@ -74,5 +75,23 @@ test "a screen that's behind can't take back or contest the mark that has replac
     rate(cy, id, "4")
     expect cy.send(stale_take_back) fails e and e.code == "changed_elsewhere"
     expect dan.send(stale_contest) fails e and e.code == "changed_elsewhere"
+  })
+}
+
+test "if a driver contests a mark just as the clerk takes it back, only one of them succeeds" {
+  play(() => {
+    cy = new_clerk("cy")
+    (dan, id) = new_driver(cy, "dan")
+    rate(cy, id, "3")
+    attempts = [(copy dan, contesting(dan, 1, "It was covered.")), (copy cy, taking_back(cy))]
+    first = each(0, 1)
+    replies = tasks.map_index(2, i => {
+      (person, call) = attempts[(first + i) % 2]
+      person.post_call(call)
+    })
+
+    expect replies.count(reply => reply.status() < 300) == 1
+    expect replies.all(reply => reply.status() < 500)
+    expect dan.send(Server.records.get(id)).marks.all(mark => mark.contest is not none)
   })
 }

@@ -1,9 +1,13 @@
 import test_tabs { css }
-import server/scenarios { wait }
+import server/scenarios { kill, start, wait }
+import ./account { as_manager }
+import ./contests { contest, rule_on }
 import ./drivers { add_driver }
 import ./main { play }
 import ./people { new_clerk }
+import ./ratings { taking_back }
 import ./scale { rate }
+import ./sign_ins { new_driver }
 
 with scenarios
 
@@ -49,4 +53,106 @@ test "a record follows new visits, and its strip keeps to the last twenty" with 
     tab.click("Show all 4 past marks")
     expect tab.texts(css(".past .worth")).last() == "4 points"
   })
+}
+
+// ## Against a plain model
+
+// Each clean visit is handed to the earliest mark before it that hasn't had five. `visits` has the
+// points of each, with 0 for a clean one, and this returns the numbers of the marks that are short.
+fn modeled_marks(visits: [Int]) -> List<Int> {
+  var paid = List.filled(visits.size, 0)
+  for i, points in visits {
+    if points > 0 { continue }
+    for earlier in 0..i {
+      if visits[earlier] > 0 and paid[earlier] < 5 {
+        paid[earlier] += 1
+        break
+      }
+    }
+  }
+
+  List
+    .filled_by(visits.size, i => i + 1)
+    .filter(number => visits[number - 1] > 0 and paid[number - 1] < 5)
+}
+
+fn modeled_points(visits: [Int]) -> Int { modeled_marks(visits).sum(number => visits[number - 1]) }
+
+type Worth = Int where 1 <= it <= 4
+type Run = Int where 1 <= it <= 6
+type Event = clean(Run) | fault(Worth) | won(u8) | lost(u8) | slip | restart
+
+const most_events = 20
+
+test "any run of ratings, contests and restarts leaves the standing that the model gives" (
+  events: List<Event>,
+) {
+  set_time_limit(5m)
+  play(() => {
+    manager = as_manager()
+    (dan, id) = new_driver(manager, "dan")
+    var visits = List<Int>(), uncontested = List<Int>()
+    for event in events[..min(events.size, most_events)] {
+      match event {
+        :clean(run) => {
+          rate(manager, id, ".".repeat(run))
+          visits.grow_by(run, 0)
+        }
+        :fault(points) => {
+          rate(manager, id, "{points}")
+          visits.push(points)
+          uncontested.push(visits.size)
+        }
+        :won(pick) | :lost(pick) => {
+          if uncontested.is_empty() { continue }
+          number = uncontested.remove(Int(pick) % uncontested.size)
+          contest(dan, number)
+          rule_on(manager, id, number, if event is :won(_) { :canceled } else { :upheld })
+          if event is :won(_) { visits[number - 1] = 0 }
+        }
+        :slip => {
+          rate(manager, id, "4")
+          manager.send(taking_back(manager))
+        }
+        :restart => {
+          kill()
+          start([])
+        }
+      }
+
+      expect_as_modeled(dan.send(Server.records.get(id)), visits)
+      expect manager.send(Server.drivers.list())[0].points == modeled_points(visits)
+    }
+
+    expect dan.send(Server.records.get(id)).visit_count == visits.size
+  })
+}
+
+fn expect_as_modeled(record: Record, visits: [Int]) {
+  remaining = record.marks.filter(mark => mark.fate is :remaining(_))
+  expect remaining.map(mark => mark.visit) == modeled_marks(visits)
+  expect record.summary.points == modeled_points(visits)
+
+  // Each mark goes after just as many clean visits as the record says.
+  for mark in remaining {
+    :remaining(progress) = mark.fate else never
+    expect modeled_marks(then_clean(visits, progress.needed - 1)).has(mark.visit)
+    expect not modeled_marks(then_clean(visits, progress.needed)).has(mark.visit)
+  }
+
+  Summary { points, handling, visits_to_ease, visits_to_clear } = record.summary
+  expect modeled_points(then_clean(visits, visits_to_clear)) == 0
+  expect points == 0 or modeled_points(then_clean(visits, visits_to_clear - 1)) > 0
+  if handling is not :normal {
+    limit = if handling is :supervised { 6 } else { 3 }
+    expect modeled_points(then_clean(visits, visits_to_ease)) < limit
+    expect modeled_points(then_clean(visits, visits_to_ease - 1)) >= limit
+  }
+}
+
+fn then_clean(visits: [Int], count: Int) -> List<Int> {
+  var longer = List<Int>()
+  longer.extend(visits)
+  longer.grow_by(count, 0)
+  longer
 }
