@@ -8,6 +8,8 @@
 .shell > header { border-bottom: 3px solid #f2b01e }
 .me { display: flex; align-items: center; gap: .5rem; color: inherit; text-decoration: none }
 .badge.count { background: #f2b01e; color: #1c1917; font-weight: 700 }
+.stats { grid-template-columns: repeat(3, 1fr) }
+.stats > div { display: grid; align-content: space-between }
 .short-form { max-width: 28rem }
 
 /* Signing in */
@@ -18,9 +20,11 @@
   border-bottom: 10px solid;
   border-image: repeating-linear-gradient(-45deg, #f2b01e 0 14px, #1c1917 14px 28px) 10;
 }
+.welcome > header > * { margin: 0 }
 .welcome > header svg { width: 3.5rem; height: 3.5rem; color: #f2b01e }
 .welcome .name { font-size: 2rem; font-weight: 700; line-height: 1.1 }
 .welcome > main { width: min(100%, 26rem); margin: 0 auto auto; padding: 2.5rem 1rem }
+.welcome h1 { font-size: 1.5rem }
 .sign-in { width: 100%; max-width: 24rem; margin-inline: auto }
 .signed-out { visibility: hidden }
 .sign-in-again { width: 26rem; border: 0; background: none; box-shadow: none }
@@ -80,7 +84,7 @@
 
 /* Marks */
 .mark { display: grid; gap: .75rem }
-.mark > header { display: flex; align-items: start; justify-content: space-between; gap: 1rem }
+.mark > header { display: grid; grid-template-columns: 1fr auto; align-items: start; gap: 1rem }
 .mark hgroup p { font-size: .85rem }
 .remaining .mark { border-inline-start: 4px solid var(--stop) }
 .past .mark { background: none; box-shadow: none }
@@ -95,6 +99,7 @@
 }
 .pips > .done { border: 0; background: var(--go); color: white }
 
+.history :is(td, th) { padding-inline: .4rem }
 .history td { padding-block: .45rem }
 .history td small { display: block; color: var(--muted-foreground) }
 
@@ -103,6 +108,11 @@
 .finder [role=listbox] { max-height: none }
 .finder [role=option] { display: flex; flex-wrap: wrap; align-items: center; gap: .25rem 1rem; padding: .6rem .75rem; cursor: pointer }
 .finder .plate { min-width: 6.5rem; text-align: center }
+@media (width < 40rem) {
+  .finder [role=option] { display: grid; grid-template-columns: 1fr auto; justify-items: start; padding-block: .75rem }
+  .finder .who { grid-area: 1 / 1 / 3 }
+  .finder :is(.plate, .badge) { justify-self: end }
+}
 .who { display: grid; flex: 1; min-width: 8rem }
 .who small { color: var(--muted-foreground) }
 
@@ -117,6 +127,7 @@
 .thread > * { margin: 0 }
 .said { margin: 0; padding: .6rem .8rem; border: 0; border-radius: var(--radius); background: var(--secondary); color: inherit }
 .said small { color: var(--muted-foreground) }
+.case form { max-width: none }
 .outcomes { display: grid; grid-template-columns: 1fr 1fr; gap: .75rem }
 .outcome { display: grid; align-content: start; gap: .25rem; padding: .6rem .8rem; border: 1px solid var(--border); border-radius: var(--radius) }
 .outcome > * { margin: 0 }

@@ -2,7 +2,7 @@
 import calls { CallError }
 import router
 import ../../src/account
-import ./layout { Narrow }
+import ./layout { Layout, Welcome }
 import ./account_screen
 import ./arrival_screen
 import ./contests_screen
@@ -27,13 +27,15 @@ view Home() at "/" in Shell {
 
 // This takes a screen's place if there's no such address, or if a query that the screen awaits is
 // refused.
-view ErrorPage(error: CallError) at else in Narrow {
-  // If a session has just ended, the layout is already offering a sign-in.
-  if error.kind is :signed_out and not Server.session_ended {
-    <SignInForm/>
-    <p class="muted">"Drivers: ask the clerk at the scale for a sign-in to see your record."</p>
-  } else {
-    <h1>{error.message}</h1>
-    <a href="/">"Back to the start"</a>
-  }
+view ErrorPage(error: CallError) at else in Layout {
+  <Welcome>
+    // If a session has just ended, the layout is already offering a sign-in.
+    if error.kind is :signed_out and not Server.session_ended {
+      <SignInForm/>
+      <p class="muted">"Drivers: ask the clerk at the scale for a sign-in to see your record."</p>
+    } else {
+      <h1>{error.message}</h1>
+      <a href="/">"Back to the start"</a>
+    }
+  </Welcome>
 }

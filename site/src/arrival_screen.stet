@@ -30,14 +30,12 @@ view ArrivalScreen(id: Text) at "/scale/{id}" in Shell {
   </header>
   <StandingBanner summary={@record.summary}/>
   <div class="two-columns">
-    <div class="stack">
-      <RatingButtons record={@record} faults={@rules.faults}/>
-      // This is the moment to ask for an address, while the driver is at the window.
-      if @sign_in?.sign_in.is_invited != false { <SignInPanel driver_id={id} shown={@sign_in}/> }
-    </div>
+    <RatingButtons record={@record} faults={@rules.faults}/>
     <div class="stack">
       <RemainingMarks record={@record}/>
       <VisitStrip record={@record}/>
+      // This is the moment to ask for an address, while the driver is at the window.
+      if @sign_in?.sign_in.is_invited != false { <SignInPanel driver_id={id} shown={@sign_in}/> }
     </div>
   </div>
 }

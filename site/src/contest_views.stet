@@ -46,7 +46,7 @@ pub view ContestButton(mark: ShownMark) {
   }
 }
 
-pub view ContestThread(contest: ShownContest) {
+pub view ContestThread(contest: ShownContest, is_own: Bool) {
   <div class="thread">
     match contest.verdict {
       none => <p class="status warning">"Contested, and waiting for the manager"</p>
@@ -54,7 +54,7 @@ pub view ContestThread(contest: ShownContest) {
       some(:canceled) => <p class="status success">"Contested, and canceled"</p>
     }
     if contest.words is some(words) {
-      <Said who="Driver" at={contest.at} text={words.reason}/>
+      <Said who={if is_own { "You" } else { "Driver" }} at={contest.at} text={words.reason}/>
       if words.reply is some(reply) and not reply.text.is_blank() {
         <Said who={reply.manager} at={reply.at} text={reply.text}/>
       }

@@ -19,8 +19,8 @@ pub view Layout(children: view()) {
   if Server.session_ended { <title>"Sign in again"</title> }
 }
 
-// Goes around the screens that a visitor can see.
-pub view Narrow(children: view()) in Layout {
+// The frame for what a visitor can see.
+pub view Welcome(children: view()) {
   <div class="welcome">
     <header class="dark">
       <Icon name={icons.mountain}/>
@@ -30,6 +30,8 @@ pub view Narrow(children: view()) in Layout {
     <main class="stack">children()</main>
   </div>
 }
+
+pub view Narrow(children: view()) in Layout { <Welcome>children()</Welcome> }
 
 // An input and its label. If what's typed is refused, Stet puts the reason after the label, inside
 // the div.

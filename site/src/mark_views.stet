@@ -45,14 +45,14 @@ view MarkCard(mark: ShownMark, is_own: Bool) {
       :worked_off(at) => <p class="fate">"Worked off on {locale.moment_date(at)}"</p>
     }
     if mark.contest is some(contest) {
-      <ContestThread contest={contest}/>
+      <ContestThread contest={contest} is_own={is_own}/>
     } else if is_own {
       <ContestButton mark={mark}/>
     }
   </article>
 }
 
-pub view MarkHeading(mark: ShownMark) {
+view MarkHeading(mark: ShownMark) {
   <header>
     <hgroup>
       <h3>{mark.fault}</h3>
