@@ -6,8 +6,9 @@ import server/backend { Staff, Tx, User }
 import ./access
 import ./access { OpenRecord }
 import ./policy { Handling }
+import ./records
+import ./records { Summary }
 import ./rows { Driver, Name, Plate }
-import ./standing
 import ./state { State }
 
 pub data Details { name: Name, haulier: Name, plate: Plate }
@@ -31,14 +32,14 @@ export query list(staff: Staff, db: State) -> List<ListedDriver> {
 
 fn listed(db: State, record: OpenRecord) -> ListedDriver {
   outcomes = record.outcomes(db)
-  points = standing.after(outcomes).points()
+  Summary { points, handling, .. } = records.summary(db.policy, outcomes)
   ListedDriver {
     id: record.driver_id(),
     name: record.driver.name,
     haulier: record.driver.haulier,
     plate: record.driver.plate,
     points,
-    handling: db.policy.handling(points),
+    handling,
     visit_count: outcomes.size,
     last_visit: record.visit(db, outcomes.size)?.at,
   }

@@ -72,6 +72,9 @@ fn shown_record(db: State, record: OpenRecord) -> Record {
 }
 
 pub fn summary(policy: Policy, outcomes: [Outcome]) -> Summary {
+  claim result.points == standing.points_left(outcomes)
+  claim result.handling == policy.handling(result.points)
+
   now = standing.after(outcomes)
   Summary {
     points: now.points(),

@@ -16,3 +16,8 @@ pub fn with_rank(rank: Int) -> Role {
 
 pub fn is_staff(rank: Int) -> Bool { rank >= Role.clerk.rank() }
 pub fn is_manager(rank: Int) -> Bool { rank >= Role.manager.rank() }
+
+// The rules and the mutations both call those two, so only this would notice a mistake in them.
+claim every role: Role {
+  is_staff(role.rank()) == (role is not :driver) and is_manager(role.rank()) == (role is :manager)
+}

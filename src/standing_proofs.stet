@@ -20,6 +20,10 @@ spec fn progress_made(outcomes: [Outcome]) -> Int {
   if marks_left(earlier).size == 0 { 0 } else { (progress_made(earlier) + 1) % 5 }
 }
 
+pub spec fn points_left(outcomes: [Outcome]) -> Int {
+  marks_left(outcomes).sum(mark => mark.points)
+}
+
 // ## The promises
 
 // Canceling marks gives exactly the standing that would have followed if those visits had been
@@ -54,7 +58,7 @@ pub proof fn nothing_is_saved_up(outcomes: [Outcome], position: Size, points: Po
 // Canceling marks never leaves a driver with more points.
 pub proof fn canceling_never_hurts(before: [Outcome], now: [Outcome]) {
   require only_cancels(before, now)
-  claim marks_left(now).sum(mark => mark.points) <= marks_left(before).sum(mark => mark.points)
+  claim points_left(now) <= points_left(before)
 
   canceling_keeps_ahead(before, now)
   points_are_the_latest(before)
@@ -109,8 +113,7 @@ proof fn progress_is_earned(outcomes: [Outcome]) {
 }
 
 proof fn points_are_the_latest(outcomes: [Outcome]) {
-  claim marks_left(outcomes).sum(mark => mark.points)
-    == outcomes[oldest_left(outcomes)..].sum(points_of)
+  claim points_left(outcomes) == outcomes[oldest_left(outcomes)..].sum(points_of)
 
   marks_are_the_latest(outcomes)
   if outcomes.size > 0 {
