@@ -60,10 +60,10 @@ pub proof fn canceling_never_hurts(before: [Outcome], now: [Outcome]) {
   require only_cancels(before, now)
   claim points_left(now) <= points_left(before)
 
-  canceling_keeps_ahead(before, now)
+  // Each total is the sum from its oldest remaining mark on, and canceling only moves that later.
   points_are_the_latest(before)
-  points_are_the_latest(now)
-  marks_are_the_latest(before)
+  points_are_the_latest(now)  // The prover can find this step, but a reader needs both halves.
+  canceling_keeps_ahead(before, now)
   marks_are_the_latest(now)
   canceling_adds_no_points(before, now, oldest_left(now))
 }
@@ -106,10 +106,7 @@ proof fn progress_is_earned(outcomes: [Outcome]) {
   }
 
   marks_are_the_latest(outcomes)
-  if outcomes.size > 0 {
-    marks_are_the_latest(outcomes[..outcomes.size - 1])
-    progress_is_earned(outcomes[..outcomes.size - 1])
-  }
+  if outcomes.size > 0 { progress_is_earned(outcomes[..outcomes.size - 1]) }
 }
 
 proof fn points_are_the_latest(outcomes: [Outcome]) {
