@@ -20,11 +20,18 @@ test "a manager sees what each verdict would do, and works through the queue" wi
 
     contest(eve, 1)
     wait(1m)
-    contest(dan, 2)
+    contest(dan, 2, "Nobody waved me on.")
     wait(5s)
     expect office.texts(css("nav .badge")) == ["2"]
     expect office.texts(css(".case h3"))
       == ["eve: Skipped the wheel wash", "dan: Ignoring directions"]
+    expect office.texts(css(".case .worth")) == ["1 point", "4 points"]
+    expect office.texts(css(".case:nth-of-type(2) .said > *")) == [
+      "Marked by cy · Mar 1, 2027",
+      "No note was left.",
+      "dan · Mar 1, 2027",
+      "Nobody waved me on.",
+    ]
     expect office.texts(css(".case:nth-of-type(2) .outcome :is(b, .badge, small)")) == [
       "If upheld", "7 points", "Supervised loading", "Clear after 8 clean visits",
       "If canceled", "3 points", "Warning", "Clear after 2 clean visits",

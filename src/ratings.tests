@@ -31,6 +31,18 @@ test "taking back a fifth clean visit brings back the mark that it erased" with 
   })
 }
 
+test "the latest ratings say who gave each, and offer to take back only your own" with test_tabs {
+  play(() => {
+    (cy, cleo) = (new_clerk("cy"), new_clerk("cleo"))
+    rate(cleo, add_driver(cy, "Dan"), "3")
+    wait(3m)
+    rate(cy, add_driver(cy, "Eve"), ".")
+    tab = cy.open_tab("/scale")
+    expect tab.texts(css(".latest small")) == ["now · cy", "3 minutes ago · cleo"]
+    expect tab.is_visible("Take back Eve's rating") and tab.count(css(".latest button")) == 1
+  })
+}
+
 test "a rating can be taken back for ten minutes" with test_tabs {
   play(() => {
     cy = new_clerk("cy")

@@ -55,6 +55,22 @@ test "a record follows new visits, and its strip keeps to the last twenty" with 
   })
 }
 
+test "a warned driver is told when the warnings end, and when each mark was given" with test_tabs {
+  play(() => {
+    cy = new_clerk("cy")
+    (dan, id) = new_driver(cy, "dan")
+    rate(cy, id, "2")
+    wait(25h)
+    rate(cy, id, ".1")
+    cab = dan.open_tab("/record")
+    expect cab.is_visible(
+      "4 more clean visits will end the warnings. 9 more clean visits will clear the record."
+    )
+    expect cab.texts(css(".mark hgroup p"))
+      == ["Visit 1 · Mar 1, 2027, 9:00 AM", "Visit 3 · Mar 2, 2027, 10:00 AM"]
+  })
+}
+
 // ## Against a plain model
 
 // Each clean visit is handed to the earliest mark before it that hasn't had five. `visits` has the

@@ -115,7 +115,9 @@ test "a clerk adds a newcomer, marks a fault, and is told to warn them next time
     tab.type("Plate", "AB 123")
     tab.click("Add driver")
     expect tab.texts(css(".banner h2")) == ["Load as usual"]
+    expect tab.texts(css(".fault-buttons .badge")) == ["+3", "+4", "+3", "+2", "+2", "+1"]
     tab.click("Mark: Uncovered load")
+    expect tab.is_visible("This adds 3 points to Dan Reyes's record.")
     tab.type("What happened?", "Left with the sheet rolled up.")
     tab.click("Mark the fault")
     expect tab.address() == "/scale"
@@ -144,6 +146,18 @@ test "the search has the latest visitor first, and matches a name or a plate" wi
 
     tab.type("Find a driver", each("nunez", "kl77", "tor ada"))
     expect tab.texts(css(".finder b")) == ["Ada Núñez"]
+  })
+}
+
+test "the search offers eight drivers, and says how many more there are" with test_tabs {
+  play(() => {
+    cy = new_clerk("cy")
+    for number in 1..=11 { _ = add_driver(cy, "Driver {number}") }
+    tab = cy.open_tab("/scale")
+    expect tab.count(css(".finder b")) == 8
+      and tab.is_visible("And 3 more. Type to narrow the list.")
+    tab.type("Find a driver", "zed")
+    expect tab.is_visible("Nobody by that name or plate. Add them as a new driver.")
   })
 }
 
