@@ -7,6 +7,7 @@ import server/members { Member }
 import server/password_reset
 import ./access
 import ./account_mail
+import ./roles
 import ./state { database, State }
 
 // `is_invited` is true until they've chosen a password.
@@ -69,7 +70,7 @@ export mutation remove(staff: Staff, edit db: State, edit tx: Tx, seen: Seen<Sig
   }
 
   db.sign_ins.remove(account_id)
-  if member.invited and member.role == 0 {
+  if member.invited and not roles.is_staff(member.role) {
     members.withdraw_invitation(edit tx, account_id, members.as_staff(staff), database)
     db.names.remove(account_id)
   }
