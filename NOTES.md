@@ -19,7 +19,7 @@ The brief is silent on these. Each says what the app does until the owner decide
 - A driver's points are those of their remaining marks. The points alone decide whether they need a warning or a supervised loading.
 
 ### Who may see what
-- A driver sees their own record, and nothing of anyone else's. They aren't told which clerk rated them.
+- A driver sees their own record, and nothing of anyone else's. The app doesn't tell them which clerk rated them.
 - Clerks and managers see every driver's visits and standing.
 - What a driver writes in a contest, and the manager's reply, are seen only by that driver and the managers. A clerk sees how the contest stands.
 - Someone who isn't signed in sees nothing.
@@ -33,3 +33,16 @@ The brief is silent on these. Each says what the app does until the owner decide
 - Only a manager decides a contest, and the decision is final.
 - Nobody rates their own visit, or decides their own contest.
 - Only a manager changes the list of faults, their points and the two limits.
+
+## Other rules that a user would notice
+- A new site has six faults of 1 to 4 points, a warning from 3 points, and supervised loading from 6.
+- A fault is worth 1 to 20 points, and the list has 1 to 30 of them. The warning's limit is below the other.
+- A mark keeps the name and points that it was given with. New limits apply to every driver at once.
+- A visit has one fault at most, so the clerk marks the worst and can put the rest in the note. The driver reads that note.
+- If someone else has rated a driver since the clerk's screen showed them, the clerk is stopped once, so that one visit isn't counted twice.
+- A rating is taken back from the ten latest on the Scale screen, and leaves no trace on the record.
+- A manager who upholds a mark has to say why.
+- A record follows the person, so two drivers may share a plate. Two may not share both a name and a haulier.
+- A clerk can invite a new address for a driver, and remove an invitation that hasn't been accepted. Only a manager can link an account that already exists, or remove a sign-in that's in use. Nobody does either for their own account.
+- A driver who becomes a clerk or a manager keeps their record.
+- A driver is mailed when they get a mark or a decision, and every manager when there's a contest. The mail has no details, and doesn't go to an account that's disabled or hasn't accepted its invitation.
