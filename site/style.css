@@ -8,7 +8,8 @@
 .shell > header { border-bottom: 3px solid #f2b01e }
 .me { display: flex; align-items: center; gap: .5rem; color: inherit; text-decoration: none }
 .badge.count { background: #f2b01e; color: #1c1917; font-weight: 700 }
-.stats { grid-template-columns: repeat(3, 1fr) }
+.stats { grid-template-columns: repeat(3, minmax(0, 1fr)) }
+.stats .status { white-space: normal }
 .stats > div { display: grid; align-content: space-between }
 .short-form { max-width: 28rem }
 
