@@ -28,7 +28,7 @@ For every mutation (src/rules.stet):
 - Only staff add a visit, in their own name, at the current time, and clean or with a listed fault.
 - A visit is never edited. Only its clerk can remove it, within ten minutes, while it's the driver's latest and uncontested.
 - Only the driver contests a mark, and only once. All that can then happen to the contest is one decision, by a manager.
-- Nobody rates a visit or decides a contest on the record that's linked to their own account.
+- Nobody rates a visit or decides a contest on a record that is or was linked to their account. Every link that's removed is remembered.
 - Only a manager changes the faults and limits. Only staff add or edit a driver, and none is removed.
 
 Apart from those rules, one function gives the only way to look inside a saved visit or contest. It is proved to open a record just for staff and that record's own driver (src/access.stet).

@@ -20,8 +20,13 @@ pub fn own_driver_id(db: State, user: User) -> Text? { db.sign_ins.get(user.id) 
 
 fn is_own(db: State, user_id: Str, driver_id: Str) -> Bool { db.sign_ins.get(user_id) == driver_id }
 
+// Removing someone's sign-in doesn't make the record any less theirs.
+pub fn was_ever_own(db: State, user_id: Str, driver_id: Str) -> Bool {
+  is_own(db, user_id, driver_id) or db.former_sign_ins.has((user_id, driver_id))
+}
+
 pub fn check_may_rate(db: State, tx: Tx, driver_id: Str) {
-  if is_own(db, tx.user_id, driver_id) {
+  if was_ever_own(db, tx.user_id, driver_id) {
     fail calls.forbidden("You can't rate your own visit. Ask another clerk.")
   }
 }
@@ -50,7 +55,7 @@ pub fn take_back_refusal(
 
 pub fn check_may_decide(db: State, tx: Tx, driver_id: Str) {
   check_manager(tx.role)
-  if is_own(db, tx.user_id, driver_id) {
+  if was_ever_own(db, tx.user_id, driver_id) {
     fail calls.forbidden("You can't decide your own contest. Ask another manager.")
   }
 }

@@ -62,7 +62,7 @@ fn waiting_case(db: State, user: User, key: VisitKey) -> Case {
     clerk: account.name_of(db, record.visit_at(db, number - 1).clerk_id),
     if_upheld: records.summary(db.policy, outcomes),
     if_canceled: records.summary(db.policy, imagined),
-    may_decide: not record.is_own,
+    may_decide: not access.was_ever_own(db, user.id, driver_id),
   }
 }
 

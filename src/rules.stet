@@ -8,7 +8,8 @@ pub State is saved_state.Stored {
   staff_role = Role.clerk.rank()
 
   fn rules(before: State, after: State, edit tx: saved_state.Tx) {
-    State { names, drivers, sign_ins, policy: new_policy, visits, contests } = after
+    State { names, drivers, sign_ins, former_sign_ins, policy: new_policy, visits, contests } =
+      after
     is_staff = roles.is_staff(tx.role)
 
     // ## People and policy
@@ -24,6 +25,21 @@ pub State is saved_state.Stored {
 
     staff_link = sign_ins.all_changes(before.sign_ins, (id, _, _) => is_staff and id != tx.user_id)
     tx.guard_rule("only staff give or remove a sign-in, and never their own", staff_link)
+
+    is_remembered = sign_ins.all_changes(before.sign_ins, (id, was, _) => {
+      driver_id = was else return true
+      former_sign_ins.has((id, driver_id))
+    })
+
+    kept_remembered = tx.keeps_rule("a sign-in that's removed is remembered", is_remembered)
+    proved require kept_remembered
+
+    is_true_to_life = former_sign_ins.all_changes(before.former_sign_ins, (key, _, now) => {
+      now is not none and before.sign_ins.get(key.0) == key.1
+    })
+
+    kept_former = tx.keeps_rule("a former sign-in is never made up or forgotten", is_true_to_life)
+    proved require kept_former
 
     manager_sets_policy = new_policy == before.policy or roles.is_manager(tx.role)
     kept_policy = tx.keeps_rule("only a manager changes the policy", manager_sets_policy)
@@ -77,12 +93,16 @@ fn is_the_driver(before: State, tx: saved_state.Tx, key: VisitKey) -> Bool {
   before.sign_ins.get(tx.user_id) == key.0
 }
 
+fn was_ever_the_driver(before: State, tx: saved_state.Tx, key: VisitKey) -> Bool {
+  is_the_driver(before, tx, key) or before.former_sign_ins.has((tx.user_id, key.0))
+}
+
 fn is_fair_rating(before: State, tx: saved_state.Tx, key: VisitKey, added: Visit?) -> Bool {
   visit = added else return false
   if visit.mark is some(mark) and not before.policy.faults.has(mark.fault) { return false }
 
   is_next = before.drivers.has(key.0) and key.1 == before.visits.count_under(key.0) + 1
-  may_rate = roles.is_staff(tx.role) and not is_the_driver(before, tx, key)
+  may_rate = roles.is_staff(tx.role) and not was_ever_the_driver(before, tx, key)
   is_next and may_rate and visit.clerk_id == tx.user_id and visit.at == tx.now
 }
 
@@ -111,6 +131,6 @@ fn is_fair_decision(
   (some(waiting), some(decided)) = (was, now) else return false
   decision = decided.decision else return false
   only_decides = waiting == Contest { ..decided, decision: none }
-  may_decide = roles.is_manager(tx.role) and not is_the_driver(before, tx, key)
+  may_decide = roles.is_manager(tx.role) and not was_ever_the_driver(before, tx, key)
   only_decides and may_decide and decision.manager_id == tx.user_id and decision.at == tx.now
 }

@@ -69,7 +69,7 @@ export mutation remove(staff: Staff, edit db: State, edit tx: Tx, seen: Seen<Sig
     fail calls.forbidden(reason)
   }
 
-  db.sign_ins.remove(account_id)
+  db.remove_sign_in(account_id, tx.now)
   if member.invited and not roles.is_staff(member.role) {
     members.withdraw_invitation(edit tx, account_id, members.as_staff(staff), database)
     db.names.remove(account_id)

@@ -1,7 +1,9 @@
 import test_tabs { css }
 import extra/data_table { Query }
 import server/scenarios { TestClient, anonymous, checkpoint }
+import ./contest_queue
 import ./account { as_manager, mailed_code, signed_in }
+import ./contests { contest, rule_on }
 import ./drivers { add_driver }
 import ./history
 import ./main { play }
@@ -20,7 +22,7 @@ pub fn new_driver(clerk: TestClient, name: Str) -> (TestClient, Text) {
   (signed_in(name), id)
 }
 
-fn removal(staff: TestClient, driver_id: Str) -> calls.ExportCall<()> {
+pub fn removal(staff: TestClient, driver_id: Str) -> calls.ExportCall<()> {
   shown = staff.send(Server.sign_ins.of_driver(driver_id)) else panic("they have none")
   Server.sign_ins.remove(Seen.of(shown.sign_in))
 }
@@ -97,6 +99,27 @@ test "a driver who joins the staff can't rate their own visits, or cut loose fro
     manager.send(Server.people.set_role(id_of(manager, "dan"), :manager))
     expect rate(dan, id, ".") fails e and e.message.contains("your own visit")
     expect dan.send(removal(dan, id)) fails e and e.kind is :forbidden
+  })
+}
+
+test "losing their sign-in doesn't let a manager decide their own contest, or rate their visits" {
+  play(() => {
+    manager = as_manager()
+    ((dan, id), eve_id) = (new_driver(manager, "dan"), add_driver(manager, "eve"))
+    manager.send(Server.people.set_role(id_of(manager, "dan"), :manager))
+    rate(manager, id, "3")
+    contest(dan, 1)
+    manager.send(removal(manager, id))
+
+    expect rule_on(dan, id, 1, :canceled) fails e and e.message.contains("your own contest")
+    expect not dan.send(Server.contest_queue.get()).waiting[0].may_decide
+    expect rate(dan, id, each(".", "1")) fails e and e.message.contains("your own visit")
+
+    // Nor does being given another record, and their other work goes on.
+    rate(dan, eve_id, ".")
+    manager.send(Server.sign_ins.give(eve_id, "dan@example.com"))
+    expect rule_on(dan, id, 1, :canceled) fails e and e.message.contains("your own contest")
+    rule_on(manager, id, 1, :canceled)
   })
 }
 

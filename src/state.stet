@@ -21,6 +21,9 @@ pub type State {
   pub drivers: store.Table<Text, Driver, store.InMemory, DriverIndexes> = store.Table(),  // by id
   // The id of the driver whose record an account opens, by account id.
   pub sign_ins: store.Table<Text, Text, store.InMemory, SignInIndexes> = store.Table(),
+  // When each sign-in was removed, by account id and driver id. That person is still the driver,
+  // so they go on being kept from judging the record.
+  pub former_sign_ins: store.Table<(Text, Text), Moment> = store.Table(),
   pub policy: Policy = policy.usual(),
 
   // Each of these rows is owned by its driver's id, and is read through access.stet.
@@ -34,6 +37,13 @@ pub State is store.Tables
 pub fn State.account_of(self, driver_id: Str) -> Text? {
   (account_id, _) = try @sign_ins.find(it => it.driver, driver_id)
   account_id
+}
+
+// Does nothing if the account has no record.
+pub fn State.remove_sign_in(edit self, account_id: Str, now: Moment) {
+  driver_id = @sign_ins.get(account_id) else return
+  @former_sign_ins.put((account_id, driver_id), now)
+  @sign_ins.remove(account_id)
 }
 
 pub const database = saved_state.Database<State>.new()

@@ -60,10 +60,28 @@ test "only staff add or edit a driver, and none is removed" {
 }
 
 test "only staff give or remove a sign-in, and never their own" {
-  expect is_allowed("mo", db => db.sign_ins.remove("dan"))
-  expect not is_allowed("dan", db => db.sign_ins.remove("dan"))
+  expect is_allowed("mo", db => db.remove_sign_in("dan", Moment.epoch()))
+  expect not is_allowed("dan", db => db.remove_sign_in("dan", Moment.epoch()))
   expect not is_allowed("dan", db => db.sign_ins.put("eve", "d3"))
   expect not is_allowed("cy", db => db.sign_ins.put("cy", "d3"))
+}
+
+// Another manager has removed Max's sign-in.
+fn without_max() -> State {
+  var sample = sample_state()
+  sample.remove_sign_in("max", Moment.epoch())
+  sample
+}
+
+test "a sign-in that's removed is remembered" {
+  expect not is_allowed("mo", db => db.sign_ins.remove("max"))
+  expect not is_allowed("mo", db => db.sign_ins.put("max", "d3"))
+}
+
+test "a former sign-in is never made up or forgotten" {
+  expect not is_allowed("mo", db => db.former_sign_ins.put(("max", "d1"), Moment.epoch()))
+  who = each("mo", "max")
+  expect not is_allowed(who, before: without_max(), db => db.former_sign_ins.remove(("max", "d2")))
 }
 
 test "only a manager changes the policy" {
@@ -86,8 +104,9 @@ test "staff rate a visit in their own name, as it happens" {
 }
 
 test "nobody rates their own visit" {
-  expect is_allowed("mo", db => db.visits.put(("d2", 1), Private("d2", marked_by("mo"))))
-  expect not is_allowed("max", db => db.visits.put(("d2", 1), Private("d2", marked_by("max"))))
+  (start, who) = (each(sample_state(), without_max()), each("mo", "max"))
+  rated = Private("d2", marked_by(who))
+  expect is_allowed(who, before: start, db => db.visits.put(("d2", 1), rated)) == (who == "mo")
 }
 
 test "a visit is never rewritten" {
@@ -134,7 +153,7 @@ test "only a manager decides a contest, in their own name" {
 }
 
 test "nobody decides their own contest" {
-  var start = sample_state()
+  var start = each(sample_state(), without_max())
   start.contests.put(("d2", 1), Private("d2", waiting()))
   who = each("mo", "max")
   decided = Private("d2", decided_by(who))
