@@ -28,6 +28,7 @@ The brief is silent on these. Each says what the app does until the owner decide
 ### Who may do what
 - Only clerks and managers add drivers, correct their details, give them a sign-in and rate their visits. A driver is never removed.
 - A sign-in belongs to one driver at most, and a driver has one at most.
+- A clerk can invite a new address for a driver, and remove an invitation that hasn't been accepted. Only a manager can link an account that already exists, or remove a sign-in that's in use. Nobody does either for their own account.
 - A visit is rated in the name of whoever rated it, at the time that they did, as clean or with one fault from the site's list.
 - A visit is never rewritten. The clerk who rated it can take it back within ten minutes, if it's the driver's latest and hasn't been contested.
 - Only the driver can contest their mark, and only once. A contest is never withdrawn or reworded.
@@ -44,6 +45,5 @@ The brief is silent on these. Each says what the app does until the owner decide
 - A rating is taken back from the ten latest on the Scale screen, and leaves no trace on the record.
 - A manager who upholds a mark has to say why.
 - A record follows the person, so two drivers may share a plate. Two may not share both a name and a haulier.
-- A clerk can invite a new address for a driver, and remove an invitation that hasn't been accepted. Only a manager can link an account that already exists, or remove a sign-in that's in use. Nobody does either for their own account.
 - A driver who becomes a clerk or a manager keeps their record.
 - A driver is mailed when they get a mark or a decision, and every manager when there's a contest. The mail has no details, and doesn't go to an account that's disabled or hasn't accepted its invitation.

@@ -29,6 +29,7 @@ For every mutation (src/rules.stet):
 - A visit is never edited. Only its clerk can remove it, within ten minutes, while it's the driver's latest and uncontested.
 - Only the driver contests a mark, and only once. All that can then happen to the contest is one decision, by a manager.
 - Nobody rates a visit or decides a contest on a record that is or was linked to their account. Every link that's removed is remembered.
+- Only staff link a sign-in to a record or remove one, and never their own. Only a manager links an account that exists, or removes a sign-in that's in use. That a withdrawn invitation's account is really gone is checked on every call.
 - Only a manager changes the faults and limits. Only staff add or edit a driver, and none is removed.
 
 Apart from those rules, one function gives the only way to look inside a saved visit or contest. It is proved to open a record just for staff and that record's own driver (src/access.stet).
@@ -37,7 +38,6 @@ Apart from those rules, one function gives the only way to look inside a saved v
 - Gathering a driver's saved visits and verdicts into the history that the proofs are about, and the counts of clean visits still needed. Generated runs of ratings, contests and restarts compare those with a plain model.
 - That the rightful person's rating, contest or decision is accepted, and is saved as they gave it.
 - That no reply tells a driver anything of another's record, or tells a clerk what was written in a contest. Drivers' names and plates aren't behind that one function.
-- That only staff link a sign-in to a record, and never their own, which is also checked on every change.
 - Accounts, mail and everything that the page shows.
 
 ## What to know before relying on it

@@ -62,13 +62,14 @@ pub fn check_may_decide(db: State, tx: Tx, driver_id: Str) {
 
 // ## Sign-ins
 
-// Staff invite a new address. This is for linking a record to an account that already exists.
+// A clerk may only link an account that this change has invited, which has no name yet.
 pub fn check_may_link(db: State, tx: Tx, account_id: Str) {
   if db.sign_ins.has(account_id) {
     fail calls.invalid("That address belongs to another driver.", field: "email")
   }
 
-  if not roles.is_manager(tx.role) or account_id == tx.user_id {
+  is_new = tx.members.get(account_id)?.invited == true and not db.names.has(account_id)
+  if not (is_new or roles.is_manager(tx.role)) or account_id == tx.user_id {
     fail calls.forbidden(
       "That address already has an account. Ask a manager to link it. Nobody can link their own."
     )
@@ -81,6 +82,11 @@ pub fn unlink_refusal(user_id: Str, rank: Int, account: Member) -> Str? {
   if account.id == user_id { return "You can't remove your own sign-in." }
   if account.invited or roles.is_manager(rank) { return none }
   "That sign-in is in use, so only the site manager can remove it."
+}
+
+pub fn check_may_withdraw(tx: Tx, account_id: Str) {
+  check_manager(tx.role)
+  if account_id == tx.user_id { fail calls.forbidden("You can't remove your own account.") }
 }
 
 // ## Records

@@ -73,10 +73,18 @@ Invitation is backend.Change {
 
 // Removes someone who hasn't accepted, which ends their link and frees their address.
 export mutation withdraw(staff: Staff, edit db: State, edit tx: Tx, id: Text) {
-  access.check_manager(staff.role)
-  members.withdraw_invitation(edit tx, id, members.as_staff(staff), database)
-  db.names.remove(id)
+  access.check_may_withdraw(tx, id)
   db.remove_sign_in(id, tx.now)
+  remove_invited(staff, edit db, edit tx, id)
+}
+
+// Fails if they've ever had a password.
+pub fn remove_invited(staff: Staff, edit db: State, edit tx: Tx, id: Str) {
+  members.withdraw_invitation(edit tx, id, members.as_staff(staff), database)
+
+  // The rules on names and sign-ins rest on this, and the library doesn't claim it.
+  if tx.members.get(id) is not none { panic("a withdrawn account is gone") }
+  db.names.remove(id)
 }
 
 export mutation set_role(staff: Staff, edit _db: State, edit tx: Tx, id: Text, role: Role) {

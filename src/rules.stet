@@ -17,6 +17,13 @@ pub State is saved_state.Stored {
     only_own_name = names.all_changes(before.names, (id, _, _) => is_staff or id == tx.user_id)
     tx.guard_rule("only staff set someone else's name", only_own_name)
 
+    name_stays = names.all_changes(before.names, (id, _, name) => {
+      name is not none or tx.members.get(id) is none
+    })
+
+    kept_names = tx.keeps_rule("a name only goes when its account does", name_stays)
+    proved require kept_names
+
     staff_list_drivers =
       drivers.all_changes(before.drivers, (_, _, driver) => is_staff and driver is not none)
     kept_drivers =
@@ -24,7 +31,24 @@ pub State is saved_state.Stored {
     proved require kept_drivers
 
     staff_link = sign_ins.all_changes(before.sign_ins, (id, _, _) => is_staff and id != tx.user_id)
-    tx.guard_rule("only staff give or remove a sign-in, and never their own", staff_link)
+    kept_links =
+      tx.keeps_rule("only staff give or remove a sign-in, and never their own", staff_link)
+    proved require kept_links
+
+    fairly_linked = sign_ins.all_changes(before.sign_ins, (id, was, now) => {
+      now is none or roles.is_manager(tx.role) or (was is none and is_just_invited(before, tx, id))
+    })
+
+    kept_linking = tx.keeps_rule("only a manager links an account that exists", fairly_linked)
+    proved require kept_linking
+
+    fairly_unlinked = sign_ins.all_changes(before.sign_ins, (id, was, _) => {
+      was is none or roles.is_manager(tx.role) or tx.members.get(id)?.invited != false
+    })
+
+    kept_unlinking =
+      tx.keeps_rule("only a manager removes a sign-in that's in use", fairly_unlinked)
+    proved require kept_unlinking
 
     is_remembered = sign_ins.all_changes(before.sign_ins, (id, was, _) => {
       driver_id = was else return true
@@ -87,6 +111,12 @@ pub State is saved_state.Stored {
 // Returns what's in a row, unless it's missing or is filed under someone other than its owner.
 fn opened<T: Copy + Owned>(key: VisitKey, stored: Private<T>?) -> T? {
   (try stored).read(private_rows.read_as(key.0))
+}
+
+// A rule only sees the accounts as the change leaves them. But each is given a name as it's added,
+// so one that had none is new.
+fn is_just_invited(before: State, tx: saved_state.Tx, account_id: Str) -> Bool {
+  tx.members.get(account_id)?.invited == true and not before.names.has(account_id)
 }
 
 fn is_the_driver(before: State, tx: saved_state.Tx, key: VisitKey) -> Bool {

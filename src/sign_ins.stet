@@ -7,6 +7,7 @@ import server/members { Member }
 import server/password_reset
 import ./access
 import ./account_mail
+import ./people
 import ./roles
 import ./state { database, State }
 
@@ -48,13 +49,12 @@ Invitation is backend.Change {
       }
 
       _ = password_reset.invite(edit tx, @email, members.as_staff(staff), database)
-    } else if existing is some(member) {
+    } else {
+      member =
+        existing else password_reset.invite(edit tx, @email, members.as_staff(staff), database)
       access.check_may_link(db, tx, member.id)
       db.sign_ins.insert(member.id, @driver_id)
-    } else {
-      member = password_reset.invite(edit tx, @email, members.as_staff(staff), database)
-      db.sign_ins.insert(member.id, @driver_id)
-      db.names.put(member.id, driver.name)
+      if existing is none { db.names.put(member.id, driver.name) }
     }
   }
 }
@@ -71,7 +71,6 @@ export mutation remove(staff: Staff, edit db: State, edit tx: Tx, seen: Seen<Sig
 
   db.remove_sign_in(account_id, tx.now)
   if member.invited and not roles.is_staff(member.role) {
-    members.withdraw_invitation(edit tx, account_id, members.as_staff(staff), database)
-    db.names.remove(account_id)
+    people.remove_invited(staff, edit db, edit tx, account_id)
   }
 }

@@ -1,3 +1,4 @@
+import tasks
 import test_tabs { css }
 import extra/data_table { Query }
 import server/scenarios { TestClient, anonymous, checkpoint }
@@ -92,6 +93,30 @@ test "only a manager removes a sign-in that's in use, or links an account that e
   })
 }
 
+test "a clerk can't link an account that a manager has invited, though it isn't in use yet" {
+  play(() => {
+    (manager, cy) = (as_manager(), new_clerk("cy"))
+    id = add_driver(cy, "dan")
+    manager.send(Server.people.invite("Ann", "ann@example.com", each(:driver, :manager)))
+    linking = Server.sign_ins.give(id, each("ann@example.com", "ANN@example.com"))
+    expect cy.send(linking) fails e and e.kind is :forbidden
+    manager.send(linking)
+  })
+}
+
+test "of two clerks who give a driver a sign-in at once, one succeeds" {
+  play(() => {
+    clerks = [new_clerk("cy"), new_clerk("cleo")]
+    id = add_driver(clerks[0], "dan")
+    replies =
+      tasks.map_index(2, i => clerks[i].post_call(Server.sign_ins.give(id, "dan{i}@example.com")))
+    expect replies.count(reply => reply.contains("already has a sign-in")) == 1
+    winner = replies.find_where(reply => reply.status() < 300) else never
+    shown = clerks[0].send(Server.sign_ins.of_driver(id))
+    expect shown?.sign_in.email == "dan{winner}@example.com"
+  })
+}
+
 test "a driver who joins the staff can't rate their own visits, or cut loose from their record" {
   play(() => {
     manager = as_manager()
@@ -128,6 +153,8 @@ test "withdrawing a driver's invitation on the People screen frees their record"
     manager = as_manager()
     id = add_driver(manager, "dan")
     manager.send(Server.sign_ins.give(id, "dan@example.com"))
+    own_account = Server.people.withdraw(id_of(manager, "manager"))
+    expect manager.send(own_account) fails e and e.kind is :forbidden
     manager.send(Server.people.withdraw(id_of(manager, "dan")))
     manager.send(Server.sign_ins.give(id, "other@example.com"))
     expect manager.send(Server.sign_ins.of_driver(id))?.sign_in.email == "other@example.com"

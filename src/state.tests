@@ -1,5 +1,6 @@
 // These tests break each rule in `State.rules` on purpose. The mutations never do, so nothing else
 // would notice if a rule were weakened or removed.
+import system
 
 // Cy and Cleo are clerks, Mo and Max are managers, and everyone else is a driver. Dan's record is
 // d1, and Max, who also drives, has d2.
@@ -39,9 +40,16 @@ fn put_contest(edit db: State, number: Int, contest: Contest) {
   db.contests.put(("d1", number), Private("d1", contest))
 }
 
+fn tx_of(user_id: Str) -> saved_state.Tx {
+  saved_state.fake_tx(user_id, Moment.epoch(), role_of(user_id).rank())
+}
+
 fn is_allowed(user_id: Str, before: State = sample_state(), make_edit: fn(edit State)) -> Bool {
+  is_allowed_in(tx_of(user_id), before, make_edit)
+}
+
+fn is_allowed_in(take tx: saved_state.Tx, before: State, make_edit: fn(edit State)) -> Bool {
   var after = copy before
-  var tx = saved_state.fake_tx(user_id, Moment.epoch(), role_of(user_id).rank())
   make_edit(edit after)
   saved_state.run_rules(before, after, edit tx)
   tx.broken_rule is none
@@ -64,6 +72,58 @@ test "only staff give or remove a sign-in, and never their own" {
   expect not is_allowed("dan", db => db.remove_sign_in("dan", Moment.epoch()))
   expect not is_allowed("dan", db => db.sign_ins.put("eve", "d3"))
   expect not is_allowed("cy", db => db.sign_ins.put("cy", "d3"))
+  expect not is_allowed("mo", db => db.sign_ins.put("mo", "d3"))
+  expect not is_allowed("max", db => db.remove_sign_in("max", Moment.epoch()))
+}
+
+// Hashing needs an open store, for its options.
+fn chosen_password() -> members.PasswordHash {
+  with Fs, Disk, FileInfo, FileControl = system.FakeDisk(),
+      Env = system.FakeEnv(),
+      Log = system.FakeLog() {
+    with saved_state.Store = database.open_in("data") {
+      members.hash_password("a-password", database)
+    }
+  }
+}
+
+// The change leaves an account that's invited, or else in use. Returns its id too.
+fn tx_with_account(user_id: Str, is_invited: Bool) -> (saved_state.Tx, Text) {
+  var tx = tx_of(user_id)
+  password = if is_invited { members.no_password() } else { chosen_password() }
+
+  id = copy members.add_account(edit tx, "eve@example.com", password, database).id
+  (tx, id)
+}
+
+test "a name only goes when its account does" {
+  (tx, id) = tx_with_account(each("cy", "mo"), each(true, false))
+  var start = sample_state()
+  start.names.put(id, "Eve")
+  expect is_allowed("cy", before: start, db => db.names.remove(id))
+  expect not is_allowed_in(tx, start, db => db.names.remove(id))
+}
+
+test "only a manager links an account that exists" {
+  (who, is_invited, existed) = (each("cy", "mo"), each(true, false), each(true, false))
+  (tx, id) = tx_with_account(who, is_invited)
+  var start = sample_state()
+  if existed { start.names.put(id, "Eve") }
+  expect is_allowed_in(tx, start, db => db.sign_ins.put(id, "d3"))
+    == (who == "mo" or (is_invited and not existed))
+}
+
+test "only a manager removes a sign-in that's in use, or moves one to another record" {
+  (who, is_invited, moves) = (each("cy", "mo"), each(true, false), each(true, false))
+  (tx, id) = tx_with_account(who, is_invited)
+  var start = sample_state()
+  start.sign_ins.put(id, "d3")
+  is_accepted = is_allowed_in(tx, start, db => {
+    db.remove_sign_in(id, Moment.epoch())
+    if moves { db.sign_ins.put(id, "d4") }
+  })
+
+  expect is_accepted == (who == "mo" or (is_invited and not moves))
 }
 
 // Another manager has removed Max's sign-in.
