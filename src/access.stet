@@ -6,7 +6,7 @@ import server/members { Member }
 import server/private_rows
 import server/private_rows { Reader }
 import ./roles
-import ./rows { Contest, Driver, Verdict, Visit, VisitKey }
+import ./rows { Contest, Driver, Mark, Verdict, Visit, VisitKey }
 import ./standing { Outcome }
 import ./state { State }
 
@@ -38,7 +38,7 @@ pub fn take_back_refusal(
   user_id: Str,
   now: Moment,
   key: VisitKey,
-  visit: Visit,
+  visit: OpenVisit,
 ) -> Str? {
   if visit.clerk_id != user_id { return "Only the clerk who rated a visit can take it back." }
   if now > visit.take_back_deadline() { return "A rating can only be taken back for ten minutes." }
@@ -96,7 +96,7 @@ pub check OpenRecord {
   reader: Reader,
   pub readonly driver: Driver,
   pub readonly is_own: Bool,
-  pub readonly shows_clerks: Bool,
+  shows_clerks: Bool,
   shows_words: Bool,
 }
 
@@ -105,6 +105,9 @@ pub fn open_record(db: State, user: User, driver_id: Str) -> OpenRecord {
   claim succeeds
     == (db.drivers.has(driver_id) and (user.role >= 1 or db.sign_ins.get(user.id) == driver_id))
   claim if succeeds { result.reader.owner == driver_id }
+
+  // A driver isn't told which clerk rated them.
+  claim if succeeds { result.shows_clerks == (user.role >= 1) }
 
   // What's written in a contest is for its driver and the managers.
   claim if succeeds {
@@ -140,13 +143,21 @@ pub fn OpenRecord.driver_id(self) -> Str { @reader.owner }
 
 pub fn OpenRecord.visit_count(self, db: State) -> Size { db.visits.count_under(@driver_id()) }
 
-pub fn OpenRecord.visit(self, db: State, number: Int) -> Visit? {
+// `clerk_id` is none if the reader isn't told who rated it.
+pub data OpenVisit { at: Moment, clerk_id: Text?, mark: Mark? }
+
+pub fn OpenVisit.take_back_deadline(self) -> Moment { @at + 10m }
+
+pub fn OpenRecord.visit(self, db: State, number: Int) -> OpenVisit? {
+  claim if result is some(visit) { (visit.clerk_id is not none) == @shows_clerks }
+
   stored = try db.visits.get((@driver_id(), number))
-  stored.read(@reader)
+  Visit { at, clerk_id, mark } = try stored.read(@reader)
+  OpenVisit { at, clerk_id: if @shows_clerks { clerk_id } else { none }, mark }
 }
 
 // `position` is the visit's place in `outcomes`.
-pub fn OpenRecord.visit_at(self, db: State, position: Size) -> Visit {
+pub fn OpenRecord.visit_at(self, db: State, position: Size) -> OpenVisit {
   @visit(db, position + 1) else panic("a driver's visits are numbered with no gaps")
 }
 

@@ -1,10 +1,12 @@
 import calls { Edit }
+import extra/data_table { Query }
 import server/access_test { Customer }
 import server/scenarios { Reply, TestClient, anonymous }
 import server/two_worlds
 import ./account { as_manager }
 import ./contests { contest, contesting, rule_on }
 import ./drivers { add_driver }
+import ./history
 import ./main { play }
 import ./people { invited, new_clerk }
 import ./policy
@@ -54,6 +56,32 @@ test "a driver can't tell that another has been marked, or has contested it" wit
 
     try_staff_calls([copy eve, anonymous()], marking)
   })
+}
+
+test "a driver can't tell which clerk rated them" with scenarios {
+  set_time_limit(5m)
+  two_worlds.run(play, worlds => {
+    (manager, cy, cleo) = (as_manager(), new_clerk("cy"), new_clerk("cleo"))
+    (dan, id) = new_driver(manager, "dan")
+    _ = worlds.secretly_either(
+      owner: manager,
+      outsiders: [dan],
+      () => rate_four_visits(cy, id),
+      () => rate_four_visits(cleo, id),
+    )
+
+    // One mark is left uncontested, one waits, and one is decided.
+    contest(dan, 1)
+    contest(dan, 2)
+    rule_on(manager, id, 1, :canceled)
+    _ = dan.post_call(Server.history.page(id, Query {}))
+    try_staff_calls([copy dan], Server.scale.mark_fault(arrival(cy, id), fault_worth(3), ""))
+  })
+}
+
+fn rate_four_visits(clerk: TestClient, driver_id: Str) -> Reply {
+  rate(clerk, driver_id, "342")
+  clerk.post_call(Server.scale.rate_clean(arrival(clerk, driver_id)))
 }
 
 test "a clerk can't tell what a driver and the manager wrote in a contest" with scenarios {

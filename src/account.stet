@@ -11,6 +11,11 @@ pub data Me { name: Text, role: Role, driver_id: Text? }
 
 pub fn name_of(db: State, user_id: Str) -> Text { db.names.get(user_id) else "" }
 
+// For a screen that's only for staff.
+pub fn name_of_clerk(db: State, visit: access.OpenVisit) -> Text {
+  name_of(db, visit.clerk_id else panic("staff are told who rated a visit"))
+}
+
 export query me(user: User, db: State) -> Me {
   Me {
     name: name_of(db, user.id),

@@ -59,7 +59,7 @@ fn waiting_case(db: State, user: User, key: VisitKey) -> Case {
     driver: Details(record.driver),
     mark: records.marks(db, record, outcomes).first_where(mark => mark.visit == number)
       else panic("only a mark is contested"),
-    clerk: account.name_of(db, record.visit_at(db, number - 1).clerk_id),
+    clerk: account.name_of_clerk(db, record.visit_at(db, number - 1)),
     if_upheld: records.summary(db.policy, outcomes),
     if_canceled: records.summary(db.policy, imagined),
     may_decide: not access.was_ever_own(db, user.id, driver_id),

@@ -3,8 +3,9 @@ import calls { Seen }
 import server/backend { Staff, Tx, User }
 import server/private_rows { Private }
 import ./access
+import ./access { OpenVisit }
 import ./notices
-import ./rows { Contest, Decision, Note, Reason, Verdict, Visit }
+import ./rows { Contest, Decision, Note, Reason, Verdict }
 import ./state { State }
 
 // One of the caller's own marks, as they saw it. A clerk may have taken it back and given another,
@@ -20,7 +21,7 @@ export mutation raise(
 ) {
   record = access.record_to_contest(db, user, tx)
   visit = seen.value.visit
-  some(Visit { at, mark: some(mark), .. }) = record.visit(db, visit)
+  some(OpenVisit { at, mark: some(mark), .. }) = record.visit(db, visit)
     else fail calls.not_found("That mark isn't on your record. The clerk may have taken it back.")
   seen.check_unchanged(SeenMark { visit, at, fault: mark.fault.name })
 

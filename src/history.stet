@@ -41,7 +41,7 @@ fn line(db: State, record: OpenRecord, position: Size, step: Step) -> Line {
     is_canceled: visit.mark is not none and step.effect is not :added_mark(_),
     effect: describe(step.effect),
     points_after: step.points_after,
-    clerk: if record.shows_clerks { account.name_of(db, visit.clerk_id) } else { none },
+    clerk: visit.clerk_id.map(id => account.name_of(db, id)),
   }
 }
 

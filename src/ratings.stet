@@ -4,8 +4,9 @@ import calls { Seen }
 import time
 import server/backend { Now, Staff, Tx, User }
 import ./access
+import ./access { OpenVisit }
 import ./account
-import ./rows { Visit, VisitKey }
+import ./rows { VisitKey }
 import ./state { State }
 
 // `fault` is none for a clean visit.
@@ -19,7 +20,7 @@ pub data ListedRating {
   time_to_take_back: time.Milliseconds?,
 }
 
-fn Rating.new(key: VisitKey, visit: Visit) -> Rating {
+fn Rating.new(key: VisitKey, visit: OpenVisit) -> Rating {
   fault = visit.mark.map(mark => Text(mark.fault.name))
   Rating { driver_id: key.0, visit: key.1, at: visit.at, fault }
 }
@@ -39,7 +40,7 @@ fn listed(db: State, user: User, now: Moment, key: VisitKey) -> ListedRating {
   ListedRating {
     rating: Rating(key, visit),
     driver: record.driver.name,
-    clerk: account.name_of(db, visit.clerk_id),
+    clerk: account.name_of_clerk(db, visit),
     time_to_take_back: if may_take_back { visit.take_back_deadline() - now } else { none },
   }
 }

@@ -46,8 +46,6 @@ pub data Mark { fault: Fault, note: Note }
 // A visit that has no mark was clean.
 pub data Visit { at: Moment, clerk_id: Text, mark: Mark? }
 
-pub fn Visit.take_back_deadline(self) -> Moment { @at + 10m }
-
 pub data VisitIndexes { time: store.Index<Moment> }
 
 pub VisitIndexes is store.Indexes<VisitKey, Private<Visit>> {
