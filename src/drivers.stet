@@ -27,6 +27,16 @@ pub data ListedDriver {
 pub ListedDriver is fields.Fields
 
 export query list(staff: Staff, db: State) -> List<ListedDriver> {
+  claim if succeeds {
+    result.map(line => line.id) == db.drivers.entries().map(entry => entry.0)
+  }
+
+  claim if succeeds {
+    every line in result {
+      records.is_standing_of(db, line.id, line.points, line.handling)
+    }
+  }
+
   access.all_records(db, staff).map(record => listed(db, record))
 }
 

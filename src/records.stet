@@ -6,6 +6,7 @@ import ./account
 import ./drivers { Details }
 import ./policy { Handling, Policy }
 import ./rows { Contest, Verdict }
+import ./saved_record
 import ./standing
 import ./standing { Outcome, Standing }
 import ./state { State }
@@ -50,11 +51,28 @@ pub data Reply { manager: Text, at: Moment, text: Text }
 const latest_count = 20
 
 export query get(user: User, db: State, driver_id: Text) -> Record {
+  claim if succeeds {
+    is_standing_of(db, driver_id, result.summary.points, result.summary.handling)
+  }
+
   shown_record(db, access.open_record(db, user, driver_id))
 }
 
 export query mine(user: User, db: State) -> Record? {
+  claim if succeeds and result is some(record) {
+    db.sign_ins.row(user.id) == record.driver_id
+      and is_standing_of(db, record.driver_id, record.summary.points, record.summary.handling)
+  }
+
   shown_record(db, access.open_record(db, user, try access.own_driver_id(db, user)))
+}
+
+// Whether these are the points and the handling that the driver's saved visits and verdicts give.
+pub spec fn is_standing_of(db: State, driver_id: Str, points: Int, handling: Handling) -> Bool {
+  if saved_record.has_no_gaps(db) {
+    points == standing.points_left(saved_record.history(db, driver_id))
+      and handling == db.policy.handling(points)
+  }
 }
 
 fn shown_record(db: State, record: OpenRecord) -> Record {

@@ -106,6 +106,18 @@ pub State is saved_state.Stored {
     kept_once = tx.keeps_rule("a contest only changes once, when a manager decides it", only_once)
     proved require kept_once
   }
+
+  // A new release tests this on the rows that it starts with, too.
+  fn invariants(before: State, after: State, edit checks: saved_state.Checks) {
+    no_gaps = after.visits.all_changes(before.visits, (key, _, _) => leaves_no_gap(after, key))
+    checks.guard_rule("a driver's visits are numbered with no gaps", no_gaps)
+
+    // The claims about a record rest on this. The prover needs it in two halves.
+    proved require if checks.have_passed() { no_gaps }
+    proved require if saved_record.has_no_gaps(before) and no_gaps and checks.have_passed() {
+      saved_record.has_no_gaps(after)
+    }
+  }
 }
 
 // Returns what's in a row, unless it's missing or is filed under someone other than its owner.
@@ -163,4 +175,13 @@ fn is_fair_decision(
   only_decides = waiting == Contest { ..decided, decision: none }
   may_decide = roles.is_manager(tx.role) and not was_ever_the_driver(before, tx, key)
   only_decides and may_decide and decision.manager_id == tx.user_id and decision.at == tx.now
+}
+
+// A visit follows another unless it's the first, and none follows one that was removed.
+fn leaves_no_gap(after: State, key: VisitKey) -> Bool {
+  if after.visits.has(key) {
+    key.1 == 1 or (key.1 > 1 and after.visits.has((key.0, key.1 - 1)))
+  } else {
+    key.1 == Int.max_value() or not after.visits.has((key.0, key.1 + 1))
+  }
 }

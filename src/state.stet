@@ -15,6 +15,7 @@ import ./rows {
   Contest, ContestIndexes, Driver, DriverIndexes, Name, SignInIndexes, Visit, VisitIndexes,
   VisitKey,
 }
+import ./saved_record
 
 pub type State {
   pub names: store.Table<Text, Name> = store.Table(),  // by account id

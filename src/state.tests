@@ -163,6 +163,14 @@ test "staff rate a visit in their own name, as it happens" {
   expect not is_allowed("cy", db => put_visit(edit db, 4, marked_by("cy", fault: harsher)))
 }
 
+// Only rows that already have a gap can get this far, since the rules above keep the rest in order.
+test "a change that leaves a gap in a driver's visits is refused" {
+  var start = sample_state()
+  start.visits.remove(("d1", 2))
+  put_visit(edit start, 4, marked_by("cy"))
+  expect not is_allowed("cy", before: start, db => db.visits.remove(("d1", 3)))
+}
+
 test "nobody rates their own visit" {
   (start, who) = (each(sample_state(), without_max()), each("mo", "max"))
   rated = Private("d2", marked_by(who))

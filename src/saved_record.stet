@@ -1,0 +1,40 @@
+// What a driver's saved rows mean, for the claims to be stated against. None of this runs, and it
+// shares no code with the functions that it judges.
+import server/private_rows
+import ./rows { Contest, Visit, VisitKey }
+import ./standing { Outcome }
+import ./state { State }
+
+pub spec fn visit(db: State, driver_id: Str, number: Int) -> Visit? {
+  if not (1 <= number <= Int.max_value()) { return none }
+  (try db.visits.row((driver_id, number))).read(private_rows.read_as(driver_id))
+}
+
+pub spec fn contest(db: State, driver_id: Str, number: Int) -> Contest? {
+  if not (1 <= number <= Int.max_value()) { return none }
+  (try db.contests.row((driver_id, number))).read(private_rows.read_as(driver_id))
+}
+
+pub spec fn visit_count(db: State, driver_id: Str) -> Int { db.visits.count_in(:under(driver_id)) }
+
+pub spec fn outcome(db: State, driver_id: Str, number: Int) -> Outcome {
+  mark = visit(db, driver_id, number)?.mark else return :clean
+  verdict = contest(db, driver_id, number)?.decision?.verdict
+  if verdict is some(:canceled) { :canceled } else { :marked(mark.fault.points) }
+}
+
+// What came of each of the driver's visits, from the first to the last.
+pub spec fn history(db: State, driver_id: Str) -> [Outcome] {
+  range_list(0, visit_count(db, driver_id)).map(position => outcome(db, driver_id, position + 1))
+}
+
+// Each driver's visits are numbered 1, 2, 3 and so on.
+pub spec fn has_no_gaps(db: State) -> Bool {
+  every key: VisitKey {
+    if db.visits.row(key) is not none {
+      key.1 == 1 or (key.1 > 1 and db.visits.row((key.0, key.1 - 1)) is not none)
+    }
+  }
+}
+
+pub proof fn a_new_site_has_no_gaps() { claim has_no_gaps(State {}) }
