@@ -9,6 +9,8 @@ import ./policy { Handling }
 import ./records
 import ./records { Summary }
 import ./rows { Driver, Name, Plate }
+import ./saved_record
+import ./standing
 import ./state { State }
 
 pub data Details { name: Name, haulier: Name, plate: Plate }
@@ -31,9 +33,10 @@ export query list(staff: Staff, db: State) -> List<ListedDriver> {
     result.map(line => line.id) == db.drivers.entries().map(entry => entry.0)
   }
 
-  claim if succeeds {
+  claim if succeeds and saved_record.has_no_gaps(db) {
     every line in result {
-      records.is_standing_of(db, line.id, line.points, line.handling)
+      line.points == standing.points_left(saved_record.history(db, line.id))
+        and line.handling == db.policy.handling(line.points)
     }
   }
 

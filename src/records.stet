@@ -51,27 +51,29 @@ pub data Reply { manager: Text, at: Moment, text: Text }
 const latest_count = 20
 
 export query get(user: User, db: State, driver_id: Text) -> Record {
-  claim if succeeds {
-    is_standing_of(db, driver_id, result.summary.points, result.summary.handling)
-  }
+  claim if succeeds { is_true_of(result, db, driver_id) }
 
   shown_record(db, access.open_record(db, user, driver_id))
 }
 
 export query mine(user: User, db: State) -> Record? {
-  claim if succeeds and result is some(record) {
-    db.sign_ins.row(user.id) == record.driver_id
-      and is_standing_of(db, record.driver_id, record.summary.points, record.summary.handling)
+  claim if succeeds {
+    match db.sign_ins.row(user.id) {
+      none => result is none
+      some(driver_id) => result is some(record) and is_true_of(record, db, driver_id)
+    }
   }
 
   shown_record(db, access.open_record(db, user, try access.own_driver_id(db, user)))
 }
 
-// Whether these are the points and the handling that the driver's saved visits and verdicts give.
-pub spec fn is_standing_of(db: State, driver_id: Str, points: Int, handling: Handling) -> Bool {
+// Whether a record shows what this driver's saved visits and verdicts come to.
+spec fn is_true_of(record: Record, db: State, driver_id: Str) -> Bool {
+  history = saved_record.history(db, driver_id)
   if saved_record.has_no_gaps(db) {
-    points == standing.points_left(saved_record.history(db, driver_id))
-      and handling == db.policy.handling(points)
+    record.driver_id == driver_id
+      and record.visit_count == history.size
+      and sums_up(record.summary, db.policy, history)
   }
 }
 
@@ -89,24 +91,64 @@ fn shown_record(db: State, record: OpenRecord) -> Record {
   }
 }
 
+// Whether each of the summary's figures is true of this history.
+pub spec fn sums_up(summary: Summary, policy: Policy, outcomes: [Outcome]) -> Bool {
+  eases_then = if summary.handling is :normal {
+    summary.visits_to_ease == 0
+  } else {
+    standing.takes_to_get_below(
+      outcomes,
+      limit_of(policy, summary.handling),
+      summary.visits_to_ease,
+    )
+  }
+
+  summary.points == standing.points_left(outcomes)
+    and summary.handling == policy.handling(summary.points)
+    and standing.takes_to_get_below(outcomes, 1, summary.visits_to_clear)
+    and eases_then
+}
+
+spec fn limit_of(policy: Policy, handling: Handling) -> Int {
+  if handling is :supervised { policy.supervised_at } else { policy.warning_at }
+}
+
 pub fn summary(policy: Policy, outcomes: [Outcome]) -> Summary {
   claim result.points == standing.points_left(outcomes)
   claim result.handling == policy.handling(result.points)
+  claim sums_up(result, policy, outcomes)
 
   now = standing.after(outcomes)
+  easing = marks_to_ease(policy, now)
+  proof standing.erasing_gets_below(outcomes, 1, now.marks.size)
+  proof if easing > 0 {
+    standing.erasing_gets_below(outcomes, limit_of(policy, policy.handling(now.points())), easing)
+  }
+
   Summary {
     points: now.points(),
     handling: policy.handling(now.points()),
-    visits_to_ease: now.visits_to_erase(marks_to_ease(policy, now)),
+    visits_to_ease: now.visits_to_erase(easing),
     visits_to_clear: now.visits_to_erase(now.marks.size),
   }
 }
 
 // How many of the oldest marks have to go for the driver's handling to change.
 fn marks_to_ease(policy: Policy, now: Standing) -> Size {
+  spec limit = limit_of(policy, policy.handling(now.points()))
+  claim (result == 0) == (policy.handling(now.points()) is :normal)
+  claim if result > 0 {
+    result <= now.marks.size
+      and now.marks[result..].sum(mark => mark.points) < limit
+      and now.marks[result - 1..].sum(mark => mark.points) >= limit
+  }
+
   handling = policy.handling(now.points())
   var points = now.points()
   for i, mark in now.marks {
+    invariant points == now.marks[i..].sum(left => left.points)
+      and policy.handling(points) == handling
+
     points -= mark.points
     if policy.handling(points) != handling { return i + 1 }
   }

@@ -3,7 +3,7 @@ part of standing
 
 // ## The rule, as the brief words it
 
-spec fn marks_left(outcomes: [Outcome]) -> [OpenMark] {
+pub spec fn marks_left(outcomes: [Outcome]) -> [OpenMark] {
   latest = outcomes.last() else return []
   earlier = outcomes[..outcomes.size - 1]
   marks = marks_left(earlier)
@@ -11,7 +11,7 @@ spec fn marks_left(outcomes: [Outcome]) -> [OpenMark] {
   if marks.size > 0 and progress_made(earlier) == 4 { marks[1..] } else { marks }
 }
 
-spec fn progress_made(outcomes: [Outcome]) -> Int {
+pub spec fn progress_made(outcomes: [Outcome]) -> Int {
   claim 0 <= result < 5
 
   latest = outcomes.last() else return 0
@@ -24,7 +24,38 @@ pub spec fn points_left(outcomes: [Outcome]) -> Int {
   marks_left(outcomes).sum(mark => mark.points)
 }
 
+// ## Looking ahead
+
+// The marks that will be left if the next `visits` are clean. `the_forecast_comes_true` proves so.
+pub spec fn forecast(outcomes: [Outcome], visits: Int) -> [OpenMark] {
+  marks = marks_left(outcomes)
+  marks[min((progress_made(outcomes) + max(0, visits)) / 5, marks.size)..]
+}
+
+// Whether it takes exactly this many more clean visits to get the points below `limit`.
+pub spec fn takes_to_get_below(outcomes: [Outcome], limit: Int, needed: Int) -> Bool {
+  needed >= 0 and every visits: Int {
+    if visits >= 0 {
+      (forecast(outcomes, visits).sum(mark => mark.points) < limit) == (visits >= needed)
+    }
+  }
+}
+
 // ## The promises
+
+// If every visit from `start` on is clean, the marks that are left are those forecast at the time.
+pub proof fn the_forecast_comes_true(outcomes: [Outcome], start: Size) {
+  require start <= outcomes.size and outcomes[start..].all(is_clean)
+
+  spec visits = outcomes.size - start
+  claim marks_left(outcomes) == forecast(outcomes[..start], visits)
+  claim marks_left(outcomes).is_empty()
+    or progress_made(outcomes) == (progress_made(outcomes[..start]) + visits) % 5
+
+  if visits > 0 {
+    the_forecast_comes_true(outcomes[..outcomes.size - 1], start)
+  }
+}
 
 // Canceling marks gives exactly the standing that would have followed if those visits had been
 // clean.
@@ -69,6 +100,17 @@ pub proof fn canceling_never_hurts(before: [Outcome], now: [Outcome]) {
 }
 
 // ## Steps toward those
+
+// This is for when the points first fall below `limit` as the oldest `count` marks go.
+pub proof fn erasing_gets_below(outcomes: [Outcome], limit: Int, count: Int) {
+  spec marks = marks_left(outcomes)
+
+  require 0 <= count <= marks.size
+  require marks[count..].sum(mark => mark.points) < limit
+  require count == 0 or marks[count - 1..].sum(mark => mark.points) >= limit
+
+  claim takes_to_get_below(outcomes, limit, max(0, count * 5 - progress_made(outcomes)))
+}
 
 spec fn is_clean(outcome: Outcome) -> Bool { outcome is not :marked(_) }
 
