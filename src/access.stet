@@ -186,33 +186,33 @@ fn OpenRecord.any_contest(self, db: State, number: Int) -> Contest? {
 // What came of each of the driver's visits, oldest first.
 pub fn OpenRecord.outcomes(self, db: State) -> List<Outcome> {
   spec id = @driver_id()
-  claim if saved_record.has_no_gaps(db) { result == saved_record.history(db, id) }
+  claim if saved_record.is_in_order(db) { result == saved_record.history(db, id) }
 
   var found = List<Outcome>()
   for row in db.visits.all().under(@driver_id()) {
     invariant found.size + _rest.rows_left().size() == saved_record.visit_count(db, id)
-    invariant if saved_record.has_no_gaps(db) {
+    invariant if saved_record.is_in_order(db) {
       every key: VisitKey {
         _rest.rows_left().has(key)
           == (key.0 == id and key.1 > found.size and db.visits.row(key) is not none)
       }
     }
 
-    invariant if saved_record.has_no_gaps(db) {
+    invariant if saved_record.is_in_order(db) {
       every i, outcome in found { outcome == saved_record.outcome(db, id, i + 1) }
     }
 
     spec number = row.key().1
-    prove if saved_record.has_no_gaps(db) { number > found.size }
-    prove if saved_record.has_no_gaps(db) {
+    prove if saved_record.is_in_order(db) { number > found.size }
+    prove if saved_record.is_in_order(db) {
       number == 1 or db.visits.row((id, number - 1)) is not none
     }
 
-    prove if saved_record.has_no_gaps(db) {
+    prove if saved_record.is_in_order(db) {
       number == 1 or not _rest.rows_left().has((id, number - 1))
     }
 
-    prove if saved_record.has_no_gaps(db) { number == found.size + 1 }
+    prove if saved_record.is_in_order(db) { number == found.size + 1 }
     found.push(row.read(stored => {
       visit = stored.read(@reader) else panic("a visit is filed under its owner")
       if visit.mark is none { return Outcome.clean }

@@ -6,6 +6,7 @@ import ./access
 import ./access { OpenVisit }
 import ./notices
 import ./rows { Contest, Decision, Note, Reason, Verdict }
+import ./saved_record
 import ./state { State }
 
 // One of the caller's own marks, as they saw it. A clerk may have taken it back and given another,
@@ -19,6 +20,11 @@ export mutation raise(
   seen: Seen<SeenMark>,
   reason: Reason,
 ) {
+  // A mark counts while its contest is waiting.
+  claim every id: Text {
+    saved_record.history(db, id) == saved_record.history(old db, id)
+  }
+
   record = access.record_to_contest(db, user, tx)
   visit = seen.value.visit
   some(OpenVisit { at, mark: some(mark), .. }) = record.visit(db, visit)
@@ -44,6 +50,14 @@ export mutation decide(
   verdict: Verdict,
   reply: Note,
 ) {
+  // Canceling changes that one mark, and upholding changes nothing.
+  claim if succeeds {
+    before = saved_record.history(old db, driver_id)
+    is_won = verdict is :canceled and before.get(visit - 1) is some(:marked(_))
+    after = if is_won { before.with_item_at(visit - 1, :canceled) } else { before }
+    saved_record.only_changes(old db, db, driver_id, after)
+  }
+
   access.check_may_decide(db, tx, driver_id)
   record = access.open_record(db, User.of_staff(staff), driver_id)
   var contest =

@@ -33,7 +33,7 @@ export query list(staff: Staff, db: State) -> List<ListedDriver> {
     result.map(line => line.id) == db.drivers.entries().map(entry => entry.0)
   }
 
-  claim if succeeds and saved_record.has_no_gaps(db) {
+  claim if succeeds and saved_record.is_in_order(db) {
     every line in result {
       line.points == standing.points_left(saved_record.history(db, line.id))
         and line.handling == db.policy.handling(line.points)

@@ -7,6 +7,7 @@ import ./access
 import ./access { OpenVisit }
 import ./account
 import ./rows { VisitKey }
+import ./saved_record
 import ./state { State }
 
 // `fault` is none for a clean visit.
@@ -46,6 +47,12 @@ fn listed(db: State, user: User, now: Moment, key: VisitKey) -> ListedRating {
 }
 
 export mutation take_back(staff: Staff, edit db: State, edit tx: Tx, seen: Seen<Rating>) {
+  claim if succeeds {
+    before = saved_record.history(old db, seen.value.driver_id)
+    before.size > 0
+      and saved_record.only_changes(old db, db, seen.value.driver_id, before[..before.size - 1])
+  }
+
   key = (copy seen.value.driver_id, seen.value.visit)
   visit = access.open_record(db, User.of_staff(staff), key.0).visit(db, key.1)
     else fail calls.not_found("That rating has already been taken back.")

@@ -70,7 +70,7 @@ export query mine(user: User, db: State) -> Record? {
 // Whether a record shows what this driver's saved visits and verdicts come to.
 spec fn is_true_of(record: Record, db: State, driver_id: Str) -> Bool {
   history = saved_record.history(db, driver_id)
-  if saved_record.has_no_gaps(db) {
+  if saved_record.is_in_order(db) {
     record.driver_id == driver_id
       and record.visit_count == history.size
       and sums_up(record.summary, db.policy, history)

@@ -112,10 +112,19 @@ pub State is saved_state.Stored {
     no_gaps = after.visits.all_changes(before.visits, (key, _, _) => leaves_no_gap(after, key))
     checks.guard_rule("a driver's visits are numbered with no gaps", no_gaps)
 
+    no_strays = after.contests.all_changes(
+      before.contests,
+      (key, _, _) => leaves_no_stray(after, key),
+    ) and after.visits.all_changes(before.visits, (key, _, _) => leaves_no_stray(after, key))
+    checks.guard_rule("every contest has its visit", no_strays)
+
     // The claims about a record rest on this. The prover needs it in two halves.
-    proved require if checks.have_passed() { no_gaps }
-    proved require if saved_record.has_no_gaps(before) and no_gaps and checks.have_passed() {
-      saved_record.has_no_gaps(after)
+    proved require if checks.have_passed() { no_gaps and no_strays }
+    proved require if saved_record.is_in_order(before)
+        and no_gaps
+        and no_strays
+        and checks.have_passed() {
+      saved_record.is_in_order(after)
     }
   }
 }
@@ -184,4 +193,8 @@ fn leaves_no_gap(after: State, key: VisitKey) -> Bool {
   } else {
     key.1 == Int.max_value() or not after.visits.has((key.0, key.1 + 1))
   }
+}
+
+fn leaves_no_stray(after: State, key: VisitKey) -> Bool {
+  after.visits.has(key) or not after.contests.has(key)
 }

@@ -28,8 +28,18 @@ pub spec fn history(db: State, driver_id: Str) -> [Outcome] {
   range_list(0, visit_count(db, driver_id)).map(position => outcome(db, driver_id, position + 1))
 }
 
+// `State.invariants` keeps this true.
+pub spec fn is_in_order(db: State) -> Bool { has_no_gaps(db) and has_no_stray_contest(db) }
+
+// One that outlived its visit would pass its verdict on to the next visit that had that number.
+spec fn has_no_stray_contest(db: State) -> Bool {
+  every key: VisitKey {
+    db.contests.row(key) is none or db.visits.row(key) is not none
+  }
+}
+
 // Each driver's visits are numbered 1, 2, 3 and so on.
-pub spec fn has_no_gaps(db: State) -> Bool {
+spec fn has_no_gaps(db: State) -> Bool {
   every key: VisitKey {
     if db.visits.row(key) is not none {
       key.1 == 1 or (key.1 > 1 and db.visits.row((key.0, key.1 - 1)) is not none)
@@ -37,4 +47,11 @@ pub spec fn has_no_gaps(db: State) -> Bool {
   }
 }
 
-pub proof fn a_new_site_has_no_gaps() { claim has_no_gaps(State {}) }
+pub proof fn a_new_site_is_in_order() { claim is_in_order(State {}) }
+
+// Whether this driver's history is now `expected`, and nobody else's has changed.
+pub spec fn only_changes(before: State, after: State, driver_id: Str, expected: [Outcome]) -> Bool {
+  history(after, driver_id) == expected and every other: Text {
+    other == driver_id or history(after, other) == history(before, other)
+  }
+}

@@ -8,12 +8,16 @@ import ./access
 import ./notices
 import ./policy { Fault }
 import ./rows { Mark, Note, Visit }
+import ./saved_record
+import ./standing { Outcome }
 import ./state { State }
 
 // A driver as the clerk saw them. The count keeps two clerks from both rating the same visit.
 pub data Arrival { key driver_id: Text, visit_count: Int }
 
 export mutation rate_clean(staff: Staff, edit db: State, edit tx: Tx, seen: Seen<Arrival>) {
+  claim if succeeds { adds_just(old db, db, seen.value.driver_id, :clean) }
+
   add_visit(staff, edit db, tx, seen, none)
 }
 
@@ -26,6 +30,10 @@ export mutation mark_fault(
   fault: Fault,
   note: Note,
 ) {
+  claim if succeeds {
+    adds_just(old db, db, seen.value.driver_id, :marked(fault.points))
+  }
+
   if not db.policy.faults.has(fault) {
     fail calls.invalid("The manager has just changed that fault. Choose it again from the list.")
   }
@@ -34,7 +42,17 @@ export mutation mark_fault(
   notices.tell_driver(db, edit tx, seen.value.driver_id, :marked)
 }
 
+spec fn adds_just(before: State, after: State, driver_id: Str, outcome: Outcome) -> Bool {
+  if saved_record.is_in_order(before) {
+    longer = saved_record.history(before, driver_id) + [outcome]
+    saved_record.only_changes(before, after, driver_id, longer)
+  }
+}
+
 fn add_visit(staff: Staff, edit db: State, tx: Tx, seen: Seen<Arrival>, mark: Mark?) {
+  spec outcome = if mark is some(given) { Outcome.marked(given.fault.points) } else { :clean }
+  claim if succeeds { adds_just(old db, db, seen.value.driver_id, outcome) }
+
   driver_id = seen.value.driver_id
   visit_count = access.open_record(db, User.of_staff(staff), driver_id).visit_count(db)
   access.check_may_rate(db, tx, driver_id)
@@ -45,4 +63,12 @@ fn add_visit(staff: Staff, edit db: State, tx: Tx, seen: Seen<Arrival>, mark: Ma
 
   visit = Visit { at: tx.now, clerk_id: tx.user_id, mark }
   db.visits.insert((driver_id, visit_count + 1), Private(driver_id, visit))
+  prove saved_record.visit_count(db, driver_id) == visit_count + 1
+  prove if saved_record.is_in_order(old db) {
+    saved_record.outcome(db, driver_id, visit_count + 1) == outcome
+  }
+
+  prove every number in 1..=visit_count {
+    saved_record.outcome(db, driver_id, number) == saved_record.outcome(old db, driver_id, number)
+  }
 }

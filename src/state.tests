@@ -222,6 +222,7 @@ test "only a manager decides a contest, in their own name" {
 
 test "nobody decides their own contest" {
   var start = each(sample_state(), without_max())
+  start.visits.put(("d2", 1), Private("d2", marked_by("cy")))
   start.contests.put(("d2", 1), Private("d2", waiting()))
   who = each("mo", "max")
   decided = Private("d2", decided_by(who))
