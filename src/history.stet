@@ -6,6 +6,7 @@ import ../share/working_off { visits_per_mark }
 import ./access
 import ./access { OpenRecord }
 import ./account
+import ./saved_record
 import ./standing
 import ./standing { Effect, Step }
 import ./state { State }
@@ -25,11 +26,31 @@ pub Line is fields.Fields
 
 // The newest visit comes first.
 export query page(user: User, db: State, driver_id: Text, query: Query) -> ServerPage<Line> {
+  claim if succeeds and saved_record.is_in_order(db) {
+    every line in result.rows { is_true_of(line, db, driver_id) }
+  }
+
+  // A driver isn't told which clerk rated them.
+  claim if succeeds {
+    every line in result.rows { (line.clerk is none) == (user.role < 1) }
+  }
+
   record = access.open_record(db, user, driver_id)
   steps = standing.steps(record.outcomes(db))
   found = query.page_of(List.filled_by(steps.size, i => Size(steps.size - 1 - i)))
   rows = found.rows.map(position => line(db, record, position, steps[position]))
   ServerPage { rows, total: found.total, query: found.query }
+}
+
+// Whether a line shows the saved visit that has its number, and the points that it left.
+spec fn is_true_of(line: Line, db: State, driver_id: Str) -> Bool {
+  history = saved_record.history(db, driver_id)
+  outcome = history.get(line.visit - 1) else return false
+  visit = saved_record.visit(db, driver_id, line.visit) else return false
+  line.at == visit.at
+    and line.fault == visit.mark.map(mark => Text(mark.fault.name))
+    and line.is_canceled == (outcome is :canceled)
+    and line.points_after == standing.points_left(history[..line.visit])
 }
 
 fn line(db: State, record: OpenRecord, position: Size, step: Step) -> Line {

@@ -43,8 +43,20 @@ pub data Step { effect: Effect, points_after: Int }
 
 // Explains `after`, a visit at a time.
 pub fn steps(outcomes: [Outcome]) -> List<Step> {
+  claim result.size == outcomes.size
+  claim every i, step in result {
+    had_effect(outcomes, i, step.effect) and step.points_after == points_left(outcomes[..i + 1])
+  }
+
   var standing = Standing {}, taken = List<Step>()
   for position, outcome in outcomes {
+    invariant standing.marks == marks_left(outcomes[..position])
+    invariant standing.progress == progress_made(outcomes[..position])
+    invariant taken.size == position
+    invariant every i, step in taken {
+      had_effect(outcomes, i, step.effect) and step.points_after == points_left(outcomes[..i + 1])
+    }
+
     effect = standing.add(position, outcome)
     taken.push(Step { effect, points_after: standing.points() })
   }

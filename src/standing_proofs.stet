@@ -24,6 +24,22 @@ pub spec fn points_left(outcomes: [Outcome]) -> Int {
   marks_left(outcomes).sum(mark => mark.points)
 }
 
+// Whether this is what the visit at `position` did, going by the marks before and after it.
+pub spec fn had_effect(outcomes: [Outcome], position: Int, effect: Effect) -> Bool {
+  outcome = outcomes.get(position) else return false
+  before = marks_left(outcomes[..position])
+  so_far = outcomes[..position + 1]
+  match effect {
+    :added_mark(points) => outcome == :marked(points)
+    :nothing_to_work_off => is_clean(outcome) and before.is_empty()
+    :counted(done) => is_clean(outcome)
+      and not before.is_empty()
+      and marks_left(so_far) == before
+      and done == progress_made(so_far)
+    :erased(mark) => is_clean(outcome) and before == [mark] + marks_left(so_far)
+  }
+}
+
 // ## Looking ahead
 
 // The marks that will be left if the next `visits` are clean. `the_forecast_comes_true` proves so.
