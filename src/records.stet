@@ -1,4 +1,6 @@
 // A driver's record, as it's shown to them and to the staff.
+part records_proofs
+
 import server/backend { User }
 import ./access
 import ./access { OpenRecord }
@@ -67,16 +69,6 @@ export query mine(user: User, db: State) -> Record? {
   shown_record(db, access.open_record(db, user, try access.own_driver_id(db, user)))
 }
 
-// Whether a record shows what this driver's saved visits and verdicts come to.
-spec fn is_true_of(record: Record, db: State, driver_id: Str) -> Bool {
-  history = saved_record.history(db, driver_id)
-  if saved_record.is_in_order(db) {
-    record.driver_id == driver_id
-      and record.visit_count == history.size
-      and sums_up(record.summary, db.policy, history)
-  }
-}
-
 fn shown_record(db: State, record: OpenRecord) -> Record {
   outcomes = record.outcomes(db)
   Record {
@@ -89,28 +81,6 @@ fn shown_record(db: State, record: OpenRecord) -> Record {
     latest: outcomes[max(0, outcomes.size - latest_count)..].map(outcome => outcome.points()),
     last_visit: record.visit(db, outcomes.size)?.at,
   }
-}
-
-// Whether each of the summary's figures is true of this history.
-pub spec fn sums_up(summary: Summary, policy: Policy, outcomes: [Outcome]) -> Bool {
-  eases_then = if summary.handling is :normal {
-    summary.visits_to_ease == 0
-  } else {
-    standing.takes_to_get_below(
-      outcomes,
-      limit_of(policy, summary.handling),
-      summary.visits_to_ease,
-    )
-  }
-
-  summary.points == standing.points_left(outcomes)
-    and summary.handling == policy.handling(summary.points)
-    and standing.takes_to_get_below(outcomes, 1, summary.visits_to_clear)
-    and eases_then
-}
-
-spec fn limit_of(policy: Policy, handling: Handling) -> Int {
-  if handling is :supervised { policy.supervised_at } else { policy.warning_at }
 }
 
 pub fn summary(policy: Policy, outcomes: [Outcome]) -> Summary {
@@ -157,8 +127,21 @@ fn marks_to_ease(policy: Policy, now: Standing) -> Size {
 }
 
 pub fn marks(db: State, record: OpenRecord, outcomes: [Outcome]) -> List<ShownMark> {
+  claim lists_the_marks(result, db, record.driver_id(), outcomes)
+
   var shown = List<ShownMark>()
-  for position, fate in fates(db, record, outcomes) {
+  all_fates = fates(db, record, outcomes)
+  for position, fate in all_fates {
+    invariant every mark in shown { shows_saved_mark(mark, db, record.driver_id(), outcomes) }
+    invariant shown.all_distinct(mark => mark.visit)
+    invariant every mark in shown {
+      every left, _ in all_fates { not _rest.has(left) or mark.visit != left + 1 }
+    }
+
+    invariant every done, _ in all_fates {
+      _rest.has(done) or any mark in shown { mark.visit == done + 1 }
+    }
+
     visit = record.visit_at(db, position)
     mark = visit.mark else panic("only a marked visit has a fate")
     shown.push(ShownMark {
@@ -197,8 +180,19 @@ fn words(db: State, contest: Contest) -> Words {
 
 // What has become of each mark, by its visit's position.
 fn fates(db: State, record: OpenRecord, outcomes: [Outcome]) -> Map<Size, Fate> {
+  spec id = record.driver_id()
+  claim every position, fate in result { is_fate_of(fate, position, db, id, outcomes) }
+  claim every position, outcome in outcomes { outcome is :clean or result.has(position) }
+
   var found = Map<Size, Fate>()
   for position, step in standing.steps(outcomes) {
+    invariant every marked, fate in found { is_fate_of(fate, marked, db, id, outcomes) }
+    invariant every i in 0..position {
+      outcomes[i] is :clean
+        or found.has(i)
+        or any mark in standing.marks_left(outcomes[..position]) { mark.position == i }
+    }
+
     if outcomes[position] is :canceled { found[position] = :canceled }
     if step.effect is :erased(mark) {
       found[mark.position] = :worked_off(record.visit_at(db, position).at)
@@ -207,6 +201,13 @@ fn fates(db: State, record: OpenRecord, outcomes: [Outcome]) -> Map<Size, Fate> 
 
   now = standing.after(outcomes)
   for i, mark in now.marks {
+    invariant every marked, fate in found { is_fate_of(fate, marked, db, id, outcomes) }
+    invariant every position, outcome in outcomes {
+      outcome is :clean
+        or found.has(position)
+        or any left in now.marks[i..] { left.position == position }
+    }
+
     done = if i == 0 { now.progress } else { 0 }
     found[mark.position] = :remaining(Progress { done, needed: now.visits_to_erase(i + 1) })
   }

@@ -40,6 +40,13 @@ pub spec fn had_effect(outcomes: [Outcome], position: Int, effect: Effect) -> Bo
   }
 }
 
+// Whether the visit at `position` is the one that erased the mark at `marked`.
+pub spec fn erases(outcomes: [Outcome], position: Int, marked: Int) -> Bool {
+  if not (0 <= position < outcomes.size) { return false }
+  oldest = marks_left(outcomes[..position]).first() else return false
+  oldest.position == marked and had_effect(outcomes, position, :erased(oldest))
+}
+
 // ## Looking ahead
 
 // The marks that will be left if the next `visits` are clean. `the_forecast_comes_true` proves so.
