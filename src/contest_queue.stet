@@ -6,6 +6,7 @@ import ./drivers { Details }
 import ./records
 import ./records { ShownMark, Summary }
 import ./rows { Verdict, VisitKey }
+import ./saved_record
 import ./state { State }
 
 // `waiting` has the oldest first, and `decided` the newest.
@@ -33,6 +34,10 @@ pub data DecidedCase {
 const decided_count = 10
 
 export query get(staff: Staff, db: State) -> Queue {
+  claim if succeeds {
+    every case in result.waiting { previews_each_verdict(case, db) }
+  }
+
   access.check_manager(staff.role)
   user = User.of_staff(staff)
   waiting = db.contests.all_by(it => it.waiting).keys()
@@ -48,7 +53,22 @@ export query waiting_count(staff: Staff, db: State) -> Int {
   db.contests.all_by(it => it.waiting).count()
 }
 
+spec fn previews_each_verdict(case: Case, db: State) -> Bool {
+  history = saved_record.history(db, case.driver_id)
+  if saved_record.is_in_order(db) {
+    history.get(case.mark.visit - 1) is some(:marked(_) | :canceled)
+      and records.sums_up(case.if_upheld, db.policy, history)
+      and records.sums_up(
+        case.if_canceled,
+        db.policy,
+        history.with_item_at(case.mark.visit - 1, :canceled),
+      )
+  }
+}
+
 fn waiting_case(db: State, user: User, key: VisitKey) -> Case {
+  claim if succeeds { previews_each_verdict(result, db) }
+
   (driver_id, number) = key
   record = access.open_record(db, user, driver_id)
   outcomes = record.outcomes(db)

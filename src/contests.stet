@@ -58,6 +58,8 @@ export mutation decide(
     saved_record.only_changes(old db, db, driver_id, after)
   }
 
+  claim db.policy == old db.policy
+
   access.check_may_decide(db, tx, driver_id)
   record = access.open_record(db, User.of_staff(staff), driver_id)
   var contest =

@@ -77,3 +77,23 @@ spec fn is_fate_of(
     }
   }
 }
+
+// The same remaining marks and progress leave room for only one summary.
+pub proof fn one_summary_is_true(
+  one: Summary,
+  other: Summary,
+  policy: Policy,
+  real: [Outcome],
+  imagined: [Outcome],
+) {
+  require sums_up(one, policy, real) and sums_up(other, policy, imagined)
+  require standing.marks_left(real) == standing.marks_left(imagined)
+  require standing.progress_made(real) == standing.progress_made(imagined)
+  claim one == other
+
+  standing.takes_as_long(real, imagined, 1, one.visits_to_clear, other.visits_to_clear)
+  if one.handling is not :normal {
+    limit = limit_of(policy, one.handling)
+    standing.takes_as_long(real, imagined, limit, one.visits_to_ease, other.visits_to_ease)
+  }
+}

@@ -124,6 +124,36 @@ pub proof fn canceling_never_hurts(before: [Outcome], now: [Outcome]) {
 
 // ## Steps toward those
 
+// It makes no difference to a standing which of its clean visits were once marks.
+pub proof fn only_marks_matter(one: [Outcome], other: [Outcome]) {
+  require one.size == other.size
+  require every i, outcome in one {
+    outcome == other[i] or (is_clean(outcome) and is_clean(other[i]))
+  }
+
+  claim marks_left(one) == marks_left(other) and progress_made(one) == progress_made(other)
+
+  if one.size > 0 {
+    only_marks_matter(one[..one.size - 1], other[..one.size - 1])
+  }
+}
+
+pub proof fn takes_as_long(
+  one: [Outcome],
+  other: [Outcome],
+  limit: Int,
+  needed: Int,
+  other_needed: Int,
+) {
+  require marks_left(one) == marks_left(other) and progress_made(one) == progress_made(other)
+  require takes_to_get_below(one, limit, needed) and takes_to_get_below(other, limit, other_needed)
+  claim needed == other_needed
+
+  fewer = min(needed, other_needed)
+  prove forecast(one, fewer).sum(mark => mark.points)
+    == forecast(other, fewer).sum(mark => mark.points)
+}
+
 // This is for when the points first fall below `limit` as the oldest `count` marks go.
 pub proof fn erasing_gets_below(outcomes: [Outcome], limit: Int, count: Int) {
   spec marks = marks_left(outcomes)
