@@ -98,7 +98,7 @@ pub check OpenRecord {
   pub readonly driver: Driver,
   pub readonly is_own: Bool,
   shows_clerks: Bool,
-  shows_words: Bool,
+  pub readonly shows_words: Bool,
 }
 
 pub fn open_record(db: State, user: User, driver_id: Str) -> OpenRecord {

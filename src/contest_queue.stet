@@ -38,6 +38,16 @@ export query get(staff: Staff, db: State) -> Queue {
     every case in result.waiting { previews_each_verdict(case, db) }
   }
 
+  // Only a manager gets the queue, and no contest that's waiting is left out of it.
+  claim if succeeds { staff.role >= 5 }
+  claim if succeeds {
+    every key: VisitKey {
+      if saved_record.contest(db, key.0, key.1) is some(contest) and contest.decision is none {
+        any case in result.waiting { case.driver_id == key.0 and case.mark.visit == key.1 }
+      }
+    }
+  }
+
   access.check_manager(staff.role)
   user = User.of_staff(staff)
   waiting = db.contests.all_by(it => it.waiting).keys()
@@ -68,6 +78,7 @@ spec fn previews_each_verdict(case: Case, db: State) -> Bool {
 
 fn waiting_case(db: State, user: User, key: VisitKey) -> Case {
   claim if succeeds { previews_each_verdict(result, db) }
+  claim if succeeds { result.driver_id == key.0 and result.mark.visit == key.1 }
 
   (driver_id, number) = key
   record = access.open_record(db, user, driver_id)

@@ -20,6 +20,12 @@ export mutation raise(
   seen: Seen<SeenMark>,
   reason: Reason,
 ) {
+  claim if succeeds and saved_record.is_in_order(old db) {
+    db.sign_ins.row(tx.user_id) is some(id)
+      and saved_record.contest(db, id, seen.value.visit) is some(contest)
+      and contest.reason == reason
+  }
+
   // A mark counts while its contest is waiting.
   claim every id: Text {
     saved_record.history(db, id) == saved_record.history(old db, id)
@@ -59,6 +65,11 @@ export mutation decide(
   }
 
   claim db.policy == old db.policy
+  claim if succeeds and saved_record.is_in_order(old db) {
+    saved_record.contest(db, driver_id, visit)?.decision is some(decision)
+      and decision.verdict == verdict
+      and decision.reply == reply
+  }
 
   access.check_may_decide(db, tx, driver_id)
   record = access.open_record(db, User.of_staff(staff), driver_id)

@@ -26,6 +26,8 @@ pub Line is fields.Fields
 
 // The newest visit comes first.
 export query page(user: User, db: State, driver_id: Text, query: Query) -> ServerPage<Line> {
+  claim succeeds
+    == (db.drivers.has(driver_id) and (user.role >= 1 or db.sign_ins.get(user.id) == driver_id))
   claim if succeeds and saved_record.is_in_order(db) {
     every line in result.rows { is_true_of(line, db, driver_id) }
   }

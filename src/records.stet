@@ -53,7 +53,14 @@ pub data Reply { manager: Text, at: Moment, text: Text }
 const latest_count = 20
 
 export query get(user: User, db: State, driver_id: Text) -> Record {
+  claim succeeds
+    == (db.drivers.has(driver_id) and (user.role >= 1 or db.sign_ins.get(user.id) == driver_id))
   claim if succeeds { is_true_of(result, db, driver_id) }
+
+  // A clerk isn't sent what was written in a contest.
+  claim if succeeds and user.role < 5 and db.sign_ins.get(user.id) != driver_id {
+    every mark in result.marks { mark.contest?.words is none }
+  }
 
   shown_record(db, access.open_record(db, user, driver_id))
 }
@@ -128,11 +135,13 @@ fn marks_to_ease(policy: Policy, now: Standing) -> Size {
 
 pub fn marks(db: State, record: OpenRecord, outcomes: [Outcome]) -> List<ShownMark> {
   claim lists_the_marks(result, db, record.driver_id(), outcomes)
+  claim record.shows_words or every mark in result { mark.contest?.words is none }
 
   var shown = List<ShownMark>()
   all_fates = fates(db, record, outcomes)
   for position, fate in all_fates {
     invariant every mark in shown { shows_saved_mark(mark, db, record.driver_id(), outcomes) }
+    invariant record.shows_words or every mark in shown { mark.contest?.words is none }
     invariant shown.all_distinct(mark => mark.visit)
     invariant every mark in shown {
       every left, _ in all_fates { not _rest.has(left) or mark.visit != left + 1 }
