@@ -75,7 +75,7 @@ test "a warned driver is told when the warnings end, and when each mark was give
 
 // Each clean visit is handed to the earliest mark before it that hasn't had five. `visits` has the
 // points of each, with 0 for a clean one, and this returns the numbers of the marks that are short.
-fn modeled_marks(visits: [Int]) -> List<Int> {
+pub fn modeled_marks(visits: [Int]) -> List<Int> {
   var paid = List.filled(visits.size, 0)
   for i, points in visits {
     if points > 0 { continue }
@@ -92,7 +92,9 @@ fn modeled_marks(visits: [Int]) -> List<Int> {
     .filter(number => visits[number - 1] > 0 and paid[number - 1] < 5)
 }
 
-fn modeled_points(visits: [Int]) -> Int { modeled_marks(visits).sum(number => visits[number - 1]) }
+pub fn modeled_points(visits: [Int]) -> Int {
+  modeled_marks(visits).sum(number => visits[number - 1])
+}
 
 type Worth = Int where 1 <= it <= 4
 type Run = Int where 1 <= it <= 6
@@ -166,7 +168,7 @@ fn expect_as_modeled(record: Record, visits: [Int]) {
   }
 }
 
-fn then_clean(visits: [Int], count: Int) -> List<Int> {
+pub fn then_clean(visits: [Int], count: Int) -> List<Int> {
   var longer = List<Int>()
   longer.extend(visits)
   longer.grow_by(count, 0)

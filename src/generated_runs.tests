@@ -1,0 +1,301 @@
+// Generated runs of a site that has three drivers. After each event, every record, history and
+// queue has to agree with site_model.tests.
+import calls { Seen }
+import extra/data_table { Query }
+import server/scenarios { TestClient, kill, start, wait }
+import ./account { as_manager }
+import ./contest_queue
+import ./contests { contesting }
+import ./drivers
+import ./history
+import ./main { play }
+import ./people { id_of, new_clerk }
+import ./policy
+import ./policy { Fault, Policy }
+import ./ratings { Rating }
+import ./records { modeled_points }
+import ./rows { Verdict }
+import ./scale { Arrival }
+import ./sign_ins { new_driver, removal }
+import ./site_model { ModelVisit, modeled_effect, modeled_fate, modeled_summary, worths }
+import ./site_rules { change_policy }
+import ./standing { Points }
+
+with scenarios
+
+// Max drives, and is a manager too. Cy is a clerk, and `manager` is the first manager.
+type Driver = dan | eve | max
+type Worker = cy | manager | max
+
+type Run = Int where 1 <= it <= 6
+type Level = Int where 1 <= it <= 12
+
+// A u8 picks one of whatever there is to choose from.
+type Event =
+  | clean(Worker, Driver, Run)
+  | fault(Worker, Driver, u8)
+  | take_back(Worker, Driver)
+  | contest(Driver, u8)
+  | decide(Worker, u8, Verdict)
+  | change_fault(u8, Points)
+  | change_limits(Level, Level)
+  | toggle_max_sign_in
+  | six_minutes
+  | restart
+
+data Person { client: TestClient, id: Text, visits: List<ModelVisit> = [] }
+
+// `waiting` and `decided` have each contest's driver and visit, oldest first.
+data Site {
+  drivers: List<Person>,
+  workers: List<TestClient>,
+  policy: Policy = policy.usual(),
+  waiting: List<(Driver, Int)> = [],
+  decided: List<(Driver, Int)> = [],
+  is_max_linked: Bool = true,
+}
+
+// Every run starts with these, so that even a short one has marks to work off and to decide.
+const opening: List<Event> = [
+  :fault(:cy, :dan, 0), :fault(:cy, :eve, 1), :fault(:cy, :max, 3), :clean(:cy, :dan, 3),
+  :fault(:max, :dan, 1), :contest(:eve, 0), :contest(:dan, 1), :contest(:max, 0), :contest(:dan, 0),
+]
+
+const most_events = 30
+
+test "any run of a site leaves the records, histories and queue that the model gives" (
+  events: List<Event>,
+) {
+  set_time_limit(5m)
+  run_site(events[..min(events.size, most_events)])
+}
+
+test "contests that wait through new visits, faults and limits are decided as the model says" {
+  run_site([
+    :clean(:cy, :dan, 6), :change_fault(0, 9), :fault(:cy, :dan, 0), :change_limits(10, 2),
+    :decide(:cy, 3, :canceled), :decide(:max, 3, :canceled), :restart, :toggle_max_sign_in,
+    :decide(:max, 2, :canceled), :clean(:max, :max, 1), :decide(:manager, 1, :upheld),
+    :contest(:dan, 1), :take_back(:manager, :dan), :take_back(:cy, :dan), :clean(:cy, :eve, 5),
+    :six_minutes, :take_back(:cy, :eve), :six_minutes, :take_back(:cy, :eve),
+    :decide(:max, 0, :canceled), :fault(:cy, :max, 0), :contest(:max, 1), :toggle_max_sign_in,
+    :contest(:max, 1),
+  ])
+}
+
+fn run_site(events: [Event]) {
+  play(() => {
+    (manager, cy) = (as_manager(), new_clerk("cy"))
+    drivers = Driver.all.map(driver => {
+      (client, id) = new_driver(cy, driver.name)
+      Person { client, id }
+    })
+
+    manager.send(Server.people.set_role(id_of(manager, "max"), :manager))
+    var site = Site { workers: [copy cy, copy manager, copy drivers[2].client], drivers }
+    for event in opening { site.apply(event) }
+    site.expect_as_modeled()
+    for event in events {
+      site.apply(event)
+      site.expect_as_modeled()
+    }
+  })
+}
+
+// ## Taking a step on the server, and in the model
+
+fn Site.manager(self) -> read TestClient { @workers[Int(Worker.manager)] }
+
+fn is_own(worker: Worker, driver: Driver) -> Bool { worker is :max and driver is :max }
+
+// Makes the call, which has to succeed just if it's allowed. Returns whether it was.
+fn attempt(client: TestClient, call: calls.ExportCall<()>, is_allowed: Bool) -> Bool {
+  status = client.post_call(call).status()
+  expect if is_allowed { status == 200 } else { status is 400 | 403 }
+  is_allowed
+}
+
+fn Site.apply(edit self, event: Event) {
+  wait(1s)
+  match event {
+    :clean(worker, driver, run) => for _ in 0..run { @rate(worker, driver, none) }
+    :fault(worker, driver, pick) => {
+      fault = copy @policy.faults[Int(pick) % @policy.faults.size]
+      @rate(worker, driver, fault)
+    }
+    :take_back(worker, driver) => @take_back(worker, driver)
+    :contest(driver, pick) => @contest(driver, pick)
+    :decide(worker, pick, verdict) => @decide(worker, pick, verdict)
+    :change_fault(pick, points) => {
+      edit fault = @policy.faults[Int(pick) % @policy.faults.size]
+      fault = Fault { id: fault.id, name: "Fault {fault.id}, now {points}", points }
+      change_policy(@manager(), saved => saved.faults = copy @policy.faults)
+    }
+    :change_limits(warning_at, gap) => {
+      @policy = Policy { ..@policy, warning_at, supervised_at: warning_at + gap }
+      change_policy(@manager(), saved => saved = copy @policy)
+    }
+    :toggle_max_sign_in => {
+      id = @drivers[Int(Driver.max)].id
+      @manager().send(
+        if @is_max_linked {
+          removal(@manager(), id)
+        } else {
+          Server.sign_ins.give(id, "max@example.com")
+        }
+      )
+      @is_max_linked = not @is_max_linked
+    }
+    :six_minutes => wait(6m)
+    :restart => {
+      kill()
+      start([])
+    }
+  }
+}
+
+fn Site.rate(edit self, worker: Worker, driver: Driver, fault: Fault?) {
+  edit person = @drivers[Int(driver)]
+  seen = Seen.of(Arrival { driver_id: person.id, visit_count: person.visits.size })
+  call = if fault is some(chosen) {
+    Server.scale.mark_fault(seen, chosen, "")
+  } else {
+    Server.scale.rate_clean(seen)
+  }
+
+  (client, earlier) = (@workers[Int(worker)], Clock.now())
+  wait(1s)
+  if not attempt(client, call, not is_own(worker, driver)) { return }
+
+  at = client.send(Server.ratings.latest())[0].rating.at
+  expect earlier < at <= Clock.now()
+  clerk = if worker is :manager { "Site manager" } else { worker.name }
+  person.visits.push(ModelVisit { at, clerk, fault })
+}
+
+fn Site.take_back(edit self, worker: Worker, driver: Driver) {
+  edit person = @drivers[Int(driver)]
+  visit = person.visits.last() else return
+  fault = visit.fault.map(it => Text(it.name))
+  rating = Rating { driver_id: person.id, visit: person.visits.size, at: visit.at, fault }
+  is_theirs = visit.clerk == if worker is :manager { "Site manager" } else { worker.name }
+  is_allowed = is_theirs and visit.dispute is :uncontested and Clock.now() - visit.at < 10m
+  if attempt(@workers[Int(worker)], Server.ratings.take_back(Seen.of(rating)), is_allowed) {
+    _ = person.visits.pop()
+  }
+}
+
+// The numbers of the visits that were given a mark.
+fn marked(visits: [ModelVisit]) -> List<Int> {
+  List.filled_by(visits.size, i => i + 1).filter(number => visits[number - 1].fault is not none)
+}
+
+fn Site.contest(edit self, driver: Driver, pick: u8) {
+  edit person = @drivers[Int(driver)]
+  numbers = marked(person.visits)
+  if numbers.is_empty() { return }
+
+  number = numbers[Int(pick) % numbers.size]
+  edit visit = person.visits[number - 1]
+  is_allowed = visit.dispute is :uncontested and (driver is not :max or @is_max_linked)
+  if attempt(
+    person.client,
+    contesting(person.client, number, "{driver.name} {number}"),
+    is_allowed,
+  ) {
+    visit.dispute = :waiting
+    @waiting.push((driver, number))
+  }
+}
+
+fn Site.decide(edit self, worker: Worker, pick: u8, verdict: Verdict) {
+  if @waiting.is_empty() { return }
+
+  place = Int(pick) % @waiting.size
+  (driver, number) = @waiting[place]
+  edit person = @drivers[Int(driver)]
+  call = Server.contests.decide(person.id, number, verdict, "Seen.")
+  if attempt(@workers[Int(worker)], call, worker is not :cy and not is_own(worker, driver)) {
+    person.visits[number - 1].dispute = :decided(verdict)
+    @decided.push(@waiting.remove(place))
+  }
+}
+
+// ## Comparing them
+
+fn Site.expect_as_modeled(self) {
+  listed = @manager().send(Server.drivers.list())
+  for i, person in @drivers {
+    summary = modeled_summary(@policy, worths(person.visits))
+    expect (listed[i].points, listed[i].handling) == (summary.points, summary.handling)
+    expect person.client.send(Server.records.get(person.id)).summary == summary
+    expect_marks(person)
+    expect_history(person, is_staff: i == Int(Driver.max))
+  }
+
+  @expect_queue()
+}
+
+fn expect_marks(person: Person) {
+  marks = person.client.send(Server.records.get(person.id)).marks
+  expect marks.map(mark => mark.visit) == marked(person.visits)
+  for mark in marks {
+    visit = person.visits[mark.visit - 1]
+    expect visit.fault is some(fault) and fault.name == mark.fault and fault.points == mark.points
+    expect mark.fate == modeled_fate(person.visits, mark.visit)
+    expect visit.dispute == match mark.contest {
+      none => :uncontested
+      some(contest) => if contest.verdict is some(verdict) { :decided(verdict) } else { :waiting }
+    }
+  }
+}
+
+// This reads a few lines at a time, newest first.
+fn expect_history(person: Person, is_staff: Bool = false) {
+  var lines = List<history.Line>()
+  for page in 1..=person.visits.size.ceil_div(10) {
+    lines.append(
+      person.client.send(Server.history.page(person.id, Query { page, page_size: 10 })).rows
+    )
+  }
+
+  points = worths(person.visits)
+  expect lines.size == person.visits.size
+  for i, line in lines.reversed() {
+    visit = person.visits[i]
+    expect line == history.Line {
+      visit: i + 1,
+      at: visit.at,
+      fault: visit.fault.map(fault => Text(fault.name)),
+      is_canceled: visit.is_canceled(),
+      effect: modeled_effect(points[..i + 1]),
+      points_after: modeled_points(points[..i + 1]),
+      clerk: if is_staff { visit.clerk } else { none },
+    }
+  }
+}
+
+fn Site.expect_queue(self) {
+  max = @workers[Int(Worker.max)]
+  queue = max.send(Server.contest_queue.get())
+  expect queue.waiting.size == @waiting.size
+  expect max.send(Server.contest_queue.waiting_count()) == @waiting.size
+  for i, (driver, number) in @waiting {
+    (case, person) = (queue.waiting[i], @drivers[Int(driver)])
+    expect case.driver_id == person.id and case.mark.visit == number
+    expect case.clerk == person.visits[number - 1].clerk
+    expect case.mark.contest?.words?.reason == "{driver.name} {number}"
+    expect case.may_decide == (driver is not :max)
+
+    var points = worths(person.visits)
+    expect case.if_upheld == modeled_summary(@policy, points)
+    points[number - 1] = 0
+    expect case.if_canceled == modeled_summary(@policy, points)
+  }
+
+  expect queue.decided.size == min(@decided.size, 10)
+  for i, case in queue.decided {
+    (driver, number) = @decided[@decided.size - 1 - i]
+    expect case.driver == driver.name and case.visit == number
+    expect @drivers[Int(driver)].visits[number - 1].dispute == :decided(case.verdict)
+  }
+}

@@ -1,0 +1,69 @@
+// A slow, plain model of a whole site, for src/generated_runs.tests. It's written from the brief
+// and NOTES.md, and uses the server's types but none of its functions.
+import ./policy { Fault, Handling, Policy }
+import ./records { Fate, Progress, Summary, modeled_marks, modeled_points, then_clean }
+import ./rows { Verdict }
+
+pub type Dispute = uncontested | waiting | decided(Verdict)
+
+pub data ModelVisit { at: Moment, clerk: Text, fault: Fault?, dispute: Dispute = :uncontested }
+
+pub fn ModelVisit.is_canceled(self) -> Bool { @dispute == :decided(:canceled) }
+
+// The points of each visit, with 0 for one that counts as clean.
+pub fn worths(visits: [ModelVisit]) -> List<Int> {
+  visits.map(visit => if visit.fault is some(fault) and not visit.is_canceled() {
+    Int(fault.points)
+  } else {
+    0
+  })
+}
+
+fn handling_for(policy: Policy, visits: [Int]) -> Handling {
+  points = modeled_points(visits)
+  if points < policy.warning_at { return :normal }
+  if points < policy.supervised_at { :warning } else { :supervised }
+}
+
+// Adds one clean visit at a time, and returns how many it took.
+fn clean_visits_until(visits: [Int], is_done: fn([Int]) -> Bool) -> Int {
+  var count = 0
+  while not is_done(then_clean(visits, count)) { count += 1 }
+  count
+}
+
+pub fn modeled_summary(policy: Policy, visits: [Int]) -> Summary {
+  handling = handling_for(policy, visits)
+  Summary {
+    points: modeled_points(visits),
+    handling,
+    visits_to_ease: clean_visits_until(
+      visits,
+      later => handling is :normal or handling_for(policy, later) != handling,
+    ),
+    visits_to_clear: clean_visits_until(visits, later => modeled_marks(later).is_empty()),
+  }
+}
+
+// What has become of the mark on the visit that has this number.
+pub fn modeled_fate(visits: [ModelVisit], number: Int) -> Fate {
+  if visits[number - 1].is_canceled() { return :canceled }
+
+  points = worths(visits)
+  for count in number..=visits.size {
+    if not modeled_marks(points[..count]).has(number) { return :worked_off(visits[count - 1].at) }
+  }
+
+  needed = clean_visits_until(points, later => not modeled_marks(later).has(number))
+  :remaining(Progress { done: max(0, 5 - needed), needed })
+}
+
+// What the last of these visits did, in the history's words.
+pub fn modeled_effect(visits: [Int]) -> Text {
+  points = visits[visits.size - 1]
+  if points > 0 { return "Added {points.with_noun("point", "points")}" }
+
+  oldest = modeled_marks(visits[..visits.size - 1]).first() else return "Nothing to work off"
+  needed = clean_visits_until(visits, later => not modeled_marks(later).has(oldest))
+  if needed == 0 { "Erased the mark from visit {oldest}" } else { "Counted {5 - needed} of 5" }
+}
