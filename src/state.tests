@@ -157,6 +157,9 @@ test "staff rate a visit in their own name, as it happens" {
 
   expect not is_allowed("cy", db => put_visit(edit db, each(0, 5), marked_by("cy")))
 
+  unlisted = Private("d9", marked_by("cy"))
+  expect not is_allowed("cy", db => db.visits.put(("d9", 1), unlisted))
+
   backdated = Visit { ..marked_by("cy"), at: Moment.epoch() - 1h }
   expect not is_allowed("cy", db => put_visit(edit db, 4, backdated))
   harsher = policy.Fault { ..policy.usual().faults[0], points: 20 }
@@ -193,6 +196,20 @@ test "only its clerk takes back a visit, while it's fresh, the latest and uncont
   expect not is_allowed("cy", before: each(stale, contested), db => db.visits.remove(("d1", 3)))
 }
 
+test "a visit can be taken back until the tenth minute ends, and only while its clerk is staff" {
+  (clerk, age) = (each("cy", "eve"), each(600_000ms, 600_001ms))
+  var start = sample_state()
+  put_visit(edit start, 3, Visit { ..marked_by(clerk), at: Moment.epoch() - age })
+  expect is_allowed(clerk, before: start, db => db.visits.remove(("d1", 3)))
+    == (clerk == "cy" and age == 10m)
+}
+
+test "a sign-in that has been removed can't contest a mark" {
+  var start = sample_state()
+  start.remove_sign_in("dan", Moment.epoch())
+  expect not is_allowed("dan", before: start, db => put_contest(edit db, 3, waiting()))
+}
+
 test "only its driver contests a mark" {
   expect is_allowed("dan", db => put_contest(edit db, 3, waiting()))
   expect not is_allowed(each("eve", "cy", "mo", "max"), db => put_contest(edit db, 3, waiting()))
@@ -204,6 +221,13 @@ fn decided_by(manager_id: Str, verdict: rows.Verdict = :canceled) -> Contest {
     ..waiting(),
     decision: rows.Decision { verdict, reply: "", manager_id, at: Moment.epoch() },
   }
+}
+
+test "neither a contest nor a decision is backdated" {
+  earlier = Moment.epoch() - 1h
+  expect not is_allowed("dan", db => put_contest(edit db, 3, Contest { ..waiting(), at: earlier }))
+  decision = rows.Decision { verdict: :upheld, reply: "No.", manager_id: "mo", at: earlier }
+  expect not is_allowed("mo", db => put_contest(edit db, 1, Contest { ..waiting(), decision }))
 }
 
 test "a contest is never withdrawn or reworded" {
