@@ -202,17 +202,15 @@ pub fn OpenRecord.outcomes(self, db: State) -> List<Outcome> {
       every i, outcome in found { outcome == saved_record.outcome(db, id, i + 1) }
     }
 
-    spec number = row.key().1
-    prove if saved_record.is_in_order(db) { number > found.size }
-    prove if saved_record.is_in_order(db) {
-      number == 1 or db.visits.row((id, number - 1)) is not none
+    // The walk is in order, so the visit before this one has been passed, and this is the next.
+    proof if saved_record.is_in_order(db) {
+      spec number = row.key().1
+      prove number > found.size
+      prove number == 1 or db.visits.row((id, number - 1)) is not none
+      prove number == 1 or not _rest.rows_left().has((id, number - 1))
+      prove number == found.size + 1
     }
 
-    prove if saved_record.is_in_order(db) {
-      number == 1 or not _rest.rows_left().has((id, number - 1))
-    }
-
-    prove if saved_record.is_in_order(db) { number == found.size + 1 }
     found.push(row.read(stored => {
       visit = stored.read(@reader) else panic("a visit is filed under its owner")
       if visit.mark is none { return Outcome.clean }

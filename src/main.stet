@@ -14,7 +14,7 @@ import server/private_rows
 import server/saved_state
 import ./access
 import ./people
-import ./promises
+import ./promises  // so that they are proved with the program
 import ./routes
 import ./state
 import ./state { database }

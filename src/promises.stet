@@ -28,7 +28,6 @@ pub fn canceling_is_as_if_clean(
   (real, as_if) = (summary(manager, db, driver_id), summary(manager, imagined, driver_id))
   proof if saved_record.is_in_order(old db) {
     prove (old db).visits.row((driver_id, visit)) is not none
-    prove saved_record.is_in_order(db)
     spec won = saved_record.history(db, driver_id)
     spec was_clean = saved_record.history(imagined, driver_id)
     standing.only_marks_matter(won, was_clean)
@@ -80,7 +79,17 @@ pub fn the_preview_comes_true(
   case = queue.waiting.get(place_in_queue) else return true
   contests.decide(manager, edit db, edit tx, case.driver_id, case.mark.visit, verdict, reply)
   shown = if verdict is :upheld { case.if_upheld } else { case.if_canceled }
-  summary(manager, db, case.driver_id) == shown
+  real = summary(manager, db, case.driver_id)
+
+  // Both are true of the history that the verdict leaves, and only one summary is.
+  proof if saved_record.is_in_order(old db) {
+    spec after = saved_record.history(db, case.driver_id)
+    prove saved_record.is_in_order(db)
+    prove records.sums_up(shown, db.policy, after)
+    records.one_summary_is_true(real, shown, db.policy, after, after)
+  }
+
+  real == shown
 }
 
 fn summary(manager: Staff, db: State, driver_id: Text) -> Summary {

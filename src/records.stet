@@ -97,6 +97,8 @@ pub fn summary(policy: Policy, outcomes: [Outcome]) -> Summary {
 
   now = standing.after(outcomes)
   easing = marks_to_ease(policy, now)
+
+  // The record is clear once the points are below 1, and eases once they're below its limit.
   proof standing.erasing_gets_below(outcomes, 1, now.marks.size)
   proof if easing > 0 {
     standing.erasing_gets_below(outcomes, limit_of(policy, policy.handling(now.points())), easing)

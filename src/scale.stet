@@ -63,6 +63,8 @@ fn add_visit(staff: Staff, edit db: State, tx: Tx, seen: Seen<Arrival>, mark: Ma
 
   visit = Visit { at: tx.now, clerk_id: tx.user_id, mark }
   db.visits.insert((driver_id, visit_count + 1), Private(driver_id, visit))
+
+  // The history is one longer, ends in this visit, and is otherwise as it was.
   prove saved_record.visit_count(db, driver_id) == visit_count + 1
   prove if saved_record.is_in_order(old db) {
     saved_record.outcome(db, driver_id, visit_count + 1) == outcome

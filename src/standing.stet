@@ -53,6 +53,8 @@ pub fn steps(outcomes: [Outcome]) -> List<Step> {
     invariant standing.marks == marks_left(outcomes[..position])
     invariant standing.progress == progress_made(outcomes[..position])
     invariant taken.size == position
+
+    // The prover can find this one, but it's the point of the loop.
     invariant every i, step in taken {
       had_effect(outcomes, i, step.effect) and step.points_after == points_left(outcomes[..i + 1])
     }
