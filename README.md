@@ -24,24 +24,45 @@ For every history of visits (src/standing_proofs.stet):
 - Canceling marks gives the same remaining marks and progress as if those visits had been clean, and never gives more points.
 - The points and the two limits decide between loading as usual, a warning and supervision. A driver who has no points is never held up.
 
+For whatever is saved (src/saved_record.stet says what the rows mean, and the claims are on the exports):
+- A record is worked out from that driver's saved visits, in order, each with its own verdict. So are the points and handling in the list of drivers, which leaves nobody out.
+- A record lists each mark once, as remaining, canceled, or worked off on the day of the visit that erased it. The clean visits that it says are still needed are exactly enough.
+- Each line of the history has its saved visit's time and fault, and the points that were left after it.
+- An accepted rating adds that one visit to the history, a take-back drops the last, and a decision changes at most that one mark. None of them touches another driver's history, and raising a contest changes nobody's.
+- Every waiting contest is in the manager's queue.
+
+For the real calls, one after another (src/promises.stet):
+- Canceling a mark gives the points, handling and visits still needed of a site where that visit had been clean.
+- Winning a contest never gives more points or a stricter handling, and losing one leaves the standing as it was.
+- What the manager is shown under "If upheld" and "If canceled" is what that verdict gives, if nothing else changes in between.
+
 For every mutation (src/rules.stet):
 - Only staff add a visit, in their own name, at the current time, and clean or with a listed fault.
 - A visit is never edited. Only its clerk can remove it, within ten minutes, while it's the driver's latest and uncontested.
 - Only the driver contests a mark, and only once. All that can then happen to the contest is one decision, by a manager.
 - Nobody rates a visit or decides a contest on a record that is or was linked to their account. Every link that's removed is remembered.
-- Only staff link a sign-in to a record or remove one, and never their own. Only a manager links an account that exists, or removes a sign-in that's in use. That a withdrawn invitation's account is really gone is checked on every call.
+- Only staff link a sign-in to a record or remove one, and never their own. Only a manager links an account that exists, or removes a sign-in that's in use. The rule knows an account that exists by its having a name, and that each is given one is only tested.
 - Only a manager changes the faults and limits. Only staff add or edit a driver, and none is removed.
 
-Apart from those rules, one function gives the only way to look inside a saved visit or contest. It is proved to open a record just for staff and that record's own driver (src/access.stet).
+Apart from those rules and the store's indexes, one function gives the only way to look inside a saved visit or contest (src/access.stet). It is proved to open a record just for staff and that record's own driver. A driver is given a visit without its clerk, and a clerk is given a contest without its words.
+
+The proofs take the store's word for what its tables do, and sign-in's for who is calling. They end at what an export returns, and say nothing of a call that panics.
+
+## What's checked as it runs
+- That each driver's visits are numbered with no gaps, and that every contest has its visit. The proofs about saved rows rest on this. It's checked on every change and when a new release starts, and those checks are proved to be enough.
+- That a withdrawn invitation's account is really gone, which the rule on removing a sign-in rests on.
+- That a driver has one sign-in at most, and that only staff set someone else's name.
 
 ## What's only tested
-- Gathering a driver's saved visits and verdicts into the history that the proofs are about, and the counts of clean visits still needed. Generated runs of ratings, contests and restarts compare those with a plain model.
-- That the rightful person's rating, contest or decision is accepted, and is saved as they gave it.
-- That no reply tells a driver anything of another's record, or tells a clerk what was written in a contest. Drivers' names and plates aren't behind that one function.
-- Accounts, mail and everything that the page shows.
+- That the rightful person's rating, take-back, contest, decision or link is accepted.
+- Which lines are on each page of the history and how they're worded, how a mark's contest is said to stand, and the order of the queue. Generated runs compare those, and the proved figures, with a plain model (src/generated_runs.tests). They have three drivers, contests that wait, changing faults and limits, and restarts.
+- That no reply at all tells a driver anything of another's record or which clerk rated them, or tells a clerk what was written in a contest. Drivers' names and plates aren't behind that one function.
+- The strip of latest visits, the lists of latest ratings and decisions, and what makes a list of faults valid.
+- Accounts and who may change a role, mail, and everything that the page shows.
 
 ## What to know before relying on it
 - A clerk types the address that a driver's sign-in goes to, so a dishonest one could take the sign-in of a driver who has none yet. The address is shown on the record, and a manager can remove it.
+- The app knows people by their accounts. It can't tell that a manager also drives under a second address, or had a sign-in removed before removals were remembered.
 - Any manager can demote or disable any other.
 - A standing is worked out afresh from the visits each time. With 400 drivers and about 98,000 visits, the list of every driver took 20 ms, and the server used 70 MB.
 
