@@ -1,15 +1,24 @@
 import test_tabs { css }
 import server/scenarios { TestClient, wait }
+import ./account { as_manager }
+import ./contest_queue
+import ./contests { contest, rule_on }
 import ./main { play }
-import ./people { new_clerk }
+import ./people { id_of, invited, new_clerk }
 import ./scale { rate }
 import ./records
+import ./sign_ins { new_driver }
 
 with scenarios
 
 // Returns the driver's id.
 pub fn add_driver(clerk: TestClient, name: Str, plate: Str = "AB 123") -> Text {
   clerk.send(Server.drivers.add(Details { name, haulier: "Tor Haulage", plate }))
+}
+
+pub fn rename(clerk: TestClient, driver_id: Str, name: Name) {
+  saved = clerk.send(Server.records.get(driver_id)).details
+  _ = clerk.send(Server.drivers.update(driver_id, Edit.of(saved, Details { ..saved, name })))
 }
 
 test "a clerk adds a driver, whose details are tidied, and corrects them" with test_tabs {
@@ -42,6 +51,41 @@ test "nobody is listed twice, though two drivers may share a truck" {
     renaming = Server.drivers.update(eve, Edit.of(saved, Details { ..saved, name: "Dan Reyes" }))
     expect cy.send(renaming) fails e and e.message.contains("already listed")
     expect cy.send(Server.drivers.list()).size == 2
+  })
+}
+
+test "renaming the record of someone who also drives doesn't change who gave or decided a mark" {
+  play(() => {
+    (manager, cy, cleo) = (as_manager(), new_clerk("cy"), new_clerk("cleo"))
+    ((max, max_id), (dan, dan_id)) = (invited("max", :manager), new_driver(cy, "dan"))
+    (cy_record, max_record) = (add_driver(cy, "C. Young"), add_driver(cy, "M. Hale"))
+    manager.send(Server.sign_ins.give(cy_record, "cy@example.com"))
+    manager.send(Server.sign_ins.give(max_record, "max@example.com"))
+    rate(cy, dan_id, "34")
+    contest(dan, 1)
+    contest(dan, 2)
+    rule_on(max, dan_id, 1, :upheld)
+
+    // The decision stays his, even if he has since left the staff.
+    manager.send(Server.people.set_role(max_id, each(:manager, :driver)))
+    rename(cleo, cy_record, "Somebody else")
+    rename(cleo, max_record, "Site manager")
+    expect manager.send(Server.contest_queue.get()).waiting[0].clerk == "cy"
+    expect dan.send(Server.records.get(dan_id)).marks[0].contest?.words?.reply?.manager == "max"
+  })
+}
+
+test "a driver goes by their corrected name, and keeps it when they join the staff" {
+  play(() => {
+    (manager, cy) = (as_manager(), new_clerk("cy"))
+    (dan, id) = new_driver(cy, "dan")
+    rename(cy, id, "Dan Reyes")
+    if each(false, true) {
+      manager.send(Server.people.set_role(id_of(manager, "dan"), :clerk))
+    }
+
+    expect dan.send(Server.account.me()).name == "Dan Reyes"
+    expect manager.send(Server.people.list()).last()?.name == "Dan Reyes"
   })
 }
 
