@@ -17,6 +17,15 @@ pub State is saved_state.Stored {
     only_own_name = names.all_changes(before.names, (id, _, _) => is_staff or id == tx.user_id)
     tx.guard_rule("only staff set someone else's name", only_own_name)
 
+    // Past ratings and decisions are shown under these names.
+    fairly_renamed = names.all_changes(before.names, (id, was, now) => {
+      was is none or now is none or (roles.is_manager(tx.role) and id != tx.user_id)
+    })
+
+    kept_renaming =
+      tx.keeps_rule("only a manager renames an account, and never their own", fairly_renamed)
+    proved require kept_renaming
+
     name_stays = names.all_changes(before.names, (id, _, name) => {
       name is not none or tx.members.get(id) is none
     })

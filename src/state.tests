@@ -60,6 +60,14 @@ test "only staff set someone else's name" {
   expect not is_allowed("eve", db => db.names.put("dan", "Dan"))
 }
 
+test "only a manager renames an account, and never their own" {
+  (who, whose) = (each("dan", "cy", "mo"), each("dan", "cy", "mo", "max"))
+  var start = sample_state()
+  start.names.put(whose, "Old name")
+  expect is_allowed(who, before: start, db => db.names.put(whose, "New name"))
+    == (who == "mo" and whose != "mo")
+}
+
 test "only staff add or edit a driver, and none is removed" {
   id = each("d1", "new")
   expect is_allowed("cy", db => db.drivers.put(id, driver_named("Don")))
