@@ -34,6 +34,7 @@ The brief is silent on these. Each says what the app does until the owner decide
 - Only the driver can contest their mark, and only once. A contest is never withdrawn or reworded.
 - Only a manager decides a contest, and the decision is final.
 - Nobody rates their own visit, or decides their own contest. That covers every record that their account has ever been linked to.
+- Only a manager changes the name that someone's ratings and decisions are shown under, and never their own.
 - Only a manager changes the list of faults, their points and the two limits.
 
 ## Other rules that a user would notice
@@ -45,5 +46,5 @@ The brief is silent on these. Each says what the app does until the owner decide
 - A rating is taken back from the ten latest on the Scale screen, and leaves no trace on the record.
 - A manager who upholds a mark has to say why.
 - A record follows the person, so two drivers may share a plate. Two may not share both a name and a haulier.
-- A driver who becomes a clerk or a manager keeps their record.
+- A driver goes by the name on their record. One who becomes a clerk or a manager keeps that record and that name, and later corrections to the record don't rename them.
 - A driver is mailed when they get a mark or a decision, and every manager when there's a contest. The mail has no details, and doesn't go to an account that's disabled or hasn't accepted its invitation.

@@ -42,6 +42,7 @@ For every mutation (src/rules.stet):
 - Only the driver contests a mark, and only once. All that can then happen to the contest is one decision, by a manager.
 - Nobody rates a visit or decides a contest on a record that is or was linked to their account. Every link that's removed is remembered.
 - Only staff link a sign-in to a record or remove one, and never their own. Only a manager links an account that exists, or removes a sign-in that's in use. The rule knows an account that exists by its having a name, and that each is given one is only tested.
+- Only a manager changes the name that someone's ratings and decisions are shown under, and never their own.
 - Only a manager changes the faults and limits. Only staff add or edit a driver, and none is removed.
 
 Apart from those rules and the store's indexes, one function gives the only way to look inside a saved visit or contest (src/access.stet). It is proved to open a record just for staff and that record's own driver. A driver is given a visit without its clerk, and a clerk is given a contest without its words.

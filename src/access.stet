@@ -85,9 +85,9 @@ pub fn unlink_refusal(user_id: Str, rank: Int, account: Member) -> Str? {
   "That sign-in is in use, so only the site manager can remove it."
 }
 
-pub fn check_may_withdraw(tx: Tx, account_id: Str) {
+pub fn check_may_manage(tx: Tx, account_id: Str) {
   check_manager(tx.role)
-  if account_id == tx.user_id { fail calls.forbidden("You can't remove your own account.") }
+  if account_id == tx.user_id { fail calls.forbidden("You can't change your own account.") }
 }
 
 // ## Records

@@ -4,12 +4,24 @@ import server/backend { Password, Session, User }
 import ./access
 import ./roles
 import ./roles { Role }
+import ./rows { Name }
 import ./state { database, State }
 
 // `driver_id` is their own record's, if they have one.
 pub data Me { name: Text, role: Role, driver_id: Text? }
 
+// The name that someone's ratings and decisions are shown under.
 pub fn name_of(db: State, user_id: Str) -> Text { db.names.get(user_id) else "" }
+
+// A driver goes by the name on their record, which any clerk may correct. Staff don't.
+pub fn name_on_record(db: State, user_id: Str, rank: Int) -> Name? {
+  if roles.is_staff(rank) { return none }
+  db.drivers.get(try db.sign_ins.get(user_id))?.name
+}
+
+pub fn current_name(db: State, user_id: Str, rank: Int) -> Text {
+  name_on_record(db, user_id, rank) else name_of(db, user_id)
+}
 
 // For a screen that's only for staff.
 pub fn name_of_clerk(db: State, visit: access.OpenVisit) -> Text {
@@ -18,7 +30,7 @@ pub fn name_of_clerk(db: State, visit: access.OpenVisit) -> Text {
 
 export query me(user: User, db: State) -> Me {
   Me {
-    name: name_of(db, user.id),
+    name: current_name(db, user.id, user.role),
     role: roles.with_rank(user.role),
     driver_id: access.own_driver_id(db, user),
   }

@@ -69,7 +69,6 @@ export mutation update(staff: Staff, edit db: State, id: Text, details: Edit<Det
   saved = access.open_record(db, User.of_staff(staff), id).driver
   driver = tidied(details.over(Details(saved)))
   save(edit db, id, driver)
-  if db.account_of(id) is some(account_id) { db.names.put(account_id, driver.name) }
   Details(driver)
 }
 

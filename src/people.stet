@@ -43,7 +43,7 @@ export query list(staff: Staff) -> List<Person> {
   access.check_manager(staff.role)
   database.members().list().items.map(member => Person {
     id: member.id,
-    name: account.name_of(database.state(), member.id),
+    name: account.current_name(database.state(), member.id, member.role),
     email: member.name,
     role: roles.with_rank(member.role),
     is_invited: member.invited,
@@ -66,6 +66,7 @@ Invitation is backend.Change {
   fn save(self, staff: Staff, edit db: State, edit tx: Tx) {
     access.check_manager(staff.role)
     member = password_reset.invite(edit tx, @email, members.as_staff(staff), database)
+    access.check_may_manage(tx, member.id)
     members.set_role(edit tx, member.id, @role.rank(), members.as_staff(staff), database)
     db.names.put(member.id, @name)
   }
@@ -73,7 +74,7 @@ Invitation is backend.Change {
 
 // Removes someone who hasn't accepted, which ends their link and frees their address.
 export mutation withdraw(staff: Staff, edit db: State, edit tx: Tx, id: Text) {
-  access.check_may_withdraw(tx, id)
+  access.check_may_manage(tx, id)
   db.remove_sign_in(id, tx.now)
   remove_invited(staff, edit db, edit tx, id)
 }
@@ -87,8 +88,16 @@ pub fn remove_invited(staff: Staff, edit db: State, edit tx: Tx, id: Str) {
   db.names.remove(id)
 }
 
-export mutation set_role(staff: Staff, edit _db: State, edit tx: Tx, id: Text, role: Role) {
-  access.check_manager(staff.role)
+export mutation set_role(staff: Staff, edit db: State, edit tx: Tx, id: Text, role: Role) {
+  access.check_may_manage(tx, id)
+
+  // A driver who joins the staff keeps the name that the manager sees them by.
+  if roles.is_staff(role.rank())
+      and tx.members.get(id) is some(member)
+      and account.name_on_record(db, id, member.role) is some(name) {
+    db.names.put(id, name)
+  }
+
   members.set_role(edit tx, id, role.rank(), members.as_staff(staff), database)
 }
 
