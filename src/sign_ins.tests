@@ -5,7 +5,7 @@ import server/scenarios { TestClient, anonymous, checkpoint }
 import ./contest_queue
 import ./account { as_manager, mailed_code, signed_in }
 import ./contests { contest, rule_on }
-import ./drivers { add_driver }
+import ./drivers { add_driver, rename }
 import ./history
 import ./main { play }
 import ./people { id_of, invited, new_clerk }
@@ -124,6 +124,21 @@ test "a driver who joins the staff can't rate their own visits, or cut loose fro
     manager.send(Server.people.set_role(id_of(manager, "dan"), :manager))
     expect rate(dan, id, ".") fails e and e.message.contains("your own visit")
     expect dan.send(removal(dan, id)) fails e and e.kind is :forbidden
+  })
+}
+
+test "a driver who joins the staff can't rename their record and start a clean one" {
+  play(() => {
+    manager = as_manager()
+    (dan, id) = new_driver(manager, "dan")
+    rate(manager, id, "44")
+    manager.send(Server.people.set_role(id_of(manager, "dan"), each(:clerk, :manager)))
+    if each(false, true) { manager.send(removal(manager, id)) }
+
+    expect rename(dan, id, "Somebody else") fails e and e.message.contains("your own record")
+    expect add_driver(dan, "dan") fails e and e.message.contains("already listed")
+    rename(manager, id, "Dan Reyes")
+    rename(dan, add_driver(dan, "eve"), "Eve Marsh")
   })
 }
 
