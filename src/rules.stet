@@ -39,6 +39,14 @@ pub State is saved_state.Stored {
       tx.keeps_rule("only staff add or edit a driver, and none is removed", staff_list_drivers)
     proved require kept_drivers
 
+    // The scale finds a record by these details, so new ones would leave its marks behind.
+    others_edit = drivers.all_changes(before.drivers, (id, was, _) => {
+      was is none or not was_ever_the_driver(before, tx, id)
+    })
+
+    kept_details = tx.keeps_rule("nobody edits their own record", others_edit)
+    proved require kept_details
+
     staff_link = sign_ins.all_changes(before.sign_ins, (id, _, _) => is_staff and id != tx.user_id)
     kept_links =
       tx.keeps_rule("only staff give or remove a sign-in, and never their own", staff_link)
@@ -149,12 +157,12 @@ fn is_just_invited(before: State, tx: saved_state.Tx, account_id: Str) -> Bool {
   tx.members.get(account_id)?.invited == true and not before.names.has(account_id)
 }
 
-fn is_the_driver(before: State, tx: saved_state.Tx, key: VisitKey) -> Bool {
-  before.sign_ins.get(tx.user_id) == key.0
+fn is_the_driver(before: State, tx: saved_state.Tx, driver_id: Str) -> Bool {
+  before.sign_ins.get(tx.user_id) == driver_id
 }
 
-fn was_ever_the_driver(before: State, tx: saved_state.Tx, key: VisitKey) -> Bool {
-  is_the_driver(before, tx, key) or before.former_sign_ins.has((tx.user_id, key.0))
+fn was_ever_the_driver(before: State, tx: saved_state.Tx, driver_id: Str) -> Bool {
+  is_the_driver(before, tx, driver_id) or before.former_sign_ins.has((tx.user_id, driver_id))
 }
 
 fn is_fair_rating(before: State, tx: saved_state.Tx, key: VisitKey, added: Visit?) -> Bool {
@@ -162,7 +170,7 @@ fn is_fair_rating(before: State, tx: saved_state.Tx, key: VisitKey, added: Visit
   if visit.mark is some(mark) and not before.policy.faults.has(mark.fault) { return false }
 
   is_next = before.drivers.has(key.0) and key.1 == before.visits.count_under(key.0) + 1
-  may_rate = roles.is_staff(tx.role) and not was_ever_the_driver(before, tx, key)
+  may_rate = roles.is_staff(tx.role) and not was_ever_the_driver(before, tx, key.0)
   is_next and may_rate and visit.clerk_id == tx.user_id and visit.at == tx.now
 }
 
@@ -178,7 +186,10 @@ fn is_fair_take_back(before: State, tx: saved_state.Tx, key: VisitKey, removed: 
 fn is_fair_contest(before: State, tx: saved_state.Tx, key: VisitKey, added: Contest?) -> Bool {
   contest = added else return false
   is_marked = opened(key, before.visits.get(key))?.mark is not none
-  is_marked and is_the_driver(before, tx, key) and contest.at == tx.now and contest.decision is none
+  is_marked
+    and is_the_driver(before, tx, key.0)
+    and contest.at == tx.now
+    and contest.decision is none
 }
 
 fn is_fair_decision(
@@ -191,7 +202,7 @@ fn is_fair_decision(
   (some(waiting), some(decided)) = (was, now) else return false
   decision = decided.decision else return false
   only_decides = waiting == Contest { ..decided, decision: none }
-  may_decide = roles.is_manager(tx.role) and not was_ever_the_driver(before, tx, key)
+  may_decide = roles.is_manager(tx.role) and not was_ever_the_driver(before, tx, key.0)
   only_decides and may_decide and decision.manager_id == tx.user_id and decision.at == tx.now
 }
 

@@ -141,6 +141,12 @@ fn without_max() -> State {
   sample
 }
 
+test "nobody edits their own record" {
+  (start, who) = (each(sample_state(), without_max()), each("cy", "mo", "max"))
+  expect is_allowed(who, before: start, db => db.drivers.put("d2", driver_named("Don")))
+    == (who != "max")
+}
+
 test "a sign-in that's removed is remembered" {
   expect not is_allowed("mo", db => db.sign_ins.remove("max"))
   expect not is_allowed("mo", db => db.sign_ins.put("max", "d3"))
