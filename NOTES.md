@@ -8,7 +8,7 @@ The brief is silent on these. Each says what the app does until the owner decide
 3. **Does a mark count while its contest is waiting?** Yes. Otherwise a contest would be a way to skip a supervised loading.
 4. **Can the manager cancel a mark that nobody has contested?** No. So a driver needs an email address, and a sign-in, to have a mark canceled.
 5. **May a manager decide on a mark that they gave themselves?** Yes, since a site may have only one manager. The contest shows who gave the mark.
-6. **Is a record still someone's own once their sign-in has been removed?** For rating and deciding, yes, for good. The app can't tell a real driver's link from a mistaken one, so a clerk or manager who was linked by mistake has to leave that driver to a colleague.
+6. **Is a record still someone's own once their sign-in has been removed?** For rating, deciding and editing, yes, for good. The app can't tell a real driver's link from a mistaken one, so a clerk or manager who was linked by mistake has to leave that driver to a colleague.
 
 ## Rules that always hold
 
@@ -33,7 +33,7 @@ The brief is silent on these. Each says what the app does until the owner decide
 - A visit is never rewritten. The clerk who rated it can take it back within ten minutes, if it's the driver's latest and hasn't been contested.
 - Only the driver can contest their mark, and only once. A contest is never withdrawn or reworded.
 - Only a manager decides a contest, and the decision is final.
-- Nobody rates their own visit, or decides their own contest. That covers every record that their account has ever been linked to.
+- Nobody rates their own visit, decides their own contest or edits their own record. That covers every record that their account has ever been linked to.
 - Only a manager changes the name that someone's ratings and decisions are shown under, and never their own.
 - Only a manager changes the list of faults, their points and the two limits.
 

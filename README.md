@@ -40,7 +40,7 @@ For every mutation (src/rules.stet):
 - Only staff add a visit, in their own name, at the current time, and clean or with a listed fault.
 - A visit is never edited. Only its clerk can remove it, within ten minutes, while it's the driver's latest and uncontested.
 - Only the driver contests a mark, and only once. All that can then happen to the contest is one decision, by a manager.
-- Nobody rates a visit or decides a contest on a record that is or was linked to their account. Every link that's removed is remembered.
+- Nobody rates a visit, decides a contest or edits the details on a record that is or was linked to their account. Every link that's removed is remembered.
 - Only staff link a sign-in to a record or remove one, and never their own. Only a manager links an account that exists, or removes a sign-in that's in use. The rule knows an account that exists by its having a name, and that each is given one is only tested.
 - Only a manager changes the name that someone's ratings and decisions are shown under, and never their own.
 - Only a manager changes the faults and limits. Only staff add or edit a driver, and none is removed.

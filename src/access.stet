@@ -26,6 +26,12 @@ pub fn was_ever_own(db: State, user_id: Str, driver_id: Str) -> Bool {
   is_own(db, user_id, driver_id) or db.former_sign_ins.has((user_id, driver_id))
 }
 
+pub fn check_may_edit(db: State, tx: Tx, driver_id: Str) {
+  if was_ever_own(db, tx.user_id, driver_id) {
+    fail calls.forbidden("You can't edit your own record. Ask another clerk.")
+  }
+}
+
 pub fn check_may_rate(db: State, tx: Tx, driver_id: Str) {
   if was_ever_own(db, tx.user_id, driver_id) {
     fail calls.forbidden("You can't rate your own visit. Ask another clerk.")

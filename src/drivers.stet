@@ -60,19 +60,28 @@ fn listed(db: State, record: OpenRecord) -> ListedDriver {
 
 // Returns the new driver's id.
 export mutation add(_: Staff, edit db: State, edit tx: Tx, details: Details) -> Text {
-  id = tx.new_id()
-  save(edit db, id, tidied(details))
+  (id, driver) = (tx.new_id(), tidied(details))
+  check_not_listed(db, id, driver)
+  db.drivers.insert(id, driver)
   id
 }
 
-export mutation update(staff: Staff, edit db: State, id: Text, details: Edit<Details>) -> Details {
+export mutation update(
+  staff: Staff,
+  edit db: State,
+  edit tx: Tx,
+  id: Text,
+  details: Edit<Details>,
+) -> Details {
   saved = access.open_record(db, User.of_staff(staff), id).driver
+  access.check_may_edit(db, tx, id)
   driver = tidied(details.over(Details(saved)))
-  save(edit db, id, driver)
+  check_not_listed(db, id, driver)
+  db.drivers.put(id, driver)
   Details(driver)
 }
 
-fn save(edit db: State, id: Str, driver: Driver) {
+fn check_not_listed(db: State, id: Str, driver: Driver) {
   if db.drivers.find(it => it.identity, driver.identity()) is some((other_id, other))
       and other_id != id {
     fail calls.invalid(
@@ -80,8 +89,6 @@ fn save(edit db: State, id: Str, driver: Driver) {
       field: "name",
     )
   }
-
-  db.drivers.put(id, driver)
 }
 
 pub fn Details.new(driver: Driver) -> Details {
