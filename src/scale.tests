@@ -5,6 +5,7 @@ import ./account { as_manager }
 import ./drivers { add_driver }
 import ./main { play }
 import ./people { invited, new_clerk }
+import ./ratings { taking_back }
 import ./records
 import ./site_rules { change_policy }
 
@@ -170,6 +171,26 @@ test "a clerk is stopped once if another has rated the driver on their screen" w
     wait(5s)
     tab.click("Clean visit")
     expect tab.has_text(css("body"), "has changed since")
+    expect cy.send(Server.records.get(dan)).visit_count == 1
+    tab.click("Clean visit")
+    expect cy.send(Server.records.get(dan)).visit_count == 2
+  })
+}
+
+test "a clerk is stopped if a visit was taken back and rated again while their screen was offline"
+    with test_tabs {
+  play(() => {
+    (cy, cleo) = (new_clerk("cy"), new_clerk("cleo"))
+    dan = add_driver(cy, "Dan")
+    rate(cleo, dan, ".")
+    tab = cy.open_tab("/scale/{dan}")
+    tab.set_network(:offline)
+    wait(1m)
+    cleo.send(taking_back(cleo))
+    rate(cleo, dan, "3")
+    tab.set_network(:ok)
+    wait(10s)
+    tab.click("Clean visit")
     expect cy.send(Server.records.get(dan)).visit_count == 1
     tab.click("Clean visit")
     expect cy.send(Server.records.get(dan)).visit_count == 2
