@@ -69,6 +69,50 @@ test "of three clerks who rate the same arrival at once, one succeeds" {
   })
 }
 
+type Meanwhile = rates_clean | marks | takes_back | rates_another_driver
+
+test "a rating is accepted just if the driver's visits are the ones that the clerk saw" (
+  events: List<Meanwhile>,
+  is_clean: Bool,
+) {
+  play(() => {
+    (cy, cleo) = (new_clerk("cy"), new_clerk("cleo"))
+    (dan, eve) = (add_driver(cy, "Dan"), add_driver(cy, "Eve"))
+    rate(cleo, dan, "3.")
+    seen = arrival(cy, dan)
+
+    // Each of Dan's visits is known here by the event that rated it.
+    shown: List<Int> = [-2, -1]
+    var visits = copy shown
+    for i, event in events[..min(events.size, 6)] {
+      wait(1s)
+      match event {
+        :rates_clean | :marks => {
+          rate(cleo, dan, if event is :marks { "3" } else { "." })
+          visits.push(i)
+        }
+        :takes_back => if visits.pop() is not none {
+          latest = cleo.send(Server.ratings.latest()).filter(it => it.rating.driver_id == dan)
+          cleo.send(Server.ratings.take_back(Seen.of(latest[0].rating)))
+        }
+        :rates_another_driver => rate(cleo, eve, ".")
+      }
+    }
+
+    rating = if is_clean {
+      Server.scale.rate_clean(seen)
+    } else {
+      Server.scale.mark_fault(seen, fault_worth(3), "")
+    }
+
+    if visits == shown {
+      cy.send(rating)
+    } else {
+      expect cy.send(rating) fails e and e.code == "changed_elsewhere"
+    }
+  })
+}
+
 test "a mark keeps its points when the list changes, and a fault from the old list is refused" {
   play(() => {
     cy = new_clerk("cy")
