@@ -120,9 +120,11 @@ const only_for_managers =
 fn set_up_users(name: Str) -> Customer {
   (manager, clerk) = (as_manager(), new_clerk("clerk-{name}"))
   ((driver, id), (signed_out, _)) = (new_driver(clerk, name), invited("old-{name}", :driver))
-  rate(clerk, id, "3.42")
   expect signed_out.post("/_calls/sign_out", "").status() == 204
   (leaver, leaver_id) = invited("left-{name}", :clerk)
+
+  // These calls only work once, so they come when everyone is there to try them first.
+  rate(clerk, id, "3.42")
   contest(driver, 1, "{name} had it covered.")
   contest(driver, 3, "{name} got no directions.")
   rule_on(manager, id, 1, :upheld)

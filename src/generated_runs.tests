@@ -155,7 +155,12 @@ fn Site.apply(edit self, event: Event) {
 
 fn Site.rate(edit self, worker: Worker, driver: Driver, fault: Fault?) {
   edit person = @drivers[Int(driver)]
-  seen = Seen.of(Arrival { driver_id: person.id, visit_count: person.visits.size })
+  seen = Seen.of(Arrival {
+    driver_id: person.id,
+    visit_count: person.visits.size,
+    last_visit: person.visits.last()?.at,
+  })
+
   call = if fault is some(chosen) {
     Server.scale.mark_fault(seen, chosen, "")
   } else {

@@ -12,8 +12,9 @@ import ./saved_record
 import ./standing { Outcome }
 import ./state { State }
 
-// A driver as the clerk saw them. The count keeps two clerks from both rating the same visit.
-pub data Arrival { key driver_id: Text, visit_count: Int }
+// A driver as the clerk saw them, which keeps two clerks from both rating the same visit. The count
+// alone would miss a visit that was taken back and rated again.
+pub data Arrival { key driver_id: Text, visit_count: Int, last_visit: Moment? }
 
 export mutation rate_clean(staff: Staff, edit db: State, edit tx: Tx, seen: Seen<Arrival>) {
   claim if succeeds { adds_just(old db, db, seen.value.driver_id, :clean) }
@@ -54,10 +55,11 @@ fn add_visit(staff: Staff, edit db: State, tx: Tx, seen: Seen<Arrival>, mark: Ma
   claim if succeeds { adds_just(old db, db, seen.value.driver_id, outcome) }
 
   driver_id = seen.value.driver_id
-  visit_count = access.open_record(db, User.of_staff(staff), driver_id).visit_count(db)
+  record = access.open_record(db, User.of_staff(staff), driver_id)
+  visit_count = record.visit_count(db)
   access.check_may_rate(db, tx, driver_id)
   seen.check_unchanged(
-    Arrival { driver_id, visit_count },
+    Arrival { driver_id, visit_count, last_visit: record.visit(db, visit_count)?.at },
     message: "Someone else has just rated this driver. Check that this is a different visit.",
   )
 

@@ -12,7 +12,8 @@ import ./site_rules { change_policy }
 with scenarios
 
 pub fn arrival(clerk: TestClient, driver_id: Str) -> Seen<Arrival> {
-  Seen.of(Arrival { driver_id, visit_count: clerk.send(Server.records.get(driver_id)).visit_count })
+  record = clerk.send(Server.records.get(driver_id))
+  Seen.of(Arrival { driver_id, visit_count: record.visit_count, last_visit: record.last_visit })
 }
 
 // The first of the usual faults that has these points: 1 is the wheel wash, 2 is no hard hat, 3 is
@@ -129,7 +130,7 @@ test "only staff rate a visit, and only a listed driver's" {
     (cy, (eve, _)) = (new_clerk("cy"), invited("eve", :driver))
     seen = arrival(cy, add_driver(cy, "Dan"))
     expect eve.send(Server.scale.rate_clean(seen)) fails e and e.kind is :forbidden
-    nobody = Seen.of(Arrival { driver_id: "nobody", visit_count: 0 })
+    nobody = Seen.of(Arrival { driver_id: "nobody", visit_count: 0, last_visit: none })
     expect cy.send(Server.scale.rate_clean(nobody)) fails e and e.kind is :not_found
   })
 }

@@ -41,7 +41,12 @@ view ArrivalScreen(id: Text) at "/scale/{id}" in Shell {
 }
 
 view RatingButtons(record: Record, faults: [Fault]) {
-  live arrival = Arrival { driver_id: record.driver_id, visit_count: record.visit_count }
+  live arrival = Arrival {
+    driver_id: record.driver_id,
+    visit_count: record.visit_count,
+    last_visit: record.last_visit,
+  }
+
   live decision = calls.deciding_on(@arrival)
   var chosen: Fault? = none
 
