@@ -54,6 +54,14 @@ test "nobody is listed twice, though two drivers may share a truck" {
   })
 }
 
+test "an extra space doesn't give a driver a second, clean record" {
+  play(() => {
+    cy = new_clerk("cy")
+    rate(cy, add_driver(cy, "Dan Reyes"), "44")
+    expect add_driver(cy, "Dan  Reyes") fails e and e.message.contains("already listed")
+  })
+}
+
 test "renaming the record of someone who also drives doesn't change who gave or decided a mark" {
   play(() => {
     (manager, cy, cleo) = (as_manager(), new_clerk("cy"), new_clerk("cleo"))
