@@ -45,6 +45,6 @@ The brief is silent on these. Each says what the app does until the owner decide
 - If someone else has rated a driver since the clerk's screen showed them, the clerk is stopped once, so that one visit isn't counted twice.
 - A rating is taken back from the ten latest on the Scale screen, and leaves no trace on the record.
 - A manager who upholds a mark has to say why.
-- A record follows the person, so two drivers may share a plate. Two may not share both a name and a haulier.
+- A record follows the person, so two drivers may share a plate. Two may not share both a name and a haulier, however those are spaced or capitalized. If an earlier release let two in, one has to be renamed before either can be edited otherwise.
 - A driver goes by the name on their record. One who becomes a clerk or a manager keeps that record and that name, and later corrections to the record don't rename them.
 - A driver is mailed when they get a mark or a decision, and every manager when there's a contest. The mail has no details, and doesn't go to an account that's disabled or hasn't accepted its invitation.

@@ -52,7 +52,7 @@ The proofs take the store's word for what its tables do, and sign-in's for who i
 ## What's checked as it runs
 - That each driver's visits are numbered with no gaps, and that every contest has its visit. The proofs about saved rows rest on this. It's checked on every change and when a new release starts, and those checks are proved to be enough.
 - That a withdrawn invitation's account is really gone, which the rule on removing a sign-in rests on.
-- That a driver has one sign-in at most, and that only staff set someone else's name.
+- That a driver has one sign-in at most, that no driver is given another's name and haulier, and that only staff set someone else's name.
 
 ## What's only tested
 - That the rightful person's rating, take-back, contest, decision or link is accepted.

@@ -82,8 +82,10 @@ export mutation update(
 }
 
 fn check_not_listed(db: State, id: Str, driver: Driver) {
-  if db.drivers.find(it => it.identity, driver.identity()) is some((other_id, other))
-      and other_id != id {
+  for row in db.drivers.all_with_key(it => it.identity, driver.identity()) {
+    if row.key() == id { continue }
+
+    other = row.value()
     fail calls.invalid(
       "{other.name} of {other.haulier} is already listed. If this is someone else, add an initial.",
       field: "name",

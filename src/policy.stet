@@ -1,6 +1,6 @@
 // The site's list of faults, and how many points call for a warning or a supervised loading.
 import json { Json }
-import unicode
+import ./spelling
 import ./standing { Points }
 
 pub type FaultName = Text
@@ -47,7 +47,7 @@ pub fn Policy.problem(self) -> Text? {
 
   var names = Set<Text>(), ids = Set<Int>()
   for fault in @faults {
-    is_new = names.add(unicode.name_key(fault.name)) and ids.add(fault.id)
+    is_new = names.add(spelling.key(fault.name)) and ids.add(fault.id)
     if not is_new { return "“{fault.name}” is listed twice." }
   }
 

@@ -1,8 +1,8 @@
 // The rows that the server saves. A form shows the message that follows each `where`.
-import unicode
 import server/private_rows { Private }
 import server/store
 import ./policy { Fault }
+import ./spelling
 import ./standing { Outcome }
 
 pub type Name = Text
@@ -17,14 +17,14 @@ pub type Plate = Text
 pub data Driver { name: Name, haulier: Name, plate: Plate }
 
 // Two entries that have the same identity would split one person's record in two.
-pub fn Driver.identity(self) -> (Text, Text) {
-  (unicode.name_key(@name), unicode.name_key(@haulier))
-}
+pub fn Driver.identity(self) -> (Text, Text) { (spelling.key(@name), spelling.key(@haulier)) }
 
+// A rule keeps identities apart. A unique index would refuse to load two that were saved when names
+// were compared more strictly.
 pub data DriverIndexes { identity: store.Index<(Text, Text)> }
 
 pub DriverIndexes is store.Indexes<Text, Driver> {
-  fn add_keys(edit self, _id: Text, driver: Driver) { @identity.add_unique(driver.identity()) }
+  fn add_keys(edit self, _id: Text, driver: Driver) { @identity.add(driver.identity()) }
 }
 
 pub data SignInIndexes { driver: store.Index<Text> }

@@ -39,6 +39,13 @@ pub State is saved_state.Stored {
       tx.keeps_rule("only staff add or edit a driver, and none is removed", staff_list_drivers)
     proved require kept_drivers
 
+    listed_once = drivers.all_changes(before.drivers, (_, _, now) => {
+      driver = now else return true
+      drivers.count_by(it => it.identity, driver.identity()) == 1
+    })
+
+    tx.guard_rule("no two drivers share a name and a haulier", listed_once)
+
     // The scale finds a record by these details, so new ones would leave its marks behind.
     others_edit = drivers.all_changes(before.drivers, (id, was, _) => {
       was is none or not was_ever_the_driver(before, tx, id)

@@ -75,6 +75,18 @@ test "only staff add or edit a driver, and none is removed" {
   expect not is_allowed("mo", db => db.drivers.remove("d1"))
 }
 
+test "no two drivers share a name and a haulier" {
+  id = each("d2", "new")
+  expect not is_allowed("cy", db => db.drivers.put(id, driver_named(each("Dan", " dan"))))
+}
+
+test "two that already do can be told apart, and don't hold up anyone else" {
+  var start = sample_state()
+  start.drivers.insert("d3", driver_named("Dan"))
+  id = each("d1", "d2", "d3")
+  expect is_allowed("cy", before: start, db => db.drivers.put(id, driver_named("Don")))
+}
+
 test "only staff give or remove a sign-in, and never their own" {
   expect is_allowed("mo", db => db.remove_sign_in("dan", Moment.epoch()))
   expect not is_allowed("dan", db => db.remove_sign_in("dan", Moment.epoch()))
