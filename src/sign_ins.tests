@@ -104,6 +104,18 @@ test "a clerk can't link an account that a manager has invited, though it isn't 
   })
 }
 
+test "a clerk can't bring back an invitation that a manager has disabled" {
+  play(() => {
+    (manager, cy) = (as_manager(), new_clerk("cy"))
+    id = add_driver(cy, "dan")
+    cy.send(Server.sign_ins.give(id, "don@example.com"))
+    manager.send(Server.people.set_disabled(id_of(manager, "don"), true))
+    cy.send(removal(cy, id))
+    expect cy.send(Server.sign_ins.give(id, "don@example.com")) fails e and e.kind is :forbidden
+    cy.send(Server.sign_ins.give(id, "dan@example.com"))
+  })
+}
+
 test "of two clerks who give a driver a sign-in at once, one succeeds" {
   play(() => {
     clerks = [new_clerk("cy"), new_clerk("cleo")]
