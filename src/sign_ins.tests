@@ -11,6 +11,7 @@ import ./main { play }
 import ./people { id_of, invited, new_clerk }
 import ./records
 import ./reset
+import ./roles { Role }
 import ./scale { rate }
 
 with scenarios
@@ -113,6 +114,56 @@ test "a clerk can't bring back an invitation that a manager has disabled" {
     cy.send(removal(cy, id))
     expect cy.send(Server.sign_ins.give(id, "don@example.com")) fails e and e.kind is :forbidden
     cy.send(Server.sign_ins.give(id, "dan@example.com"))
+  })
+}
+
+type ClerksStep = gives | removes | renames
+
+data LinkedAccount { role: Role, has_accepted: Bool, is_disabled: Bool }
+
+test "whatever a clerk does with a record, its account keeps the role and status that it was given" {
+  set_time_limit(2m)
+  play(() => {
+    account = LinkedAccount {
+      role: each(:driver, :clerk, :manager),
+      has_accepted: each(false, true),
+      is_disabled: each(false, true),
+    }
+
+    (manager, cy) = (as_manager(), new_clerk("cy"))
+    id = add_driver(cy, "ann")
+    if account.has_accepted {
+      _ = invited("ann", account.role)
+    } else {
+      manager.send(Server.people.invite("ann", "ann@example.com", account.role))
+    }
+
+    account_id = id_of(manager, "ann")
+    manager.send(Server.sign_ins.give(id, "ann@example.com"))
+    manager.send(Server.people.set_disabled(account_id, account.is_disabled))
+
+    // A clerk could have made such an invitation, so they may withdraw it.
+    may_go = account == LinkedAccount { role: :driver, has_accepted: false, is_disabled: false }
+    for i in 0..2 {
+      match each(ClerksStep.gives, :removes, :renames) {
+        :gives => expect cy.post_call(Server.sign_ins.give(id, "ann@example.com")).status() < 500
+        :removes => if cy.send(Server.sign_ins.of_driver(id)) is not none {
+          expect cy.post_call(removal(cy, id)).status() < 500
+        }
+        :renames => rename(cy, id, "Ann {i}")
+      }
+
+      listed = manager.send(Server.people.list()).first_where(it => it.id == account_id)
+      expect listed is not none or may_go
+      person = listed else continue
+      expect account == LinkedAccount {
+        role: person.role,
+        has_accepted: not person.is_invited,
+        is_disabled: person.is_disabled,
+      }
+
+      expect person.name == "ann" or account.role is :driver
+    }
   })
 }
 
