@@ -29,6 +29,7 @@ The brief is silent on these. Each says what the app does until the owner decide
 - Only clerks and managers add drivers, correct their details, give them a sign-in and rate their visits. A driver is never removed.
 - A sign-in belongs to one driver at most, and a driver has one at most.
 - A clerk can invite a new address for a driver, and remove an invitation that hasn't been accepted. Only a manager can link an account that already exists, or remove a sign-in that's in use. Nobody does either for their own account.
+- Only a manager gives an account a role, disables it or enables it. Removing a disabled account from a record leaves it disabled.
 - A visit is rated in the name of whoever rated it, at the time that they did, as clean or with one fault from the site's list.
 - A visit is never rewritten. The clerk who rated it can take it back within ten minutes, if it's the driver's latest and hasn't been contested.
 - Only the driver can contest their mark, and only once. A contest is never withdrawn or reworded.

@@ -59,7 +59,8 @@ Invitation is backend.Change {
   }
 }
 
-// The record stays. An account that has been used stays too, but no longer opens it.
+// The record stays. So does an account that has been used, made staff or disabled, but it no longer
+// opens the record.
 export mutation remove(staff: Staff, edit db: State, edit tx: Tx, seen: Seen<SignIn>) {
   driver_id = seen.value.driver_id
   account_id = db.account_of(driver_id) else return
@@ -70,7 +71,7 @@ export mutation remove(staff: Staff, edit db: State, edit tx: Tx, seen: Seen<Sig
   }
 
   db.remove_sign_in(account_id, tx.now)
-  if member.invited and not roles.is_staff(member.role) {
+  if member.invited and not member.disabled and not roles.is_staff(member.role) {
     people.remove_invited(staff, edit db, edit tx, account_id)
   }
 }
