@@ -6,9 +6,12 @@ The brief is silent on these. Each says what the app does until the owner decide
 1. **Do the five clean visits have to be in a row?** No. A new fault joins the back of the queue, and doesn't undo progress on the oldest one.
 2. **Can a mark be contested after it has been worked off?** Yes, with no deadline. Canceling it frees the clean visits that went to it for later marks.
 3. **Does a mark count while its contest is waiting?** Yes. Otherwise a contest would be a way to skip a supervised loading.
-4. **Can the manager cancel a mark that nobody has contested?** No. So a driver needs an email address, and a sign-in, to have a mark canceled.
+4. **Can the manager cancel a mark that nobody has contested?** No. So a driver needs an email address, and a sign-in, to have a mark canceled, even one that a clerk gave the wrong driver and didn't take back in time.
 5. **May a manager decide on a mark that they gave themselves?** Yes, since a site may have only one manager. The contest shows who gave the mark.
 6. **Is a record still someone's own once their sign-in has been removed?** For rating, deciding and editing, yes, for good. The app can't tell a real driver's link from a mistaken one, so a clerk or manager who was linked by mistake has to leave that driver to a colleague.
+7. **Should a manager approve a driver's address?** Today any clerk can give a record that has no sign-in, or only an invitation, to any new address. Whoever has that address can read the record's earlier contests, and use up the one contest on each mark. A manager can remove the sign-in, but the driver doesn't get those contests back. The alternatives are a manager's approval, or letting a manager void a contest.
+8. **Should it take two managers to appoint or remove one?** Today it takes one. So a manager who drives can invite a second address as a manager, and cancel their own mark from it. Any manager can also demote or disable all the others.
+9. **Should a manager approve new drivers?** Not today, so that no truck has to wait. A second record under a slightly different name starts clean, even if a clerk who drives adds it for themselves. Two records can't be merged.
 
 ## Rules that always hold
 
@@ -46,6 +49,6 @@ The brief is silent on these. Each says what the app does until the owner decide
 - If someone else has rated a driver since the clerk's screen showed them, the clerk is stopped once, so that one visit isn't counted twice.
 - A rating is taken back from the ten latest on the Scale screen, and leaves no trace on the record.
 - A manager who upholds a mark has to say why.
-- A record follows the person, so two drivers may share a plate. Two may not share both a name and a haulier, however those are spaced or capitalized. If an earlier release let two in, one has to be renamed before either can be edited otherwise.
+- A record follows the person, so two drivers may share a plate. Two may not share both a name and a haulier, however those are spaced or capitalized. If an earlier release let two in, the next edit of either has to tell them apart.
 - A driver goes by the name on their record. One who becomes a clerk or a manager keeps that record and that name, and later corrections to the record don't rename them.
 - A driver is mailed when they get a mark or a decision, and every manager when there's a contest. The mail has no details, and doesn't go to an account that's disabled or hasn't accepted its invitation.

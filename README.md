@@ -28,7 +28,7 @@ For whatever is saved (src/saved_record.stet says what the rows mean, and the cl
 - A record is worked out from that driver's saved visits, in order, each with its own verdict. So are the points and handling in the list of drivers, which leaves nobody out.
 - A record lists each mark once, as remaining, canceled, or worked off on the day of the visit that erased it. The clean visits that it says are still needed are exactly enough.
 - Each line of the history has its saved visit's time and fault, and the points that were left after it.
-- An accepted rating adds that one visit to the history, a take-back drops the last, and a decision changes at most that one mark. None of them touches another driver's history, and raising a contest changes nobody's.
+- An accepted rating adds that one visit, with its points, to the history, a take-back drops the last, and a decision changes at most that one mark. None of them touches another driver's history, and raising a contest changes nobody's.
 - Every waiting contest is in the manager's queue.
 
 For the real calls, one after another (src/promises.stet):
@@ -37,12 +37,12 @@ For the real calls, one after another (src/promises.stet):
 - What the manager is shown under "If upheld" and "If canceled" is what that verdict gives, if nothing else changes in between.
 
 For every mutation (src/rules.stet):
-- Only staff add a visit, in their own name, at the current time, and clean or with a listed fault.
+- Only staff add a visit, under their own account, at the current time, and clean or with a listed fault.
 - A visit is never edited. Only its clerk can remove it, within ten minutes, while it's the driver's latest and uncontested.
 - Only the driver contests a mark, and only once. All that can then happen to the contest is one decision, by a manager.
 - Nobody rates a visit, decides a contest or edits the details on a record that is or was linked to their account. Every link that's removed is remembered.
 - Only staff link a sign-in to a record or remove one, and never their own. Only a manager links an account that exists, or removes a sign-in that's in use. The rule knows an account that exists by its having a name, and that each is given one is only tested.
-- Only a manager changes the name that someone's ratings and decisions are shown under, and never their own.
+- Only a manager renames an account, and never their own.
 - Only a manager changes the faults and limits. Only staff add or edit a driver, and none is removed.
 
 Apart from those rules and the store's indexes, one function gives the only way to look inside a saved visit or contest (src/access.stet). It is proved to open a record just for staff and that record's own driver. A driver is given a visit without its clerk, and a clerk is given a contest without its words.
@@ -55,17 +55,18 @@ The proofs take the store's word for what its tables do, and sign-in's for who i
 - That a driver has one sign-in at most, that no driver is given another's name and haulier, and that only staff set someone else's name.
 
 ## What's only tested
-- That the rightful person's rating, take-back, contest, decision or link is accepted.
+- That the rightful person's rating, take-back, contest, decision or link is accepted, and that a rating from an out-of-date screen is stopped.
+- That a mark is saved with the fault and note that the clerk chose, and that the right driver's, clerk's or manager's name is shown beside the proved figures.
 - Which lines are on each page of the history and how they're worded, how a mark's contest is said to stand, and the order of the queue. Generated runs compare those, and the proved figures, with a plain model (src/generated_runs.tests). They have three drivers, contests that wait, changing faults and limits, and restarts.
 - That no reply at all tells a driver anything of another's record or which clerk rated them, or tells a clerk what was written in a contest. Drivers' names and plates aren't behind that one function.
-- The strip of latest visits, the lists of latest ratings and decisions, and what makes a list of faults valid.
+- The strip of latest visits, the lists of latest ratings and decisions, what makes a list of faults valid, and which names count as the same.
 - Accounts and who may change a role, mail, and everything that the page shows.
 
 ## What to know before relying on it
-- A clerk types the address that a driver's sign-in goes to, so a dishonest one could take the sign-in of a driver who has none yet. The address is shown on the record, and a manager can remove it.
+- A clerk types the address that a driver's sign-in goes to, so a dishonest one could take the place of a driver who hasn't signed in yet. The address is shown on the record, and a manager can remove it, but any contests that it used are gone.
 - The app knows people by their accounts. It can't tell that a manager also drives under a second address, or had a sign-in removed before removals were remembered.
 - Any manager can demote or disable any other.
-- A standing is worked out afresh from the visits each time. With 400 drivers and about 98,000 visits, the list of every driver took 20 ms, and the server used 70 MB.
+- A standing is worked out afresh from the visits each time. With 400 drivers and about 98,000 visits, the list of every driver took 20 ms, and the server used 70 MB. The manager's queue does that for every waiting contest. It took 0.2 s with 270 waiting from a driver who had 5,000 visits, and over 4 s with 1,500 from two such drivers.
 
 ## The code
 Start with src/standing.stet, which is the idea, and then rows, rules and access.stet. Most other files in src/ export what the screens in site/src/ call.
