@@ -18,10 +18,16 @@ with scenarios
 
 // Returns a driver who has been listed and has signed in, and their record's id.
 pub fn new_driver(clerk: TestClient, name: Str) -> (TestClient, Text) {
-  (id, since) = (add_driver(clerk, name), checkpoint())
-  clerk.send(Server.sign_ins.give(id, "{name}@example.com"))
+  id = add_driver(clerk, name)
+  (new_sign_in(clerk, id, name), id)
+}
+
+// Gives the record to a new address, and returns whoever has signed in with it.
+pub fn new_sign_in(clerk: TestClient, driver_id: Str, name: Str) -> TestClient {
+  since = checkpoint()
+  clerk.send(Server.sign_ins.give(driver_id, "{name}@example.com"))
   anonymous().send(Server.reset.set_password(mailed_code(name, since), "a-password"))
-  (signed_in(name), id)
+  signed_in(name)
 }
 
 pub fn removal(staff: TestClient, driver_id: Str) -> calls.ExportCall<()> {
