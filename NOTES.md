@@ -9,7 +9,6 @@ The brief is silent on these. Each says what the app does until the owner decide
 4. **Can the manager cancel a mark that nobody has contested?** No. So a driver needs an email address, and a sign-in, to have a mark canceled, even one that a clerk gave the wrong driver and didn't take back in time.
 5. **May a manager decide on a mark that they gave themselves?** Yes, since a site may have only one manager. The contest shows who gave the mark.
 6. **Is a record still someone's own once their sign-in has been removed?** For rating, deciding and editing, yes, for good. The app can't tell a real driver's link from a mistaken one, so a clerk or manager who was linked by mistake has to leave that driver to a colleague.
-7. **Should a manager approve a driver's address?** Today any clerk can give a record that has no sign-in, or only an invitation, to any new address. Whoever has that address can read the record's earlier contests, and use up the one contest on each mark. A manager can remove the sign-in, but the driver doesn't get those contests back. The alternatives are a manager's approval, or letting a manager void a contest.
 8. **Should it take two managers to appoint or remove one?** Today it takes one. So a manager who drives can invite a second address as a manager, and cancel their own mark from it. Any manager can also demote or disable all the others.
 9. **Should a manager approve new drivers?** Not today, so that no truck has to wait. A second record under a slightly different name starts clean, even if a clerk who drives adds it for themselves. Two records can't be merged.
 
@@ -26,6 +25,7 @@ The brief is silent on these. Each says what the app does until the owner decide
 - A driver sees their own record, and nothing of anyone else's. The app doesn't tell them which clerk rated them.
 - Clerks and managers see every driver's visits and standing.
 - What a driver writes in a contest, and the manager's reply, are seen only by that driver and the managers. A clerk sees how the contest stands.
+- A contest that came through someone else's sign-in is read only by managers, with its address, any reply, and who removed that sign-in and when. If it's set aside, the driver and clerks see a mark that hasn't been contested.
 - Someone who isn't signed in sees nothing.
 
 ### Who may do what
@@ -34,10 +34,12 @@ The brief is silent on these. Each says what the app does until the owner decide
 - A clerk can invite a new address for a driver, and remove an invitation that hasn't been accepted. Only a manager can link an account that already exists, or remove a sign-in that's in use. Nobody does either for their own account.
 - Only a manager gives an account a role, disables it or enables it. Removing a disabled account from a record leaves it disabled.
 - A visit is rated in the name of whoever rated it, at the time that they did, as clean or with one fault from the site's list.
-- A visit is never rewritten. The clerk who rated it can take it back within ten minutes, if it's the driver's latest and hasn't been contested.
-- Only the driver can contest their mark, and only once. A contest is never withdrawn or reworded.
-- Only a manager decides a contest, and the decision is final.
-- Nobody rates their own visit, decides their own contest or edits their own record. That covers every record that their account has ever been linked to.
+- A visit is never rewritten. The clerk who rated it can take it back within ten minutes, if it's the driver's latest and has never been contested.
+- Only the driver's sign-in can contest their mark, and a mark has at most one contest that hasn't been set aside. A contest is never withdrawn or reworded.
+- Only a manager decides a contest, and the decision is final unless the contest is set aside.
+- A manager who removes a sign-in that's in use says whether it was the driver's own or someone else's. If it was someone else's, each waiting or upheld contest that it has raised since it was last linked to that record is set aside. No other contest ever is, so a canceled mark stays canceled.
+- A contest that's set aside can't be decided, and the driver can contest its mark once. Setting contests aside changes nobody's standing, and loses nothing that was written.
+- Nobody rates their own visit, decides their own contest, edits their own record or sets contests aside on it. That covers every record that their account has ever been linked to.
 - Only a manager changes the name that someone's ratings and decisions are shown under, and never their own.
 - Only a manager changes the list of faults, their points and the two limits.
 
@@ -49,6 +51,9 @@ The brief is silent on these. Each says what the app does until the owner decide
 - If someone else has rated a driver since the clerk's screen showed them, the clerk is stopped once, so that one visit isn't counted twice.
 - A rating is taken back from the ten latest on the Scale screen, and leaves no trace on the record.
 - A manager who upholds a mark has to say why.
+- A driver's address needs no approval. Whoever has the sign-in reads the record, with the driver's earlier contests.
+- A manager is told how many contests will be set aside, and is stopped if that number changes before they confirm. Those contests leave the queue and the latest decisions.
+- If a mark was canceled on someone else's contest, the driver sees that it was contested and canceled, but not the words or the reply.
 - A record follows the person, so two drivers may share a plate. Two may not share both a name and a haulier, however those are spaced or capitalized. If an earlier release let two in, the next edit of either has to tell them apart.
 - A driver goes by the name on their record. One who becomes a clerk or a manager keeps that record and that name, and later corrections to the record don't rename them.
 - A driver is mailed when they get a mark or a decision, and every manager when there's a contest. The mail has no details, and doesn't go to an account that's disabled or hasn't accepted its invitation.

@@ -134,3 +134,5 @@
 .outcome > * { margin: 0 }
 .outcome small { color: var(--muted-foreground) }
 .outcomes button { height: 2.75rem }
+.holder { display: grid; gap: .25rem }
+.holder > p { margin: 0; font-size: .9rem }

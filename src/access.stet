@@ -57,6 +57,9 @@ pub fn take_back_refusal(
     return "The driver has contested this mark, so it's for the manager to decide."
   }
 
+  // A clerk isn't told that it was ever contested.
+  if db.set_aside.has(key) { return "This mark can no longer be taken back." }
+
   none
 }
 
@@ -91,6 +94,16 @@ pub fn unlink_refusal(user_id: Str, rank: Int, account: Member) -> Str? {
   "That sign-in is in use, so only the site manager can remove it."
 }
 
+// Returns why this user can't set contests aside on the record, or none if they can.
+pub fn set_aside_refusal(db: State, user_id: Str, rank: Int, driver_id: Str) -> Str? {
+  if not roles.is_manager(rank) { return "Only the site manager can do that." }
+  if was_ever_own(db, user_id, driver_id) {
+    return "You can't set contests aside on your own record. Ask another manager."
+  }
+
+  none
+}
+
 pub fn check_may_manage(tx: Tx, account_id: Str) {
   check_manager(tx.role)
   if account_id == tx.user_id { fail calls.forbidden("You can't change your own account.") }
@@ -105,6 +118,7 @@ pub check OpenRecord {
   pub readonly is_own: Bool,
   shows_clerks: Bool,
   pub readonly shows_words: Bool,
+  pub readonly shows_strangers: Bool,
 }
 
 pub fn open_record(db: State, user: User, driver_id: Str) -> OpenRecord {
@@ -121,6 +135,9 @@ pub fn open_record(db: State, user: User, driver_id: Str) -> OpenRecord {
     result.shows_words == (user.role >= 5 or db.sign_ins.get(user.id) == driver_id)
   }
 
+  // What someone else wrote in the driver's place is only for the managers.
+  claim if succeeds { result.shows_strangers == (user.role >= 5) }
+
   driver = db.drivers.get(driver_id) else fail no_such_record()
   is_theirs = is_own(db, user.id, driver_id)
   if not is_theirs and not roles.is_staff(user.role) { fail no_such_record() }
@@ -130,6 +147,7 @@ pub fn open_record(db: State, user: User, driver_id: Str) -> OpenRecord {
     is_own: is_theirs,
     shows_clerks: roles.is_staff(user.role),
     shows_words: is_theirs or roles.is_manager(user.role),
+    shows_strangers: roles.is_manager(user.role),
   }
 }
 
@@ -177,11 +195,24 @@ pub fn OpenRecord.contest_status(self, db: State, number: Int) -> ContestStatus?
   ContestStatus { at: contest.at, verdict: contest.decision?.verdict }
 }
 
-// Returns none to a clerk, who isn't shown what was written.
+// Returns none to a clerk, who isn't shown what was written, and to a driver if it wasn't theirs.
 pub fn OpenRecord.contest(self, db: State, number: Int) -> Contest? {
-  claim if result is not none { @shows_words }
+  claim if result is some(contest) {
+    @shows_words and (contest.stranger is none or @shows_strangers)
+  }
 
-  if @shows_words { @any_contest(db, number) } else { none }
+  if not @shows_words { return none }
+  contest = try @any_contest(db, number)
+  if contest.stranger is none or @shows_strangers { contest } else { none }
+}
+
+// The contests of this mark that have been set aside, oldest first. Only a manager is given any.
+pub fn OpenRecord.set_aside(self, db: State, number: Int) -> List<Contest> {
+  claim result.is_empty() or @shows_strangers
+
+  if not @shows_strangers { return [] }
+  stored = db.set_aside.get((@driver_id(), number)) else return []
+  stored.read(@reader) else panic("a contest is filed under its owner")
 }
 
 fn OpenRecord.any_contest(self, db: State, number: Int) -> Contest? {

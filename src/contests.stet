@@ -42,7 +42,8 @@ export mutation raise(
     fail calls.invalid("You've already contested this mark, and each can be contested only once.")
   }
 
-  db.contests.insert(key, Private(key.0, Contest { at: tx.now, reason }))
+  contest = Contest { at: tx.now, reason, sign_in: db.sign_in_number(key.0) }
+  db.contests.insert(key, Private(key.0, contest))
   notices.tell_managers(edit tx, :contested)
 }
 

@@ -33,6 +33,12 @@ pub SignInIndexes is store.Indexes<Text, Text> {
   fn add_keys(edit self, _account_id: Text, driver_id: Text) { @driver.add_unique(driver_id) }
 }
 
+pub data FormerSignInIndexes { driver: store.Index<Text> }
+
+pub FormerSignInIndexes is store.Indexes<(Text, Text), Moment> {
+  fn add_keys(edit self, key: (Text, Text), _removed_at: Moment) { @driver.add(key.1) }
+}
+
 // ## Visits
 
 // A driver's id, and the visit's number among theirs, from 1.
@@ -63,8 +69,20 @@ pub type Verdict = upheld | canceled
 
 pub data Decision { verdict: Verdict, reply: Note, manager_id: Text, at: Moment }
 
-// It has the same key as its visit, so there's room for only one.
-pub data Contest { at: Moment, reason: Reason, decision: Decision? = none }
+// A manager's word that the sign-in which had this address wasn't the driver's.
+pub data Stranger { email: Text, manager_id: Text, at: Moment }
+
+// It has the same key as its visit, so there's room for only one. `sign_in` is the record's
+// `sign_in_number` when it was raised, and is none if that was before sign-ins were numbered.
+pub data Contest {
+  at: Moment,
+  reason: Reason,
+  decision: Decision? = none,
+  sign_in: Int? = none,
+  stranger: Stranger? = none,
+}
+
+pub fn Contest.is_canceled(self) -> Bool { @decision?.verdict is some(:canceled) }
 
 pub data ContestIndexes { waiting: store.Index<Moment>, decided: store.Index<Moment> }
 

@@ -8,8 +8,18 @@ pub State is saved_state.Stored {
   staff_role = Role.clerk.rank()
 
   fn rules(before: State, after: State, edit tx: saved_state.Tx) {
-    State { names, drivers, sign_ins, former_sign_ins, policy: new_policy, visits, contests } =
-      after
+    State {
+      names,
+      drivers,
+      sign_ins,
+      former_sign_ins,
+      removals,
+      policy: new_policy,
+      visits,
+      contests,
+      set_aside,
+    } = after
+
     is_staff = roles.is_staff(tx.role)
 
     // ## People and policy
@@ -77,6 +87,7 @@ pub State is saved_state.Stored {
     is_remembered = sign_ins.all_changes(before.sign_ins, (id, was, _) => {
       driver_id = was else return true
       former_sign_ins.has((id, driver_id))
+        and removals.get(driver_id) == before.sign_in_number(driver_id) + 1
     })
 
     kept_remembered = tx.keeps_rule("a sign-in that's removed is remembered", is_remembered)
@@ -88,6 +99,12 @@ pub State is saved_state.Stored {
 
     kept_former = tx.keeps_rule("a former sign-in is never made up or forgotten", is_true_to_life)
     proved require kept_former
+
+    counts_removals = removals.all_changes(before.removals, (id, _, now) => {
+      now == before.sign_in_number(id) + 1 and loses_sign_in(before, after, id)
+    })
+
+    tx.guard_rule("a sign-in keeps its number until it's removed", counts_removals)
 
     manager_sets_policy = new_policy == before.policy or roles.is_manager(tx.role)
     kept_policy = tx.keeps_rule("only a manager changes the policy", manager_sets_policy)
@@ -107,6 +124,7 @@ pub State is saved_state.Stored {
       was is none
         or (now is none
           and not contests.has(key)
+          and not set_aside.has(key)
           and is_fair_take_back(before, tx, key, opened(key, was)))
     })
 
@@ -124,11 +142,24 @@ pub State is saved_state.Stored {
     proved require kept_raising
 
     only_once = contests.all_changes(before.contests, (key, was, now) => {
-      was is none or is_fair_decision(before, tx, key, opened(key, was), opened(key, now))
+      was is none
+        or is_fair_decision(before, tx, key, opened(key, was), opened(key, now))
+        or is_found_a_strangers(before, after, tx, key)
     })
 
-    kept_once = tx.keeps_rule("a contest only changes once, when a manager decides it", only_once)
+    kept_once = tx.keeps_rule(
+      "a contest only changes when a manager decides it, or finds it a stranger's",
+      only_once,
+    )
     proved require kept_once
+
+    only_added_to = set_aside.all_changes(before.set_aside, (key, _, _) => {
+      not contests.has(key) and is_found_a_strangers(before, after, tx, key)
+    })
+
+    kept_set_aside =
+      tx.keeps_rule("what's set aside was a contest, and stays as it was", only_added_to)
+    proved require kept_set_aside
   }
 
   // A new release tests this on the rows that it starts with, too.
@@ -172,6 +203,14 @@ fn was_ever_the_driver(before: State, tx: saved_state.Tx, driver_id: Str) -> Boo
   is_the_driver(before, tx, driver_id) or before.former_sign_ins.has((tx.user_id, driver_id))
 }
 
+fn may_judge(before: State, tx: saved_state.Tx, driver_id: Str) -> Bool {
+  roles.is_manager(tx.role) and not was_ever_the_driver(before, tx, driver_id)
+}
+
+fn loses_sign_in(before: State, after: State, driver_id: Str) -> Bool {
+  before.account_of(driver_id) is some(account_id) and after.sign_ins.get(account_id) != driver_id
+}
+
 fn is_fair_rating(before: State, tx: saved_state.Tx, key: VisitKey, added: Visit?) -> Bool {
   visit = added else return false
   if visit.mark is some(mark) and not before.policy.faults.has(mark.fault) { return false }
@@ -197,6 +236,8 @@ fn is_fair_contest(before: State, tx: saved_state.Tx, key: VisitKey, added: Cont
     and is_the_driver(before, tx, key.0)
     and contest.at == tx.now
     and contest.decision is none
+    and contest.sign_in == before.sign_in_number(key.0)
+    and contest.stranger is none
 }
 
 fn is_fair_decision(
@@ -209,8 +250,39 @@ fn is_fair_decision(
   (some(waiting), some(decided)) = (was, now) else return false
   decision = decided.decision else return false
   only_decides = waiting == Contest { ..decided, decision: none }
-  may_decide = roles.is_manager(tx.role) and not was_ever_the_driver(before, tx, key.0)
-  only_decides and may_decide and decision.manager_id == tx.user_id and decision.at == tx.now
+  only_decides
+    and may_judge(before, tx, key.0)
+    and decision.manager_id == tx.user_id
+    and decision.at == tx.now
+}
+
+// Whether a manager is removing the sign-in that raised this contest, and the contest is kept
+// whole. A canceled one stays where it is, and any other goes after those that were already set
+// aside.
+fn is_found_a_strangers(before: State, after: State, tx: saved_state.Tx, key: VisitKey) -> Bool {
+  contest = opened(key, before.contests.get(key)) else return false
+  found = if contest.decision?.verdict is some(:canceled) {
+    opened(key, after.contests.get(key))
+  } else {
+    (earlier, all) = (set_aside_in(before, key), set_aside_in(after, key))
+    is_moved = not after.contests.has(key)
+      and all.size == earlier.size + 1
+      and all[..earlier.size] == earlier
+    if is_moved { some(all[earlier.size]) } else { none }
+  }
+
+  kept = found else return false
+  stranger = kept.stranger else return false
+  kept == Contest { ..contest, stranger }
+    and before.came_through_sign_in(key.0, contest)
+    and after.sign_in_number(key.0) != before.sign_in_number(key.0)
+    and may_judge(before, tx, key.0)
+    and stranger.manager_id == tx.user_id
+    and stranger.at == tx.now
+}
+
+fn set_aside_in(db: State, key: VisitKey) -> List<Contest> {
+  opened(key, db.set_aside.get(key)) else []
 }
 
 // A visit follows another unless it's the first, and none follows one that was removed.

@@ -10,20 +10,29 @@ import ./account_mail
 import ./people
 import ./roles
 import ./state { database, State }
+import ./strangers
 
 // `is_invited` is true until they've chosen a password.
 pub data SignIn { key driver_id: Text, email: Text, is_invited: Bool }
 
-pub data ShownSignIn { sign_in: SignIn, is_disabled: Bool, may_remove: Bool }
+// `to_set_aside` is how many contests would be if it were removed as someone else's, and is none
+// if the reader can't do that.
+pub data ShownSignIn { sign_in: SignIn, is_disabled: Bool, may_remove: Bool, to_set_aside: Int? }
 
 export query of_driver(staff: Staff, driver_id: Text) -> ShownSignIn? {
   db = database.state()
-  _ = access.open_record(db, User.of_staff(staff), driver_id)
+  record = access.open_record(db, User.of_staff(staff), driver_id)
   member = try database.members().get(try db.account_of(driver_id))
+  may_remove = access.unlink_refusal(staff.id, staff.role, member) is none
   ShownSignIn {
     sign_in: SignIn(driver_id, member),
     is_disabled: member.disabled,
-    may_remove: access.unlink_refusal(staff.id, staff.role, member) is none,
+    may_remove,
+    to_set_aside: if may_remove and not member.invited {
+      strangers.count_to_set_aside(db, staff.id, staff.role, record)
+    } else {
+      none
+    },
   }
 }
 
@@ -59,15 +68,32 @@ Invitation is backend.Change {
   }
 }
 
+// Whose a sign-in was. `told` is how many contests the manager was told would be set aside.
+pub type Holder = driver | someone_else(told: Int)
+
 // The record stays. So does an account that has been used, made staff or disabled, but it no longer
-// opens the record.
-export mutation remove(staff: Staff, edit db: State, edit tx: Tx, seen: Seen<SignIn>) {
+// opens the record. An invitation needs no `holder`, since it can't have raised a contest.
+export mutation remove(
+  staff: Staff,
+  edit db: State,
+  edit tx: Tx,
+  seen: Seen<SignIn>,
+  holder: Holder?,
+) {
   driver_id = seen.value.driver_id
   account_id = db.account_of(driver_id) else return
   member = tx.members.get(account_id) else panic("a sign-in goes when its account does")
   seen.check_unchanged(SignIn(driver_id, member))
   if access.unlink_refusal(tx.user_id, tx.role, member) is some(reason) {
     fail calls.forbidden(reason)
+  }
+
+  if not member.invited {
+    whose = holder else fail calls.invalid("Say whether it was the driver's own or someone else's.")
+    if whose is :someone_else(told) {
+      record = access.open_record(db, User.of_staff(staff), driver_id)
+      strangers.set_aside(edit db, tx, record, member.name, told)
+    }
   }
 
   db.remove_sign_in(account_id, tx.now)

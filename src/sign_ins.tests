@@ -30,9 +30,13 @@ pub fn new_sign_in(clerk: TestClient, driver_id: Str, name: Str) -> TestClient {
   signed_in(name)
 }
 
-pub fn removal(staff: TestClient, driver_id: Str) -> calls.ExportCall<()> {
+pub fn removal(
+  staff: TestClient,
+  driver_id: Str,
+  holder: Holder? = :driver,
+) -> calls.ExportCall<()> {
   shown = staff.send(Server.sign_ins.of_driver(driver_id)) else panic("they have none")
-  Server.sign_ins.remove(Seen.of(shown.sign_in))
+  Server.sign_ins.remove(Seen.of(shown.sign_in), holder)
 }
 
 test "a clerk corrects a mistyped address, and the driver then sees their record" with test_tabs {

@@ -12,8 +12,8 @@ import ./policy { Policy }
 import ./roles
 import ./roles { Role }
 import ./rows {
-  Contest, ContestIndexes, Driver, DriverIndexes, Name, SignInIndexes, Visit, VisitIndexes,
-  VisitKey,
+  Contest, ContestIndexes, Driver, DriverIndexes, FormerSignInIndexes, Name, SignInIndexes, Visit,
+  VisitIndexes, VisitKey,
 }
 import ./saved_record
 
@@ -24,13 +24,18 @@ pub type State {
   pub sign_ins: store.Table<Text, Text, store.InMemory, SignInIndexes> = store.Table(),
   // When each sign-in was removed, by account id and driver id. That person is still the driver,
   // so they go on being kept from judging the record.
-  pub former_sign_ins: store.Table<(Text, Text), Moment> = store.Table(),
+  pub former_sign_ins: store.Table<(Text, Text), Moment, store.InMemory, FormerSignInIndexes> =
+    store.Table(),
+  // How many sign-ins each record has had removed since they were first numbered, by driver id.
+  pub removals: store.Table<Text, Int> = store.Table(),
   pub policy: Policy = policy.usual(),
 
   // Each of these rows is owned by its driver's id, and is read through access.stet.
   pub visits: store.Table<VisitKey, Private<Visit>, store.InMemory, VisitIndexes> = store.Table(),
   pub contests: store.Table<VisitKey, Private<Contest>, store.InMemory, ContestIndexes> =
     store.Table(),
+  // The contests that have been taken out of `contests` as someone else's, oldest first.
+  pub set_aside: store.Table<VisitKey, Private<List<Contest>>> = store.Table(),
 }
 
 pub State is store.Tables
@@ -44,7 +49,21 @@ pub fn State.account_of(self, driver_id: Str) -> Text? {
 pub fn State.remove_sign_in(edit self, account_id: Str, now: Moment) {
   driver_id = @sign_ins.get(account_id) else return
   @former_sign_ins.put((account_id, driver_id), now)
+  @removals.put(driver_id, @sign_in_number(driver_id) + 1)
   @sign_ins.remove(account_id)
+}
+
+// Tells a record's sign-in from its earlier ones, even if the same account is linked again, or the
+// clock has been set back.
+pub fn State.sign_in_number(self, driver_id: Str) -> Int { @removals.get(driver_id) else 0 }
+
+// Whether the record's sign-in raised this contest, since it was last linked.
+pub fn State.came_through_sign_in(self, driver_id: Str, contest: Contest) -> Bool {
+  if contest.sign_in is some(number) { return number == @sign_in_number(driver_id) }
+
+  // A record has one sign-in at a time, so one with no number did if none has been removed since.
+  removed_at = @former_sign_ins.all_with_key(it => it.driver, driver_id).values()
+  @sign_in_number(driver_id) == 0 and removed_at.all(at => at < contest.at)
 }
 
 pub const database = saved_state.Database<State>.new()

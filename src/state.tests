@@ -34,7 +34,9 @@ fn put_visit(edit db: State, number: Int, visit: Visit, owner: Str = "d1") {
   db.visits.put(("d1", number), Private(owner, visit))
 }
 
-fn waiting() -> Contest { Contest { at: Moment.epoch(), reason: "It was covered." } }
+fn waiting() -> Contest {
+  Contest { at: Moment.epoch(), reason: "It was covered.", sign_in: 0 }
+}
 
 fn put_contest(edit db: State, number: Int, contest: Contest) {
   db.contests.put(("d1", number), Private("d1", contest))
@@ -284,4 +286,108 @@ test "a decision is final" {
   put_contest(edit start, 1, decided_by("mo"))
   changed = each(waiting(), decided_by("mo", verdict: :upheld))
   expect not is_allowed("mo", before: start, db => put_contest(edit db, 1, changed))
+}
+
+// ## Someone else's contests
+
+test "a sign-in keeps its number until it's removed, and a contest has that number" {
+  expect not is_allowed("mo", db => db.removals.put("d1", 1))
+  expect not is_allowed("mo", db => {
+    db.remove_sign_in("dan", Moment.epoch())
+    if each(false, true) { db.removals.put("d1", 2) } else { db.removals.remove("d1") }
+  })
+
+  misnumbered = Contest { ..waiting(), sign_in: each(none, some(1)) }
+  expect not is_allowed("dan", db => put_contest(edit db, 3, misnumbered))
+}
+
+fn a_strangers(contest: Contest, manager_id: Str = "mo", at: Moment = Moment.epoch()) -> Contest {
+  Contest { ..contest, stranger: rows.Stranger { email: "don@example.com", manager_id, at } }
+}
+
+// Removes Dan's sign-in, and leaves just these in place of the first visit's contest.
+fn set_aside_first(edit db: State, contests: List<Contest>) {
+  db.remove_sign_in("dan", Moment.epoch())
+  db.contests.remove(("d1", 1))
+  db.set_aside.put(("d1", 1), Private("d1", contests))
+}
+
+test "only a manager sets a contest aside, and never on a record that was their own" {
+  var start = sample_state()
+  start.former_sign_ins.put(("max", "d1"), Moment.epoch())
+  who = each("cy", "eve", "mo", "max")
+  expect is_allowed(who, before: start, db => set_aside_first(edit db, [
+    a_strangers(waiting(), manager_id: who),
+  ])) == (who == "mo")
+}
+
+test "setting a contest aside loses nothing, and says who did it and when" {
+  var start = sample_state()
+  (earlier, upheld) = (a_strangers(waiting()), decided_by("max", verdict: :upheld))
+  start.set_aside.put(("d1", 1), Private("d1", [earlier]))
+  put_contest(edit start, 1, upheld)
+  expect is_allowed("mo", before: start, db => set_aside_first(edit db, [
+    earlier,
+    a_strangers(upheld),
+  ]))
+
+  kept: List<Contest> = each(
+    [earlier],
+    [a_strangers(upheld)],
+    [earlier, upheld],
+    [earlier, a_strangers(waiting())],
+    [earlier, a_strangers(upheld, manager_id: "max")],
+    [earlier, a_strangers(upheld, at: Moment.epoch() - 1h)],
+    [a_strangers(upheld), a_strangers(upheld)],
+  )
+
+  expect not is_allowed("mo", before: start, db => set_aside_first(edit db, kept))
+  expect not is_allowed("mo", before: start, db => db.set_aside.remove(("d1", 1)))
+}
+
+test "a contest is only set aside as the sign-in that raised it is removed" {
+  var relinked = sample_state()
+  relinked.removals.put("d1", 1)
+  expect not is_allowed("mo", before: relinked, db => set_aside_first(edit db, [
+    a_strangers(waiting()),
+  ]))
+  expect not is_allowed("mo", db => {
+    db.contests.remove(("d1", 1))
+    db.set_aside.put(("d1", 1), Private("d1", [a_strangers(waiting())]))
+  })
+}
+
+test "a canceled contest isn't set aside, and no other stays in place as a stranger's" {
+  contest = each(waiting(), decided_by("mo", verdict: :upheld), decided_by("mo"))
+  var start = sample_state()
+  put_contest(edit start, 1, contest)
+  is_moved = is_allowed("mo", before: start, db => set_aside_first(edit db, [a_strangers(contest)]))
+  stays = is_allowed("mo", before: start, db => {
+    db.remove_sign_in("dan", Moment.epoch())
+    put_contest(edit db, 1, a_strangers(contest))
+  })
+
+  expect stays == (contest == decided_by("mo")) and is_moved != stays
+}
+
+test "a mark isn't taken back once a contest of it has been set aside" {
+  var start = sample_state()
+  start.set_aside.put(("d1", 3), Private("d1", [a_strangers(waiting())]))
+  expect not is_allowed("cy", before: start, db => db.visits.remove(("d1", 3)))
+}
+
+test "a contest from before sign-ins were numbered is the sign-in's if none has been removed since" {
+  unnumbered = Contest { ..waiting(), sign_in: none }
+  var db = sample_state()
+  db.former_sign_ins.put(("eve", "d2"), Moment.epoch() + 1h)
+  expect db.came_through_sign_in("d1", unnumbered)
+
+  db.former_sign_ins.put(("ann", "d1"), Moment.epoch() - 1h)
+  later_by = each(-1ms, 0ms, 1ms)
+  db.former_sign_ins.put((each("dan", "don"), "d1"), Moment.epoch() + later_by)
+  expect db.came_through_sign_in("d1", unnumbered) == (later_by < 0ms)
+
+  // The clock may have been set back.
+  db.remove_sign_in("dan", Moment.epoch() - 1h)
+  expect not db.came_through_sign_in("d1", unnumbered)
 }

@@ -1,20 +1,30 @@
 // A record's sign-in turns out to have been someone else's.
-import server/scenarios { TestClient, kill, move_clock, start }
+import tasks
+import test_tabs { css }
+import server/scenarios { TestClient, kill, move_clock, start, wait }
 import ./account { as_manager }
 import ./contest_queue
 import ./contests { contest, contesting, rule_on }
 import ./drivers { add_driver }
 import ./main { play }
-import ./people { invited, new_clerk }
+import ./people { id_of, invited, new_clerk }
+import ./ratings { taking_back }
 import ./records
 import ./rows { Verdict }
 import ./scale { rate }
-import ./sign_ins { new_sign_in, removal }
+import ./sign_ins
+import ./sign_ins { new_driver, new_sign_in, removal }
 
 with scenarios
 
+// The call that removes the record's sign-in as someone else's.
+pub fn removing_stranger(staff: TestClient, driver_id: Str) -> calls.ExportCall<()> {
+  told = staff.send(Server.sign_ins.of_driver(driver_id))?.to_set_aside else 0
+  removal(staff, driver_id, :someone_else(told))
+}
+
 pub fn remove_stranger(manager: TestClient, driver_id: Str) {
-  manager.send(removal(manager, driver_id))
+  manager.send(removing_stranger(manager, driver_id))
 }
 
 // Dan has 7 points. A stranger has contested both of his marks, and the first has been upheld.
@@ -39,6 +49,133 @@ test "a driver gets back the contests that someone else used, and isn't shown th
     expect not dan.post_call(Server.records.mine()).contains("Forged")
     contest(dan, 2)
     expect contest(dan, each(1, 2)) fails e and e.message.contains("only once")
+  })
+}
+
+test "a manager says whose sign-in it was, and is told how many contests will go" with test_tabs {
+  play(() => {
+    (manager, cy) = (as_manager(), new_clerk("cy"))
+    id = contested_by_stranger(manager, cy)
+    expect manager.send(removal(manager, id, none)) fails e and e.message.contains("Say whether")
+    office = manager.open_tab("/drivers/{id}")
+    office.click("Remove")
+    office.click("Someone else's")
+    expect office.has_text(css("dialog"), "2 contests will be set aside.")
+    office.click("Remove it")
+    expect office.texts(css(".banner .points")) == ["7 points"]
+    office.click("Contests")
+    expect office.is_visible("Nothing is waiting.") and office.is_visible("None yet.")
+    expect rule_on(manager, id, each(1, 2), :canceled) fails e and e.kind is :not_found
+
+    dan = new_sign_in(cy, id, "dan")
+    expect cy.send(Server.records.get(id)).marks.all(mark => mark.contest is none)
+    contest(dan, 1)
+    contest(dan, 2)
+    rule_on(manager, id, 1, :canceled)
+    expect dan.open_tab("/record").texts(css(".banner h2, .banner p"))
+      == ["You'll get a warning", "3 more clean visits will clear the record.", "4 points"]
+  })
+}
+
+test "the contests of a sign-in that was the driver's own stay as they are" with test_tabs {
+  play(() => {
+    (manager, cy) = (as_manager(), new_clerk("cy"))
+    id = contested_by_stranger(manager, cy)
+    office = manager.open_tab("/drivers/{id}")
+    office.click("Remove")
+    office.click("The driver's own")
+    expect not office.has_text(css("dialog"), "set aside")
+    office.click("Remove it")
+    expect manager.send(Server.contest_queue.get()).waiting.map(case => case.mark.visit) == [2]
+    expect contest(new_sign_in(cy, id, "dan"), each(1, 2)) fails e
+      and e.message.contains("only once")
+  })
+}
+
+test "an earlier sign-in's contest stays, and so does a stranger's that was canceled"
+    with test_tabs {
+  play(() => {
+    (manager, cy) = (as_manager(), new_clerk("cy"))
+    (eve, id) = new_driver(cy, "eve")
+    rate(cy, id, "342")
+    contest(eve, 1, "It was covered.")
+    rule_on(manager, id, 1, :upheld)
+    manager.send(removal(manager, id))
+    stranger = new_sign_in(cy, id, "stranger")
+    contest(stranger, 2, "Forged second.")
+    rule_on(manager, id, 2, :canceled)
+    contest(stranger, 3, "Forged third.")
+    rule_on(manager, id, 3, :upheld)
+    expect manager.send(Server.sign_ins.of_driver(id))?.to_set_aside == 1
+    remove_stranger(manager, id)
+    kill()
+    start([])
+
+    eve_again = new_sign_in(cy, id, "eve2")
+    cab = eve_again.open_tab("/record")
+    expect cab.texts(css(".canceled h3, .canceled .status"))
+      == ["Ignoring directions", "Contested, and canceled"]
+    expect cab.texts(css(".said .written")) == ["It was covered.", "I checked the camera."]
+    expect contest(eve_again, each(1, 2)) fails e and e.kind is :invalid
+    contest(eve_again, 3)
+  })
+}
+
+test "a mark whose contest was set aside can't be taken back" {
+  play(() => {
+    (manager, cy) = (as_manager(), new_clerk("cy"))
+    (stranger, id) = new_driver(cy, "dan")
+    rate(cy, id, "3")
+    contest(stranger, 1)
+    remove_stranger(manager, id)
+    expect cy.send(Server.ratings.latest())[0].time_to_take_back is none
+    expect cy.send(taking_back(cy)) fails e
+      and e.message == "This mark can no longer be taken back."
+  })
+}
+
+test "only a manager sets contests aside, and not on a record that was their own" with test_tabs {
+  play(() => {
+    (manager, cy) = (as_manager(), new_clerk("cy"))
+    (max, id) = new_driver(cy, "max")
+    manager.send(Server.people.set_role(id_of(manager, "max"), :manager))
+    manager.send(removal(manager, id))
+    rate(cy, id, "3")
+    stranger = new_sign_in(cy, id, "stranger")
+    contest(stranger, 1)
+    removing = removing_stranger(manager, id)
+    for outsider in [cy, stranger, max] {
+      expect outsider.send(removing) fails e and e.kind is :forbidden
+    }
+
+    expect cy.send(Server.sign_ins.of_driver(id))?.to_set_aside is none
+
+    office = max.open_tab("/drivers/{id}")
+    office.click("Remove")
+    expect office.is_visible("The driver's own") and not office.is_visible("Someone else's")
+    manager.send(removing)
+  })
+}
+
+test "a contest that's raised just as its sign-in is removed is never set aside unannounced" {
+  play(() => {
+    manager = as_manager()
+    (stranger, id) = new_driver(manager, "dan")
+    rate(manager, id, "3")
+    attempts = [
+      (copy stranger, contesting(stranger, 1, "Forged.")),
+      (copy manager, removing_stranger(manager, id)),
+    ]
+    first = each(0, 1)
+    replies = tasks.map_index(2, i => {
+      (person, call) = attempts[(first + i) % 2]
+      person.post_call(call)
+    })
+
+    expect replies.count(reply => reply.status() < 300) == 1
+    expect replies.all(reply => reply.status() < 500)
+    expect (manager.send(Server.sign_ins.of_driver(id)) is none)
+      == (manager.send(Server.contest_queue.waiting_count()) == 0)
   })
 }
 

@@ -2,7 +2,7 @@
 import calls
 import widgets/dialog
 import widgets/toasts
-import ../../src/sign_ins { ShownSignIn }
+import ../../src/sign_ins { Holder, ShownSignIn }
 
 pub view SignInPanel(driver_id: Text, shown: ShownSignIn?) {
   <section class="stack sign-in-panel" tabindex="-1">
@@ -31,6 +31,24 @@ pub view SignInPanel(driver_id: Text, shown: ShownSignIn?) {
 view ExistingSignIn(shown: ShownSignIn) {
   live sign_in = shown.sign_in
   live decision = calls.deciding_on(@sign_in)
+  var is_asking = false
+
+  fn remove(holder: Holder?) {
+    @is_asking = false
+    var detail = "{@sign_in.email} will no longer open this record."
+    if holder is some(:someone_else(count)) {
+      detail += " {count.with_noun("contest", "contests")} will be set aside."
+    }
+
+    if await dialog.confirm(
+      "Remove this sign-in?",
+      detail: detail,
+      accept: "Remove it",
+      is_destructive: true,
+    ) {
+      await Server.sign_ins.remove(@decision.seen, holder)
+    }
+  }
 
   <div class="row">
     <p class="who"><span>{@sign_in.email}</span><small>{status(shown)}</small></p>
@@ -47,22 +65,43 @@ view ExistingSignIn(shown: ShownSignIn) {
     if shown.may_remove {
       <button
         class="ghost"
-        on.click={
-          detail = "{@sign_in.email} will no longer open this record."
-          if await dialog.confirm(
-            "Remove this sign-in?",
-            detail: detail,
-            accept: "Remove it",
-            is_destructive: true,
-          ) {
-            await Server.sign_ins.remove(@decision.seen)
-          }
-        }
+        on.click={if @sign_in.is_invited { await remove(none) } else { @is_asking = true }}
       >
         "Remove"
       </button>
     }
   </div>
+  if @is_asking {
+    <HolderDialog shown={shown} on.choose={await remove(value)} on.close={@is_asking = false}/>
+  }
+}
+
+view HolderDialog(shown: ShownSignIn, on.choose: Holder, on.close) {
+  <dialog.Dialog aria-label="Whose sign-in was it?" on.close={on.close()}>
+    <div class="stack">
+      <hgroup>
+        <h2>"Whose sign-in was it?"</h2>
+        <p>{shown.sign_in.email}</p>
+      </hgroup>
+      <div class="holder">
+        <button on.click={on.choose(:driver)}>"The driver's own"</button>
+        <p class="muted">"Its contests stay as they are."</p>
+      </div>
+      if shown.to_set_aside is some(count) {
+        <div class="holder">
+          <button on.click={on.choose(:someone_else(count))}>"Someone else's"</button>
+          <p class="muted">
+            "Its waiting and upheld contests are set aside, and the driver can contest those marks."
+          </p>
+        </div>
+      } else {
+        <p class="alert">
+          "This record was once your own. If the sign-in is someone else's, ask another manager to remove it."
+        </p>
+      }
+      <footer><button class="ghost" on.click={on.close()}>"Keep the sign-in"</button></footer>
+    </div>
+  </dialog.Dialog>
 }
 
 fn status(shown: ShownSignIn) -> Str {
