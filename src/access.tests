@@ -4,7 +4,7 @@ import server/access_test { Customer }
 import server/scenarios { Reply, TestClient, anonymous }
 import server/two_worlds
 import ./account { as_manager }
-import ./contests { contest, contesting, rule_on }
+import ./contests { contest, contesting, deciding, rule_on }
 import ./drivers { add_driver }
 import ./history
 import ./main { play }
@@ -102,7 +102,7 @@ test "a clerk can't tell what a driver and the manager wrote in a contest" with 
 
 fn argue(driver: TestClient, manager: TestClient, driver_id: Str, words: Str) -> Reply {
   contest(driver, 1, words)
-  manager.post_call(Server.contests.decide(driver_id, 1, :upheld, "You say: {words}"))
+  manager.post_call(deciding(driver_id, 1, :upheld, "You say: {words}"))
 }
 
 // two_worlds can't make up these two calls by itself.

@@ -2,6 +2,7 @@
 import server/backend { Staff, User }
 import ./access
 import ./account
+import ./contests { SeenContest }
 import ./drivers { Details }
 import ./records
 import ./records { ShownMark, Summary }
@@ -16,6 +17,7 @@ pub data Case {
   driver_id: Text,
   driver: Details,
   mark: ShownMark,
+  contest: SeenContest,
   clerk: Text,
   if_upheld: Summary,
   if_canceled: Summary,
@@ -90,6 +92,7 @@ fn waiting_case(db: State, user: User, key: VisitKey) -> Case {
     driver: Details(record.driver),
     mark: records.marks(db, record, outcomes).first_where(mark => mark.visit == number)
       else panic("only a mark is contested"),
+    contest: SeenContest(db, record, number),
     clerk: account.name_of_clerk(db, record.visit_at(db, number - 1)),
     if_upheld: records.summary(db.policy, outcomes),
     if_canceled: records.summary(db.policy, imagined),

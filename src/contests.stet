@@ -3,7 +3,7 @@ import calls { Seen }
 import server/backend { Staff, Tx, User }
 import server/private_rows { Private }
 import ./access
-import ./access { OpenVisit }
+import ./access { OpenRecord, OpenVisit }
 import ./notices
 import ./rows { Contest, Decision, Note, Reason, Verdict }
 import ./saved_record
@@ -47,33 +47,48 @@ export mutation raise(
   notices.tell_managers(edit tx, :contested)
 }
 
-// A contest can't change until it's decided, so the manager has seen all that there is to see.
+// A contest, as the manager saw it. It may have been set aside since, and the driver may have
+// raised their own, which mustn't be decided unread. `earlier` is how many were set aside before
+// it.
+pub data SeenContest { driver_id: Text, visit: Int, earlier: Int }
+
+pub fn SeenContest.new(db: State, record: OpenRecord, visit: Int) -> SeenContest {
+  SeenContest { driver_id: record.driver_id(), visit, earlier: record.set_aside(db, visit).size }
+}
+
 export mutation decide(
   staff: Staff,
   edit db: State,
   edit tx: Tx,
-  driver_id: Text,
-  visit: Int,
+  seen: Seen<SeenContest>,
   verdict: Verdict,
   reply: Note,
 ) {
+  spec id = seen.value.driver_id
+  spec number = seen.value.visit
+
   // Canceling changes that one mark, and upholding changes nothing.
   claim if succeeds {
-    before = saved_record.history(old db, driver_id)
-    is_won = verdict is :canceled and before.get(visit - 1) is some(:marked(_))
-    after = if is_won { before.with_item_at(visit - 1, :canceled) } else { before }
-    saved_record.only_changes(old db, db, driver_id, after)
+    before = saved_record.history(old db, id)
+    is_won = verdict is :canceled and before.get(number - 1) is some(:marked(_))
+    after = if is_won { before.with_item_at(number - 1, :canceled) } else { before }
+    saved_record.only_changes(old db, db, id, after)
   }
 
   claim db.policy == old db.policy
   claim if succeeds and saved_record.is_in_order(old db) {
-    saved_record.contest(db, driver_id, visit)?.decision is some(decision)
+    saved_record.contest(db, id, number)?.decision is some(decision)
       and decision.verdict == verdict
       and decision.reply == reply
   }
 
+  SeenContest { driver_id, visit, .. } = seen.value
   access.check_may_decide(db, tx, driver_id)
   record = access.open_record(db, User.of_staff(staff), driver_id)
+  seen.check_unchanged(
+    SeenContest(db, record, visit),
+    message: "That contest has been set aside, so it can't be decided.",
+  )
   var contest =
     record.contest(db, visit) else fail calls.not_found("That mark hasn't been contested.")
   if contest.decision is some(earlier) {

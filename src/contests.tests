@@ -22,8 +22,25 @@ pub fn contest(driver: TestClient, visit: Int, reason: Reason = "It wasn't me.")
   driver.send(contesting(driver, visit, reason))
 }
 
-pub fn rule_on(manager: TestClient, driver_id: Str, visit: Int, verdict: Verdict) {
-  manager.send(Server.contests.decide(driver_id, visit, verdict, "I checked the camera."))
+// `earlier` is how many of the mark's contests have been set aside.
+pub fn deciding(
+  driver_id: Str,
+  visit: Int,
+  verdict: Verdict,
+  reply: Note,
+  earlier: Int = 0,
+) -> calls.ExportCall<()> {
+  Server.contests.decide(Seen.of(SeenContest { driver_id, visit, earlier }), verdict, reply)
+}
+
+pub fn rule_on(
+  manager: TestClient,
+  driver_id: Str,
+  visit: Int,
+  verdict: Verdict,
+  earlier: Int = 0,
+) {
+  manager.send(deciding(driver_id, visit, verdict, "I checked the camera.", earlier: earlier))
 }
 
 test "a driver contests a mark, which still counts, and a clerk can't read why" with test_tabs {
@@ -118,7 +135,7 @@ test "of two managers who decide at once, one's verdict stands" {
     rate(managers[0], id, "3")
     contest(dan, 1)
     replies = tasks.map_index(2, i => {
-      managers[i].post_call(Server.contests.decide(id, 1, Verdict.all[i], "Seen."))
+      managers[i].post_call(deciding(id, 1, Verdict.all[i], "Seen."))
     })
 
     expect replies.count(reply => reply.status() < 300) == 1

@@ -5,7 +5,7 @@ import extra/data_table { Query }
 import server/scenarios { TestClient, kill, start, wait }
 import ./account { as_manager }
 import ./contest_queue
-import ./contests { contesting }
+import ./contests { contesting, deciding }
 import ./drivers
 import ./history
 import ./main { play }
@@ -218,7 +218,7 @@ fn Site.decide(edit self, worker: Worker, pick: u8, verdict: Verdict) {
   place = Int(pick) % @waiting.size
   (driver, number) = @waiting[place]
   edit person = @drivers[Int(driver)]
-  call = Server.contests.decide(person.id, number, verdict, "Seen.")
+  call = deciding(person.id, number, verdict, "Seen.")
   if attempt(@workers[Int(worker)], call, worker is not :cy and not is_own(worker, driver)) {
     person.visits[number - 1].dispute = :decided(verdict)
     @decided.push(@waiting.remove(place))

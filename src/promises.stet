@@ -1,9 +1,11 @@
 // Promises that take more than one call to state. Each function here makes the real calls, on any
 // saved rows, and is proved to return true. Nothing runs them.
+import calls { Seen }
 import server/backend { Staff, Tx, User }
 import server/private_rows { Private }
 import ./contest_queue
 import ./contests
+import ./contests { SeenContest }
 import ./records
 import ./records { Summary }
 import ./rows { Note, Verdict, Visit }
@@ -17,14 +19,14 @@ pub fn canceling_is_as_if_clean(
   manager: Staff,
   edit db: State,
   edit tx: Tx,
-  driver_id: Text,
-  visit: Int,
+  seen: Seen<SeenContest>,
   reply: Note,
 ) -> Bool {
   claim if succeeds and saved_record.is_in_order(old db) { result }
 
+  SeenContest { driver_id, visit, .. } = seen.value
   imagined = with_clean_visit(copy db, driver_id, visit)
-  contests.decide(manager, edit db, edit tx, driver_id, visit, :canceled, reply)
+  contests.decide(manager, edit db, edit tx, seen, :canceled, reply)
   (real, as_if) = (summary(manager, db, driver_id), summary(manager, imagined, driver_id))
   proof if saved_record.is_in_order(old db) {
     prove (old db).visits.row((driver_id, visit)) is not none
@@ -42,15 +44,15 @@ pub fn contesting_never_hurts(
   manager: Staff,
   edit db: State,
   edit tx: Tx,
-  driver_id: Text,
-  visit: Int,
+  seen: Seen<SeenContest>,
   verdict: Verdict,
   reply: Note,
 ) -> Bool {
   claim if succeeds and saved_record.is_in_order(old db) { result }
 
+  driver_id = seen.value.driver_id
   before = summary(manager, db, driver_id)
-  contests.decide(manager, edit db, edit tx, driver_id, visit, verdict, reply)
+  contests.decide(manager, edit db, edit tx, seen, verdict, reply)
   after = summary(manager, db, driver_id)
   proof if saved_record.is_in_order(old db) {
     prove saved_record.is_in_order(db)
@@ -77,7 +79,7 @@ pub fn the_preview_comes_true(
 
   queue = contest_queue.get(manager, db)
   case = queue.waiting.get(place_in_queue) else return true
-  contests.decide(manager, edit db, edit tx, case.driver_id, case.mark.visit, verdict, reply)
+  contests.decide(manager, edit db, edit tx, Seen.of(case.contest), verdict, reply)
   shown = if verdict is :upheld { case.if_upheld } else { case.if_canceled }
   real = summary(manager, db, case.driver_id)
 

@@ -65,13 +65,13 @@ test "a manager says whose sign-in it was, and is told how many contests will go
     expect office.texts(css(".banner .points")) == ["7 points"]
     office.click("Contests")
     expect office.is_visible("Nothing is waiting.") and office.is_visible("None yet.")
-    expect rule_on(manager, id, each(1, 2), :canceled) fails e and e.kind is :not_found
+    expect rule_on(manager, id, each(1, 2), :canceled) fails e and e.message.contains("set aside")
 
     dan = new_sign_in(cy, id, "dan")
     expect cy.send(Server.records.get(id)).marks.all(mark => mark.contest is none)
     contest(dan, 1)
     contest(dan, 2)
-    rule_on(manager, id, 1, :canceled)
+    rule_on(manager, id, 1, :canceled, earlier: 1)
     expect dan.open_tab("/record").texts(css(".banner h2, .banner p"))
       == ["You'll get a warning", "3 more clean visits will clear the record.", "4 points"]
   })
@@ -118,6 +118,27 @@ test "an earlier sign-in's contest stays, and so does a stranger's that was canc
     expect cab.texts(css(".said .written")) == ["It was covered.", "I checked the camera."]
     expect contest(eve_again, each(1, 2)) fails e and e.kind is :invalid
     contest(eve_again, 3)
+  })
+}
+
+test "a verdict on a stranger's contest doesn't fall on the driver's that replaces it"
+    with test_tabs {
+  play(() => {
+    (manager, cy) = (as_manager(), new_clerk("cy"))
+    id = contested_by_stranger(manager, cy)
+    office = manager.open_tab("/contests")
+    office.type("Reply about Dan's mark from visit 2", "That's no excuse.")
+    office.click("Uphold Dan's mark from visit 2")
+    office.set_network(:late_request(8s))
+    office.click("Uphold it")
+    office.set_network(:ok)
+    remove_stranger(manager, id)
+    contest(new_sign_in(cy, id, "dan"), 2)
+    expect not office.has_text(css("body"), "That contest has been set aside")
+    wait(10s)
+    expect office.has_text(css("body"), "That contest has been set aside")
+    expect manager.send(Server.contest_queue.waiting_count()) == 1
+    expect office.value("Reply about Dan's mark from visit 2") == ""
   })
 }
 
@@ -265,7 +286,9 @@ fn take_step(
     }
     :decide(visit, verdict) => if edit standing.get(visit) is some(raised)
         and raised.verdict is none {
-      rule_on(manager, driver_id, visit, verdict)
+      waiting = manager.send(Server.contest_queue.get()).waiting
+      case = waiting.first_where(it => it.mark.visit == visit) else panic("it isn't in the queue")
+      rule_on(manager, driver_id, visit, verdict, earlier: case.contest.earlier)
       raised.verdict = verdict
     }
     :clock_goes_back => move_clock(-1h)

@@ -1,4 +1,5 @@
 // Where a manager decides the contests.
+import calls { Seen }
 import locale
 import widgets/dialog
 import widgets/relative_time { RelativeTime }
@@ -20,7 +21,9 @@ view ContestsScreen() at "/contests" in Shell {
     <section class="stack" tabindex="-1">
       <h2>"Waiting for a decision"</h2>
       if @queue.waiting.is_empty() { <p class="empty">"Nothing is waiting."</p> }
-      for case in @queue.waiting key (case.driver_id, case.mark.visit) { <CaseCard case={case}/> }
+      for case in @queue.waiting key (case.driver_id, case.mark.visit, case.contest.earlier) {
+        <CaseCard case={case}/>
+      }
     </section>
     <section class="stack decided">
       <h2>"Latest decisions"</h2>
@@ -91,7 +94,7 @@ view DecisionForm(case: Case) {
       accept: "{verb} it",
       decline: "Go back",
     ) {
-      await Server.contests.decide(case.driver_id, case.mark.visit, verdict, reply)
+      await Server.contests.decide(Seen.of(case.contest), verdict, reply)
       toasts.show("The mark has been {verdict.name}.", kind: :success)
     }
   }
