@@ -11,8 +11,9 @@ import ./main { play }
 import ./people { invited, new_clerk }
 import ./policy
 import ./scale { arrival, fault_worth, rate }
-import ./sign_ins { new_driver }
+import ./sign_ins { new_driver, new_sign_in }
 import ./site_rules
+import ./strangers { removing_stranger }
 
 // This finds each export by itself, and fails if a driver can see or change what's another's, or if
 // anyone can use what's above their role.
@@ -103,6 +104,40 @@ test "a clerk can't tell what a driver and the manager wrote in a contest" with 
 fn argue(driver: TestClient, manager: TestClient, driver_id: Str, words: Str) -> Reply {
   contest(driver, 1, words)
   manager.post_call(deciding(driver_id, 1, :upheld, "You say: {words}"))
+}
+
+test "neither the driver nor a clerk can tell what a stranger wrote, or was told" with scenarios {
+  set_time_limit(5m)
+  two_worlds.run(play, worlds => {
+    (manager, cy, (dan, _)) = (as_manager(), new_clerk("cy"), invited("dan", :driver))
+    id = add_driver(cy, "dan")
+    rate(cy, id, "34")
+    stranger = new_sign_in(cy, id, "stranger")
+    _ = worlds.secretly_either(
+      owner: manager,
+      outsiders: [copy dan, copy cy],
+      () => argue_and_be_found_out(stranger, manager, id, "The clerk was rude."),
+      () => argue_and_be_found_out(stranger, manager, id, "The truck was empty."),
+    )
+
+    manager.send(Server.sign_ins.give(id, "dan@example.com"))
+    try_staff_calls(
+      [copy dan, copy cy],
+      Server.scale.mark_fault(arrival(cy, id), fault_worth(3), ""),
+    )
+  })
+}
+
+fn argue_and_be_found_out(
+  stranger: TestClient,
+  manager: TestClient,
+  driver_id: Str,
+  words: Str,
+) -> Reply {
+  _ = argue(stranger, manager, driver_id, words)
+  contest(stranger, 2, words)
+  manager.send(deciding(driver_id, 2, :canceled, "You say: {words}"))
+  manager.post_call(removing_stranger(manager, driver_id))
 }
 
 // two_worlds can't make up these two calls by itself.

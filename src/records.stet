@@ -37,6 +37,7 @@ pub data ShownMark {
   note: Text,
   fate: Fate,
   contest: ShownContest?,
+  set_aside: List<ShownContest>,  // oldest first, and only for a manager
 }
 
 pub type Fate = remaining(Progress) | worked_off(Moment) | canceled
@@ -47,8 +48,11 @@ pub data Progress { done: Int, needed: Int }
 
 // A clerk gets no `words`.
 pub data ShownContest { at: Moment, verdict: Verdict?, words: Words? }
-pub data Words { reason: Text, reply: Reply? }
+pub data Words { reason: Text, reply: Reply?, stranger: ShownStranger? }
 pub data Reply { manager: Text, at: Moment, text: Text }
+
+// The address that raised a contest in the driver's place, and who removed its sign-in, and when.
+pub data ShownStranger { email: Text, manager: Text, at: Moment }
 
 const latest_count = 20
 
@@ -163,6 +167,7 @@ pub fn marks(db: State, record: OpenRecord, outcomes: [Outcome]) -> List<ShownMa
       note: mark.note,
       fate,
       contest: shown_contest(db, record, position + 1),
+      set_aside: record.set_aside(db, position + 1).map(contest => shown_in_full(db, contest)),
     })
   }
 
@@ -179,6 +184,10 @@ fn shown_contest(db: State, record: OpenRecord, visit: Int) -> ShownContest? {
   }
 }
 
+fn shown_in_full(db: State, contest: Contest) -> ShownContest {
+  ShownContest { at: contest.at, verdict: contest.decision?.verdict, words: words(db, contest) }
+}
+
 fn words(db: State, contest: Contest) -> Words {
   reply = contest.decision.map(decision => Reply {
     manager: account.name_of(db, decision.manager_id),
@@ -186,7 +195,13 @@ fn words(db: State, contest: Contest) -> Words {
     text: decision.reply,
   })
 
-  Words { reason: contest.reason, reply }
+  stranger = contest.stranger.map(found => ShownStranger {
+    email: found.email,
+    manager: account.name_of(db, found.manager_id),
+    at: found.at,
+  })
+
+  Words { reason: contest.reason, reply, stranger }
 }
 
 // What has become of each mark, by its visit's position.

@@ -68,12 +68,58 @@ test "a manager says whose sign-in it was, and is told how many contests will go
     expect rule_on(manager, id, each(1, 2), :canceled) fails e and e.message.contains("set aside")
 
     dan = new_sign_in(cy, id, "dan")
-    expect cy.send(Server.records.get(id)).marks.all(mark => mark.contest is none)
+    for reader in [dan, cy] {
+      reply = reader.post_call(Server.records.get(id))
+      expect not ["Forged", "stranger@", "camera"].any(secret => reply.contains(secret))
+      expect reader.send(Server.records.get(id)).marks.all(mark => mark.contest is none)
+    }
+
     contest(dan, 1)
     contest(dan, 2)
     rule_on(manager, id, 1, :canceled, earlier: 1)
     expect dan.open_tab("/record").texts(css(".banner h2, .banner p"))
       == ["You'll get a warning", "3 more clean visits will clear the record.", "4 points"]
+  })
+}
+
+test "a manager reads every stranger's contest on the record, under its address" with test_tabs {
+  play(() => {
+    (manager, cy, (max, _)) = (as_manager(), new_clerk("cy"), invited("max", :manager))
+    id = contested_by_stranger(manager, cy)
+    wait(24h)
+    remove_stranger(max, id)
+    other = new_sign_in(cy, id, "other")
+    contest(other, 1, "Forged again.")
+    contest(other, 2, "Forged, and won.")
+    rule_on(manager, id, 2, :canceled, earlier: 1)
+    remove_stranger(manager, id)
+    contest(new_sign_in(cy, id, "dan"), 1, "It was covered.")
+
+    office = manager.open_tab("/drivers/{id}")
+    expect office.texts(css(".remaining .thread :is(p, small)")) == [
+      "Someone else's contest, which was upheld",
+      "stranger@example.com · Mar 1, 2027",
+      "Forged first.",
+      "Site manager · Mar 1, 2027",
+      "I checked the camera.",
+      "Set aside by max on Mar 2, 2027, 9:00 AM",
+      "Someone else's contest",
+      "other@example.com · Mar 2, 2027",
+      "Forged again.",
+      "Set aside by Site manager on Mar 2, 2027, 9:00 AM",
+      "Contested, and waiting for the manager",
+      "Driver · Mar 2, 2027",
+      "It was covered.",
+    ]
+    expect office.texts(css(".past .thread:not(.set-aside) :is(p, small)")) == [
+      "Contested, and canceled",
+      "other@example.com · Mar 2, 2027",
+      "Forged, and won.",
+      "Site manager · Mar 2, 2027",
+      "I checked the camera.",
+      "This came from someone else's sign-in, which Site manager removed on Mar 2, 2027.",
+    ]
+    expect office.texts(css(".past .set-aside .written")) == ["Forged second."]
   })
 }
 
@@ -239,13 +285,14 @@ fn pass_record_through(spells: [Spell]) {
     holders = Account.all.map(account => invited(account.name, :driver).0)
     id = add_driver(manager, "Dan")
     rate(manager, id, "342")
-    var standing = Map<Int, Raised>()
+    var standing = Map<Int, Raised>(), raised_count = 0
     for place, spell in spells {
       manager.send(Server.sign_ins.give(id, "{spell.account.name}@example.com"))
       for step in spell.steps[..min(spell.steps.size, 6)] {
         take_step(manager, holders[Int(spell.account)], id, place, step, edit standing)
       }
 
+      raised_count += standing.count((_, raised) => raised.spell == place)
       before = manager.send(Server.records.get(id)).summary
       if spell.is_drivers {
         manager.send(removal(manager, id))
@@ -259,11 +306,15 @@ fn pass_record_through(spells: [Spell]) {
         == standing.count((_, raised) => raised.verdict is none)
     }
 
+    // Nothing that was written is lost.
+    on_record = manager.send(Server.records.get(id)).marks
+    expect on_record.sum(mark => mark.set_aside.size) + standing.size == raised_count
+
     dan = new_sign_in(manager, id, "dan")
     for mark in dan.send(Server.records.get(id)).marks {
       raised = standing.get(mark.visit)
       is_his = raised is some(it) and spells[it.spell].is_drivers
-      expect mark.contest?.verdict == raised?.verdict
+      expect mark.contest?.verdict == raised?.verdict and mark.set_aside.is_empty()
       expect (mark.contest?.words is not none) == is_his
       expect (dan.post_call(contesting(dan, mark.visit, "Mine.")).status() == 200)
         == (raised is none)

@@ -53,13 +53,39 @@ pub view ContestThread(contest: ShownContest, is_own: Bool) {
       some(:upheld) => <p class="status danger">"Contested, and upheld"</p>
       some(:canceled) => <p class="status success">"Contested, and canceled"</p>
     }
-    if contest.words is some(words) {
-      <Said who={if is_own { "You" } else { "Driver" }} at={contest.at} text={words.reason}/>
-      if words.reply is some(reply) and not reply.text.is_blank() {
-        <Said who={reply.manager} at={reply.at} text={reply.text}/>
-      }
+    <ContestWords contest={contest} is_own={is_own}/>
+    if contest.words?.stranger is some(stranger) {
+      <p class="fate">
+        "This came from someone else's sign-in, which {stranger.manager} removed on {locale.moment_date(stranger.at)}."
+      </p>
     }
   </div>
+}
+
+pub view SetAsideThread(contest: ShownContest) {
+  stranger = contest.words?.stranger else return
+
+  <div class="thread set-aside">
+    <p class="status">
+      if contest.verdict is none {
+        "Someone else's contest"
+      } else {
+        "Someone else's contest, which was upheld"
+      }
+    </p>
+    <ContestWords contest={contest} is_own={false}/>
+    <p class="fate">"Set aside by {stranger.manager} on {locale.date_time(stranger.at)}"</p>
+  </div>
+}
+
+view ContestWords(contest: ShownContest, is_own: Bool) {
+  words = contest.words else return
+  author = words.stranger?.email else (if is_own { "You" } else { "Driver" })
+
+  <Said who={author} at={contest.at} text={words.reason}/>
+  if words.reply is some(reply) and not reply.text.is_blank() {
+    <Said who={reply.manager} at={reply.at} text={reply.text}/>
+  }
 }
 
 pub view Said(who: Str, at: Moment, text: Str) {

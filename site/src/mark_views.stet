@@ -3,7 +3,7 @@ import icons { Icon }
 import locale
 import ../../share/working_off { visits_per_mark }
 import ../../src/records { Progress, Record, ShownMark }
-import ./contest_views { ContestButton, ContestThread }
+import ./contest_views { ContestButton, ContestThread, SetAsideThread }
 import ./handling { points_text }
 import ./standing_views { more_visits }
 
@@ -44,6 +44,7 @@ view MarkCard(mark: ShownMark, is_own: Bool) {
       :canceled => <p class="fate">"This now counts as a clean visit."</p>
       :worked_off(at) => <p class="fate">"Worked off on {locale.moment_date(at)}"</p>
     }
+    for i, contest in mark.set_aside key i { <SetAsideThread contest={contest}/> }
     if mark.contest is some(contest) {
       <ContestThread contest={contest} is_own={is_own}/>
     } else if is_own {
