@@ -57,6 +57,8 @@ pub fn take_back_refusal(
     return "The driver has contested this mark, so it's for the manager to decide."
   }
 
+  if db.cancellations.has(key) { return "A manager has canceled this mark, and that's final." }
+
   // A clerk isn't told that it was ever contested.
   if db.set_aside.has(key) { return "This mark can no longer be taken back." }
 
@@ -67,6 +69,13 @@ pub fn check_may_decide(db: State, tx: Tx, driver_id: Str) {
   check_manager(tx.role)
   if was_ever_own(db, tx.user_id, driver_id) {
     fail calls.forbidden("You can't decide your own contest. Ask another manager.")
+  }
+}
+
+pub fn check_may_cancel(db: State, tx: Tx, driver_id: Str) {
+  check_manager(tx.role)
+  if was_ever_own(db, tx.user_id, driver_id) {
+    fail calls.forbidden("You can't cancel a mark on your own record. Ask another manager.")
   }
 }
 
@@ -251,6 +260,7 @@ pub fn OpenRecord.outcomes(self, db: State) -> List<Outcome> {
     found.push(row.read(stored => {
       visit = stored.read(@reader) else panic("a visit is filed under its owner")
       if visit.mark is none { return Outcome.clean }
+      if db.cancellations.has(row.key()) { return Outcome.canceled }
       visit.outcome(@contest_status(db, row.key().1)?.verdict)
     }))
   }

@@ -148,8 +148,7 @@ fn try_staff_calls(outsiders: [TestClient], marking: calls.ExportCall<()>) {
   }
 }
 
-const only_for_managers =
-  "/_calls/contest_queue/* /_calls/contests/* /_calls/people/* /_calls/site_rules/change"
+const only_for_managers = "/_calls/cancellations/* /_calls/contest_queue/* /_calls/contests/* /_calls/people/* /_calls/site_rules/change"
 
 // This is called for each of two drivers, on one server.
 fn set_up_users(name: Str) -> Customer {
@@ -167,6 +166,7 @@ fn set_up_users(name: Str) -> Customer {
     people: [driver],
     staff: [copy manager, copy clerk],
     staff_only: [
+      "/_calls/cancellations/*",
       "/_calls/contest_queue/*",
       "/_calls/contests/decide",
       "/_calls/drivers/*",

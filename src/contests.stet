@@ -38,6 +38,10 @@ export mutation raise(
   seen.check_unchanged(SeenMark { visit, at, fault: mark.fault.name })
 
   key = (Text(record.driver_id()), visit)
+  if db.cancellations.has(key) {
+    fail calls.invalid("This mark has been canceled, so there's nothing to contest.")
+  }
+
   if db.contests.has(key) {
     fail calls.invalid("You've already contested this mark, and each can be contested only once.")
   }

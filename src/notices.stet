@@ -9,12 +9,13 @@ import ./account_mail
 import ./roles
 import ./state { database, State }
 
-pub type News = marked | contested | decided
+pub type News = marked | contested | decided | canceled
 
 table subject(news: News) -> Str {
   :marked    => "There's a new mark on your record"
   :contested => "A driver has contested a mark"
   :decided   => "Your contest has been decided"
+  :canceled  => "There's a decision on your record"
 }
 
 fn body(news: News, site_url: Href) -> Text {
@@ -22,7 +23,7 @@ fn body(news: News, site_url: Href) -> Text {
   advice = match news {
     :marked => "You can read it, and contest it, on your record. If it isn't there, the clerk has taken it back."
     :contested => "The mark counts until a manager decides."
-    :decided => "The site manager's decision is on your record."
+    :decided | :canceled => "The site manager's decision is on your record."
   }
 
   "{advice}\n\n{link}\n"

@@ -97,6 +97,24 @@ pub ContestIndexes is store.Indexes<VisitKey, Private<Contest>> {
   }
 }
 
+// ## Marks that are canceled without a contest
+
+pub type ShortReason = Text
+  where not it.is_blank() and it.char_count() <= 500, "Say why, in up to 500 characters."
+
+// It has the same key as its visit.
+pub data Cancellation { reason: ShortReason, manager_id: Text, at: Moment }
+
+pub data CancellationIndexes { time: store.Index<Moment> }
+
+pub CancellationIndexes is store.Indexes<VisitKey, Private<Cancellation>> {
+  fn add_keys(edit self, _key: VisitKey, stored: Private<Cancellation>) {
+    @time.add(stored.read_for_index(@time).at)
+  }
+}
+
+// ## Outcomes
+
 // A visit's row never changes. This is what makes a canceled mark count as a clean visit.
 pub fn Visit.outcome(self, verdict: Verdict?) -> Outcome {
   claim (result is :clean) == (@mark is none)

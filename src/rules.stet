@@ -18,6 +18,7 @@ pub State is saved_state.Stored {
       visits,
       contests,
       set_aside,
+      cancellations,
     } = after
 
     is_staff = roles.is_staff(tx.role)
@@ -125,6 +126,7 @@ pub State is saved_state.Stored {
         or (now is none
           and not contests.has(key)
           and not set_aside.has(key)
+          and not cancellations.has(key)
           and is_fair_take_back(before, tx, key, opened(key, was)))
     })
 
@@ -135,7 +137,8 @@ pub State is saved_state.Stored {
     // ## Contests
 
     fairly_raised = contests.all_changes(before.contests, (key, was, now) => {
-      was is not none or is_fair_contest(before, tx, key, opened(key, now))
+      was is not none
+        or (not cancellations.has(key) and is_fair_contest(before, tx, key, opened(key, now)))
     })
 
     kept_raising = tx.keeps_rule("only its driver contests a mark", fairly_raised)
@@ -160,6 +163,20 @@ pub State is saved_state.Stored {
     kept_set_aside =
       tx.keeps_rule("what's set aside was a contest, and stays as it was", only_added_to)
     proved require kept_set_aside
+
+    // ## Cancellations
+
+    fairly_canceled = cancellations.all_changes(before.cancellations, (key, was, now) => {
+      was is none
+        and not contests.has(key)
+        and is_fair_cancellation(before, tx, key, opened(key, now))
+    })
+
+    kept_canceling = tx.keeps_rule(
+      "only a manager cancels a mark that has no contest, and that's final",
+      fairly_canceled,
+    )
+    proved require kept_canceling
   }
 
   // A new release tests this on the rows that it starts with, too.
@@ -170,8 +187,13 @@ pub State is saved_state.Stored {
     no_strays = after.contests.all_changes(
       before.contests,
       (key, _, _) => leaves_no_stray(after, key),
-    ) and after.visits.all_changes(before.visits, (key, _, _) => leaves_no_stray(after, key))
-    checks.guard_rule("every contest has its visit", no_strays)
+    )
+      and after.cancellations.all_changes(
+        before.cancellations,
+        (key, _, _) => leaves_no_stray(after, key),
+      )
+      and after.visits.all_changes(before.visits, (key, _, _) => leaves_no_stray(after, key))
+    checks.guard_rule("every contest and cancellation has its visit", no_strays)
 
     // The claims about a record rest on this. The prover needs it in two halves.
     proved require if checks.have_passed() { no_gaps and no_strays }
@@ -285,6 +307,20 @@ fn set_aside_in(db: State, key: VisitKey) -> List<Contest> {
   opened(key, db.set_aside.get(key)) else []
 }
 
+fn is_fair_cancellation(
+  before: State,
+  tx: saved_state.Tx,
+  key: VisitKey,
+  added: Cancellation?,
+) -> Bool {
+  cancellation = added else return false
+  is_marked = opened(key, before.visits.get(key))?.mark is not none
+  is_marked
+    and may_judge(before, tx, key.0)
+    and cancellation.manager_id == tx.user_id
+    and cancellation.at == tx.now
+}
+
 // A visit follows another unless it's the first, and none follows one that was removed.
 fn leaves_no_gap(after: State, key: VisitKey) -> Bool {
   if after.visits.has(key) {
@@ -295,5 +331,5 @@ fn leaves_no_gap(after: State, key: VisitKey) -> Bool {
 }
 
 fn leaves_no_stray(after: State, key: VisitKey) -> Bool {
-  after.visits.has(key) or not after.contests.has(key)
+  after.visits.has(key) or not (after.contests.has(key) or after.cancellations.has(key))
 }

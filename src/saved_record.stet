@@ -20,7 +20,8 @@ pub spec fn visit_count(db: State, driver_id: Str) -> Int { db.visits.count_in(:
 pub spec fn outcome(db: State, driver_id: Str, number: Int) -> Outcome {
   mark = visit(db, driver_id, number)?.mark else return :clean
   verdict = contest(db, driver_id, number)?.decision?.verdict
-  if verdict is some(:canceled) { :canceled } else { :marked(mark.fault.points) }
+  is_canceled = verdict is some(:canceled) or db.cancellations.row((driver_id, number)) is not none
+  if is_canceled { :canceled } else { :marked(mark.fault.points) }
 }
 
 // What came of each of the driver's visits, from the first to the last.
@@ -29,12 +30,13 @@ pub spec fn history(db: State, driver_id: Str) -> [Outcome] {
 }
 
 // `State.invariants` keeps this true.
-pub spec fn is_in_order(db: State) -> Bool { has_no_gaps(db) and has_no_stray_contest(db) }
+pub spec fn is_in_order(db: State) -> Bool { has_no_gaps(db) and has_no_strays(db) }
 
-// One that outlived its visit would pass its verdict on to the next visit that had that number.
-spec fn has_no_stray_contest(db: State) -> Bool {
+// A contest or a cancellation that outlived its visit would fall on the next that had that number.
+spec fn has_no_strays(db: State) -> Bool {
   every key: VisitKey {
-    db.contests.row(key) is none or db.visits.row(key) is not none
+    (db.contests.row(key) is none and db.cancellations.row(key) is none)
+      or db.visits.row(key) is not none
   }
 }
 

@@ -12,8 +12,8 @@ import ./policy { Policy }
 import ./roles
 import ./roles { Role }
 import ./rows {
-  Contest, ContestIndexes, Driver, DriverIndexes, FormerSignInIndexes, Name, SignInIndexes, Visit,
-  VisitIndexes, VisitKey,
+  Cancellation, CancellationIndexes, Contest, ContestIndexes, Driver, DriverIndexes,
+  FormerSignInIndexes, Name, SignInIndexes, Visit, VisitIndexes, VisitKey,
 }
 import ./saved_record
 
@@ -36,6 +36,8 @@ pub type State {
     store.Table(),
   // The contests that have been taken out of `contests` as someone else's, oldest first.
   pub set_aside: store.Table<VisitKey, Private<List<Contest>>> = store.Table(),
+  pub cancellations: store.Table<VisitKey, Private<Cancellation>, store.InMemory, CancellationIndexes> =
+    store.Table(),
 }
 
 pub State is store.Tables

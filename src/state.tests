@@ -391,3 +391,35 @@ test "a contest from before sign-ins were numbered is the sign-in's if none has 
   db.remove_sign_in("dan", Moment.epoch() - 1h)
   expect not db.came_through_sign_in("d1", unnumbered)
 }
+
+// ## Canceling without a contest
+
+fn put_cancellation(edit db: State, number: Int, manager_id: Str, at: Moment = Moment.epoch()) {
+  db.cancellations.put(("d1", number), Private("d1", Cancellation {
+    reason: "Wrong driver",
+    manager_id,
+    at,
+  }))
+}
+
+test "only a manager cancels a mark, in their own name, and never on a record that was their own" {
+  var start = sample_state()
+  start.former_sign_ins.put(("max", "d1"), Moment.epoch())
+  who = each("dan", "cy", "mo", "max")
+  expect is_allowed(who, before: start, db => put_cancellation(edit db, 3, who)) == (who == "mo")
+  expect not is_allowed("mo", db => put_cancellation(edit db, 3, "max"))
+  expect not is_allowed("mo", db => put_cancellation(edit db, 3, "mo", at: Moment.epoch() - 1h))
+}
+
+test "only a mark that has no contest is canceled without one" {
+  expect not is_allowed("mo", db => put_cancellation(edit db, each(1, 2, 4), "mo"))
+}
+
+test "a mark that's canceled without a contest stays so, and isn't contested or taken back" {
+  var start = sample_state()
+  put_cancellation(edit start, 3, "max")
+  expect not is_allowed("mo", before: start, db => put_cancellation(edit db, 3, "mo"))
+  expect not is_allowed("mo", before: start, db => db.cancellations.remove(("d1", 3)))
+  expect not is_allowed("dan", before: start, db => put_contest(edit db, 3, waiting()))
+  expect not is_allowed("cy", before: start, db => db.visits.remove(("d1", 3)))
+}

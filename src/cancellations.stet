@@ -1,0 +1,66 @@
+// A manager cancels a mark that has no contest, such as one that was given to the wrong driver.
+import calls
+import calls { Seen }
+import server/backend { Staff, Tx, User }
+import server/private_rows { Private }
+import ./access
+import ./access { OpenVisit }
+import ./notices
+import ./records
+import ./records { Summary }
+import ./rows { Cancellation, ShortReason }
+import ./state { State }
+
+// The standing that canceling this visit's mark would give, or none if it has no mark.
+export query preview(staff: Staff, db: State, driver_id: Text, visit: Int) -> Summary? {
+  access.check_manager(staff.role)
+  record = access.open_record(db, User.of_staff(staff), driver_id)
+  if record.visit(db, visit)?.mark is none { return none }
+
+  var imagined = record.outcomes(db)
+  imagined[visit - 1] = :canceled
+  records.summary(db.policy, imagined)
+}
+
+// A mark, as the manager saw it. `set_aside` is how many of its contests had been, so that one
+// which has come and gone since isn't missed.
+pub data ChosenMark { driver_id: Text, visit: Int, at: Moment, fault: Text, set_aside: Int }
+
+export mutation cancel(
+  staff: Staff,
+  edit db: State,
+  edit tx: Tx,
+  seen: Seen<ChosenMark>,
+  reason: ShortReason,
+) {
+  ChosenMark { driver_id, visit, .. } = seen.value
+  access.check_may_cancel(db, tx, driver_id)
+  record = access.open_record(db, User.of_staff(staff), driver_id)
+  some(OpenVisit { at, mark: some(mark), .. }) = record.visit(db, visit)
+    else fail calls.not_found("That mark isn't on the record. The clerk may have taken it back.")
+  seen.check_unchanged(
+    ChosenMark {
+      driver_id,
+      visit,
+      at,
+      fault: mark.fault.name,
+      set_aside: record.set_aside(db, visit).size,
+    },
+    message: "This mark has changed since you saw it, so nothing was canceled. Look at the record again.",
+  )
+
+  key = (copy driver_id, visit)
+  if db.cancellations.has(key) {
+    fail calls.invalid("This mark has already been canceled, and that's final.")
+  }
+
+  if db.contests.has(key) {
+    verdict = record.contest_status(db, visit)?.verdict
+      else fail calls.invalid("This mark has been contested, so decide it under Contests.")
+    fail calls.invalid("This mark has already been {verdict.name}, and that's final.")
+  }
+
+  cancellation = Cancellation { reason, manager_id: tx.user_id, at: tx.now }
+  db.cancellations.insert(key, Private(driver_id, cancellation))
+  notices.tell_driver(db, edit tx, driver_id, :canceled)
+}

@@ -1,0 +1,156 @@
+import tasks
+import server/scenarios { TestClient, checkpoint, kill, last_as_reply, start, wait }
+import ./account { as_manager }
+import ./contests { contest, contesting, rule_on }
+import ./main { play }
+import ./people { id_of, invited, new_clerk }
+import ./ratings { taking_back }
+import ./scale { rate }
+import ./sign_ins { new_driver, removal }
+import ./strangers { remove_stranger }
+
+with scenarios
+
+// The call that cancels the mark on this visit. If there's none, it makes one up.
+pub fn canceling(
+  manager: TestClient,
+  driver_id: Str,
+  visit: Int,
+  reason: ShortReason = "Wrong driver",
+) -> calls.ExportCall<()> {
+  marks = manager.send(Server.records.get(driver_id)).marks
+  mark = marks.first_where(it => it.visit == visit)
+  chosen = ChosenMark {
+    driver_id,
+    visit,
+    at: mark?.at else Moment.epoch(),
+    fault: mark?.fault else "",
+    set_aside: mark?.set_aside.size else 0,
+  }
+
+  Server.cancellations.cancel(Seen.of(chosen), reason)
+}
+
+pub fn cancel_mark(manager: TestClient, driver_id: Str, visit: Int) {
+  manager.send(canceling(manager, driver_id, visit))
+}
+
+fn points_of(staff: TestClient, driver_id: Str) -> Int {
+  staff.send(Server.records.get(driver_id)).summary.points
+}
+
+test "canceling a mark that was worked off frees its clean visits, and the driver is mailed" {
+  play(() => {
+    (manager, cy) = (as_manager(), new_clerk("cy"))
+    (_, gus) = new_driver(cy, "gus")
+    rate(cy, gus, "24.......")
+    expect cy.send(Server.records.get(gus)).marks[0].fate is :worked_off(_)
+    expect points_of(cy, gus) == 4
+    expect manager.send(Server.cancellations.preview(gus, 1))?.points == 0
+    wait(1m)
+
+    since = checkpoint()
+    cancel_mark(manager, gus, 1)
+    wait(1m)
+    expect since.outgoing_calls("MAIL").size == 1
+    expect last_as_reply(since.outgoing_calls("MAIL gus@example.com"))
+      .contains("https://app.example/record")
+    kill()
+    start([])
+    expect points_of(cy, gus) == 0
+  })
+}
+
+test "only a manager cancels a mark, and never on a record that is or was their own" {
+  play(() => {
+    (manager, cy) = (as_manager(), new_clerk("cy"))
+    (dan, id) = new_driver(cy, "dan")
+    rate(cy, id, "3")
+    call = canceling(manager, id, 1)
+    for outsider in [cy, dan] {
+      expect outsider.send(call) fails e and e.kind is :forbidden
+      expect outsider.send(Server.cancellations.preview(id, 1)) fails e and e.kind is :forbidden
+    }
+
+    manager.send(Server.people.set_role(id_of(manager, "dan"), :manager))
+    expect dan.send(call) fails e and e.message.contains("your own record")
+    manager.send(removal(manager, id))
+    expect dan.send(call) fails e and e.message.contains("your own record")
+    expect points_of(cy, id) == 3
+  })
+}
+
+test "a mark is canceled only if it's still open, and has no contest but those set aside" {
+  play(() => {
+    manager = as_manager()
+    (stranger, id) = new_driver(manager, "dan")
+    rate(manager, id, ".1234")
+    for visit in 2..=4 { contest(stranger, visit) }
+    rule_on(manager, id, 3, :upheld)
+    rule_on(manager, id, 4, :canceled)
+    cancel_mark(manager, id, 5)
+    for visit in [Int.min_value(), 0, 1, 6] {
+      expect manager.send(Server.cancellations.preview(id, visit)) is none
+      expect cancel_mark(manager, id, visit) fails e and e.kind is :not_found
+    }
+
+    expect cancel_mark(manager, id, 2) fails e and e.message.contains("decide it under Contests")
+    expect cancel_mark(manager, id, 3) fails e and e.message.contains("already been upheld")
+    expect cancel_mark(manager, id, 4) fails e and e.message.contains("already been canceled")
+    expect cancel_mark(manager, id, 5) fails e and e.message.contains("already been canceled")
+    expect contest(stranger, 5) fails e and e.message.contains("has been canceled")
+    expect points_of(manager, id) == 3
+
+    remove_stranger(manager, id)
+    cancel_mark(manager, id, 3)
+    expect points_of(manager, id) == 1
+  })
+}
+
+type Meanwhile = taken_back | replaced | given_again | now_clean | contested | set_aside
+
+test "nothing is canceled if anything has happened to the mark since the manager saw it" {
+  play(() => {
+    (manager, cy) = (as_manager(), new_clerk("cy"))
+    (dan, id) = new_driver(cy, "dan")
+    rate(cy, id, "2")
+    stale = canceling(manager, id, 1)
+    wait(1s)
+    change = each(Meanwhile.taken_back, :replaced, :given_again, :now_clean, :contested, :set_aside)
+    if change is :contested | :set_aside { contest(dan, 1) } else { cy.send(taking_back(cy)) }
+    match change {
+      :replaced => rate(cy, id, "3")
+      :given_again => rate(cy, id, "2")
+      :now_clean => rate(cy, id, ".")
+      :set_aside => remove_stranger(manager, id)
+      :taken_back | :contested => {}
+    }
+
+    before = manager.send(Server.records.get(id))
+    expect manager.send(stale) fails e and (e.status else 500) < 500
+    expect manager.send(Server.records.get(id)) == before
+  })
+}
+
+test "of a cancellation, another, a contest and a take-back at once, only one succeeds" {
+  play(() => {
+    (manager, (max, _), cy) = (as_manager(), invited("max", :manager), new_clerk("cy"))
+    (dan, id) = new_driver(cy, "dan")
+    rate(cy, id, "3")
+    attempts = [
+      (copy manager, canceling(manager, id, 1)),
+      (copy max, canceling(max, id, 1)),
+      (copy dan, contesting(dan, 1, "It was covered.")),
+      (copy cy, taking_back(cy)),
+    ]
+
+    first = each(0..4)
+    replies = tasks.map_index(4, i => {
+      (person, call) = attempts[(first + i) % 4]
+      person.post_call(call)
+    })
+
+    expect replies.count(reply => reply.status() < 300) == 1
+    expect replies.all(reply => reply.status() < 500)
+  })
+}
