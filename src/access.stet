@@ -6,7 +6,7 @@ import server/members { Member }
 import server/private_rows
 import server/private_rows { Reader }
 import ./roles
-import ./rows { Contest, Driver, Mark, Verdict, Visit, VisitKey }
+import ./rows { Cancellation, Contest, Driver, Mark, Verdict, Visit, VisitKey }
 import ./saved_record
 import ./standing { Outcome }
 import ./state { State }
@@ -139,7 +139,7 @@ pub fn open_record(db: State, user: User, driver_id: Str) -> OpenRecord {
   // A driver isn't told which clerk rated them.
   claim if succeeds { result.shows_clerks == (user.role >= 1) }
 
-  // What's written in a contest is for its driver and the managers.
+  // What's written in a contest or a cancellation is for its driver and the managers.
   claim if succeeds {
     result.shows_words == (user.role >= 5 or db.sign_ins.get(user.id) == driver_id)
   }
@@ -222,6 +222,15 @@ pub fn OpenRecord.set_aside(self, db: State, number: Int) -> List<Contest> {
   if not @shows_strangers { return [] }
   stored = db.set_aside.get((@driver_id(), number)) else return []
   stored.read(@reader) else panic("a contest is filed under its owner")
+}
+
+// Returns none to a clerk, who is only told that the mark was canceled.
+pub fn OpenRecord.cancellation(self, db: State, number: Int) -> Cancellation? {
+  claim if result is not none { @shows_words }
+
+  if not @shows_words { return none }
+  stored = try db.cancellations.get((@driver_id(), number))
+  stored.read(@reader)
 }
 
 fn OpenRecord.any_contest(self, db: State, number: Int) -> Contest? {

@@ -4,6 +4,7 @@ import server/access_test { Customer }
 import server/scenarios { Reply, TestClient, anonymous }
 import server/two_worlds
 import ./account { as_manager }
+import ./cancellations { canceling }
 import ./contests { contest, contesting, deciding, rule_on }
 import ./drivers { add_driver }
 import ./history
@@ -104,6 +105,22 @@ test "a clerk can't tell what a driver and the manager wrote in a contest" with 
 fn argue(driver: TestClient, manager: TestClient, driver_id: Str, words: Str) -> Reply {
   contest(driver, 1, words)
   manager.post_call(deciding(driver_id, 1, :upheld, "You say: {words}"))
+}
+
+test "a clerk can't tell who canceled a mark without a contest, or why" with scenarios {
+  set_time_limit(5m)
+  two_worlds.run(play, worlds => {
+    (manager, (max, _), cy) = (as_manager(), invited("max", :manager), new_clerk("cy"))
+    id = add_driver(cy, "dan")
+    rate(cy, id, "3")
+    _ = worlds.secretly_either(
+      owner: manager,
+      outsiders: [cy],
+      () => manager.post_call(canceling(manager, id, 1, "The clerk lied.")),
+      () => max.post_call(canceling(max, id, 1, "Wrong driver")),
+    )
+    try_staff_calls([copy cy], Server.scale.mark_fault(arrival(cy, id), fault_worth(3), ""))
+  })
 }
 
 test "neither the driver nor a clerk can tell what a stranger wrote, or was told" with scenarios {

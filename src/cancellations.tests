@@ -1,13 +1,16 @@
 import tasks
+import test_tabs { css }
 import server/scenarios { TestClient, checkpoint, kill, last_as_reply, start, wait }
 import ./account { as_manager }
 import ./contests { contest, contesting, rule_on }
+import ./drivers { add_driver }
 import ./main { play }
 import ./people { id_of, invited, new_clerk }
 import ./ratings { taking_back }
 import ./scale { rate }
-import ./sign_ins { new_driver, removal }
+import ./sign_ins { new_driver, new_sign_in, removal }
 import ./strangers { remove_stranger }
+import ./contest_queue
 
 with scenarios
 
@@ -58,6 +61,57 @@ test "canceling a mark that was worked off frees its clean visits, and the drive
     kill()
     start([])
     expect points_of(cy, gus) == 0
+  })
+}
+
+test "the driver and the managers read who canceled a mark and why, and a clerk doesn't"
+    with test_tabs {
+  play(() => {
+    (manager, cy) = (as_manager(), new_clerk("cy"))
+    id = add_driver(cy, "Fay")
+    rate(cy, id, "3")
+    wait(24h)
+    cancel_mark(invited("max", :manager).0, id, 1)
+    expect cy.open_tab("/drivers/{id}").texts(css(".thread :is(p, small)")) == ["Canceled"]
+
+    fay = new_sign_in(cy, id, "fay")
+    tab = if each(false, true) {
+      fay.open_tab("/record")
+    } else {
+      manager.open_tab("/drivers/{id}")
+    }
+
+    expect tab.texts(css(".thread :is(p, small)"))
+      == ["Canceled without a contest", "max · Mar 2, 2027", "Wrong driver"]
+    expect tab.count(css(".mark button")) == 0
+    expect contest(fay, 1) fails e and e.message.contains("has been canceled")
+  })
+}
+
+test "the latest decisions are the ten newest, with a contest or without" with test_tabs {
+  play(() => {
+    manager = as_manager()
+    (dan, id) = new_driver(manager, "dan")
+    rate(manager, id, "111111111111")
+    for visit in reverse 1..=12 {
+      wait(1s)
+      if visit % 3 == 0 {
+        contest(dan, visit)
+        rule_on(manager, id, visit, if visit == 3 { :canceled } else { :upheld })
+      } else {
+        cancel_mark(manager, id, visit)
+      }
+    }
+
+    expect manager.send(Server.contest_queue.get()).decided.map(case => case.visit)
+      == [1, 2, 3, 4, 5, 6, 7, 8, 9, 10]
+    expect manager.open_tab("/contests").texts(css(".decided .status"))[1..6] == [
+      "Canceled without a contest",
+      "Canceled",
+      "Canceled without a contest",
+      "Canceled without a contest",
+      "Upheld",
+    ]
   })
 }
 

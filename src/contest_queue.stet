@@ -30,6 +30,7 @@ pub data DecidedCase {
   driver: Text,
   fault: Text,
   verdict: Verdict,
+  was_contested: Bool,
   at: Moment,
 }
 
@@ -53,10 +54,9 @@ export query get(staff: Staff, db: State) -> Queue {
   access.check_manager(staff.role)
   user = User.of_staff(staff)
   waiting = db.contests.all_by(it => it.waiting).keys()
-  decided = db.contests.all_by(it => it.decided).reversed().limit(decided_count).keys()
   Queue {
     waiting: waiting.map(key => waiting_case(db, user, key)),
-    decided: decided.map(key => decided_case(db, user, key)),
+    decided: latest_decisions(db, user),
   }
 }
 
@@ -100,17 +100,29 @@ fn waiting_case(db: State, user: User, key: VisitKey) -> Case {
   }
 }
 
+fn latest_decisions(db: State, user: User) -> List<DecidedCase> {
+  contested = db.contests.all_by(it => it.decided).reversed().limit(decided_count).keys()
+  uncontested = db.cancellations.all_by(it => it.time).reversed().limit(decided_count).keys()
+  var cases = (contested + uncontested).map(key => decided_case(db, user, key))
+  cases.sort_with((one, other) => one.at > other.at)
+  cases.truncate(decided_count)
+  cases
+}
+
 fn decided_case(db: State, user: User, key: VisitKey) -> DecidedCase {
   (driver_id, number) = key
   record = access.open_record(db, user, driver_id)
-  mark = record.visit(db, number)?.mark else panic("only a mark is contested")
-  decision = record.contest(db, number)?.decision else panic("the index has just listed it")
+  mark = record.visit(db, number)?.mark else panic("only a mark is decided on")
+  decision = record.contest(db, number)?.decision
   DecidedCase {
     driver_id,
     visit: number,
     driver: record.driver.name,
     fault: mark.fault.name,
-    verdict: decision.verdict,
-    at: decision.at,
+    verdict: decision?.verdict else :canceled,
+    was_contested: decision is not none,
+    at: decision?.at
+      else record.cancellation(db, number)?.at
+      else panic("an index has just listed it"),
   }
 }

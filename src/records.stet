@@ -38,6 +38,7 @@ pub data ShownMark {
   fate: Fate,
   contest: ShownContest?,
   set_aside: List<ShownContest>,  // oldest first, and only for a manager
+  cancellation: Reply?,           // if it was canceled without a contest, and not for a clerk
 }
 
 pub type Fate = remaining(Progress) | worked_off(Moment) | canceled
@@ -168,6 +169,11 @@ pub fn marks(db: State, record: OpenRecord, outcomes: [Outcome]) -> List<ShownMa
       fate,
       contest: shown_contest(db, record, position + 1),
       set_aside: record.set_aside(db, position + 1).map(contest => shown_in_full(db, contest)),
+      cancellation: record.cancellation(db, position + 1).map(given => Reply {
+        manager: account.name_of(db, given.manager_id),
+        at: given.at,
+        text: given.reason,
+      }),
     })
   }
 

@@ -126,7 +126,8 @@ view DecidedRow(case: DecidedCase) {
     </div>
     match case.verdict {
       :upheld => <span class="status danger">"Upheld"</span>
-      :canceled => <span class="status success">"Canceled"</span>
+      :canceled if case.was_contested => <span class="status success">"Canceled"</span>
+      :canceled => <span class="status success">"Canceled without a contest"</span>
     }
   </li>
 }

@@ -3,6 +3,7 @@ import icons { Icon }
 import locale
 import ../../share/working_off { visits_per_mark }
 import ../../src/records { Progress, Record, ShownMark }
+import ./cancel_views { CancellationThread }
 import ./contest_views { ContestButton, ContestThread, SetAsideThread }
 import ./handling { points_text }
 import ./standing_views { more_visits }
@@ -47,6 +48,8 @@ view MarkCard(mark: ShownMark, is_own: Bool) {
     for i, contest in mark.set_aside key i { <SetAsideThread contest={contest}/> }
     if mark.contest is some(contest) {
       <ContestThread contest={contest} is_own={is_own}/>
+    } else if mark.fate is :canceled {
+      <CancellationThread cancellation={mark.cancellation}/>
     } else if is_own {
       <ContestButton mark={mark}/>
     }

@@ -62,6 +62,7 @@ view WorkingOff() {
       </li>
       <li>"Clean visits only count while you have a mark. They can't be saved up."</li>
       <li>"You can contest each mark once. It counts until the site manager decides."</li>
+      <li>"The site manager can also cancel a mark that you haven't contested."</li>
       <li>"If a mark is canceled, you stand as if that visit had been clean."</li>
     </ul>
   </section>
