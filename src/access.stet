@@ -72,6 +72,10 @@ pub fn check_may_decide(db: State, tx: Tx, driver_id: Str) {
   }
 }
 
+pub fn may_cancel(db: State, user: User, driver_id: Str) -> Bool {
+  roles.is_manager(user.role) and not was_ever_own(db, user.id, driver_id)
+}
+
 pub fn check_may_cancel(db: State, tx: Tx, driver_id: Str) {
   check_manager(tx.role)
   if was_ever_own(db, tx.user_id, driver_id) {

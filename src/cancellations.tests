@@ -6,8 +6,9 @@ import ./contests { contest, contesting, rule_on }
 import ./drivers { add_driver }
 import ./main { play }
 import ./people { id_of, invited, new_clerk }
+import ./policy
 import ./ratings { taking_back }
-import ./scale { rate }
+import ./scale { arrival, rate }
 import ./sign_ins { new_driver, new_sign_in, removal }
 import ./strangers { remove_stranger }
 import ./contest_queue
@@ -40,6 +41,71 @@ pub fn cancel_mark(manager: TestClient, driver_id: Str, visit: Int) {
 
 fn points_of(staff: TestClient, driver_id: Str) -> Int {
   staff.send(Server.records.get(driver_id)).summary.points
+}
+
+test "a manager sees the standing that would follow, and has to give a reason" with test_tabs {
+  play(() => {
+    (manager, cy) = (as_manager(), new_clerk("cy"))
+    id = add_driver(cy, "Fay")
+    rate(cy, id, "3...4")
+    wait(24h)
+    rate(cy, id, ".")
+    wait(24h)
+    office = manager.open_tab("/drivers/{id}")
+    office.click("Cancel the mark from visit 5")
+    expect office.texts(css(".outcome :is(b, .badge, small)")) == [
+      "Now", "7 points", "Supervised loading", "Clear after 6 clean visits",
+      "If canceled", "0 points", "Load as usual",
+    ]
+
+    office.type("Why is it being canceled?", each(" ", "é".repeat(501)))
+    office.click("Cancel the mark")
+    expect office.is_visible("Say why, in up to 500 characters.") and points_of(cy, id) == 7
+    office.type("Why is it being canceled?", "é".repeat(500))
+    office.click("Cancel the mark")
+    expect office.count(css("dialog")) == 0
+    expect office.texts(css(".banner h2, .banner .points")) == ["Load as usual", "0 points"]
+    expect office.texts(css(".past h3, .past .fate")) == [
+      "Ignoring directions", "This now counts as a clean visit.",
+      "Uncovered load", "Worked off on Mar 2, 2027",
+    ]
+
+    // One that's worked off can still be canceled.
+    office.click("Cancel the mark from visit 1")
+    expect office.value("Why is it being canceled?") == ""
+  })
+}
+
+test "a manager whose mark is replaced while they type is told, and can cancel the new one"
+    with test_tabs {
+  play(() => {
+    (manager, cy) = (as_manager(), new_clerk("cy"))
+    id = add_driver(cy, "Dan")
+    faults = policy.usual().faults
+    cy.send(Server.scale.mark_fault(arrival(cy, id), faults[4], ""))
+    office = manager.open_tab("/drivers/{id}")
+    office.click("Cancel the mark from visit 1")
+    office.type("Why is it being canceled?", "The scale was off.")
+    cy.send(taking_back(cy))
+    wait(each(0s, 5s))
+    cy.send(Server.scale.mark_fault(arrival(cy, id), faults[2], ""))
+    wait(5s)
+    expect office.is_visible("Cancel “Overloaded”")
+    office.click("Cancel the mark")
+    expect office.has_text(css("dialog"), "This mark has changed since you saw it")
+    office.click("Cancel the mark")
+    expect points_of(cy, id) == 3
+
+    office.click("Go back")
+    office.click("Cancel the mark from visit 1")
+    expect office.is_visible("Cancel “Speeding on site”")
+    office.type("Why is it being canceled?", "Wrong driver")
+    expect cy.send(Server.ratings.latest())[0].time_to_take_back is not none
+    office.click("Cancel the mark")
+    expect points_of(cy, id) == 0
+    expect cy.send(Server.ratings.latest())[0].time_to_take_back is none
+    expect cy.send(taking_back(cy)) fails e and e.message.contains("has canceled this mark")
+  })
 }
 
 test "canceling a mark that was worked off frees its clean visits, and the driver is mailed" {
@@ -115,7 +181,8 @@ test "the latest decisions are the ten newest, with a contest or without" with t
   })
 }
 
-test "only a manager cancels a mark, and never on a record that is or was their own" {
+test "only a manager cancels a mark, and never on a record that is or was their own"
+    with test_tabs {
   play(() => {
     (manager, cy) = (as_manager(), new_clerk("cy"))
     (dan, id) = new_driver(cy, "dan")
@@ -130,6 +197,7 @@ test "only a manager cancels a mark, and never on a record that is or was their 
     expect dan.send(call) fails e and e.message.contains("your own record")
     manager.send(removal(manager, id))
     expect dan.send(call) fails e and e.message.contains("your own record")
+    expect dan.open_tab("/drivers/{id}").count(css(".mark button")) == 0
     expect points_of(cy, id) == 3
   })
 }

@@ -18,6 +18,7 @@ import ./state { State }
 pub data Record {
   driver_id: Text,
   is_own: Bool,
+  may_cancel: Bool,
   details: Details,
   summary: Summary,
   marks: List<ShownMark>,
@@ -67,7 +68,7 @@ export query get(user: User, db: State, driver_id: Text) -> Record {
     every mark in result.marks { mark.contest?.words is none }
   }
 
-  shown_record(db, access.open_record(db, user, driver_id))
+  shown_record(db, user, access.open_record(db, user, driver_id))
 }
 
 export query mine(user: User, db: State) -> Record? {
@@ -78,14 +79,15 @@ export query mine(user: User, db: State) -> Record? {
     }
   }
 
-  shown_record(db, access.open_record(db, user, try access.own_driver_id(db, user)))
+  shown_record(db, user, access.open_record(db, user, try access.own_driver_id(db, user)))
 }
 
-fn shown_record(db: State, record: OpenRecord) -> Record {
+fn shown_record(db: State, user: User, record: OpenRecord) -> Record {
   outcomes = record.outcomes(db)
   Record {
     driver_id: record.driver_id(),
     is_own: record.is_own,
+    may_cancel: access.may_cancel(db, user, record.driver_id()),
     details: Details(record.driver),
     summary: summary(db.policy, outcomes),
     marks: marks(db, record, outcomes),

@@ -6,11 +6,11 @@ import widgets/relative_time { RelativeTime }
 import widgets/toasts
 import ../../src/contest_queue { Case, DecidedCase }
 import ../../src/contests
-import ../../src/records { Summary }
 import ../../src/rows { Note, Verdict }
 import ./contest_views { Said }
-import ./handling { HandlingBadge, points_text }
+import ./handling { points_text }
 import ./shell { Shell }
+import ./standing_views { Outcome }
 
 view ContestsScreen() at "/contests" in Shell {
   live queue = await Server.contest_queue.get()
@@ -66,20 +66,6 @@ view CaseCard(case: Case) {
       <p class="alert">"This is your own contest, so another manager has to decide it."</p>
     }
   </article>
-}
-
-view Outcome(label: Str, summary: Summary) {
-  <div class="outcome">
-    <small>{label}</small>
-    <p class="row">
-      <b>{points_text(summary.points)}</b><HandlingBadge handling={summary.handling}/>
-    </p>
-    if summary.points > 0 {
-      <small>
-        "Clear after {summary.visits_to_clear.with_noun("clean visit", "clean visits")}"
-      </small>
-    }
-  </div>
 }
 
 view DecisionForm(case: Case) {

@@ -8,19 +8,27 @@ import ./contest_views { ContestButton, ContestThread, SetAsideThread }
 import ./handling { points_text }
 import ./standing_views { more_visits }
 
-pub view RemainingMarks(record: Record) {
+// With `may_cancel`, each mark that's open to it has a button, which sends `on.cancel_mark`.
+pub view RemainingMarks(record: Record, may_cancel: Bool = false, on.cancel_mark: ShownMark) {
   live remaining = record.marks.filter(mark => mark.fate is :remaining(_))
 
   <section class="stack remaining">
     <h2>"Marks to work off"</h2>
     if @remaining.is_empty() { <p class="empty">"None. The record is clear."</p> }
-    for mark in @remaining { <MarkCard mark={mark} is_own={record.is_own}/> }
+    for mark in @remaining {
+      <MarkCard
+        mark={mark}
+        is_own={record.is_own}
+        may_cancel={may_cancel}
+        on.cancel_mark={on.cancel_mark(mark)}
+      />
+    }
   </section>
 }
 
 const first_past_marks = 3
 
-pub view PastMarks(record: Record) {
+pub view PastMarks(record: Record, may_cancel: Bool, on.cancel_mark: ShownMark) {
   var shows_all = false
   live past = record.marks.filter(mark => mark.fate is not :remaining(_)).reversed()
 
@@ -28,7 +36,12 @@ pub view PastMarks(record: Record) {
     <section class="stack past">
       <h2>"Past marks"</h2>
       for i, mark in @past if @shows_all or i < first_past_marks {
-        <MarkCard mark={mark} is_own={record.is_own}/>
+        <MarkCard
+          mark={mark}
+          is_own={record.is_own}
+          may_cancel={may_cancel}
+          on.cancel_mark={on.cancel_mark(mark)}
+        />
       }
       if not @shows_all and @past.size > first_past_marks {
         <button on.click={@shows_all = true}>"Show all {@past.size} past marks"</button>
@@ -37,7 +50,7 @@ pub view PastMarks(record: Record) {
   }
 }
 
-view MarkCard(mark: ShownMark, is_own: Bool) {
+view MarkCard(mark: ShownMark, is_own: Bool, may_cancel: Bool, on.cancel_mark) {
   <article class="card mark" class.canceled={mark.fate is :canceled} tabindex="-1">
     <MarkHeading mark={mark}/>
     match mark.fate {
@@ -52,6 +65,14 @@ view MarkCard(mark: ShownMark, is_own: Bool) {
       <CancellationThread cancellation={mark.cancellation}/>
     } else if is_own {
       <ContestButton mark={mark}/>
+    } else if may_cancel {
+      <button
+        class="small"
+        aria-label="Cancel the mark from visit {mark.visit}"
+        on.click={on.cancel_mark()}
+      >
+        "Cancel this mark"
+      </button>
     }
   </article>
 }

@@ -1,6 +1,7 @@
 // A driver's whole record, as staff see it and as the driver does.
-import ../../src/records { Record }
+import ../../src/records { Record, ShownMark }
 import ../../src/sign_ins
+import ./cancel_views { CancelDialog }
 import ./driver_forms { EditDriverButton }
 import ./history_table { HistoryTable }
 import ./mark_views { PastMarks, RemainingMarks }
@@ -43,13 +44,27 @@ pub view DriverHeading(record: Record) {
 }
 
 view RecordBody(record: Record, children: view()) {
+  // This is kept here, since a mark's card goes if the mark is taken back or worked off.
+  var canceling: ShownMark? = none
+
   <VisitStrip record={record}/>
   <div class="two-columns">
     <div class="stack">
-      <RemainingMarks record={record}/>
-      <PastMarks record={record}/>
+      <RemainingMarks
+        record={record}
+        may_cancel={record.may_cancel}
+        on.cancel_mark={@canceling = value}
+      />
+      <PastMarks
+        record={record}
+        may_cancel={record.may_cancel}
+        on.cancel_mark={@canceling = value}
+      />
       children()
     </div>
     <HistoryTable driver_id={record.driver_id}/>
   </div>
+  if @canceling is some(mark) {
+    <CancelDialog record={record} mark={mark} on.close={@canceling = none}/>
+  }
 }

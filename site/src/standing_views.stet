@@ -2,7 +2,7 @@
 import icons { Icon }
 import ../../src/policy { Handling }
 import ../../src/records { Record, Summary }
-import ./handling { HandlingIcon, points_text }
+import ./handling { HandlingBadge, HandlingIcon, points_text }
 
 // `is_own` words it for the driver, and not for the clerk.
 pub view StandingBanner(summary: Summary, is_own: Bool = false) {
@@ -67,3 +67,18 @@ fn strip_caption(shown: Int, total: Int) -> Text {
 }
 
 pub view Plate(plate: Str) { <span class="plate">{plate}</span> }
+
+// A standing in small, for a manager who is about to decide.
+pub view Outcome(label: Str, summary: Summary) {
+  <div class="outcome">
+    <small>{label}</small>
+    <p class="row">
+      <b>{points_text(summary.points)}</b><HandlingBadge handling={summary.handling}/>
+    </p>
+    if summary.points > 0 {
+      <small>
+        "Clear after {summary.visits_to_clear.with_noun("clean visit", "clean visits")}"
+      </small>
+    }
+  </div>
+}
