@@ -4,6 +4,8 @@ import calls { Seen }
 import extra/data_table { Query }
 import server/scenarios { TestClient, kill, start, wait }
 import ./account { as_manager }
+import ./cancellations
+import ./cancellations { canceling }
 import ./contest_queue
 import ./contests { contesting, deciding }
 import ./drivers
@@ -20,6 +22,7 @@ import ./sign_ins { new_driver, removal }
 import ./site_model { ModelVisit, modeled_effect, modeled_fate, modeled_summary, worths }
 import ./site_rules { change_policy }
 import ./standing { Points }
+import ./strangers { remove_stranger }
 
 with scenarios
 
@@ -37,6 +40,8 @@ type Event =
   | take_back(Worker, Driver)
   | contest(Driver, u8)
   | decide(Worker, u8, Verdict)
+  | cancel(Worker, Driver, u8)
+  | find_a_stranger
   | change_fault(u8, Points)
   | change_limits(Level, Level)
   | toggle_max_sign_in
@@ -79,6 +84,16 @@ test "contests that wait through new visits, faults and limits are decided as th
     :six_minutes, :take_back(:cy, :eve), :six_minutes, :take_back(:cy, :eve),
     :decide(:max, 0, :canceled), :fault(:cy, :max, 0), :contest(:max, 1), :toggle_max_sign_in,
     :contest(:max, 1),
+  ])
+}
+
+test "marks that are canceled outright, and contests that are set aside, go as the model says" {
+  run_site([
+    :cancel(:cy, :dan, 0), :cancel(:max, :dan, 0), :decide(:max, 1, :upheld),
+    :cancel(:max, :dan, 1), :find_a_stranger, :take_back(:max, :dan), :cancel(:max, :dan, 1),
+    :contest(:dan, 1), :contest(:dan, 0), :clean(:cy, :dan, 2), :decide(:manager, 2, :canceled),
+    :find_a_stranger, :restart, :fault(:cy, :max, 1), :cancel(:max, :max, 1),
+    :cancel(:manager, :max, 1), :take_back(:cy, :max),
   ])
 }
 
@@ -125,6 +140,8 @@ fn Site.apply(edit self, event: Event) {
     :take_back(worker, driver) => @take_back(worker, driver)
     :contest(driver, pick) => @contest(driver, pick)
     :decide(worker, pick, verdict) => @decide(worker, pick, verdict)
+    :cancel(worker, driver, pick) => @cancel(worker, driver, pick)
+    :find_a_stranger => @find_a_stranger()
     :change_fault(pick, points) => {
       edit fault = @policy.faults[Int(pick) % @policy.faults.size]
       fault = Fault { id: fault.id, name: "Fault {fault.id}, now {points}", points }
@@ -183,7 +200,8 @@ fn Site.take_back(edit self, worker: Worker, driver: Driver) {
   fault = visit.fault.map(it => Text(it.name))
   rating = Rating { driver_id: person.id, visit: person.visits.size, at: visit.at, fault }
   is_theirs = visit.clerk == if worker is :manager { "Site manager" } else { worker.name }
-  is_allowed = is_theirs and visit.dispute is :uncontested and Clock.now() - visit.at < 10m
+  is_untouched = visit.dispute is :uncontested and visit.set_aside == 0
+  is_allowed = is_theirs and is_untouched and Clock.now() - visit.at < 10m
   if attempt(@workers[Int(worker)], Server.ratings.take_back(Seen.of(rating)), is_allowed) {
     _ = person.visits.pop()
   }
@@ -208,6 +226,7 @@ fn Site.contest(edit self, driver: Driver, pick: u8) {
     is_allowed,
   ) {
     visit.dispute = :waiting
+    visit.is_from_this_link = true
     @waiting.push((driver, number))
   }
 }
@@ -218,10 +237,46 @@ fn Site.decide(edit self, worker: Worker, pick: u8, verdict: Verdict) {
   place = Int(pick) % @waiting.size
   (driver, number) = @waiting[place]
   edit person = @drivers[Int(driver)]
-  call = deciding(person.id, number, verdict, "Seen.")
+  call = deciding(person.id, number, verdict, "Seen.", earlier: person.visits[number - 1].set_aside)
   if attempt(@workers[Int(worker)], call, worker is not :cy and not is_own(worker, driver)) {
     person.visits[number - 1].dispute = :decided(verdict)
     @decided.push(@waiting.remove(place))
+  }
+}
+
+fn Site.cancel(edit self, worker: Worker, driver: Driver, pick: u8) {
+  (id, visits) = (copy @drivers[Int(driver)].id, copy @drivers[Int(driver)].visits)
+  numbers = marked(visits)
+  if numbers.is_empty() { return }
+
+  number = numbers[Int(pick) % numbers.size]
+  var points = worths(visits)
+  points[number - 1] = 0
+  expect @manager().send(Server.cancellations.preview(id, number))
+    == modeled_summary(@policy, points)
+
+  may_cancel = worker is not :cy and not is_own(worker, driver)
+  is_allowed = may_cancel and visits[number - 1].dispute is :uncontested
+  if attempt(@workers[Int(worker)], canceling(@manager(), id, number), is_allowed) {
+    @drivers[Int(driver)].visits[number - 1].dispute = :canceled_outright
+    @decided.push((driver, number))
+  }
+}
+
+// Dan's sign-in is removed as someone else's. It's then linked again, so that the run can go on.
+fn Site.find_a_stranger(edit self) {
+  id = copy @drivers[Int(Driver.dan)].id
+  remove_stranger(@manager(), id)
+  @manager().send(Server.sign_ins.give(id, "dan@example.com"))
+  for i, edit visit in @drivers[Int(Driver.dan)].visits {
+    if visit.is_from_this_link and visit.dispute is :waiting | :decided(:upheld) {
+      visit.dispute = :uncontested
+      visit.set_aside += 1
+      @waiting.retain(it => it != (:dan, i + 1))
+      @decided.retain(it => it != (:dan, i + 1))
+    }
+
+    visit.is_from_this_link = false
   }
 }
 
@@ -248,7 +303,7 @@ fn expect_marks(person: Person) {
     expect visit.fault is some(fault) and fault.name == mark.fault and fault.points == mark.points
     expect mark.fate == modeled_fate(person.visits, mark.visit)
     expect visit.dispute == match mark.contest {
-      none => :uncontested
+      none => if mark.cancellation is none { :uncontested } else { :canceled_outright }
       some(contest) => if contest.verdict is some(verdict) { :decided(verdict) } else { :waiting }
     }
   }
@@ -301,6 +356,7 @@ fn Site.expect_queue(self) {
   for i, case in queue.decided {
     (driver, number) = @decided[@decided.size - 1 - i]
     expect case.driver == driver.name and case.visit == number
-    expect @drivers[Int(driver)].visits[number - 1].dispute == :decided(case.verdict)
+    expect @drivers[Int(driver)].visits[number - 1].dispute
+      == if case.was_contested { :decided(case.verdict) } else { :canceled_outright }
   }
 }

@@ -4,11 +4,12 @@ import ./policy { Fault, Handling, Policy }
 import ./records { Fate, Progress, Summary, modeled_marks, modeled_points, then_clean }
 import ./rows { Verdict }
 
-pub type Dispute = uncontested | waiting | decided(Verdict)
+pub type Dispute = uncontested | waiting | decided(Verdict) | canceled_outright
 
-pub data ModelVisit { at: Moment, clerk: Text, fault: Fault?, dispute: Dispute = :uncontested }
+// `is_from_this_link` says that its contest came through the record's present sign-in.
+pub data ModelVisit { at: Moment, clerk: Text, fault: Fault?, dispute: Dispute = :uncontested, is_from_this_link: Bool = false, set_aside: Int = 0 }
 
-pub fn ModelVisit.is_canceled(self) -> Bool { @dispute == :decided(:canceled) }
+pub fn ModelVisit.is_canceled(self) -> Bool { @dispute is :decided(:canceled) | :canceled_outright }
 
 // The points of each visit, with 0 for one that counts as clean.
 pub fn worths(visits: [ModelVisit]) -> List<Int> {
