@@ -130,6 +130,7 @@
 .said small { color: var(--muted-foreground) }
 .case form { max-width: none }
 .outcomes { display: grid; grid-template-columns: 1fr 1fr; gap: .75rem }
+dialog .outcomes { grid-template-columns: repeat(auto-fit, minmax(11.5rem, 1fr)) }
 .outcome { display: grid; align-content: start; gap: .25rem; padding: .6rem .8rem; border: 1px solid var(--border); border-radius: var(--radius) }
 .outcome > * { margin: 0 }
 .outcome small { color: var(--muted-foreground) }

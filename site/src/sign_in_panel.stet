@@ -99,7 +99,7 @@ view HolderDialog(shown: ShownSignIn, on.choose: Holder, on.close) {
           "This record was once your own. If the sign-in is someone else's, ask another manager to remove it."
         </p>
       }
-      <footer><button class="ghost" on.click={on.close()}>"Keep the sign-in"</button></footer>
+      <button class="ghost" on.click={on.close()}>"Keep the sign-in"</button>
     </div>
   </dialog.Dialog>
 }
