@@ -107,14 +107,11 @@ pub fn unlink_refusal(user_id: Str, rank: Int, account: Member) -> Str? {
   "That sign-in is in use, so only the site manager can remove it."
 }
 
-// Returns why this user can't set contests aside on the record, or none if they can.
-pub fn set_aside_refusal(db: State, user_id: Str, rank: Int, driver_id: Str) -> Str? {
-  if not roles.is_manager(rank) { return "Only the site manager can do that." }
-  if was_ever_own(db, user_id, driver_id) {
-    return "You can't set contests aside on your own record. Ask another manager."
+pub fn check_may_set_aside(db: State, tx: Tx, driver_id: Str) {
+  check_manager(tx.role)
+  if was_ever_own(db, tx.user_id, driver_id) {
+    fail calls.forbidden("You can't set contests aside on your own record. Ask another manager.")
   }
-
-  none
 }
 
 pub fn check_may_manage(tx: Tx, account_id: Str) {

@@ -9,10 +9,20 @@ import ./notices
 import ./records
 import ./records { Summary }
 import ./rows { Cancellation, ShortReason }
+import ./saved_record
 import ./state { State }
 
 // The standing that canceling this visit's mark would give, or none if it has no mark.
 export query preview(staff: Staff, db: State, driver_id: Text, visit: Int) -> Summary? {
+  claim if succeeds and saved_record.is_in_order(db) {
+    history = saved_record.history(db, driver_id)
+    match result {
+      none => saved_record.visit(db, driver_id, visit)?.mark is none
+      some(summary) => 1 <= visit <= history.size
+        and records.sums_up(summary, db.policy, history.with_item_at(visit - 1, :canceled))
+    }
+  }
+
   access.check_manager(staff.role)
   record = access.open_record(db, User.of_staff(staff), driver_id)
   if record.visit(db, visit)?.mark is none { return none }
@@ -33,6 +43,25 @@ export mutation cancel(
   seen: Seen<ChosenMark>,
   reason: ShortReason,
 ) {
+  spec id = seen.value.driver_id
+  spec number = seen.value.visit
+
+  // It changes that one mark, which wasn't canceled before.
+  claim if succeeds and saved_record.is_in_order(old db) {
+    before = saved_record.history(old db, id)
+    after = if 1 <= number <= before.size {
+      before.with_item_at(number - 1, :canceled)
+    } else {
+      before
+    }
+
+    saved_record.outcome(old db, id, number) is :marked(_)
+      and saved_record.outcome(db, id, number) is :canceled
+      and saved_record.only_changes(old db, db, id, after)
+  }
+
+  claim db.policy == old db.policy
+
   ChosenMark { driver_id, visit, .. } = seen.value
   access.check_may_cancel(db, tx, driver_id)
   record = access.open_record(db, User.of_staff(staff), driver_id)

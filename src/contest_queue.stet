@@ -54,6 +54,14 @@ export query get(staff: Staff, db: State) -> Queue {
   access.check_manager(staff.role)
   user = User.of_staff(staff)
   waiting = db.contests.all_by(it => it.waiting).keys()
+
+  // The index has every contest that's waiting.
+  prove every key: VisitKey {
+    if saved_record.contest_at(db, key) is some(contest) and contest.decision is none {
+      waiting.has(key)
+    }
+  }
+
   Queue {
     waiting: waiting.map(key => waiting_case(db, user, key)),
     decided: latest_decisions(db, user),
@@ -69,6 +77,8 @@ spec fn previews_each_verdict(case: Case, db: State) -> Bool {
   history = saved_record.history(db, case.driver_id)
   if saved_record.is_in_order(db) {
     history.get(case.mark.visit - 1) is some(:marked(_) | :canceled)
+      and case.contest.driver_id == case.driver_id
+      and case.contest.visit == case.mark.visit
       and records.sums_up(case.if_upheld, db.policy, history)
       and records.sums_up(
         case.if_canceled,

@@ -3,12 +3,14 @@
 import calls { Seen }
 import server/backend { Staff, Tx, User }
 import server/private_rows { Private }
+import ./cancellations
+import ./cancellations { ChosenMark }
 import ./contest_queue
 import ./contests
 import ./contests { SeenContest }
 import ./records
 import ./records { Summary }
-import ./rows { Note, Verdict, Visit }
+import ./rows { Note, ShortReason, Verdict, Visit }
 import ./saved_record
 import ./standing
 import ./state { State }
@@ -37,6 +39,35 @@ pub fn canceling_is_as_if_clean(
   }
 
   real == as_if
+}
+
+// So does canceling it without a contest, and that's the standing that the manager was shown.
+pub fn canceling_outright_is_as_if_clean(
+  manager: Staff,
+  edit db: State,
+  edit tx: Tx,
+  seen: Seen<ChosenMark>,
+  reason: ShortReason,
+) -> Bool {
+  claim if succeeds and saved_record.is_in_order(old db) { result }
+
+  ChosenMark { driver_id, visit, .. } = seen.value
+  imagined = with_clean_visit(copy db, driver_id, visit)
+  preview = cancellations.preview(manager, db, driver_id, visit)
+  cancellations.cancel(manager, edit db, edit tx, seen, reason)
+  shown = preview else return false
+  (real, as_if) = (summary(manager, db, driver_id), summary(manager, imagined, driver_id))
+  proof if saved_record.is_in_order(old db) {
+    prove (old db).visits.row((driver_id, visit)) is not none
+    prove saved_record.is_in_order(db)
+    spec canceled = saved_record.history(db, driver_id)
+    spec was_clean = saved_record.history(imagined, driver_id)
+    standing.only_marks_matter(canceled, was_clean)
+    records.one_summary_is_true(real, as_if, db.policy, canceled, was_clean)
+    records.one_summary_is_true(real, shown, db.policy, canceled, canceled)
+  }
+
+  real == as_if and real == shown
 }
 
 // Winning a contest never leaves a driver worse off, and losing one changes nothing.

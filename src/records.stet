@@ -63,9 +63,14 @@ export query get(user: User, db: State, driver_id: Text) -> Record {
     == (db.drivers.has(driver_id) and (user.role >= 1 or db.sign_ins.get(user.id) == driver_id))
   claim if succeeds { is_true_of(result, db, driver_id) }
 
-  // A clerk isn't sent what was written in a contest.
+  // A clerk isn't sent what was written in a contest or a cancellation.
   claim if succeeds and user.role < 5 and db.sign_ins.get(user.id) != driver_id {
-    every mark in result.marks { mark.contest?.words is none }
+    every mark in result.marks { has_no_words(mark) }
+  }
+
+  // Only a manager is sent what a stranger wrote, or was told.
+  claim if succeeds and user.role < 5 {
+    every mark in result.marks { has_nothing_of_strangers(mark) }
   }
 
   shown_record(db, user, access.open_record(db, user, driver_id))
@@ -77,6 +82,10 @@ export query mine(user: User, db: State) -> Record? {
       none => result is none
       some(driver_id) => result is some(record) and is_true_of(record, db, driver_id)
     }
+  }
+
+  claim if succeeds and user.role < 5 and result is some(record) {
+    every mark in record.marks { has_nothing_of_strangers(mark) }
   }
 
   shown_record(db, user, access.open_record(db, user, try access.own_driver_id(db, user)))
@@ -144,13 +153,15 @@ fn marks_to_ease(policy: Policy, now: Standing) -> Size {
 
 pub fn marks(db: State, record: OpenRecord, outcomes: [Outcome]) -> List<ShownMark> {
   claim lists_the_marks(result, db, record.driver_id(), outcomes)
-  claim record.shows_words or every mark in result { mark.contest?.words is none }
+  claim record.shows_words or every mark in result { has_no_words(mark) }
+  claim record.shows_strangers or every mark in result { has_nothing_of_strangers(mark) }
 
   var shown = List<ShownMark>()
   all_fates = fates(db, record, outcomes)
   for position, fate in all_fates {
     invariant every mark in shown { shows_saved_mark(mark, db, record.driver_id(), outcomes) }
-    invariant record.shows_words or every mark in shown { mark.contest?.words is none }
+    invariant record.shows_words or every mark in shown { has_no_words(mark) }
+    invariant record.shows_strangers or every mark in shown { has_nothing_of_strangers(mark) }
     invariant shown.all_distinct(mark => mark.visit)
     invariant every mark in shown {
       every left, _ in all_fates { not _rest.has(left) or mark.visit != left + 1 }

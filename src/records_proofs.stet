@@ -57,6 +57,14 @@ spec fn shows_saved_mark(shown: ShownMark, db: State, driver_id: Str, history: [
     and is_fate_of(shown.fate, shown.visit - 1, db, driver_id, history)
 }
 
+pub spec fn has_no_words(mark: ShownMark) -> Bool {
+  mark.contest?.words is none and mark.cancellation is none
+}
+
+pub spec fn has_nothing_of_strangers(mark: ShownMark) -> Bool {
+  mark.set_aside.is_empty() and mark.contest?.words?.stranger is none
+}
+
 spec fn is_fate_of(
   fate: Fate,
   position: Int,

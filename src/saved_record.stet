@@ -12,7 +12,35 @@ pub spec fn visit(db: State, driver_id: Str, number: Int) -> Visit? {
 
 pub spec fn contest(db: State, driver_id: Str, number: Int) -> Contest? {
   if not (1 <= number <= Int.max_value()) { return none }
-  (try db.contests.row((driver_id, number))).read(private_rows.read_as(driver_id))
+  contest_at(db, (driver_id, number))
+}
+
+pub spec fn contest_at(db: State, key: VisitKey) -> Contest? {
+  (try db.contests.row(key)).read(private_rows.read_as(key.0))
+}
+
+pub spec fn set_aside(db: State, key: VisitKey) -> [Contest] {
+  stored = db.set_aside.row(key) else return []
+  stored.read(private_rows.read_as(key.0)) else []
+}
+
+// Whether there's a contest here that the record's sign-in has raised since it was last linked.
+pub spec fn is_from_sign_in(db: State, key: VisitKey) -> Bool {
+  contest_at(db, key) is some(found) and is_since_last_removal(db, key.0, found)
+}
+
+pub spec fn is_since_last_removal(db: State, driver_id: Str, raised: Contest) -> Bool {
+  removals = db.removals.row(driver_id) else 0
+  if raised.sign_in is some(number) { return number == removals }
+  removals == 0 and every key: (Text, Text) {
+    if key.1 == driver_id and db.former_sign_ins.row(key) is some(removed_at) {
+      removed_at < raised.at
+    }
+  }
+}
+
+spec fn has_cancellation(db: State, driver_id: Str, number: Int) -> Bool {
+  1 <= number <= Int.max_value() and db.cancellations.row((driver_id, number)) is not none
 }
 
 pub spec fn visit_count(db: State, driver_id: Str) -> Int { db.visits.count_in(:under(driver_id)) }
@@ -20,7 +48,7 @@ pub spec fn visit_count(db: State, driver_id: Str) -> Int { db.visits.count_in(:
 pub spec fn outcome(db: State, driver_id: Str, number: Int) -> Outcome {
   mark = visit(db, driver_id, number)?.mark else return :clean
   verdict = contest(db, driver_id, number)?.decision?.verdict
-  is_canceled = verdict is some(:canceled) or db.cancellations.row((driver_id, number)) is not none
+  is_canceled = verdict is some(:canceled) or has_cancellation(db, driver_id, number)
   if is_canceled { :canceled } else { :marked(mark.fault.points) }
 }
 

@@ -9,6 +9,8 @@ import ./access
 import ./account_mail
 import ./people
 import ./roles
+import ./rows { VisitKey }
+import ./saved_record
 import ./state { database, State }
 import ./strangers
 
@@ -29,7 +31,7 @@ export query of_driver(staff: Staff, driver_id: Text) -> ShownSignIn? {
     is_disabled: member.disabled,
     may_remove,
     to_set_aside: if may_remove and not member.invited {
-      strangers.count_to_set_aside(db, staff.id, staff.role, record)
+      strangers.count_to_set_aside(db, staff.id, record)
     } else {
       none
     },
@@ -80,6 +82,31 @@ export mutation remove(
   seen: Seen<SignIn>,
   holder: Holder?,
 ) {
+  // Nobody's standing changes, whosever it was.
+  claim db.policy == old db.policy
+  claim if succeeds {
+    every id: Text {
+      saved_record.history(db, id) == saved_record.history(old db, id)
+    }
+  }
+
+  claim if holder is not some(:someone_else(_)) {
+    db.contests.contents() == (old db).contests.contents()
+  }
+
+  // No contest of a stranger's is left to stand in the driver's way, or to be shown as theirs.
+  claim if succeeds
+      and holder is some(:someone_else(_))
+      and (old db).account_of(seen.value.driver_id) is some(account)
+      and (old tx).members.get(account)?.invited == false {
+    every key: VisitKey {
+      if key.0 == seen.value.driver_id and saved_record.is_from_sign_in(old db, key) {
+        saved_record.contest_at(db, key) is not some(left)
+          or (left.is_canceled() and left.stranger is not none)
+      }
+    }
+  }
+
   driver_id = seen.value.driver_id
   account_id = db.account_of(driver_id) else return
   member = tx.members.get(account_id) else panic("a sign-in goes when its account does")

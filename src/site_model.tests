@@ -7,7 +7,14 @@ import ./rows { Verdict }
 pub type Dispute = uncontested | waiting | decided(Verdict) | canceled_outright
 
 // `is_from_this_link` says that its contest came through the record's present sign-in.
-pub data ModelVisit { at: Moment, clerk: Text, fault: Fault?, dispute: Dispute = :uncontested, is_from_this_link: Bool = false, set_aside: Int = 0 }
+pub data ModelVisit {
+  at: Moment,
+  clerk: Text,
+  fault: Fault?,
+  dispute: Dispute = :uncontested,
+  is_from_this_link: Bool = false,
+  set_aside: Int = 0,
+}
 
 pub fn ModelVisit.is_canceled(self) -> Bool { @dispute is :decided(:canceled) | :canceled_outright }
 

@@ -61,6 +61,8 @@ pub fn State.sign_in_number(self, driver_id: Str) -> Int { @removals.get(driver_
 
 // Whether the record's sign-in raised this contest, since it was last linked.
 pub fn State.came_through_sign_in(self, driver_id: Str, contest: Contest) -> Bool {
+  claim result == saved_record.is_since_last_removal(self, driver_id, contest)
+
   if contest.sign_in is some(number) { return number == @sign_in_number(driver_id) }
 
   // A record has one sign-in at a time, so one with no number did if none has been removed since.

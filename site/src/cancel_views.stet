@@ -24,6 +24,7 @@ pub view CancelDialog(record: Record, mark: ShownMark, on.close) {
     <form
       key={mark.at}
       on.submit={
+        // allow(unchecked-edit): no refresh changes `mark`.
         await Server.cancellations.cancel(Seen.of(@chosen), form)
         toasts.show("The mark has been canceled.", kind: :success)
         await on.close()

@@ -80,6 +80,7 @@ view DecisionForm(case: Case) {
       accept: "{verb} it",
       decline: "Go back",
     ) {
+      // allow(unchecked-edit): a card is keyed by its contest, so no refresh changes that.
       await Server.contests.decide(Seen.of(case.contest), verdict, reply)
       toasts.show("The mark has been {verdict.name}.", kind: :success)
     }
