@@ -224,6 +224,29 @@ test "only a manager sets contests aside, and not on a record that was their own
   })
 }
 
+test "a manager is stopped if there's another contest by the time they confirm" with test_tabs {
+  play(() => {
+    manager = as_manager()
+    (stranger, id) = new_driver(manager, "dan")
+    rate(manager, id, "34")
+    contest(stranger, 1)
+    office = manager.open_tab("/drivers/{id}")
+    office.click("Remove")
+    office.click("Someone else's")
+    contest(stranger, 2)
+    wait(5s)
+    expect office.has_text(css("dialog"), "1 contest will be set aside.")
+    office.click("Remove it")
+    expect office.has_text(css("body"), "The number of contests to set aside has changed.")
+    expect manager.send(Server.contest_queue.waiting_count()) == 2
+
+    office.click("Remove")
+    office.click("Someone else's")
+    office.click("Remove it")
+    expect manager.send(Server.contest_queue.waiting_count()) == 0
+  })
+}
+
 test "a contest that's raised just as its sign-in is removed is never set aside unannounced" {
   play(() => {
     manager = as_manager()
