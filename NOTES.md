@@ -51,6 +51,7 @@ None.
 - It takes one manager to appoint, demote or disable another.
 - A driver's address needs no approval. Whoever has the sign-in reads the record, with the driver's earlier contests.
 - A manager is told how many contests will be set aside, and is stopped if that number changes before they confirm. Those contests leave the queue and the latest decisions.
+- A manager who was once linked to a record can remove its sign-in as someone else's only if it has raised no contest. A manager who drives reads a stranger's contests on their own record, as any manager does.
 - If a mark was canceled on someone else's contest, the driver sees that it was contested and canceled, but not the words or the reply.
 - A new driver needs no approval, so that no truck has to wait. A record under a slightly different name starts clean, and two records can't be merged.
 - A record follows the person, so two drivers may share a plate. Two may not share both a name and a haulier, however those are spaced or capitalized. If an earlier release let two in, the next edit of either has to tell them apart.

@@ -4,9 +4,9 @@ A quarry's ratings of the truck drivers who visit it. Every five clean visits er
 
 - **Clerks** find the driver on the scale by plate or name, and are told to load as usual, give a warning or supervise the loading. They rate the visit with one press, or mark a fault, and can take back a slip.
 - **Drivers** see their own record on their phone, with how many clean visits will erase each mark. They can contest each mark once.
-- **The site manager** sees what upholding or canceling a contested mark would do, and decides. They also set the faults, their points and the two limits, and invite the staff.
+- **The site manager** sees what upholding or canceling a contested mark would do, and decides. From a driver's record, they can cancel a mark without a contest, or remove a sign-in that was someone else's, which sets its contests aside. They also set the faults, their points and the two limits, and invite the staff.
 
-[NOTES.md](NOTES.md) has the rules, and the questions that the brief left open.
+[NOTES.md](NOTES.md) has the rules.
 
 ## Starting it
 
@@ -28,44 +28,50 @@ For whatever is saved (src/saved_record.stet says what the rows mean, and the cl
 - A record is worked out from that driver's saved visits, in order, each with its own verdict. So are the points and handling in the list of drivers, which leaves nobody out.
 - A record lists each mark once, as remaining, canceled, or worked off on the day of the visit that erased it. The clean visits that it says are still needed are exactly enough.
 - Each line of the history has its saved visit's time and fault, and the points that were left after it.
-- An accepted rating adds that one visit, with its points, to the history, a take-back drops the last, and a decision changes at most that one mark. None of them touches another driver's history, and raising a contest changes nobody's.
+- An accepted rating adds that one visit, with its points, to the history, a take-back drops the last, and a decision or a cancellation changes at most that one mark. None of them touches another driver's history, and raising a contest or removing a sign-in changes nobody's.
 - Every waiting contest is in the manager's queue.
+- Removing a sign-in as someone else's sets aside every waiting or upheld contest that it has raised since it was last linked. Removing it as the driver's own touches no contest.
 
 For the real calls, one after another (src/promises.stet):
-- Canceling a mark gives the points, handling and visits still needed of a site where that visit had been clean.
+- Canceling a mark, with a contest or without, gives the points, handling and visits still needed of a site where that visit had been clean.
 - Winning a contest never gives more points or a stricter handling, and losing one leaves the standing as it was.
 - What the manager is shown under "If upheld" and "If canceled" is what that verdict gives, if nothing else changes in between.
 
 For every mutation (src/rules.stet):
 - Only staff add a visit, under their own account, at the current time, and clean or with a listed fault.
-- A visit is never edited. Only its clerk can remove it, within ten minutes, while it's the driver's latest and uncontested.
-- Only the driver contests a mark, and only once. All that can then happen to the contest is one decision, by a manager.
-- Nobody rates a visit, decides a contest or edits the details on a record that is or was linked to their account. Every link that's removed is remembered.
+- A visit is never edited. Only its clerk can remove it, within ten minutes, while it's the driver's latest and has never been contested or canceled.
+- Only the record's sign-in contests a mark, and a mark has at most one contest that hasn't been set aside. A contest gets one decision at most, by a manager.
+- Only a manager sets a contest aside, and only one that came through the sign-in that they're removing and isn't canceled. It's kept whole, with their account and the time, and never changes again.
+- Only a manager cancels a mark without a contest, under their own account, at the current time, and only if it has no contest but those set aside. That's never undone, and the mark isn't contested afterward.
+- Nobody rates a visit, decides a contest, sets one aside, cancels a mark or edits the details on a record that is or was linked to their account. Every link that's removed is remembered.
 - Only staff link a sign-in to a record or remove one, and never their own. Only a manager links an account that exists, or removes a sign-in that's in use. The rule knows an account that exists by its having a name, and that each is given one is only tested.
 - Only a manager renames an account, and never their own.
 - Only a manager changes the faults and limits. Only staff add or edit a driver, and none is removed.
 
-Apart from those rules and the store's indexes, one function gives the only way to look inside a saved visit or contest (src/access.stet). It is proved to open a record just for staff and that record's own driver. A driver is given a visit without its clerk, and a clerk is given a contest without its words.
+Apart from those rules and the store's indexes, one function gives the only way to look inside a saved visit, contest or cancellation (src/access.stet). It is proved to open a record just for staff and that record's own driver. A driver is given a visit without its clerk, and a clerk is given a contest without its words, and nothing of a cancellation. Only a manager is given a contest once it has been found to be someone else's.
 
 The proofs take the store's word for what its tables do, and sign-in's for who is calling. They end at what an export returns, and say nothing of a call that panics.
 
 ## What's checked as it runs
-- That each driver's visits are numbered with no gaps, and that every contest has its visit. The proofs about saved rows rest on this. It's checked on every change and when a new release starts, and those checks are proved to be enough.
+- That each driver's visits are numbered with no gaps, and that every contest and cancellation has its visit. The proofs about saved rows rest on this. It's checked on every change and when a new release starts, and those checks are proved to be enough.
 - That a withdrawn invitation's account is really gone, which the rule on removing a sign-in rests on.
+- That a record's sign-in keeps its number until it's removed, which is how a contest is known to have come through it.
 - That a driver has one sign-in at most, that no driver is given another's name and haulier, and that only staff set someone else's name.
 
 ## What's only tested
-- That the rightful person's rating, take-back, contest, decision or link is accepted, and that a rating from an out-of-date screen is stopped.
+- That the rightful person's rating, take-back, contest, decision, cancellation, link or removal is accepted, and that a rating, decision or cancellation from an out-of-date screen is stopped.
+- That a manager has to say whose a sign-in was, and is told the right number of contests. That they're then shown those contests with the right address, and that a cancellation is saved and shown with the reason that they gave.
 - That a mark is saved with the fault and note that the clerk chose, and that the right driver's, clerk's or manager's name is shown beside the proved figures.
-- Which lines are on each page of the history and how they're worded, how a mark's contest is said to stand, and the order of the queue. Generated runs compare those, and the proved figures, with a plain model (src/generated_runs.tests). They have three drivers, contests that wait, changing faults and limits, and restarts.
-- That no reply at all tells a driver anything of another's record or which clerk rated them, or tells a clerk what was written in a contest. Drivers' names and plates aren't behind that one function.
+- Which lines are on each page of the history and how they're worded, how a mark's contest is said to stand, and the order of the queue. Generated runs compare those, and the proved figures, with a plain model (src/generated_runs.tests). They have three drivers, contests that wait or are set aside, marks that are canceled without one, changing faults and limits, and restarts. Others pass one record from sign-in to sign-in (src/strangers.tests).
+- That no reply at all tells a driver anything of another's record or which clerk rated them, or tells a clerk what was written in a contest or a cancellation, or tells either what someone else wrote in the driver's place. Drivers' names and plates aren't behind that one function.
 - The strip of latest visits, the lists of latest ratings and decisions, what makes a list of faults valid, and which names count as the same.
 - Accounts and who may change a role, mail, and everything that the page shows.
 
 ## What to know before relying on it
-- A clerk types the address that a driver's sign-in goes to, so a dishonest one could take the place of a driver who hasn't signed in yet. The address is shown on the record, and a manager can remove it, but any contests that it used are gone.
+- A clerk types the address that a driver's sign-in goes to, so a dishonest one could take the place of a driver who hasn't signed in yet. The address is shown on the record, and a manager can remove it and set its contests aside. That has to be said as it's removed, and can't be changed afterward.
+- A contest that was saved before sign-ins were numbered is put down to the present sign-in if it's later than the record's last remembered removal. So one from a sign-in that was removed before removals were remembered would be set aside with the rest.
 - The app knows people by their accounts. It can't tell that a manager also drives under a second address, or had a sign-in removed before removals were remembered.
-- Any manager can demote or disable any other.
+- Any manager can appoint, demote or disable any other.
 - A standing is worked out afresh from the visits each time. With 400 drivers and about 98,000 visits, the list of every driver took 20 ms, and the server used 70 MB. The manager's queue does that for every waiting contest. It took 0.2 s with 270 waiting from a driver who had 5,000 visits, and over 4 s with 1,500 from two such drivers.
 
 ## The code
