@@ -30,7 +30,7 @@ For whatever is saved (src/saved_record.stet says what the rows mean, and the cl
 - Each line of the history has its saved visit's time and fault, and the points that were left after it.
 - An accepted rating adds that one visit, with its points, to the history, a take-back drops the last, and a decision or a cancellation changes at most that one mark. None of them touches another driver's history, and raising a contest or removing a sign-in changes nobody's.
 - Every waiting contest is in the manager's queue.
-- Removing a sign-in as someone else's sets aside every waiting or upheld contest that it has raised since it was last linked. Removing it as the driver's own touches no contest.
+- Removing a sign-in that's in use as someone else's sets aside every waiting or upheld contest that it has raised since it was last linked. Removing it as the driver's own touches no contest.
 
 For the real calls, one after another (src/promises.stet):
 - Canceling a mark, with a contest or without, gives the points, handling and visits still needed of a site where that visit had been clean.
