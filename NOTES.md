@@ -13,27 +13,37 @@ None.
 - Winning a contest never leaves a driver worse off, and losing one changes nothing.
 - A driver's points are those of their remaining marks. The points alone decide whether they need a warning or a supervised loading.
 
+### Arrivals
+- A driver is on site at most once. Every arrival is exactly one of on site, closed unrated, or rated as one visit, and no visit has two arrivals.
+- Booking in and closing unrated change nobody's standing.
+- An arrival says what the driver's record called for at that moment, with the warning confirmed or the supervisor named. It also keeps the time, who booked it, the points and today's plate. No later cancellation or change of limits rewrites that.
+- Rating a driver who's on site ends the arrival, whoever rates it, and taking that rating back puts them on site under it again. Nothing is rated or closed by itself.
+- Closing an arrival unrated takes a reason of up to 500 characters. It's final, and is no visit.
+- A visit that's rated without an arrival keeps whether a warning or supervision was due just before it. One that was saved before there were arrivals says nothing of that.
+
 ### Who may see what
 - A driver sees their own record, and nothing of anyone else's. The app doesn't tell them which clerk rated them.
 - Clerks and managers see every driver's visits and standing.
 - What a driver writes in a contest, and the manager's reply, are seen only by that driver and the managers. A clerk sees how the contest stands.
 - A contest that came through someone else's sign-in is read only by managers, with its address, any reply, and who removed that sign-in and when. If it's set aside, the driver and clerks see a mark that hasn't been contested.
 - That a mark was canceled without a contest, and by whom, when and why, is told only to its driver and the managers. A clerk sees that it was canceled.
+- A driver sees their own arrivals, with times, plate and handling. They aren't told who booked, supervised or closed one, or the reason. Staff see all of that, on any record, as they see who rated a visit.
+- Only staff see who's on site, and only managers see the log.
 - Someone who isn't signed in sees nothing.
 
 ### Who may do what
-- Only clerks and managers add drivers, correct their details, give them a sign-in and rate their visits. A driver is never removed.
+- Only clerks and managers add drivers, correct their details, give them a sign-in, book them in, close their arrivals and rate their visits. A driver is never removed.
 - A sign-in belongs to one driver at most, and a driver has one at most.
 - A clerk can invite a new address for a driver, and remove an invitation that hasn't been accepted. Only a manager can link an account that already exists, or remove a sign-in that's in use. Nobody does either for their own account.
 - Only a manager gives an account a role, disables it or enables it. Removing a disabled account from a record leaves it disabled.
 - A visit is rated in the name of whoever rated it, at the time that they did, as clean or with one fault from the site's list.
-- A visit is never rewritten. The clerk who rated it can take it back within ten minutes, if it's the driver's latest and has never been contested or canceled.
+- A visit is never rewritten. The clerk who rated it can take it back within ten minutes, if it's the driver's latest, has never been contested or canceled, and the driver hasn't been booked in since.
 - Only the driver's sign-in can contest their mark, and a mark has at most one contest that hasn't been set aside. A contest is never withdrawn or reworded.
 - Only a manager decides a contest, and the decision is final unless the contest is set aside.
 - A manager who removes a sign-in that's in use says whether it was the driver's own or someone else's. If it was someone else's, each waiting or upheld contest that it has raised since it was last linked to that record is set aside. No other contest ever is, so a canceled mark stays canceled.
 - A contest that's set aside can't be decided, and the driver can contest its mark once. Setting contests aside changes nobody's standing, and loses nothing that was written.
 - Only a manager cancels a mark without a contest, and gives a reason of up to 500 characters. The mark may be remaining or worked off, but can't be canceled already, or have a contest that hasn't been set aside. It's final, so the mark can't then be contested.
-- Nobody rates a visit, decides a contest, cancels a mark, sets contests aside or edits the details on their own record. That covers every record that their account has ever been linked to, even by mistake.
+- Nobody books in, closes an arrival, rates a visit, decides a contest, cancels a mark, sets contests aside or edits the details on their own record. That covers every record that their account has ever been linked to, even by mistake.
 - Only a manager changes the name that someone's ratings and decisions are shown under, and never their own.
 - Only a manager changes the list of faults, their points and the two limits.
 
@@ -42,7 +52,12 @@ None.
 - A fault is worth 1 to 20 points, and the list has 1 to 30 of them. The warning's limit is below the other.
 - A mark keeps the name and points that it was given with. New limits apply to every driver at once.
 - A visit has one fault at most, so the clerk marks the worst and can put the rest in the note. The driver reads that note.
-- If someone else has rated a driver since the clerk's screen showed them, the clerk is stopped once, so that one visit isn't counted twice.
+- Today's plate starts as the usual one, and changing it leaves the record's alone. A supervisor's name has up to 100 characters.
+- If the handling has changed since the clerk's screen showed it, a booking is stopped. If only the points have, it's saved with the new ones.
+- The Scale screen lists who's on site, earliest first, and its search finds today's plate for as long as they are. An arrival is overdue once it has been on site for more than two hours, and stops being so when it ends.
+- If a driver has been rated, has arrived or has left since the clerk's screen showed them, a rating or a closing is stopped once, so that one visit isn't counted twice. A rating that has been taken back again doesn't count.
+- The log has every arrival, and every rating without one since there have been arrivals. It's newest first, by when the driver was booked in or else rated. Its exceptions are the arrivals that are overdue or were closed unrated, and the ratings without one when a warning or supervision was due.
+- Staff also see in a driver's history that a visit wasn't booked in when a warning or supervision was due. The driver doesn't.
 - A rating is taken back from the ten latest on the Scale screen, and leaves no trace on the record.
 - A mark can be contested after it has been worked off, with no deadline. Canceling it frees the clean visits that went to it for later marks.
 - A manager who upholds a mark has to say why.
