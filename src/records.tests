@@ -21,7 +21,7 @@ test "a record shows the standing, and what has become of each mark" with test_t
     tab = cy.open_tab("/drivers/{dan}")
     expect tab.texts(css(".banner h2, .banner p")) == [
       "Supervise the loading",
-      "8 more clean visits will end supervision. 13 more clean visits will clear the record.",
+      "8 more clean visits will end supervision, and 13 in all will clear the record.",
       "7 points",
     ]
     expect tab.texts(css(".remaining h3"))
@@ -64,7 +64,7 @@ test "a warned driver is told when the warnings end, and when each mark was give
     rate(cy, id, ".1")
     cab = dan.open_tab("/record")
     expect cab.is_visible(
-      "4 more clean visits will end the warnings. 9 more clean visits will clear the record."
+      "4 more clean visits will end the warnings, and 9 in all will clear the record."
     )
     expect cab.texts(css(".mark hgroup p"))
       == ["Visit 1 · Mar 1, 2027, 9:00 AM", "Visit 3 · Mar 2, 2027, 10:00 AM"]

@@ -177,6 +177,23 @@ test "a clerk adds a newcomer, marks a fault, and is told to warn them next time
   })
 }
 
+test "the clerk is told how long ago the last visit was rated" with test_tabs {
+  play(() => {
+    cy = new_clerk("cy")
+    dan = add_driver(cy, "Dan")
+    rate(cy, dan, ".")
+    tab = cy.open_tab("/scale/{dan}")
+    wait(58s)
+    expect tab.texts(css(".last-rated")) == ["Their last visit was rated less than a minute ago."]
+    wait(3s)
+    expect tab.texts(css(".last-rated")) == ["Their last visit was rated 1 minute ago."]
+
+    rate(cy, dan, ".")
+    wait(5s)
+    expect tab.has_text(css(".last-rated"), "less than a minute ago")
+  })
+}
+
 test "the search has the latest visitor first, and matches a name or a plate" with test_tabs {
   play(() => {
     cy = new_clerk("cy")

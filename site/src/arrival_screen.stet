@@ -75,9 +75,7 @@ view RatingButtons(record: Record, faults: [Fault]) {
         </button>
       }
     </div>
-    if record.last_visit is some(at) {
-      <p class="muted">"Their last visit was rated " <RelativeTime at={at} is_past={true}/>"."</p>
-    }
+    if record.last_visit is some(at) { <LastRated key={at} at={at}/> }
   </section>
   if @chosen is some(fault) {
     <dialog.Dialog aria-label="Mark a fault" on.close={@chosen = none}>
@@ -107,4 +105,22 @@ view RatingButtons(record: Record, faults: [Fault]) {
       </form>
     </dialog.Dialog>
   }
+}
+
+// For its first minute RelativeTime says "now", which doesn't fit this sentence.
+view LastRated(at: Moment) {
+  var is_fresh = Clock.now() < at + 1m
+
+  task grow_old {
+    run while @is_fresh
+
+    await sleep(at + 1m - Clock.now())
+    @is_fresh = false
+  }
+
+  <p class="muted last-rated">
+    "Their last visit was rated "
+    if @is_fresh { "less than a minute ago" } else { <RelativeTime at={at} is_past={true}/> }
+    "."
+  </p>
 }

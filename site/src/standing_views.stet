@@ -31,13 +31,13 @@ table headline(handling: Handling, is_own: Bool) -> Str {
 fn way_back(summary: Summary) -> Text {
   if summary.points == 0 { return "No marks to work off." }
 
-  to_clear = "{more_visits(summary.visits_to_clear)} will clear the record."
   if summary.handling is :normal or summary.visits_to_ease == summary.visits_to_clear {
-    return to_clear
+    return "{more_visits(summary.visits_to_clear)} will clear the record."
   }
 
   ending = if summary.handling is :warning { "the warnings" } else { "supervision" }
-  "{more_visits(summary.visits_to_ease)} will end {ending}. {to_clear}"
+  to_ease = "{more_visits(summary.visits_to_ease)} will end {ending}"
+  "{to_ease}, and {summary.visits_to_clear} in all will clear the record."
 }
 
 pub fn more_visits(count: Int) -> Text { count.with_noun("more clean visit", "more clean visits") }
