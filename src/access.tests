@@ -11,7 +11,7 @@ import ./history
 import ./main { play }
 import ./people { invited, new_clerk }
 import ./policy
-import ./scale { arrival, fault_worth, rate }
+import ./scale { seen_driver, fault_worth, rate }
 import ./sign_ins { new_driver, new_sign_in }
 import ./site_rules
 import ./strangers { removing_stranger }
@@ -39,7 +39,7 @@ test "only a manager can tell what a clerk's email address is" with scenarios {
     )
 
     marking =
-      Server.scale.mark_fault(arrival(manager, add_driver(manager, "Dan")), fault_worth(3), "")
+      Server.scale.mark_fault(seen_driver(manager, add_driver(manager, "Dan")), fault_worth(3), "")
     try_staff_calls([copy bo, anonymous()], marking)
   })
 }
@@ -50,7 +50,7 @@ test "a driver can't tell that another has been marked, or has contested it" wit
     cy = new_clerk("cy")
     ((dan, dan_id), (eve, eve_id)) = (new_driver(cy, "dan"), new_driver(cy, "eve"))
     rate(cy, eve_id, "2")
-    marking = Server.scale.mark_fault(arrival(cy, dan_id), fault_worth(3), "Sheet rolled up")
+    marking = Server.scale.mark_fault(seen_driver(cy, dan_id), fault_worth(3), "Sheet rolled up")
     _ = worlds.secretly(owner: dan, outsiders: [eve, anonymous()], () => {
       cy.send(marking)
       dan.post_call(contesting(dan, 1, "It was empty."))
@@ -77,13 +77,13 @@ test "a driver can't tell which clerk rated them" with scenarios {
     contest(dan, 2)
     rule_on(manager, id, 1, :canceled)
     _ = dan.post_call(Server.history.page(id, Query {}))
-    try_staff_calls([copy dan], Server.scale.mark_fault(arrival(cy, id), fault_worth(3), ""))
+    try_staff_calls([copy dan], Server.scale.mark_fault(seen_driver(cy, id), fault_worth(3), ""))
   })
 }
 
 fn rate_four_visits(clerk: TestClient, driver_id: Str) -> Reply {
   rate(clerk, driver_id, "342")
-  clerk.post_call(Server.scale.rate_clean(arrival(clerk, driver_id)))
+  clerk.post_call(Server.scale.rate_clean(seen_driver(clerk, driver_id)))
 }
 
 test "a clerk can't tell what a driver and the manager wrote in a contest" with scenarios {
@@ -98,7 +98,7 @@ test "a clerk can't tell what a driver and the manager wrote in a contest" with 
       () => argue(dan, manager, id, "The clerk was rude."),
       () => argue(dan, manager, id, "The truck was empty."),
     )
-    try_staff_calls([copy cy], Server.scale.mark_fault(arrival(cy, id), fault_worth(3), ""))
+    try_staff_calls([copy cy], Server.scale.mark_fault(seen_driver(cy, id), fault_worth(3), ""))
   })
 }
 
@@ -119,7 +119,7 @@ test "a clerk can't tell who canceled a mark without a contest, or why" with sce
       () => manager.post_call(canceling(manager, id, 1, "The clerk lied.")),
       () => max.post_call(canceling(max, id, 1, "Wrong driver")),
     )
-    try_staff_calls([copy cy], Server.scale.mark_fault(arrival(cy, id), fault_worth(3), ""))
+    try_staff_calls([copy cy], Server.scale.mark_fault(seen_driver(cy, id), fault_worth(3), ""))
   })
 }
 
@@ -140,7 +140,7 @@ test "neither the driver nor a clerk can tell what a stranger wrote, or was told
     manager.send(Server.sign_ins.give(id, "dan@example.com"))
     try_staff_calls(
       [copy dan, copy cy],
-      Server.scale.mark_fault(arrival(cy, id), fault_worth(3), ""),
+      Server.scale.mark_fault(seen_driver(cy, id), fault_worth(3), ""),
     )
   })
 }

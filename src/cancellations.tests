@@ -8,7 +8,7 @@ import ./main { play }
 import ./people { id_of, invited, new_clerk }
 import ./policy
 import ./ratings { taking_back }
-import ./scale { arrival, rate }
+import ./scale { seen_driver, rate }
 import ./sign_ins { new_driver, new_sign_in, removal }
 import ./strangers { remove_stranger }
 import ./contest_queue
@@ -82,13 +82,13 @@ test "a manager whose mark is replaced while they type is told, and can cancel t
     (manager, cy) = (as_manager(), new_clerk("cy"))
     id = add_driver(cy, "Dan")
     faults = policy.usual().faults
-    cy.send(Server.scale.mark_fault(arrival(cy, id), faults[4], ""))
+    cy.send(Server.scale.mark_fault(seen_driver(cy, id), faults[4], ""))
     office = manager.open_tab("/drivers/{id}")
     office.click("Cancel the mark from visit 1")
     office.type("Why is it being canceled?", "The scale was off.")
     cy.send(taking_back(cy))
     wait(each(0s, 5s))
-    cy.send(Server.scale.mark_fault(arrival(cy, id), faults[2], ""))
+    cy.send(Server.scale.mark_fault(seen_driver(cy, id), faults[2], ""))
     wait(5s)
     expect office.is_visible("Cancel “Overloaded”")
     office.click("Cancel the mark")

@@ -17,7 +17,7 @@ import ./policy { Fault, Policy }
 import ./ratings { Rating }
 import ./records { modeled_points }
 import ./rows { Verdict }
-import ./scale { Arrival }
+import ./scale { SeenDriver }
 import ./sign_ins { new_driver, removal }
 import ./site_model { ModelVisit, modeled_effect, modeled_fate, modeled_summary, worths }
 import ./site_rules { change_policy }
@@ -172,7 +172,7 @@ fn Site.apply(edit self, event: Event) {
 
 fn Site.rate(edit self, worker: Worker, driver: Driver, fault: Fault?) {
   edit person = @drivers[Int(driver)]
-  seen = Seen.of(Arrival {
+  seen = Seen.of(SeenDriver {
     driver_id: person.id,
     visit_count: person.visits.size,
     last_visit: person.visits.last()?.at,

@@ -14,9 +14,9 @@ import ./state { State }
 
 // A driver as the clerk saw them, which keeps two clerks from both rating the same visit. The count
 // alone would miss a visit that was taken back and rated again.
-pub data Arrival { key driver_id: Text, visit_count: Int, last_visit: Moment? }
+pub data SeenDriver { key driver_id: Text, visit_count: Int, last_visit: Moment? }
 
-export mutation rate_clean(staff: Staff, edit db: State, edit tx: Tx, seen: Seen<Arrival>) {
+export mutation rate_clean(staff: Staff, edit db: State, edit tx: Tx, seen: Seen<SeenDriver>) {
   claim if succeeds { adds_just(old db, db, seen.value.driver_id, :clean) }
 
   add_visit(staff, edit db, tx, seen, none)
@@ -27,7 +27,7 @@ export mutation mark_fault(
   staff: Staff,
   edit db: State,
   edit tx: Tx,
-  seen: Seen<Arrival>,
+  seen: Seen<SeenDriver>,
   fault: Fault,
   note: Note,
 ) {
@@ -50,7 +50,7 @@ spec fn adds_just(before: State, after: State, driver_id: Str, outcome: Outcome)
   }
 }
 
-fn add_visit(staff: Staff, edit db: State, tx: Tx, seen: Seen<Arrival>, mark: Mark?) {
+fn add_visit(staff: Staff, edit db: State, tx: Tx, seen: Seen<SeenDriver>, mark: Mark?) {
   spec outcome = if mark is some(given) { Outcome.marked(given.fault.points) } else { :clean }
   claim if succeeds { adds_just(old db, db, seen.value.driver_id, outcome) }
 
@@ -59,7 +59,7 @@ fn add_visit(staff: Staff, edit db: State, tx: Tx, seen: Seen<Arrival>, mark: Ma
   visit_count = record.visit_count(db)
   access.check_may_rate(db, tx, driver_id)
   seen.check_unchanged(
-    Arrival { driver_id, visit_count, last_visit: record.visit(db, visit_count)?.at },
+    SeenDriver { driver_id, visit_count, last_visit: record.visit(db, visit_count)?.at },
     message: "Someone else has just rated this driver. Check that this is a different visit.",
   )
 

@@ -11,9 +11,9 @@ import ./site_rules { change_policy }
 
 with scenarios
 
-pub fn arrival(clerk: TestClient, driver_id: Str) -> Seen<Arrival> {
+pub fn seen_driver(clerk: TestClient, driver_id: Str) -> Seen<SeenDriver> {
   record = clerk.send(Server.records.get(driver_id))
-  Seen.of(Arrival { driver_id, visit_count: record.visit_count, last_visit: record.last_visit })
+  Seen.of(SeenDriver { driver_id, visit_count: record.visit_count, last_visit: record.last_visit })
 }
 
 // The first of the usual faults that has these points: 1 is the wheel wash, 2 is no hard hat, 3 is
@@ -25,7 +25,7 @@ pub fn fault_worth(points: Int) -> Fault {
 // Rates a visit for each letter of `history`. A dot is clean, and a digit is a fault's points.
 pub fn rate(clerk: TestClient, driver_id: Str, history: Str) {
   for letter in history.bytes {
-    seen = arrival(clerk, driver_id)
+    seen = seen_driver(clerk, driver_id)
     clerk.send(
       if letter == '.' {
         Server.scale.rate_clean(seen)
@@ -62,7 +62,7 @@ test "of three clerks who rate the same arrival at once, one succeeds" {
   play(() => {
     clerks = ["cy", "cleo", "cam"].map(name => new_clerk(name))
     dan = add_driver(clerks[0], "Dan")
-    rating = Server.scale.rate_clean(arrival(clerks[0], dan))
+    rating = Server.scale.rate_clean(seen_driver(clerks[0], dan))
     replies = tasks.map_index(clerks.size, i => clerks[i].post_call(rating))
     expect replies.count(reply => reply.status() < 300) == 1
     expect replies.count(reply => reply.contains("Someone else has just rated")) == 2
@@ -80,7 +80,7 @@ test "a rating is accepted just if the driver's visits are the ones that the cle
     (cy, cleo) = (new_clerk("cy"), new_clerk("cleo"))
     (dan, eve) = (add_driver(cy, "Dan"), add_driver(cy, "Eve"))
     rate(cleo, dan, "3.")
-    seen = arrival(cy, dan)
+    seen = seen_driver(cy, dan)
 
     // Each of Dan's visits is known here by the event that rated it.
     shown: List<Int> = [-2, -1]
@@ -128,9 +128,9 @@ test "a mark keeps its points when the list changes, and a fault from the old li
 test "only staff rate a visit, and only a listed driver's" {
   play(() => {
     (cy, (eve, _)) = (new_clerk("cy"), invited("eve", :driver))
-    seen = arrival(cy, add_driver(cy, "Dan"))
+    seen = seen_driver(cy, add_driver(cy, "Dan"))
     expect eve.send(Server.scale.rate_clean(seen)) fails e and e.kind is :forbidden
-    nobody = Seen.of(Arrival { driver_id: "nobody", visit_count: 0, last_visit: none })
+    nobody = Seen.of(SeenDriver { driver_id: "nobody", visit_count: 0, last_visit: none })
     expect cy.send(Server.scale.rate_clean(nobody)) fails e and e.kind is :not_found
   })
 }
@@ -140,7 +140,7 @@ test "a rating is saved once, even if it's sent again after the server is killed
     cy = new_clerk("cy")
     dan = add_driver(cy, "Dan")
     same_call = cy.with_header("idempotency-key", "k1")
-    marking = Server.scale.mark_fault(arrival(cy, dan), fault_worth(3), "")
+    marking = Server.scale.mark_fault(seen_driver(cy, dan), fault_worth(3), "")
     same_call.send(marking)
     kill()
     start([])

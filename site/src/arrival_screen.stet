@@ -7,7 +7,7 @@ import widgets/relative_time { RelativeTime }
 import widgets/toasts
 import ../../src/policy { Fault }
 import ../../src/records { Record }
-import ../../src/scale { Arrival }
+import ../../src/scale { SeenDriver }
 import ../../src/sign_ins
 import ../../src/site_rules
 import ./handling { points_text }
@@ -41,13 +41,13 @@ view ArrivalScreen(id: Text) at "/scale/{id}" in Shell {
 }
 
 view RatingButtons(record: Record, faults: [Fault]) {
-  live arrival = Arrival {
+  live seen = SeenDriver {
     driver_id: record.driver_id,
     visit_count: record.visit_count,
     last_visit: record.last_visit,
   }
 
-  live decision = calls.deciding_on(@arrival)
+  live decision = calls.deciding_on(@seen)
   var chosen: Fault? = none
 
   fn finish(rating: Str) {
