@@ -5,8 +5,9 @@ import server/backend { Staff, Tx, User }
 import server/members { Member }
 import server/private_rows
 import server/private_rows { Reader }
+import ./policy { Handling }
 import ./roles
-import ./rows { Cancellation, Contest, Driver, Mark, Verdict, Visit, VisitKey }
+import ./rows { Arrival, Cancellation, Contest, Driver, Mark, Verdict, Visit, VisitKey }
 import ./saved_record
 import ./standing { Outcome }
 import ./state { State }
@@ -38,6 +39,12 @@ pub fn check_may_rate(db: State, tx: Tx, driver_id: Str) {
   }
 }
 
+pub fn check_may_book(db: State, tx: Tx, driver_id: Str) {
+  if was_ever_own(db, tx.user_id, driver_id) {
+    fail calls.forbidden("You can't book yourself in. Ask another clerk.")
+  }
+}
+
 // Returns why this member of staff can't take back a rating, or none if they can. The list asks
 // this too, so the page offers only what the server would allow.
 pub fn take_back_refusal(
@@ -51,6 +58,10 @@ pub fn take_back_refusal(
   if now > visit.take_back_deadline() { return "A rating can only be taken back for ten minutes." }
   if key.1 != db.visits.count_under(key.0) {
     return "The driver has made a later visit, so this one stays."
+  }
+
+  if db.has_arrival_after(key) {
+    return "The driver has been booked in since, so this one stays."
   }
 
   if db.contests.has(key) {
@@ -137,7 +148,7 @@ pub fn open_record(db: State, user: User, driver_id: Str) -> OpenRecord {
     == (db.drivers.has(driver_id) and (user.role >= 1 or db.sign_ins.get(user.id) == driver_id))
   claim if succeeds { result.reader.owner == driver_id }
 
-  // A driver isn't told which clerk rated them.
+  // A driver isn't told which clerk rated them, or who booked them in or supervised them.
   claim if succeeds { result.shows_clerks == (user.role >= 1) }
 
   // What's written in a contest or a cancellation is for its driver and the managers.
@@ -194,6 +205,36 @@ pub fn OpenRecord.visit(self, db: State, number: Int) -> OpenVisit? {
 // `position` is the visit's place in `outcomes`.
 pub fn OpenRecord.visit_at(self, db: State, position: Size) -> OpenVisit {
   @visit(db, position + 1) else panic("a driver's visits are numbered with no gaps")
+}
+
+// A driver is given no `clerk_id` or `supervisor`.
+pub data OpenArrival {
+  at: Moment,
+  plate: Text,
+  points: Int,
+  handling: Handling,
+  clerk_id: Text?,
+  supervisor: Text?,
+}
+
+// The arrival that the visit with this number was rated under, or is to be.
+pub fn OpenRecord.arrival(self, db: State, number: Int) -> OpenArrival? {
+  stored = try db.arrivals.get((@driver_id(), number))
+  @opened(try stored.read(@reader))
+}
+
+pub fn OpenRecord.on_site(self, db: State) -> OpenArrival? { @arrival(db, @visit_count(db) + 1) }
+
+fn OpenRecord.opened(self, arrival: Arrival) -> OpenArrival {
+  Arrival { at, clerk_id, plate, points, precaution } = arrival
+  OpenArrival {
+    at,
+    plate,
+    points,
+    handling: precaution.handling(),
+    clerk_id: if @shows_clerks { clerk_id } else { none },
+    supervisor: if @shows_clerks and precaution is :supervised(name) { name } else { none },
+  }
 }
 
 // How a contest stands, which anyone who can open the record may know. `verdict` is none while it's

@@ -183,6 +183,7 @@ fn set_up_users(name: Str) -> Customer {
     people: [driver],
     staff: [copy manager, copy clerk],
     staff_only: [
+      "/_calls/arrivals/*",
       "/_calls/cancellations/*",
       "/_calls/contest_queue/*",
       "/_calls/contests/decide",

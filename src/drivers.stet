@@ -8,6 +8,7 @@ import ./access { OpenRecord }
 import ./policy { Handling }
 import ./records
 import ./records { Summary }
+import ./rows
 import ./rows { Driver, Name, Plate }
 import ./saved_record
 import ./standing
@@ -101,6 +102,6 @@ fn tidied(details: Details) -> Driver {
   Driver {
     name: Name.of(unicode.trim(details.name)) else details.name,
     haulier: Name.of(unicode.trim(details.haulier)) else details.haulier,
-    plate: Plate.of(unicode.trim(details.plate).upper_ascii()) else details.plate,
+    plate: rows.tidied_plate(details.plate),
   }
 }

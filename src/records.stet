@@ -5,6 +5,7 @@ import server/backend { User }
 import ./access
 import ./access { OpenRecord }
 import ./account
+import ./arrivals { ShownArrival }
 import ./drivers { Details }
 import ./policy { Handling, Policy }
 import ./rows { Contest, Verdict }
@@ -25,6 +26,7 @@ pub data Record {
   visit_count: Int,
   latest: List<Int>,
   last_visit: Moment?,
+  on_site: ShownArrival?,
 }
 
 // The counts are of further clean visits. `visits_to_ease` is how many bring a milder handling.
@@ -103,6 +105,7 @@ fn shown_record(db: State, user: User, record: OpenRecord) -> Record {
     visit_count: outcomes.size,
     latest: outcomes[max(0, outcomes.size - latest_count)..].map(outcome => outcome.points()),
     last_visit: record.visit(db, outcomes.size)?.at,
+    on_site: record.on_site(db).map(arrival => ShownArrival(db, arrival)),
   }
 }
 

@@ -3,6 +3,7 @@ import server/backend
 import server/http
 import ./account
 import ./account_mail
+import ./arrivals
 import ./cancellations
 import ./contest_queue
 import ./contests
@@ -28,6 +29,7 @@ pub fn config() -> http.Config {
 // A file's add_routes serves its queries and mutations.
 pub fn add(edit router: backend.Router) {
   account.add_routes(edit router)
+  arrivals.add_routes(edit router)
   cancellations.add_routes(edit router)
   contest_queue.add_routes(edit router)
   contests.add_routes(edit router)

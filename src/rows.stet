@@ -1,7 +1,8 @@
 // The rows that the server saves. A form shows the message that follows each `where`.
+import unicode
 import server/private_rows { Private }
 import server/store
-import ./policy { Fault }
+import ./policy { Fault, Handling }
 import ./spelling
 import ./standing { Outcome }
 
@@ -12,6 +13,8 @@ pub type Name = Text
 
 pub type Plate = Text
   where not it.is_blank() and it.char_count() <= 16, "Enter a plate of up to 16 characters."
+
+pub fn tidied_plate(plate: Plate) -> Plate { Plate.of(unicode.trim(plate).upper_ascii()) else plate }
 
 // A record follows the person. `plate` is only their usual truck's, which others may drive too.
 pub data Driver { name: Name, haulier: Name, plate: Plate }
@@ -112,6 +115,21 @@ pub CancellationIndexes is store.Indexes<VisitKey, Private<Cancellation>> {
     @time.add(stored.read_for_index(@time).at)
   }
 }
+
+// ## Arrivals
+
+// What the clerk did about a driver's handling. `supervised` has the supervisor's name.
+pub type Precaution = not_needed | warned | supervised(Name)
+
+pub table Precaution.handling(self) -> Handling {
+  :not_needed    => :normal
+  :warned        => :warning
+  :supervised(_) => :supervised
+}
+
+// It has the same key as the visit that it's to be rated as, so there's room for only one. The
+// driver is on site while there's no such visit, so neither a rating nor taking it back edits this.
+pub data Arrival { at: Moment, clerk_id: Text, plate: Plate, points: Int, precaution: Precaution }
 
 // ## Outcomes
 

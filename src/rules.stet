@@ -19,6 +19,7 @@ pub State is saved_state.Stored {
       contests,
       set_aside,
       cancellations,
+      arrivals,
     } = after
 
     is_staff = roles.is_staff(tx.role)
@@ -127,7 +128,8 @@ pub State is saved_state.Stored {
           and not contests.has(key)
           and not set_aside.has(key)
           and not cancellations.has(key)
-          and is_fair_take_back(before, tx, key, opened(key, was)))
+          and is_fair_take_back(before, tx, key, opened(key, was))
+          and not after.has_arrival_after(key))
     })
 
     kept_visits =
@@ -177,6 +179,22 @@ pub State is saved_state.Stored {
       fairly_canceled,
     )
     proved require kept_canceling
+
+    // ## Arrivals
+
+    fairly_booked = arrivals.all_changes(before.arrivals, (key, was, now) => {
+      was is not none or is_fair_booking(before, tx, key, opened(key, now))
+    })
+
+    kept_booking = tx.keeps_rule(
+      "staff book a driver in for their next visit, and do as its points call for",
+      fairly_booked,
+    )
+    proved require kept_booking
+
+    stays_as_booked = arrivals.all_old_rows(before.arrivals, _ => false)
+    kept_arrivals = tx.keeps_rule("an arrival is never rewritten", stays_as_booked)
+    proved require kept_arrivals
   }
 
   // A new release tests this on the rows that it starts with, too.
@@ -225,6 +243,10 @@ fn was_ever_the_driver(before: State, tx: saved_state.Tx, driver_id: Str) -> Boo
   is_the_driver(before, tx, driver_id) or before.former_sign_ins.has((tx.user_id, driver_id))
 }
 
+fn may_serve(before: State, tx: saved_state.Tx, driver_id: Str) -> Bool {
+  roles.is_staff(tx.role) and not was_ever_the_driver(before, tx, driver_id)
+}
+
 fn may_judge(before: State, tx: saved_state.Tx, driver_id: Str) -> Bool {
   roles.is_manager(tx.role) and not was_ever_the_driver(before, tx, driver_id)
 }
@@ -237,9 +259,14 @@ fn is_fair_rating(before: State, tx: saved_state.Tx, key: VisitKey, added: Visit
   visit = added else return false
   if visit.mark is some(mark) and not before.policy.faults.has(mark.fault) { return false }
 
-  is_next = before.drivers.has(key.0) and key.1 == before.visits.count_under(key.0) + 1
-  may_rate = roles.is_staff(tx.role) and not was_ever_the_driver(before, tx, key.0)
-  is_next and may_rate and visit.clerk_id == tx.user_id and visit.at == tx.now
+  is_next_visit(before, key)
+    and may_serve(before, tx, key.0)
+    and visit.clerk_id == tx.user_id
+    and visit.at == tx.now
+}
+
+fn is_next_visit(before: State, key: VisitKey) -> Bool {
+  before.drivers.has(key.0) and key.1 == before.visits.count_under(key.0) + 1
 }
 
 fn is_fair_take_back(before: State, tx: saved_state.Tx, key: VisitKey, removed: Visit?) -> Bool {
@@ -319,6 +346,16 @@ fn is_fair_cancellation(
     and may_judge(before, tx, key.0)
     and cancellation.manager_id == tx.user_id
     and cancellation.at == tx.now
+}
+
+// That the points are the driver's own is claimed of `arrivals.book_in`.
+fn is_fair_booking(before: State, tx: saved_state.Tx, key: VisitKey, added: Arrival?) -> Bool {
+  arrival = added else return false
+  is_next_visit(before, key)
+    and may_serve(before, tx, key.0)
+    and arrival.clerk_id == tx.user_id
+    and arrival.at == tx.now
+    and arrival.precaution.handling() == before.policy.handling(arrival.points)
 }
 
 // A visit follows another unless it's the first, and none follows one that was removed.

@@ -12,7 +12,7 @@ import ./policy { Policy }
 import ./roles
 import ./roles { Role }
 import ./rows {
-  Cancellation, CancellationIndexes, Contest, ContestIndexes, Driver, DriverIndexes,
+  Arrival, Cancellation, CancellationIndexes, Contest, ContestIndexes, Driver, DriverIndexes,
   FormerSignInIndexes, Name, SignInIndexes, Visit, VisitIndexes, VisitKey,
 }
 import ./saved_record
@@ -38,6 +38,7 @@ pub type State {
   pub set_aside: store.Table<VisitKey, Private<List<Contest>>> = store.Table(),
   pub cancellations: store.Table<VisitKey, Private<Cancellation>, store.InMemory, CancellationIndexes> =
     store.Table(),
+  pub arrivals: store.Table<VisitKey, Private<Arrival>> = store.Table(),
 }
 
 pub State is store.Tables
@@ -69,6 +70,9 @@ pub fn State.came_through_sign_in(self, driver_id: Str, contest: Contest) -> Boo
   removed_at = @former_sign_ins.all_with_key(it => it.driver, driver_id).values()
   @sign_in_number(driver_id) == 0 and removed_at.all(at => at < contest.at)
 }
+
+// Whether the driver has been booked in since this visit was rated.
+pub fn State.has_arrival_after(self, key: VisitKey) -> Bool { @arrivals.has((key.0, key.1 + 1)) }
 
 pub const database = saved_state.Database<State>.new()
 

@@ -423,3 +423,51 @@ test "a mark that's canceled without a contest stays so, and isn't contested or 
   expect not is_allowed("dan", before: start, db => put_contest(edit db, 3, waiting()))
   expect not is_allowed("cy", before: start, db => db.visits.remove(("d1", 3)))
 }
+
+// ## Arrivals
+
+fn booked_by(clerk_id: Str) -> Arrival {
+  Arrival { at: Moment.epoch(), clerk_id, plate: "ZZ 9", points: 3, precaution: :warned }
+}
+
+fn put_arrival(edit db: State, number: Int, arrival: Arrival, owner: Str = "d1") {
+  db.arrivals.put(("d1", number), Private(owner, arrival))
+}
+
+fn with_dan_on_site() -> State {
+  var sample = sample_state()
+  put_arrival(edit sample, 4, booked_by("cy"))
+  sample
+}
+
+test "only staff book a driver in, and never on a record that was their own" {
+  var start = sample_state()
+  start.former_sign_ins.put(("cleo", "d1"), Moment.epoch())
+  who = each("dan", "eve", "cleo", "cy", "mo")
+  expect is_allowed(who, before: start, db => put_arrival(edit db, 4, booked_by(who)))
+    == (who is "cy" | "mo")
+}
+
+test "a driver is booked in for their next visit, in the clerk's own name, as it happens" {
+  expect not is_allowed("cy", db => put_arrival(edit db, each(3, 5), booked_by("cy")))
+  expect not is_allowed("cy", db => put_arrival(edit db, 4, booked_by("cleo")))
+  expect not is_allowed("cy", db => put_arrival(edit db, 4, booked_by("cy"), owner: "d2"))
+  expect not is_allowed("cy", db => db.arrivals.put(("d9", 1), Private("d9", booked_by("cy"))))
+  backdated = Arrival { ..booked_by("cy"), at: Moment.epoch() - 1h }
+  expect not is_allowed("cy", db => put_arrival(edit db, 4, backdated))
+}
+
+test "an arrival has the warning or the supervisor that its points call for" {
+  points = each(2, 3, 5, 6)
+  precaution: rows.Precaution = each(:not_needed, :warned, :supervised("Pat"))
+  arrival = Arrival { ..booked_by("cy"), points, precaution }
+  expect is_allowed("cy", db => put_arrival(edit db, 4, arrival))
+    == ((points, precaution) is (2, :not_needed) | (3 | 5, :warned) | (6, :supervised(_)))
+}
+
+test "an arrival is never rewritten or dropped, and the rating before it stays" {
+  (start, replated) = (with_dan_on_site(), Arrival { ..booked_by("cy"), plate: "AB 123" })
+  expect not is_allowed("cy", before: start, db => put_arrival(edit db, 4, replated))
+  expect not is_allowed("cy", before: start, db => db.arrivals.remove(("d1", 4)))
+  expect not is_allowed("cy", before: start, db => db.visits.remove(("d1", 3)))
+}

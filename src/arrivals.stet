@@ -1,0 +1,81 @@
+// Booking a driver in as their truck arrives.
+import calls
+import calls { Seen }
+import unicode
+import server/backend { Staff, Tx, User }
+import server/private_rows { Private }
+import ./access
+import ./access { OpenArrival }
+import ./account
+import ./policy { Handling }
+import ./records
+import ./records { Summary }
+import ./rows
+import ./rows { Arrival, Name, Plate, Precaution }
+import ./state { State }
+
+// `points` and `handling` are as they were then. A driver is sent no `clerk` or `supervisor`.
+pub data ShownArrival {
+  at: Moment,
+  plate: Text,
+  points: Int,
+  handling: Handling,
+  clerk: Text?,
+  supervisor: Text?,
+}
+
+pub fn ShownArrival.new(db: State, arrival: OpenArrival) -> ShownArrival {
+  OpenArrival { at, plate, points, handling, clerk_id, supervisor } = arrival
+  clerk = clerk_id.map(id => account.name_of(db, id))
+  ShownArrival { at, plate, points, handling, clerk, supervisor }
+}
+
+// What the clerk's screen said to do with a driver.
+pub data SeenHandling { key driver_id: Text, handling: Handling }
+
+export mutation book_in(
+  staff: Staff,
+  edit db: State,
+  edit tx: Tx,
+  seen: Seen<SeenHandling>,
+  plate: Plate,
+  is_warned: Bool,
+  supervisor: Name?,
+) {
+  driver_id = seen.value.driver_id
+  record = access.open_record(db, User.of_staff(staff), driver_id)
+  access.check_may_book(db, tx, driver_id)
+  key = (copy driver_id, record.visit_count(db) + 1)
+  if db.arrivals.has(key) {
+    fail calls.invalid("{record.driver.name} is already on site.")
+  }
+
+  Summary { points, handling, .. } = records.summary(db.policy, record.outcomes(db))
+  seen.check_unchanged(
+    SeenHandling { driver_id, handling },
+    message: "This driver's handling has changed, so they haven't been booked in. Look again.",
+  )
+
+  arrival = Arrival {
+    at: tx.now,
+    clerk_id: tx.user_id,
+    plate: rows.tidied_plate(plate),
+    points,
+    precaution: precaution_for(handling, is_warned, supervisor),
+  }
+
+  db.arrivals.insert(key, Private(driver_id, arrival))
+}
+
+// Fails unless the clerk has done what the handling calls for.
+fn precaution_for(handling: Handling, is_warned: Bool, supervisor: Name?) -> Precaution {
+  match handling {
+    :normal => :not_needed
+    :warning if is_warned => :warned
+    :warning => fail calls.invalid("Confirm that you've given the warning.", field: "is_warned")
+    :supervised => {
+      name = supervisor else fail calls.invalid("Name the supervisor.", field: "supervisor")
+      :supervised(Name.of(unicode.trim(name)) else name)
+    }
+  }
+}
