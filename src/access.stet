@@ -7,7 +7,7 @@ import server/private_rows
 import server/private_rows { Reader }
 import ./policy { Handling }
 import ./roles
-import ./rows { Arrival, Cancellation, Contest, Driver, Mark, Verdict, Visit, VisitKey }
+import ./rows { Arrival, Cancellation, ClosingKey, Contest, Driver, Mark, Verdict, Visit, VisitKey }
 import ./saved_record
 import ./standing { Outcome }
 import ./state { State }
@@ -42,6 +42,12 @@ pub fn check_may_rate(db: State, tx: Tx, driver_id: Str) {
 pub fn check_may_book(db: State, tx: Tx, driver_id: Str) {
   if was_ever_own(db, tx.user_id, driver_id) {
     fail calls.forbidden("You can't book yourself in. Ask another clerk.")
+  }
+}
+
+pub fn check_may_close(db: State, tx: Tx, driver_id: Str) {
+  if was_ever_own(db, tx.user_id, driver_id) {
+    fail calls.forbidden("You can't close your own arrival. Ask another clerk.")
   }
 }
 
@@ -224,6 +230,35 @@ pub fn OpenRecord.arrival(self, db: State, number: Int) -> OpenArrival? {
 }
 
 pub fn OpenRecord.on_site(self, db: State) -> OpenArrival? { @arrival(db, @visit_count(db) + 1) }
+
+// The row itself, for moving it when it's closed. It names people, so a driver is given none.
+pub fn OpenRecord.saved_arrival(self, db: State, number: Int) -> Arrival? {
+  claim if result is not none { @shows_clerks }
+
+  if not @shows_clerks { return none }
+  stored = try db.arrivals.get((@driver_id(), number))
+  stored.read(@reader)
+}
+
+// A driver is given no `clerk_id` or `reason`.
+pub data OpenClosing { arrival: OpenArrival, at: Moment, clerk_id: Text?, reason: Text? }
+
+// `key` is that of one of this driver's closings.
+pub fn OpenRecord.closing(self, db: State, key: ClosingKey) -> OpenClosing {
+  stored = db.closings.get(key) else panic("its key has just been listed")
+  closing = stored.read(@reader) else panic("a closing is filed under its owner")
+  OpenClosing {
+    arrival: @opened(closing.arrival),
+    at: closing.at,
+    clerk_id: if @shows_clerks { closing.clerk_id } else { none },
+    reason: if @shows_clerks { Text(closing.reason) } else { none },
+  }
+}
+
+// The driver's arrivals that were closed unrated, oldest first.
+pub fn OpenRecord.closings(self, db: State) -> List<OpenClosing> {
+  db.closings.all().under(@driver_id()).keys().map(key => @closing(db, key))
+}
 
 fn OpenRecord.opened(self, arrival: Arrival) -> OpenArrival {
   Arrival { at, clerk_id, plate, points, precaution } = arrival

@@ -1,17 +1,19 @@
-// Booking a driver in as their truck arrives.
+// Booking a driver in as their truck arrives, and closing an arrival that won't be rated.
 import calls
 import calls { Seen }
 import unicode
 import server/backend { Staff, Tx, User }
 import server/private_rows { Private }
 import ./access
-import ./access { OpenArrival }
+import ./access { OpenArrival, OpenClosing }
 import ./account
 import ./policy { Handling }
 import ./records
 import ./records { Summary }
 import ./rows
-import ./rows { Arrival, Name, Plate, Precaution }
+import ./rows { Arrival, Closing, Name, Plate, Precaution, ShortReason }
+import ./scale
+import ./scale { SeenDriver }
 import ./state { State }
 
 // `points` and `handling` are as they were then. A driver is sent no `clerk` or `supervisor`.
@@ -28,6 +30,18 @@ pub fn ShownArrival.new(db: State, arrival: OpenArrival) -> ShownArrival {
   OpenArrival { at, plate, points, handling, clerk_id, supervisor } = arrival
   clerk = clerk_id.map(id => account.name_of(db, id))
   ShownArrival { at, plate, points, handling, clerk, supervisor }
+}
+
+// An arrival that was closed unrated. A driver is sent no `clerk` or `reason`.
+pub data ShownClosing { arrival: ShownArrival, at: Moment, clerk: Text?, reason: Text? }
+
+pub fn ShownClosing.new(db: State, closing: OpenClosing) -> ShownClosing {
+  ShownClosing {
+    arrival: ShownArrival(db, closing.arrival),
+    at: closing.at,
+    clerk: closing.clerk_id.map(id => account.name_of(db, id)),
+    reason: closing.reason,
+  }
 }
 
 // What the clerk's screen said to do with a driver.
@@ -78,4 +92,24 @@ fn precaution_for(handling: Handling, is_warned: Bool, supervisor: Name?) -> Pre
       :supervised(Name.of(unicode.trim(name)) else name)
     }
   }
+}
+
+export mutation close(
+  staff: Staff,
+  edit db: State,
+  edit tx: Tx,
+  seen: Seen<SeenDriver>,
+  reason: ShortReason,
+) {
+  driver_id = seen.value.driver_id
+  record = access.open_record(db, User.of_staff(staff), driver_id)
+  access.check_may_close(db, tx, driver_id)
+  scale.check_as_seen(db, record, seen)
+  key = (copy driver_id, record.visit_count(db) + 1)
+  arrival = record.saved_arrival(db, key.1)
+    else fail calls.invalid("{record.driver.name} isn't on site, so there's nothing to close.")
+
+  closing = Closing { arrival, reason, clerk_id: tx.user_id, at: tx.now }
+  db.closings.insert(db.closing_key(key), Private(driver_id, closing))
+  db.arrivals.remove(key)
 }

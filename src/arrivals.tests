@@ -6,7 +6,7 @@ import ./drivers { add_driver }
 import ./main { play }
 import ./people { id_of, new_clerk }
 import ./ratings { taking_back }
-import ./scale { rate }
+import ./scale { fault_worth, rate, seen_driver }
 import ./sign_ins { new_driver, removal }
 import ./site_rules { change_policy }
 
@@ -32,6 +32,14 @@ pub fn booking(
 
 pub fn book(clerk: TestClient, driver_id: Str, plate: Plate = "AB 123") {
   clerk.send(booking(clerk, driver_id, plate: plate))
+}
+
+pub fn closing(
+  clerk: TestClient,
+  driver_id: Str,
+  reason: ShortReason = "No order",
+) -> calls.ExportCall<()> {
+  Server.arrivals.close(seen_driver(clerk, driver_id), reason)
 }
 
 test "a supervised driver is booked in with a supervisor, and is on site until they're rated" {
@@ -106,6 +114,14 @@ test "a rating can't be taken back once the driver has been booked in since" {
     wait(1m)
     expect cy.send(taking_back(cy)) fails e and e.message.contains("booked in since")
     expect cy.send(Server.ratings.latest())[0].time_to_take_back is none
+    cy.send(closing(cy, fay))
+    wait(2m)
+    expect cy.send(taking_back(cy)) fails e and e.message.contains("booked in since")
+
+    // An arrival that came before a rating doesn't hold it.
+    rate(cy, fay, ".")
+    cy.send(taking_back(cy))
+    expect record_of(cy, fay).on_site is none
     expect record_of(cy, fay).visit_count == 1
   })
 }
@@ -170,5 +186,106 @@ test "only staff book a driver in, and never on a record that is or was their ow
     expect book(max, max_id) fails e and e.message.contains("can't book yourself in")
     book(max, dan_id)
     book(manager, max_id)
+  })
+}
+
+// ## Closing unrated
+
+test "closing an arrival is final, is no visit, and leaves the standing alone" {
+  play(() => {
+    (cy, cleo) = (new_clerk("cy"), new_clerk("cleo"))
+    eve = add_driver(cy, "Eve")
+    rate(cy, eve, "3....")
+    before = record_of(cy, eve)
+    book(cy, eve)
+    arrival = record_of(cy, eve).on_site else panic("she's on site")
+    wait(5m)
+    cleo.send(closing(cleo, eve))
+    expect cy.send(closing(cy, eve)) fails e and e.message.contains("isn't on site")
+
+    after = record_of(cy, eve)
+    at = after.closings[0].at
+    expect arrival.at + 5m <= at <= Clock.now()
+    expect after == records.Record {
+      ..before,
+      closings: [ShownClosing { arrival, at, clerk: "cleo", reason: "No order" }],
+    }
+
+    expect (after.visit_count, after.summary.points, after.summary.visits_to_clear) == (5, 3, 1)
+    book(cy, eve)
+    cy.send(closing(cy, eve, reason: "Wrong quarry"))
+    expect record_of(cy, eve).closings.map(it => it.reason else "") == ["No order", "Wrong quarry"]
+  })
+}
+
+test "only staff close an arrival, and never on a record that is or was their own" {
+  play(() => {
+    manager = as_manager()
+    ((dan, dan_id), (max, max_id)) =
+      (new_driver(manager, "dan"), clerk_who_drives(manager, each(true, false)))
+    for id in [dan_id, max_id] {
+      book(manager, id)
+      expect dan.send(closing(manager, id)) fails e and e.kind is :forbidden
+    }
+
+    expect max.send(closing(max, max_id)) fails e and e.message.contains("your own arrival")
+    max.send(closing(max, dan_id))
+    manager.send(closing(manager, max_id))
+  })
+}
+
+// Each letter is something that happens meanwhile: b books the driver in, c closes that, r rates
+// them, and t takes the rating back.
+test "a rating or a closing is stopped if the driver has arrived or left since they were shown" {
+  (was_on_site, meanwhile) = each(
+    (false, "b"),
+    (false, "bc"),
+    (false, "br"),
+    (false, "brt"),
+    (true, "c"),
+    (true, "cb"),
+    (true, "r"),
+    (true, "rb"),
+  )
+
+  play(() => {
+    (cy, cleo) = (new_clerk("cy"), new_clerk("cleo"))
+    ida = add_driver(cy, "Ida")
+    if was_on_site { book(cy, ida) }
+    seen = seen_driver(cy, ida)
+    for letter in meanwhile.bytes {
+      match letter {
+        'b' => book(cleo, ida)
+        'c' => cleo.send(closing(cleo, ida))
+        'r' => rate(cleo, ida, ".")
+        else => cleo.send(taking_back(cleo))
+      }
+    }
+
+    before = record_of(cy, ida)
+    for call in [
+      Server.scale.rate_clean(seen),
+      Server.scale.mark_fault(seen, fault_worth(3), ""),
+      Server.arrivals.close(seen, "No order"),
+    ] {
+      expect cy.send(call) fails e and e.code == "changed_elsewhere"
+    }
+
+    expect record_of(cy, ida) == before
+  })
+}
+
+test "if an arrival is rated just as it's closed, it ends in only one of those ways" {
+  play(() => {
+    clerks = ["cy", "cleo"].map(name => new_clerk(name))
+    ida = add_driver(clerks[0], "Ida")
+    book(clerks[0], ida)
+    endings = [Server.scale.rate_clean(seen_driver(clerks[0], ida)), closing(clerks[0], ida)]
+    first = each(0, 1)
+    replies = tasks.map_index(2, i => clerks[i].post_call(endings[(first + i) % 2]))
+    expect replies.count(reply => reply.status() < 300) == 1
+    expect replies.all(reply => reply.status() < 500)
+    record = record_of(clerks[0], ida)
+    expect record.on_site is none and record.visit_count + record.closings.size == 1
   })
 }

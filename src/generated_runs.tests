@@ -176,6 +176,8 @@ fn Site.rate(edit self, worker: Worker, driver: Driver, fault: Fault?) {
     driver_id: person.id,
     visit_count: person.visits.size,
     last_visit: person.visits.last()?.at,
+    is_on_site: false,
+    closing_count: 0,
   })
 
   call = if fault is some(chosen) {

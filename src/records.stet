@@ -5,7 +5,7 @@ import server/backend { User }
 import ./access
 import ./access { OpenRecord }
 import ./account
-import ./arrivals { ShownArrival }
+import ./arrivals { ShownArrival, ShownClosing }
 import ./drivers { Details }
 import ./policy { Handling, Policy }
 import ./rows { Contest, Verdict }
@@ -27,6 +27,7 @@ pub data Record {
   latest: List<Int>,
   last_visit: Moment?,
   on_site: ShownArrival?,
+  closings: List<ShownClosing>,  // oldest first
 }
 
 // The counts are of further clean visits. `visits_to_ease` is how many bring a milder handling.
@@ -106,6 +107,7 @@ fn shown_record(db: State, user: User, record: OpenRecord) -> Record {
     latest: outcomes[max(0, outcomes.size - latest_count)..].map(outcome => outcome.points()),
     last_visit: record.visit(db, outcomes.size)?.at,
     on_site: record.on_site(db).map(arrival => ShownArrival(db, arrival)),
+    closings: record.closings(db).map(closing => ShownClosing(db, closing)),
   }
 }
 

@@ -131,6 +131,12 @@ pub table Precaution.handling(self) -> Handling {
 // driver is on site while there's no such visit, so neither a rating nor taking it back edits this.
 pub data Arrival { at: Moment, clerk_id: Text, plate: Plate, points: Int, precaution: Precaution }
 
+// The key that an arrival had, and its number among those that were closed with that key, from 1.
+pub type ClosingKey = (Text, Int, Int)
+
+// An arrival that was closed unrated, and who closed it, when and why.
+pub data Closing { arrival: Arrival, reason: ShortReason, clerk_id: Text, at: Moment }
+
 // ## Outcomes
 
 // A visit's row never changes. This is what makes a canceled mark count as a clean visit.

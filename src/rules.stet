@@ -20,6 +20,7 @@ pub State is saved_state.Stored {
       set_aside,
       cancellations,
       arrivals,
+      closings,
     } = after
 
     is_staff = roles.is_staff(tx.role)
@@ -192,9 +193,26 @@ pub State is saved_state.Stored {
     )
     proved require kept_booking
 
-    stays_as_booked = arrivals.all_old_rows(before.arrivals, _ => false)
-    kept_arrivals = tx.keeps_rule("an arrival is never rewritten", stays_as_booked)
+    stays_as_booked = arrivals.all_changes(before.arrivals, (key, was, _) => {
+      was is none or is_fair_closing(before, after, tx, key)
+    })
+
+    kept_arrivals = tx.keeps_rule(
+      "an arrival is never rewritten, and only goes when staff close it unrated",
+      stays_as_booked,
+    )
     proved require kept_arrivals
+
+    only_closed_once = closings.all_changes(before.closings, (key, was, _) => {
+      arrival_key = (copy key.0, key.1)
+      was is none
+        and key == before.closing_key(arrival_key)
+        and is_fair_closing(before, after, tx, arrival_key)
+    })
+
+    kept_closings =
+      tx.keeps_rule("what's closed was an arrival, and stays as it was", only_closed_once)
+    proved require kept_closings
   }
 
   // A new release tests this on the rows that it starts with, too.
@@ -356,6 +374,19 @@ fn is_fair_booking(before: State, tx: saved_state.Tx, key: VisitKey, added: Arri
     and arrival.clerk_id == tx.user_id
     and arrival.at == tx.now
     and arrival.precaution.handling() == before.policy.handling(arrival.points)
+}
+
+// Whether this arrival hasn't been rated, and is being moved whole to `closings`.
+fn is_fair_closing(before: State, after: State, tx: saved_state.Tx, key: VisitKey) -> Bool {
+  closing = opened(key, after.closings.get(before.closing_key(key))) else return false
+  opened(key, before.arrivals.get(key)) == closing.arrival
+    and not before.closings.has(before.closing_key(key))
+    and not after.arrivals.has(key)
+    and not before.visits.has(key)
+    and not after.visits.has(key)
+    and may_serve(before, tx, key.0)
+    and closing.clerk_id == tx.user_id
+    and closing.at == tx.now
 }
 
 // A visit follows another unless it's the first, and none follows one that was removed.

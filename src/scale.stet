@@ -5,6 +5,7 @@ import unicode
 import server/backend { Staff, Tx, User }
 import server/private_rows { Private }
 import ./access
+import ./access { OpenRecord }
 import ./notices
 import ./policy { Fault }
 import ./rows { Mark, Note, Visit }
@@ -13,8 +14,35 @@ import ./standing { Outcome }
 import ./state { State }
 
 // A driver as the clerk saw them, which keeps two clerks from both rating the same visit. The count
-// alone would miss a visit that was taken back and rated again.
-pub data SeenDriver { key driver_id: Text, visit_count: Int, last_visit: Moment? }
+// alone would miss a visit that was taken back and rated again, and `is_on_site` alone would miss
+// an arrival that was closed and followed by another.
+pub data SeenDriver {
+  key driver_id: Text,
+  visit_count: Int,
+  last_visit: Moment?,
+  is_on_site: Bool,
+  closing_count: Int,
+}
+
+pub fn check_as_seen(db: State, record: OpenRecord, seen: Seen<SeenDriver>) {
+  (driver_id, visit_count) = (record.driver_id(), record.visit_count(db))
+  now = SeenDriver {
+    driver_id,
+    visit_count,
+    last_visit: record.visit(db, visit_count)?.at,
+    is_on_site: record.on_site(db) is not none,
+    closing_count: db.closings.count_under(driver_id),
+  }
+
+  message = if now.visit_count == seen.value.visit_count
+      and now.last_visit == seen.value.last_visit {
+    "This driver has arrived or left since your screen showed them. Look again."
+  } else {
+    "Someone else has just rated this driver. Check that this is a different visit."
+  }
+
+  seen.check_unchanged(now, message: message)
+}
 
 export mutation rate_clean(staff: Staff, edit db: State, edit tx: Tx, seen: Seen<SeenDriver>) {
   claim if succeeds { adds_just(old db, db, seen.value.driver_id, :clean) }
@@ -58,10 +86,7 @@ fn add_visit(staff: Staff, edit db: State, tx: Tx, seen: Seen<SeenDriver>, mark:
   record = access.open_record(db, User.of_staff(staff), driver_id)
   visit_count = record.visit_count(db)
   access.check_may_rate(db, tx, driver_id)
-  seen.check_unchanged(
-    SeenDriver { driver_id, visit_count, last_visit: record.visit(db, visit_count)?.at },
-    message: "Someone else has just rated this driver. Check that this is a different visit.",
-  )
+  check_as_seen(db, record, seen)
 
   visit = Visit { at: tx.now, clerk_id: tx.user_id, mark }
   db.visits.insert((driver_id, visit_count + 1), Private(driver_id, visit))

@@ -13,7 +13,13 @@ with scenarios
 
 pub fn seen_driver(clerk: TestClient, driver_id: Str) -> Seen<SeenDriver> {
   record = clerk.send(Server.records.get(driver_id))
-  Seen.of(SeenDriver { driver_id, visit_count: record.visit_count, last_visit: record.last_visit })
+  Seen.of(SeenDriver {
+    driver_id,
+    visit_count: record.visit_count,
+    last_visit: record.last_visit,
+    is_on_site: record.on_site is not none,
+    closing_count: record.closings.size,
+  })
 }
 
 // The first of the usual faults that has these points: 1 is the wheel wash, 2 is no hard hat, 3 is
@@ -130,7 +136,7 @@ test "only staff rate a visit, and only a listed driver's" {
     (cy, (eve, _)) = (new_clerk("cy"), invited("eve", :driver))
     seen = seen_driver(cy, add_driver(cy, "Dan"))
     expect eve.send(Server.scale.rate_clean(seen)) fails e and e.kind is :forbidden
-    nobody = Seen.of(SeenDriver { driver_id: "nobody", visit_count: 0, last_visit: none })
+    nobody = Seen.of(SeenDriver { ..seen.value, driver_id: "nobody" })
     expect cy.send(Server.scale.rate_clean(nobody)) fails e and e.kind is :not_found
   })
 }

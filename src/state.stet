@@ -12,8 +12,8 @@ import ./policy { Policy }
 import ./roles
 import ./roles { Role }
 import ./rows {
-  Arrival, Cancellation, CancellationIndexes, Contest, ContestIndexes, Driver, DriverIndexes,
-  FormerSignInIndexes, Name, SignInIndexes, Visit, VisitIndexes, VisitKey,
+  Arrival, Cancellation, CancellationIndexes, Closing, ClosingKey, Contest, ContestIndexes, Driver,
+  DriverIndexes, FormerSignInIndexes, Name, SignInIndexes, Visit, VisitIndexes, VisitKey,
 }
 import ./saved_record
 
@@ -39,6 +39,8 @@ pub type State {
   pub cancellations: store.Table<VisitKey, Private<Cancellation>, store.InMemory, CancellationIndexes> =
     store.Table(),
   pub arrivals: store.Table<VisitKey, Private<Arrival>> = store.Table(),
+  // The arrivals that have been taken out of `arrivals` unrated.
+  pub closings: store.Table<ClosingKey, Private<Closing>> = store.Table(),
 }
 
 pub State is store.Tables
@@ -72,7 +74,15 @@ pub fn State.came_through_sign_in(self, driver_id: Str, contest: Contest) -> Boo
 }
 
 // Whether the driver has been booked in since this visit was rated.
-pub fn State.has_arrival_after(self, key: VisitKey) -> Bool { @arrivals.has((key.0, key.1 + 1)) }
+pub fn State.has_arrival_after(self, key: VisitKey) -> Bool {
+  next = (copy key.0, key.1 + 1)
+  @arrivals.has(next) or @closings.count_under(next) > 0
+}
+
+// Where the arrival that has this key goes if it's closed.
+pub fn State.closing_key(self, key: VisitKey) -> ClosingKey {
+  (copy key.0, key.1, @closings.count_under(key) + 1)
+}
 
 pub const database = saved_state.Database<State>.new()
 

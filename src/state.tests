@@ -471,3 +471,58 @@ test "an arrival is never rewritten or dropped, and the rating before it stays" 
   expect not is_allowed("cy", before: start, db => db.arrivals.remove(("d1", 4)))
   expect not is_allowed("cy", before: start, db => db.visits.remove(("d1", 3)))
 }
+
+fn closed_by(clerk_id: Str) -> Closing {
+  Closing { arrival: booked_by("cy"), reason: "No order", clerk_id, at: Moment.epoch() }
+}
+
+fn close_fourth(edit db: State, closing: Closing, number: Int = 1) {
+  db.arrivals.remove(("d1", 4))
+  db.closings.put(("d1", 4, number), Private("d1", closing))
+}
+
+test "only staff close an arrival, and never on a record that was their own" {
+  var start = with_dan_on_site()
+  start.former_sign_ins.put(("cleo", "d1"), Moment.epoch())
+  who = each("dan", "eve", "cleo", "cy", "mo")
+  expect is_allowed(who, before: start, db => close_fourth(edit db, closed_by(who)))
+    == (who is "cy" | "mo")
+}
+
+test "closing keeps the arrival whole, and says who did it and when" {
+  closing = each(
+    closed_by("cleo"),
+    Closing { ..closed_by("cy"), at: Moment.epoch() - 1h },
+    Closing { ..closed_by("cy"), arrival: Arrival { ..booked_by("cy"), points: 4 } },
+  )
+
+  expect not is_allowed("cy", before: with_dan_on_site(), db => close_fourth(edit db, closing))
+}
+
+test "only an arrival that's on site is closed, and then it's neither on site nor rated" {
+  (start, closing) = (with_dan_on_site(), closed_by("cy"))
+  var rated = copy start
+  put_visit(edit rated, 4, marked_by("cy"))
+  expect not is_allowed(
+    "cy",
+    before: each(sample_state(), rated),
+    db => close_fourth(edit db, closing),
+  )
+  expect not is_allowed("cy", before: start, db => {
+    close_fourth(edit db, closing)
+    match each(1, 2, 3) {
+      1 => put_arrival(edit db, 4, booked_by("cy"))
+      2 => put_visit(edit db, 4, marked_by("cy"))
+      else => close_fourth(edit db, closing, number: 2)
+    }
+  })
+}
+
+test "a closing is final, and the rating before it stays" {
+  var start = with_dan_on_site()
+  close_fourth(edit start, closed_by("cy"))
+  reworded = Closing { ..closed_by("cy"), reason: "Wrong quarry" }
+  expect not is_allowed("cy", before: start, db => close_fourth(edit db, reworded))
+  expect not is_allowed("cy", before: start, db => db.closings.remove(("d1", 4, 1)))
+  expect not is_allowed("cy", before: start, db => db.visits.remove(("d1", 3)))
+}

@@ -45,6 +45,8 @@ view RatingButtons(record: Record, faults: [Fault]) {
     driver_id: record.driver_id,
     visit_count: record.visit_count,
     last_visit: record.last_visit,
+    is_on_site: record.on_site is not none,
+    closing_count: record.closings.size,
   }
 
   live decision = calls.deciding_on(@seen)
