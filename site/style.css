@@ -122,6 +122,19 @@
 .fault-buttons { display: grid; grid-template-columns: repeat(auto-fit, minmax(14rem, 1fr)); gap: .5rem }
 .fault-buttons button { justify-content: space-between; height: auto; min-height: 3.5rem; text-align: start; white-space: normal }
 
+.rating .close { justify-self: start; align-self: start }
+
+/* Arrivals */
+.booking { display: flex; flex-flow: row wrap; align-items: end; gap: .75rem 1.5rem; max-width: none }
+.booking > div { flex: 0 1 16rem }
+.booking :is(input:not([type=checkbox]), button, label:has([type=checkbox])) { min-height: 3rem; font-size: 1.15rem }
+.booking label:has([type=checkbox]) { align-items: center }
+.booking > button { flex: 0 1 16rem; margin-inline-start: auto; font-weight: 700 }
+.booking > .form-error { flex-basis: 100% }
+@media (width < 40rem) { .booking > :is(div, button) { flex-grow: 1 } }
+.on-site-now { display: grid; gap: .5rem; overflow-wrap: anywhere }
+.on-site-now > * { margin: 0 }
+
 /* Contests */
 .mark > button { justify-self: start }
 .thread { display: grid; gap: .5rem; padding-top: .75rem; border-top: 1px solid var(--border) }

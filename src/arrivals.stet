@@ -53,8 +53,8 @@ export mutation book_in(
   edit tx: Tx,
   seen: Seen<SeenHandling>,
   plate: Plate,
-  is_warned: Bool,
-  supervisor: Name?,
+  is_warned: Bool = false,
+  supervisor: Name? = none,
 ) {
   driver_id = seen.value.driver_id
   record = access.open_record(db, User.of_staff(staff), driver_id)

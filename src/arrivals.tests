@@ -1,4 +1,5 @@
 import tasks
+import test_tabs { css }
 import server/scenarios { TestClient, kill, start, wait }
 import ./account { as_manager }
 import ./cancellations { canceling }
@@ -287,5 +288,128 @@ test "if an arrival is rated just as it's closed, it ends in only one of those w
     expect replies.all(reply => reply.status() < 500)
     record = record_of(clerks[0], ida)
     expect record.on_site is none and record.visit_count + record.closings.size == 1
+  })
+}
+
+// ## Through the page
+
+test "a driver who loads as usual is booked in with one press, under their usual plate"
+    with test_tabs {
+  play(() => {
+    cy = new_clerk("cy")
+    fay = add_driver(cy, "Fay", "KL 77")
+    tab = cy.open_tab("/scale/{fay}")
+    expect not tab.is_visible("Close unrated")
+    tab.set_network(each(:ok, :lost_request(1), :lost_reply(1), :repeat(5s)))
+    tab.click("Book in")
+    wait(45s)
+    expect tab.address() == "/scale"
+    tab.visit("/scale/{fay}")
+    expect tab.texts(css(".on-site-now > *"))
+      == ["On site since Mar 1, 2027, 9:00 AM", "KL 77 Booked in by cy to load as usual"]
+    expect not tab.is_visible("Book in")
+  })
+}
+
+test "a clerk has to name the supervisor, in up to 100 characters" with test_tabs {
+  play(() => {
+    cy = new_clerk("cy")
+    dan = add_driver(cy, "Dan")
+    rate(cy, dan, "34")
+    tab = cy.open_tab("/scale/{dan}")
+    tab.type("Today's plate", "ZZ 9")
+    for name in ["", "  ", "é".repeat(101)] {
+      tab.type("Supervisor", name)
+      tab.click("Book in")
+      expect tab.count(css(".field-error")) == 1 and record_of(cy, dan).on_site is none
+    }
+
+    name = each("Pat Okoro", "é".repeat(100))
+    tab.type("Supervisor", name)
+    tab.click("Book in")
+    tab.visit("/scale/{dan}")
+    expect tab.texts(css(".driver .plate, .on-site-now p"))
+      == ["AB 123", "ZZ 9 Booked in by cy for a loading supervised by {name}"]
+  })
+}
+
+test "a clerk confirms a warning, and has to say why they close an arrival" with test_tabs {
+  play(() => {
+    cy = new_clerk("cy")
+    eve = add_driver(cy, "Eve")
+    rate(cy, eve, "3....")
+    tab = cy.open_tab("/scale/{eve}")
+    tab.click("I've given the warning")
+    tab.reload()
+    tab.click("Book in")
+    expect tab.count(css(".field-error")) == 1 and record_of(cy, eve).on_site is none
+    tab.click("I've given the warning")
+    tab.click("Book in")
+
+    tab.visit("/scale/{eve}")
+    expect tab.is_visible("AB 123 Booked in by cy with a warning")
+    tab.click("Close unrated")
+    for reason in ["", " ", "é".repeat(501)] {
+      tab.type("Why isn't it being rated?", reason)
+      tab.click("Close the arrival")
+      expect tab.count(css(".field-error")) == 1 and record_of(cy, eve).on_site is not none
+    }
+
+    reason = each("No order", "é".repeat(500))
+    tab.type("Why isn't it being rated?", reason)
+    tab.click("Close the arrival")
+    expect tab.address() == "/scale" and record_of(cy, eve).closings[0].reason == reason
+  })
+}
+
+test "a clerk is told if the handling has changed under their screen" with test_tabs {
+  play(() => {
+    (manager, cy) = (as_manager(), new_clerk("cy"))
+    gus = add_driver(cy, "Gus")
+    rate(cy, gus, "2")
+    tab = cy.open_tab("/scale/{gus}")
+    change_policy(manager, rules => rules.warning_at = 2)
+    wait(5s)
+    tab.click("Book in")
+    expect tab.has_text(css("body"), "has changed since") and record_of(cy, gus).on_site is none
+    tab.click("I've given the warning")
+    tab.click("Book in")
+    expect record_of(cy, gus).on_site?.handling == some(:warning)
+  })
+}
+
+test "a clerk is stopped once if the arrival on their screen has been closed" with test_tabs {
+  play(() => {
+    (cy, cleo) = (new_clerk("cy"), new_clerk("cleo"))
+    ida = add_driver(cy, "Ida")
+    book(cy, ida)
+    tab = cy.open_tab("/scale/{ida}")
+    cleo.send(closing(cleo, ida))
+    wait(5s)
+    tab.click("Clean visit")
+    expect tab.has_text(css("body"), "has changed since") and record_of(cy, ida).visit_count == 0
+    tab.click("Clean visit")
+    expect record_of(cy, ida).visit_count == 1
+  })
+}
+
+test "a clerk is stopped once from closing an arrival that has replaced another" with test_tabs {
+  play(() => {
+    (cy, cleo) = (new_clerk("cy"), new_clerk("cleo"))
+    ida = add_driver(cy, "Ida")
+    book(cy, ida)
+    tab = cy.open_tab("/scale/{ida}")
+    is_open_first = each(true, false)
+    if is_open_first { tab.click("Close unrated") }
+    rate(cleo, ida, ".")
+    wait(5s)
+    book(cleo, ida)
+    wait(5s)
+    if not is_open_first { tab.click("Close unrated") }
+    tab.type("Why isn't it being rated?", "No order")
+    tab.click("Close the arrival")
+    expect tab.has_text(css("body"), "has changed since") and record_of(cy, ida).closings == []
+    tab.click("Close the arrival")
+    expect record_of(cy, ida).closings.size == 1
   })
 }

@@ -1,15 +1,18 @@
-// One driver at the scale: what to do with them, and the buttons that rate their visit.
+// One driver at the scale: what to do with them, booking them in, and the buttons that rate their
+// visit.
 import calls
 import icons { Icon }
 import router
 import widgets/dialog
 import widgets/relative_time { RelativeTime }
 import widgets/toasts
+import ../../src/arrivals
 import ../../src/policy { Fault }
 import ../../src/records { Record }
 import ../../src/scale { SeenDriver }
 import ../../src/sign_ins
 import ../../src/site_rules
+import ./arrival_views { BookingForm, OnSiteCard }
 import ./handling { points_text }
 import ./mark_views { RemainingMarks }
 import ./record_screens { DriverHeading }
@@ -29,6 +32,11 @@ view ArrivalScreen(id: Text) at "/scale/{id}" in Shell {
     <a class="button ghost" href="/scale">"Someone else"</a>
   </header>
   <StandingBanner summary={@record.summary}/>
+  if @record.on_site is some(arrival) {
+    <OnSiteCard arrival={arrival}/>
+  } else {
+    <BookingForm record={@record} on.book={finish(@record, "booked in")}/>
+  }
   <div class="two-columns">
     <RatingButtons record={@record} faults={@rules.faults}/>
     <div class="stack">
@@ -38,6 +46,11 @@ view ArrivalScreen(id: Text) at "/scale/{id}" in Shell {
       if @sign_in?.sign_in.is_invited != false { <SignInPanel driver_id={id} shown={@sign_in}/> }
     </div>
   </div>
+}
+
+fn finish(record: Record, what_was_done: Str) {
+  toasts.show("{record.details.name}: {what_was_done}", kind: :success)
+  router.push("/scale")
 }
 
 view RatingButtons(record: Record, faults: [Fault]) {
@@ -51,11 +64,7 @@ view RatingButtons(record: Record, faults: [Fault]) {
 
   live decision = calls.deciding_on(@seen)
   var chosen: Fault? = none
-
-  fn finish(rating: Str) {
-    toasts.show("{record.details.name}: {rating}", kind: :success)
-    router.push("/scale")
-  }
+  var is_closing = false
 
   <section class="stack rating">
     <h2>"How did this visit go?"</h2>
@@ -63,7 +72,7 @@ view RatingButtons(record: Record, faults: [Fault]) {
       class="clean"
       on.click={
         await Server.scale.rate_clean(@decision.seen)
-        finish("clean visit")
+        finish(record, "clean visit")
       }
     >
       <Icon name={icons.check}/>
@@ -77,6 +86,9 @@ view RatingButtons(record: Record, faults: [Fault]) {
         </button>
       }
     </div>
+    if record.on_site is not none {
+      <button class="close" on.click={@is_closing = true}>"Close unrated"</button>
+    }
     if record.last_visit is some(at) { <LastRated key={at} at={at}/> }
   </section>
   if @chosen is some(fault) {
@@ -84,7 +96,7 @@ view RatingButtons(record: Record, faults: [Fault]) {
       <form
         on.submit={
           await Server.scale.mark_fault(@decision.seen, fault, form)
-          finish(fault.name)
+          finish(record, fault.name)
         }
       >
         <hgroup>
@@ -103,6 +115,35 @@ view RatingButtons(record: Record, faults: [Fault]) {
         <footer>
           <button type="button" on.click={@chosen = none}>"Cancel"</button>
           <button class="danger">"Mark the fault"</button>
+        </footer>
+      </form>
+    </dialog.Dialog>
+  }
+  if @is_closing {
+    <dialog.Dialog aria-label="Close an arrival" on.close={@is_closing = false}>
+      <form
+        on.submit={
+          await Server.arrivals.close(@decision.seen, form)
+          finish(record, "closed unrated")
+        }
+      >
+        <hgroup>
+          <h2>"Close {record.details.name}'s arrival unrated"</h2>
+          <p>"This is final, and doesn't count as a visit."</p>
+        </hgroup>
+        <label>
+          "Why isn't it being rated?"
+          <textarea
+            name="reason"
+            rows="3"
+            placeholder="Only staff will read this."
+            required
+            autofocus
+          ></textarea>
+        </label>
+        <footer>
+          <button type="button" on.click={@is_closing = false}>"Cancel"</button>
+          <button class="danger">"Close the arrival"</button>
         </footer>
       </form>
     </dialog.Dialog>
