@@ -134,6 +134,13 @@
 @media (width < 40rem) { .booking > :is(div, button) { flex-grow: 1 } }
 .on-site-now { display: grid; gap: .5rem; overflow-wrap: anywhere }
 .on-site-now > * { margin: 0 }
+.on-site li { position: relative; display: grid; gap: .35rem; justify-content: stretch; overflow-wrap: anywhere }
+.on-site li:hover { background: var(--secondary) }
+.on-site li > p { --gap: .25rem .6rem; margin: 0 }
+.on-site a { font-weight: 600 }
+.on-site a::after { content: ""; position: absolute; inset: 0 }
+.on-site :is(small, .time) { color: var(--muted-foreground) }
+.on-site .overdue :is(.status, .time) { color: var(--danger); font-weight: 700 }
 
 /* Contests */
 .mark > button { justify-self: start }

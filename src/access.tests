@@ -188,6 +188,7 @@ fn set_up_users(name: Str) -> Customer {
       "/_calls/contest_queue/*",
       "/_calls/contests/decide",
       "/_calls/drivers/*",
+      "/_calls/on_site/*",
       "/_calls/people/*",
       "/_calls/ratings/*",
       "/_calls/scale/*",

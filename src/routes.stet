@@ -10,6 +10,7 @@ import ./contests
 import ./drivers
 import ./history
 import ./notices
+import ./on_site
 import ./people
 import ./ratings
 import ./records
@@ -35,6 +36,7 @@ pub fn add(edit router: backend.Router) {
   contests.add_routes(edit router)
   drivers.add_routes(edit router)
   history.add_routes(edit router)
+  on_site.add_routes(edit router)
   people.add_routes(edit router)
   ratings.add_routes(edit router)
   records.add_routes(edit router)

@@ -1,11 +1,13 @@
-// The clerk's first screen, for finding the driver who has just pulled up.
+// The clerk's first screen, for finding the driver who has just pulled up, or is leaving.
 import router
 import text_search
 import widgets/combobox { Combobox }
 import ../../src/drivers { ListedDriver }
+import ../../src/on_site
 import ./driver_forms { NewDriverButton }
 import ./handling { HandlingBadge }
 import ./latest_ratings { LatestRatings }
+import ./on_site_list { OnSiteList }
 import ./shell { Shell }
 import ./standing_views { Plate }
 import ../../src/ratings
@@ -15,8 +17,10 @@ const most_offered = 8
 view ScaleScreen() at "/scale" in Shell {
   live everyone = await Server.drivers.list()
   live latest = await Server.ratings.latest()
+  live present = await Server.on_site.list()
   var typed = ""
-  live found = matching(@everyone, @typed)
+  live todays_plates = Map.of(@present, line => (line.driver_id, line.arrival.plate))
+  live found = matching(@everyone, @todays_plates, @typed)
 
   <title>"Scale"</title>
   <header>
@@ -36,7 +40,7 @@ view ScaleScreen() at "/scale" in Shell {
         on.input={@typed = value}
         on.pick={router.push("/scale/{value.id}")}
       >
-        view row(driver) { <DriverOption driver={driver}/> }
+        view row(driver) { <DriverOption driver={driver} todays_plate={@todays_plates.get(driver.id)}/> }
       </Combobox>
       if @everyone.is_empty() and @typed.is_empty() {
         <p class="empty">"No drivers yet. Add each one the first time that they pull up."</p>
@@ -44,27 +48,41 @@ view ScaleScreen() at "/scale" in Shell {
         <p class="muted">"And {@found.size - most_offered} more. Type to narrow the list."</p>
       }
     </section>
-    <LatestRatings latest={@latest}/>
+    <div class="stack">
+      <OnSiteList lines={@present}/>
+      <LatestRatings latest={@latest}/>
+    </div>
   </div>
 }
 
-view DriverOption(driver: ListedDriver) {
-  <Plate plate={driver.plate}/>
-  <span class="who"><b>{driver.name}</b><small>{driver.haulier}</small></span>
+// `todays_plate` is none unless they're on site.
+view DriverOption(driver: ListedDriver, todays_plate: Text?) {
+  <Plate plate={todays_plate else driver.plate}/>
+  <span class="who">
+    <b>{driver.name}</b>
+    <small>
+      {driver.haulier}
+      if todays_plate is not none { " · On site" }
+    </small>
+  </span>
   <HandlingBadge handling={driver.handling}/>
 }
 
 // Trucks come back through the day, so those who were here last come first.
-fn matching(everyone: [ListedDriver], typed: Str) -> List<ListedDriver> {
-  var found = everyone.filter(driver => is_match(driver, typed))
+fn matching(everyone: [ListedDriver], todays_plates: Map<Text, Text>, typed: Str) -> List<ListedDriver> {
+  var found = everyone.filter(driver => {
+    is_match(driver, driver.plate, typed)
+      or (todays_plates.get(driver.id) is some(plate) and is_match(driver, plate, typed))
+  })
+
   found.sort_by(driver => -(driver.last_visit?.ms() else 0))
   found
 }
 
-fn is_match(driver: ListedDriver, typed: Str) -> Bool {
-  text = "{driver.name} {driver.haulier} {driver.plate}"
+fn is_match(driver: ListedDriver, plate: Str, typed: Str) -> Bool {
+  text = "{driver.name} {driver.haulier} {plate}"
   typed.words().all(word => text_search.contains(text, word))
-    or text_search.contains(bare_plate(driver.plate), bare_plate(typed))
+    or text_search.contains(bare_plate(plate), bare_plate(typed))
 }
 
 fn bare_plate(plate: Str) -> Text { plate.replace(" ", "").replace("-", "") }

@@ -1,0 +1,103 @@
+import test_tabs { css }
+import server/scenarios { kill, move_clock, start, wait }
+import ./account { as_manager }
+import ./arrivals { book, closing, record_of }
+import ./cancellations { canceling }
+import ./drivers { add_driver }
+import ./main { play }
+import ./people { invited, new_clerk }
+import ./ratings { taking_back }
+import ./scale { rate, seen_driver }
+import ./site_rules { change_policy }
+
+with scenarios
+
+expect not is_overdue(Moment.epoch(), Moment.epoch() + 2h)
+expect is_overdue(Moment.epoch(), Moment.epoch() + 2h + 1ms)
+
+test "a driver is listed, and found by today's plate, until they're rated" with test_tabs {
+  play(() => {
+    (cy, cleo) = (new_clerk("cy"), new_clerk("cleo"))
+    (dan, _) = (add_driver(cy, "Dan", "AB 123"), add_driver(cy, "Eve", "KL 77"))
+    rate(cy, dan, "34")
+    book(cy, dan, plate: "ZZ 9")
+    kill()
+    start([])
+    wait(25m)
+    tab = cleo.open_tab("/scale")
+    expect tab.texts(css(".on-site li p > *"))
+      == ["ZZ 9", "Dan", "25 min", "Supervised loading", "by Pat Okoro"]
+    tab.type("Find a driver", each("ZZ 9", "zz9", "dan zz", "AB 123"))
+    expect tab.texts(css(".finder :is(.plate, b, small)"))
+      == ["ZZ 9", "Dan", "Tor Haulage · On site"]
+
+    tab.click(css(".on-site a"))
+    tab.click("Clean visit")
+    expect tab.is_visible("Nobody is booked in.") and tab.count(css(".on-site li")) == 0
+    tab.type("Find a driver", "ZZ 9")
+    expect tab.count(css(".finder b")) == 0
+
+    cleo.send(taking_back(cleo))
+    wait(5s)
+    expect tab.texts(css(".on-site .time, .finder b")) == ["Dan", "25 min"]
+  })
+}
+
+test "the list has the handling that was booked, and the present one if it differs" with test_tabs {
+  play(() => {
+    (manager, cy) = (as_manager(), new_clerk("cy"))
+    gus = add_driver(cy, "Gus")
+    rate(cy, gus, "2")
+    change_policy(manager, rules => rules.warning_at = 2)
+    book(cy, gus)
+    tab = cy.open_tab("/scale")
+    expect tab.texts(css(".on-site .handled > *")) == ["Warning"]
+    manager.send(canceling(manager, gus, 1))
+    wait(5s)
+    expect tab.texts(css(".on-site .handled > *"))
+      == ["Booked in with", "Warning", "Now", "Load as usual"]
+  })
+}
+
+test "the earliest is first, and is flagged after two hours, but never closed" with test_tabs {
+  play(() => {
+    (cy, cleo) = (new_clerk("cy"), new_clerk("cleo"))
+    (jon, ida) = (add_driver(cy, "Jon"), add_driver(cy, "Ida"))
+    book(cy, ida)
+    wait(30m)
+    book(cy, jon)
+    wait(89m)
+    tab = cy.open_tab("/scale")
+    shown = css(".on-site :is(a, .status, .time)")
+    expect tab.texts(shown) == ["Ida", "1 h 59 min", "Jon", "1 h 29 min"]
+    wait(125s)
+    expect tab.texts(shown) == ["Ida", "Overdue", "2 h 1 min", "Jon", "1 h 31 min"]
+
+    tab.close()
+    wait(22h)
+    expect cy.open_tab("/scale").texts(shown)
+      == ["Ida", "Overdue", "24 h 1 min", "Jon", "Overdue", "23 h 31 min"]
+    expect cy.send(Server.ratings.latest()).is_empty()
+
+    stale = Server.scale.rate_clean(seen_driver(cy, ida))
+    cleo.send(closing(cleo, ida))
+    expect cy.send(stale) fails e and e.message.contains("has arrived or left")
+    expect record_of(cy, ida).visit_count == 0
+    expect cy.send(Server.on_site.list()).map(line => line.driver) == ["Jon"]
+  })
+}
+
+test "nobody has been on site for less than no time, even if the clock is set back" {
+  play(() => {
+    cy = new_clerk("cy")
+    book(cy, add_driver(cy, "Dan"))
+    move_clock(-1h)
+    expect cy.send(Server.on_site.list()) is [OnSite { minutes: 0, is_overdue: false, .. }]
+  })
+}
+
+test "a driver can't get the list" {
+  play(() => {
+    expect invited("dan", :driver).0.send(Server.on_site.list()) fails e and e.kind is :forbidden
+  })
+}
