@@ -4,6 +4,7 @@ import server/access_test { Customer }
 import server/scenarios { Reply, TestClient, anonymous }
 import server/two_worlds
 import ./account { as_manager }
+import ./arrivals { book, booking, closing }
 import ./cancellations { canceling }
 import ./contests { contest, contesting, deciding, rule_on }
 import ./drivers { add_driver }
@@ -44,7 +45,8 @@ test "only a manager can tell what a clerk's email address is" with scenarios {
   })
 }
 
-test "a driver can't tell that another has been marked, or has contested it" with scenarios {
+test "a driver can't tell that another has been marked or booked in, or has contested a mark"
+    with scenarios {
   set_time_limit(5m)
   two_worlds.run(play, worlds => {
     cy = new_clerk("cy")
@@ -53,6 +55,9 @@ test "a driver can't tell that another has been marked, or has contested it" wit
     marking = Server.scale.mark_fault(seen_driver(cy, dan_id), fault_worth(3), "Sheet rolled up")
     _ = worlds.secretly(owner: dan, outsiders: [eve, anonymous()], () => {
       cy.send(marking)
+      book(cy, dan_id)
+      cy.send(closing(cy, dan_id))
+      book(cy, dan_id)
       dan.post_call(contesting(dan, 1, "It was empty."))
     })
 
@@ -84,6 +89,33 @@ test "a driver can't tell which clerk rated them" with scenarios {
 fn rate_four_visits(clerk: TestClient, driver_id: Str) -> Reply {
   rate(clerk, driver_id, "342")
   clerk.post_call(Server.scale.rate_clean(seen_driver(clerk, driver_id)))
+}
+
+test "a driver can't tell who booked, supervised or closed their arrival, or why" with scenarios {
+  set_time_limit(5m)
+  two_worlds.run(play, worlds => {
+    (manager, cy, cleo) = (as_manager(), new_clerk("cy"), new_clerk("cleo"))
+    (dan, id) = new_driver(manager, "dan")
+    rate(manager, id, "34")
+    _ = worlds.secretly_either(
+      owner: manager,
+      outsiders: [dan],
+      () => book_three_arrivals(cy, id, "Pat Okoro", "No order"),
+      () => book_three_arrivals(cleo, id, "Sam Reid", "Wrong quarry"),
+    )
+
+    _ = dan.post_call(Server.history.page(id, Query {}))
+    try_staff_calls([copy dan], Server.scale.mark_fault(seen_driver(cy, id), fault_worth(3), ""))
+  })
+}
+
+// One is closed, one is rated, and one is left on site.
+fn book_three_arrivals(clerk: TestClient, driver_id: Str, supervisor: Str, reason: Str) -> Reply {
+  clerk.send(booking(clerk, driver_id, supervisor: supervisor))
+  clerk.send(closing(clerk, driver_id, reason: reason))
+  clerk.send(booking(clerk, driver_id, supervisor: supervisor))
+  rate(clerk, driver_id, ".")
+  clerk.post_call(booking(clerk, driver_id, supervisor: supervisor))
 }
 
 test "a clerk can't tell what a driver and the manager wrote in a contest" with scenarios {
@@ -176,6 +208,7 @@ fn set_up_users(name: Str) -> Customer {
 
   // These calls only work once, so they come when everyone is there to try them first.
   rate(clerk, id, "3.42")
+  _ = book_three_arrivals(clerk, id, "{name}'s supervisor", "{name} had no order.")
   contest(driver, 1, "{name} had it covered.")
   contest(driver, 3, "{name} got no directions.")
   rule_on(manager, id, 1, :upheld)

@@ -1,9 +1,11 @@
 import tasks
 import test_tabs { css }
+import extra/data_table { Query }
 import server/scenarios { TestClient, kill, start, wait }
 import ./account { as_manager }
 import ./cancellations { canceling }
 import ./drivers { add_driver }
+import ./history
 import ./main { play }
 import ./people { id_of, new_clerk }
 import ./ratings { taking_back }
@@ -411,5 +413,89 @@ test "a clerk is stopped once from closing an arrival that has replaced another"
     expect tab.has_text(css("body"), "has changed since") and record_of(cy, ida).closings == []
     tab.click("Close the arrival")
     expect record_of(cy, ida).closings.size == 1
+  })
+}
+
+// ## On the record
+
+// Whether any of these words is in what a driver is sent of their record.
+fn is_sent_any(driver: TestClient, driver_id: Str, words: [Str]) -> Bool {
+  replies = [
+    driver.post_call(Server.records.mine()),
+    driver.post_call(Server.records.get(driver_id)),
+    driver.post_call(Server.history.page(driver_id, Query {})),
+  ]
+
+  expect replies.all(reply => reply.status() == 200)
+  replies.any(reply => words.any(word => reply.contains(word)))
+}
+
+test "a visit's line has its arrival, and only staff are told who booked and supervised it"
+    with test_tabs {
+  play(() => {
+    (cy, cleo) = (new_clerk("cy"), new_clerk("cleo"))
+    (dan, id) = new_driver(cy, "dan")
+    rate(cy, id, "34")
+    book(cy, id, plate: "ZZ 9")
+    cab = dan.open_tab("/record")
+    expect cab.texts(css(".on-site-now p")) == ["ZZ 9 Booked in for a supervised loading"]
+    expect not is_sent_any(dan, id, ["cy", "cleo", "Pat Okoro"])
+
+    wait(25m)
+    rate(cleo, id, ".")
+    office = cleo.open_tab("/drivers/{id}")
+    expect office.texts(css(".history tr:first-child td:nth-child(2) small")) == ["9:25 AM · cleo"]
+    expect office.texts(css(".history .arrival"))
+      == ["Arrived 9:00 AM in ZZ 9. Booked in by cy for a loading supervised by Pat Okoro."]
+    wait(5s)
+    expect cab.texts(css(".history .arrival, .on-site-now"))
+      == ["Arrived 9:00 AM in ZZ 9. Booked in for a supervised loading."]
+    expect not is_sent_any(dan, id, ["cy", "cleo", "Pat Okoro"])
+  })
+}
+
+test "a record lists a closed arrival, and only staff are told who closed it and why"
+    with test_tabs {
+  play(() => {
+    (cy, cleo) = (new_clerk("cy"), new_clerk("cleo"))
+    (eve, id) = new_driver(cy, "eve")
+    rate(cy, id, "3....")
+    book(cy, id)
+    wait(5m)
+    cleo.send(closing(cleo, id))
+    wait(55m)
+    book(cy, id)
+    wait(24h)
+    rate(cy, id, "2")
+    expect cy.open_tab("/drivers/{id}").texts(css(".closings p")) == [
+      "Closed by cleo on Mar 1, 2027, 9:05 AM",
+      "No order",
+      "Arrived 9:00 AM in AB 123. Booked in by cy with a warning.",
+    ]
+
+    expect eve.open_tab("/record").texts(css(".closings p, .history .arrival")) == [
+      "Closed on Mar 1, 2027, 9:05 AM",
+      "Arrived 9:00 AM in AB 123. Booked in with a warning.",
+      "Arrived Mar 1, 2027, 10:00 AM in AB 123. Booked in with a warning.",
+    ]
+
+    expect not is_sent_any(eve, id, ["cy", "cleo", "No order"])
+  })
+}
+
+test "a record has its three latest closed arrivals, until the rest are asked for" with test_tabs {
+  play(() => {
+    cy = new_clerk("cy")
+    dan = add_driver(cy, "Dan")
+    for number in 1..=4 {
+      book(cy, dan)
+      cy.send(closing(cy, dan, reason: "No order {number}"))
+      if number == 2 { rate(cy, dan, ".") }
+    }
+
+    tab = cy.open_tab("/drivers/{dan}")
+    expect tab.texts(css(".closings .written")) == ["No order 4", "No order 3", "No order 2"]
+    tab.click("Show all 4 closed arrivals")
+    expect tab.texts(css(".closings .written")).last() == "No order 1"
   })
 }

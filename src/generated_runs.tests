@@ -332,6 +332,7 @@ fn expect_history(person: Person, is_staff: Bool = false) {
       effect: modeled_effect(points[..i + 1]),
       points_after: modeled_points(points[..i + 1]),
       clerk: if is_staff { visit.clerk } else { none },
+      arrival: none,
     }
   }
 }

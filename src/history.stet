@@ -6,6 +6,7 @@ import ../share/working_off { visits_per_mark }
 import ./access
 import ./access { OpenRecord }
 import ./account
+import ./arrivals { ShownArrival }
 import ./saved_record
 import ./standing
 import ./standing { Effect, Step }
@@ -20,6 +21,7 @@ pub data Line {
   effect: Text,
   points_after: Int,
   clerk: Text?,
+  arrival: ShownArrival?,
 }
 
 pub Line is fields.Fields
@@ -65,6 +67,7 @@ fn line(db: State, record: OpenRecord, position: Size, step: Step) -> Line {
     effect: describe(step.effect),
     points_after: step.points_after,
     clerk: visit.clerk_id.map(id => account.name_of(db, id)),
+    arrival: record.arrival(db, position + 1).map(arrival => ShownArrival(db, arrival)),
   }
 }
 

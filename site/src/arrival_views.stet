@@ -1,7 +1,7 @@
 // Booking a driver in, and what's then shown of their arrival.
 import calls
 import locale
-import ../../src/arrivals { SeenHandling, ShownArrival }
+import ../../src/arrivals { SeenHandling, ShownArrival, ShownClosing }
 import ../../src/policy { Handling }
 import ../../src/records { Record }
 import ./layout { Field }
@@ -41,8 +41,48 @@ pub view OnSiteCard(arrival: ShownArrival) {
   </section>
 }
 
+// The day is left out if it's the one that the arrival ended on.
+pub view ArrivalLine(arrival: ShownArrival, ended_at: Moment) {
+  live is_same_day = locale.local_date(arrival.at) == locale.local_date(ended_at)
+  live time = if @is_same_day { locale.moment_time(arrival.at) } else { locale.date_time(arrival.at) }
+
+  <p class="arrival">
+    "Arrived {@time} in "
+    <Plate plate={arrival.plate}/>
+    ". {how_booked(arrival)}."
+  </p>
+}
+
+const first_closings = 3
+
+// `closings` has the oldest first.
+pub view ClosedArrivals(closings: [ShownClosing]) {
+  var shows_all = false
+
+  if not closings.is_empty() {
+    <section class="stack closings">
+      <h2>"Closed unrated"</h2>
+      for i, closing in closings.reversed() if @shows_all or i < first_closings key i {
+        <article class="card">
+          <p class="closed">{how_closed(closing)}</p>
+          if closing.reason is some(reason) { <p class="written">{reason}</p> }
+          <ArrivalLine arrival={closing.arrival} ended_at={closing.at}/>
+        </article>
+      }
+      if not @shows_all and closings.size > first_closings {
+        <button on.click={@shows_all = true}>"Show all {closings.size} closed arrivals"</button>
+      }
+    </section>
+  }
+}
+
+fn how_closed(closing: ShownClosing) -> Text {
+  by_clerk = if closing.clerk is some(clerk) { " by {clerk}" } else { "" }
+  "Closed{by_clerk} on {locale.date_time(closing.at)}"
+}
+
 // Such as "Booked in by Cy for a loading supervised by Pat", with only the names that were sent.
-pub fn how_booked(arrival: ShownArrival) -> Text {
+fn how_booked(arrival: ShownArrival) -> Text {
   by_clerk = if arrival.clerk is some(clerk) { " by {clerk}" } else { "" }
   purpose = if arrival.supervisor is some(name) {
     "for a loading supervised by {name}"

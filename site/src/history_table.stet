@@ -3,6 +3,7 @@ import calls
 import locale
 import extra/data_table { Query }
 import ../../src/history { Line }
+import ./arrival_views { ArrivalLine }
 
 pub view HistoryTable(driver_id: Text) {
   var query = Query { page_size: 10 }
@@ -54,6 +55,7 @@ view Cell(line: Line, field: Str) {
         some(fault) => <span class="danger">{fault}</span>
       }
       <small>{line.effect}</small>
+      if line.arrival is some(arrival) { <ArrivalLine arrival={arrival} ended_at={line.at}/> }
     }
     else => "{line.points_after}"
   }

@@ -1,6 +1,7 @@
 // A driver's whole record, as staff see it and as the driver does.
 import ../../src/records { Record, ShownMark }
 import ../../src/sign_ins
+import ./arrival_views { ClosedArrivals, OnSiteCard }
 import ./cancel_views { CancelDialog }
 import ./driver_forms { EditDriverButton }
 import ./history_table { HistoryTable }
@@ -47,6 +48,7 @@ view RecordBody(record: Record, children: view()) {
   // This is kept here, since a mark's card goes if the mark is taken back or worked off.
   var canceling: ShownMark? = none
 
+  if record.on_site is some(arrival) { <OnSiteCard arrival={arrival}/> }
   <VisitStrip record={record}/>
   <div class="two-columns">
     <div class="stack">
@@ -60,6 +62,7 @@ view RecordBody(record: Record, children: view()) {
         may_cancel={record.may_cancel}
         on.cancel_mark={@canceling = value}
       />
+      <ClosedArrivals closings={record.closings}/>
       children()
     </div>
     <HistoryTable driver_id={record.driver_id}/>
