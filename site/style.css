@@ -134,7 +134,7 @@
 @media (width < 40rem) { .booking > :is(div, button) { flex-grow: 1 } }
 .on-site-now { display: grid; gap: .5rem; overflow-wrap: anywhere }
 .on-site-now > * { margin: 0 }
-.arrival { margin: .25rem 0 0; color: var(--muted-foreground); font-size: .85rem; overflow-wrap: anywhere }
+.arrival, .missed { margin: .25rem 0 0; color: var(--muted-foreground); font-size: .85rem; overflow-wrap: anywhere }
 .closings .card { display: grid; gap: .4rem; background: none; box-shadow: none }
 .closings .card > * { margin: 0 }
 .closings .closed { font-weight: 600 }

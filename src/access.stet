@@ -195,8 +195,8 @@ pub fn OpenRecord.driver_id(self) -> Str { @reader.owner }
 
 pub fn OpenRecord.visit_count(self, db: State) -> Size { db.visits.count_under(@driver_id()) }
 
-// `clerk_id` is none if the reader isn't told who rated it.
-pub data OpenVisit { at: Moment, clerk_id: Text?, mark: Mark? }
+// `clerk_id` and `due` are none if the reader isn't told who rated it.
+pub data OpenVisit { at: Moment, clerk_id: Text?, mark: Mark?, due: Handling? }
 
 pub fn OpenVisit.take_back_deadline(self) -> Moment { @at + 10m }
 
@@ -204,8 +204,9 @@ pub fn OpenRecord.visit(self, db: State, number: Int) -> OpenVisit? {
   claim if result is some(visit) { (visit.clerk_id is not none) == @shows_clerks }
 
   stored = try db.visits.get((@driver_id(), number))
-  Visit { at, clerk_id, mark } = try stored.read(@reader)
-  OpenVisit { at, clerk_id: if @shows_clerks { clerk_id } else { none }, mark }
+  Visit { at, clerk_id, mark, due } = try stored.read(@reader)
+  if not @shows_clerks { return OpenVisit { at, clerk_id: none, mark, due: none } }
+  OpenVisit { at, clerk_id, mark, due }
 }
 
 // `position` is the visit's place in `outcomes`.

@@ -193,7 +193,8 @@ fn Site.rate(edit self, worker: Worker, driver: Driver, fault: Fault?) {
   at = client.send(Server.ratings.latest())[0].rating.at
   expect earlier < at <= Clock.now()
   clerk = if worker is :manager { "Site manager" } else { worker.name }
-  person.visits.push(ModelVisit { at, clerk, fault })
+  due = modeled_summary(@policy, worths(person.visits)).handling
+  person.visits.push(ModelVisit { at, clerk, fault, due })
 }
 
 fn Site.take_back(edit self, worker: Worker, driver: Driver) {
@@ -333,6 +334,7 @@ fn expect_history(person: Person, is_staff: Bool = false) {
       points_after: modeled_points(points[..i + 1]),
       clerk: if is_staff { visit.clerk } else { none },
       arrival: none,
+      due: if is_staff { visit.due } else { none },
     }
   }
 }

@@ -7,12 +7,14 @@ import ./access
 import ./access { OpenRecord }
 import ./account
 import ./arrivals { ShownArrival }
+import ./policy { Handling }
 import ./saved_record
 import ./standing
 import ./standing { Effect, Step }
 import ./state { State }
 
 // `fault` is none for a clean visit, and `clerk` is none if the reader isn't told who rated it.
+// Only staff are sent `due`, the handling just before a visit that wasn't booked in.
 pub data Line {
   key visit: Int,
   at: Moment,
@@ -22,6 +24,7 @@ pub data Line {
   points_after: Int,
   clerk: Text?,
   arrival: ShownArrival?,
+  due: Handling?,
 }
 
 pub Line is fields.Fields
@@ -68,6 +71,7 @@ fn line(db: State, record: OpenRecord, position: Size, step: Step) -> Line {
     points_after: step.points_after,
     clerk: visit.clerk_id.map(id => account.name_of(db, id)),
     arrival: record.arrival(db, position + 1).map(arrival => ShownArrival(db, arrival)),
+    due: visit.due,
   }
 }
 

@@ -1,9 +1,13 @@
 import test_tabs { css }
 import server/scenarios
+import ./account { as_manager }
+import ./arrivals { book }
+import ./cancellations { canceling }
 import ./drivers { add_driver }
 import ./main { play }
 import ./people { new_clerk }
 import ./scale { rate }
+import ./sign_ins { new_driver }
 
 test "the history says what each visit did, ten to a page" with scenarios, test_tabs {
   play(() => {
@@ -25,5 +29,20 @@ test "the history says what each visit did, ten to a page" with scenarios, test_
     expect tab.texts(css(".history td:nth-child(1)")) == ["2", "1"]
     expect tab.texts(css(".history td:nth-child(3) small"))[0] == "Nothing to work off"
     expect tab.texts(css(".history td:nth-child(2) small"))[0] == "9:00 AM · cy"
+  })
+}
+
+test "staff see what was due at a visit that wasn't booked in, whatever is canceled later"
+    with scenarios, test_tabs {
+  play(() => {
+    (manager, cy) = (as_manager(), new_clerk("cy"))
+    (hal, id) = new_driver(cy, "hal")
+    rate(cy, id, "42.")
+    book(cy, id)
+    rate(cy, id, ".")
+    manager.send(canceling(manager, id, 1))
+    expect cy.open_tab("/drivers/{id}").texts(css(".history .missed"))
+      == ["Not booked in, and supervision was due", "Not booked in, and a warning was due"]
+    expect hal.send(Server.history.page(id, Query {})).rows.all(line => line.due is none)
   })
 }

@@ -145,7 +145,7 @@ fn with_clean_visit(take db: State, driver_id: Text, number: Int) -> State {
     }
   }
 
-  clean = Visit { at: Moment.epoch(), clerk_id: "", mark: none }
+  clean = Visit { at: Moment.epoch(), clerk_id: "", mark: none, due: none }
   db.visits.put((driver_id, number), Private(driver_id, clean))
   db
 }

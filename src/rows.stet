@@ -52,8 +52,9 @@ pub type Note = Text where it.char_count() <= 500, "Keep it to 500 characters."
 // `fault` is a copy, so a later change to the site's list doesn't rewrite anyone's record.
 pub data Mark { fault: Fault, note: Note }
 
-// A visit that has no mark was clean.
-pub data Visit { at: Moment, clerk_id: Text, mark: Mark? }
+// A visit that has no mark was clean. `due` is the handling just before one that was rated without
+// an arrival. It's none if there was one, or if the visit was saved before there were arrivals.
+pub data Visit { at: Moment, clerk_id: Text, mark: Mark?, due: Handling? = none }
 
 pub data VisitIndexes { time: store.Index<Moment> }
 

@@ -123,6 +123,13 @@ pub State is saved_state.Stored {
       tx.keeps_rule("staff rate a visit in their own name, as it happens", fairly_rated)
     proved require kept_ratings
 
+    says_what_was_due = visits.all_changes(before.visits, (key, _, now) => {
+      now is none or (opened(key, now)?.due is none) == arrivals.has(key)
+    })
+
+    kept_due = tx.keeps_rule("a rating has an arrival, or says what was due", says_what_was_due)
+    proved require kept_due
+
     never_rewritten = visits.all_changes(before.visits, (key, was, now) => {
       was is none
         or (now is none

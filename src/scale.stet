@@ -8,6 +8,7 @@ import ./access
 import ./access { OpenRecord }
 import ./notices
 import ./policy { Fault }
+import ./records
 import ./rows { Mark, Note, Visit }
 import ./saved_record
 import ./standing { Outcome }
@@ -88,7 +89,13 @@ fn add_visit(staff: Staff, edit db: State, tx: Tx, seen: Seen<SeenDriver>, mark:
   access.check_may_rate(db, tx, driver_id)
   check_as_seen(db, record, seen)
 
-  visit = Visit { at: tx.now, clerk_id: tx.user_id, mark }
+  due = if db.arrivals.has((driver_id, visit_count + 1)) {
+    none
+  } else {
+    some(records.summary(db.policy, record.outcomes(db)).handling)
+  }
+
+  visit = Visit { at: tx.now, clerk_id: tx.user_id, mark, due }
   db.visits.insert((driver_id, visit_count + 1), Private(driver_id, visit))
 
   // The history is one longer, ends in this visit, and is otherwise as it was.

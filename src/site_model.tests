@@ -11,6 +11,7 @@ pub data ModelVisit {
   at: Moment,
   clerk: Text,
   fault: Fault?,
+  due: Handling?,
   dispute: Dispute = :uncontested,
   is_from_this_link: Bool = false,
   set_aside: Int = 0,

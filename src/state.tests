@@ -27,7 +27,7 @@ fn sample_state() -> State {
 }
 
 fn marked_by(clerk_id: Str, fault: policy.Fault = policy.usual().faults[0]) -> Visit {
-  Visit { at: Moment.epoch(), clerk_id, mark: rows.Mark { fault, note: "" } }
+  Visit { at: Moment.epoch(), clerk_id, mark: rows.Mark { fault, note: "" }, due: :normal }
 }
 
 fn put_visit(edit db: State, number: Int, visit: Visit, owner: Str = "d1") {
@@ -470,6 +470,15 @@ test "an arrival is never rewritten or dropped, and the rating before it stays" 
   expect not is_allowed("cy", before: start, db => put_arrival(edit db, 4, replated))
   expect not is_allowed("cy", before: start, db => db.arrivals.remove(("d1", 4)))
   expect not is_allowed("cy", before: start, db => db.visits.remove(("d1", 3)))
+}
+
+test "a rating has an arrival, or says what was due" {
+  (is_on_site, due) = (each(true, false), each(none, some(policy.Handling.warning)))
+  start = if is_on_site { with_dan_on_site() } else { sample_state() }
+  expect is_allowed("cy", before: start, db => put_visit(edit db, 4, Visit {
+    ..marked_by("cy"),
+    due,
+  })) == (is_on_site == (due is none))
 }
 
 fn closed_by(clerk_id: Str) -> Closing {

@@ -8,6 +8,13 @@ pub table label(handling: Handling) -> Str {
   :supervised => "Supervised loading"
 }
 
+// Of a visit that was rated without an arrival.
+pub table not_booked_in(due: Handling) -> Str {
+  :normal     => "Not booked in"
+  :warning    => "Not booked in, and a warning was due"
+  :supervised => "Not booked in, and supervision was due"
+}
+
 // One of the look's classes.
 pub table tone(handling: Handling) -> Literal {
   :normal     => "success"

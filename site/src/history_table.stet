@@ -4,6 +4,7 @@ import locale
 import extra/data_table { Query }
 import ../../src/history { Line }
 import ./arrival_views { ArrivalLine }
+import ./handling
 
 pub view HistoryTable(driver_id: Text) {
   var query = Query { page_size: 10 }
@@ -56,6 +57,9 @@ view Cell(line: Line, field: Str) {
       }
       <small>{line.effect}</small>
       if line.arrival is some(arrival) { <ArrivalLine arrival={arrival} ended_at={line.at}/> }
+      if line.due is some(due) and due is not :normal {
+        <p class="missed">{handling.not_booked_in(due)}</p>
+      }
     }
     else => "{line.points_after}"
   }
