@@ -197,7 +197,7 @@ fn try_staff_calls(outsiders: [TestClient], marking: calls.ExportCall<()>) {
   }
 }
 
-const only_for_managers = "/_calls/cancellations/* /_calls/contest_queue/* /_calls/contests/* /_calls/people/* /_calls/site_rules/change"
+const only_for_managers = "/_calls/cancellations/* /_calls/contest_queue/* /_calls/contests/* /_calls/people/* /_calls/site_log/* /_calls/site_rules/change"
 
 // This is called for each of two drivers, on one server.
 fn set_up_users(name: Str) -> Customer {
@@ -226,6 +226,7 @@ fn set_up_users(name: Str) -> Customer {
       "/_calls/ratings/*",
       "/_calls/scale/*",
       "/_calls/sign_ins/*",
+      "/_calls/site_log/*",
       "/_calls/site_rules/change",
     ],
     refused: [(signed_out, "/_calls/account/me"), (clerk, only_for_managers)],

@@ -17,6 +17,7 @@ import ./records
 import ./reset
 import ./scale
 import ./sign_ins
+import ./site_log
 import ./site_rules
 import ./state { database }
 
@@ -43,6 +44,7 @@ pub fn add(edit router: backend.Router) {
   reset.add_routes(edit router)
   scale.add_routes(edit router)
   sign_ins.add_routes(edit router)
+  site_log.add_routes(edit router)
   site_rules.add_routes(edit router)
   backend.add_sign_out(edit router, database)
   router.background(() => account_mail.send_links(database))

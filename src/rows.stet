@@ -56,11 +56,19 @@ pub data Mark { fault: Fault, note: Note }
 // an arrival. It's none if there was one, or if the visit was saved before there were arrivals.
 pub data Visit { at: Moment, clerk_id: Text, mark: Mark?, due: Handling? = none }
 
-pub data VisitIndexes { time: store.Index<Moment> }
+// `unbooked` has those that say what was due, and `missed` those where that was more than usual.
+pub data VisitIndexes {
+  time: store.Index<Moment>,
+  unbooked: store.Index<Moment>,
+  missed: store.Index<Moment>,
+}
 
 pub VisitIndexes is store.Indexes<VisitKey, Private<Visit>> {
   fn add_keys(edit self, _key: VisitKey, stored: Private<Visit>) {
-    @time.add(stored.read_for_index(@time).at)
+    visit = stored.read_for_index(@time)
+    @time.add(visit.at)
+    if visit.due is not none { @unbooked.add(visit.at) }
+    if visit.due is some(:warning | :supervised) { @missed.add(visit.at) }
   }
 }
 
@@ -132,11 +140,27 @@ pub table Precaution.handling(self) -> Handling {
 // driver is on site while there's no such visit, so neither a rating nor taking it back edits this.
 pub data Arrival { at: Moment, clerk_id: Text, plate: Plate, points: Int, precaution: Precaution }
 
+pub data ArrivalIndexes { booked: store.Index<Moment> }
+
+pub ArrivalIndexes is store.Indexes<VisitKey, Private<Arrival>> {
+  fn add_keys(edit self, _key: VisitKey, stored: Private<Arrival>) {
+    @booked.add(stored.read_for_index(@booked).at)
+  }
+}
+
 // The key that an arrival had, and its number among those that were closed with that key, from 1.
 pub type ClosingKey = (Text, Int, Int)
 
 // An arrival that was closed unrated, and who closed it, when and why.
 pub data Closing { arrival: Arrival, reason: ShortReason, clerk_id: Text, at: Moment }
+
+pub data ClosingIndexes { booked: store.Index<Moment> }
+
+pub ClosingIndexes is store.Indexes<ClosingKey, Private<Closing>> {
+  fn add_keys(edit self, _key: ClosingKey, stored: Private<Closing>) {
+    @booked.add(stored.read_for_index(@booked).arrival.at)
+  }
+}
 
 // ## Outcomes
 

@@ -12,7 +12,7 @@ import ./policy { Policy }
 import ./roles
 import ./roles { Role }
 import ./rows {
-  Arrival, Cancellation, CancellationIndexes, Closing, ClosingKey, Contest, ContestIndexes, Driver,
+  Arrival, ArrivalIndexes, Cancellation, CancellationIndexes, Closing, ClosingIndexes, ClosingKey, Contest, ContestIndexes, Driver,
   DriverIndexes, FormerSignInIndexes, Name, SignInIndexes, Visit, VisitIndexes, VisitKey,
 }
 import ./saved_record
@@ -38,9 +38,9 @@ pub type State {
   pub set_aside: store.Table<VisitKey, Private<List<Contest>>> = store.Table(),
   pub cancellations: store.Table<VisitKey, Private<Cancellation>, store.InMemory, CancellationIndexes> =
     store.Table(),
-  pub arrivals: store.Table<VisitKey, Private<Arrival>> = store.Table(),
+  pub arrivals: store.Table<VisitKey, Private<Arrival>, store.InMemory, ArrivalIndexes> = store.Table(),
   // The arrivals that have been taken out of `arrivals` unrated.
-  pub closings: store.Table<ClosingKey, Private<Closing>> = store.Table(),
+  pub closings: store.Table<ClosingKey, Private<Closing>, store.InMemory, ClosingIndexes> = store.Table(),
 }
 
 pub State is store.Tables

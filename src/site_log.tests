@@ -1,0 +1,145 @@
+import tasks
+import server/scenarios { TestClient, wait }
+import ./account { as_manager }
+import ./arrivals { book, booking, closing, record_of }
+import ./cancellations { canceling }
+import ./drivers { add_driver }
+import ./main { play }
+import ./people { invited, new_clerk }
+import ./ratings { taking_back }
+import ./scale { rate, seen_driver }
+import ./site_rules { change_policy }
+
+with scenarios
+
+// Reads the whole log, a few entries at a time.
+pub fn whole_log(manager: TestClient, scope: Scope, page_size: Int = 4) -> List<Entry> {
+  var entries = List<Entry>(), page = 1
+  loop {
+    found = manager.send(Server.site_log.page(scope, Query { page, page_size }))
+    entries.append(found.rows)
+    if page * page_size >= found.total {
+      expect entries.size == found.total and Set.of(entries.map(it => it.id)).size == found.total
+      return entries
+    }
+
+    page += 1
+  }
+}
+
+test "ratings without an arrival are exceptions if more was due, whatever is canceled later" {
+  play(() => {
+    (manager, cy) = (as_manager(), new_clerk("cy"))
+    hal = add_driver(cy, "Hal")
+    rate(cy, hal, "42.")
+    all: List<Start> = [:unbooked(:supervised), :unbooked(:warning), :unbooked(:normal)]
+    for is_canceled in [false, true] {
+      if is_canceled { manager.send(canceling(manager, hal, 1)) }
+      log = whole_log(manager, :everything)
+      expect log.map(entry => entry.start) == all
+      expect whole_log(manager, :exceptions) == log[..2]
+      expect log[2].ending
+        == :rated(Rated { at: log[2].at, clerk: "cy", fault: "Ignoring directions", is_canceled })
+    }
+
+    cy.send(taking_back(cy))
+    expect whole_log(manager, :everything).map(entry => entry.start) == all[1..]
+    expect whole_log(manager, :exceptions).size == 1 and record_of(cy, hal).on_site is none
+  })
+}
+
+test "an arrival keeps its points and its warning, whatever has changed since" {
+  play(() => {
+    (manager, cy) = (as_manager(), new_clerk("cy"))
+    gus = add_driver(cy, "Gus")
+    rate(cy, gus, "2")
+    change_policy(manager, rules => rules.warning_at = 2)
+    book(cy, gus)
+    manager.send(canceling(manager, gus, 1))
+    rate(cy, gus, ".")
+    log = whole_log(manager, :everything)
+    expect log.size == 2 and log[0].ending is :rated(Rated { fault: none, .. })
+    expect log[0].start is :booked(ShownArrival { points: 2, handling: :warning, .. })
+    expect whole_log(manager, :exceptions).is_empty()
+  })
+}
+
+fn endings(manager: TestClient, scope: Scope) -> List<Text> {
+  whole_log(manager, scope).map(
+    entry => entry.driver + match entry.ending {
+      :on_site => " on site"
+      :overdue => " overdue"
+      :rated(_) => " rated"
+      :closed(_) => " closed"
+    }
+  )
+}
+
+test "an arrival is an exception while it's overdue, and once it's closed unrated" {
+  play(() => {
+    (manager, cy) = (as_manager(), new_clerk("cy"))
+    (jon, ida) = (add_driver(cy, "Jon"), add_driver(cy, "Ida"))
+    book(cy, ida)
+    wait(30m)
+    book(cy, jon)
+    wait(91m)
+    expect endings(manager, :everything) == ["Jon on site", "Ida overdue"]
+    expect endings(manager, :exceptions) == ["Ida overdue"]
+    wait(22h)
+    expect endings(manager, :exceptions) == ["Jon overdue", "Ida overdue"]
+
+    rate(cy, jon, ".")
+    cy.send(closing(cy, ida))
+    expect endings(manager, :everything) == ["Jon rated", "Ida closed"]
+    expect endings(manager, :exceptions) == ["Ida closed"]
+  })
+}
+
+test "each page has its share of every kind of entry, and one past the end is the last" {
+  play(() => {
+    (manager, cy) = (as_manager(), new_clerk("cy"))
+    for number in 1..=9 {
+      id = add_driver(cy, "{number}")
+      if number % 3 != 0 { book(cy, id) }
+      if number % 3 == 1 { cy.send(closing(cy, id)) } else { rate(cy, id, ".") }
+    }
+
+    log = whole_log(manager, :everything, page_size: each(1, 2, 4, 25))
+    expect log.map(entry => entry.driver).join("") == "987654321"
+    for page in [4, 1_000_000] {
+      last = manager.send(Server.site_log.page(:everything, Query { page, page_size: 4 }))
+      expect last.rows == log[8..] and last.total == 9
+    }
+
+    // The table's Query reads a number that's too large to be a page as the first.
+    absurd = Query { page: Int.max_value(), page_size: 4 }
+    expect manager.send(Server.site_log.page(:everything, absurd)).rows == log[..4]
+  })
+}
+
+test "entries that have the same time are each on one page" {
+  play(() => {
+    (manager, cy) = (as_manager(), new_clerk("cy"))
+    ids = List.filled_by(12, i => add_driver(cy, "Driver {i}"))
+    starts = List.filled_by(12, i => {
+      if i % 3 == 0 {
+        Server.scale.rate_clean(seen_driver(cy, ids[i]))
+      } else {
+        booking(cy, ids[i])
+      }
+    })
+
+    _ = tasks.map_index(12, i => cy.post_call(starts[i]))
+    for i in 1..12 by 3 { cy.send(closing(cy, ids[i])) }
+    log = whole_log(manager, :everything, page_size: 25)
+    expect log.size == 12 and Set.of(log.map(entry => entry.at)).size < 12
+    expect whole_log(manager, :everything, page_size: 1) == log
+  })
+}
+
+test "only a manager gets the log" {
+  play(() => {
+    (reader, _) = invited("ann", each(:driver, :clerk))
+    expect reader.send(Server.site_log.page(:everything, Query {})) fails e and e.kind is :forbidden
+  })
+}
