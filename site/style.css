@@ -145,6 +145,11 @@
 .on-site a::after { content: ""; position: absolute; inset: 0 }
 .on-site :is(small, .time) { color: var(--muted-foreground) }
 .on-site .overdue :is(.status, .time) { color: var(--danger); font-weight: 700 }
+.log :is(.start, .ending) { display: grid; gap: .15rem; overflow-wrap: anywhere }
+.log td { padding-block: .5rem }
+.log td small { color: var(--muted-foreground) }
+.log .exception { font-weight: 600 }
+@media (width < 40rem) { .log td { grid-column: 1 / -1; padding-block: 0 } }
 
 /* Contests */
 .mark > button { justify-self: start }

@@ -1,4 +1,5 @@
 import tasks
+import test_tabs { css }
 import server/scenarios { TestClient, wait }
 import ./account { as_manager }
 import ./arrivals { book, booking, closing, record_of }
@@ -141,5 +142,70 @@ test "only a manager gets the log" {
   play(() => {
     (reader, _) = invited("ann", each(:driver, :clerk))
     expect reader.send(Server.site_log.page(:everything, Query {})) fails e and e.kind is :forbidden
+  })
+}
+
+// ## Through the page
+
+test "the log says how each entry began and ended, and narrows to the exceptions" with test_tabs {
+  play(() => {
+    (manager, cy, cleo) = (as_manager(), new_clerk("cy"), new_clerk("cleo"))
+    office = manager.open_tab("/scale")
+    office.click("Log")
+    expect office.is_visible("Nothing has been logged yet.")
+    office.click("Exceptions")
+    expect office.is_visible("No exceptions.")
+    office.click("Everything")
+
+    (dan, eve) = (add_driver(cy, "Dan"), add_driver(cy, "Eve"))
+    rate(cy, dan, "34")
+    book(cy, dan, plate: "ZZ 9")
+    wait(10m)
+    book(cy, eve)
+    wait(15m)
+    rate(cleo, dan, ".")
+    cleo.send(closing(cleo, eve))
+    book(cy, eve)
+    manager.send(canceling(manager, dan, 1))
+    wait(5s)
+    expect office.texts(css(".log a")) == ["Eve", "Eve", "Dan", "Dan", "Dan"]
+    expect office.texts(css(".log td:nth-child(2)"))[..3]
+      == ["Mar 1, 2027, 9:25 AM", "Mar 1, 2027, 9:10 AM", "Mar 1, 2027, 9:00 AM"]
+    expect office.texts(css(".log .start > *"))[2..] == [
+      "AB 123 0 points",
+      "Booked in by cy to load as usual",
+      "ZZ 9 7 points",
+      "Booked in by cy for a loading supervised by Pat Okoro",
+      "Not booked in, and a warning was due",
+      "Not booked in",
+    ]
+    expect office.texts(css(".log .ending > *")) == [
+      "Still on site",
+      "Closed unrated", "No order", "Mar 1, 2027, 9:25 AM · cleo",
+      "Clean", "Mar 1, 2027, 9:25 AM · cleo",
+      "Ignoring directions", "Mar 1, 2027, 9:00 AM · cy",
+      "Uncovered load canceled", "Mar 1, 2027, 9:00 AM · cy",
+    ]
+
+    office.click("Exceptions")
+    expect office.texts(css(".log a")) == ["Eve", "Dan"]
+    wait(121m)
+    expect office.texts(css(".log .exception"))
+      == ["Overdue, and still on site", "Closed unrated", "Not booked in, and a warning was due"]
+  })
+}
+
+test "the log has 25 entries to a page, and narrowing it goes back to the first" with test_tabs {
+  play(() => {
+    (manager, cy) = (as_manager(), new_clerk("cy"))
+    rate(cy, add_driver(cy, "Ada"), ".")
+    rate(cy, add_driver(cy, "Dan"), "4".repeat(27))
+    office = manager.open_tab("/log")
+    expect office.count(css(".log a")) == 25
+    office.click("Next page")
+    expect office.texts(css(".log a")) == ["Dan", "Dan", "Ada"]
+    office.click("Exceptions")
+    expect office.count(css(".log .exception")) == 25
+    expect not cy.open_tab("/scale").is_visible("Log")
   })
 }

@@ -7,6 +7,7 @@ import ./account_screen
 import ./arrival_screen
 import ./contests_screen
 import ./drivers_screen
+import ./log_screen
 import ./people_screen
 import ./record_screens
 import ./reset_screens

@@ -82,7 +82,7 @@ fn how_closed(closing: ShownClosing) -> Text {
 }
 
 // Such as "Booked in by Cy for a loading supervised by Pat", with only the names that were sent.
-fn how_booked(arrival: ShownArrival) -> Text {
+pub fn how_booked(arrival: ShownArrival) -> Text {
   by_clerk = if arrival.clerk is some(clerk) { " by {clerk}" } else { "" }
   purpose = if arrival.supervisor is some(name) {
     "for a loading supervised by {name}"

@@ -20,7 +20,10 @@ pub view Shell(children: view()) in Layout {
           <Tab path="scale" icon={icons.scale}>"Scale"</Tab>
           <Tab path="drivers" icon={icons.truck}>"Drivers"</Tab>
         }
-        if @me.role is :manager { <ContestsTab/> }
+        if @me.role is :manager {
+          <Tab path="log" icon={icons.scroll_text}>"Log"</Tab>
+          <ContestsTab/>
+        }
         if @me.role is :driver or @me.driver_id is not none {
           <Tab path="record" icon={icons.clipboard_list}>"My record"</Tab>
         }
