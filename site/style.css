@@ -125,13 +125,14 @@
 .rating .close { justify-self: start; align-self: start }
 
 /* Arrivals */
-.booking { display: flex; flex-flow: row wrap; align-items: end; gap: .75rem 1.5rem; max-width: none }
+.booking { display: flex; flex-flow: row wrap; align-items: start; gap: .75rem 1.5rem; max-width: none }
 .booking > div { flex: 0 1 16rem }
 .booking :is(input:not([type=checkbox]), button, label:has([type=checkbox])) { min-height: 3rem; font-size: 1.15rem }
 .booking label:has([type=checkbox]) { align-items: center }
 .booking > button { flex: 0 1 16rem; margin-inline-start: auto; font-weight: 700 }
 .booking > .form-error { flex-basis: 100% }
 @media (width < 40rem) { .booking > :is(div, button) { flex-grow: 1 } }
+@media (width >= 40rem) { .booking > :is(button, div:has([type=checkbox])) { margin-top: 1.9rem } }
 .on-site-now { display: grid; gap: .5rem; overflow-wrap: anywhere }
 .on-site-now > * { margin: 0 }
 .arrival, .missed { margin: .25rem 0 0; color: var(--muted-foreground); font-size: .85rem; overflow-wrap: anywhere }
@@ -144,12 +145,12 @@
 .on-site a { font-weight: 600 }
 .on-site a::after { content: ""; position: absolute; inset: 0 }
 .on-site :is(small, .time) { color: var(--muted-foreground) }
-.on-site .overdue :is(.status, .time) { color: var(--danger); font-weight: 700 }
+.on-site .overdue .time { color: inherit; font-weight: 700 }
 .log :is(.start, .ending) { display: grid; gap: .15rem; overflow-wrap: anywhere }
 .log td { padding-block: .5rem }
 .log td small { color: var(--muted-foreground) }
 .log .exception { font-weight: 600 }
-@media (width < 40rem) { .log td { grid-column: 1 / -1; padding-block: 0 } }
+@media (width < 40rem) { .log td { flex-basis: 100%; padding-block: 0 } }
 
 /* Contests */
 .mark > button { justify-self: start }

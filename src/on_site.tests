@@ -68,7 +68,7 @@ test "the earliest is first, and is flagged after two hours, but never closed" w
     book(cy, jon)
     wait(89m)
     tab = cy.open_tab("/scale")
-    shown = css(".on-site :is(a, .status, .time)")
+    shown = css(".on-site :is(a, .flag, .time)")
     expect tab.texts(shown) == ["Ida", "1 h 59 min", "Jon", "1 h 29 min"]
     wait(125s)
     expect tab.texts(shown) == ["Ida", "Overdue", "2 h 1 min", "Jon", "1 h 31 min"]

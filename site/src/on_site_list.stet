@@ -28,7 +28,7 @@ view OnSiteRow(line: OnSite) {
     <p class="row">
       <Plate plate={line.arrival.plate}/>
       <a href="/scale/{line.driver_id}">{line.driver}</a>
-      if line.is_overdue { <span class="status danger">"Overdue"</span> }
+      if line.is_overdue { <span class="badge danger flag">"Overdue"</span> }
       <span class="time end">{time_text(line.minutes)}</span>
     </p>
     <p class="row handled">
