@@ -55,12 +55,13 @@ test "a supervised driver is booked in with a supervisor, and is on site until t
     expect record_of(cy, dan).on_site is none
 
     (before, earlier) = (record_of(cy, dan), Clock.now())
+    wait(1s)
     cy.send(booking(cy, dan, plate: " zz 9", supervisor: "Pat Okoro "))
     expect cleo.send(booking(cleo, dan)) fails e and e.message == "Dan is already on site."
     kill()
     start([])
     at = record_of(cleo, dan).on_site?.at else panic("he's on site")
-    expect earlier <= at <= Clock.now()
+    expect earlier < at <= Clock.now()
     expect record_of(cleo, dan) == records.Record {
       ..before,
       on_site: ShownArrival {

@@ -1,9 +1,10 @@
-// Generated runs of a site that has three drivers. After each event, every record, history and
-// queue has to agree with site_model.tests.
+// Generated runs of a site that has three drivers. After each event, every record, history,
+// queue, list and log has to agree with site_model.tests.
 import calls { Seen }
 import extra/data_table { Query }
 import server/scenarios { TestClient, kill, start, wait }
 import ./account { as_manager }
+import ./arrivals { SeenHandling, ShownArrival, ShownClosing }
 import ./cancellations
 import ./cancellations { canceling }
 import ./contest_queue
@@ -11,15 +12,19 @@ import ./contests { contesting, deciding }
 import ./drivers
 import ./history
 import ./main { play }
+import ./on_site
 import ./people { id_of, new_clerk }
 import ./policy
 import ./policy { Fault, Policy }
 import ./ratings { Rating }
-import ./records { modeled_points }
-import ./rows { Verdict }
+import ./records { Summary, modeled_points }
+import ./rows { Name, Verdict }
 import ./scale { SeenDriver }
 import ./sign_ins { new_driver, removal }
-import ./site_model { ModelVisit, modeled_effect, modeled_fate, modeled_summary, worths }
+import ./site_log { Closed, Ending, Rated, Start, whole_log }
+import ./site_model {
+  ModelArrival, ModelVisit, modeled_effect, modeled_fate, modeled_summary, without_names, worths,
+}
 import ./site_rules { change_policy }
 import ./standing { Points }
 import ./strangers { remove_stranger }
@@ -38,6 +43,8 @@ type Event =
   | clean(Worker, Driver, Run)
   | fault(Worker, Driver, u8)
   | take_back(Worker, Driver)
+  | book(Worker, Driver, Bool)  // with the warning and the supervisor, or with neither
+  | close(Worker, Driver)
   | contest(Driver, u8)
   | decide(Worker, u8, Verdict)
   | cancel(Worker, Driver, u8)
@@ -46,9 +53,37 @@ type Event =
   | change_limits(Level, Level)
   | toggle_max_sign_in
   | six_minutes
+  | seventy_minutes
   | restart
 
-data Person { client: TestClient, id: Text, visits: List<ModelVisit> = [] }
+data Person {
+  client: TestClient,
+  id: Text,
+  visits: List<ModelVisit> = [],
+  arrivals: List<ModelArrival> = [],
+}
+
+fn Person.on_site(self) -> ShownArrival? {
+  @arrivals.first_where(it => it.ending is :on_site)?.booked
+}
+
+fn Person.arrival_of(self, visit: Int) -> ShownArrival? {
+  @arrivals.first_where(it => it.ending == :rated(visit))?.booked
+}
+
+fn Person.closings(self) -> List<ShownClosing> {
+  @arrivals.filter_map(it => if it.ending is :closed(closing) { some(closing) } else { none })
+}
+
+fn Person.seen(self) -> Seen<SeenDriver> {
+  Seen.of(SeenDriver {
+    driver_id: @id,
+    visit_count: @visits.size,
+    last_visit: @visits.last()?.at,
+    is_on_site: @on_site() is not none,
+    closing_count: @closings().size,
+  })
+}
 
 // `waiting` and `decided` have each contest's driver and visit, oldest first.
 data Site {
@@ -60,10 +95,12 @@ data Site {
   is_max_linked: Bool = true,
 }
 
-// Every run starts with these, so that even a short one has marks to work off and to decide.
+// Every run starts with these, so that even a short one has marks to work off and to decide, and
+// a driver on site.
 const opening: List<Event> = [
   :fault(:cy, :dan, 0), :fault(:cy, :eve, 1), :fault(:cy, :max, 3), :clean(:cy, :dan, 3),
   :fault(:max, :dan, 1), :contest(:eve, 0), :contest(:dan, 1), :contest(:max, 0), :contest(:dan, 0),
+  :book(:cy, :eve, true),
 ]
 
 const most_events = 30
@@ -97,6 +134,18 @@ test "marks that are canceled outright, and contests that are set aside, go as t
   ])
 }
 
+test "arrivals that are rated, taken back, closed and left overdue go as the model says" {
+  run_site([
+    :book(:cy, :dan, false), :book(:max, :dan, true), :book(:cy, :dan, true),
+    :take_back(:max, :dan), :book(:max, :max, true), :book(:cy, :max, false), :close(:max, :max),
+    :seventy_minutes, :close(:manager, :eve), :book(:cy, :eve, true), :decide(:max, 1, :canceled),
+    :restart, :change_limits(1, 1), :seventy_minutes, :clean(:cy, :dan, 2), :take_back(:cy, :dan),
+    :take_back(:cy, :dan), :close(:cy, :dan), :close(:cy, :dan), :fault(:cy, :eve, 0),
+    :book(:cy, :eve, true), :close(:cy, :eve), :take_back(:cy, :eve), :clean(:cy, :eve, 1),
+    :take_back(:cy, :eve), :toggle_max_sign_in, :close(:max, :max),
+  ])
+}
+
 fn run_site(events: [Event]) {
   play(() => {
     (manager, cy) = (as_manager(), new_clerk("cy"))
@@ -122,6 +171,10 @@ fn Site.manager(self) -> read TestClient { @workers[Int(Worker.manager)] }
 
 fn is_own(worker: Worker, driver: Driver) -> Bool { worker is :max and driver is :max }
 
+fn Worker.shown_name(self) -> Str {
+  if self is :manager { "Site manager" } else { @name }
+}
+
 // Makes the call, which has to succeed just if it's allowed. Returns whether it was.
 fn attempt(client: TestClient, call: calls.ExportCall<()>, is_allowed: Bool) -> Bool {
   status = client.post_call(call).status()
@@ -138,6 +191,8 @@ fn Site.apply(edit self, event: Event) {
       @rate(worker, driver, fault)
     }
     :take_back(worker, driver) => @take_back(worker, driver)
+    :book(worker, driver, takes_care) => @book(worker, driver, takes_care)
+    :close(worker, driver) => @close(worker, driver)
     :contest(driver, pick) => @contest(driver, pick)
     :decide(worker, pick, verdict) => @decide(worker, pick, verdict)
     :cancel(worker, driver, pick) => @cancel(worker, driver, pick)
@@ -163,6 +218,7 @@ fn Site.apply(edit self, event: Event) {
       @is_max_linked = not @is_max_linked
     }
     :six_minutes => wait(6m)
+    :seventy_minutes => wait(70m)
     :restart => {
       kill()
       start([])
@@ -172,14 +228,7 @@ fn Site.apply(edit self, event: Event) {
 
 fn Site.rate(edit self, worker: Worker, driver: Driver, fault: Fault?) {
   edit person = @drivers[Int(driver)]
-  seen = Seen.of(SeenDriver {
-    driver_id: person.id,
-    visit_count: person.visits.size,
-    last_visit: person.visits.last()?.at,
-    is_on_site: false,
-    closing_count: 0,
-  })
-
+  seen = person.seen()
   call = if fault is some(chosen) {
     Server.scale.mark_fault(seen, chosen, "")
   } else {
@@ -192,9 +241,52 @@ fn Site.rate(edit self, worker: Worker, driver: Driver, fault: Fault?) {
 
   at = client.send(Server.ratings.latest())[0].rating.at
   expect earlier < at <= Clock.now()
-  clerk = if worker is :manager { "Site manager" } else { worker.name }
-  due = modeled_summary(@policy, worths(person.visits)).handling
-  person.visits.push(ModelVisit { at, clerk, fault, due })
+  var due = some(modeled_summary(@policy, worths(person.visits)).handling)
+  number = person.visits.size + 1
+  for edit arrival in person.arrivals {
+    if arrival.ending is :on_site { (arrival.ending, due) = (:rated(number), none) }
+  }
+
+  person.visits.push(ModelVisit { at, clerk: worker.shown_name(), fault, due })
+}
+
+fn Site.book(edit self, worker: Worker, driver: Driver, takes_care: Bool) {
+  edit person = @drivers[Int(driver)]
+  Summary { points, handling, .. } = modeled_summary(@policy, worths(person.visits))
+  (plate, name) = ("ZZ {person.arrivals.size}", "Pat {person.arrivals.size}")
+  seen = Seen.of(SeenHandling { driver_id: person.id, handling })
+  call =
+    Server.arrivals.book_in(seen, plate, takes_care, if takes_care { Name.of(name) } else { none })
+  is_allowed =
+    not is_own(worker, driver) and person.on_site() is none and (takes_care or handling is :normal)
+  (client, earlier) = (@workers[Int(worker)], Clock.now())
+  wait(1s)
+  if not attempt(client, call, is_allowed) { return }
+
+  at = client.send(Server.records.get(person.id)).on_site?.at else panic("they were booked in")
+  expect earlier < at <= Clock.now()
+  supervisor = if handling is :supervised { some(name) } else { none }
+  booked = ShownArrival { at, plate, points, handling, clerk: worker.shown_name(), supervisor }
+  person.arrivals.push(ModelArrival { booked })
+  for edit visit in person.visits { visit.is_booked_in_since = true }
+}
+
+fn Site.close(edit self, worker: Worker, driver: Driver) {
+  edit person = @drivers[Int(driver)]
+  reason = "No order {person.arrivals.size}"
+  is_allowed = not is_own(worker, driver) and person.on_site() is not none
+  (client, earlier) = (@workers[Int(worker)], Clock.now())
+  wait(1s)
+  if not attempt(client, Server.arrivals.close(person.seen(), reason), is_allowed) { return }
+
+  at = client.send(Server.records.get(person.id)).closings.last()?.at else panic("it was closed")
+  expect earlier < at <= Clock.now()
+  for edit arrival in person.arrivals {
+    if arrival.ending is :on_site {
+      closing = ShownClosing { arrival: arrival.booked, at, clerk: worker.shown_name(), reason }
+      arrival.ending = :closed(closing)
+    }
+  }
 }
 
 fn Site.take_back(edit self, worker: Worker, driver: Driver) {
@@ -202,11 +294,15 @@ fn Site.take_back(edit self, worker: Worker, driver: Driver) {
   visit = person.visits.last() else return
   fault = visit.fault.map(it => Text(it.name))
   rating = Rating { driver_id: person.id, visit: person.visits.size, at: visit.at, fault }
-  is_theirs = visit.clerk == if worker is :manager { "Site manager" } else { worker.name }
-  is_untouched = visit.dispute is :uncontested and visit.set_aside == 0
+  is_theirs = visit.clerk == worker.shown_name()
+  is_untouched =
+    visit.dispute is :uncontested and visit.set_aside == 0 and not visit.is_booked_in_since
   is_allowed = is_theirs and is_untouched and Clock.now() - visit.at < 10m
   if attempt(@workers[Int(worker)], Server.ratings.take_back(Seen.of(rating)), is_allowed) {
     _ = person.visits.pop()
+    for edit arrival in person.arrivals {
+      if arrival.ending == :rated(rating.visit) { arrival.ending = :on_site }
+    }
   }
 }
 
@@ -293,9 +389,12 @@ fn Site.expect_as_modeled(self) {
     expect person.client.send(Server.records.get(person.id)).summary == summary
     expect_marks(person)
     expect_history(person, is_staff: i == Int(Driver.max))
+    expect_arrivals(person, is_staff: i == Int(Driver.max))
   }
 
   @expect_queue()
+  @expect_on_site()
+  @expect_log()
 }
 
 fn expect_marks(person: Person) {
@@ -333,7 +432,7 @@ fn expect_history(person: Person, is_staff: Bool = false) {
       effect: modeled_effect(points[..i + 1]),
       points_after: modeled_points(points[..i + 1]),
       clerk: if is_staff { visit.clerk } else { none },
-      arrival: none,
+      arrival: person.arrival_of(i + 1).map(it => if is_staff { it } else { without_names(it) }),
       due: if is_staff { visit.due } else { none },
     }
   }
@@ -363,5 +462,81 @@ fn Site.expect_queue(self) {
     expect case.driver == driver.name and case.visit == number
     expect @drivers[Int(driver)].visits[number - 1].dispute
       == if case.was_contested { :decided(case.verdict) } else { :canceled_outright }
+  }
+}
+
+fn expect_arrivals(person: Person, is_staff: Bool = false) {
+  record = person.client.send(Server.records.get(person.id))
+  if is_staff {
+    expect record.on_site == person.on_site() and record.closings == person.closings()
+  } else {
+    expect record.on_site == person.on_site().map(arrival => without_names(arrival))
+    expect record.closings == person.closings().map(closing => ShownClosing {
+      arrival: without_names(closing.arrival),
+      at: closing.at,
+      clerk: none,
+      reason: none,
+    })
+  }
+}
+
+fn Site.expect_on_site(self) {
+  present = @drivers
+    .filter(it => it.on_site() is not none)
+    .sorted_by(it => it.on_site()?.at else Moment.epoch())
+  earlier = Clock.now()
+  lines = @workers[Int(Worker.cy)].send(Server.on_site.list())
+  expect lines.map(line => line.driver_id) == present.map(person => person.id)
+  for i, line in lines {
+    expect line.arrival == present[i].on_site()
+    expect line.handling_now == modeled_summary(@policy, worths(present[i].visits)).handling
+    expect line.arrival.at + 1m * line.minutes <= Clock.now()
+    expect earlier < line.arrival.at + 1m * (line.minutes + 1)
+    expect line.is_overdue == (line.minutes >= 120)
+  }
+}
+
+data Logged { at: Moment, driver_id: Text, start: Start, ending: Ending }
+
+fn rated(visit: ModelVisit) -> Ending {
+  fault = visit.fault.map(it => Text(it.name))
+  :rated(Rated { at: visit.at, clerk: visit.clerk, fault, is_canceled: visit.is_canceled() })
+}
+
+fn Person.logged(self) -> List<Logged> {
+  booked = @arrivals.map(arrival => Logged {
+    at: arrival.booked.at,
+    driver_id: @id,
+    start: :booked(arrival.booked),
+    ending: match arrival.ending {
+      :on_site => if Clock.now() - arrival.booked.at > 2h { :overdue } else { :on_site }
+      :rated(number) => rated(@visits[number - 1])
+      :closed(it) =>
+        :closed(Closed { at: it.at, clerk: it.clerk else "", reason: it.reason else "" })
+    },
+  })
+
+  booked + @visits.filter_map(visit => visit.due.map(due => Logged {
+    at: visit.at,
+    driver_id: @id,
+    start: :unbooked(due),
+    ending: rated(visit),
+  }))
+}
+
+fn Site.expect_log(self) {
+  all = @drivers.flat_map(person => person.logged()).sorted_by(it => it.at).reversed()
+  exceptions = all.filter(it => {
+    it.ending is :overdue | :closed(_) or it.start is :unbooked(:warning | :supervised)
+  })
+
+  for scope in site_log.Scope.all {
+    log = whole_log(@manager(), scope, page_size: 10)
+    expect log.map(it => Logged {
+      at: it.at,
+      driver_id: it.driver_id,
+      start: it.start,
+      ending: it.ending,
+    }) == if scope is :everything { all } else { exceptions }
   }
 }

@@ -1,5 +1,6 @@
 // A slow, plain model of a whole site, for src/generated_runs.tests. It's written from the brief
 // and NOTES.md, and uses the server's types but none of its functions.
+import ./arrivals { ShownArrival, ShownClosing }
 import ./policy { Fault, Handling, Policy }
 import ./records { Fate, Progress, Summary, modeled_marks, modeled_points, then_clean }
 import ./rows { Verdict }
@@ -15,6 +16,16 @@ pub data ModelVisit {
   dispute: Dispute = :uncontested,
   is_from_this_link: Bool = false,
   set_aside: Int = 0,
+  is_booked_in_since: Bool = false,
+}
+
+// `rated` has the visit's number.
+pub type ModelEnding = on_site | rated(Int) | closed(ShownClosing)
+pub data ModelArrival { booked: ShownArrival, ending: ModelEnding = :on_site }
+
+// What a driver is told of their own arrival.
+pub fn without_names(arrival: ShownArrival) -> ShownArrival {
+  ShownArrival { ..arrival, clerk: none, supervisor: none }
 }
 
 pub fn ModelVisit.is_canceled(self) -> Bool { @dispute is :decided(:canceled) | :canceled_outright }
