@@ -5,9 +5,12 @@ import ./account { as_manager }
 import ./arrivals { book, booking, closing, record_of }
 import ./cancellations { canceling }
 import ./drivers { add_driver }
-import ./main { play }
+import ./history
+import ./main { play, play_on }
+import ./on_site
 import ./people { invited, new_clerk }
 import ./ratings { taking_back }
+import ./records { Summary }
 import ./scale { rate, seen_driver }
 import ./site_rules { change_policy }
 
@@ -142,6 +145,37 @@ test "only a manager gets the log" {
   play(() => {
     (reader, _) = invited("ann", each(:driver, :clerk))
     expect reader.send(Server.site_log.page(:everything, Query {})) fails e and e.kind is :forbidden
+  })
+}
+
+// The last release without arrivals wrote these. It had rated Dan "34." and Eve "3.....2.".
+const old_snapshot: [u8] = embed "before_arrivals/state.0"
+const old_changes: [u8] = embed "before_arrivals/state.1"
+const old_end: [u8] = embed "before_arrivals/state.end"
+
+test "visits from before there were arrivals keep their standing, and aren't in the log" {
+  files: [(Str, [u8])] = [
+    ("data/state.0", old_snapshot),
+    ("data/state.1", old_changes),
+    ("data/state.end", old_end),
+  ]
+  play_on(files, () => {
+    manager = as_manager()
+    ids = manager.send(Server.drivers.list()).map(driver => driver.id)
+    expect ids.map(id => record_of(manager, id).summary) == [
+      Summary { points: 7, handling: :supervised, visits_to_ease: 4, visits_to_clear: 9 },
+      Summary { points: 2, handling: :normal, visits_to_ease: 0, visits_to_clear: 4 },
+    ]
+
+    expect manager.send(Server.on_site.list()).is_empty()
+    expect Scope.all.all(scope => whole_log(manager, scope).is_empty())
+    lines = ids.flat_map(id => manager.send(Server.history.page(id, Query {})).rows)
+    expect lines.size == 11 and lines.all(line => line.arrival is none and line.due is none)
+
+    book(manager, ids[0])
+    rate(manager, ids[0], "..")
+    expect whole_log(manager, :everything).map(entry => entry.start)
+      is [:unbooked(:supervised), :booked(ShownArrival { points: 7, .. })]
   })
 }
 
