@@ -21,13 +21,22 @@ pub view BookingForm(record: Record, on.book) {
       await on.book()
     }
   >
-    <Field label="Today's plate" name="plate" value={record.details.plate} required autocomplete="off"/>
-    // The server asks for these. With `required`, a clerk wouldn't be told that the handling had changed.
+    <Field
+      label="Today's plate"
+      name="plate"
+      value={record.details.plate}
+      required
+      autocomplete="off"
+    />
+    // The server asks for these. With `required`, a clerk wouldn't be told that the handling had
+    // changed.
     match @seen.handling {
       :normal => {}
       :warning => <div>
+        // allow(undrawn-field): a booking only adds, so there's nothing saved to erase.
         <label><input type="checkbox" name="is_warned"/>"I've given the warning"</label>
       </div>
+      // allow(undrawn-field): the same goes for this.
       :supervised => <Field label="Supervisor" name="supervisor"/>
     }
     <button class="primary">"Book in"</button>
@@ -44,7 +53,11 @@ pub view OnSiteCard(arrival: ShownArrival) {
 // The day is left out if it's the one that the arrival ended on.
 pub view ArrivalLine(arrival: ShownArrival, ended_at: Moment) {
   live is_same_day = locale.local_date(arrival.at) == locale.local_date(ended_at)
-  live time = if @is_same_day { locale.moment_time(arrival.at) } else { locale.date_time(arrival.at) }
+  live time = if @is_same_day {
+    locale.moment_time(arrival.at)
+  } else {
+    locale.date_time(arrival.at)
+  }
 
   <p class="arrival">
     "Arrived {@time} in "

@@ -8,7 +8,11 @@ import ./handling { points_text }
 import ./shell { Shell }
 import ./standing_views { Plate }
 
-view LogScreen(edit show: Scope = :everything, edit page: Int = 1, edit page_size: Int = 25) at "/log" in Shell {
+view LogScreen(
+  edit show: Scope = :everything,
+  edit page: Int = 1,
+  edit page_size: Int = 25,
+) at "/log" in Shell {
   live query = Query { page: @page, page_size: @page_size }
   live found = await Server.site_log.page(@show, Query { page: @page, page_size: @page_size })
   live columns = [

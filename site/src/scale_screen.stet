@@ -40,7 +40,9 @@ view ScaleScreen() at "/scale" in Shell {
         on.input={@typed = value}
         on.pick={router.push("/scale/{value.id}")}
       >
-        view row(driver) { <DriverOption driver={driver} todays_plate={@todays_plates.get(driver.id)}/> }
+        view row(driver) {
+          <DriverOption driver={driver} todays_plate={@todays_plates.get(driver.id)}/>
+        }
       </Combobox>
       if @everyone.is_empty() and @typed.is_empty() {
         <p class="empty">"No drivers yet. Add each one the first time that they pull up."</p>
@@ -69,7 +71,11 @@ view DriverOption(driver: ListedDriver, todays_plate: Text?) {
 }
 
 // Trucks come back through the day, so those who were here last come first.
-fn matching(everyone: [ListedDriver], todays_plates: Map<Text, Text>, typed: Str) -> List<ListedDriver> {
+fn matching(
+  everyone: [ListedDriver],
+  todays_plates: Map<Text, Text>,
+  typed: Str,
+) -> List<ListedDriver> {
   var found = everyone.filter(driver => {
     is_match(driver, driver.plate, typed)
       or (todays_plates.get(driver.id) is some(plate) and is_match(driver, plate, typed))
