@@ -227,7 +227,7 @@ pub data OpenArrival {
 // The arrival that the visit with this number was rated under, or is to be.
 pub fn OpenRecord.arrival(self, db: State, number: Int) -> OpenArrival? {
   stored = try db.arrivals.get((@driver_id(), number))
-  @opened(try stored.read(@reader))
+  @opened(stored.read(@reader) else panic("an arrival is filed under its owner"))
 }
 
 pub fn OpenRecord.on_site(self, db: State) -> OpenArrival? { @arrival(db, @visit_count(db) + 1) }

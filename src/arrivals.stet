@@ -11,9 +11,11 @@ import ./policy { Handling }
 import ./records
 import ./records { Summary }
 import ./rows
-import ./rows { Arrival, Closing, Name, Plate, Precaution, ShortReason }
+import ./rows { Arrival, Closing, ClosingKey, Name, Plate, Precaution, ShortReason }
+import ./saved_record
 import ./scale
 import ./scale { SeenDriver }
+import ./standing
 import ./state { State }
 
 // `points` and `handling` are as they were then. A driver is sent no `clerk` or `supervisor`.
@@ -30,6 +32,23 @@ pub fn ShownArrival.new(db: State, arrival: OpenArrival) -> ShownArrival {
   OpenArrival { at, plate, points, handling, clerk_id, supervisor } = arrival
   clerk = clerk_id.map(id => account.name_of(db, id))
   ShownArrival { at, plate, points, handling, clerk, supervisor }
+}
+
+// Whether this shows the saved arrival's time, plate, points and handling, or there's neither.
+pub spec fn shows(shown: ShownArrival?, saved: Arrival?) -> Bool {
+  (some(one), some(other)) = (shown, saved) else return shown is none and saved is none
+  one.at == other.at
+    and one.plate == other.plate
+    and one.points == other.points
+    and one.handling == match other.precaution {
+      :not_needed => Handling.normal
+      :warned => :warning
+      :supervised(_) => :supervised
+    }
+}
+
+pub spec fn names_nobody(shown: ShownArrival?) -> Bool {
+  shown?.clerk is none and shown?.supervisor is none
 }
 
 // An arrival that was closed unrated. A driver is sent no `clerk` or `reason`.
@@ -56,6 +75,24 @@ export mutation book_in(
   is_warned: Bool = false,
   supervisor: Name? = none,
 ) {
+  spec id = seen.value.driver_id
+  claim saved_record.keeps_every_standing(old db, db)
+
+  // The arrival says what the record called for, which the clerk has seen and has done.
+  claim if succeeds and saved_record.is_in_order(old db) {
+    points = standing.points_left(saved_record.history(old db, id))
+    due = (old db).policy.handling(points)
+    saved_record.on_site(old db, id) is none
+      and saved_record.on_site(db, id) is some(arrival)
+      and arrival.points == points
+      and seen.value.handling == due
+      and match arrival.precaution {
+        :not_needed => due is :normal
+        :warned => due is :warning and is_warned
+        :supervised(_) => due is :supervised and supervisor is not none
+      }
+  }
+
   driver_id = seen.value.driver_id
   record = access.open_record(db, User.of_staff(staff), driver_id)
   access.check_may_book(db, tx, driver_id)
@@ -101,6 +138,18 @@ export mutation close(
   seen: Seen<SeenDriver>,
   reason: ShortReason,
 ) {
+  spec id = seen.value.driver_id
+  claim saved_record.keeps_every_standing(old db, db)
+  claim if succeeds {
+    saved_record.on_site(db, id) is none and any key: ClosingKey {
+      (old db).closings.row(key) is none
+        and saved_record.closing(db, key) is some(closing)
+        and key.0 == id
+        and saved_record.on_site(old db, id) == closing.arrival
+        and closing.reason == reason
+    }
+  }
+
   driver_id = seen.value.driver_id
   record = access.open_record(db, User.of_staff(staff), driver_id)
   access.check_may_close(db, tx, driver_id)

@@ -6,6 +6,7 @@ import ../share/working_off { visits_per_mark }
 import ./access
 import ./access { OpenRecord }
 import ./account
+import ./arrivals
 import ./arrivals { ShownArrival }
 import ./policy { Handling }
 import ./saved_record
@@ -42,6 +43,11 @@ export query page(user: User, db: State, driver_id: Text, query: Query) -> Serve
     every line in result.rows { (line.clerk is none) == (user.role < 1) }
   }
 
+  // Nor who booked them in or supervised them.
+  claim if succeeds and user.role < 1 {
+    every line in result.rows { arrivals.names_nobody(line.arrival) }
+  }
+
   record = access.open_record(db, user, driver_id)
   steps = standing.steps(record.outcomes(db))
   found = query.page_of(List.filled_by(steps.size, i => Size(steps.size - 1 - i)))
@@ -58,6 +64,7 @@ spec fn is_true_of(line: Line, db: State, driver_id: Str) -> Bool {
     and line.fault == visit.mark.map(mark => Text(mark.fault.name))
     and line.is_canceled == (outcome is :canceled)
     and line.points_after == standing.points_left(history[..line.visit])
+    and arrivals.shows(line.arrival, saved_record.arrival(db, driver_id, line.visit))
 }
 
 fn line(db: State, record: OpenRecord, position: Size, step: Step) -> Line {

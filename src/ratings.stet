@@ -53,6 +53,12 @@ export mutation take_back(staff: Staff, edit db: State, edit tx: Tx, seen: Seen<
       and saved_record.only_changes(old db, db, seen.value.driver_id, before[..before.size - 1])
   }
 
+  // The driver is back on site under that visit's arrival, if it had one.
+  claim if succeeds {
+    saved_record.on_site(db, seen.value.driver_id)
+      == saved_record.arrival(old db, seen.value.driver_id, seen.value.visit)
+  }
+
   key = (copy seen.value.driver_id, seen.value.visit)
   visit = access.open_record(db, User.of_staff(staff), key.0).visit(db, key.1)
     else fail calls.not_found("That rating has already been taken back.")

@@ -5,6 +5,7 @@ import server/backend { User }
 import ./access
 import ./access { OpenRecord }
 import ./account
+import ./arrivals
 import ./arrivals { ShownArrival, ShownClosing }
 import ./drivers { Details }
 import ./policy { Handling, Policy }
@@ -76,6 +77,9 @@ export query get(user: User, db: State, driver_id: Text) -> Record {
     every mark in result.marks { has_nothing_of_strangers(mark) }
   }
 
+  // A driver isn't told who booked, supervised or closed an arrival, or why.
+  claim if succeeds and user.role < 1 { names_no_staff(result) }
+
   shown_record(db, user, access.open_record(db, user, driver_id))
 }
 
@@ -90,6 +94,8 @@ export query mine(user: User, db: State) -> Record? {
   claim if succeeds and user.role < 5 and result is some(record) {
     every mark in record.marks { has_nothing_of_strangers(mark) }
   }
+
+  claim if succeeds and user.role < 1 and result is some(record) { names_no_staff(record) }
 
   shown_record(db, user, access.open_record(db, user, try access.own_driver_id(db, user)))
 }

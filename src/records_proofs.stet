@@ -9,6 +9,7 @@ spec fn is_true_of(record: Record, db: State, driver_id: Str) -> Bool {
       and record.visit_count == history.size
       and sums_up(record.summary, db.policy, history)
       and lists_the_marks(record.marks, db, driver_id, history)
+      and arrivals.shows(record.on_site, saved_record.on_site(db, driver_id))
   }
 }
 
@@ -63,6 +64,12 @@ pub spec fn has_no_words(mark: ShownMark) -> Bool {
 
 pub spec fn has_nothing_of_strangers(mark: ShownMark) -> Bool {
   mark.set_aside.is_empty() and mark.contest?.words?.stranger is none
+}
+
+spec fn names_no_staff(record: Record) -> Bool {
+  arrivals.names_nobody(record.on_site) and every closing in record.closings {
+    arrivals.names_nobody(closing.arrival) and closing.clerk is none and closing.reason is none
+  }
 }
 
 spec fn is_fate_of(

@@ -14,7 +14,9 @@ pub type Name = Text
 pub type Plate = Text
   where not it.is_blank() and it.char_count() <= 16, "Enter a plate of up to 16 characters."
 
-pub fn tidied_plate(plate: Plate) -> Plate { Plate.of(unicode.trim(plate).upper_ascii()) else plate }
+pub fn tidied_plate(plate: Plate) -> Plate {
+  Plate.of(unicode.trim(plate).upper_ascii()) else plate
+}
 
 // A record follows the person. `plate` is only their usual truck's, which others may drive too.
 pub data Driver { name: Name, haulier: Name, plate: Plate }

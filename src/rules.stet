@@ -246,6 +246,21 @@ pub State is saved_state.Stored {
         and checks.have_passed() {
       saved_record.is_in_order(after)
     }
+
+    none_early = after.arrivals.all_changes(
+      before.arrivals,
+      (key, _, _) => is_not_early(after, key),
+    )
+      and after.visits.all_changes(before.visits, (key, _, _) => {
+        key.1 == Int.max_value() or is_not_early(after, (copy key.0, key.1 + 1))
+      })
+
+    checks.guard_rule("no arrival is further on than its driver's next visit", none_early)
+
+    // That a driver is on site at most once rests on this.
+    proved require if saved_record.has_no_early_arrivals(before) and checks.have_passed() {
+      saved_record.has_no_early_arrivals(after)
+    }
   }
 }
 
@@ -290,8 +305,8 @@ fn is_fair_rating(before: State, tx: saved_state.Tx, key: VisitKey, added: Visit
     and visit.at == tx.now
 }
 
-fn is_next_visit(before: State, key: VisitKey) -> Bool {
-  before.drivers.has(key.0) and key.1 == before.visits.count_under(key.0) + 1
+fn is_next_visit(db: State, key: VisitKey) -> Bool {
+  db.drivers.has(key.0) and key.1 == db.visits.count_under(key.0) + 1
 }
 
 fn is_fair_take_back(before: State, tx: saved_state.Tx, key: VisitKey, removed: Visit?) -> Bool {
@@ -389,8 +404,8 @@ fn is_fair_closing(before: State, after: State, tx: saved_state.Tx, key: VisitKe
   opened(key, before.arrivals.get(key)) == closing.arrival
     and not before.closings.has(before.closing_key(key))
     and not after.arrivals.has(key)
-    and not before.visits.has(key)
-    and not after.visits.has(key)
+    and is_next_visit(before, key)
+    and is_next_visit(after, key)
     and may_serve(before, tx, key.0)
     and closing.clerk_id == tx.user_id
     and closing.at == tx.now
@@ -407,4 +422,8 @@ fn leaves_no_gap(after: State, key: VisitKey) -> Bool {
 
 fn leaves_no_stray(after: State, key: VisitKey) -> Bool {
   after.visits.has(key) or not (after.contests.has(key) or after.cancellations.has(key))
+}
+
+fn is_not_early(after: State, key: VisitKey) -> Bool {
+  not after.arrivals.has(key) or key.1 == 1 or (key.1 > 1 and after.visits.has((key.0, key.1 - 1)))
 }

@@ -1,7 +1,7 @@
 // What a driver's saved rows mean, for the claims to be stated against. None of this runs, and it
 // shares no code with the functions that it judges.
 import server/private_rows
-import ./rows { Contest, Visit, VisitKey }
+import ./rows { Arrival, Closing, ClosingKey, Contest, Visit, VisitKey }
 import ./standing { Outcome }
 import ./state { State }
 
@@ -77,11 +77,76 @@ spec fn has_no_gaps(db: State) -> Bool {
   }
 }
 
-pub proof fn a_new_site_is_in_order() { claim is_in_order(State {}) }
+pub proof fn a_new_site_is_in_order() {
+  claim is_in_order(State {}) and has_no_early_arrivals(State {})
+}
 
 // Whether this driver's history is now `expected`, and nobody else's has changed.
 pub spec fn only_changes(before: State, after: State, driver_id: Str, expected: [Outcome]) -> Bool {
   history(after, driver_id) == expected and every other: Text {
     other == driver_id or history(after, other) == history(before, other)
+  }
+}
+
+// Whether every driver's history, and the limits that it's judged by, are as they were.
+pub spec fn keeps_every_standing(before: State, after: State) -> Bool {
+  after.policy == before.policy and every id: Text { history(after, id) == history(before, id) }
+}
+
+// ## Arrivals
+
+// The arrival that the visit with this number was rated under, or is to be.
+pub spec fn arrival(db: State, driver_id: Str, number: Int) -> Arrival? {
+  if not (1 <= number <= Int.max_value()) { return none }
+  (try db.arrivals.row((driver_id, number))).read(private_rows.read_as(driver_id))
+}
+
+pub spec fn on_site(db: State, driver_id: Str) -> Arrival? {
+  arrival(db, driver_id, visit_count(db, driver_id) + 1)
+}
+
+pub spec fn closing(db: State, key: ClosingKey) -> Closing? {
+  (try db.closings.row(key)).read(private_rows.read_as(key.0))
+}
+
+// No arrival is further on than its driver's next visit. `State.invariants` keeps this true.
+pub spec fn has_no_early_arrivals(db: State) -> Bool {
+  every key: VisitKey {
+    if db.arrivals.row(key) is not none {
+      key.1 == 1 or (key.1 > 1 and db.visits.row((key.0, key.1 - 1)) is not none)
+    }
+  }
+}
+
+// An arrival that isn't closed is either rated, or is the one that `on_site` gives. So a driver is
+// on site at most once, and no arrival is left where nobody would see it.
+pub proof fn only_one_is_unrated(db: State, key: VisitKey) {
+  require is_in_order(db) and has_no_early_arrivals(db)
+  require db.arrivals.row(key) is not none
+  require db.visits.keys_in(:under(key.0)) returns _  // Their visits fit in a list.
+  claim (db.visits.row(key) is none) == (key.1 == visit_count(db, key.0) + 1)
+
+  keys = db.visits.keys_in(:under(key.0))
+  numbered_from_one(db, key.0, keys.size)
+  prove keys.size == visit_count(db, key.0)
+  prove (db.visits.row(key) is not none) == keys.has(key)
+  prove key.1 == 1 or keys.has((key.0, key.1 - 1))
+  prove 1 <= key.1 <= keys.size + 1
+  prove if key.1 <= keys.size { keys[key.1 - 1] == key }
+}
+
+// With no gaps, a driver's first `count` visits have the numbers 1 to `count`.
+proof fn numbered_from_one(db: State, id: Text, count: Int) {
+  spec keys = db.visits.keys_in(:under(id))
+
+  require has_no_gaps(db) and 0 <= count <= keys.size
+
+  claim every i in 0..count { keys[i].1 == i + 1 }
+
+  if count > 0 {
+    numbered_from_one(db, id, count - 1)
+    number = keys[count - 1].1
+    prove number == 1 or keys.has((id, number - 1))
+    prove number == count
   }
 }

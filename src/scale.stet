@@ -11,6 +11,7 @@ import ./policy { Fault }
 import ./records
 import ./rows { Mark, Note, Visit }
 import ./saved_record
+import ./standing
 import ./standing { Outcome }
 import ./state { State }
 
@@ -47,6 +48,7 @@ pub fn check_as_seen(db: State, record: OpenRecord, seen: Seen<SeenDriver>) {
 
 export mutation rate_clean(staff: Staff, edit db: State, edit tx: Tx, seen: Seen<SeenDriver>) {
   claim if succeeds { adds_just(old db, db, seen.value.driver_id, :clean) }
+  claim if succeeds { ends_any_arrival(old db, db, seen.value.driver_id) }
 
   add_visit(staff, edit db, tx, seen, none)
 }
@@ -64,6 +66,8 @@ export mutation mark_fault(
     adds_just(old db, db, seen.value.driver_id, :marked(fault.points))
   }
 
+  claim if succeeds { ends_any_arrival(old db, db, seen.value.driver_id) }
+
   if not db.policy.faults.has(fault) {
     fail calls.invalid("The manager has just changed that fault. Choose it again from the list.")
   }
@@ -79,9 +83,27 @@ spec fn adds_just(before: State, after: State, driver_id: Str, outcome: Outcome)
   }
 }
 
+// The driver is now off site. The new visit has the arrival that they were on site under, or else
+// says what was due just before it.
+spec fn ends_any_arrival(before: State, after: State, driver_id: Str) -> Bool {
+  number = saved_record.visit_count(before, driver_id) + 1
+  history = saved_record.history(before, driver_id)
+  if saved_record.is_in_order(before) and saved_record.has_no_early_arrivals(before) {
+    due = saved_record.visit(after, driver_id, number)?.due
+    arrival = saved_record.on_site(before, driver_id)
+    saved_record.on_site(after, driver_id) is none
+      and saved_record.arrival(after, driver_id, number) == arrival
+      and if arrival is none {
+        history.size <= Size.max_items()
+          and due == before.policy.handling(standing.points_left(history))
+      }
+  }
+}
+
 fn add_visit(staff: Staff, edit db: State, tx: Tx, seen: Seen<SeenDriver>, mark: Mark?) {
   spec outcome = if mark is some(given) { Outcome.marked(given.fault.points) } else { :clean }
   claim if succeeds { adds_just(old db, db, seen.value.driver_id, outcome) }
+  claim if succeeds { ends_any_arrival(old db, db, seen.value.driver_id) }
 
   driver_id = seen.value.driver_id
   record = access.open_record(db, User.of_staff(staff), driver_id)
@@ -89,7 +111,7 @@ fn add_visit(staff: Staff, edit db: State, tx: Tx, seen: Seen<SeenDriver>, mark:
   access.check_may_rate(db, tx, driver_id)
   check_as_seen(db, record, seen)
 
-  due = if db.arrivals.has((driver_id, visit_count + 1)) {
+  due = if record.on_site(db) is not none {
     none
   } else {
     some(records.summary(db.policy, record.outcomes(db)).handling)

@@ -44,6 +44,8 @@ export query page(
   scope: Scope,
   query: Query,
 ) -> ServerPage<Entry> {
+  claim if succeeds { staff.role >= 5 }
+
   access.check_manager(staff.role)
 
   // There are three kinds of entry, and this page needs no more than this many of each.

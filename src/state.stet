@@ -12,8 +12,9 @@ import ./policy { Policy }
 import ./roles
 import ./roles { Role }
 import ./rows {
-  Arrival, ArrivalIndexes, Cancellation, CancellationIndexes, Closing, ClosingIndexes, ClosingKey, Contest, ContestIndexes, Driver,
-  DriverIndexes, FormerSignInIndexes, Name, SignInIndexes, Visit, VisitIndexes, VisitKey,
+  Arrival, ArrivalIndexes, Cancellation, CancellationIndexes, Closing, ClosingIndexes, ClosingKey,
+  Contest, ContestIndexes, Driver, DriverIndexes, FormerSignInIndexes, Name, SignInIndexes, Visit,
+  VisitIndexes, VisitKey,
 }
 import ./saved_record
 
@@ -38,9 +39,11 @@ pub type State {
   pub set_aside: store.Table<VisitKey, Private<List<Contest>>> = store.Table(),
   pub cancellations: store.Table<VisitKey, Private<Cancellation>, store.InMemory, CancellationIndexes> =
     store.Table(),
-  pub arrivals: store.Table<VisitKey, Private<Arrival>, store.InMemory, ArrivalIndexes> = store.Table(),
+  pub arrivals: store.Table<VisitKey, Private<Arrival>, store.InMemory, ArrivalIndexes> =
+    store.Table(),
   // The arrivals that have been taken out of `arrivals` unrated.
-  pub closings: store.Table<ClosingKey, Private<Closing>, store.InMemory, ClosingIndexes> = store.Table(),
+  pub closings: store.Table<ClosingKey, Private<Closing>, store.InMemory, ClosingIndexes> =
+    store.Table(),
 }
 
 pub State is store.Tables

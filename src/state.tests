@@ -472,6 +472,14 @@ test "an arrival is never rewritten or dropped, and the rating before it stays" 
   expect not is_allowed("cy", before: start, db => db.visits.remove(("d1", 3)))
 }
 
+// Only rows that already have a gap can get this far.
+test "a change that leaves an arrival further on than the next visit is refused" {
+  var start = sample_state()
+  start.visits.remove(("d1", 3))
+  put_visit(edit start, 5, marked_by("cy"))
+  expect not is_allowed("cy", before: start, db => put_arrival(edit db, 4, booked_by("cy")))
+}
+
 test "a rating has an arrival, or says what was due" {
   (is_on_site, due) = (each(true, false), each(none, some(policy.Handling.warning)))
   start = if is_on_site { with_dan_on_site() } else { sample_state() }
