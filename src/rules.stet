@@ -257,8 +257,11 @@ pub State is saved_state.Stored {
 
     checks.guard_rule("no arrival is further on than its driver's next visit", none_early)
 
-    // That a driver is on site at most once rests on this.
-    proved require if saved_record.has_no_early_arrivals(before) and checks.have_passed() {
+    // That a driver is on site at most once rests on this, which is in two halves too.
+    proved require if checks.have_passed() { none_early }
+    proved require if saved_record.has_no_early_arrivals(before)
+        and none_early
+        and checks.have_passed() {
       saved_record.has_no_early_arrivals(after)
     }
   }
