@@ -128,9 +128,6 @@ pub proof fn only_one_is_unrated(db: State, key: VisitKey) {
 
   keys = db.visits.keys_in(:under(key.0))
   numbered_from_one(db, key.0, keys.size)
-  prove keys.size == visit_count(db, key.0)
-  prove (db.visits.row(key) is not none) == keys.has(key)
-  prove key.1 == 1 or keys.has((key.0, key.1 - 1))
   prove 1 <= key.1 <= keys.size + 1
   prove if key.1 <= keys.size { keys[key.1 - 1] == key }
 }
