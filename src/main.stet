@@ -19,7 +19,7 @@ import ./routes
 import ./state
 import ./state { database }
 
-// Only these can look inside a saved visit or contest.
+// Only these can look inside a saved visit, contest or arrival.
 claim never uses private_rows.read_as except [access.open_record, state.State.rules]
 
 fn main() {
