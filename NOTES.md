@@ -13,6 +13,13 @@ None.
 - Winning a contest never leaves a driver worse off, and losing one changes nothing.
 - A driver's points are those of their remaining marks. The points alone decide whether they need a warning or a supervised loading.
 
+### Repeats
+- A mark costs its fault's points, and exactly one more if it's a repeat, even of a fault of 20 points.
+- A mark is a repeat if, just before that visit, the driver still had a mark for the same fault left to work off. Two faults are the same if their names are, however those are spaced or capitalized.
+- The extra point is worked off with the repeat, and stays when the earlier mark is worked off. Being a repeat doesn't change when any mark is worked off.
+- A canceled mark counts as a clean visit here too. So a later mark stops being a repeat if the mark that it repeated is canceled, or if canceling another means that one would have been worked off in time.
+- A mark that was given before there were repeats is never one, so installing them altered nobody's points or handling. A new mark can repeat it.
+
 ### Arrivals
 - A driver is on site at most once. Every arrival is exactly one of on site, closed unrated, or rated as one visit, and no visit has two arrivals.
 - Booking in and closing unrated change nobody's standing.
@@ -50,7 +57,10 @@ None.
 ## Other rules that a user would notice
 - A new site has six faults of 1 to 4 points, a warning from 3 points, and supervised loading from 6.
 - A fault is worth 1 to 20 points, and the list has 1 to 30 of them. The warning's limit is below the other.
-- A mark keeps the name and points that it was given with. New limits apply to every driver at once.
+- A mark keeps the name and points that its fault had when it was given, so a fault that's renamed starts afresh. New limits apply to every driver at once.
+- A space that splits a word makes a different name, as it does in the list of faults. So "Over loaded" doesn't repeat "Overloaded".
+- At the scale, a fault's button and its confirmation show what it would cost this driver, and say when it would be a repeat. If a cancellation has made it cheaper since, the mark is saved at the lower cost.
+- Wherever a mark is shown with its points, they include the extra one, and a repeat is labeled. A canceled mark is shown, struck out, with what it would cost if it alone still stood.
 - A visit has one fault at most, so the clerk marks the worst and can put the rest in the note. The driver reads that note.
 - Today's plate starts as the usual one, and changing it leaves the record's alone. A supervisor's name has up to 100 characters.
 - If the handling has changed since the clerk's screen showed it, a booking is stopped. If only the points have, it's saved with the new ones.
@@ -58,7 +68,7 @@ None.
 - If a driver has been rated, has arrived or has left since the clerk's screen showed them, a rating or a closing is stopped once, so that one visit isn't counted twice. A rating that has been taken back again doesn't count.
 - The log has every arrival, and every rating without one since there have been arrivals. It's newest first, by when the driver was booked in or else rated. Its exceptions are the arrivals that are overdue or were closed unrated, and the ratings without one when a warning or supervision was due.
 - Staff also see in a driver's history that a visit wasn't booked in when a warning or supervision was due. The driver doesn't.
-- A rating is taken back from the ten latest on the Scale screen, and leaves no trace on the record.
+- A rating is taken back from the ten latest on the Scale screen, and leaves no trace on the record. The newest that a clerk can take back is also at the top of their screen.
 - A mark can be contested after it has been worked off, with no deadline. Canceling it frees the clean visits that went to it for later marks.
 - A manager who upholds a mark has to say why.
 - A manager may decide on a mark that they gave themselves, since a site may have only one. The contest shows who gave the mark.
