@@ -116,6 +116,8 @@
 }
 .who { display: grid; flex: 1; min-width: 8rem }
 .who small { color: var(--muted-foreground) }
+.just-rated > li { padding: .5rem 1rem; border: 1px solid var(--border); border-radius: var(--radius); overflow-wrap: anywhere }
+.just-rated:not(:has(button)) { display: none }  /* Its ten minutes are up. */
 
 .rating .clean { width: 100%; height: 4.5rem; border: 2px solid var(--success); background: var(--success-soft); color: var(--success); font-size: 1.35rem; font-weight: 700 }
 .rating .clean:hover { border-color: var(--go); background: var(--go); color: white }

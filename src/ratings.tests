@@ -2,6 +2,7 @@ import tasks
 import test_tabs { css }
 import server/scenarios { TestClient, wait }
 import ./account { as_manager }
+import ./arrivals { book }
 import ./contests { contest, contesting }
 import ./drivers { add_driver }
 import ./main { play }
@@ -40,6 +41,52 @@ test "the latest ratings say who gave each, and offer to take back only your own
     tab = cy.open_tab("/scale")
     expect tab.texts(css(".latest small")) == ["now · cy", "3 minutes ago · cleo"]
     expect tab.is_visible("Take back Eve's rating") and tab.count(css(".latest button")) == 1
+  })
+}
+
+test "with twenty trucks on site, the search and Take back are both in view" with test_tabs {
+  set_time_limit(2m)
+  (width, height) = each((1280, 800), (390, 700))
+  play(() => {
+    cy = new_clerk("cy")
+    names = List.filled_by(20, i => "Driver {20 - i}")
+    for name in names {
+      book(cy, add_driver(cy, name))
+      wait(1s)
+    }
+
+    tab = cy.open_tab("/scale")
+    tab.resize(width, height)
+    tab.click(css(".on-site a", text: "Driver 2"))
+    tab.click("Clean visit")
+    for target in ["Find a driver", "Take back your rating of Driver 2"] {
+      box = tab.bounding_box(target)
+      expect box.y >= 0.0 and box.y + box.height <= F64(height)
+      expect box.x >= 0.0 and box.x + box.width <= F64(width)
+    }
+
+    expect tab.texts(css(".on-site a")) == names.filter(name => name != "Driver 2")
+    tab.click("Take back your rating of Driver 2")
+    tab.click("Take it back")
+    expect tab.texts(css(".on-site a")) == names and not tab.is_visible(css(".just-rated"))
+  })
+}
+
+test "a clerk's own newest rating is at the top, for as long as they can take it back"
+    with test_tabs {
+  play(() => {
+    (cy, cleo) = (new_clerk("cy"), new_clerk("cleo"))
+    for (clerk, name, history) in [(cy, "Dan", "."), (cy, "Eve", "3"), (cleo, "Fay", ".")] {
+      rate(clerk, add_driver(cy, name), history)
+      wait(1s)
+    }
+
+    tab = cy.open_tab("/scale")
+    wait(590s)
+    expect tab.texts(css(".just-rated :is(a, .status, button)"))
+      == ["Eve", "Uncovered load", "Take back"]
+    wait(20s)
+    expect not tab.is_visible(css(".just-rated"))
   })
 }
 

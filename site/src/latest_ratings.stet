@@ -13,13 +13,27 @@ pub view LatestRatings(latest: [ListedRating]) {
     }
     <ul class="list" tabindex="-1">
       for listed in latest key (listed.rating.driver_id, listed.rating.visit) {
-        <RatingRow listed={listed}/>
+        <RatingRow listed={listed} label="Take back {listed.driver}'s rating"/>
       }
     </ul>
   </section>
 }
 
-view RatingRow(listed: ListedRating) {
+// The newest rating that this clerk can take back. It goes above the lists, however long they are.
+pub view JustRated(latest: [ListedRating]) {
+  listed = latest.first_where(it => it.time_to_take_back is not none) else return
+
+  <ul class="list just-rated" aria-label="Just rated">
+    <RatingRow
+      key={(listed.rating.driver_id, listed.rating.visit)}
+      listed={listed}
+      label="Take back your rating of {listed.driver}"
+    />
+  </ul>
+}
+
+// `label` names the button that takes it back.
+view RatingRow(listed: ListedRating, label: Str) {
   live rating = listed.rating
   live time_left = listed.time_to_take_back
   live decision = calls.deciding_on(@rating)
@@ -44,7 +58,7 @@ view RatingRow(listed: ListedRating) {
     if @time_left is not none and not @is_too_late {
       <button
         class="small"
-        aria-label="Take back {listed.driver}'s rating"
+        aria-label={label}
         on.click={
           if await dialog.confirm(
             "Take back {listed.driver}'s rating?",

@@ -6,7 +6,7 @@ import ../../src/drivers { ListedDriver }
 import ../../src/on_site
 import ./driver_forms { NewDriverButton }
 import ./handling { HandlingBadge }
-import ./latest_ratings { LatestRatings }
+import ./latest_ratings { JustRated, LatestRatings }
 import ./on_site_list { OnSiteList }
 import ./shell { Shell }
 import ./standing_views { Plate }
@@ -27,6 +27,7 @@ view ScaleScreen() at "/scale" in Shell {
     <h1>"Who's on the scale?"</h1>
     <NewDriverButton on.add={router.push("/scale/{value}")}/>
   </header>
+  <JustRated latest={@latest}/>
   <div class="two-columns uneven">
     <section class="stack finder">
       <Combobox
