@@ -347,7 +347,7 @@ pub fn OpenRecord.outcomes(self, db: State) -> List<Outcome> {
     found.push(row.read(stored => {
       visit = stored.read(@reader) else panic("a visit is filed under its owner")
       if visit.mark is none { return Outcome.clean }
-      if db.cancellations.has(row.key()) { return Outcome.canceled }
+      if db.cancellations.has(row.key()) { return visit.outcome(:canceled) }
       visit.outcome(@contest_status(db, row.key().1)?.verdict)
     }))
   }

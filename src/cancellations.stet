@@ -19,7 +19,7 @@ export query preview(staff: Staff, db: State, driver_id: Text, visit: Int) -> Su
     match result {
       none => saved_record.visit(db, driver_id, visit)?.mark is none
       some(summary) => 1 <= visit <= history.size
-        and records.sums_up(summary, db.policy, history.with_item_at(visit - 1, :canceled))
+        and records.sums_up(summary, db.policy, saved_record.with_canceled(history, visit))
     }
   }
 
@@ -28,7 +28,7 @@ export query preview(staff: Staff, db: State, driver_id: Text, visit: Int) -> Su
   if record.visit(db, visit)?.mark is none { return none }
 
   var imagined = record.outcomes(db)
-  imagined[visit - 1] = :canceled
+  imagined[visit - 1] = imagined[visit - 1].once_canceled()
   records.summary(db.policy, imagined)
 }
 
@@ -48,15 +48,9 @@ export mutation cancel(
 
   // It changes that one mark, which wasn't canceled before.
   claim if succeeds and saved_record.is_in_order(old db) {
-    before = saved_record.history(old db, id)
-    after = if 1 <= number <= before.size {
-      before.with_item_at(number - 1, :canceled)
-    } else {
-      before
-    }
-
+    after = saved_record.with_canceled(saved_record.history(old db, id), number)
     saved_record.outcome(old db, id, number) is :marked(_)
-      and saved_record.outcome(db, id, number) is :canceled
+      and saved_record.outcome(db, id, number) is :canceled(_)
       and saved_record.only_changes(old db, db, id, after)
   }
 

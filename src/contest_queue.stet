@@ -76,14 +76,14 @@ export query waiting_count(staff: Staff, db: State) -> Int {
 spec fn previews_each_verdict(case: Case, db: State) -> Bool {
   history = saved_record.history(db, case.driver_id)
   if saved_record.is_in_order(db) {
-    history.get(case.mark.visit - 1) is some(:marked(_) | :canceled)
+    history.get(case.mark.visit - 1) is some(:marked(_) | :canceled(_))
       and case.contest.driver_id == case.driver_id
       and case.contest.visit == case.mark.visit
       and records.sums_up(case.if_upheld, db.policy, history)
       and records.sums_up(
         case.if_canceled,
         db.policy,
-        history.with_item_at(case.mark.visit - 1, :canceled),
+        saved_record.with_canceled(history, case.mark.visit),
       )
   }
 }
@@ -96,7 +96,7 @@ fn waiting_case(db: State, user: User, key: VisitKey) -> Case {
   record = access.open_record(db, user, driver_id)
   outcomes = record.outcomes(db)
   var imagined = copy outcomes
-  imagined[number - 1] = :canceled
+  imagined[number - 1] = imagined[number - 1].once_canceled()
   Case {
     driver_id,
     driver: Details(record.driver),

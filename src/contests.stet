@@ -74,8 +74,7 @@ export mutation decide(
   // Canceling changes that one mark, and upholding changes nothing.
   claim if succeeds {
     before = saved_record.history(old db, id)
-    is_won = verdict is :canceled and before.get(number - 1) is some(:marked(_))
-    after = if is_won { before.with_item_at(number - 1, :canceled) } else { before }
+    after = if verdict is :canceled { saved_record.with_canceled(before, number) } else { before }
     saved_record.only_changes(old db, db, id, after)
   }
 

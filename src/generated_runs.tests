@@ -17,13 +17,13 @@ import ./people { id_of, new_clerk }
 import ./policy
 import ./policy { Fault, Policy }
 import ./ratings { Rating }
-import ./records { Summary, modeled_points }
+import ./records { Summary, modeled_cost, modeled_points }
 import ./rows { Name, Verdict }
 import ./scale { SeenDriver }
 import ./sign_ins { new_driver, removal }
 import ./site_log { Closed, Ending, Rated, Start, whole_log }
 import ./site_model {
-  ModelArrival, ModelVisit, modeled_effect, modeled_fate, modeled_summary, without_names, worths,
+  ModelArrival, ModelVisit, modeled_effect, modeled_fate, modeled_summary, without_names, faults_of,
 }
 import ./site_rules { change_policy }
 import ./standing { Points }
@@ -50,6 +50,7 @@ type Event =
   | cancel(Worker, Driver, u8)
   | find_a_stranger
   | change_fault(u8, Points)
+  | respell_fault(u8, Points)
   | change_limits(Level, Level)
   | toggle_max_sign_in
   | six_minutes
@@ -146,6 +147,15 @@ test "arrivals that are rated, taken back, closed and left overdue go as the mod
   ])
 }
 
+test "repeats that are respelled, contested, canceled and worked off go as the model says" {
+  run_site([
+    :fault(:cy, :dan, 0), :respell_fault(1, 20), :fault(:cy, :dan, 1), :fault(:cy, :eve, 1),
+    :contest(:eve, 1), :decide(:max, 1, :canceled), :cancel(:max, :dan, 2), :restart,
+    :decide(:max, 0, :canceled), :change_fault(1, 4), :fault(:cy, :eve, 1), :fault(:cy, :eve, 1),
+    :clean(:cy, :eve, 6), :clean(:cy, :eve, 5), :decide(:max, 1, :canceled),
+  ])
+}
+
 fn run_site(events: [Event]) {
   play(() => {
     (manager, cy) = (as_manager(), new_clerk("cy"))
@@ -202,6 +212,16 @@ fn Site.apply(edit self, event: Event) {
       fault = Fault { id: fault.id, name: "Fault {fault.id}, now {points}", points }
       change_policy(@manager(), saved => saved.faults = copy @policy.faults)
     }
+    :respell_fault(pick, points) => {
+      edit fault = @policy.faults[Int(pick) % @policy.faults.size]
+      fault = Fault {
+        id: fault.id,
+        name: fault.name.upper_ascii().words().list().join("  "),
+        points,
+      }
+
+      change_policy(@manager(), saved => saved.faults = copy @policy.faults)
+    }
     :change_limits(warning_at, gap) => {
       @policy = Policy { ..@policy, warning_at, supervised_at: warning_at + gap }
       change_policy(@manager(), saved => saved = copy @policy)
@@ -241,7 +261,7 @@ fn Site.rate(edit self, worker: Worker, driver: Driver, fault: Fault?) {
 
   at = client.send(Server.ratings.latest())[0].rating.at
   expect earlier < at <= Clock.now()
-  var due = some(modeled_summary(@policy, worths(person.visits)).handling)
+  var due = some(modeled_summary(@policy, faults_of(person.visits)).handling)
   number = person.visits.size + 1
   for edit arrival in person.arrivals {
     if arrival.ending is :on_site { (arrival.ending, due) = (:rated(number), none) }
@@ -252,7 +272,7 @@ fn Site.rate(edit self, worker: Worker, driver: Driver, fault: Fault?) {
 
 fn Site.book(edit self, worker: Worker, driver: Driver, takes_care: Bool) {
   edit person = @drivers[Int(driver)]
-  Summary { points, handling, .. } = modeled_summary(@policy, worths(person.visits))
+  Summary { points, handling, .. } = modeled_summary(@policy, faults_of(person.visits))
   (plate, name) = ("ZZ {person.arrivals.size}", "Pat {person.arrivals.size}")
   seen = Seen.of(SeenHandling { driver_id: person.id, handling })
   call =
@@ -349,10 +369,10 @@ fn Site.cancel(edit self, worker: Worker, driver: Driver, pick: u8) {
   if numbers.is_empty() { return }
 
   number = numbers[Int(pick) % numbers.size]
-  var points = worths(visits)
-  points[number - 1] = 0
+  var faults = faults_of(visits)
+  faults[number - 1] = none
   expect @manager().send(Server.cancellations.preview(id, number))
-    == modeled_summary(@policy, points)
+    == modeled_summary(@policy, faults)
 
   may_cancel = worker is not :cy and not is_own(worker, driver)
   is_allowed = may_cancel and visits[number - 1].dispute is :uncontested
@@ -384,7 +404,7 @@ fn Site.find_a_stranger(edit self) {
 fn Site.expect_as_modeled(self) {
   listed = @manager().send(Server.drivers.list())
   for i, person in @drivers {
-    summary = modeled_summary(@policy, worths(person.visits))
+    summary = modeled_summary(@policy, faults_of(person.visits))
     expect (listed[i].points, listed[i].handling) == (summary.points, summary.handling)
     expect person.client.send(Server.records.get(person.id)).summary == summary
     expect_marks(person)
@@ -402,7 +422,9 @@ fn expect_marks(person: Person) {
   expect marks.map(mark => mark.visit) == marked(person.visits)
   for mark in marks {
     visit = person.visits[mark.visit - 1]
-    expect visit.fault is some(fault) and fault.name == mark.fault and fault.points == mark.points
+    expect visit.fault is some(fault) and fault.name == mark.fault
+    cost = modeled_cost(faults_of(person.visits[..mark.visit - 1]) + [visit.fault], mark.visit)
+    expect mark.points == cost.points
     expect mark.fate == modeled_fate(person.visits, mark.visit)
     expect visit.dispute == match mark.contest {
       none => if mark.cancellation is none { :uncontested } else { :canceled_outright }
@@ -420,7 +442,7 @@ fn expect_history(person: Person, is_staff: Bool = false) {
     )
   }
 
-  points = worths(person.visits)
+  faults = faults_of(person.visits)
   expect lines.size == person.visits.size
   for i, line in lines.reversed() {
     visit = person.visits[i]
@@ -429,8 +451,8 @@ fn expect_history(person: Person, is_staff: Bool = false) {
       at: visit.at,
       fault: visit.fault.map(fault => Text(fault.name)),
       is_canceled: visit.is_canceled(),
-      effect: modeled_effect(points[..i + 1]),
-      points_after: modeled_points(points[..i + 1]),
+      effect: modeled_effect(faults[..i + 1]),
+      points_after: modeled_points(faults[..i + 1]),
       clerk: if is_staff { visit.clerk } else { none },
       arrival: person.arrival_of(i + 1).map(it => if is_staff { it } else { without_names(it) }),
       due: if is_staff { visit.due } else { none },
@@ -450,10 +472,10 @@ fn Site.expect_queue(self) {
     expect case.mark.contest?.words?.reason == "{driver.name} {number}"
     expect case.may_decide == (driver is not :max)
 
-    var points = worths(person.visits)
-    expect case.if_upheld == modeled_summary(@policy, points)
-    points[number - 1] = 0
-    expect case.if_canceled == modeled_summary(@policy, points)
+    var faults = faults_of(person.visits)
+    expect case.if_upheld == modeled_summary(@policy, faults)
+    faults[number - 1] = none
+    expect case.if_canceled == modeled_summary(@policy, faults)
   }
 
   expect queue.decided.size == min(@decided.size, 10)
@@ -489,7 +511,7 @@ fn Site.expect_on_site(self) {
   expect lines.map(line => line.driver_id) == present.map(person => person.id)
   for i, line in lines {
     expect line.arrival == present[i].on_site()
-    expect line.handling_now == modeled_summary(@policy, worths(present[i].visits)).handling
+    expect line.handling_now == modeled_summary(@policy, faults_of(present[i].visits)).handling
     expect line.arrival.at + 1m * line.minutes <= Clock.now()
     expect earlier < line.arrival.at + 1m * (line.minutes + 1)
     expect line.is_overdue == (line.minutes >= 120)

@@ -62,7 +62,7 @@ spec fn is_true_of(line: Line, db: State, driver_id: Str) -> Bool {
   visit = saved_record.visit(db, driver_id, line.visit) else return false
   line.at == visit.at
     and line.fault == visit.mark.map(mark => Text(mark.fault.name))
-    and line.is_canceled == (outcome is :canceled)
+    and line.is_canceled == (outcome is :canceled(_))
     and line.points_after == standing.points_left(history[..line.visit])
     and arrivals.shows(line.arrival, saved_record.arrival(db, driver_id, line.visit))
 }
@@ -84,7 +84,7 @@ fn line(db: State, record: OpenRecord, position: Size, step: Step) -> Line {
 
 fn describe(effect: Effect) -> Text {
   match effect {
-    :added_mark(points) => "Added {points.with_noun("point", "points")}"
+    :added_mark(cost) => "Added {cost.points.with_noun("point", "points")}"
     :nothing_to_work_off => "Nothing to work off"
     :counted(done) => "Counted {done} of {visits_per_mark}"
     :erased(mark) => "Erased the mark from visit {mark.position + 1}"

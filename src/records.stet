@@ -102,19 +102,33 @@ export query mine(user: User, db: State) -> Record? {
 
 fn shown_record(db: State, user: User, record: OpenRecord) -> Record {
   outcomes = record.outcomes(db)
+  shown_marks = marks(db, record, outcomes)
+  latest = latest_points(shown_marks, outcomes.size)
   Record {
     driver_id: record.driver_id(),
     is_own: record.is_own,
     may_cancel: access.may_cancel(db, user, record.driver_id()),
     details: Details(record.driver),
     summary: summary(db.policy, outcomes),
-    marks: marks(db, record, outcomes),
+    marks: shown_marks,
     visit_count: outcomes.size,
-    latest: outcomes[max(0, outcomes.size - latest_count)..].map(outcome => outcome.points()),
+    latest,
     last_visit: record.visit(db, outcomes.size)?.at,
     on_site: record.on_site(db).map(arrival => ShownArrival(db, arrival)),
     closings: record.closings(db).map(closing => ShownClosing(db, closing)),
   }
+}
+
+fn latest_points(shown: [ShownMark], visit_count: Size) -> List<Int> {
+  skipped = max(0, visit_count - latest_count)
+  var latest = List.filled(visit_count - skipped, 0)
+  for mark in shown {
+    if mark.visit > skipped and mark.fate is not :canceled {
+      latest[mark.visit - 1 - skipped] = mark.points
+    }
+  }
+
+  latest
 }
 
 pub fn summary(policy: Policy, outcomes: [Outcome]) -> Summary {
@@ -169,6 +183,7 @@ pub fn marks(db: State, record: OpenRecord, outcomes: [Outcome]) -> List<ShownMa
 
   var shown = List<ShownMark>()
   all_fates = fates(db, record, outcomes)
+  costs = standing.costs(outcomes)
   for position, fate in all_fates {
     invariant every mark in shown { shows_saved_mark(mark, db, record.driver_id(), outcomes) }
     invariant record.shows_words or every mark in shown { has_no_words(mark) }
@@ -183,12 +198,13 @@ pub fn marks(db: State, record: OpenRecord, outcomes: [Outcome]) -> List<ShownMa
     }
 
     visit = record.visit_at(db, position)
-    mark = visit.mark else panic("only a marked visit has a fate")
+    (some(mark), some(cost)) =
+      (visit.mark, costs[position]) else panic("only a marked visit has a fate")
     shown.push(ShownMark {
       visit: position + 1,
       at: visit.at,
       fault: mark.fault.name,
-      points: mark.fault.points,
+      points: cost.points,
       note: mark.note,
       fate,
       contest: shown_contest(db, record, position + 1),
@@ -249,7 +265,7 @@ fn fates(db: State, record: OpenRecord, outcomes: [Outcome]) -> Map<Size, Fate> 
         or any mark in standing.marks_left(outcomes[..position]) { mark.position == i }
     }
 
-    if outcomes[position] is :canceled { found[position] = :canceled }
+    if outcomes[position] is :canceled(_) { found[position] = :canceled }
     if step.effect is :erased(mark) {
       found[mark.position] = :worked_off(record.visit_at(db, position).at)
     }

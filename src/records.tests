@@ -5,8 +5,9 @@ import ./contests { contest, rule_on }
 import ./drivers { add_driver }
 import ./main { play }
 import ./people { new_clerk }
+import ./policy { Fault }
 import ./ratings { taking_back }
-import ./scale { rate }
+import ./scale { fault_worth, rate }
 import ./sign_ins { new_driver }
 
 with scenarios
@@ -74,13 +75,13 @@ test "a warned driver is told when the warnings end, and when each mark was give
 // ## Against a plain model
 
 // Each clean visit is handed to the earliest mark before it that hasn't had five. `visits` has the
-// points of each, with 0 for a clean one, and this returns the numbers of the marks that are short.
-pub fn modeled_marks(visits: [Int]) -> List<Int> {
+// fault of each, or none for a clean one, and this returns the numbers of the marks that are short.
+pub fn modeled_marks(visits: [Fault?]) -> List<Int> {
   var paid = List.filled(visits.size, 0)
-  for i, points in visits {
-    if points > 0 { continue }
+  for i, fault in visits {
+    if fault is not none { continue }
     for earlier in 0..i {
-      if visits[earlier] > 0 and paid[earlier] < 5 {
+      if visits[earlier] is not none and paid[earlier] < 5 {
         paid[earlier] += 1
         break
       }
@@ -89,11 +90,23 @@ pub fn modeled_marks(visits: [Int]) -> List<Int> {
 
   List
     .filled_by(visits.size, i => i + 1)
-    .filter(number => visits[number - 1] > 0 and paid[number - 1] < 5)
+    .filter(number => visits[number - 1] is not none and paid[number - 1] < 5)
 }
 
-pub fn modeled_points(visits: [Int]) -> Int {
-  modeled_marks(visits).sum(number => visits[number - 1])
+// What the mark on the visit that has this number costs.
+pub fn modeled_cost(visits: [Fault?], number: Int) -> standing.Cost {
+  fault = visits[number - 1] else panic("that visit was clean")
+  is_repeat = modeled_marks(visits[..number - 1])
+    .any(left => visits[left - 1] is some(earlier) and name_words(earlier) == name_words(fault))
+  standing.Cost { points: if is_repeat { fault.points + 1 } else { fault.points }, is_repeat }
+}
+
+fn name_words(fault: Fault) -> List<Text> {
+  fault.name.words().list().map(word => word.lower_ascii())
+}
+
+pub fn modeled_points(visits: [Fault?]) -> Int {
+  modeled_marks(visits).sum(number => modeled_cost(visits, number).points)
 }
 
 type Worth = Int where 1 <= it <= 4
@@ -109,16 +122,16 @@ test "any run of ratings, contests and restarts leaves the standing that the mod
   play(() => {
     manager = as_manager()
     (dan, id) = new_driver(manager, "dan")
-    var visits = List<Int>(), uncontested = List<Int>()
+    var visits = List<Fault?>(), uncontested = List<Int>()
     for event in events[..min(events.size, most_events)] {
       match event {
         :clean(run) => {
           rate(manager, id, ".".repeat(run))
-          visits.grow_by(run, 0)
+          visits.grow_by(run, none)
         }
         :fault(points) => {
           rate(manager, id, "{points}")
-          visits.push(points)
+          visits.push(fault_worth(points))
           uncontested.push(visits.size)
         }
         :won(pick) | :lost(pick) => {
@@ -126,7 +139,7 @@ test "any run of ratings, contests and restarts leaves the standing that the mod
           number = uncontested.remove(Int(pick) % uncontested.size)
           contest(dan, number)
           rule_on(manager, id, number, if event is :won(_) { :canceled } else { :upheld })
-          if event is :won(_) { visits[number - 1] = 0 }
+          if event is :won(_) { visits[number - 1] = none }
         }
         :slip => {
           rate(manager, id, "4")
@@ -146,7 +159,7 @@ test "any run of ratings, contests and restarts leaves the standing that the mod
   })
 }
 
-fn expect_as_modeled(record: Record, visits: [Int]) {
+fn expect_as_modeled(record: Record, visits: [Fault?]) {
   remaining = record.marks.filter(mark => mark.fate is :remaining(_))
   expect remaining.map(mark => mark.visit) == modeled_marks(visits)
   expect record.summary.points == modeled_points(visits)
@@ -168,9 +181,9 @@ fn expect_as_modeled(record: Record, visits: [Int]) {
   }
 }
 
-pub fn then_clean(visits: [Int], count: Int) -> List<Int> {
-  var longer = List<Int>()
+pub fn then_clean(visits: [Fault?], count: Int) -> List<Fault?> {
+  var longer = List<Fault?>()
   longer.extend(visits)
-  longer.grow_by(count, 0)
+  longer.grow_by(count, none)
   longer
 }

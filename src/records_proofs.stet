@@ -52,7 +52,8 @@ pub spec fn lists_the_marks(
 spec fn shows_saved_mark(shown: ShownMark, db: State, driver_id: Str, history: [Outcome]) -> Bool {
   visit = saved_record.visit(db, driver_id, shown.visit) else return false
   mark = visit.mark else return false
-  (shown.at, shown.points) == (visit.at, Int(mark.fault.points))
+  cost = standing.cost_at(history, shown.visit - 1) else return false
+  (shown.at, shown.points) == (visit.at, Int(cost.points))
     and shown.fault == mark.fault.name
     and shown.note == mark.note
     and is_fate_of(shown.fate, shown.visit - 1, db, driver_id, history)
@@ -80,7 +81,7 @@ spec fn is_fate_of(
   history: [Outcome],
 ) -> Bool {
   match fate {
-    :canceled => history.get(position) == some(:canceled)
+    :canceled => history.get(position) is some(:canceled(_))
     :worked_off(at) => any later in 0..history.size {
       standing.erases(history, later, position)
         and saved_record.visit(db, driver_id, later + 1)?.at == at

@@ -4,7 +4,7 @@ import server/private_rows { Private }
 import server/store
 import ./policy { Fault, Handling }
 import ./spelling
-import ./standing { Outcome }
+import ./standing { Offense, Outcome }
 
 pub type Name = Text
   where not it.is_blank() and it.char_count() <= 100, "Enter a name of up to 100 characters."
@@ -52,7 +52,15 @@ pub type VisitKey = (Text, Int)
 pub type Note = Text where it.char_count() <= 500, "Keep it to 500 characters."
 
 // `fault` is a copy, so a later change to the site's list doesn't rewrite anyone's record.
-pub data Mark { fault: Fault, note: Note }
+// `may_be_repeat` is false if it was given before there were repeats. Whether it is one isn't
+// saved, since canceling an earlier mark can change that.
+pub data Mark { fault: Fault, note: Note, may_be_repeat: Bool = false }
+
+pub fn Mark.new(fault: Fault, note: Note = "") -> Mark { Mark { fault, note, may_be_repeat: true } }
+
+pub fn Mark.offense(self) -> Offense {
+  Offense { fault: spelling.key(@fault.name), points: @fault.points, may_be_repeat: @may_be_repeat }
+}
 
 // A visit that has no mark was clean. `due` is the handling just before one that was rated without
 // an arrival. It's none if there was one, or if the visit was saved before there were arrivals.
@@ -169,9 +177,9 @@ pub ClosingIndexes is store.Indexes<ClosingKey, Private<Closing>> {
 // A visit's row never changes. This is what makes a canceled mark count as a clean visit.
 pub fn Visit.outcome(self, verdict: Verdict?) -> Outcome {
   claim (result is :clean) == (@mark is none)
-  claim (result is :canceled) == (@mark is not none and verdict is some(:canceled))
-  claim if result is :marked(points) { @mark?.fault.points == points }
+  claim (result is :canceled(_)) == (@mark is not none and verdict is some(:canceled))
+  claim if result is :marked(offense) { @mark?.fault.points == offense.points }
 
   mark = @mark else return :clean
-  if verdict is some(:canceled) { :canceled } else { :marked(mark.fault.points) }
+  if verdict is some(:canceled) { :canceled(mark.offense()) } else { :marked(mark.offense()) }
 }

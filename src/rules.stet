@@ -302,6 +302,9 @@ fn is_fair_rating(before: State, tx: saved_state.Tx, key: VisitKey, added: Visit
   visit = added else return false
   if visit.mark is some(mark) and not before.policy.faults.has(mark.fault) { return false }
 
+  // A new mark can't pass for one from before there were repeats.
+  if visit.mark?.may_be_repeat == false { return false }
+
   is_next_visit(before, key)
     and may_serve(before, tx, key.0)
     and visit.clerk_id == tx.user_id

@@ -1,8 +1,10 @@
 // What a driver's saved rows mean, for the claims to be stated against. None of this runs, and it
-// shares no code with the functions that it judges.
+// shares no code with the functions that it judges, but for which names are the same.
 import server/private_rows
+import ./policy { Fault }
 import ./rows { Arrival, Closing, ClosingKey, Contest, Visit, VisitKey }
-import ./standing { Outcome }
+import ./spelling
+import ./standing { Offense, Outcome }
 import ./state { State }
 
 pub spec fn visit(db: State, driver_id: Str, number: Int) -> Visit? {
@@ -49,7 +51,18 @@ pub spec fn outcome(db: State, driver_id: Str, number: Int) -> Outcome {
   mark = visit(db, driver_id, number)?.mark else return :clean
   verdict = contest(db, driver_id, number)?.decision?.verdict
   is_canceled = verdict is some(:canceled) or has_cancellation(db, driver_id, number)
-  if is_canceled { :canceled } else { :marked(mark.fault.points) }
+  given = offense(mark.fault, mark.may_be_repeat)
+  if is_canceled { :canceled(given) } else { :marked(given) }
+}
+
+pub spec fn offense(fault: Fault, may_be_repeat: Bool) -> Offense {
+  Offense { fault: spelling.key(fault.name), points: fault.points, may_be_repeat }
+}
+
+// The same history, but for the mark on the visit that has this number, if there's one.
+pub spec fn with_canceled(outcomes: [Outcome], number: Int) -> [Outcome] {
+  some(:marked(given)) = outcomes.get(number - 1) else return outcomes
+  outcomes.with_item_at(number - 1, :canceled(given))
 }
 
 // What came of each of the driver's visits, from the first to the last.

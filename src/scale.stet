@@ -63,7 +63,7 @@ export mutation mark_fault(
   note: Note,
 ) {
   claim if succeeds {
-    adds_just(old db, db, seen.value.driver_id, :marked(fault.points))
+    adds_just(old db, db, seen.value.driver_id, :marked(saved_record.offense(fault, true)))
   }
 
   claim if succeeds { ends_any_arrival(old db, db, seen.value.driver_id) }
@@ -72,7 +72,7 @@ export mutation mark_fault(
     fail calls.invalid("The manager has just changed that fault. Choose it again from the list.")
   }
 
-  add_visit(staff, edit db, tx, seen, Mark { fault, note: Note.of(unicode.trim(note)) else note })
+  add_visit(staff, edit db, tx, seen, Mark(fault, note: Note.of(unicode.trim(note)) else note))
   notices.tell_driver(db, edit tx, seen.value.driver_id, :marked)
 }
 
@@ -101,7 +101,12 @@ spec fn ends_any_arrival(before: State, after: State, driver_id: Str) -> Bool {
 }
 
 fn add_visit(staff: Staff, edit db: State, tx: Tx, seen: Seen<SeenDriver>, mark: Mark?) {
-  spec outcome = if mark is some(given) { Outcome.marked(given.fault.points) } else { :clean }
+  spec outcome = if mark is some(given) {
+    Outcome.marked(saved_record.offense(given.fault, given.may_be_repeat))
+  } else {
+    :clean
+  }
+
   claim if succeeds { adds_just(old db, db, seen.value.driver_id, outcome) }
   claim if succeeds { ends_any_arrival(old db, db, seen.value.driver_id) }
 

@@ -2,7 +2,9 @@
 // and NOTES.md, and uses the server's types but none of its functions.
 import ./arrivals { ShownArrival, ShownClosing }
 import ./policy { Fault, Handling, Policy }
-import ./records { Fate, Progress, Summary, modeled_marks, modeled_points, then_clean }
+import ./records {
+  Fate, Progress, Summary, modeled_cost, modeled_marks, modeled_points, then_clean,
+}
 import ./rows { Verdict }
 
 pub type Dispute = uncontested | waiting | decided(Verdict) | canceled_outright
@@ -30,29 +32,25 @@ pub fn without_names(arrival: ShownArrival) -> ShownArrival {
 
 pub fn ModelVisit.is_canceled(self) -> Bool { @dispute is :decided(:canceled) | :canceled_outright }
 
-// The points of each visit, with 0 for one that counts as clean.
-pub fn worths(visits: [ModelVisit]) -> List<Int> {
-  visits.map(visit => if visit.fault is some(fault) and not visit.is_canceled() {
-    Int(fault.points)
-  } else {
-    0
-  })
+// The fault of each visit, or none for one that counts as clean.
+pub fn faults_of(visits: [ModelVisit]) -> List<Fault?> {
+  visits.map(visit => if visit.is_canceled() { none } else { visit.fault })
 }
 
-fn handling_for(policy: Policy, visits: [Int]) -> Handling {
+fn handling_for(policy: Policy, visits: [Fault?]) -> Handling {
   points = modeled_points(visits)
   if points < policy.warning_at { return :normal }
   if points < policy.supervised_at { :warning } else { :supervised }
 }
 
 // Adds one clean visit at a time, and returns how many it took.
-fn clean_visits_until(visits: [Int], is_done: fn([Int]) -> Bool) -> Int {
+fn clean_visits_until(visits: [Fault?], is_done: fn([Fault?]) -> Bool) -> Int {
   var count = 0
   while not is_done(then_clean(visits, count)) { count += 1 }
   count
 }
 
-pub fn modeled_summary(policy: Policy, visits: [Int]) -> Summary {
+pub fn modeled_summary(policy: Policy, visits: [Fault?]) -> Summary {
   handling = handling_for(policy, visits)
   Summary {
     points: modeled_points(visits),
@@ -69,19 +67,21 @@ pub fn modeled_summary(policy: Policy, visits: [Int]) -> Summary {
 pub fn modeled_fate(visits: [ModelVisit], number: Int) -> Fate {
   if visits[number - 1].is_canceled() { return :canceled }
 
-  points = worths(visits)
+  faults = faults_of(visits)
   for count in number..=visits.size {
-    if not modeled_marks(points[..count]).has(number) { return :worked_off(visits[count - 1].at) }
+    if not modeled_marks(faults[..count]).has(number) { return :worked_off(visits[count - 1].at) }
   }
 
-  needed = clean_visits_until(points, later => not modeled_marks(later).has(number))
+  needed = clean_visits_until(faults, later => not modeled_marks(later).has(number))
   :remaining(Progress { done: max(0, 5 - needed), needed })
 }
 
 // What the last of these visits did, in the history's words.
-pub fn modeled_effect(visits: [Int]) -> Text {
-  points = visits[visits.size - 1]
-  if points > 0 { return "Added {points.with_noun("point", "points")}" }
+pub fn modeled_effect(visits: [Fault?]) -> Text {
+  if visits[visits.size - 1] is not none {
+    cost = modeled_cost(visits, visits.size)
+    return "Added {cost.points.with_noun("point", "points")}"
+  }
 
   oldest = modeled_marks(visits[..visits.size - 1]).first() else return "Nothing to work off"
   needed = clean_visits_until(visits, later => not modeled_marks(later).has(oldest))

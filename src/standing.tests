@@ -1,11 +1,15 @@
 // A history is written with a dot for a clean visit, a digit for a mark's points, and an x for a
-// canceled mark.
+// canceled mark. Each digit is a different fault.
 fn standing_after(history: Str) -> Standing {
   after(history.bytes.map(letter => match letter {
     '.' => Outcome.clean
-    'x' => Outcome.canceled
-    else => Outcome.marked(Points(letter - '0'))
+    'x' => Outcome.canceled(offense_worth(3))
+    else => Outcome.marked(offense_worth(Points(letter - '0')))
   }))
+}
+
+fn offense_worth(points: Points) -> Offense {
+  Offense { fault: "fault {points}", points, may_be_repeat: true }
 }
 
 // The points of the marks that are left, and the progress on the oldest.
@@ -42,4 +46,17 @@ test "the points and the visits still needed add up" {
   standing = standing_after("243..")
   expect standing.points() == 9
   expect [0, 1, 3].map(count => standing.visits_to_erase(count)) == [0, 3, 13]
+}
+
+test "a repeat costs one more, however many marks it repeats, and whatever came between" {
+  expect left("3333") == ([3, 4, 4, 4], 0)
+  expect left("32.3") == ([3, 2, 4], 1)
+}
+
+test "only a mark that's left can be repeated, and a repeat keeps its point until it goes" {
+  expect left("3.....3") == ([3], 0)
+  expect left("x3") == ([3], 0)
+  expect left("3....3.") == ([4], 0)
+  expect left("3....3.3") == ([4, 4], 0)
+  expect left("3....3......") == ([], 0)
 }

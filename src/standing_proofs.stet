@@ -7,8 +7,29 @@ pub spec fn marks_left(outcomes: [Outcome]) -> [OpenMark] {
   latest = outcomes.last() else return []
   earlier = outcomes[..outcomes.size - 1]
   marks = marks_left(earlier)
-  if latest is :marked(points) { return marks + [OpenMark { position: earlier.size, points }] }
+  if latest is :marked(offense) {
+    points = cost_with(marks, offense).points
+    return marks + [OpenMark { position: earlier.size, fault: offense.fault, points }]
+  }
+
   if marks.size > 0 and progress_made(earlier) == 4 { marks[1..] } else { marks }
+}
+
+// A mark costs its fault's points, and one more if a mark for the same fault is `left` to work off.
+pub spec fn cost_with(left: [OpenMark], offense: Offense) -> Cost {
+  if offense.may_be_repeat and left.any(mark => mark.fault == offense.fault) {
+    Cost { points: offense.points + 1, is_repeat: true }
+  } else {
+    Cost { points: offense.points, is_repeat: false }
+  }
+}
+
+// The cost of the mark at `position`, going by the marks that were left just before it.
+pub spec fn cost_at(outcomes: [Outcome], position: Int) -> Cost? {
+  match try outcomes.get(position) {
+    :clean => none
+    :marked(offense) | :canceled(offense) => cost_with(marks_left(outcomes[..position]), offense)
+  }
 }
 
 pub spec fn progress_made(outcomes: [Outcome]) -> Int {
@@ -30,7 +51,7 @@ pub spec fn had_effect(outcomes: [Outcome], position: Int, effect: Effect) -> Bo
   before = marks_left(outcomes[..position])
   so_far = outcomes[..position + 1]
   match effect {
-    :added_mark(points) => outcome == :marked(points)
+    :added_mark(cost) => outcome is :marked(offense) and cost == cost_with(before, offense)
     :nothing_to_work_off => is_clean(outcome) and before.is_empty()
     :counted(done) => is_clean(outcome)
       and not before.is_empty()
@@ -85,7 +106,7 @@ pub proof fn the_forecast_comes_true(outcomes: [Outcome], start: Size) {
 pub proof fn canceled_is_as_clean(real: [Outcome], imagined: [Outcome]) {
   require imagined.size == real.size
   require every i, outcome in real {
-    imagined[i] == if outcome is :canceled { :clean } else { outcome }
+    imagined[i] == if outcome is :canceled(_) { :clean } else { outcome }
   }
 
   claim marks_left(real) == marks_left(imagined)
@@ -97,14 +118,16 @@ pub proof fn canceled_is_as_clean(real: [Outcome], imagined: [Outcome]) {
 }
 
 // However many clean visits came before a mark, it stays until five have followed it.
-pub proof fn nothing_is_saved_up(outcomes: [Outcome], position: Size, points: Points) {
-  require outcomes.get(position) == some(:marked(points))
+pub proof fn nothing_is_saved_up(outcomes: [Outcome], position: Size, offense: Offense) {
+  require outcomes.get(position) == some(:marked(offense))
   require outcomes[position + 1..].count(is_clean) < 5
-  claim marks_left(outcomes).has(OpenMark { position, points })
+
+  spec points = cost_with(marks_left(outcomes[..position]), offense).points
+  claim marks_left(outcomes).has(OpenMark { position, fault: offense.fault, points })
 
   if position < outcomes.size - 1 {
     earlier = outcomes[..outcomes.size - 1]
-    nothing_is_saved_up(earlier, position, points)
+    nothing_is_saved_up(earlier, position, offense)
     progress_is_earned(earlier)
   }
 }
@@ -168,12 +191,12 @@ pub proof fn erasing_gets_below(outcomes: [Outcome], limit: Int, count: Int) {
 spec fn is_clean(outcome: Outcome) -> Bool { outcome is not :marked(_) }
 
 spec fn points_of(outcome: Outcome) -> Int {
-  if outcome is :marked(points) { points } else { 0 }
+  if outcome is :marked(offense) { offense.points } else { 0 }
 }
 
 spec fn only_cancels(before: [Outcome], now: [Outcome]) -> Bool {
   now.size == before.size
-    and every i, outcome in now { outcome == before[i] or outcome is :canceled }
+    and every i, outcome in now { outcome == before[i] or outcome is :canceled(_) }
 }
 
 // The position of the oldest mark that's left, or the history's end if there's none.
@@ -184,7 +207,12 @@ spec fn oldest_left(outcomes: [Outcome]) -> Int {
 // The marks that are left are in order, and are all of those from the oldest one on.
 proof fn marks_are_the_latest(outcomes: [Outcome]) {
   spec marks = marks_left(outcomes)
-  claim every mark in marks { outcomes.get(mark.position) == some(:marked(mark.points)) }
+  claim every mark in marks {
+    outcomes.get(mark.position) is some(:marked(offense))
+      and mark.fault == offense.fault
+      and mark.points == cost_with(marks_left(outcomes[..mark.position]), offense).points
+  }
+
   claim every k, mark in marks {
     next = marks.get(k + 1)?.position else outcomes.size
     mark.position < next and every i in mark.position + 1..next { is_clean(outcomes[i]) }

@@ -27,7 +27,7 @@ fn sample_state() -> State {
 }
 
 fn marked_by(clerk_id: Str, fault: policy.Fault = policy.usual().faults[0]) -> Visit {
-  Visit { at: Moment.epoch(), clerk_id, mark: rows.Mark { fault, note: "" }, due: :normal }
+  Visit { at: Moment.epoch(), clerk_id, mark: rows.Mark(fault), due: :normal }
 }
 
 fn put_visit(edit db: State, number: Int, visit: Visit, owner: Str = "d1") {
@@ -192,6 +192,11 @@ test "staff rate a visit in their own name, as it happens" {
   expect not is_allowed("cy", db => put_visit(edit db, 4, backdated))
   harsher = policy.Fault { ..policy.usual().faults[0], points: 20 }
   expect not is_allowed("cy", db => put_visit(edit db, 4, marked_by("cy", fault: harsher)))
+  exempt = rows.Mark { fault: policy.usual().faults[0], note: "", may_be_repeat: false }
+  expect not is_allowed("cy", db => put_visit(edit db, 4, Visit {
+    ..marked_by("cy"),
+    mark: exempt,
+  }))
 }
 
 // Only rows that already have a gap can get this far, since the rules above keep the rest in order.
