@@ -81,6 +81,8 @@
   background: var(--success-soft); color: var(--success); font-weight: 700;
 }
 .strip li.marked { background: var(--stop); color: white }
+.strip li.repeat { display: flex; gap: .3rem; width: auto; padding-inline: .55rem }
+.strip li small { color: inherit }
 .strip figcaption { margin-top: .4rem; color: var(--muted-foreground); font-size: .85rem }
 
 /* Marks */

@@ -424,7 +424,7 @@ fn expect_marks(person: Person) {
     visit = person.visits[mark.visit - 1]
     expect visit.fault is some(fault) and fault.name == mark.fault
     cost = modeled_cost(faults_of(person.visits[..mark.visit - 1]) + [visit.fault], mark.visit)
-    expect mark.points == cost.points
+    expect mark.cost == cost
     expect mark.fate == modeled_fate(person.visits, mark.visit)
     expect visit.dispute == match mark.contest {
       none => if mark.cancellation is none { :uncontested } else { :canceled_outright }

@@ -84,6 +84,7 @@ fn line(db: State, record: OpenRecord, position: Size, step: Step) -> Line {
 
 fn describe(effect: Effect) -> Text {
   match effect {
+    :added_mark(cost) if cost.is_repeat => "Added {cost.points} points as a repeat"
     :added_mark(cost) => "Added {cost.points.with_noun("point", "points")}"
     :nothing_to_work_off => "Nothing to work off"
     :counted(done) => "Counted {done} of {visits_per_mark}"

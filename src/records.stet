@@ -12,11 +12,11 @@ import ./policy { Handling, Policy }
 import ./rows { Contest, Verdict }
 import ./saved_record
 import ./standing
-import ./standing { Outcome, Standing }
+import ./standing { Cost, Outcome, Standing }
 import ./state { State }
 
-// `marks` has every mark that the driver has had, oldest first. `latest` has the points of each of
-// their last few visits, in the same order, with 0 for one that counts as clean.
+// `marks` has every mark that the driver has had, oldest first. `latest` has the cost of each of
+// their last few visits, in the same order, with none for one that counts as clean.
 pub data Record {
   driver_id: Text,
   is_own: Bool,
@@ -25,7 +25,7 @@ pub data Record {
   summary: Summary,
   marks: List<ShownMark>,
   visit_count: Int,
-  latest: List<Int>,
+  latest: List<Cost?>,
   last_visit: Moment?,
   on_site: ShownArrival?,
   closings: List<ShownClosing>,  // oldest first
@@ -38,7 +38,7 @@ pub data ShownMark {
   key visit: Int,
   at: Moment,
   fault: Text,
-  points: Int,
+  cost: Cost,
   note: Text,
   fate: Fate,
   contest: ShownContest?,
@@ -103,7 +103,7 @@ export query mine(user: User, db: State) -> Record? {
 fn shown_record(db: State, user: User, record: OpenRecord) -> Record {
   outcomes = record.outcomes(db)
   shown_marks = marks(db, record, outcomes)
-  latest = latest_points(shown_marks, outcomes.size)
+  latest = latest_costs(shown_marks, outcomes.size)
   Record {
     driver_id: record.driver_id(),
     is_own: record.is_own,
@@ -119,12 +119,12 @@ fn shown_record(db: State, user: User, record: OpenRecord) -> Record {
   }
 }
 
-fn latest_points(shown: [ShownMark], visit_count: Size) -> List<Int> {
+fn latest_costs(shown: [ShownMark], visit_count: Size) -> List<Cost?> {
   skipped = max(0, visit_count - latest_count)
-  var latest = List.filled(visit_count - skipped, 0)
+  var latest: List<Cost?> = List.filled(visit_count - skipped, none)
   for mark in shown {
     if mark.visit > skipped and mark.fate is not :canceled {
-      latest[mark.visit - 1 - skipped] = mark.points
+      latest[mark.visit - 1 - skipped] = mark.cost
     }
   }
 
@@ -204,7 +204,7 @@ pub fn marks(db: State, record: OpenRecord, outcomes: [Outcome]) -> List<ShownMa
       visit: position + 1,
       at: visit.at,
       fault: mark.fault.name,
-      points: cost.points,
+      cost,
       note: mark.note,
       fate,
       contest: shown_contest(db, record, position + 1),

@@ -53,7 +53,7 @@ spec fn shows_saved_mark(shown: ShownMark, db: State, driver_id: Str, history: [
   visit = saved_record.visit(db, driver_id, shown.visit) else return false
   mark = visit.mark else return false
   cost = standing.cost_at(history, shown.visit - 1) else return false
-  (shown.at, shown.points) == (visit.at, Int(cost.points))
+  (shown.at, shown.cost) == (visit.at, cost)
     and shown.fault == mark.fault.name
     and shown.note == mark.note
     and is_fate_of(shown.fate, shown.visit - 1, db, driver_id, history)

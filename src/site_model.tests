@@ -80,7 +80,7 @@ pub fn modeled_fate(visits: [ModelVisit], number: Int) -> Fate {
 pub fn modeled_effect(visits: [Fault?]) -> Text {
   if visits[visits.size - 1] is not none {
     cost = modeled_cost(visits, visits.size)
-    return "Added {cost.points.with_noun("point", "points")}"
+    return "Added {cost.points.with_noun("point", "points")}{if cost.is_repeat { " as a repeat" } else { "" }}"
   }
 
   oldest = modeled_marks(visits[..visits.size - 1]).first() else return "Nothing to work off"

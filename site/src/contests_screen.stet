@@ -8,7 +8,7 @@ import ../../src/contest_queue { Case, DecidedCase }
 import ../../src/contests
 import ../../src/rows { Note, Verdict }
 import ./contest_views { Said }
-import ./handling { points_text }
+import ./handling { cost_text }
 import ./shell { Shell }
 import ./standing_views { Outcome }
 
@@ -44,7 +44,7 @@ view CaseCard(case: Case) {
         <h3><a href="/drivers/{case.driver_id}">{case.driver.name}</a>": {@mark.fault}"</h3>
         <p>"{case.driver.haulier} · Visit {@mark.visit} · {locale.date_time(@mark.at)}"</p>
       </hgroup>
-      <span class="badge worth">{points_text(@mark.points)}</span>
+      <span class="badge worth">{cost_text(@mark.cost)}</span>
     </header>
     note = if @mark.note.is_blank() { "No note was left." } else { @mark.note }
     <Said who="Marked by {case.clerk}" at={@mark.at} text={note}/>

@@ -1,6 +1,7 @@
 // How the page words and colors what the clerk does with a driver.
 import icons { Icon }
 import ../../src/policy { Handling }
+import ../../src/standing { Cost }
 
 pub table label(handling: Handling) -> Str {
   :normal     => "Load as usual"
@@ -36,3 +37,7 @@ pub view HandlingBadge(handling: Handling) {
 }
 
 pub fn points_text(points: Int) -> Text { points.with_noun("point", "points") }
+
+pub fn cost_text(cost: Cost) -> Text {
+  if cost.is_repeat { "Repeat · {points_text(cost.points)}" } else { points_text(cost.points) }
+}

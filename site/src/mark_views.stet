@@ -5,7 +5,7 @@ import ../../share/working_off { visits_per_mark }
 import ../../src/records { Progress, Record, ShownMark }
 import ./cancel_views { CancellationThread }
 import ./contest_views { ContestButton, ContestThread, SetAsideThread }
-import ./handling { points_text }
+import ./handling { cost_text }
 import ./standing_views { more_visits }
 
 // With `may_cancel`, each mark that's open to it has a button, which sends `on.cancel_mark`.
@@ -83,7 +83,7 @@ view MarkHeading(mark: ShownMark) {
       <h3>{mark.fault}</h3>
       <p>"Visit {mark.visit} · {locale.date_time(mark.at)}"</p>
     </hgroup>
-    <span class="badge worth">{points_text(mark.points)}</span>
+    <span class="badge worth">{cost_text(mark.cost)}</span>
   </header>
   if not mark.note.is_empty() { <p class="written">{mark.note}</p> }
 }

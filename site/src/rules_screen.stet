@@ -61,6 +61,9 @@ view WorkingOff() {
         "Every {visits_per_mark} clean visits erase your oldest mark. They needn't be in a row."
       </li>
       <li>"Clean visits only count while you have a mark. They can't be saved up."</li>
+      <li>
+        "If you still have a mark to work off, another for the same fault is a repeat, and costs one point more. That point goes when the repeat is worked off."
+      </li>
       <li>"You can contest each mark once. It counts until the site manager decides."</li>
       <li>"The site manager can also cancel a mark that you haven't contested."</li>
       <li>"If a mark is canceled, you stand as if that visit had been clean."</li>

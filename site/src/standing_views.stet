@@ -47,11 +47,19 @@ pub view VisitStrip(record: Record) {
   if not record.latest.is_empty() {
     <figure class="strip">
       <ol>
-        for i, points in record.latest key i {
-          if points == 0 {
-            <li aria-label="Clean"><Icon name={icons.check}/></li>
-          } else {
-            <li class="marked" aria-label="Mark of {points_text(points)}">"{points}"</li>
+        for i, visit in record.latest key i {
+          match visit {
+            none => <li aria-label="Clean"><Icon name={icons.check}/></li>
+            some(cost) if cost.is_repeat => {
+              <li class="marked repeat" aria-label="Repeat mark of {points_text(cost.points)}">
+                "{cost.points} "<small>"repeat"</small>
+              </li>
+            }
+            some(cost) => {
+              <li class="marked" aria-label="Mark of {points_text(cost.points)}">
+                "{cost.points}"
+              </li>
+            }
           }
         }
       </ol>

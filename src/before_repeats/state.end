@@ -1,0 +1,2 @@
+
+1493640142 8402 10 2 5901

@@ -1,0 +1,210 @@
+// A fault that's repeated before its last mark has been worked off costs one point more.
+import test_tabs { css }
+import extra/data_table { Query }
+import server/scenarios { TestClient, kill, start, wait }
+import ./account { as_manager }
+import ./arrivals { book, record_of }
+import ./cancellations
+import ./cancellations { cancel_mark }
+import ./contests { contest, rule_on }
+import ./drivers
+import ./drivers { add_driver }
+import ./history
+import ./main { play, play_on }
+import ./people { new_clerk }
+import ./policy { Handling }
+import ./ratings { taking_back }
+import ./scale { rate, seen_driver }
+import ./sign_ins { new_driver }
+import ./site_rules { change_policy }
+
+with scenarios
+
+fn mark(clerk: TestClient, driver_id: Str, name: Str) {
+  faults = clerk.send(Server.site_rules.current()).faults
+  fault = faults.first_where(it => it.name == name) else panic("not listed")
+  clerk.send(Server.scale.mark_fault(seen_driver(clerk, driver_id), fault, ""))
+}
+
+fn standing_of(reader: TestClient, driver_id: Str) -> (Int, Handling) {
+  summary = record_of(reader, driver_id).summary
+  (summary.points, summary.handling)
+}
+
+// The points of every mark that the driver has had, oldest first.
+fn costs_of(reader: TestClient, driver_id: Str) -> List<Text> {
+  marks = record_of(reader, driver_id).marks
+  marks.map(it => if it.cost.is_repeat { "{it.cost.points} repeat" } else { "{it.cost.points}" })
+}
+
+test "working off the earlier mark leaves the repeat its extra point" {
+  play(() => {
+    cy = new_clerk("cy")
+    eve = add_driver(cy, "Eve")
+    mark(cy, eve, "Overloaded")
+    rate(cy, eve, "....")
+    mark(cy, eve, "Overloaded")
+    expect standing_of(cy, eve) == (5, :warning)
+    rate(cy, eve, ".")
+    expect standing_of(cy, eve) == (3, :warning) and costs_of(cy, eve) == ["2", "3 repeat"]
+    expect record_of(cy, eve).marks.map(it => it.fate) is [:worked_off(_), :remaining(_)]
+    rate(cy, eve, "....")
+    expect standing_of(cy, eve) == (3, :warning)
+    rate(cy, eve, ".")
+    expect standing_of(cy, eve) == (0, :normal)
+  })
+}
+
+test "a fault that has been worked off isn't repeated, and nor is another of the same points" {
+  play(() => {
+    cy = new_clerk("cy")
+    fay = add_driver(cy, "Fay")
+    mark(cy, fay, "Overloaded")
+    rate(cy, fay, ".....")
+    mark(cy, fay, "Overloaded")
+    expect standing_of(cy, fay) == (2, :normal)
+    mark(cy, fay, "No hard hat or hi-vis")
+    expect standing_of(cy, fay) == (4, :warning) and costs_of(cy, fay) == ["2", "2", "2"]
+  })
+}
+
+test "a repeat leaves its arrival as it was, and is taken back with its extra point" {
+  play(() => {
+    cy = new_clerk("cy")
+    gus = add_driver(cy, "Gus")
+    mark(cy, gus, "Uncovered load")
+    book(cy, gus)
+    mark(cy, gus, "Uncovered load")
+    expect standing_of(cy, gus) == (7, :supervised)
+    booked = cy.send(Server.history.page(gus, Query {})).rows[0].arrival
+    expect booked is some(arrival) and arrival.points == 3 and arrival.handling is :warning
+
+    cy.send(taking_back(cy))
+    expect standing_of(cy, gus) == (3, :warning) and record_of(cy, gus).on_site == booked
+    mark(cy, gus, "Speeding on site")
+    expect standing_of(cy, gus) == (6, :supervised)
+  })
+}
+
+test "a fault that's respelled is the same, even at 20 points, and one that's renamed isn't" {
+  respelled = each("OVERLOADED", " overloaded  ")
+  play(() => {
+    (manager, cy) = (as_manager(), new_clerk("cy"))
+    hal = add_driver(cy, "Hal")
+    mark(cy, hal, "Overloaded")
+    change_policy(manager, rules => {
+      rules.faults[4].name = respelled
+      rules.faults[4].points = 20
+    })
+
+    mark(cy, hal, respelled)
+    expect standing_of(cy, hal) == (23, :supervised)
+    change_policy(manager, rules => rules.faults[4].name = "Too heavy")
+    mark(cy, hal, "Too heavy")
+    expect standing_of(cy, hal) == (43, :supervised)
+    expect costs_of(cy, hal) == ["2", "21 repeat", "20"]
+
+    // It's the name that counts, whichever entry in the list has it.
+    change_policy(manager, rules => rules.faults[0].name = "Overloaded")
+    mark(cy, hal, "Overloaded")
+    expect costs_of(cy, hal).last() == "4 repeat"
+  })
+}
+
+// The last release without repeats wrote these. It had marked Ida Overloaded twice.
+const old_snapshot: [u8] = embed "before_repeats/state.0"
+const old_changes: [u8] = embed "before_repeats/state.1"
+const old_end: [u8] = embed "before_repeats/state.end"
+
+test "a mark from before there were repeats is never one, but can be repeated" {
+  files: [(Str, [u8])] = [
+    ("data/state.0", old_snapshot),
+    ("data/state.1", old_changes),
+    ("data/state.end", old_end),
+  ]
+  play_on(files, () => {
+    cy = new_clerk("cy")
+    ida = cy.send(Server.drivers.list())[0].id
+    expect standing_of(cy, ida) == (4, :warning) and costs_of(cy, ida) == ["2", "2"]
+    mark(cy, ida, "Overloaded")
+    kill()
+    start([])
+    expect standing_of(cy, ida) == (7, :supervised) and costs_of(cy, ida) == ["2", "2", "3 repeat"]
+  })
+}
+
+// ## Canceling
+
+test "a repeat stops being one once every mark that it repeated is canceled" {
+  play(() => {
+    (manager, cy) = (as_manager(), new_clerk("cy"))
+    (dan, id) = new_driver(cy, "dan")
+    rate(cy, id, "222")
+    contest(dan, 1)
+    expect costs_of(dan, id) == ["2", "3 repeat", "3 repeat"]
+    rule_on(manager, id, 1, :canceled)
+    expect standing_of(dan, id) == (5, :warning) and costs_of(dan, id) == ["2", "2", "3 repeat"]
+    expect manager.send(Server.cancellations.preview(id, 2))?.points == 2
+    cancel_mark(manager, id, 2)
+    expect standing_of(dan, id) == (2, :normal) and costs_of(dan, id) == ["2", "2", "2"]
+  })
+}
+
+test "canceling another fault can mean that the repeated mark had been worked off in time" {
+  // The canceled visit is itself the fifth clean one, or else frees the five that went to it.
+  (visits, canceled) = each(("2....42", 6), ("42.....2", 1))
+  play(() => {
+    (manager, cy) = (as_manager(), new_clerk("cy"))
+    dan = add_driver(cy, "Dan")
+    rate(cy, dan, visits)
+    expect costs_of(cy, dan).last() == "3 repeat"
+    cancel_mark(manager, dan, canceled)
+    expect standing_of(cy, dan) == (2, :normal) and costs_of(cy, dan).last() == "2"
+  })
+}
+
+// ## Through the page
+
+test "a driver and the staff see each repeat labeled, with its extra point" with test_tabs {
+  play(() => {
+    cy = new_clerk("cy")
+    (dan, id) = new_driver(cy, "dan")
+    rate(cy, id, "111")
+    if each(false, true) {
+      kill()
+      start([])
+    }
+
+    for tab in [dan.open_tab("/record"), cy.open_tab("/drivers/{id}")] {
+      expect tab.texts(css(".banner p")) == [
+        "10 more clean visits will end the warnings, and 15 in all will clear the record.",
+        "5 points",
+      ]
+      expect tab.texts(css(".worth")) == ["1 point", "Repeat · 2 points", "Repeat · 2 points"]
+      expect tab.texts(css(".strip li")) == ["1", "2 repeat", "2 repeat"]
+      expect tab.name_of(css(".strip li:last-child")) == "Repeat mark of 2 points"
+      expect tab.texts(css(".history td:nth-child(4)")) == ["5", "3", "1"]
+      expect tab.texts(css(".history td:nth-child(3) small"))
+        == ["Added 2 points as a repeat", "Added 2 points as a repeat", "Added 1 point"]
+    }
+
+    expect dan.open_tab("/rules").has_text(css(".plain-words"), "costs one point more")
+  })
+}
+
+test "a manager sees a contested repeat, and what each verdict would leave" with test_tabs {
+  play(() => {
+    (manager, cy) = (as_manager(), new_clerk("cy"))
+    (dan, id) = new_driver(cy, "dan")
+    rate(cy, id, "33")
+    for visit in [1, 2] { contest(dan, visit) }
+    office = manager.open_tab("/contests")
+    expect office.texts(css(".worth")) == ["3 points", "Repeat · 4 points"]
+    expect office.texts(css(".outcome b")) == ["7 points", "3 points", "7 points", "3 points"]
+
+    rule_on(manager, id, 2, :canceled)
+    cab = dan.open_tab("/record")
+    expect cab.texts(css(".canceled .worth")) == ["Repeat · 4 points"]
+    expect cab.texts(css(".strip li")) == ["3", ""]
+  })
+}
