@@ -125,6 +125,7 @@
 .rating .clean:hover { border-color: var(--go); background: var(--go); color: white }
 .fault-buttons { display: grid; grid-template-columns: repeat(auto-fit, minmax(14rem, 1fr)); gap: .5rem }
 .fault-buttons button { justify-content: space-between; height: auto; min-height: 3.5rem; text-align: start; white-space: normal }
+.fault-buttons .badge { flex: none }
 
 .rating .close { justify-self: start; align-self: start }
 

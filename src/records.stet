@@ -8,8 +8,8 @@ import ./account
 import ./arrivals
 import ./arrivals { ShownArrival, ShownClosing }
 import ./drivers { Details }
-import ./policy { Handling, Policy }
-import ./rows { Contest, Verdict }
+import ./policy { Fault, Handling, Policy }
+import ./rows { Contest, Mark, Verdict }
 import ./saved_record
 import ./standing
 import ./standing { Cost, Outcome, Standing }
@@ -29,7 +29,11 @@ pub data Record {
   last_visit: Moment?,
   on_site: ShownArrival?,
   closings: List<ShownClosing>,  // oldest first
+  faults: List<PricedFault>,
 }
+
+// A fault on the site's list, and what it would cost this driver at their next visit.
+pub data PricedFault { fault: Fault, cost: Cost }
 
 // The counts are of further clean visits. `visits_to_ease` is how many bring a milder handling.
 pub data Summary { points: Int, handling: Handling, visits_to_ease: Int, visits_to_clear: Int }
@@ -116,7 +120,15 @@ fn shown_record(db: State, user: User, record: OpenRecord) -> Record {
     last_visit: record.visit(db, outcomes.size)?.at,
     on_site: record.on_site(db).map(arrival => ShownArrival(db, arrival)),
     closings: record.closings(db).map(closing => ShownClosing(db, closing)),
+    faults: priced_faults(db.policy, outcomes),
   }
+}
+
+fn priced_faults(policy: Policy, outcomes: [Outcome]) -> List<PricedFault> {
+  claim prices_the_faults(result, policy, outcomes)
+
+  now = standing.after(outcomes)
+  policy.faults.map(fault => PricedFault { fault, cost: now.cost_of(Mark(fault).offense()) })
 }
 
 fn latest_costs(shown: [ShownMark], visit_count: Size) -> List<Cost?> {

@@ -9,6 +9,7 @@ spec fn is_true_of(record: Record, db: State, driver_id: Str) -> Bool {
       and record.visit_count == history.size
       and sums_up(record.summary, db.policy, history)
       and lists_the_marks(record.marks, db, driver_id, history)
+      and prices_the_faults(record.faults, db.policy, history)
       and arrivals.shows(record.on_site, saved_record.on_site(db, driver_id))
   }
 }
@@ -33,6 +34,15 @@ pub spec fn sums_up(summary: Summary, policy: Policy, outcomes: [Outcome]) -> Bo
 
 spec fn limit_of(policy: Policy, handling: Handling) -> Int {
   if handling is :supervised { policy.supervised_at } else { policy.warning_at }
+}
+
+// Whether `shown` has each listed fault, with what a new mark for it would cost after this history.
+spec fn prices_the_faults(shown: [PricedFault], policy: Policy, history: [Outcome]) -> Bool {
+  shown.size == policy.faults.size and every i, priced in shown {
+    offense = saved_record.offense(priced.fault, true)
+    priced.fault == policy.faults[i]
+      and priced.cost == standing.cost_with(standing.marks_left(history), offense)
+  }
 }
 
 // Whether `shown` has each of the history's marks once, in order, as saved and with its true fate.

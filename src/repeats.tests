@@ -165,6 +165,39 @@ test "canceling another fault can mean that the repeated mark had been worked of
 
 // ## Through the page
 
+test "a fault's button and its confirmation say what it would cost this driver" with test_tabs {
+  play(() => {
+    cy = new_clerk("cy")
+    (dan, eve) = (add_driver(cy, "Dan"), add_driver(cy, "Eve"))
+    mark(cy, dan, "Skipped the wheel wash")
+    expect standing_of(cy, dan) == (1, :normal)
+    tab = cy.open_tab("/scale/{eve}")
+    expect tab.texts(css(".fault-buttons .badge")) == ["+3", "+4", "+3", "+2", "+2", "+1"]
+    tab.visit("/scale/{dan}")
+    expect tab.texts(css(".fault-buttons .badge")) == ["+3", "+4", "+3", "+2", "+2", "+2 repeat"]
+    tab.click("Mark: Skipped the wheel wash")
+    expect tab.texts(css("dialog hgroup p"))
+      == ["This adds 2 points to Dan's record.", "It's a repeat, so that's one more than usual."]
+    tab.click("Mark the fault")
+    expect standing_of(cy, dan) == (3, :warning)
+  })
+}
+
+test "an open confirmation follows a cancellation" with test_tabs {
+  play(() => {
+    cy = new_clerk("cy")
+    dan = add_driver(cy, "Dan")
+    mark(cy, dan, "Overloaded")
+    tab = cy.open_tab("/scale/{dan}")
+    tab.click("Mark: Overloaded")
+    cancel_mark(as_manager(), dan, 1)
+    wait(5s)
+    expect tab.texts(css("dialog hgroup p")) == ["This adds 2 points to Dan's record."]
+    tab.click("Mark the fault")
+    expect standing_of(cy, dan) == (2, :normal)
+  })
+}
+
 test "a driver and the staff see each repeat labeled, with its extra point" with test_tabs {
   play(() => {
     cy = new_clerk("cy")

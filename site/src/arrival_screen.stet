@@ -7,11 +7,9 @@ import widgets/dialog
 import widgets/relative_time { RelativeTime }
 import widgets/toasts
 import ../../src/arrivals
-import ../../src/policy { Fault }
-import ../../src/records { Record }
+import ../../src/records { PricedFault, Record }
 import ../../src/scale { SeenDriver }
 import ../../src/sign_ins
-import ../../src/site_rules
 import ./arrival_views { BookingForm, OnSiteCard }
 import ./handling { points_text }
 import ./mark_views { RemainingMarks }
@@ -22,7 +20,6 @@ import ./standing_views { StandingBanner, VisitStrip }
 
 view ArrivalScreen(id: Text) at "/scale/{id}" in Shell {
   live record = await Server.records.get(id)
-  live rules = await Server.site_rules.current()
   live sign_in = await Server.sign_ins.of_driver(id)
 
   <title>"{@record.details.name} on the scale"</title>
@@ -38,7 +35,7 @@ view ArrivalScreen(id: Text) at "/scale/{id}" in Shell {
     <BookingForm record={@record} on.book={finish(@record, "booked in")}/>
   }
   <div class="two-columns">
-    <RatingButtons record={@record} faults={@rules.faults}/>
+    <RatingButtons record={@record}/>
     <div class="stack">
       <RemainingMarks record={@record}/>
       <VisitStrip record={@record}/>
@@ -53,7 +50,7 @@ fn finish(record: Record, what_was_done: Str) {
   router.push("/scale")
 }
 
-view RatingButtons(record: Record, faults: [Fault]) {
+view RatingButtons(record: Record) {
   live seen = SeenDriver {
     driver_id: record.driver_id,
     visit_count: record.visit_count,
@@ -63,7 +60,7 @@ view RatingButtons(record: Record, faults: [Fault]) {
   }
 
   live decision = calls.deciding_on(@seen)
-  var chosen: Fault? = none
+  var chosen: PricedFault? = none
   var is_closing = false
 
   <section class="stack rating">
@@ -79,10 +76,17 @@ view RatingButtons(record: Record, faults: [Fault]) {
       "Clean visit"
     </button>
     <div class="fault-buttons">
-      for fault in faults {
-        <button aria-label="Mark: {fault.name}" on.click={@chosen = fault}>
+      for priced in record.faults key priced.fault.id {
+        PricedFault { fault, cost } = priced
+        <button
+          aria-label="Mark: {fault.name}"
+          aria-describedby="cost-{fault.id}"
+          on.click={@chosen = priced}
+        >
           <span>{fault.name}</span>
-          <span class="badge danger">"+{fault.points}"</span>
+          <span class="badge danger" id="cost-{fault.id}">
+            if cost.is_repeat { "+{cost.points} repeat" } else { "+{cost.points}" }
+          </span>
         </button>
       }
     </div>
@@ -91,7 +95,10 @@ view RatingButtons(record: Record, faults: [Fault]) {
     }
     if record.last_visit is some(at) { <LastRated key={at} at={at}/> }
   </section>
-  if @chosen is some(fault) {
+  if @chosen is some(chosen) {
+    // The cost follows the record. If the fault itself has been changed, the server refuses it.
+    fault = chosen.fault
+    cost = record.faults.first_where(it => it.fault == fault)?.cost else chosen.cost
     <dialog.Dialog aria-label="Mark a fault" on.close={@chosen = none}>
       <form
         on.submit={
@@ -101,7 +108,8 @@ view RatingButtons(record: Record, faults: [Fault]) {
       >
         <hgroup>
           <h2>{fault.name}</h2>
-          <p>"This adds {points_text(fault.points)} to {record.details.name}'s record."</p>
+          <p>"This adds {points_text(cost.points)} to {record.details.name}'s record."</p>
+          if cost.is_repeat { <p>"It's a repeat, so that's one more than usual."</p> }
         </hgroup>
         <label>
           "What happened?"
