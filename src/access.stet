@@ -9,6 +9,7 @@ import ./policy { Handling }
 import ./roles
 import ./rows { Arrival, Cancellation, ClosingKey, Contest, Driver, Mark, Verdict, Visit, VisitKey }
 import ./saved_record
+import ./spelling
 import ./standing { Outcome }
 import ./state { State }
 
@@ -321,7 +322,7 @@ pub fn OpenRecord.outcomes(self, db: State) -> List<Outcome> {
   spec id = @driver_id()
   claim if saved_record.is_in_order(db) { result == saved_record.history(db, id) }
 
-  var found = List<Outcome>()
+  var found = List<Outcome>(), keys = spelling.Keys()
   for row in db.visits.all().under(@driver_id()) {
     invariant found.size + _rest.rows_left().size() == saved_record.visit_count(db, id)
     invariant if saved_record.is_in_order(db) {
@@ -347,8 +348,8 @@ pub fn OpenRecord.outcomes(self, db: State) -> List<Outcome> {
     found.push(row.read(stored => {
       visit = stored.read(@reader) else panic("a visit is filed under its owner")
       if visit.mark is none { return Outcome.clean }
-      if db.cancellations.has(row.key()) { return visit.outcome(:canceled) }
-      visit.outcome(@contest_status(db, row.key().1)?.verdict)
+      if db.cancellations.has(row.key()) { return visit.outcome(:canceled, edit keys) }
+      visit.outcome(@contest_status(db, row.key().1)?.verdict, edit keys)
     }))
   }
 

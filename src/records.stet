@@ -11,6 +11,7 @@ import ./drivers { Details }
 import ./policy { Fault, Handling, Policy }
 import ./rows { Contest, Mark, Verdict }
 import ./saved_record
+import ./spelling
 import ./standing
 import ./standing { Cost, Outcome, Standing }
 import ./state { State }
@@ -128,7 +129,11 @@ fn priced_faults(policy: Policy, outcomes: [Outcome]) -> List<PricedFault> {
   claim prices_the_faults(result, policy, outcomes)
 
   now = standing.after(outcomes)
-  policy.faults.map(fault => PricedFault { fault, cost: now.cost_of(Mark(fault).offense()) })
+  var keys = spelling.Keys()
+  policy.faults.map(fault => PricedFault {
+    fault,
+    cost: now.cost_of(Mark(fault).offense(edit keys)),
+  })
 }
 
 fn latest_costs(shown: [ShownMark], visit_count: Size) -> List<Cost?> {

@@ -58,8 +58,8 @@ pub data Mark { fault: Fault, note: Note, may_be_repeat: Bool = false }
 
 pub fn Mark.new(fault: Fault, note: Note = "") -> Mark { Mark { fault, note, may_be_repeat: true } }
 
-pub fn Mark.offense(self) -> Offense {
-  Offense { fault: spelling.key(@fault.name), points: @fault.points, may_be_repeat: @may_be_repeat }
+pub fn Mark.offense(self, edit keys: spelling.Keys) -> Offense {
+  Offense { fault: keys.of(@fault.name), points: @fault.points, may_be_repeat: @may_be_repeat }
 }
 
 // A visit that has no mark was clean. `due` is the handling just before one that was rated without
@@ -175,11 +175,15 @@ pub ClosingIndexes is store.Indexes<ClosingKey, Private<Closing>> {
 // ## Outcomes
 
 // A visit's row never changes. This is what makes a canceled mark count as a clean visit.
-pub fn Visit.outcome(self, verdict: Verdict?) -> Outcome {
+pub fn Visit.outcome(self, verdict: Verdict?, edit keys: spelling.Keys) -> Outcome {
   claim (result is :clean) == (@mark is none)
   claim (result is :canceled(_)) == (@mark is not none and verdict is some(:canceled))
   claim if result is :marked(offense) { @mark?.fault.points == offense.points }
 
   mark = @mark else return :clean
-  if verdict is some(:canceled) { :canceled(mark.offense()) } else { :marked(mark.offense()) }
+  if verdict is some(:canceled) {
+    :canceled(mark.offense(edit keys))
+  } else {
+    :marked(mark.offense(edit keys))
+  }
 }

@@ -23,7 +23,7 @@ pub type MarkPoints = Int where 1 <= it <= 21
 pub data Cost { points: MarkPoints, is_repeat: Bool }
 
 // A mark that hasn't been erased. `position` is its visit's place among the driver's, from 0.
-pub data OpenMark { position: Size, fault: Text, points: MarkPoints }
+pub data OpenMark { position: Size, fault: Str, points: MarkPoints }
 
 // `marks` has the oldest first, and `progress` is the clean visits that have gone toward that one.
 pub type Standing { pub readonly marks: List<OpenMark> = [], pub readonly progress: Size = 0 }
@@ -104,7 +104,7 @@ pub fn Standing.cost_of(self, offense: Offense) -> Cost {
   Cost { points: offense.points + if is_repeat { 1 } else { 0 }, is_repeat }
 }
 
-fn Standing.add(edit self, position: Size, outcome: Outcome) -> Effect {
+fn Standing.add(edit self, position: Size, take outcome: read Outcome) -> Effect {
   :marked(offense) = outcome else return @add_clean_visit()
   cost = @cost_of(offense)
   @marks.push(OpenMark { position, fault: offense.fault, points: cost.points })

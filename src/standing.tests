@@ -1,11 +1,11 @@
 // A history is written with a dot for a clean visit, a digit for a mark's points, and an x for a
 // canceled mark. Each digit is a different fault.
-fn standing_after(history: Str) -> Standing {
-  after(history.bytes.map(letter => match letter {
+fn outcomes_of(history: Str) -> List<Outcome> {
+  history.bytes.map(letter => match letter {
     '.' => Outcome.clean
     'x' => Outcome.canceled(offense_worth(3))
     else => Outcome.marked(offense_worth(Points(letter - '0')))
-  }))
+  })
 }
 
 fn offense_worth(points: Points) -> Offense {
@@ -14,7 +14,8 @@ fn offense_worth(points: Points) -> Offense {
 
 // The points of the marks that are left, and the progress on the oldest.
 fn left(history: Str) -> (List<Int>, Int) {
-  standing = standing_after(history)
+  outcomes = outcomes_of(history)
+  standing = after(outcomes)
   (standing.marks.map(mark => Int(mark.points)), standing.progress)
 }
 
@@ -43,7 +44,8 @@ test "a canceled mark counts as a clean visit, and frees those that went to it" 
 }
 
 test "the points and the visits still needed add up" {
-  standing = standing_after("243..")
+  outcomes = outcomes_of("243..")
+  standing = after(outcomes)
   expect standing.points() == 9
   expect [0, 1, 3].map(count => standing.visits_to_erase(count)) == [0, 3, 13]
 }
