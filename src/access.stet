@@ -351,6 +351,10 @@ pub fn OpenRecord.outcomes(self, db: State) -> List<Outcome> {
       if db.cancellations.has(row.key()) { return visit.outcome(:canceled, edit keys) }
       visit.outcome(@contest_status(db, row.key().1)?.verdict, edit keys)
     }))
+
+    prove if saved_record.is_in_order(db) {
+      found.last() == saved_record.outcome(db, id, found.size)
+    }
   }
 
   found

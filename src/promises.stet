@@ -12,6 +12,8 @@ import ./records
 import ./records { Summary }
 import ./rows { Note, ShortReason, Verdict, Visit }
 import ./saved_record
+import ./scale
+import ./scale { SeenDriver }
 import ./standing
 import ./state { State }
 
@@ -123,6 +125,25 @@ pub fn the_preview_comes_true(
   }
 
   real == shown
+}
+
+// Marking a fault adds just the points that the clerk was shown for it.
+pub fn the_shown_cost_is_charged(
+  clerk: Staff,
+  edit db: State,
+  edit tx: Tx,
+  seen: Seen<SeenDriver>,
+  place_in_list: Size,
+  note: Note,
+) -> Bool {
+  // `State.invariants` refuses any change that doesn't leave the rows in order.
+  claim if succeeds and saved_record.is_in_order(old db) and saved_record.is_in_order(db) { result }
+
+  driver_id = seen.value.driver_id
+  before = records.get(User.of_staff(clerk), db, driver_id)
+  priced = before.faults.get(place_in_list) else return true
+  scale.mark_fault(clerk, edit db, edit tx, seen, priced.fault, note)
+  summary(clerk, db, driver_id).points == before.summary.points + priced.cost.points
 }
 
 fn summary(manager: Staff, db: State, driver_id: Text) -> Summary {

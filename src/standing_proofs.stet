@@ -145,6 +145,58 @@ pub proof fn canceling_never_hurts(before: [Outcome], now: [Outcome]) {
   canceling_adds_no_points(before, now, oldest_left(now))
 }
 
+// A mark that's left counts for its fault's points, and exactly one more if it's a repeat. That's
+// settled by the visits before it, so working off the earlier mark doesn't change it.
+pub proof fn a_repeat_costs_one_more(outcomes: [Outcome]) {
+  claim every mark in marks_left(outcomes) {
+    outcomes.get(mark.position) is some(:marked(offense))
+      and cost_at(outcomes, mark.position) is some(cost)
+      and mark.points == cost.points
+      and mark.points == offense.points + if cost.is_repeat { 1 } else { 0 }
+  }
+
+  marks_are_the_latest(outcomes)
+}
+
+// Nobody pays for a repeat on account of a canceled mark, another fault or a later visit.
+pub proof fn a_first_slip_is_no_repeat(outcomes: [Outcome], position: Size, offense: Offense) {
+  require outcomes.get(position) == some(:marked(offense))
+  require every earlier in outcomes[..position] {
+    if earlier is :marked(other) { other.fault != offense.fault }
+  }
+
+  claim cost_at(outcomes, position) == Cost { points: offense.points, is_repeat: false }
+
+  marks_are_the_latest(outcomes[..position])
+}
+
+// When each mark is worked off depends only on which visits were clean, and so not on repeats.
+pub proof fn repeats_take_no_longer(one: [Outcome], other: [Outcome]) {
+  require one.size == other.size
+  require every i, outcome in one { is_clean(outcome) == is_clean(other[i]) }
+
+  claim marks_left(one).size == marks_left(other).size
+  claim every k, mark in marks_left(one) { marks_left(other).get(k)?.position == mark.position }
+  claim progress_made(one) == progress_made(other)
+
+  if one.size > 0 {
+    repeats_take_no_longer(one[..one.size - 1], other[..one.size - 1])
+  }
+}
+
+// A history from before there were repeats still comes to the points of its remaining faults.
+pub proof fn old_marks_cost_what_they_did(outcomes: [Outcome]) {
+  require every outcome in outcomes {
+    if outcome is :marked(offense) { not offense.may_be_repeat }
+  }
+
+  claim every mark in marks_left(outcomes) {
+    outcomes.get(mark.position) is some(:marked(offense)) and mark.points == offense.points
+  }
+
+  marks_are_the_latest(outcomes)
+}
+
 // ## Steps toward those
 
 // It makes no difference to a standing which of its clean visits were once marks.
@@ -190,8 +242,19 @@ pub proof fn erasing_gets_below(outcomes: [Outcome], limit: Int, count: Int) {
 
 spec fn is_clean(outcome: Outcome) -> Bool { outcome is not :marked(_) }
 
-spec fn points_of(outcome: Outcome) -> Int {
-  if outcome is :marked(offense) { offense.points } else { 0 }
+// The points that each visit added.
+spec fn points_added(outcomes: [Outcome]) -> [Int] {
+  claim result.size == outcomes.size and every points in result { points >= 0 }
+  claim every i, outcome in outcomes {
+    if is_clean(outcome) { result.get(i) == 0 }
+  }
+
+  claim every mark in marks_left(outcomes) { result.get(mark.position) == Int(mark.points) }
+
+  latest = outcomes.last() else return []
+  earlier = outcomes[..outcomes.size - 1]
+  :marked(offense) = latest else return points_added(earlier) + [0]
+  points_added(earlier) + [Int(cost_with(marks_left(earlier), offense).points)]
 }
 
 spec fn only_cancels(before: [Outcome], now: [Outcome]) -> Bool {
@@ -233,13 +296,29 @@ proof fn progress_is_earned(outcomes: [Outcome]) {
 }
 
 proof fn points_are_the_latest(outcomes: [Outcome]) {
-  claim points_left(outcomes) == outcomes[oldest_left(outcomes)..].sum(points_of)
+  claim points_left(outcomes) == points_added(outcomes)[oldest_left(outcomes)..].sum()
 
   marks_are_the_latest(outcomes)
   if outcomes.size > 0 {
-    marks_are_the_latest(outcomes[..outcomes.size - 1])
-    points_are_the_latest(outcomes[..outcomes.size - 1])
+    earlier = outcomes[..outcomes.size - 1]
+    marks_are_the_latest(earlier)
+    points_are_the_latest(earlier)
+    if marks_left(earlier).size > 0 { the_oldest_has_its_points(earlier) }
   }
+}
+
+// No visit between the oldest mark and the next adds anything.
+proof fn the_oldest_has_its_points(outcomes: [Outcome]) {
+  spec marks = marks_left(outcomes)
+
+  require marks.size > 0
+
+  spec added = points_added(outcomes)
+  spec next = marks.get(1)?.position else outcomes.size
+  claim added[marks[0].position..].sum() == marks[0].points + added[next..].sum()
+
+  marks_are_the_latest(outcomes)
+  prove added[marks[0].position + 1..next].sum() == 0
 }
 
 // A driver whose marks are canceled is working on a later mark, or is as far along with the same
@@ -259,5 +338,47 @@ proof fn canceling_keeps_ahead(before: [Outcome], now: [Outcome]) {
 
 proof fn canceling_adds_no_points(before: [Outcome], now: [Outcome], start: Int) {
   require only_cancels(before, now) and 0 <= start <= now.size
-  claim now[start..].sum(points_of) <= before[start..].sum(points_of)
+  claim points_added(now)[start..].sum() <= points_added(before)[start..].sum()
+
+  canceling_makes_no_repeat(before, now)
+}
+
+// Any mark that's left after canceling was left without it, so no visit adds more than it did.
+proof fn canceling_makes_no_repeat(before: [Outcome], now: [Outcome]) {
+  require only_cancels(before, now)
+  claim every i in 0..now.size { points_added(now)[i] <= points_added(before)[i] }
+
+  if now.size > 0 {
+    last = now.size - 1
+    canceling_makes_no_repeat(before[..last], now[..last])
+    canceling_leaves_no_new_fault(before[..last], now[..last])
+  }
+}
+
+proof fn canceling_leaves_no_new_fault(before: [Outcome], now: [Outcome]) {
+  require only_cancels(before, now)
+  claim every mark in marks_left(now) {
+    any other in marks_left(before) {
+      other.position == mark.position and other.fault == mark.fault
+    }
+  }
+
+  canceling_keeps_ahead(before, now)
+  marks_are_the_latest(before)
+  marks_are_the_latest(now)
+  none_is_skipped(before)
+  none_is_skipped(now)
+}
+
+proof fn none_is_skipped(outcomes: [Outcome]) {
+  claim every mark in marks_left(outcomes) { mark.position >= oldest_left(outcomes) }
+  claim every i in oldest_left(outcomes)..outcomes.size {
+    is_clean(outcomes[i]) or any mark in marks_left(outcomes) { mark.position == i }
+  }
+
+  marks_are_the_latest(outcomes)
+  if outcomes.size > 0 {
+    marks_are_the_latest(outcomes[..outcomes.size - 1])
+    none_is_skipped(outcomes[..outcomes.size - 1])
+  }
 }
