@@ -17,7 +17,7 @@ None.
 - A mark costs its fault's points, and exactly one more if it's a repeat, even of a fault of 20 points.
 - A mark is a repeat if, just before that visit, the driver still had a mark for the same fault left to work off. Two faults are the same if their names are, however those are spaced or capitalized.
 - The extra point is worked off with the repeat, and stays when the earlier mark is worked off. Being a repeat doesn't change when any mark is worked off.
-- A canceled mark counts as a clean visit here too. So a later mark stops being a repeat if the mark that it repeated is canceled, or if canceling another means that one would have been worked off in time.
+- A canceled mark counts as a clean visit here too. So a later mark stops being a repeat once every mark that it repeated is canceled, or if canceling another means that those would have been worked off in time.
 - A mark that was given before there were repeats is never one, so installing them altered nobody's points or handling. A new mark can repeat it.
 
 ### Arrivals
