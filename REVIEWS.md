@@ -1,0 +1,47 @@
+# Reviews
+
+## 2027-01-09, of commit 9012c8b
+
+Four bugs, and none loses data or shows a record to the wrong person. I found nothing wrong in working off, canceling or arrivals.
+
+### What I tried
+- **The built server,** against a model of my own, for 6,000 random steps: ratings, repeats, bookings, closings, take-backs, contests, decisions, cancellations, changes to the rules and 11 kills. The points, costs, handling and history agreed after each.
+- **Strangers and odd input:** a visitor, a driver and a clerk asking for what isn't theirs, extreme visit and page numbers, and blank, long or odd names and addresses. Nothing leaked or panicked.
+- **Repeats and races:** eight callers rating or adding the same driver at once, two managers removing each other, and a rating sent again after a kill. One went through each time. With a saved file cut short, the server refused to start and said why.
+- **Size:** a driver with 5,000 visits and 1,000 waiting contests, whose record took 13 ms and whose queue took 2.1 s. Paging through a log of 3,584 entries gave each once.
+- **The page:** dialogs left open while others act, lost and late calls, Back, reloads with typed text, two managers editing the rules, a last page that empties, search and sorting. I looked at it at 1280 and 390 pixels wide.
+
+I didn't try a real mail relay or a backup, or repeat the upgrades from old data.
+
+### Bugs, worst first
+
+**1. The same driver, spaced or capitalized differently, gets a second, clean record.**
+- Input: Dan Reyes of `A&B Haulage` has 7 points and needs supervision. Under New driver, a clerk adds Dan Reyes of `A & B Haulage`.
+- Right answer: it's refused as already listed. NOTES.md says that two drivers may not share a name and a haulier "however those are spaced or capitalized", and no word is split here.
+- It did: added him with no warning, and showed "Load as usual" and 0 points. The two records can't be merged or removed.
+- The same happened with `J.P. Smith` and `J. P. Smith`, `Ali Yıldız` and `ALI YILDIZ`, `İbrahim Yılmaz` and `İBRAHİM YILMAZ`, and `Νίκος Παππάς` and `ΝΙΚΟΣ ΠΑΠΠΑΣ`.
+
+**2. A fault that's only respaced or recapitalized stops counting as a repeat.**
+- Input: Dan is marked `No hard hat/hi-vis` (2 points). The manager respells it `No hard hat / hi-vis`, and Dan is marked for it at his next visit.
+- Right answer: the button says "+3 repeat", and he has 5 points. NOTES.md says that two faults are the same "however those are spaced or capitalized". Its one exception is a space that splits a word.
+- It did: showed "+2", and gave him 4 points with no repeat.
+- The same happened with `Speeding,site road` and `Speeding, site road`, `Overloaded (>44t)` and `Overloaded(>44t)`, and `Aşırı yük` and `AŞIRI YÜK`.
+
+**3. A clerk's ratings can be shown under another person's name.**
+- Input: Dan Reyes's sign-in goes to pat@example.com by mistake, and Pat accepts it. The manager removes it as someone else's. Later they take Pat on as a clerk. Invite staff refuses the address, as it has an account, so they make that account a clerk. Pat marks Eve.
+- Right answer: the mark isn't shown as Dan's. NOTES.md says that a visit is rated in the name of whoever rated it, and that a manager changes the name that ratings are shown under.
+- It did: listed the mark as rated by "Dan Reyes". People has no way to rename an account that's in use.
+
+**4. A long word in a fault's name hides what its button costs.**
+- Input: name the first fault `Uncovered/unsheeted/unsecured load` (3 points), mark Dan for it, and open him at the scale in a window of 1280 by 800.
+- Right answer: the button shows "+4 repeat". NOTES.md says that it shows the cost, and says when it would be a repeat.
+- It did: pushed the label under the next button, so that "repeat" couldn't be seen. With a word of 40 letters the cost was hidden too, and on a phone the word ran under the mark's points on the driver's record.
+
+### For the owner to decide
+README.md or NOTES.md allows each of these. I tried them, and each could hurt someone.
+1. **A clerk can read a driver's contests.** Once a manager has removed a driver's sign-in, any clerk can give the record to a second address of their own, and read all that the driver wrote. The contest form promises that clerks don't. Should a record that has contests need a manager to give its sign-in?
+2. **A clerk can use up a driver's contests,** by replacing an invitation that hasn't been accepted with one to themselves. If the manager then removes it as "The driver's own", that can't be put right. The driver can't contest the mark, and sees the clerk's words under "You".
+3. **A manager who drives can cancel their own mark,** by inviting a second address as a manager. Should appointing a manager take two?
+4. **A clerk can clear an exception from the log.** One who rated a driver without the supervision that was due can take that back, book them in and rate again, which leaves no exception. A truck that had been on site for nine hours also left the exceptions as soon as it was rated.
+5. **"Take back" can go well before its ten minutes.** After ten more ratings by a colleague, in under four minutes, the clerk had no button for a wrong mark, at the top of the screen or in the list.
+6. **A slightly different name starts a clean record,** even `Sean O’Brien` beside `Sean O'Brien`, where only the keyboard differs. Should a near match be pointed out, or a manager be able to merge two records?
