@@ -18,52 +18,64 @@ Open the address that it prints, and sign in as that manager. Invite clerks unde
 
 ## What's proved
 
-For every history of visits (src/standing_proofs.stet):
+The proofs are about what the server saves and answers, and not about what the page then shows. They trust Stet's store to keep the data, and its sign-in to say who is calling. Most say what a request does if it's accepted, and leave it to tests to show that rightful ones are. None covers a request that crashes.
+
+Two gaps run through several of the rules:
+- A person is known only by their account. "A driver" is whoever has the record's sign-in, and the same person under a second address counts as someone else.
+- Which names count as the same fault, or the same driver, is only tested. It misses some differences of spacing and capitals ([REVIEWS.md](REVIEWS.md)).
+
+Points, for every history of visits (src/standing_proofs.stet):
 - The remaining marks and their points are those left when every five clean visits erase the oldest.
 - Clean visits aren't saved up. A mark stays until at least five have followed it.
-- A mark costs its fault's points, and exactly one more if a mark for the same fault was left just before it. Working off that earlier mark doesn't change it. A first mark for a fault is never a repeat, and nor is one whose earlier ones were all canceled.
-- When a mark is worked off depends only on which visits were clean, so being a repeat doesn't change it.
-- In a history from before there were repeats, every remaining mark costs just its fault's points. That the old rows are read as such is only tested.
+- A mark costs its fault's points, and exactly one more if the driver still had a mark for the same fault to work off. Working off that earlier mark doesn't change the cost. A first mark for a fault is never a repeat, and nor is one whose earlier ones were all canceled.
+- Being a repeat doesn't change when any mark is worked off.
+- A mark from before there were repeats costs just its fault's points. That old data is recognized as old is only tested.
 - Canceling marks gives the same remaining marks, points and progress as if those visits had been clean, and never gives more points.
-- The points and the two limits decide between loading as usual, a warning and supervision. A driver who has no points is never held up.
+- The points and the two limits decide a driver's handling: loading as usual, a warning or supervision. A driver who has no points is never held up.
 
-For whatever is saved (src/saved_record.stet says what the rows mean, and the claims are on the exports):
-- A record is worked out from that driver's saved visits, in order, each with its own verdict. So are the points and handling in the list of drivers, which leaves nobody out.
-- A record has each listed fault with what it would cost that driver next, and whether it would be a repeat.
-- A record lists each mark once, with its cost and whether it's a repeat, as remaining, canceled, or worked off on the day of the visit that erased it. The clean visits that it says are still needed are exactly enough.
-- Each line of the history has its saved visit's time and fault, and the points that were left after it.
-- An accepted rating adds that one visit, with its fault's points, to the history, a take-back drops the last, and a decision or a cancellation changes at most that one mark. None of them touches another driver's history, and raising a contest or removing a sign-in changes nobody's.
-- Every waiting contest is in the manager's queue.
+Records and lists (stated against src/saved_record.stet):
+- A record's points and handling come from that driver's saved visits, in order, with each canceled mark counted as clean. So do those in the list of drivers, which leaves nobody out.
+- A record says what each fault would cost that driver next, and whether it would be a repeat.
+- A record lists each mark once, with its cost and whether it's a repeat. It says whether the mark is remaining, canceled or worked off, and when it was worked off. The clean visits that it says are still needed are exactly enough.
+- Each line of the history has its visit's time and fault, and the points that were left after it.
+- The on-site list has everyone who's on site and nobody else, earliest first, with their present handling.
+- That list, the history and a record's present arrival give the time, plate, points and handling that were saved at booking.
+- Every waiting contest is in the manager's queue. The mark's cost and the driver's words that are shown there are only tested.
+
+What each action does (stated against the same file):
+- A rating adds one visit, with its fault's points, and taking it back drops that visit. A decision or a cancellation cancels that one mark at most. None of these touches another driver's visits, and raising a contest or removing a sign-in touches nobody's.
+- Booking in puts a driver who was off site on it, with the points and handling that they had then. That's the handling that the clerk saw, and the clerk confirmed the warning or named a supervisor if it called for one.
+- Closing an arrival takes the driver off site, and keeps the arrival with the reason. Neither that nor booking in changes anyone's standing.
+- A rating leaves the driver off site. The visit keeps its arrival, or if there was none, the handling that was due. Taking it back puts the driver on site again under that arrival.
+- A driver is on site at most once, and no visit has two arrivals.
 - Removing a sign-in that's in use as someone else's sets aside every waiting or upheld contest that it has raised since it was last linked. Removing it as the driver's own touches no contest.
-- An accepted booking puts a driver who was off site on it, with the points and handling that their record had then. That's the handling that the clerk saw, and they confirmed the warning or named a supervisor if it called for one. An accepted closing takes the driver off site, and keeps that arrival with the reason. Neither changes anyone's history or the limits.
-- An accepted rating leaves the driver off site. The visit has the arrival that they were on site under, or else keeps the handling that was due just before it. Taking it back puts them on site under that arrival, if it had one.
-- A driver is on site at most once, since each arrival that isn't closed is either rated or is the one for their next visit. An arrival is saved under its visit's number, so no visit can have two.
-- The on-site list has everyone who's on site and nobody else, earliest first, with their present handling. It, the record's present arrival and each line of the history show the time, plate, points and handling that were booked.
 
-For the real calls, one after another (src/promises.stet):
-- Canceling a mark, with a contest or without, gives the points, handling and visits still needed of a site where that visit had been clean.
+One action after another, if nothing else changes in between (src/promises.stet):
+- Canceling a mark, with a contest or without, leaves the points, handling and visits still needed as if that visit had been clean.
 - Winning a contest never gives more points or a stricter handling, and losing one leaves the standing as it was.
-- What the manager is shown under "If upheld" and "If canceled" is what that verdict gives, if nothing else changes in between.
-- Marking a fault adds just the points that the record gave for it, if nothing else changes in between.
+- A verdict gives the standing that the manager was told under "If upheld" or "If canceled".
+- Marking a fault adds just the points that the record said it would.
 
-For every mutation (src/rules.stet):
-- Only staff add a visit, under their own account, at the current time, and clean or with a listed fault. A new mark is never saved as one from before there were repeats.
-- A visit is never edited. Only its clerk can remove it, within ten minutes, while it's the driver's latest, has never been contested or canceled, and the driver hasn't been booked in since.
-- Only staff book a driver in or close an arrival, under their own account and at the current time. An arrival is never edited, so no cancellation or change of limits rewrites it. It only goes by being closed while it's on site, which keeps it whole, and a closing never changes.
+Who may change what (src/rules.stet). "Staff" are the clerks and managers:
+- Only staff rate a visit, under their own account, at the current time, and clean or with a listed fault. A new mark is never saved as one from before there were repeats.
+- A visit is never edited. Only its clerk can take it back, within ten minutes, while it's the driver's latest, has never been contested or canceled, and the driver hasn't been booked in since.
+- Only staff book a driver in or close an arrival, under their own account and at the current time. An arrival is never edited or lost, and only one that's on site can be closed. A closing is final.
 - Only the record's sign-in contests a mark, and a mark has at most one contest that hasn't been set aside. A contest gets one decision at most, by a manager.
-- Only a manager sets a contest aside, and only one that came through the sign-in that they're removing and isn't canceled. It's kept whole, with their account and the time, and never changes again.
+- Only a manager sets a contest aside, and only one that came through the sign-in that they're removing and didn't get its mark canceled. It's kept whole, with their account and the time, and never changes again.
 - Only a manager cancels a mark without a contest, under their own account, at the current time, and only if it has no contest but those set aside. That's never undone, and the mark isn't contested afterward.
-- Nobody books in, closes an arrival, rates a visit, decides a contest, sets one aside, cancels a mark or edits the details on a record that is or was linked to their account. Every link that's removed is remembered.
-- Only staff link a sign-in to a record or remove one, and never their own. Only a manager links an account that exists, or removes a sign-in that's in use. The rule knows an account that exists by its having a name, and that each is given one is only tested.
-- Only a manager renames an account, and never their own.
+- Nobody books in, closes an arrival, rates a visit, decides a contest, sets one aside, cancels a mark or edits the details on a record that is or was linked to their account.
+- Only staff link a sign-in to a record or remove one, and never their own. Only a manager removes one that's in use, or links an account that already exists. That last rule relies on every account having a name, which is only tested.
+- Only a manager changes the name that someone's ratings and decisions are shown under, and never their own. A driver goes by the name on their record, which clerks can edit.
 - Only a manager changes the faults and limits. Only staff add or edit a driver, and none is removed.
 
-Apart from those rules and the store's indexes, one function gives the only way to look inside a saved visit, contest, cancellation, arrival or closing (src/access.stet). It is proved to open a record just for staff and that record's own driver. A driver is given a visit without its clerk, and a clerk is given a contest without its words, and nothing of a cancellation. Only a manager is given a contest once it has been found to be someone else's. A driver's record and history don't tell them who booked, supervised or closed an arrival, or why, and only a manager is given the log.
-
-The proofs take the store's word for what its tables do, and sign-in's for who is calling. They end at what an export returns, and say nothing of a call that panics.
+Who may read what (src/access.stet, which is the only way for a reply to look inside a visit, contest, cancellation or arrival, apart from the store's indexes):
+- A record opens just for staff and its own driver, and the log just for managers.
+- A driver's record and history don't say who rated, booked, supervised or closed anything, or why an arrival was closed. A driver who is also on the staff is told.
+- On anyone else's record, a clerk is told how a contest stands and that a mark was canceled. They aren't told what was written, or by which manager.
+- Once a contest has been found to be someone else's, only managers get its words.
 
 ## What's checked as it runs
-- That each driver's visits are numbered with no gaps, that every contest and cancellation has its visit, and that no arrival is further on than its driver's next visit. The proofs about saved rows rest on this. It's checked on every change and when a new release starts, and those checks are proved to be enough.
+- That each driver's visits are numbered with no gaps, that every contest and cancellation has its visit, and that no arrival is further on than its driver's next visit. The proofs about records and actions rest on this. It's checked on every change and when a new release starts, and those checks are proved to be enough.
 - That a withdrawn invitation's account is really gone, which the rule on removing a sign-in rests on.
 - That a record's sign-in keeps its number until it's removed, which is how a contest is known to have come through it.
 - That a driver has one sign-in at most, that no driver is given another's name and haulier, and that only staff set someone else's name.
@@ -76,12 +88,12 @@ The proofs take the store's word for what its tables do, and sign-in's for who i
 - What's in the log, its order and its exceptions, and that visits from before there were arrivals aren't in it. That last test starts on a small store that an earlier release wrote (src/before_arrivals/).
 - That marks from before there were repeats keep their points after the upgrade, on another such store (src/before_repeats/).
 - Which lines are on each page of the history and how they're worded, how a mark's contest is said to stand, and the order of the queue. Generated runs compare those, and the proved figures, with a plain model (src/generated_runs.tests). They compare the on-site list and the log too. They have three drivers, arrivals that are rated, closed or overdue, contests that wait or are set aside, marks that are canceled without one, repeats, changing faults and limits, and restarts. Others pass one record from sign-in to sign-in (src/strangers.tests).
-- That no reply at all tells a driver anything of another's record or which staff dealt with them, or tells a clerk what was written in a contest or a cancellation, or tells either what someone else wrote in the driver's place. Drivers' names and plates aren't behind that one function.
-- The strip of latest visits, the lists of latest ratings and decisions, what makes a list of faults valid, and which names count as the same, for drivers and for faults. The claims about repeats use the code's own `spelling.key` for that.
+- That no reply at all tells a driver anything of another's record or which staff dealt with them, or tells a clerk what was written in a contest or a cancellation, or tells either what someone else wrote in the driver's place. Nothing forces a reply to read drivers' names and plates through src/access.stet.
+- The strip of latest visits, the lists of latest ratings and decisions, and what makes a list of faults valid.
 - Accounts and who may change a role, mail, and everything that the page shows. That "Take back" is in view after a rating is measured in Chromium.
 
 ## What to know before relying on it
-- A clerk types the address that a driver's sign-in goes to, so a dishonest one could take the place of a driver who hasn't signed in yet. The address is shown on the record, and a manager can remove it and set its contests aside. That has to be said as it's removed, and can't be changed afterward.
+- A clerk types the address that a driver's sign-in goes to, so a dishonest one could take the place of a driver who hasn't signed in yet, or whose sign-in has been removed. They could then read that driver's earlier contests, and use up the rest. The address is shown on the record, and a manager can remove it and set its contests aside. That has to be said as it's removed, and can't be changed afterward.
 - A contest that was saved before sign-ins were numbered is put down to the present sign-in if it's later than the record's last remembered removal. So one from a sign-in that was removed before removals were remembered would be set aside with the rest.
 - The app knows people by their accounts. It can't tell that a manager also drives under a second address, or had a sign-in removed before removals were remembered.
 - Any manager can appoint, demote or disable any other.
