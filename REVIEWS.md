@@ -45,3 +45,43 @@ README.md or NOTES.md allows each of these. I tried them, and each could hurt so
 4. **A clerk can clear an exception from the log.** One who rated a driver without the supervision that was due can take that back, book them in and rate again, which leaves no exception. A truck that had been on site for nine hours also left the exceptions as soon as it was rated.
 5. **"Take back" can go well before its ten minutes.** After ten more ratings by a colleague, in under four minutes, the clerk had no button for a wrong mark, at the top of the screen or in the list.
 6. **A slightly different name starts a clean record,** even `Sean O’Brien` beside `Sean O'Brien`, where only the keyboard differs. Should a near match be pointed out, or a manager be able to merge two records?
+
+## 2027-01-09, a second look, of commit cbd3da0
+
+Three more bugs, all in the page. None loses data or gets anyone's points wrong. The code is as it was for the review above, so its four are still open.
+
+### What I tried
+- **Upgrades:** stores written by four earlier releases (62db49f, edd72c2, 4eefd32 and 66fd0ca), and one that went through them all. Points, marks, contests, arrivals and accounts were the same afterward, and the right number of old contests was set aside. Going back to an old release was refused, and harmed nothing.
+- **Mail,** through a small SMTP relay of my own that deferred, refused or hung for some addresses, with a kill partway. Other people's mail wasn't held up, and what had been deferred or had hung arrived later. I also tried 15 odd addresses, expired invitations and changes of ADMIN_EMAIL.
+- **The store:** a second server on the same folder, a stopped server's copy reached through a link, a missing folder under DATA_THERE, and a rating pressed during a restart, which was saved once.
+- **The page in Chromium:** double clicks and double taps that land on "Clean visit", a list that reorders under the arrow keys, demotion and a session's end with text typed, adding and removing faults, markup in names, time zones, dark mode, and widths from 320 to 1,100 pixels.
+- **Size:** 5,000 drivers with 200 on site. The list took 24 ms, and the search under 50 ms a key.
+
+I couldn't try `out/backup`, since this copy of Stet lacks that tool. My relay had no TLS or login.
+
+### Bugs, worst first
+
+**1. Typing a driver's whole plate can leave them off the list, and Enter opens someone else.**
+- Input: Dan Reyes drives `TOR 1`, has 7 points and needs supervision. Eight others drive `TOR 10` to `TOR 17`, and each has been rated since he was. A clerk types `TOR 1` at the scale, and presses Enter.
+- Right answer: Dan is offered, and Enter opens him, since only he has that plate. README.md says that clerks find a driver by plate, and that "typing and Enter already find a driver".
+- It did: offered the other eight and not Dan, with "Type to narrow the list" when there was no more of the plate to type. Enter opened the driver of `TOR 17`, with "Load as usual". `TOR1` did the same.
+- Whole names and short plates also come after looser matches. `Dan Reyes` put Jordan Reyes first, and `T 1` put the driver of `T 1` fourth, after two whose plates were `AB·123` and `M-AB 123`.
+
+**2. On a tablet, a manager's "Sign out" is off the screen.**
+- Input: sign in as "Site manager", with one contest waiting, in a window 820 pixels wide.
+- Right answer: the header fits, as it does for a clerk, and for a manager at 768.
+- It did: ran 190 pixels past the edge, so that the whole page scrolled sideways and "Sign out" couldn't be seen. It overflowed at each width that I tried from 770 to 1,000. For Margaret Okonkwo-Williams, a manager who also drives, it was still 187 pixels over at 1,024.
+
+**3. On a phone, a contest runs off the screen if the driver needs supervision either way.**
+- Input: Dan is marked Uncovered load and then Ignoring directions twice, and contests the second mark. A manager opens Contests in a window 390 pixels wide.
+- Right answer: the card fits, since that's where the manager reads the contest and what each verdict would do.
+- It did: spilled out of its card and 39 pixels off the screen, or 69 at a width of 360. That cut off the mark's cost, "If canceled" and the right edge of the driver's words.
+
+### For the owner to decide
+Nothing in README.md or NOTES.md rules these out. I tried them, and each could hurt someone.
+1. **A clerk can give any driver a clean record, with no trace.** One renamed Dan's record to "Old entry", and added Dan Reyes again with 0 points. The log's past lines then said "Old entry" too. Should an edit of a name be logged, or need a manager once there are marks?
+2. **A clerk who drives can work off their own marks,** if their account was never linked to their record. A manager withdrew Dan's unaccepted invitation, and invited the same address as a clerk. Ten presses of "Clean visit" then took him from 7 points to 0. Should Invite staff ask whether the person has a record?
+3. **A disabled manager can come back.** One invited a second address as a manager, was disabled, and then accepted the invitation. It's listed under People, but nothing says who sent it. Should disabling someone end the invitations that they sent?
+4. **With a shared truck, Enter opens whoever was rated last, and not who's on site.** Ned was booked in with `XY 99`, which is also Max's plate. The plate, Enter and "Clean visit" gave Max the visit, and left Ned on site. Should those on site come first?
+5. **Invite staff silently takes over a driver's waiting invitation.** Zoe's had gone to pat@example.com by mistake, and the manager then invited Pat as a clerk. Pat had Zoe's record as "My record", could read her contests, and was offered "Contest this mark". With that link removed, Pat still couldn't rate Zoe, and as a manager was told that her contest was "your own". Should the manager be warned, or be able to undo a mistaken link?
+6. **Every manager that ADMIN_EMAIL adds is named "Site manager",** and can't be renamed. With two, nothing on a rating or a decision says which of them made it.
