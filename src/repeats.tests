@@ -20,13 +20,13 @@ import ./site_rules { change_policy }
 
 with scenarios
 
-fn mark(clerk: TestClient, driver_id: Str, name: Str) {
+pub fn mark(clerk: TestClient, driver_id: Str, name: Str) {
   faults = clerk.send(Server.site_rules.current()).faults
   fault = faults.first_where(it => it.name == name) else panic("not listed")
   clerk.send(Server.scale.mark_fault(seen_driver(clerk, driver_id), fault, ""))
 }
 
-fn standing_of(reader: TestClient, driver_id: Str) -> (Int, Handling) {
+pub fn standing_of(reader: TestClient, driver_id: Str) -> (Int, Handling) {
   summary = record_of(reader, driver_id).summary
   (summary.points, summary.handling)
 }
