@@ -153,6 +153,7 @@ test "repeats that are respelled, contested, canceled and worked off go as the m
     :contest(:eve, 1), :decide(:max, 1, :canceled), :cancel(:max, :dan, 2), :restart,
     :decide(:max, 0, :canceled), :change_fault(1, 4), :fault(:cy, :eve, 1), :fault(:cy, :eve, 1),
     :clean(:cy, :eve, 6), :clean(:cy, :eve, 5), :decide(:max, 1, :canceled),
+    :respell_fault(3, 2), :fault(:cy, :max, 3),
   ])
 }
 
@@ -216,7 +217,12 @@ fn Site.apply(edit self, event: Event) {
       edit fault = @policy.faults[Int(pick) % @policy.faults.size]
       fault = Fault {
         id: fault.id,
-        name: fault.name.upper_ascii().words().list().join("  "),
+        name: fault.name.upper_ascii()
+          .replace(",", " ,")
+          .replace("-", "- ")
+          .words()
+          .list()
+          .join("  "),
         points,
       }
 

@@ -101,8 +101,14 @@ pub fn modeled_cost(visits: [Fault?], number: Int) -> standing.Cost {
   standing.Cost { points: if is_repeat { fault.points + 1 } else { fault.points }, is_repeat }
 }
 
+// The runs of letters and digits in an ASCII name, and each of its other signs.
 fn name_words(fault: Fault) -> List<Text> {
-  fault.name.words().list().map(word => word.lower_ascii())
+  var spaced = ""
+  for c in fault.name.lower_ascii().chars {
+    spaced.add(if c is 'a'..='z' | '0'..='9' { "{c}" } else { " {c} " })
+  }
+
+  spaced.words().list().map(word => Text(word))
 }
 
 pub fn modeled_points(visits: [Fault?]) -> Int {

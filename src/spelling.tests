@@ -1,6 +1,7 @@
 // Which names of drivers, hauliers and faults count as the same.
 import calls { Edit }
 import test_tabs { css }
+import unicode
 import server/scenarios { TestClient }
 import ./account { as_manager }
 import ./arrivals { book, record_of }
@@ -12,6 +13,71 @@ import ./repeats { mark, standing_of }
 import ./rows { Name }
 import ./scale { rate }
 import ./site_rules { change_policy }
+
+// Each row is a different sign, with the ways of writing it that make no difference.
+table Sign    | is_word: Bool | ways: Str {
+  e           | true          | "e E"
+  e_acute     | true          | "é É e\u{301} E\u{301}"
+  i           | true          | "i I İ ı I\u{307} i\u{307}"
+  i_acute     | true          | "í Í ı\u{301}"
+  i_dot_below | true          | "ị Ị İ\u{323}"
+  z           | true          | "z Z"
+  z_dot_above | true          | "ż Ż z\u{307}"
+  alpha       | true          | "α Α ά Ά ἀ Ἆ α\u{301}"
+  iota        | true          | "ι Ι ί ϊ Ϊ ΐ"
+  sigma       | true          | "σ ς Σ"
+  cyrillic_i  | true          | "и И"
+  short_i     | true          | "й Й и\u{306}"
+  han         | true          | "王"
+  four        | true          | "4"
+  arabic_four | true          | "٤"
+  ampersand   | false         | "&"
+  period      | false         | "."
+  hyphen      | false         | "-"
+  apostrophe  | false         | "'"
+  curly_quote | false         | "’"
+  equals      | false         | "="
+  not_equals  | false         | "≠ =\u{338}"
+}
+
+// Each way of writing these two signs side by side, and whether a space then counts.
+fn writings(first: Sign, second: Sign) -> List<(Text, Bool)> {
+  var found = List<(Text, Bool)>()
+  for left in first.ways.words() {
+    for right in second.ways.words() {
+      for unseen in ["", "\u{200b}"] { found.push(("{left}{unseen}{right}", false)) }
+      for gap in [" ", "\u{a0}\u{ad} "] {
+        found.push((" {left}{gap}{right} ", first.is_word and second.is_word))
+      }
+    }
+  }
+
+  found
+}
+
+test "names are the same just if their signs are, and their spaces between letters or digits" {
+  var readings = Map<Text, (Sign, Bool, Sign)>()
+  for first in Sign.all {
+    for second in Sign.all {
+      for (written, is_spaced) in writings(first, second) {
+        reading = (first, is_spaced, second)
+        expect (written, readings.get_or_insert(key(written), reading)) == (written, reading)
+      }
+    }
+  }
+
+  // No key had two readings, so this leaves each reading just one key.
+  expect readings.size == Sign.all.size.pow(2) + Sign.all.count(sign => sign.is_word).pow(2)
+}
+
+test "no letter of any alphabet differs from its capital" {
+  for code in 0..0x20000 {
+    letter = "{Char.of(code) else continue}"
+    for other in [unicode.upper(letter), unicode.lower(letter)] {
+      if other != letter { expect key(other) == key(letter) }
+    }
+  }
+}
 
 fn driver(name: Name, haulier: Name = "Tor Haulage") -> Details {
   Details { name, haulier, plate: "AB 123" }
