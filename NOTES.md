@@ -15,10 +15,14 @@ None.
 
 ### Repeats
 - A mark costs its fault's points, and exactly one more if it's a repeat, even of a fault of 20 points.
-- A mark is a repeat if, just before that visit, the driver still had a mark for the same fault left to work off. Two faults are the same if their names are, however those are spaced or capitalized.
+- A mark is a repeat if, just before that visit, the driver still had a mark for the same fault left to work off. Two faults are the same if their names are.
 - The extra point is worked off with the repeat, and stays when the earlier mark is worked off. Being a repeat doesn't change when any mark is worked off.
 - A canceled mark counts as a clean visit here too. So a later mark stops being a repeat once every mark that it repeated is canceled, or if canceling another means that those would have been worked off in time.
 - A mark that was given before there were repeats is never one, so installing them altered nobody's points or handling. A new mark can repeat it.
+
+### Names
+- Names of drivers, hauliers or faults that differ only in these ways are the same name, wherever names are compared. A space matters only between two letters or digits, and capitals don't matter. I, İ, ı and i are one letter, and accents on Greek letters don't count.
+- Saved marks follow that rule too, whenever they were given. So one that an earlier release took for another fault may now be a repeat.
 
 ### Arrivals
 - A driver is on site at most once. Every arrival is exactly one of on site, closed unrated, or rated as one visit, and no visit has two arrivals.
@@ -58,7 +62,7 @@ None.
 - A new site has six faults of 1 to 4 points, a warning from 3 points, and supervised loading from 6.
 - A fault is worth 1 to 20 points, and the list has 1 to 30 of them. The warning's limit is below the other.
 - A mark keeps the name and points that its fault had when it was given, so a fault that's renamed starts afresh. New limits apply to every driver at once.
-- A space that splits a word makes a different name, as it does in the list of faults. So "Over loaded" doesn't repeat "Overloaded".
+- No two faults in the list have the same name. If an earlier release let two in, both can be marked and each repeats the other, and the next edit of the rules has to tell them apart.
 - At the scale, a fault's button and its confirmation show what it would cost this driver, and say when it would be a repeat. If a cancellation has made it cheaper since, the mark is saved at the lower cost.
 - Wherever a mark is shown with its points, they include the extra one, and a repeat is labeled. A canceled mark is shown, struck out, with what it would cost if it alone still stood.
 - A visit has one fault at most, so the clerk marks the worst and can put the rest in the note. The driver reads that note.
@@ -79,6 +83,6 @@ None.
 - A manager who was once linked to a record can remove its sign-in as someone else's only if it has raised no contest. A manager who drives reads a stranger's contests on their own record, as any manager does.
 - If a mark was canceled on someone else's contest, the driver sees that it was contested and canceled, but not the words or the reply.
 - A new driver needs no approval, so that no truck has to wait. A record under a slightly different name starts clean, and two records can't be merged.
-- A record follows the person, so two drivers may share a plate. Two may not share both a name and a haulier, however those are spaced or capitalized. If an earlier release let two in, the next edit of either has to tell them apart.
+- A record follows the person, so two drivers may share a plate. Two may not share both a name and a haulier. If an earlier release let two in, both can be used, and the next edit of either has to tell them apart.
 - A driver goes by the name on their record. One who becomes a clerk or a manager keeps that record and that name, and later corrections to the record don't rename them.
 - A driver is mailed when they get a mark or a decision, and every manager when there's a contest. The mail has no details, and doesn't go to an account that's disabled or hasn't accepted its invitation.

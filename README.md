@@ -22,7 +22,7 @@ The proofs are about what the server saves and answers, and not about what the p
 
 Two gaps run through several of the rules:
 - A person is known only by their account. "A driver" is whoever has the record's sign-in, and the same person under a second address counts as someone else.
-- Which names count as the same fault, or the same driver, is only tested. It misses some differences of spacing and capitals ([REVIEWS.md](REVIEWS.md)).
+- Which names count as the same fault, or the same driver, is only tested (src/spelling.tests).
 
 Points, for every history of visits (src/standing_proofs.stet):
 - The remaining marks and their points are those left when every five clean visits erase the oldest.
@@ -86,7 +86,7 @@ Who may read what (src/access.stet, which is the only way for a reply to look in
 - That a mark is saved with the fault and note that the clerk chose, and that the right driver's, clerk's or manager's name is shown beside the proved figures.
 - That an arrival is saved with the plate and supervisor that the clerk typed, the closed arrivals that a record lists, the time on site, and when that's overdue.
 - What's in the log, its order and its exceptions, and that visits from before there were arrivals aren't in it. That last test starts on a small store that an earlier release wrote (src/before_arrivals/).
-- That marks from before there were repeats keep their points after the upgrade, on another such store (src/before_repeats/).
+- That marks from before there were repeats keep their points after the upgrade, on another such store (src/before_repeats/). That saved drivers and faults whose names now count as the same still work, on a third (src/before_respacing/).
 - Which lines are on each page of the history and how they're worded, how a mark's contest is said to stand, and the order of the queue. Generated runs compare those, and the proved figures, with a plain model (src/generated_runs.tests). They compare the on-site list and the log too. They have three drivers, arrivals that are rated, closed or overdue, contests that wait or are set aside, marks that are canceled without one, repeats, changing faults and limits, and restarts. Others pass one record from sign-in to sign-in (src/strangers.tests).
 - That no reply at all tells a driver anything of another's record or which staff dealt with them, or tells a clerk what was written in a contest or a cancellation, or tells either what someone else wrote in the driver's place. Nothing forces a reply to read drivers' names and plates through src/access.stet.
 - The strip of latest visits, the lists of latest ratings and decisions, and what makes a list of faults valid.
@@ -96,6 +96,7 @@ Who may read what (src/access.stet, which is the only way for a reply to look in
 - A clerk types the address that a driver's sign-in goes to, so a dishonest one could take the place of a driver who hasn't signed in yet, or whose sign-in has been removed. They could then read that driver's earlier contests, and use up the rest. The address is shown on the record, and a manager can remove it and set its contests aside. That has to be said as it's removed, and can't be changed afterward.
 - A contest that was saved before sign-ins were numbered is put down to the present sign-in if it's later than the record's last remembered removal. So one from a sign-in that was removed before removals were remembered would be set aside with the rest.
 - The app knows people by their accounts. It can't tell that a manager also drives under a second address, or had a sign-in removed before removals were remembered.
+- Capitals, Greek accents and spaces beside punctuation don't tell names apart, but other accents, the punctuation itself and a space in a word do. So "René" and "Rene", "O’Brien" and "O'Brien", or "Ann Marie" and "Annmarie" can be two drivers, and "Tail gate" doesn't repeat "Tailgate".
 - Any manager can appoint, demote or disable any other.
 - An open Scale screen or log asks the server again every 30 seconds, so a line can be flagged overdue that much late.
 - With 400 drivers, 200,000 visits and 110,000 entries in the log, its first page took under 1 ms and its last 45 ms, and the server used 120 MB. The on-site list took 17 ms with all 400 on site.
