@@ -2,7 +2,7 @@
 import test_tabs { BrowserTab, css }
 import server/scenarios { TestClient, wait }
 import ./arrivals { book, record_of }
-import ./drivers { add_driver }
+import ./drivers { Details, add_driver }
 import ./main { play }
 import ./people { new_clerk }
 import ./scale { rate }
@@ -69,5 +69,73 @@ test "a whole name finds its driver, however it's spaced around its punctuation"
     cy = new_clerk("cy")
     _ = add_driver(cy, listed)
     expect offered(cy.open_tab("/scale"), typed) == [listed]
+  })
+}
+
+// ## Any drivers, and one thing typed
+
+// How a plate or a name compares with "Tor Ann", which is what the clerk types.
+table Likeness | plate: Str      | driver: Str {
+  same         | "TOR ANN"       | "Tor Ann"
+  respelled    | "T\u{a0}ÖR‑ANN" | "Tór-Ann"
+  longer       | "TOR ANN 2"     | "Victor Annan"
+  unrelated    | "QQ 2"          | "Eve Marsh"
+}
+
+fn Likeness.is_whole(self) -> Bool { self is :same | :respelled }
+
+// Those who have a higher `rated` are rated later.
+data Visitor { name: Likeness, usual: Likeness, today: Likeness?, rated: u8? }
+
+test "the search offers every whole match first, beginning with those on site" (
+  drawn: List<Visitor>,
+) {
+  set_time_limit(5m)
+  visitors = drawn[..min(drawn.size, 16)]
+  play(() => {
+    cy = new_clerk("cy")
+    ids = List.filled_by(visitors.size, i => cy.send(Server.drivers.add(Details {
+      name: visitors[i].name.driver,
+      haulier: "Firm {i}",
+      plate: visitors[i].usual.plate,
+    })))
+
+    places = List.filled_by(visitors.size, i => i)
+    rated =
+      places.filter(i => visitors[i].rated is not none).sorted_by(i => visitors[i].rated else 0)
+    for i in rated {
+      wait(1s)
+      rate(cy, ids[i], ".")
+    }
+
+    for i, visitor in visitors {
+      if visitor.today is some(today) { book(cy, ids[i], plate: today.plate) }
+    }
+
+    tab = cy.open_tab("/scale")
+    for typed in ["Tor Ann", " tör  ANN ", "torann", "TOR-ANN"] {
+      var on_site = List<Int>(), whole = List<Int>(), rest = List<Int>()
+      for i in rated.reversed() + places.filter(it => not rated.has(it)) {
+        Visitor { name, usual, today, .. } = visitors[i]
+
+        // A name is found by its words, and a plate however it's split up.
+        finds_name =
+          name is not :unrelated and typed.has(' ') or (name is :respelled and typed.has('-'))
+        if not finds_name and usual is :unrelated and today is none | some(:unrelated) { continue }
+
+        if today?.is_whole() == true {
+          on_site.push(i)
+        } else if usual.is_whole() or name.is_whole() {
+          whole.push(i)
+        } else {
+          rest.push(i)
+        }
+      }
+
+      rest.truncate(max(0, 8 - on_site.size - whole.size))
+      tab.type("Find a driver", typed)
+      expect tab.texts(css(".finder .who small")).map(it => it.replace(" · On site", ""))
+        == (on_site + whole + rest).map(i => "Firm {i}")
+    }
   })
 }
