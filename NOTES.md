@@ -1,7 +1,7 @@
 # Notes
 
 ## Open questions
-None.
+- The search was to match the same drivers as before, but also to offer everyone with a whole plate, and to treat the same name alike everywhere. Where those clash, the last two win. So "J.P. Smith" now finds "J. P. Smith", and a plate that was pasted with a no-break space is found. "Annmarie" still doesn't find "Ann Marie", who may be another driver. Should it?
 
 ## Rules that always hold
 
@@ -23,6 +23,11 @@ None.
 ### Names
 - Names of drivers, hauliers or faults that differ only in these ways are the same name, wherever names are compared. A space matters only between two letters or digits, and capitals don't matter. I, İ, ı and i are one letter, and accents on Greek letters don't count.
 - Saved marks follow that rule too, whenever they were given. So one that an earlier release took for another fault may now be a repeat.
+
+### Finding a driver at the scale
+- Typing a whole plate offers everyone who has it, and never puts a partial match ahead of them.
+- First come those on site under exactly the plate that was typed, then those whose whole usual plate or whole name it is, and then the rest. Capitals, accents, spaces and hyphens don't matter to that. Within each group the latest rated is first, and Enter opens the first line.
+- The first two groups are offered in full, and the rest fill the list up to eight.
 
 ### Arrivals
 - A driver is on site at most once. Every arrival is exactly one of on site, closed unrated, or rated as one visit, and no visit has two arrivals.

@@ -9,7 +9,7 @@ import ./policy { Handling }
 import ./roles
 import ./rows { Arrival, Cancellation, ClosingKey, Contest, Driver, Mark, Verdict, Visit, VisitKey }
 import ./saved_record
-import ./spelling
+import ../share/spelling
 import ./standing { Outcome }
 import ./state { State }
 

@@ -1,6 +1,6 @@
 // The site's list of faults, and how many points call for a warning or a supervised loading.
 import json { Json }
-import ./spelling
+import ../share/spelling
 import ./standing { Points }
 
 pub type FaultName = Text

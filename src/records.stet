@@ -11,7 +11,7 @@ import ./drivers { Details }
 import ./policy { Fault, Handling, Policy }
 import ./rows { Contest, Mark, Verdict }
 import ./saved_record
-import ./spelling
+import ../share/spelling
 import ./standing
 import ./standing { Cost, Outcome, Standing }
 import ./state { State }

@@ -3,7 +3,7 @@ import unicode
 import server/private_rows { Private }
 import server/store
 import ./policy { Fault, Handling }
-import ./spelling
+import ../share/spelling
 import ./standing { Offense, Outcome }
 
 pub type Name = Text

@@ -3,7 +3,7 @@
 import server/private_rows
 import ./policy { Fault }
 import ./rows { Arrival, Closing, ClosingKey, Contest, Visit, VisitKey }
-import ./spelling
+import ../share/spelling
 import ./standing { Offense, Outcome }
 import ./state { State }
 

@@ -3,6 +3,7 @@ import calls { Edit }
 import test_tabs { css }
 import unicode
 import server/scenarios { TestClient }
+import ../share/spelling { key }
 import ./account { as_manager }
 import ./arrivals { book, record_of }
 import ./cancellations { cancel_mark }

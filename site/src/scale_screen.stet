@@ -1,10 +1,10 @@
 // The clerk's first screen, for finding the driver who has just pulled up, or is leaving.
 import router
-import text_search
 import widgets/combobox { Combobox }
 import ../../src/drivers { ListedDriver }
 import ../../src/on_site
 import ./driver_forms { NewDriverButton }
+import ./finder
 import ./handling { HandlingBadge }
 import ./latest_ratings { JustRated, LatestRatings }
 import ./on_site_list { OnSiteList }
@@ -12,15 +12,13 @@ import ./shell { Shell }
 import ./standing_views { Plate }
 import ../../src/ratings
 
-const most_offered = 8
-
 view ScaleScreen() at "/scale" in Shell {
   live everyone = await Server.drivers.list()
   live latest = await Server.ratings.latest()
   live present = await Server.on_site.list()
   var typed = ""
   live todays_plates = Map.of(@present, line => (line.driver_id, line.arrival.plate))
-  live found = matching(@everyone, @todays_plates, @typed)
+  live offered = finder.offer(@everyone, @todays_plates, @typed)
 
   <title>"Scale"</title>
   <header>
@@ -36,7 +34,7 @@ view ScaleScreen() at "/scale" in Shell {
         autofocus
         mode={:always_open}
         text={@typed}
-        options={@found[..min(@found.size, most_offered)]}
+        options={@offered.drivers}
         no_options="Nobody by that name or plate. Add them as a new driver."
         on.input={@typed = value}
         on.pick={router.push("/scale/{value.id}")}
@@ -47,8 +45,8 @@ view ScaleScreen() at "/scale" in Shell {
       </Combobox>
       if @everyone.is_empty() and @typed.is_empty() {
         <p class="empty">"No drivers yet. Add each one the first time that they pull up."</p>
-      } else if @found.size > most_offered {
-        <p class="muted">"And {@found.size - most_offered} more. Type to narrow the list."</p>
+      } else if @offered.left_out > 0 {
+        <p class="muted">"And {@offered.left_out} more. Type to narrow the list."</p>
       }
     </section>
     <div class="stack">
@@ -70,26 +68,3 @@ view DriverOption(driver: ListedDriver, todays_plate: Text?) {
   </span>
   <HandlingBadge handling={driver.handling}/>
 }
-
-// Trucks come back through the day, so those who were here last come first.
-fn matching(
-  everyone: [ListedDriver],
-  todays_plates: Map<Text, Text>,
-  typed: Str,
-) -> List<ListedDriver> {
-  var found = everyone.filter(driver => {
-    is_match(driver, driver.plate, typed)
-      or (todays_plates.get(driver.id) is some(plate) and is_match(driver, plate, typed))
-  })
-
-  found.sort_by(driver => -(driver.last_visit?.ms() else 0))
-  found
-}
-
-fn is_match(driver: ListedDriver, plate: Str, typed: Str) -> Bool {
-  text = "{driver.name} {driver.haulier} {plate}"
-  typed.words().all(word => text_search.contains(text, word))
-    or text_search.contains(bare_plate(plate), bare_plate(typed))
-}
-
-fn bare_plate(plate: Str) -> Text { plate.replace(" ", "").replace("-", "") }
