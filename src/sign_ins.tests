@@ -1,18 +1,19 @@
 import tasks
 import test_tabs { css }
 import extra/data_table { Query }
-import server/scenarios { TestClient, anonymous, checkpoint }
+import server/scenarios { TestClient, anonymous, checkpoint, kill, start, wait }
 import ./contest_queue
 import ./account { as_manager, mailed_code, signed_in }
 import ./contests { contest, rule_on }
 import ./drivers { add_driver, rename }
 import ./history
-import ./main { play }
+import ./main { play, play_on }
 import ./people { id_of, invited, new_clerk }
 import ./records
 import ./reset
 import ./roles { Role }
 import ./scale { rate }
+import ./strangers { remove_stranger }
 
 with scenarios
 
@@ -253,5 +254,67 @@ test "an account that has no record says so" with test_tabs {
   play(() => {
     tab = invited("dan", :driver).0.open_tab("/")
     expect tab.has_text(css("main"), "No driver's record is linked to your account.")
+  })
+}
+
+// ## Once a sign-in has been in use
+
+const ask_a_manager = "This record has had a sign-in before. Ask a manager to give it another."
+
+fn expect_needs_a_manager(clerk: TestClient, driver_id: Str) {
+  (manager, since) = (as_manager(), checkpoint())
+  people = manager.send(Server.people.list())
+  expect clerk.send(Server.sign_ins.give(driver_id, "cy2@example.com")) fails e
+    and e.message == ask_a_manager
+  wait(1m)
+  expect manager.send(Server.people.list()) == people
+  expect since.outgoing_calls("MAIL cy2@example.com").is_empty()
+}
+
+test "a clerk can't give a record another sign-in, and so read its driver's contests" {
+  (has_contested, was_his) = (each(true, false), each(true, false))
+  play(() => {
+    (manager, cy) = (as_manager(), new_clerk("cy"))
+    (gus, id) = new_driver(cy, "gus")
+    rate(cy, id, "3")
+    if has_contested { contest(gus, 1, "The clerk was rude.") }
+    if was_his { manager.send(removal(manager, id)) } else { remove_stranger(manager, id) }
+    expect_needs_a_manager(cy, id)
+    kill()
+    start([])
+    expect_needs_a_manager(cy, id)
+
+    since = checkpoint()
+    manager.send(Server.sign_ins.give(id, "gus2@example.com"))
+    _ = mailed_code("gus2", since)
+    again = checkpoint()
+    cy.send(Server.sign_ins.give(id, "gus2@example.com"))
+    _ = mailed_code("gus2", again)
+    cy.send(removal(cy, id))
+    expect_needs_a_manager(cy, id)
+  })
+}
+
+// The last release that let a clerk do so wrote this store. Gus, who had contested a mark, and Ivy,
+// who hadn't, each had a sign-in removed that was in use. Hal and Zoe only had an invitation
+// removed, and Zoe's was a clerk's, whose account is still there.
+const old_snapshot: [u8] = embed "before_manager_links/state.0"
+const old_changes: [u8] = embed "before_manager_links/state.1"
+const old_end: [u8] = embed "before_manager_links/state.end"
+
+test "a sign-in that an earlier release removed counts too, if it was in use" {
+  files: [(Str, [u8])] = [
+    ("data/state.0", old_snapshot),
+    ("data/state.1", old_changes),
+    ("data/state.end", old_end),
+  ]
+  play_on(files, () => {
+    cy = new_clerk("cy")
+    [gus, ivy, hal, zoe] =
+      cy.send(Server.drivers.list()).map(it => it.id) else panic("four are listed")
+    for id in [gus, ivy] { expect_needs_a_manager(cy, id) }
+    _ = new_sign_in(cy, hal, "hal")
+    _ = new_sign_in(cy, zoe, "zoe")
+    _ = new_sign_in(as_manager(), gus, "gus2")
   })
 }

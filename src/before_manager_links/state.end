@@ -1,0 +1,2 @@
+
+2073577548 20430 34 2 5962
