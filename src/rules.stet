@@ -79,6 +79,19 @@ pub State is saved_state.Stored {
     kept_linking = tx.keeps_rule("only a manager links an account that exists", fairly_linked)
     proved require kept_linking
 
+    // Whoever is given the sign-in reads these, so a clerk could give it to themselves.
+    keeps_words_from_clerks = sign_ins.all_changes(before.sign_ins, (_, _, now) => {
+      driver_id = now else return true
+      roles.is_manager(tx.role)
+        or (contests.count_under(driver_id) == 0 and set_aside.count_under(driver_id) == 0)
+    })
+
+    kept_words = tx.keeps_rule(
+      "only a manager gives a sign-in to a record that has contests",
+      keeps_words_from_clerks,
+    )
+    proved require kept_words
+
     fairly_unlinked = sign_ins.all_changes(before.sign_ins, (id, was, _) => {
       was is none or roles.is_manager(tx.role) or tx.members.get(id)?.invited != false
     })

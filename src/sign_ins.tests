@@ -318,3 +318,57 @@ test "a sign-in that an earlier release removed counts too, if it was in use" {
     _ = new_sign_in(as_manager(), gus, "gus2")
   })
 }
+
+// How one sign-in's time on a record goes.
+data Turn { is_made_staff: Bool, acceptance: Acceptance, is_disabled: Bool, ending: Ending }
+
+type Acceptance = not_at_all | while_linked | afterward
+type Ending = removed_by_clerk | withdrawn | the_drivers_own | someone_elses
+
+test "a clerk can give a record a sign-in just if it has never had one in use" (turns: List<Turn>) {
+  set_time_limit(5m)
+  play(() => {
+    (manager, cy) = (as_manager(), new_clerk("cy"))
+    id = add_driver(cy, "Dan")
+    var has_had_one = false
+    for i, turn in turns[..min(turns.size, 4)] {
+      if has_had_one { expect_needs_a_manager(cy, id) }
+      take_turn(turn, "dan{i}", id, if has_had_one { manager } else { cy }, cy)
+      has_had_one = has_had_one or turn.acceptance is :while_linked
+    }
+
+    kill()
+    start([])
+    if has_had_one { expect_needs_a_manager(cy, id) } else { _ = new_sign_in(cy, id, "dan") }
+  })
+}
+
+fn take_turn(turn: Turn, name: Str, driver_id: Str, giver: TestClient, clerk: TestClient) {
+  (manager, email, since) = (as_manager(), "{name}@example.com", checkpoint())
+  giver.send(Server.sign_ins.give(driver_id, email))
+  code = mailed_code(name, since)
+  account_id = id_of(manager, name)
+  if turn.is_made_staff { manager.send(Server.people.set_role(account_id, :clerk)) }
+
+  is_in_use = turn.acceptance is :while_linked
+  if is_in_use {
+    anonymous().send(Server.reset.set_password(code, "a-password"))
+  }
+
+  manager.send(Server.people.set_disabled(account_id, turn.is_disabled))
+  match turn.ending {
+    :removed_by_clerk if not is_in_use => clerk.send(removal(clerk, driver_id))
+    :withdrawn if not is_in_use => manager.send(Server.people.withdraw(account_id))
+    :someone_elses => remove_stranger(manager, driver_id)
+    else => manager.send(removal(manager, driver_id))
+  }
+
+  // An invitation that was made staff or disabled outlives its link, and can still be accepted.
+  if turn.acceptance is :afterward {
+    if manager.send(Server.people.list()).any(it => it.id == account_id) {
+      manager.send(Server.people.set_disabled(account_id, false))
+    }
+
+    _ = invited(name, :clerk)
+  }
+}

@@ -135,6 +135,19 @@ test "only a manager links an account that exists" {
     == (who == "mo" or (is_invited and not existed))
 }
 
+test "only a manager gives a sign-in to a record that has contests" {
+  who = each("cy", "mo")
+  (tx, id) = tx_with_account(who, true)
+  var start = sample_state()
+  start.sign_ins.remove("dan")
+  if each(false, true) {
+    start.contests.remove(("d1", 1))
+    start.set_aside.put(("d1", 1), Private("d1", [a_strangers(waiting())]))
+  }
+
+  expect is_allowed_in(tx, start, db => db.sign_ins.put(id, "d1")) == (who == "mo")
+}
+
 test "only a manager removes a sign-in that's in use, or moves one to another record" {
   (who, is_invited, moves) = (each("cy", "mo"), each(true, false), each(true, false))
   (tx, id) = tx_with_account(who, is_invited)
