@@ -50,7 +50,8 @@
 ### Who may do what
 - Only clerks and managers add drivers, correct their details, give them a sign-in, book them in, close their arrivals and rate their visits. A driver is never removed.
 - A sign-in belongs to one driver at most, and a driver has one at most.
-- A clerk can invite a new address for a driver, and remove an invitation that hasn't been accepted. Only a manager can link an account that already exists, or remove a sign-in that's in use. Nobody does either for their own account.
+- Once a record's sign-in has been in use, nobody gets another for it without a manager. A clerk is told to ask one, in the same words whether or not there are contests.
+- A clerk can invite a new address for any other record, and can resend or remove any invitation that hasn't been accepted. Only a manager can link an account that already exists, or remove a sign-in that's in use. Nobody does either for their own account.
 - Only a manager gives an account a role, disables it or enables it. Removing a disabled account from a record leaves it disabled.
 - A visit is rated in the name of whoever rated it, at the time that they did, as clean or with one fault from the site's list.
 - A visit is never rewritten. The clerk who rated it can take it back within ten minutes, if it's the driver's latest, has never been contested or canceled, and the driver hasn't been booked in since.
@@ -83,7 +84,8 @@
 - A manager may decide on a mark that they gave themselves, since a site may have only one. The contest shows who gave the mark.
 - A manager who cancels a mark without a contest first sees the standing that would follow. If the mark has been taken back, replaced or contested since they saw it, they're told, and nothing changes. It's listed among the latest decisions, and mailed as one.
 - It takes one manager to appoint, demote or disable another.
-- A driver's address needs no approval. Whoever has the sign-in reads the record, with the driver's earlier contests.
+- A driver's first address needs no approval. Whoever has the sign-in reads the record, with the driver's earlier contests.
+- A sign-in is in use once its password has been chosen. One that an earlier release removed is taken to have been in use if its account is now, or if the record has any contest, even one that's set aside.
 - A manager is told how many contests will be set aside, and is stopped if that number changes before they confirm. Those contests leave the queue and the latest decisions.
 - A manager who was once linked to a record can remove its sign-in as someone else's only if it has raised no contest. A manager who drives reads a stranger's contests on their own record, as any manager does.
 - If a mark was canceled on someone else's contest, the driver sees that it was contested and canceled, but not the words or the reply.

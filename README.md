@@ -65,6 +65,7 @@ Who may change what (src/rules.stet). "Staff" are the clerks and managers:
 - Only a manager cancels a mark without a contest, under their own account, at the current time, and only if it has no contest but those set aside. That's never undone, and the mark isn't contested afterward.
 - Nobody books in, closes an arrival, rates a visit, decides a contest, sets one aside, cancels a mark or edits the details on a record that is or was linked to their account.
 - Only staff link a sign-in to a record or remove one, and never their own. Only a manager removes one that's in use, or links an account that already exists. That last rule relies on every account having a name, which is only tested.
+- Only a manager gives a sign-in to a record that has any contest, or that has had a sign-in removed while it was in use. That removals by earlier releases are recognized, where there's no contest, is only tested (src/before_manager_links/).
 - Only a manager changes the name that someone's ratings and decisions are shown under, and never their own. A driver goes by the name on their record, which clerks can edit.
 - Only a manager changes the faults and limits. Only staff add or edit a driver, and none is removed.
 
@@ -94,7 +95,8 @@ Who may read what (src/access.stet, which is the only way for a reply to look in
 - Accounts and who may change a role, mail, and everything that the page shows. That "Take back" is in view after a rating is measured in Chromium.
 
 ## What to know before relying on it
-- A clerk types the address that a driver's sign-in goes to, so a dishonest one could take the place of a driver who hasn't signed in yet, or whose sign-in has been removed. They could then read that driver's earlier contests, and use up the rest. The address is shown on the record, and a manager can remove it and set its contests aside. That has to be said as it's removed, and can't be changed afterward.
+- A clerk types the address that a driver's sign-in goes to, so a dishonest one could take the place of a driver who has never signed in. They could then use up that driver's contests, and read why a mark was canceled. The address is shown on the record, and a manager can remove it and set its contests aside. That has to be said as it's removed, and can't be changed afterward.
+- Earlier releases let a clerk give any record a sign-in, and didn't save who gave one. Those sign-ins and invitations still work, so after upgrading, check the address on each record that has had an earlier one.
 - A contest that was saved before sign-ins were numbered is put down to the present sign-in if it's later than the record's last remembered removal. So one from a sign-in that was removed before removals were remembered would be set aside with the rest.
 - The app knows people by their accounts. It can't tell that a manager also drives under a second address, or had a sign-in removed before removals were remembered.
 - Capitals, Greek accents and spaces beside punctuation don't tell names apart, but other accents, the punctuation itself and a space in a word do. So "René" and "Rene", "O’Brien" and "O'Brien", or "Ann Marie" and "Annmarie" can be two drivers, and "Tail gate" doesn't repeat "Tailgate".

@@ -2,7 +2,7 @@
 // test the user themselves.
 import calls
 import server/backend { Staff, Tx, User }
-import server/members { Member }
+import server/members { Member, Members }
 import server/private_rows
 import server/private_rows { Reader }
 import ./policy { Handling }
@@ -103,8 +103,19 @@ pub fn check_may_cancel(db: State, tx: Tx, driver_id: Str) {
 
 // ## Sign-ins
 
+// A record's next sign-in reads what its driver wrote, and a clerk could send that to themselves.
+// The words don't tell a clerk whether there's anything to read.
+pub fn link_refusal(db: State, accounts: Members, rank: Int, driver_id: Str) -> Str? {
+  if roles.is_manager(rank) or not db.has_had_sign_in_in_use(accounts, driver_id) { return none }
+  "This record has had a sign-in before. Ask a manager to give it another."
+}
+
 // A clerk may only link an account that this change has invited, which has no name yet.
-pub fn check_may_link(db: State, tx: Tx, account_id: Str) {
+pub fn check_may_link(db: State, tx: Tx, account_id: Str, driver_id: Str) {
+  if link_refusal(db, tx.members, tx.role, driver_id) is some(reason) {
+    fail calls.forbidden(reason)
+  }
+
   if db.sign_ins.has(account_id) {
     fail calls.invalid("That address belongs to another driver.", field: "email")
   }

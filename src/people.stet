@@ -75,7 +75,7 @@ Invitation is backend.Change {
 // Removes someone who hasn't accepted, which ends their link and frees their address.
 export mutation withdraw(staff: Staff, edit db: State, edit tx: Tx, id: Text) {
   access.check_may_manage(tx, id)
-  db.remove_sign_in(id, tx.now)
+  db.remove_sign_in(id, tx.now, is_in_use: false)
   remove_invited(staff, edit db, edit tx, id)
 }
 

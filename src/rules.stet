@@ -13,6 +13,7 @@ pub State is saved_state.Stored {
       drivers,
       sign_ins,
       former_sign_ins,
+      was_in_use,
       removals,
       policy: new_policy,
       visits,
@@ -79,6 +80,17 @@ pub State is saved_state.Stored {
     kept_linking = tx.keeps_rule("only a manager links an account that exists", fairly_linked)
     proved require kept_linking
 
+    fairly_replaced = sign_ins.all_changes(before.sign_ins, (_, _, now) => {
+      driver_id = now else return true
+      roles.is_manager(tx.role) or not before.has_had_sign_in_in_use(tx.members, driver_id)
+    })
+
+    kept_replacing = tx.keeps_rule(
+      "only a manager gives a sign-in to a record that has had one in use",
+      fairly_replaced,
+    )
+    proved require kept_replacing
+
     // Whoever is given the sign-in reads these, so a clerk could give it to themselves.
     keeps_words_from_clerks = sign_ins.all_changes(before.sign_ins, (_, _, now) => {
       driver_id = now else return true
@@ -93,7 +105,7 @@ pub State is saved_state.Stored {
     proved require kept_words
 
     fairly_unlinked = sign_ins.all_changes(before.sign_ins, (id, was, _) => {
-      was is none or roles.is_manager(tx.role) or tx.members.get(id)?.invited != false
+      was is none or roles.is_manager(tx.role) or not is_in_use(tx, id)
     })
 
     kept_unlinking =
@@ -115,6 +127,18 @@ pub State is saved_state.Stored {
 
     kept_former = tx.keeps_rule("a former sign-in is never made up or forgotten", is_true_to_life)
     proved require kept_former
+
+    use_is_remembered = sign_ins.all_changes(before.sign_ins, (id, was, _) => {
+      driver_id = was else return true
+      not is_in_use(tx, id) or was_in_use.get((id, driver_id)) == true
+    })
+      and was_in_use.all_changes(before.was_in_use, (key, _, now) => {
+        now == true
+          or (now == false and not is_in_use(tx, key.0) and before.sign_ins.get(key.0) == key.1)
+      })
+
+    kept_use = tx.keeps_rule("a sign-in that was in use is remembered as that", use_is_remembered)
+    proved require kept_use
 
     counts_removals = removals.all_changes(before.removals, (id, _, now) => {
       now == before.sign_in_number(id) + 1 and loses_sign_in(before, after, id)
@@ -289,6 +313,10 @@ fn opened<T: Copy + Owned>(key: VisitKey, stored: Private<T>?) -> T? {
 // so one that had none is new.
 fn is_just_invited(before: State, tx: saved_state.Tx, account_id: Str) -> Bool {
   tx.members.get(account_id)?.invited == true and not before.names.has(account_id)
+}
+
+fn is_in_use(tx: saved_state.Tx, account_id: Str) -> Bool {
+  tx.members.get(account_id)?.invited == false
 }
 
 fn is_the_driver(before: State, tx: saved_state.Tx, driver_id: Str) -> Bool {

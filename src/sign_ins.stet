@@ -38,6 +38,13 @@ export query of_driver(staff: Staff, driver_id: Text) -> ShownSignIn? {
   }
 }
 
+// Why the reader can't give a sign-in to this record, if it has none and they can't.
+export query refusal_to_give(staff: Staff, driver_id: Text) -> Text? {
+  db = database.state()
+  if db.account_of(driver_id) is not none { return none }
+  Text(try access.link_refusal(db, database.members(), staff.role, driver_id))
+}
+
 fn SignIn.new(driver_id: Str, member: Member) -> SignIn {
   SignIn { driver_id, email: member.name, is_invited: member.invited }
 }
@@ -63,7 +70,7 @@ Invitation is backend.Change {
     } else {
       member =
         existing else password_reset.invite(edit tx, @email, members.as_staff(staff), database)
-      access.check_may_link(db, tx, member.id)
+      access.check_may_link(db, tx, member.id, @driver_id)
       db.sign_ins.insert(member.id, @driver_id)
       if existing is none { db.names.put(member.id, driver.name) }
     }
@@ -123,7 +130,7 @@ export mutation remove(
     }
   }
 
-  db.remove_sign_in(account_id, tx.now)
+  db.remove_sign_in(account_id, tx.now, is_in_use: not member.invited)
   if member.invited and not member.disabled and not roles.is_staff(member.role) {
     people.remove_invited(staff, edit db, edit tx, account_id)
   }

@@ -99,7 +99,11 @@ test "only a manager removes a sign-in that's in use, or links an account that e
     manager.send(removal(manager, id))
     expect dan.send(Server.records.get(id)) fails e and e.kind is :not_found
 
-    expect cy.send(Server.sign_ins.give(id, "dan@example.com")) fails e and e.kind is :forbidden
+    for record in [id, add_driver(cy, "eve")] {
+      expect cy.send(Server.sign_ins.give(record, "dan@example.com")) fails e
+        and e.kind is :forbidden
+    }
+
     manager.send(Server.sign_ins.give(id, "dan@example.com"))
     expect dan.send(Server.records.get(id)).details.name == "dan"
   })
@@ -292,6 +296,47 @@ test "a clerk can't give a record another sign-in, and so read its driver's cont
     _ = mailed_code("gus2", again)
     cy.send(removal(cy, id))
     expect_needs_a_manager(cy, id)
+  })
+}
+
+test "a clerk is told to ask a manager, in place of the form" with test_tabs {
+  play(() => {
+    (manager, cy) = (as_manager(), new_clerk("cy"))
+    (_, id) = new_driver(cy, "gus")
+    manager.send(removal(manager, id))
+    tab = cy.open_tab("/drivers/{id}")
+    expect tab.is_visible(ask_a_manager) and not tab.is_visible("Give a sign-in")
+
+    office = manager.open_tab("/drivers/{id}")
+    office.type("Driver's email", "gus2@example.com")
+    office.click("Give a sign-in")
+    wait(5s)
+    expect tab.is_visible("Send again") and not tab.is_visible(ask_a_manager)
+    tab.click("Remove")
+    tab.click("Remove it")
+    expect tab.is_visible(ask_a_manager)
+  })
+}
+
+test "an invitation that's accepted just as a clerk removes it is either in use or gone" {
+  play(() => {
+    (cy, since) = (new_clerk("cy"), checkpoint())
+    id = add_driver(cy, "gus")
+    cy.send(Server.sign_ins.give(id, "gus@example.com"))
+    attempts = [
+      (anonymous(), Server.reset.set_password(mailed_code("gus", since), "a-password")),
+      (copy cy, removal(cy, id)),
+    ]
+    first = each(0, 1)
+    replies = tasks.map_index(2, i => {
+      (person, call) = attempts[(first + i) % 2]
+      person.post_call(call)
+    })
+
+    expect replies.count(reply => reply.status() < 300) == 1
+    is_accepted = replies[first].status() < 300
+    expect (cy.post_call(Server.sign_ins.give(id, "cy2@example.com")).status() == 200)
+      != is_accepted
   })
 }
 

@@ -27,6 +27,8 @@ pub type State {
   // so they go on being kept from judging the record.
   pub former_sign_ins: store.Table<(Text, Text), Moment, store.InMemory, FormerSignInIndexes> =
     store.Table(),
+  // Whether each of those was in use by then, under the same key. Earlier releases didn't say.
+  pub was_in_use: store.Table<(Text, Text), Bool> = store.Table(),
   // How many sign-ins each record has had removed since they were first numbered, by driver id.
   pub removals: store.Table<Text, Int> = store.Table(),
   pub policy: Policy = policy.usual(),
@@ -54,11 +56,31 @@ pub fn State.account_of(self, driver_id: Str) -> Text? {
 }
 
 // Does nothing if the account has no record.
-pub fn State.remove_sign_in(edit self, account_id: Str, now: Moment) {
+pub fn State.remove_sign_in(edit self, account_id: Str, now: Moment, is_in_use: Bool) {
   driver_id = @sign_ins.get(account_id) else return
   @former_sign_ins.put((account_id, driver_id), now)
+  @was_in_use.put((account_id, driver_id), is_in_use)
   @removals.put(driver_id, @sign_in_number(driver_id) + 1)
   @sign_ins.remove(account_id)
+}
+
+// Whether a record that has no sign-in ever had one that was in use. Only such a one can raise a
+// contest, which tells even of a removal that wasn't remembered. If a removal doesn't say, its
+// account does, since one that's in use is never deleted.
+pub fn State.has_had_sign_in_in_use(self, accounts: members.Members, driver_id: Str) -> Bool {
+  // The rule and the mutation both call this, so no proof of that rule would notice a slip here.
+  claim every key: (Text, Text) {
+    if key.1 == driver_id
+        and @former_sign_ins.row(key) is not none
+        and @was_in_use.row(key) == true {
+      result
+    }
+  }
+
+  former = @former_sign_ins.all_with_key(it => it.driver, driver_id).keys()
+  @contests.count_under(driver_id) > 0
+    or @set_aside.count_under(driver_id) > 0
+    or former.any(key => @was_in_use.get(key) else (accounts.get(key.0)?.invited == false))
 }
 
 // Tells a record's sign-in from its earlier ones, even if the same account is linked again, or the

@@ -42,6 +42,10 @@ fn put_contest(edit db: State, number: Int, contest: Contest) {
   db.contests.put(("d1", number), Private("d1", contest))
 }
 
+fn unlink(edit db: State, account_id: Str) {
+  db.remove_sign_in(account_id, Moment.epoch(), is_in_use: true)
+}
+
 fn tx_of(user_id: Str) -> saved_state.Tx {
   saved_state.fake_tx(user_id, Moment.epoch(), role_of(user_id).rank())
 }
@@ -90,12 +94,12 @@ test "two that already do can be told apart, and don't hold up anyone else" {
 }
 
 test "only staff give or remove a sign-in, and never their own" {
-  expect is_allowed("mo", db => db.remove_sign_in("dan", Moment.epoch()))
-  expect not is_allowed("dan", db => db.remove_sign_in("dan", Moment.epoch()))
+  expect is_allowed("mo", db => unlink(edit db, "dan"))
+  expect not is_allowed("dan", db => unlink(edit db, "dan"))
   expect not is_allowed("dan", db => db.sign_ins.put("eve", "d3"))
   expect not is_allowed("cy", db => db.sign_ins.put("cy", "d3"))
   expect not is_allowed("mo", db => db.sign_ins.put("mo", "d3"))
-  expect not is_allowed("max", db => db.remove_sign_in("max", Moment.epoch()))
+  expect not is_allowed("max", db => unlink(edit db, "max"))
 }
 
 // Hashing needs an open store, for its options.
@@ -135,6 +139,32 @@ test "only a manager links an account that exists" {
     == (who == "mo" or (is_invited and not existed))
 }
 
+test "only a manager gives a sign-in to a record that has had one in use" {
+  (who, was_in_use) = (each("cy", "mo"), each(true, false))
+  (tx, id) = tx_with_account(who, true)
+  var start = sample_state()
+  start.remove_sign_in("max", Moment.epoch(), is_in_use: was_in_use)
+  expect is_allowed_in(tx, start, db => db.sign_ins.put(id, "d2"))
+    == (who == "mo" or not was_in_use)
+}
+
+test "a sign-in that was in use is remembered as that" {
+  (tx, id) = tx_with_account("mo", false)
+  var start = sample_state()
+  start.sign_ins.put(id, "d3")
+  is_in_use = each(true, false)
+  expect is_allowed_in(tx, start, db => db.remove_sign_in(id, Moment.epoch(), is_in_use))
+    == is_in_use
+  expect not is_allowed("mo", before: without_max(), db => {
+    if each(true, false) {
+      db.was_in_use.put(("max", "d2"), false)
+    } else {
+      db.was_in_use.remove(("max", "d2"))
+    }
+  })
+}
+
+// The sign-in was removed by a release that didn't remember removals.
 test "only a manager gives a sign-in to a record that has contests" {
   who = each("cy", "mo")
   (tx, id) = tx_with_account(who, true)
@@ -154,7 +184,7 @@ test "only a manager removes a sign-in that's in use, or moves one to another re
   var start = sample_state()
   start.sign_ins.put(id, "d3")
   is_accepted = is_allowed_in(tx, start, db => {
-    db.remove_sign_in(id, Moment.epoch())
+    db.remove_sign_in(id, Moment.epoch(), is_in_use: not is_invited)
     if moves { db.sign_ins.put(id, "d4") }
   })
 
@@ -164,7 +194,7 @@ test "only a manager removes a sign-in that's in use, or moves one to another re
 // Another manager has removed Max's sign-in.
 fn without_max() -> State {
   var sample = sample_state()
-  sample.remove_sign_in("max", Moment.epoch())
+  unlink(edit sample, "max")
   sample
 }
 
@@ -252,7 +282,7 @@ test "a visit can be taken back until the tenth minute ends, and only while its 
 
 test "a sign-in that has been removed can't contest a mark" {
   var start = sample_state()
-  start.remove_sign_in("dan", Moment.epoch())
+  unlink(edit start, "dan")
   expect not is_allowed("dan", before: start, db => put_contest(edit db, 3, waiting()))
 }
 
@@ -311,7 +341,7 @@ test "a decision is final" {
 test "a sign-in keeps its number until it's removed, and a contest has that number" {
   expect not is_allowed("mo", db => db.removals.put("d1", 1))
   expect not is_allowed("mo", db => {
-    db.remove_sign_in("dan", Moment.epoch())
+    unlink(edit db, "dan")
     if each(false, true) { db.removals.put("d1", 2) } else { db.removals.remove("d1") }
   })
 
@@ -325,7 +355,7 @@ fn a_strangers(contest: Contest, manager_id: Str = "mo", at: Moment = Moment.epo
 
 // Removes Dan's sign-in, and leaves just these in place of the first visit's contest.
 fn set_aside_first(edit db: State, contests: List<Contest>) {
-  db.remove_sign_in("dan", Moment.epoch())
+  unlink(edit db, "dan")
   db.contests.remove(("d1", 1))
   db.set_aside.put(("d1", 1), Private("d1", contests))
 }
@@ -381,7 +411,7 @@ test "a canceled contest isn't set aside, and no other stays in place as a stran
   put_contest(edit start, 1, contest)
   is_moved = is_allowed("mo", before: start, db => set_aside_first(edit db, [a_strangers(contest)]))
   stays = is_allowed("mo", before: start, db => {
-    db.remove_sign_in("dan", Moment.epoch())
+    unlink(edit db, "dan")
     put_contest(edit db, 1, a_strangers(contest))
   })
 
@@ -406,7 +436,7 @@ test "a contest from before sign-ins were numbered is the sign-in's if none has 
   expect db.came_through_sign_in("d1", unnumbered) == (later_by < 0ms)
 
   // The clock may have been set back.
-  db.remove_sign_in("dan", Moment.epoch() - 1h)
+  db.remove_sign_in("dan", Moment.epoch() - 1h, is_in_use: true)
   expect not db.came_through_sign_in("d1", unnumbered)
 }
 

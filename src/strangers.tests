@@ -44,7 +44,7 @@ test "a driver gets back the contests that someone else used, and isn't shown th
     id = contested_by_stranger(manager, cy)
     remove_stranger(manager, id)
 
-    dan = new_sign_in(cy, id, "dan")
+    dan = new_sign_in(manager, id, "dan")
     contest(dan, 1)
     expect not dan.post_call(Server.records.mine()).contains("Forged")
     contest(dan, 2)
@@ -67,7 +67,7 @@ test "a manager says whose sign-in it was, and is told how many contests will go
     expect office.is_visible("Nothing is waiting.") and office.is_visible("None yet.")
     expect rule_on(manager, id, each(1, 2), :canceled) fails e and e.message.contains("set aside")
 
-    dan = new_sign_in(cy, id, "dan")
+    dan = new_sign_in(manager, id, "dan")
     for reader in [dan, cy] {
       reply = reader.post_call(Server.records.get(id))
       expect not ["Forged", "stranger@", "camera"].any(secret => reply.contains(secret))
@@ -88,12 +88,12 @@ test "a manager reads every stranger's contest on the record, under its address"
     id = contested_by_stranger(manager, cy)
     wait(24h)
     remove_stranger(max, id)
-    other = new_sign_in(cy, id, "other")
+    other = new_sign_in(manager, id, "other")
     contest(other, 1, "Forged again.")
     contest(other, 2, "Forged, and won.")
     rule_on(manager, id, 2, :canceled, earlier: 1)
     remove_stranger(manager, id)
-    contest(new_sign_in(cy, id, "dan"), 1, "It was covered.")
+    contest(new_sign_in(manager, id, "dan"), 1, "It was covered.")
 
     office = manager.open_tab("/drivers/{id}")
     expect office.texts(css(".remaining .thread :is(p, small)")) == [
@@ -133,7 +133,7 @@ test "the contests of a sign-in that was the driver's own stay as they are" with
     expect not office.has_text(css("dialog"), "set aside")
     office.click("Remove it")
     expect manager.send(Server.contest_queue.get()).waiting.map(case => case.mark.visit) == [2]
-    expect contest(new_sign_in(cy, id, "dan"), each(1, 2)) fails e
+    expect contest(new_sign_in(manager, id, "dan"), each(1, 2)) fails e
       and e.message.contains("only once")
   })
 }
@@ -147,7 +147,7 @@ test "an earlier sign-in's contest stays, and so does a stranger's that was canc
     contest(eve, 1, "It was covered.")
     rule_on(manager, id, 1, :upheld)
     manager.send(removal(manager, id))
-    stranger = new_sign_in(cy, id, "stranger")
+    stranger = new_sign_in(manager, id, "stranger")
     contest(stranger, 2, "Forged second.")
     rule_on(manager, id, 2, :canceled)
     contest(stranger, 3, "Forged third.")
@@ -157,7 +157,7 @@ test "an earlier sign-in's contest stays, and so does a stranger's that was canc
     kill()
     start([])
 
-    eve_again = new_sign_in(cy, id, "eve2")
+    eve_again = new_sign_in(manager, id, "eve2")
     cab = eve_again.open_tab("/record")
     expect cab.texts(css(".canceled h3, .canceled .status"))
       == ["Ignoring directions", "Contested, and canceled"]
@@ -179,7 +179,7 @@ test "a verdict on a stranger's contest doesn't fall on the driver's that replac
     office.click("Uphold it")
     office.set_network(:ok)
     remove_stranger(manager, id)
-    contest(new_sign_in(cy, id, "dan"), 2)
+    contest(new_sign_in(manager, id, "dan"), 2)
     expect not office.has_text(css("body"), "That contest has been set aside")
     wait(10s)
     expect office.has_text(css("body"), "That contest has been set aside")
@@ -208,7 +208,7 @@ test "only a manager sets contests aside, and not on a record that was their own
     manager.send(Server.people.set_role(id_of(manager, "max"), :manager))
     manager.send(removal(manager, id))
     rate(cy, id, "3")
-    stranger = new_sign_in(cy, id, "stranger")
+    stranger = new_sign_in(manager, id, "stranger")
     contest(stranger, 1)
     removing = removing_stranger(manager, id)
     for outsider in [cy, stranger, max] {

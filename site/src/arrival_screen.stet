@@ -21,6 +21,7 @@ import ./standing_views { StandingBanner, VisitStrip }
 view ArrivalScreen(id: Text) at "/scale/{id}" in Shell {
   live record = await Server.records.get(id)
   live sign_in = await Server.sign_ins.of_driver(id)
+  live refusal = await Server.sign_ins.refusal_to_give(id)
 
   <title>"{@record.details.name} on the scale"</title>
   <header>
@@ -40,7 +41,9 @@ view ArrivalScreen(id: Text) at "/scale/{id}" in Shell {
       <RemainingMarks record={@record}/>
       <VisitStrip record={@record}/>
       // This is the moment to ask for an address, while the driver is at the window.
-      if @sign_in?.sign_in.is_invited != false { <SignInPanel driver_id={id} shown={@sign_in}/> }
+      if @sign_in?.sign_in.is_invited != false {
+        <SignInPanel driver_id={id} shown={@sign_in} refusal={@refusal}/>
+      }
     </div>
   </div>
 }

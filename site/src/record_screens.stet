@@ -13,6 +13,7 @@ import ./standing_views { Plate, StandingBanner, VisitStrip }
 view DriverScreen(id: Text) at "/drivers/{id}" in Shell {
   live record = await Server.records.get(id)
   live sign_in = await Server.sign_ins.of_driver(id)
+  live refusal = await Server.sign_ins.refusal_to_give(id)
 
   <title>{@record.details.name}</title>
   <header>
@@ -20,7 +21,9 @@ view DriverScreen(id: Text) at "/drivers/{id}" in Shell {
     <EditDriverButton id={id} details={@record.details}/>
   </header>
   <StandingBanner summary={@record.summary}/>
-  <RecordBody record={@record}><SignInPanel driver_id={id} shown={@sign_in}/></RecordBody>
+  <RecordBody record={@record}>
+    <SignInPanel driver_id={id} shown={@sign_in} refusal={@refusal}/>
+  </RecordBody>
 }
 
 view OwnRecordScreen() at "/record" in Shell {

@@ -4,11 +4,14 @@ import widgets/dialog
 import widgets/toasts
 import ../../src/sign_ins { Holder, ShownSignIn }
 
-pub view SignInPanel(driver_id: Text, shown: ShownSignIn?) {
+// `refusal` is why the reader can't give one.
+pub view SignInPanel(driver_id: Text, shown: ShownSignIn?, refusal: Text?) {
   <section class="stack sign-in-panel" tabindex="-1">
     <h2>"Driver's sign-in"</h2>
     if shown is some(existing) {
       <ExistingSignIn shown={existing}/>
+    } else if refusal is some(reason) {
+      <p class="muted">{reason}</p>
     } else {
       <p class="muted">"They need one to see their record and to contest a mark."</p>
       <form class="row" on.submit={await Server.sign_ins.give(driver_id, form)}>
