@@ -90,6 +90,33 @@ test "a clerk's own newest rating is at the top, for as long as they can take it
   })
 }
 
+test "a clerk is offered Take back however many ratings have followed theirs" with test_tabs {
+  play(() => {
+    (cy, cleo) = (new_clerk("cy"), new_clerk("cleo"))
+    dan = add_driver(cy, "Dan")
+    rate(cy, dan, "3")
+    wait(1s)
+    rate(cy, add_driver(cy, "Eve"), ".")
+    for number in 1..=10 {
+      wait(24s)
+      rate(cleo, add_driver(cleo, "Driver {number}"), ".")
+    }
+
+    (tab, other) = (cy.open_tab("/scale"), cleo.open_tab("/scale", browser: "cleo's"))
+    expect tab.texts(css(".latest li:has(button) a")) == ["Eve", "Dan"]
+    expect tab.texts(css(".just-rated :is(a, button)")) == ["Eve", "Take back"]
+    expect other.texts(css(".latest a")) == List.filled_by(10, i => "Driver {10 - i}")
+
+    tab.click("Take back Dan's rating")
+    tab.click("Take it back")
+    expect cy.send(Server.records.get(dan)).summary.points == 0
+    expect tab.is_visible("Take back Eve's rating")
+    wait(7m)
+    expect tab.count(css(".latest button, .just-rated button")) == 0
+    expect cy.send(Server.ratings.latest()).size == 10
+  })
+}
+
 test "a rating can be taken back for ten minutes" with test_tabs {
   play(() => {
     cy = new_clerk("cy")
