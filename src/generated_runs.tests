@@ -157,6 +157,13 @@ test "repeats that are respelled, contested, canceled and worked off go as the m
   ])
 }
 
+test "ratings that many others have followed are offered and taken back as the model says" {
+  run_site([
+    :fault(:manager, :max, 0), :clean(:manager, :max, 1), :clean(:cy, :eve, 6), :six_minutes,
+    :clean(:cy, :eve, 6), :take_back(:manager, :max), :contest(:max, 1), :restart, :six_minutes,
+  ])
+}
+
 fn run_site(events: [Event]) {
   play(() => {
     (manager, cy) = (as_manager(), new_clerk("cy"))
@@ -315,15 +322,20 @@ fn Site.close(edit self, worker: Worker, driver: Driver) {
   }
 }
 
+// Whether this worker may take back the driver's latest visit.
+fn Person.may_take_back(self, worker: Worker, now: Moment) -> Bool {
+  visit = @visits.last() else return false
+  is_untouched =
+    visit.dispute is :uncontested and visit.set_aside == 0 and not visit.is_booked_in_since
+  visit.clerk == worker.shown_name() and is_untouched and now - visit.at < 10m
+}
+
 fn Site.take_back(edit self, worker: Worker, driver: Driver) {
   edit person = @drivers[Int(driver)]
   visit = person.visits.last() else return
   fault = visit.fault.map(it => Text(it.name))
   rating = Rating { driver_id: person.id, visit: person.visits.size, at: visit.at, fault }
-  is_theirs = visit.clerk == worker.shown_name()
-  is_untouched =
-    visit.dispute is :uncontested and visit.set_aside == 0 and not visit.is_booked_in_since
-  is_allowed = is_theirs and is_untouched and Clock.now() - visit.at < 10m
+  is_allowed = person.may_take_back(worker, Clock.now())
   if attempt(@workers[Int(worker)], Server.ratings.take_back(Seen.of(rating)), is_allowed) {
     _ = person.visits.pop()
     for edit arrival in person.arrivals {
@@ -419,6 +431,7 @@ fn Site.expect_as_modeled(self) {
   }
 
   @expect_queue()
+  @expect_latest()
   @expect_on_site()
   @expect_log()
 }
@@ -490,6 +503,34 @@ fn Site.expect_queue(self) {
     expect case.driver == driver.name and case.visit == number
     expect @drivers[Int(driver)].visits[number - 1].dispute
       == if case.was_contested { :decided(case.verdict) } else { :canceled_outright }
+  }
+}
+
+// Each worker gets the ten latest ratings, and any other that they may take back.
+fn Site.expect_latest(self) {
+  newest_first = @drivers
+    .flat_map(
+      person => List.filled_by(
+        person.visits.size,
+        i => (person.visits[i].at, copy person.id, i + 1),
+      )
+    )
+    .sorted()
+    .reversed()
+  for worker in Worker.all {
+    now = Clock.now()
+    listed = @workers[Int(worker)].send(Server.ratings.latest())
+    var expected = List<(Text, Int, Bool)>()
+    for place, (_, id, number) in newest_first {
+      is_offered = @drivers.any(
+        it => it.id == id and it.visits.size == number and it.may_take_back(worker, now)
+      )
+      if place < 10 or is_offered { expected.push((id, number, is_offered)) }
+    }
+
+    expect listed.map(
+      it => (copy it.rating.driver_id, it.rating.visit, it.time_to_take_back is not none)
+    ) == expected
   }
 }
 
