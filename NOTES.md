@@ -78,7 +78,7 @@
 - If a driver has been rated, has arrived or has left since the clerk's screen showed them, a rating or a closing is stopped once, so that one visit isn't counted twice. A rating that has been taken back again doesn't count.
 - The log has every arrival, and every rating without one since there have been arrivals. It's newest first, by when the driver was booked in or else rated. Its exceptions are the arrivals that are overdue or were closed unrated, and the ratings without one when a warning or supervision was due.
 - Staff also see in a driver's history that a visit wasn't booked in when a warning or supervision was due. The driver doesn't.
-- A rating is taken back from the ten latest on the Scale screen, and leaves no trace on the record. The newest that a clerk can take back is also at the top of their screen.
+- The Scale screen lists the site's ten latest ratings, and below them every other that the clerk may still take back. The newest that they can is also at the top of their screen. One that's taken back leaves no trace on the record.
 - A mark can be contested after it has been worked off, with no deadline. Canceling it frees the clean visits that went to it for later marks.
 - A manager who upholds a mark has to say why.
 - A manager may decide on a mark that they gave themselves, since a site may have only one. The contest shows who gave the mark.

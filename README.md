@@ -88,7 +88,7 @@ Who may read what (src/access.stet, which is the only way for a reply to look in
 - That an arrival is saved with the plate and supervisor that the clerk typed, the closed arrivals that a record lists, the time on site, and when that's overdue.
 - What's in the log, its order and its exceptions, and that visits from before there were arrivals aren't in it. That last test starts on a small store that an earlier release wrote (src/before_arrivals/).
 - That marks from before there were repeats keep their points after the upgrade, on another such store (src/before_repeats/). That saved drivers and faults whose names now count as the same still work, on a third (src/before_respacing/).
-- Which lines are on each page of the history and how they're worded, how a mark's contest is said to stand, and the order of the queue. Generated runs compare those, and the proved figures, with a plain model (src/generated_runs.tests). They compare the on-site list and the log too. They have three drivers, arrivals that are rated, closed or overdue, contests that wait or are set aside, marks that are canceled without one, repeats, changing faults and limits, and restarts. Others pass one record from sign-in to sign-in (src/strangers.tests).
+- Which lines are on each page of the history and how they're worded, how a mark's contest is said to stand, and the order of the queue. Generated runs compare those, and the proved figures, with a plain model (src/generated_runs.tests). They compare the on-site list, the log and the ratings that each clerk is offered to take back too. They have three drivers, arrivals that are rated, closed or overdue, contests that wait or are set aside, marks that are canceled without one, repeats, changing faults and limits, and restarts. Others pass one record from sign-in to sign-in (src/strangers.tests).
 - That no reply at all tells a driver anything of another's record or which staff dealt with them, or tells a clerk what was written in a contest or a cancellation, or tells either what someone else wrote in the driver's place. Nothing forces a reply to read drivers' names and plates through src/access.stet.
 - Whom the search at the scale offers, and in what order, on drawn lists of drivers (src/finder.tests).
 - The strip of latest visits, the lists of latest ratings and decisions, and what makes a list of faults valid.

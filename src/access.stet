@@ -210,7 +210,9 @@ pub fn OpenRecord.visit_count(self, db: State) -> Size { db.visits.count_under(@
 // `clerk_id` and `due` are none if the reader isn't told who rated it.
 pub data OpenVisit { at: Moment, clerk_id: Text?, mark: Mark?, due: Handling? }
 
-pub fn OpenVisit.take_back_deadline(self) -> Moment { @at + 10m }
+pub const take_back_time = 10m
+
+pub fn OpenVisit.take_back_deadline(self) -> Moment { @at + take_back_time }
 
 pub fn OpenRecord.visit(self, db: State, number: Int) -> OpenVisit? {
   claim if result is some(visit) { (visit.clerk_id is not none) == @shows_clerks }

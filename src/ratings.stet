@@ -28,10 +28,17 @@ fn Rating.new(key: VisitKey, visit: OpenVisit) -> Rating {
 
 const latest_count = 10
 
-// The newest comes first.
+// The site's latest, and any before those that the reader can still take back. The newest is first.
 export query latest(staff: Staff, db: State, now: Now) -> List<ListedRating> {
-  keys = db.visits.all_by(it => it.time).reversed().limit(latest_count).keys()
-  keys.map(key => listed(db, User.of_staff(staff), now, key))
+  fresh_count = db.visits.all_by(it => it.time).from(now - access.take_back_time).count()
+  keys = db.visits.all_by(it => it.time).reversed().limit(max(latest_count, fresh_count)).keys()
+  var lines = List<ListedRating>()
+  for place, key in keys {
+    line = listed(db, User.of_staff(staff), now, key)
+    if place < latest_count or line.time_to_take_back is not none { lines.push(line) }
+  }
+
+  lines
 }
 
 fn listed(db: State, user: User, now: Moment, key: VisitKey) -> ListedRating {
