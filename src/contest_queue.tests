@@ -1,4 +1,4 @@
-import test_tabs { css }
+import test_tabs { BrowserTab, css }
 import server/scenarios { wait }
 import ./account { as_manager }
 import ./contests { contest, rule_on }
@@ -79,5 +79,36 @@ test "the queue is only for managers, who get no buttons for their own contest" 
     manager.send(Server.people.set_role(id_of(manager, "dan"), :manager))
     office = dan.open_tab("/contests")
     expect office.count(css(".case")) == 1 and office.count(css(".case button")) == 0
+  })
+}
+
+// ## On a phone
+
+// The page doesn't scroll sideways, and nothing in the one match for `card` is past its sides.
+fn expect_fits(tab: BrowserTab, card: Str) {
+  expect not tab.overflows_horizontally(css("html"))
+  outer = tab.bounding_box(css(card))
+  for box in tab.bounding_boxes(css("{card} *")) {
+    expect outer.x <= box.x and box.x + box.width <= outer.x + outer.width
+  }
+}
+
+test "a contest fits on a phone, when its driver needs supervision either way" with test_tabs {
+  set_time_limit(2m)
+  play(() => {
+    cy = new_clerk("cy")
+    (dan, id) = new_driver(cy, "dan")
+    rate(cy, id, "344")
+    contest(dan, 2, "Nobody waved me on.")
+    office = as_manager().open_tab("/contests")
+    for width in [320, 360, 390] {
+      office.resize(width, 800)
+      expect office.texts(css(".case :is(.worth, .written, .outcome > :first-child, b, button)"))
+        == [
+          "4 points", "No note was left.", "Nobody waved me on.", "If upheld", "12 points",
+          "If canceled", "7 points", "Uphold the mark", "Cancel the mark",
+        ]
+      expect_fits(office, ".case")
+    }
   })
 }
