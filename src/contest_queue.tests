@@ -2,10 +2,13 @@ import test_tabs { BrowserTab, css }
 import server/scenarios { wait }
 import ./account { as_manager }
 import ./contests { contest, rule_on }
+import ./drivers { Details, add_driver }
 import ./main { play }
-import ./people { id_of, new_clerk }
+import ./people { id_of, invited, new_clerk }
+import ./repeats { mark }
 import ./scale { rate }
-import ./sign_ins { new_driver }
+import ./sign_ins { new_driver, new_sign_in }
+import ./site_rules { change_policy }
 
 with scenarios
 
@@ -111,4 +114,50 @@ test "a contest fits on a phone, when its driver needs supervision either way" w
       expect_fits(office, ".case")
     }
   })
+}
+
+// Upright and on their sides.
+const phone_widths = [320, 360, 390, 430, 568, 667, 780, 844, 932]
+
+test "a contest fits on any phone wherever it's shown, whatever its standing and its words"
+    with test_tabs {
+  set_time_limit(5m)
+  (points, is_longest) = each((1, false), (3, false), (20, false), (20, true))
+  play(() => {
+    (manager, cy) = (as_manager(), new_clerk("cy"))
+
+    // A manager who also drives has the most in their header.
+    (max, _) = invited("max", :manager)
+    manager.send(Server.sign_ins.give(add_driver(manager, "Max"), "max@example.com"))
+    (name, fault) = if is_longest {
+      ("W".repeat(100), "W".repeat(60))
+    } else {
+      ("Dan", "Littering")
+    }
+
+    change_policy(manager, rules => {
+      rules.faults[0].name = fault
+      rules.faults[0].points = points
+    })
+
+    id = cy.send(Server.drivers.add(Details { name, haulier: name, plate: "AB 123" }))
+    dan = new_sign_in(cy, id, "dan")
+    for _ in 0..3 { mark(cy, id, fault) }
+    for visit in [1, 2] { contest(dan, visit, name) }
+    rule_on(manager, id, 1, :canceled)
+
+    office = max.open_tab("/contests")
+    expect_fits_on_phones(office, [".case", ".decided"])
+    office.visit("/drivers/{id}")
+    expect_fits_on_phones(office, [".remaining .mark:has(.thread)", ".past .mark"])
+    office.click("Cancel the mark from visit 3")
+    expect_fits_on_phones(office, ["dialog"])
+  })
+}
+
+fn expect_fits_on_phones(tab: BrowserTab, cards: [Str]) {
+  for width in phone_widths {
+    tab.resize(width, 800)
+    for card in cards { expect_fits(tab, card) }
+  }
 }
