@@ -92,7 +92,7 @@ Who may read what (src/access.stet, which is the only way for a reply to look in
 - That no reply at all tells a driver anything of another's record or which staff dealt with them, or tells a clerk what was written in a contest or a cancellation, or tells either what someone else wrote in the driver's place. Nothing forces a reply to read drivers' names and plates through src/access.stet.
 - Whom the search at the scale offers, and in what order, on drawn lists of drivers (src/finder.tests).
 - The strip of latest visits, the lists of latest ratings and decisions, and what makes a list of faults valid.
-- Accounts and who may change a role, mail, and everything that the page shows. That "Take back" is in view after a rating is measured in Chromium.
+- Accounts and who may change a role, mail, and everything that the page shows. That "Take back" is in view after a rating, and that a contest fits on phones from 320 pixels wide, are measured in Chromium.
 
 ## What to know before relying on it
 - A clerk types the address that a driver's sign-in goes to, so a dishonest one could take the place of a driver who has never signed in. They could then use up that driver's contests, and read why a mark was canceled. The address is shown on the record, and a manager can remove it and set its contests aside. That has to be said as it's removed, and can't be changed afterward.

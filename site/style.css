@@ -6,6 +6,11 @@
 :root { --font-size: 16px }
 
 .shell > header { border-bottom: 3px solid #f2b01e }
+/* A manager's tabs leave a tablet, or a phone on its side, no room for icons or names. */
+@media (48rem < width < 78rem) {
+  .shell > header:has(nav > :nth-child(6)) :is(.brand span, nav svg, .me .wide-only) { display: none }
+  .shell > header:has(nav > :nth-child(6)) nav a { padding-inline: .5rem }
+}
 .me { display: flex; align-items: center; gap: .5rem; color: inherit; text-decoration: none }
 .badge.count { background: #f2b01e; color: #1c1917; font-weight: 700 }
 .stats { grid-template-columns: repeat(3, minmax(0, 1fr)) }
@@ -87,6 +92,7 @@
 
 /* Marks */
 .mark { display: grid; gap: .75rem }
+.mark, .decided, .driver, .fault-buttons button, dialog { overflow-wrap: anywhere }  /* A name may be one long word. */
 .mark > header { display: grid; grid-template-columns: 1fr auto; align-items: start; gap: 1rem }
 .mark hgroup p { font-size: .85rem }
 .remaining .mark { border-inline-start: 4px solid var(--stop) }
@@ -161,10 +167,12 @@
 .mark > button { justify-self: start }
 .thread { display: grid; gap: .5rem; padding-top: .75rem; border-top: 1px solid var(--border) }
 .thread > * { margin: 0 }
+.thread .status, .decided small { white-space: normal }
 .said { margin: 0; padding: .6rem .8rem; border: 0; border-radius: var(--radius); background: var(--secondary); color: inherit }
 .said small { color: var(--muted-foreground) }
 .case form { max-width: none }
-.outcomes { display: grid; grid-template-columns: 1fr 1fr; gap: .75rem }
+/* They stack where there isn't room for the widest badge in each. */
+.outcomes { display: grid; grid-template-columns: repeat(auto-fit, minmax(min(100%, 12rem), 1fr)); gap: .75rem }
 dialog .outcomes { grid-template-columns: repeat(auto-fit, minmax(11.5rem, 1fr)) }
 .outcome { display: grid; align-content: start; gap: .25rem; padding: .6rem .8rem; border: 1px solid var(--border); border-radius: var(--radius) }
 .outcome > * { margin: 0 }

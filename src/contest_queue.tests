@@ -88,10 +88,11 @@ test "the queue is only for managers, who get no buttons for their own contest" 
 // ## On a phone
 
 // The page doesn't scroll sideways, and nothing in the one match for `card` is past its sides.
+// An open dialog holds the page's empty strip for toasts, which is placed by the window.
 fn expect_fits(tab: BrowserTab, card: Str) {
-  expect not tab.overflows_horizontally(css("html"))
+  expect not tab.overflows_horizontally(css("html, dialog"))
   outer = tab.bounding_box(css(card))
-  for box in tab.bounding_boxes(css("{card} *")) {
+  for box in tab.bounding_boxes(css("{card} :not(.toasts)")) {
     expect outer.x <= box.x and box.x + box.width <= outer.x + outer.width
   }
 }
@@ -148,10 +149,18 @@ test "a contest fits on any phone wherever it's shown, whatever its standing and
 
     office = max.open_tab("/contests")
     expect_fits_on_phones(office, [".case", ".decided"])
+    office.click(css(".case button", text: "Cancel the mark"))
+    expect_fits_on_phones(office, ["dialog"])
+    office.click("Go back")
     office.visit("/drivers/{id}")
     expect_fits_on_phones(office, [".remaining .mark:has(.thread)", ".past .mark"])
     office.click("Cancel the mark from visit 3")
     expect_fits_on_phones(office, ["dialog"])
+    office.visit("/scale/{id}")
+    expect_fits_on_phones(office, [
+      ".remaining .mark:has(.thread)",
+      ".fault-buttons > :first-child",
+    ])
   })
 }
 

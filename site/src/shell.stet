@@ -14,7 +14,9 @@ pub view Shell(children: view()) in Layout {
 
   <div class="shell">
     <header class="dark">
-      <a class="brand" href="/"><Icon name={icons.mountain}/>"Quarry scale"</a>
+      <a class="brand" href="/" aria-label="Quarry scale">
+        <Icon name={icons.mountain}/><span>"Quarry scale"</span>
+      </a>
       <nav>
         if @me.role is not :driver {
           <Tab path="scale" icon={icons.scale}>"Scale"</Tab>
