@@ -6,7 +6,7 @@ A quarry's ratings of the truck drivers who visit it. Every five clean visits er
 - **Drivers** see their own record on their phone, with their arrivals and how many clean visits will erase each mark. They can contest each mark once.
 - **The site manager** sees what upholding or canceling a contested mark would do, and decides. From a driver's record, they can cancel a mark without a contest, or remove a sign-in that was someone else's, which sets its contests aside. Their log has every arrival and every rating without one, and narrows to the exceptions. They also set the faults, their points and the two limits, and invite the staff.
 
-[NOTES.md](NOTES.md) has the rules.
+[NOTES.md](NOTES.md) has the rules, and [REVIEWS.md](REVIEWS.md) what reviewers have found.
 
 ## Starting it
 
@@ -104,6 +104,7 @@ Who may read what (src/access.stet, which is the only way for a reply to look in
 - An open Scale screen or log asks the server again every 30 seconds, so a line can be flagged overdue that much late.
 - With 400 drivers, 200,000 visits and 110,000 entries in the log, its first page took under 1 ms and its last 45 ms, and the server used 120 MB. The on-site list took 17 ms with all 400 on site.
 - A standing is worked out afresh from the visits each time. With 400 drivers and about 98,000 visits, the list of every driver took 20 ms, and the server used 70 MB. The manager's queue does that for every waiting contest. It took 0.2 s with 270 waiting from a driver who had 5,000 visits, and over 4 s with 1,500 from two such drivers.
+- With 5,000 drivers, the search at the scale took about 30 ms a key. With 4,800 ratings in the last ten minutes, listing the latest took 4 ms.
 - Finding the repeats adds about 10 to 20% to that list and the queue. The record of a driver with 5,000 remaining marks, for 30 faults, took 18 ms.
 
 ## The code

@@ -1,5 +1,7 @@
 # Reviews
 
+Each review describes the commit that it names. Of their bugs, only the first review's third is still open. Of the questions for the owner, the first review's first and fifth are settled, and so is the second's fourth.
+
 ## 2027-01-09, of commit 9012c8b
 
 Four bugs, and none loses data or shows a record to the wrong person. I found nothing wrong in working off, canceling or arrivals.
