@@ -262,8 +262,6 @@ pub State is saved_state.Stored {
   // A new release tests this on the rows that it starts with, too.
   fn invariants(before: State, after: State, edit checks: saved_state.Checks) {
     no_gaps = after.visits.all_changes(before.visits, (key, _, _) => leaves_no_gap(after, key))
-    checks.guard_rule("a driver's visits are numbered with no gaps", no_gaps)
-
     no_strays = after.contests.all_changes(
       before.contests,
       (key, _, _) => leaves_no_stray(after, key),
@@ -273,10 +271,10 @@ pub State is saved_state.Stored {
         (key, _, _) => leaves_no_stray(after, key),
       )
       and after.visits.all_changes(before.visits, (key, _, _) => leaves_no_stray(after, key))
-    checks.guard_rule("every contest and cancellation has its visit", no_strays)
+    guard_order(edit checks, no_gaps, no_strays)
 
-    // The claims about a record rest on this. The prover needs it in two halves.
-    proved require if checks.have_passed() { no_gaps and no_strays }
+    // The claims about a record rest on this. The prover needs it in two halves, of which
+    // `guard_order` claims the first.
     proved require if saved_record.is_in_order(before)
         and no_gaps
         and no_strays
@@ -302,6 +300,14 @@ pub State is saved_state.Stored {
       saved_record.has_no_early_arrivals(after)
     }
   }
+}
+
+// As a function's own claim, this is proved once, and not again for each mutation.
+fn guard_order(edit checks: saved_state.Checks, no_gaps: Bool, no_strays: Bool) {
+  claim if checks.have_passed() { no_gaps and no_strays }
+
+  checks.guard_rule("a driver's visits are numbered with no gaps", no_gaps)
+  checks.guard_rule("every contest and cancellation has its visit", no_strays)
 }
 
 // Returns what's in a row, unless it's missing or is filed under someone other than its owner.
