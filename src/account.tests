@@ -1,6 +1,7 @@
 // Scenes get their users from `as_manager`, and from `invited` in people.tests.
-import test_tabs { BrowserTab, open_tab }
+import test_tabs { BrowserTab, css, open_tab }
 import server/scenarios { Checkpoint, TestClient, anonymous, as_user, becomes_true, last_as_reply }
+import ./drivers { add_driver }
 import ./main { play }
 import ./people { invited }
 
@@ -37,5 +38,22 @@ test "signing in takes the right password, which its owner can change" with scen
     tab.type("New password", "another-password")
     tab.click("Change password")
     expect tab.is_visible("Your password has been changed.")
+  })
+}
+
+test "a clerk whose session ends signs in again, and is back where they were"
+    with scenarios, test_tabs {
+  play(() => {
+    (manager, (cy, cy_id)) = (as_manager(), invited("cy", :clerk))
+    tab = cy.open_tab("/scale/{add_driver(cy, "Dan")}")
+    tab.type("Today's plate", "ZZ 9")
+    manager.send(Server.people.set_disabled(cy_id, true))
+    expect becomes_true(40s, () => tab.is_visible("Your session has ended."))
+    expect not tab.is_visible("Clean visit")
+
+    manager.send(Server.people.set_disabled(cy_id, false))
+    sign_in_by_form(tab, "cy", "a-password")
+    expect tab.texts(css("h1")) == ["Dan"] and tab.is_visible("Clean visit")
+    expect tab.value("Today's plate") == "ZZ 9"
   })
 }

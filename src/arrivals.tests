@@ -314,6 +314,19 @@ test "a driver who loads as usual is booked in with one press, under their usual
   })
 }
 
+test "today's plate has up to 16 characters, and is listed in capitals" with test_tabs {
+  play(() => {
+    cy = new_clerk("cy")
+    tab = cy.open_tab("/scale/{add_driver(cy, "Eve")}")
+    tab.type("Today's plate", "abcdefghijklmnopq")
+    tab.click("Book in")
+    expect tab.is_visible("Enter a plate of up to 16 characters.")
+    tab.type("Today's plate", "abcdefghijklmnop")
+    tab.click("Book in")
+    expect tab.texts(css(".on-site .plate")) == ["ABCDEFGHIJKLMNOP"]
+  })
+}
+
 test "a clerk has to name the supervisor, in up to 100 characters" with test_tabs {
   play(() => {
     cy = new_clerk("cy")

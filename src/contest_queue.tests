@@ -55,6 +55,23 @@ test "a manager sees what each verdict would do, and works through the queue" wi
   })
 }
 
+test "a manager is told that canceling a worked-off mark can only help with later ones"
+    with test_tabs {
+  play(() => {
+    cy = new_clerk("cy")
+    (dan, id) = new_driver(cy, "dan")
+    rate(cy, id, "24.......")
+    contest(dan, 1)
+    office = as_manager().open_tab("/contests")
+    expect office.texts(css(".case .fate"))
+      == ["This mark has been worked off, so canceling it can only help with later ones."]
+    expect office.texts(css(".outcome :is(b, .badge, small)")) == [
+      "If upheld", "4 points", "Warning", "Clear after 3 clean visits",
+      "If canceled", "0 points", "Load as usual",
+    ]
+  })
+}
+
 test "a manager whose decision arrives second is told what was decided" with test_tabs {
   play(() => {
     manager = as_manager()

@@ -72,6 +72,15 @@ test "a whole name finds its driver, however it's spaced around its punctuation"
   })
 }
 
+test "a name isn't found with a space left out of it" {
+  play(() => {
+    cy = new_clerk("cy")
+    _ = add_driver(cy, "Ann Marie", "AM 1")
+    tab = cy.open_tab("/scale")
+    expect offered(tab, "ann marie") == ["Ann Marie"] and offered(tab, "annmarie") == []
+  })
+}
+
 // ## Any drivers, and one thing typed
 
 // How a plate or a name compares with "Tor Ann", which is what the clerk types.

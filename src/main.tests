@@ -1,7 +1,7 @@
 // Scenes run the real main on a simulated network, disk and clock.
+import test_tabs { css }
 import server/scenarios
-
-// These are here so that `stet eval src/main.stet` has them.
+import ./people { new_clerk }
 
 // Starts the server and runs a scene.
 pub fn play(scene: fn()) { play_on([], scene) }
@@ -17,4 +17,15 @@ pub fn play_on(files: [(Str, [u8])], scene: fn()) {
   ]
 
   scenarios.run(main, settings: settings, files: files, scene)
+}
+
+test "an address that leads nowhere says so, and offers a way back" with scenarios, test_tabs {
+  play(() => {
+    tab = new_clerk("cy").open_tab("/nowhere")
+    expect tab.texts(css("h1")) == ["There's nothing at this address."]
+    tab.visit("/drivers/nobody")
+    expect tab.texts(css("h1")) == ["That record wasn't found."]
+    tab.click("Back to the start")
+    expect tab.address() == "/scale" and tab.is_visible("Who's on the scale?")
+  })
 }

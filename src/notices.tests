@@ -1,9 +1,10 @@
+import test_tabs { css }
 import server/scenarios { Checkpoint, checkpoint, last_as_reply, wait }
-import ./account { as_manager }
+import ./account { as_manager, signed_in }
 import ./contests { contest, rule_on }
 import ./drivers { add_driver }
 import ./main { play }
-import ./people { new_clerk }
+import ./people { id_of, invited, new_clerk }
 import ./scale { rate }
 import ./sign_ins { new_driver }
 
@@ -39,6 +40,41 @@ test "an address that hasn't accepted its invitation isn't told of a mark" {
     cy.send(Server.sign_ins.give(id, "dan@example.com"))
     expect mail_counts(since, ["dan"]) == [1]
     rate(cy, id, "3")
+    expect mail_counts(since, ["dan"]) == [1]
+  })
+}
+
+test "every manager is told of a contest, unless they're disabled" {
+  play(() => {
+    (manager, cy, _, (_, mo_id)) =
+      (as_manager(), new_clerk("cy"), invited("max", :manager), invited("mo", :manager))
+    manager.send(Server.people.set_disabled(mo_id, true))
+    (dan, id) = new_driver(cy, "dan")
+    rate(cy, id, "3")
+    since = checkpoint()
+    contest(dan, 1)
+    expect mail_counts(since, ["manager", "max", "mo", "cy"]) == [1, 1, 0, 0]
+  })
+}
+
+test "a driver is never mailed about a mark from while they were disabled" with test_tabs {
+  play(() => {
+    cy = new_clerk("cy")
+    (_, id) = new_driver(cy, "dan")
+    (office, since) = (as_manager().open_tab("/people"), checkpoint())
+    office.click("Change dan@example.com")
+    office.click("Disable")
+    (tab, status) = (cy.open_tab("/drivers/{id}"), css(".sign-in-panel small"))
+    expect tab.texts(status) == ["Disabled by a manager"]
+    rate(cy, id, "3")
+    expect mail_counts(since, ["dan"]) == [0]
+
+    office.click("Change dan@example.com")
+    office.click("Enable")
+    wait(1h)
+    expect tab.texts(status) == ["In use"] and mail_counts(since, ["dan"]) == [0]
+    expect signed_in("dan").open_tab("/record").texts(css(".banner .points")) == ["3 points"]
+    rate(cy, id, "2")
     expect mail_counts(since, ["dan"]) == [1]
   })
 }

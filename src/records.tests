@@ -56,6 +56,16 @@ test "a record follows new visits, and its strip keeps to the last twenty" with 
   })
 }
 
+test "the strip's caption says how many visits there have been" with test_tabs {
+  (history, caption) = each((".", "The only visit so far"), (".3.", "All 3 visits, oldest first"))
+  play(() => {
+    cy = new_clerk("cy")
+    eve = add_driver(cy, "Eve")
+    rate(cy, eve, history)
+    expect cy.open_tab("/drivers/{eve}").texts(css(".strip figcaption")) == [caption]
+  })
+}
+
 test "a warned driver is told when the warnings end, and when each mark was given" with test_tabs {
   play(() => {
     cy = new_clerk("cy")

@@ -183,6 +183,21 @@ test "a clerk adds a newcomer, marks a fault, and is told to warn them next time
   })
 }
 
+test "a mark's note has up to 500 characters, and loses its outer spaces" with test_tabs {
+  play(() => {
+    cy = new_clerk("cy")
+    eve = add_driver(cy, "Eve")
+    tab = cy.open_tab("/scale/{eve}")
+    tab.click("Mark: Overloaded")
+    tab.type("What happened?", "x".repeat(501))
+    tab.click("Mark the fault")
+    expect tab.is_visible("Keep it to 500 characters.")
+    tab.type("What happened?", "  Two tonnes over.  ")
+    tab.click("Mark the fault")
+    expect cy.send(Server.records.get(eve)).marks.map(it => it.note) == ["Two tonnes over."]
+  })
+}
+
 test "the clerk is told how long ago the last visit was rated" with test_tabs {
   play(() => {
     cy = new_clerk("cy")

@@ -41,6 +41,35 @@ test "a manager edits the rules, and a driver reads the new ones" with test_tabs
   })
 }
 
+test "the editor says what a name, a fault's points and a limit may be" with test_tabs {
+  (field, typed, message) = each(
+    ("Points for fault 1", "0", "Choose from 1 to 20 points."),
+    ("Points for fault 1", "21", "Choose from 1 to 20 points."),
+    ("Fault 1", "x".repeat(61), "Name the fault in up to 60 characters."),
+    ("Warning from", "0", "Choose from 1 to 200 points."),
+    ("Supervised loading from", "201", "Choose from 1 to 200 points."),
+  )
+
+  play(() => {
+    manager = as_manager()
+    office = manager.open_tab("/rules/edit")
+    office.type(field, typed)
+    office.click("Save")
+    expect office.texts(css(".field-error")) == [message]
+    expect manager.send(Server.site_rules.current()) == policy.usual()
+  })
+}
+
+test "a range of just one number of points is listed as that number" with test_tabs {
+  play(() => {
+    office = as_manager().open_tab("/rules/edit")
+    office.type("Warning from", "1")
+    office.type("Supervised loading from", "2")
+    office.click("Save")
+    expect office.texts(css(".bands .range")) == ["0 points", "1 point", "2 points or more"]
+  })
+}
+
 test "only a manager changes the rules, and not over another's change" {
   play(() => {
     (other, _) = invited("ann", each(:driver, :clerk))
