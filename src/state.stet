@@ -1,6 +1,6 @@
 // What the server saves. Rows are held in memory, and each change is synced to a log on disk before
 // the reply is sent.
-part rules
+part rules, rules/people, rules/sign_ins, rules/visits, rules/contests, rules/arrivals, rules/order
 
 import server/members
 import server/private_rows
