@@ -49,7 +49,7 @@ fn linking_rules(before: State, after: State, edit tx: saved_state.Tx) {
   proved require kept_unlinking
 }
 
-// Each removal is remembered in three tables, and nothing else is ever put in them.
+// removed_sign_ins.stet says what's remembered of each removal, and why.
 fn remembering_rules(before: State, after: State, edit tx: saved_state.Tx) {
   State { sign_ins, former_sign_ins, was_in_use, removals, .. } = after
 
