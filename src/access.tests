@@ -3,19 +3,18 @@ import extra/data_table { Query }
 import server/access_test { Customer }
 import server/scenarios { Reply, TestClient, anonymous }
 import server/two_worlds
-import ./account { as_manager }
 import ./arrivals { book, booking, closing }
 import ./cancellations { canceling }
 import ./contests { contest, contesting, deciding, rule_on }
-import ./drivers { add_driver }
 import ./history
 import ./main { play }
-import ./people { invited, new_clerk }
+import ./people
 import ./policy
 import ./scale { seen_driver, fault_worth, rate }
-import ./sign_ins { new_driver, new_sign_in }
+import ./sign_ins
 import ./site_rules
 import ./strangers { removing_stranger }
+import ./testing/cast { add_driver, as_manager, invited, new_clerk, new_driver, new_sign_in }
 
 // This finds each export by itself, and fails if a driver can see or change what's another's, or if
 // anyone can use what's above their role.

@@ -2,16 +2,15 @@ import tasks
 import test_tabs { css }
 import extra/data_table { Query }
 import server/scenarios { TestClient, kill, start, wait }
-import ./account { as_manager }
 import ./cancellations { canceling }
-import ./drivers { add_driver }
 import ./history
 import ./main { play }
-import ./people { id_of, new_clerk }
+import ./people
 import ./ratings { taking_back }
 import ./scale { fault_worth, rate, seen_driver }
-import ./sign_ins { new_driver, removal }
+import ./sign_ins { removal }
 import ./site_rules { change_policy }
+import ./testing/cast { add_driver, as_manager, id_of, new_clerk, new_driver }
 
 with scenarios
 

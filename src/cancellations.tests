@@ -1,17 +1,16 @@
 import tasks
 import test_tabs { css }
 import server/scenarios { TestClient, checkpoint, kill, last_as_reply, start, wait }
-import ./account { as_manager }
+import ./contest_queue
 import ./contests { contest, contesting, rule_on }
-import ./drivers { add_driver }
 import ./main { play }
-import ./people { id_of, invited, new_clerk }
+import ./people
 import ./policy
 import ./ratings { taking_back }
 import ./scale { seen_driver, rate }
-import ./sign_ins { new_driver, new_sign_in, removal }
+import ./sign_ins { removal }
 import ./strangers { remove_stranger }
-import ./contest_queue
+import ./testing/cast { add_driver, as_manager, id_of, invited, new_clerk, new_driver, new_sign_in }
 
 with scenarios
 

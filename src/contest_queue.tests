@@ -1,14 +1,14 @@
 import test_tabs { BrowserTab, css }
 import server/scenarios { wait }
-import ./account { as_manager }
 import ./contests { contest, rule_on }
-import ./drivers { Details, add_driver }
+import ./drivers { Details }
 import ./main { play }
-import ./people { id_of, invited, new_clerk }
+import ./people
 import ./repeats { mark }
 import ./scale { rate }
-import ./sign_ins { new_driver, new_sign_in }
+import ./sign_ins
 import ./site_rules { change_policy }
+import ./testing/cast { add_driver, as_manager, id_of, invited, new_clerk, new_driver, new_sign_in }
 
 with scenarios
 

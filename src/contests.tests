@@ -1,12 +1,11 @@
 import tasks
 import test_tabs { css }
 import server/scenarios { TestClient, wait }
-import ./account { as_manager }
 import ./main { play }
-import ./people { id_of, invited, new_clerk }
+import ./people
 import ./records
 import ./scale { rate }
-import ./sign_ins { new_driver }
+import ./testing/cast { as_manager, id_of, invited, new_clerk, new_driver }
 
 with scenarios
 

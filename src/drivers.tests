@@ -1,20 +1,16 @@
 import test_tabs { css }
 import server/scenarios { TestClient, wait }
-import ./account { as_manager }
+import ./account
 import ./contest_queue
 import ./contests { contest, rule_on }
 import ./main { play }
-import ./people { id_of, invited, new_clerk }
-import ./scale { rate }
+import ./people
 import ./records
-import ./sign_ins { new_driver }
+import ./scale { rate }
+import ./sign_ins
+import ./testing/cast { add_driver, as_manager, id_of, invited, new_clerk, new_driver }
 
 with scenarios
-
-// Returns the driver's id.
-pub fn add_driver(clerk: TestClient, name: Str, plate: Str = "AB 123") -> Text {
-  clerk.send(Server.drivers.add(Details { name, haulier: "Tor Haulage", plate }))
-}
 
 pub fn rename(clerk: TestClient, driver_id: Str, name: Name) {
   saved = clerk.send(Server.records.get(driver_id)).details

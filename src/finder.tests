@@ -2,10 +2,10 @@
 import test_tabs { BrowserTab, css }
 import server/scenarios { TestClient, wait }
 import ./arrivals { book, record_of }
-import ./drivers { Details, add_driver }
+import ./drivers { Details }
 import ./main { play }
-import ./people { new_clerk }
 import ./scale { rate }
+import ./testing/cast { add_driver, new_clerk }
 
 with scenarios, test_tabs
 

@@ -3,7 +3,6 @@
 import calls { Seen }
 import extra/data_table { Query }
 import server/scenarios { TestClient, kill, start, wait }
-import ./account { as_manager }
 import ./arrivals { SeenHandling, ShownArrival, ShownClosing }
 import ./cancellations
 import ./cancellations { canceling }
@@ -13,14 +12,14 @@ import ./drivers
 import ./history
 import ./main { play }
 import ./on_site
-import ./people { id_of, new_clerk }
+import ./people
 import ./policy
 import ./policy { Fault, Policy }
 import ./ratings { Rating }
 import ./records { Summary, modeled_cost, modeled_points }
 import ./rows { Name, Verdict }
 import ./scale { SeenDriver }
-import ./sign_ins { new_driver, removal }
+import ./sign_ins { removal }
 import ./site_log { Closed, Ending, Rated, Start, whole_log }
 import ./site_model {
   ModelArrival, ModelVisit, modeled_effect, modeled_fate, modeled_summary, without_names, faults_of,
@@ -28,6 +27,7 @@ import ./site_model {
 import ./site_rules { change_policy }
 import ./standing { Points }
 import ./strangers { remove_stranger }
+import ./testing/cast { as_manager, id_of, new_clerk, new_driver }
 
 with scenarios
 

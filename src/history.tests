@@ -1,13 +1,10 @@
 import test_tabs { css }
 import server/scenarios
-import ./account { as_manager }
 import ./arrivals { book }
 import ./cancellations { canceling }
-import ./drivers { add_driver }
 import ./main { play }
-import ./people { new_clerk }
 import ./scale { rate }
-import ./sign_ins { new_driver }
+import ./testing/cast { add_driver, as_manager, new_clerk, new_driver }
 
 test "the history says what each visit did, ten to a page" with scenarios, test_tabs {
   play(() => {

@@ -1,7 +1,7 @@
 // Scenes run the real main on a simulated network, disk and clock.
 import test_tabs { css }
 import server/scenarios
-import ./people { new_clerk }
+import ./testing/cast { new_clerk }
 
 // Starts the server and runs a scene.
 pub fn play(scene: fn()) { play_on([], scene) }

@@ -1,12 +1,11 @@
 import test_tabs { css }
 import server/scenarios { Checkpoint, checkpoint, last_as_reply, wait }
-import ./account { as_manager, signed_in }
 import ./contests { contest, rule_on }
-import ./drivers { add_driver }
 import ./main { play }
-import ./people { id_of, invited, new_clerk }
+import ./people
 import ./scale { rate }
-import ./sign_ins { new_driver }
+import ./sign_ins
+import ./testing/cast { add_driver, as_manager, invited, new_clerk, new_driver, signed_in }
 
 with scenarios
 

@@ -1,14 +1,12 @@
 import test_tabs { css }
 import server/scenarios { kill, move_clock, start, wait }
-import ./account { as_manager }
 import ./arrivals { book, closing, record_of }
 import ./cancellations { canceling }
-import ./drivers { add_driver }
 import ./main { play }
-import ./people { invited, new_clerk }
 import ./ratings { taking_back }
 import ./scale { rate, seen_driver }
 import ./site_rules { change_policy }
+import ./testing/cast { add_driver, as_manager, invited, new_clerk }
 
 with scenarios
 

@@ -1,26 +1,11 @@
 import test_tabs { css }
 import server/scenarios { TestClient, anonymous, checkpoint }
-import ./account { as_manager, mailed_code, signed_in }
+import ./account
+import ./drivers
 import ./main { play }
 import ./people
 import ./reset
-import ./roles { Role }
-import ./drivers
-
-// Returns someone whom the manager has invited, and their account's id.
-pub fn invited(name: Str, role: Role) -> (TestClient, Text) {
-  (manager, since) = (as_manager(), checkpoint())
-  manager.send(Server.people.invite(name, "{name}@example.com", role))
-  anonymous().send(Server.reset.set_password(mailed_code(name, since), "a-password"))
-  (signed_in(name), id_of(manager, name))
-}
-
-pub fn new_clerk(name: Str) -> TestClient { invited(name, :clerk).0 }
-
-pub fn id_of(manager: TestClient, name: Str) -> Text {
-  everyone = manager.send(Server.people.list())
-  copy (everyone.first_where(it => it.email == "{name}@example.com") else panic("not listed")).id
-}
+import ./testing/cast { as_manager, id_of, invited, mailed_code, new_clerk, signed_in }
 
 test "a manager invites a clerk, demotes them, and disables them" with scenarios, test_tabs {
   play(() => {

@@ -1,15 +1,12 @@
 import tasks
 import test_tabs { css }
 import server/scenarios { TestClient, wait }
-import ./account { as_manager }
 import ./arrivals { book }
 import ./contests { contest, contesting }
-import ./drivers { add_driver }
 import ./main { play }
-import ./people { new_clerk }
 import ./records
 import ./scale { rate }
-import ./sign_ins { new_driver }
+import ./testing/cast { add_driver, as_manager, new_clerk, new_driver }
 
 with scenarios
 

@@ -1,14 +1,12 @@
 import test_tabs { css }
 import server/scenarios { kill, start, wait }
-import ./account { as_manager }
 import ./contests { contest, rule_on }
-import ./drivers { add_driver }
+import ./drivers
 import ./main { play }
-import ./people { new_clerk }
 import ./policy { Fault }
 import ./ratings { taking_back }
 import ./scale { fault_worth, rate }
-import ./sign_ins { new_driver }
+import ./testing/cast { add_driver, as_manager, new_clerk, new_driver }
 
 with scenarios
 

@@ -2,21 +2,18 @@
 import test_tabs { css }
 import extra/data_table { Query }
 import server/scenarios { TestClient, kill, start, wait }
-import ./account { as_manager }
 import ./arrivals { book, record_of }
 import ./cancellations
 import ./cancellations { cancel_mark }
 import ./contests { contest, rule_on }
 import ./drivers
-import ./drivers { add_driver }
 import ./history
 import ./main { play, play_on }
-import ./people { new_clerk }
 import ./policy { Handling }
 import ./ratings { taking_back }
 import ./scale { rate, seen_driver }
-import ./sign_ins { new_driver }
 import ./site_rules { change_policy }
+import ./testing/cast { add_driver, as_manager, new_clerk, new_driver }
 
 with scenarios
 

@@ -1,13 +1,11 @@
 import tasks
 import test_tabs { css }
 import server/scenarios { TestClient, kill, start, wait }
-import ./account { as_manager }
-import ./drivers { add_driver }
 import ./main { play }
-import ./people { invited, new_clerk }
 import ./ratings { taking_back }
 import ./records
 import ./site_rules { change_policy }
+import ./testing/cast { add_driver, as_manager, invited, new_clerk }
 
 with scenarios
 

@@ -3,33 +3,22 @@ import test_tabs { css }
 import extra/data_table { Query }
 import server/scenarios { TestClient, anonymous, checkpoint, kill, start, wait }
 import ./contest_queue
-import ./account { as_manager, mailed_code, signed_in }
 import ./contests { contest, rule_on }
-import ./drivers { add_driver, rename }
+import ./drivers { rename }
 import ./history
 import ./main { play, play_on }
-import ./people { id_of, invited, new_clerk }
+import ./people
 import ./records
 import ./reset
 import ./roles { Role }
 import ./scale { rate }
 import ./strangers { remove_stranger }
+import ./testing/cast {
+  add_driver, as_manager, id_of, invited, mailed_code, new_clerk, new_driver, new_sign_in,
+  signed_in,
+}
 
 with scenarios
-
-// Returns a driver who has been listed and has signed in, and their record's id.
-pub fn new_driver(clerk: TestClient, name: Str) -> (TestClient, Text) {
-  id = add_driver(clerk, name)
-  (new_sign_in(clerk, id, name), id)
-}
-
-// Gives the record to a new address, and returns whoever has signed in with it.
-pub fn new_sign_in(clerk: TestClient, driver_id: Str, name: Str) -> TestClient {
-  since = checkpoint()
-  clerk.send(Server.sign_ins.give(driver_id, "{name}@example.com"))
-  anonymous().send(Server.reset.set_password(mailed_code(name, since), "a-password"))
-  signed_in(name)
-}
 
 pub fn removal(
   staff: TestClient,

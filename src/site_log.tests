@@ -1,18 +1,17 @@
 import tasks
 import test_tabs { css }
 import server/scenarios { TestClient, wait }
-import ./account { as_manager }
 import ./arrivals { book, booking, closing, record_of }
 import ./cancellations { canceling }
-import ./drivers { add_driver }
+import ./drivers
 import ./history
 import ./main { play, play_on }
 import ./on_site
-import ./people { invited, new_clerk }
 import ./ratings { taking_back }
 import ./records { Summary }
 import ./scale { rate, seen_driver }
 import ./site_rules { change_policy }
+import ./testing/cast { add_driver, as_manager, invited, new_clerk }
 
 with scenarios
 

@@ -1,8 +1,7 @@
 import test_tabs { css }
 import server/scenarios { TestClient }
-import ./account { as_manager }
 import ./main { play }
-import ./people { invited }
+import ./testing/cast { as_manager, invited }
 
 with scenarios
 

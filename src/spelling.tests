@@ -4,16 +4,15 @@ import test_tabs { css }
 import unicode
 import server/scenarios { TestClient }
 import ../share/spelling { key }
-import ./account { as_manager }
 import ./arrivals { book, record_of }
 import ./cancellations { cancel_mark }
 import ./drivers { Details, rename }
 import ./main { play, play_on }
-import ./people { new_clerk }
 import ./repeats { mark, standing_of }
 import ./rows { Name }
 import ./scale { rate }
 import ./site_rules { change_policy }
+import ./testing/cast { as_manager, new_clerk }
 
 // Each row is a different sign, with the ways of writing it that make no difference.
 table Sign    | is_word: Bool | ways: Str {

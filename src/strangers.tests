@@ -2,18 +2,17 @@
 import tasks
 import test_tabs { css }
 import server/scenarios { TestClient, kill, move_clock, start, wait }
-import ./account { as_manager }
 import ./contest_queue
 import ./contests { contest, contesting, rule_on }
-import ./drivers { add_driver }
 import ./main { play }
-import ./people { id_of, invited, new_clerk }
+import ./people
 import ./ratings { taking_back }
 import ./records
 import ./rows { Verdict }
 import ./scale { rate }
 import ./sign_ins
-import ./sign_ins { new_driver, new_sign_in, removal }
+import ./sign_ins { removal }
+import ./testing/cast { add_driver, as_manager, id_of, invited, new_clerk, new_driver, new_sign_in }
 
 with scenarios
 
