@@ -11,12 +11,9 @@ import ./scale { fault_worth, rate, seen_driver }
 import ./sign_ins { removal }
 import ./site_rules { change_policy }
 import ./testing/cast { add_driver, as_manager, id_of, new_clerk, new_driver }
+import ./testing/readings { points_of, record_of }
 
 with scenarios
-
-pub fn record_of(reader: TestClient, driver_id: Str) -> records.Record {
-  reader.send(Server.records.get(driver_id))
-}
 
 fn seen_handling(clerk: TestClient, driver_id: Str) -> Seen<SeenHandling> {
   Seen.of(SeenHandling { driver_id, handling: record_of(clerk, driver_id).summary.handling })
@@ -95,7 +92,7 @@ test "a warning has to be confirmed, and taking a rating back puts the driver ba
       is some(ShownArrival { points: 3, handling: :warning, supervisor: none, .. })
     wait(20m)
     rate(cy, eve, ".")
-    expect record_of(cy, eve).summary.points == 0
+    expect points_of(cy, eve) == 0
     cy.send(taking_back(cy))
     expect record_of(cy, eve) == booked
 

@@ -11,6 +11,7 @@ import ./scale { seen_driver, rate }
 import ./sign_ins { removal }
 import ./strangers { remove_stranger }
 import ./testing/cast { add_driver, as_manager, id_of, invited, new_clerk, new_driver, new_sign_in }
+import ./testing/readings { points_of, record_of }
 
 with scenarios
 
@@ -21,7 +22,7 @@ pub fn canceling(
   visit: Int,
   reason: ShortReason = "Wrong driver",
 ) -> calls.ExportCall<()> {
-  marks = manager.send(Server.records.get(driver_id)).marks
+  marks = record_of(manager, driver_id).marks
   mark = marks.first_where(it => it.visit == visit)
   chosen = ChosenMark {
     driver_id,
@@ -36,10 +37,6 @@ pub fn canceling(
 
 pub fn cancel_mark(manager: TestClient, driver_id: Str, visit: Int) {
   manager.send(canceling(manager, driver_id, visit))
-}
-
-fn points_of(staff: TestClient, driver_id: Str) -> Int {
-  staff.send(Server.records.get(driver_id)).summary.points
 }
 
 test "a manager sees the standing that would follow, and has to give a reason" with test_tabs {
@@ -112,7 +109,7 @@ test "canceling a mark that was worked off frees its clean visits, and the drive
     (manager, cy) = (as_manager(), new_clerk("cy"))
     (_, gus) = new_driver(cy, "gus")
     rate(cy, gus, "24.......")
-    expect cy.send(Server.records.get(gus)).marks[0].fate is :worked_off(_)
+    expect record_of(cy, gus).marks[0].fate is :worked_off(_)
     expect points_of(cy, gus) == 4
     expect manager.send(Server.cancellations.preview(gus, 1))?.points == 0
     wait(1m)
@@ -247,9 +244,9 @@ test "nothing is canceled if anything has happened to the mark since the manager
       :taken_back | :contested => {}
     }
 
-    before = manager.send(Server.records.get(id))
+    before = record_of(manager, id)
     expect manager.send(stale) fails e and (e.status else 500) < 500
-    expect manager.send(Server.records.get(id)) == before
+    expect record_of(manager, id) == before
   })
 }
 

@@ -9,6 +9,7 @@ import ./scale { rate }
 import ./sign_ins
 import ./site_rules { change_policy }
 import ./testing/cast { add_driver, as_manager, id_of, invited, new_clerk, new_driver, new_sign_in }
+import ./testing/readings { points_of, record_of }
 
 with scenarios
 
@@ -42,7 +43,7 @@ test "a manager sees what each verdict would do, and works through the queue" wi
 
     office.click("Cancel dan's mark from visit 2")
     office.click("Cancel it")
-    expect dan.send(Server.records.get(dan_id)).summary.visits_to_clear == 2
+    expect record_of(dan, dan_id).summary.visits_to_clear == 2
 
     office.click("Uphold eve's mark from visit 1")
     office.click("Uphold it")
@@ -85,7 +86,7 @@ test "a manager whose decision arrives second is told what was decided" with tes
     rule_on(as_manager(), id, 1, :upheld)
     wait(5s)
     expect office.has_text(css("body"), "This mark has already been upheld, and that's final.")
-    expect dan.send(Server.records.get(id)).summary.points == 3
+    expect points_of(dan, id) == 3
   })
 }
 

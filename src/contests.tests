@@ -6,6 +6,7 @@ import ./people
 import ./records
 import ./scale { rate }
 import ./testing/cast { as_manager, id_of, invited, new_clerk, new_driver }
+import ./testing/readings { record_of }
 
 with scenarios
 
@@ -85,7 +86,7 @@ test "only a mark can be contested, and only by its driver" with test_tabs {
     expect eve.send(contesting(dan, 1, "For Dan")) fails e and e.kind is :not_found
     expect cy.send(contesting(dan, 1, "For Dan")) fails e and e.kind is :forbidden
     expect cy.open_tab("/drivers/{id}").count(css(".mark button")) == 0
-    expect dan.send(Server.records.get(id)).marks[0].contest is none
+    expect record_of(dan, id).marks[0].contest is none
   })
 }
 
@@ -117,10 +118,10 @@ test "an upheld mark changes nothing, and can't be contested or decided again" w
     (manager, cy) = (as_manager(), new_clerk("cy"))
     (dan, id) = new_driver(cy, "dan")
     rate(cy, id, "3..")
-    before = dan.send(Server.records.get(id)).summary
+    before = record_of(dan, id).summary
     contest(dan, 1)
     rule_on(manager, id, 1, :upheld)
-    expect dan.send(Server.records.get(id)).summary == before
+    expect record_of(dan, id).summary == before
     expect dan.open_tab("/record").is_visible("Contested, and upheld")
     expect contest(dan, 1) fails e and e.message.contains("only once")
     expect rule_on(manager, id, 1, :canceled) fails e and e.message.contains("already been upheld")
@@ -139,7 +140,7 @@ test "of two managers who decide at once, one's verdict stands" {
 
     expect replies.count(reply => reply.status() < 300) == 1
     winner = replies.find_where(reply => reply.status() < 300) else never
-    expect dan.send(Server.records.get(id)).marks[0].contest?.verdict == Verdict.all[winner]
+    expect record_of(dan, id).marks[0].contest?.verdict == Verdict.all[winner]
   })
 }
 

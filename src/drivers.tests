@@ -5,15 +5,15 @@ import ./contest_queue
 import ./contests { contest, rule_on }
 import ./main { play }
 import ./people
-import ./records
 import ./scale { rate }
 import ./sign_ins
 import ./testing/cast { add_driver, as_manager, id_of, invited, new_clerk, new_driver }
+import ./testing/readings { record_of }
 
 with scenarios
 
 pub fn rename(clerk: TestClient, driver_id: Str, name: Name) {
-  saved = clerk.send(Server.records.get(driver_id)).details
+  saved = record_of(clerk, driver_id).details
   _ = clerk.send(Server.drivers.update(driver_id, Edit.of(saved, Details { ..saved, name })))
 }
 
@@ -43,7 +43,7 @@ test "nobody is listed twice, though two drivers may share a truck" {
     _ = add_driver(cy, "Dan Reyes")
     expect add_driver(cy, " dan REYES", "ZZ 9") fails e and e.message.contains("already listed")
     eve = add_driver(cy, "Eve Marsh")
-    saved = cy.send(Server.records.get(eve)).details
+    saved = record_of(cy, eve).details
     renaming = Server.drivers.update(eve, Edit.of(saved, Details { ..saved, name: "Dan Reyes" }))
     expect cy.send(renaming) fails e and e.message.contains("already listed")
     expect cy.send(Server.drivers.list()).size == 2
@@ -115,7 +115,7 @@ test "renaming the record of someone who also drives doesn't change who gave or 
     rename(cleo, cy_record, "Somebody else")
     rename(cleo, max_record, "Site manager")
     expect manager.send(Server.contest_queue.get()).waiting[0].clerk == "cy"
-    expect dan.send(Server.records.get(dan_id)).marks[0].contest?.words?.reply?.manager == "max"
+    expect record_of(dan, dan_id).marks[0].contest?.words?.reply?.manager == "max"
   })
 }
 

@@ -1,11 +1,12 @@
 // Finding a driver on the Scale screen.
 import test_tabs { BrowserTab, css }
 import server/scenarios { TestClient, wait }
-import ./arrivals { book, record_of }
+import ./arrivals { book }
 import ./drivers { Details }
 import ./main { play }
 import ./scale { rate }
 import ./testing/cast { add_driver, new_clerk }
+import ./testing/readings { record_of }
 
 with scenarios, test_tabs
 

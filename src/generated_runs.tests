@@ -20,7 +20,7 @@ import ./records { Summary, modeled_cost, modeled_points }
 import ./rows { Name, Verdict }
 import ./scale { SeenDriver }
 import ./sign_ins { removal }
-import ./site_log { Closed, Ending, Rated, Start, whole_log }
+import ./site_log { Closed, Ending, Rated, Start }
 import ./site_model {
   ModelArrival, ModelVisit, modeled_effect, modeled_fate, modeled_summary, without_names, faults_of,
 }
@@ -28,6 +28,7 @@ import ./site_rules { change_policy }
 import ./standing { Points }
 import ./strangers { remove_stranger }
 import ./testing/cast { as_manager, id_of, new_clerk, new_driver }
+import ./testing/readings { record_of, whole_log }
 
 with scenarios
 
@@ -296,7 +297,7 @@ fn Site.book(edit self, worker: Worker, driver: Driver, takes_care: Bool) {
   wait(1s)
   if not attempt(client, call, is_allowed) { return }
 
-  at = client.send(Server.records.get(person.id)).on_site?.at else panic("they were booked in")
+  at = record_of(client, person.id).on_site?.at else panic("they were booked in")
   expect earlier < at <= Clock.now()
   supervisor = if handling is :supervised { some(name) } else { none }
   booked = ShownArrival { at, plate, points, handling, clerk: worker.shown_name(), supervisor }
@@ -312,7 +313,7 @@ fn Site.close(edit self, worker: Worker, driver: Driver) {
   wait(1s)
   if not attempt(client, Server.arrivals.close(person.seen(), reason), is_allowed) { return }
 
-  at = client.send(Server.records.get(person.id)).closings.last()?.at else panic("it was closed")
+  at = record_of(client, person.id).closings.last()?.at else panic("it was closed")
   expect earlier < at <= Clock.now()
   for edit arrival in person.arrivals {
     if arrival.ending is :on_site {
@@ -424,7 +425,7 @@ fn Site.expect_as_modeled(self) {
   for i, person in @drivers {
     summary = modeled_summary(@policy, faults_of(person.visits))
     expect (listed[i].points, listed[i].handling) == (summary.points, summary.handling)
-    expect person.client.send(Server.records.get(person.id)).summary == summary
+    expect record_of(person.client, person.id).summary == summary
     expect_marks(person)
     expect_history(person, is_staff: i == Int(Driver.max))
     expect_arrivals(person, is_staff: i == Int(Driver.max))
@@ -437,7 +438,7 @@ fn Site.expect_as_modeled(self) {
 }
 
 fn expect_marks(person: Person) {
-  marks = person.client.send(Server.records.get(person.id)).marks
+  marks = record_of(person.client, person.id).marks
   expect marks.map(mark => mark.visit) == marked(person.visits)
   for mark in marks {
     visit = person.visits[mark.visit - 1]
@@ -535,7 +536,7 @@ fn Site.expect_latest(self) {
 }
 
 fn expect_arrivals(person: Person, is_staff: Bool = false) {
-  record = person.client.send(Server.records.get(person.id))
+  record = record_of(person.client, person.id)
   if is_staff {
     expect record.on_site == person.on_site() and record.closings == person.closings()
   } else {

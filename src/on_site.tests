@@ -1,12 +1,13 @@
 import test_tabs { css }
 import server/scenarios { kill, move_clock, start, wait }
-import ./arrivals { book, closing, record_of }
+import ./arrivals { book, closing }
 import ./cancellations { canceling }
 import ./main { play }
 import ./ratings { taking_back }
 import ./scale { rate, seen_driver }
 import ./site_rules { change_policy }
 import ./testing/cast { add_driver, as_manager, invited, new_clerk }
+import ./testing/readings { record_of }
 
 with scenarios
 

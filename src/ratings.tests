@@ -4,9 +4,9 @@ import server/scenarios { TestClient, wait }
 import ./arrivals { book }
 import ./contests { contest, contesting }
 import ./main { play }
-import ./records
 import ./scale { rate }
 import ./testing/cast { add_driver, as_manager, new_clerk, new_driver }
+import ./testing/readings { points_of, record_of }
 
 with scenarios
 
@@ -25,7 +25,7 @@ test "taking back a fifth clean visit brings back the mark that it erased" with 
     tab.click("Take back Dan's rating")
     tab.click("Take it back")
     expect tab.texts(css(".finder .badge")) == ["Warning"]
-    expect cy.send(Server.records.get(dan)).summary.visits_to_clear == 1
+    expect record_of(cy, dan).summary.visits_to_clear == 1
   })
 }
 
@@ -106,7 +106,7 @@ test "a clerk is offered Take back however many ratings have followed theirs" wi
 
     tab.click("Take back Dan's rating")
     tab.click("Take it back")
-    expect cy.send(Server.records.get(dan)).summary.points == 0
+    expect points_of(cy, dan) == 0
     expect tab.is_visible("Take back Eve's rating")
     wait(7m)
     expect tab.count(css(".latest button, .just-rated button")) == 0
@@ -175,6 +175,6 @@ test "if a driver contests a mark just as the clerk takes it back, only one of t
 
     expect replies.count(reply => reply.status() < 300) == 1
     expect replies.all(reply => reply.status() < 500)
-    expect dan.send(Server.records.get(id)).marks.all(mark => mark.contest is not none)
+    expect record_of(dan, id).marks.all(mark => mark.contest is not none)
   })
 }

@@ -7,6 +7,7 @@ import ./policy { Fault }
 import ./ratings { taking_back }
 import ./scale { fault_worth, rate }
 import ./testing/cast { add_driver, as_manager, new_clerk, new_driver }
+import ./testing/readings { record_of }
 
 with scenarios
 
@@ -165,11 +166,11 @@ test "any run of ratings, contests and restarts leaves the standing that the mod
         }
       }
 
-      expect_as_modeled(dan.send(Server.records.get(id)), visits)
+      expect_as_modeled(record_of(dan, id), visits)
       expect manager.send(Server.drivers.list())[0].points == modeled_points(visits)
     }
 
-    expect dan.send(Server.records.get(id)).visit_count == visits.size
+    expect record_of(dan, id).visit_count == visits.size
   })
 }
 

@@ -2,18 +2,18 @@
 import test_tabs { css }
 import extra/data_table { Query }
 import server/scenarios { TestClient, kill, start, wait }
-import ./arrivals { book, record_of }
+import ./arrivals { book }
 import ./cancellations
 import ./cancellations { cancel_mark }
 import ./contests { contest, rule_on }
 import ./drivers
 import ./history
 import ./main { play, play_on }
-import ./policy { Handling }
 import ./ratings { taking_back }
 import ./scale { rate, seen_driver }
 import ./site_rules { change_policy }
 import ./testing/cast { add_driver, as_manager, new_clerk, new_driver }
+import ./testing/readings { record_of, standing_of }
 
 with scenarios
 
@@ -21,11 +21,6 @@ pub fn mark(clerk: TestClient, driver_id: Str, name: Str) {
   faults = clerk.send(Server.site_rules.current()).faults
   fault = faults.first_where(it => it.name == name) else panic("not listed")
   clerk.send(Server.scale.mark_fault(seen_driver(clerk, driver_id), fault, ""))
-}
-
-pub fn standing_of(reader: TestClient, driver_id: Str) -> (Int, Handling) {
-  summary = record_of(reader, driver_id).summary
-  (summary.points, summary.handling)
 }
 
 // The points of every mark that the driver has had, oldest first.

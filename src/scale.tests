@@ -6,11 +6,12 @@ import ./ratings { taking_back }
 import ./records
 import ./site_rules { change_policy }
 import ./testing/cast { add_driver, as_manager, invited, new_clerk }
+import ./testing/readings { points_of, record_of }
 
 with scenarios
 
 pub fn seen_driver(clerk: TestClient, driver_id: Str) -> Seen<SeenDriver> {
-  record = clerk.send(Server.records.get(driver_id))
+  record = record_of(clerk, driver_id)
   Seen.of(SeenDriver {
     driver_id,
     visit_count: record.visit_count,
@@ -46,7 +47,7 @@ test "a record has the points, the handling and the way back" {
     (dan, eve) = (add_driver(cy, "Dan"), add_driver(cy, "Eve"))
     rate(cy, dan, "..3.1....24..")
     rate(cy, eve, "...")
-    record = cy.send(Server.records.get(dan))
+    record = record_of(cy, dan)
     expect record.summary == records.Summary {
       points: 7,
       handling: :supervised,
@@ -58,7 +59,7 @@ test "a record has the points, the handling and the way back" {
     expect record.marks[0].fate is :worked_off(_)
     expect record.marks[1].fate == :remaining(records.Progress { done: 2, needed: 3 })
     expect record.marks[3].fate == :remaining(records.Progress { done: 0, needed: 13 })
-    expect cy.send(Server.records.get(eve)).summary.points == 0
+    expect points_of(cy, eve) == 0
   })
 }
 
@@ -70,7 +71,7 @@ test "of three clerks who rate the same arrival at once, one succeeds" {
     replies = tasks.map_index(clerks.size, i => clerks[i].post_call(rating))
     expect replies.count(reply => reply.status() < 300) == 1
     expect replies.count(reply => reply.contains("Someone else has just rated")) == 2
-    expect clerks[0].send(Server.records.get(dan)).visit_count == 1
+    expect record_of(clerks[0], dan).visit_count == 1
   })
 }
 
@@ -125,7 +126,7 @@ test "a mark keeps its points when the list changes, and a fault from the old li
     rate(cy, dan, "3")
     change_policy(as_manager(), changed => changed.faults[0].points = 9)
     expect rate(cy, dan, "3") fails e and e.message.contains("just changed that fault")
-    expect cy.send(Server.records.get(dan)).summary.points == 3
+    expect points_of(cy, dan) == 3
   })
 }
 
@@ -149,7 +150,7 @@ test "a rating is saved once, even if it's sent again after the server is killed
     kill()
     start([])
     same_call.send(marking)
-    record = cy.send(Server.records.get(dan))
+    record = record_of(cy, dan)
     expect record.visit_count == 1 and record.summary.points == 3
   })
 }
@@ -192,7 +193,7 @@ test "a mark's note has up to 500 characters, and loses its outer spaces" with t
     expect tab.is_visible("Keep it to 500 characters.")
     tab.type("What happened?", "  Two tonnes over.  ")
     tab.click("Mark the fault")
-    expect cy.send(Server.records.get(eve)).marks.map(it => it.note) == ["Two tonnes over."]
+    expect record_of(cy, eve).marks.map(it => it.note) == ["Two tonnes over."]
   })
 }
 
@@ -252,9 +253,9 @@ test "a clerk is stopped once if another has rated the driver on their screen" w
     wait(5s)
     tab.click("Clean visit")
     expect tab.has_text(css("body"), "has changed since")
-    expect cy.send(Server.records.get(dan)).visit_count == 1
+    expect record_of(cy, dan).visit_count == 1
     tab.click("Clean visit")
-    expect cy.send(Server.records.get(dan)).visit_count == 2
+    expect record_of(cy, dan).visit_count == 2
   })
 }
 
@@ -272,9 +273,9 @@ test "a clerk is stopped if a visit was taken back and rated again while their s
     tab.set_network(:ok)
     wait(10s)
     tab.click("Clean visit")
-    expect cy.send(Server.records.get(dan)).visit_count == 1
+    expect record_of(cy, dan).visit_count == 1
     tab.click("Clean visit")
-    expect cy.send(Server.records.get(dan)).visit_count == 2
+    expect record_of(cy, dan).visit_count == 2
   })
 }
 
@@ -286,6 +287,6 @@ test "a visit is rated once, whatever the network does" with test_tabs {
     tab.set_network(each(:lost_request(1), :lost_reply(1), :repeat(5s)))
     tab.click("Clean visit")
     wait(45s)
-    expect cy.send(Server.records.get(dan)).visit_count == 1 and tab.address() == "/scale"
+    expect record_of(cy, dan).visit_count == 1 and tab.address() == "/scale"
   })
 }

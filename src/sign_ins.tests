@@ -17,6 +17,7 @@ import ./testing/cast {
   add_driver, as_manager, id_of, invited, mailed_code, new_clerk, new_driver, new_sign_in,
   signed_in,
 }
+import ./testing/readings { record_of }
 
 with scenarios
 
@@ -61,9 +62,9 @@ test "someone else's record is refused as if it didn't exist" {
     cy = new_clerk("cy")
     ((dan, _), (_, eve_id)) = (new_driver(cy, "dan"), new_driver(cy, "eve"))
     id = each(eve_id, "nobody")
-    expect dan.send(Server.records.get(id)) fails e and e.message == "That record wasn't found."
+    expect record_of(dan, id) fails e and e.message == "That record wasn't found."
     expect dan.send(Server.history.page(id, Query {})) fails e and e.kind is :not_found
-    expect anonymous().send(Server.records.get(id)) fails e and e.kind is :signed_out
+    expect record_of(anonymous(), id) fails e and e.kind is :signed_out
   })
 }
 
@@ -86,7 +87,7 @@ test "only a manager removes a sign-in that's in use, or links an account that e
     expect cy.send(Server.sign_ins.of_driver(id))?.may_remove == false
     expect cy.send(removal(cy, id)) fails e and e.kind is :forbidden
     manager.send(removal(manager, id))
-    expect dan.send(Server.records.get(id)) fails e and e.kind is :not_found
+    expect record_of(dan, id) fails e and e.kind is :not_found
 
     for record in [id, add_driver(cy, "eve")] {
       expect cy.send(Server.sign_ins.give(record, "dan@example.com")) fails e
@@ -94,7 +95,7 @@ test "only a manager removes a sign-in that's in use, or links an account that e
     }
 
     manager.send(Server.sign_ins.give(id, "dan@example.com"))
-    expect dan.send(Server.records.get(id)).details.name == "dan"
+    expect record_of(dan, id).details.name == "dan"
   })
 }
 

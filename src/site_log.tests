@@ -1,7 +1,7 @@
 import tasks
 import test_tabs { css }
 import server/scenarios { TestClient, wait }
-import ./arrivals { book, booking, closing, record_of }
+import ./arrivals { book, booking, closing }
 import ./cancellations { canceling }
 import ./drivers
 import ./history
@@ -12,23 +12,9 @@ import ./records { Summary }
 import ./scale { rate, seen_driver }
 import ./site_rules { change_policy }
 import ./testing/cast { add_driver, as_manager, invited, new_clerk }
+import ./testing/readings { record_of, whole_log }
 
 with scenarios
-
-// Reads the whole log, a few entries at a time.
-pub fn whole_log(manager: TestClient, scope: Scope, page_size: Int = 4) -> List<Entry> {
-  var entries = List<Entry>(), page = 1
-  loop {
-    found = manager.send(Server.site_log.page(scope, Query { page, page_size }))
-    entries.append(found.rows)
-    if page * page_size >= found.total {
-      expect entries.size == found.total and Set.of(entries.map(it => it.id)).size == found.total
-      return entries
-    }
-
-    page += 1
-  }
-}
 
 test "ratings without an arrival are exceptions if more was due, whatever is canceled later" {
   play(() => {

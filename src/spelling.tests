@@ -4,15 +4,16 @@ import test_tabs { css }
 import unicode
 import server/scenarios { TestClient }
 import ../share/spelling { key }
-import ./arrivals { book, record_of }
+import ./arrivals { book }
 import ./cancellations { cancel_mark }
 import ./drivers { Details, rename }
 import ./main { play, play_on }
-import ./repeats { mark, standing_of }
+import ./repeats { mark }
 import ./rows { Name }
 import ./scale { rate }
 import ./site_rules { change_policy }
 import ./testing/cast { as_manager, new_clerk }
+import ./testing/readings { points_of, record_of }
 
 // Each row is a different sign, with the ways of writing it that make no difference.
 table Sign    | is_word: Bool | ways: Str {
@@ -131,9 +132,9 @@ test "a fault that's only respaced or recapitalized is still repeated" with scen
     change_policy(manager, rules => rules.faults[3].name = second)
     expect cy.open_tab("/scale/{dan}").texts(css(".fault-buttons .badge"))[3] == "+3 repeat"
     mark(cy, dan, second)
-    expect standing_of(cy, dan).0 == 5
+    expect points_of(cy, dan) == 5
     cancel_mark(manager, dan, 1)
-    expect standing_of(cy, dan).0 == 2
+    expect points_of(cy, dan) == 2
     expect change_policy(manager, rules => rules.faults[0].name = first) fails e
       and e.message.contains("listed twice")
   })
@@ -149,7 +150,7 @@ test "other punctuation, or a space in a word, makes another fault" with scenari
       mark(manager, dan, name)
     }
 
-    expect standing_of(manager, dan).0 == 4
+    expect points_of(manager, dan) == 4
   })
 }
 
@@ -170,13 +171,13 @@ test "saved names that are now the same still work, until an edit tells them apa
     (manager, cy) = (as_manager(), new_clerk("cy"))
     [dan, twin, eve] =
       cy.send(Server.drivers.list()).map(it => it.id) else panic("three are listed")
-    expect standing_of(cy, eve).0 == 5
+    expect points_of(cy, eve) == 5
     for id in [dan, twin] {
       book(cy, id)
       mark(cy, id, "Overloaded (>44t)")
       mark(cy, id, "Overloaded(>44t)")
       rate(cy, id, ".")
-      expect standing_of(cy, id).0 == 5
+      expect points_of(cy, id) == 5
       replated = Details { ..record_of(cy, id).details, plate: "ZZ 9" }
       expect edit_details(cy, id, replated) fails e and e.message.contains("already listed")
     }

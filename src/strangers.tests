@@ -13,6 +13,7 @@ import ./scale { rate }
 import ./sign_ins
 import ./sign_ins { removal }
 import ./testing/cast { add_driver, as_manager, id_of, invited, new_clerk, new_driver, new_sign_in }
+import ./testing/readings { record_of }
 
 with scenarios
 
@@ -70,7 +71,7 @@ test "a manager says whose sign-in it was, and is told how many contests will go
     for reader in [dan, cy] {
       reply = reader.post_call(Server.records.get(id))
       expect not ["Forged", "stranger@", "camera"].any(secret => reply.contains(secret))
-      expect reader.send(Server.records.get(id)).marks.all(mark => mark.contest is none)
+      expect record_of(reader, id).marks.all(mark => mark.contest is none)
     }
 
     contest(dan, 1)
@@ -315,7 +316,7 @@ fn pass_record_through(spells: [Spell]) {
       }
 
       raised_count += standing.count((_, raised) => raised.spell == place)
-      before = manager.send(Server.records.get(id)).summary
+      before = record_of(manager, id).summary
       if spell.is_drivers {
         manager.send(removal(manager, id))
       } else {
@@ -323,17 +324,17 @@ fn pass_record_through(spells: [Spell]) {
         standing.retain((_, raised) => raised.spell != place or raised.verdict is some(:canceled))
       }
 
-      expect manager.send(Server.records.get(id)).summary == before
+      expect record_of(manager, id).summary == before
       expect manager.send(Server.contest_queue.waiting_count())
         == standing.count((_, raised) => raised.verdict is none)
     }
 
     // Nothing that was written is lost.
-    on_record = manager.send(Server.records.get(id)).marks
+    on_record = record_of(manager, id).marks
     expect on_record.sum(mark => mark.set_aside.size) + standing.size == raised_count
 
     dan = new_sign_in(manager, id, "dan")
-    for mark in dan.send(Server.records.get(id)).marks {
+    for mark in record_of(dan, id).marks {
       raised = standing.get(mark.visit)
       is_his = raised is some(it) and spells[it.spell].is_drivers
       expect mark.contest?.verdict == raised?.verdict and mark.set_aside.is_empty()
