@@ -3,17 +3,17 @@ import extra/data_table { Query }
 import server/access_test { Customer }
 import server/scenarios { Reply, TestClient, anonymous }
 import server/two_worlds
-import ./arrivals { book, booking, closing }
-import ./cancellations { canceling }
-import ./contests { contest, contesting, deciding, rule_on }
 import ./history
 import ./main { play }
 import ./people
 import ./policy
-import ./scale { seen_driver, fault_worth, rate }
+import ./scale
 import ./sign_ins
 import ./site_rules
-import ./strangers { removing_stranger }
+import ./testing/actions {
+  book, booking, canceling, closing, contest, contesting, deciding, fault_worth, rate,
+  removing_stranger, rule_on, seen_driver,
+}
 import ./testing/cast { add_driver, as_manager, invited, new_clerk, new_driver, new_sign_in }
 
 // This finds each export by itself, and fails if a driver can see or change what's another's, or if

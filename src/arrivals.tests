@@ -2,44 +2,19 @@ import tasks
 import test_tabs { css }
 import extra/data_table { Query }
 import server/scenarios { TestClient, kill, start, wait }
-import ./cancellations { canceling }
 import ./history
 import ./main { play }
 import ./people
-import ./ratings { taking_back }
-import ./scale { fault_worth, rate, seen_driver }
-import ./sign_ins { removal }
-import ./site_rules { change_policy }
+import ./ratings
+import ./scale
+import ./testing/actions {
+  book, booking, canceling, change_policy, closing, fault_worth, rate, removal, seen_driver,
+  seen_handling, taking_back,
+}
 import ./testing/cast { add_driver, as_manager, id_of, new_clerk, new_driver }
 import ./testing/readings { points_of, record_of }
 
 with scenarios
-
-fn seen_handling(clerk: TestClient, driver_id: Str) -> Seen<SeenHandling> {
-  Seen.of(SeenHandling { driver_id, handling: record_of(clerk, driver_id).summary.handling })
-}
-
-// The call that books a driver in, whatever their handling is.
-pub fn booking(
-  clerk: TestClient,
-  driver_id: Str,
-  plate: Plate = "AB 123",
-  supervisor: Name = "Pat Okoro",
-) -> calls.ExportCall<()> {
-  Server.arrivals.book_in(seen_handling(clerk, driver_id), plate, true, supervisor)
-}
-
-pub fn book(clerk: TestClient, driver_id: Str, plate: Plate = "AB 123") {
-  clerk.send(booking(clerk, driver_id, plate: plate))
-}
-
-pub fn closing(
-  clerk: TestClient,
-  driver_id: Str,
-  reason: ShortReason = "No order",
-) -> calls.ExportCall<()> {
-  Server.arrivals.close(seen_driver(clerk, driver_id), reason)
-}
 
 test "a supervised driver is booked in with a supervisor, and is on site until they're rated" {
   play(() => {

@@ -2,42 +2,19 @@ import tasks
 import test_tabs { css }
 import server/scenarios { TestClient, checkpoint, kill, last_as_reply, start, wait }
 import ./contest_queue
-import ./contests { contest, contesting, rule_on }
 import ./main { play }
 import ./people
 import ./policy
-import ./ratings { taking_back }
-import ./scale { seen_driver, rate }
-import ./sign_ins { removal }
-import ./strangers { remove_stranger }
+import ./ratings
+import ./scale
+import ./testing/actions {
+  cancel_mark, canceling, contest, contesting, rate, removal, remove_stranger, rule_on, seen_driver,
+  taking_back,
+}
 import ./testing/cast { add_driver, as_manager, id_of, invited, new_clerk, new_driver, new_sign_in }
 import ./testing/readings { points_of, record_of }
 
 with scenarios
-
-// The call that cancels the mark on this visit. If there's none, it makes one up.
-pub fn canceling(
-  manager: TestClient,
-  driver_id: Str,
-  visit: Int,
-  reason: ShortReason = "Wrong driver",
-) -> calls.ExportCall<()> {
-  marks = record_of(manager, driver_id).marks
-  mark = marks.first_where(it => it.visit == visit)
-  chosen = ChosenMark {
-    driver_id,
-    visit,
-    at: mark?.at else Moment.epoch(),
-    fault: mark?.fault else "",
-    set_aside: mark?.set_aside.size else 0,
-  }
-
-  Server.cancellations.cancel(Seen.of(chosen), reason)
-}
-
-pub fn cancel_mark(manager: TestClient, driver_id: Str, visit: Int) {
-  manager.send(canceling(manager, driver_id, visit))
-}
 
 test "a manager sees the standing that would follow, and has to give a reason" with test_tabs {
   play(() => {

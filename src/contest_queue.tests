@@ -1,13 +1,10 @@
 import test_tabs { BrowserTab, css }
 import server/scenarios { wait }
-import ./contests { contest, rule_on }
 import ./drivers { Details }
 import ./main { play }
 import ./people
-import ./repeats { mark }
-import ./scale { rate }
 import ./sign_ins
-import ./site_rules { change_policy }
+import ./testing/actions { change_policy, contest, mark, rate, rule_on }
 import ./testing/cast { add_driver, as_manager, id_of, invited, new_clerk, new_driver, new_sign_in }
 import ./testing/readings { points_of, record_of }
 

@@ -3,45 +3,11 @@ import test_tabs { css }
 import server/scenarios { TestClient, wait }
 import ./main { play }
 import ./people
-import ./records
-import ./scale { rate }
+import ./testing/actions { contest, contesting, deciding, rate, rule_on }
 import ./testing/cast { as_manager, id_of, invited, new_clerk, new_driver }
 import ./testing/readings { record_of }
 
 with scenarios
-
-// The call that contests the mark on this visit. If there's none, it makes one up.
-pub fn contesting(driver: TestClient, visit: Int, reason: Reason) -> calls.ExportCall<()> {
-  marks = driver.send(Server.records.mine())?.marks else []
-  mark = marks.first_where(it => it.visit == visit)
-  seen = SeenMark { visit, at: mark?.at else Moment.epoch(), fault: mark?.fault else "" }
-  Server.contests.raise(Seen.of(seen), reason)
-}
-
-pub fn contest(driver: TestClient, visit: Int, reason: Reason = "It wasn't me.") {
-  driver.send(contesting(driver, visit, reason))
-}
-
-// `earlier` is how many of the mark's contests have been set aside.
-pub fn deciding(
-  driver_id: Str,
-  visit: Int,
-  verdict: Verdict,
-  reply: Note,
-  earlier: Int = 0,
-) -> calls.ExportCall<()> {
-  Server.contests.decide(Seen.of(SeenContest { driver_id, visit, earlier }), verdict, reply)
-}
-
-pub fn rule_on(
-  manager: TestClient,
-  driver_id: Str,
-  visit: Int,
-  verdict: Verdict,
-  earlier: Int = 0,
-) {
-  manager.send(deciding(driver_id, visit, verdict, "I checked the camera.", earlier: earlier))
-}
 
 test "a driver contests a mark, which still counts, and a clerk can't read why" with test_tabs {
   play(() => {

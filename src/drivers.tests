@@ -2,20 +2,14 @@ import test_tabs { css }
 import server/scenarios { TestClient, wait }
 import ./account
 import ./contest_queue
-import ./contests { contest, rule_on }
 import ./main { play }
 import ./people
-import ./scale { rate }
 import ./sign_ins
+import ./testing/actions { contest, rate, rename, rule_on }
 import ./testing/cast { add_driver, as_manager, id_of, invited, new_clerk, new_driver }
 import ./testing/readings { record_of }
 
 with scenarios
-
-pub fn rename(clerk: TestClient, driver_id: Str, name: Name) {
-  saved = record_of(clerk, driver_id).details
-  _ = clerk.send(Server.drivers.update(driver_id, Edit.of(saved, Details { ..saved, name })))
-}
 
 test "a clerk adds a driver, whose details are tidied, and corrects them" with test_tabs {
   play(() => {
@@ -43,9 +37,7 @@ test "nobody is listed twice, though two drivers may share a truck" {
     _ = add_driver(cy, "Dan Reyes")
     expect add_driver(cy, " dan REYES", "ZZ 9") fails e and e.message.contains("already listed")
     eve = add_driver(cy, "Eve Marsh")
-    saved = record_of(cy, eve).details
-    renaming = Server.drivers.update(eve, Edit.of(saved, Details { ..saved, name: "Dan Reyes" }))
-    expect cy.send(renaming) fails e and e.message.contains("already listed")
+    expect rename(cy, eve, "Dan Reyes") fails e and e.message.contains("already listed")
     expect cy.send(Server.drivers.list()).size == 2
   })
 }

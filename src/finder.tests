@@ -1,10 +1,9 @@
 // Finding a driver on the Scale screen.
 import test_tabs { BrowserTab, css }
 import server/scenarios { TestClient, wait }
-import ./arrivals { book }
 import ./drivers { Details }
 import ./main { play }
-import ./scale { rate }
+import ./testing/actions { book, rate }
 import ./testing/cast { add_driver, new_clerk }
 import ./testing/readings { record_of }
 

@@ -5,9 +5,7 @@ import extra/data_table { Query }
 import server/scenarios { TestClient, kill, start, wait }
 import ./arrivals { SeenHandling, ShownArrival, ShownClosing }
 import ./cancellations
-import ./cancellations { canceling }
 import ./contest_queue
-import ./contests { contesting, deciding }
 import ./drivers
 import ./history
 import ./main { play }
@@ -19,14 +17,15 @@ import ./ratings { Rating }
 import ./records { Summary, modeled_cost, modeled_points }
 import ./rows { Name, Verdict }
 import ./scale { SeenDriver }
-import ./sign_ins { removal }
+import ./sign_ins
 import ./site_log { Closed, Ending, Rated, Start }
 import ./site_model {
   ModelArrival, ModelVisit, modeled_effect, modeled_fate, modeled_summary, without_names, faults_of,
 }
-import ./site_rules { change_policy }
 import ./standing { Points }
-import ./strangers { remove_stranger }
+import ./testing/actions {
+  book, canceling, change_policy, contest, contesting, deciding, removal, remove_stranger,
+}
 import ./testing/cast { as_manager, id_of, new_clerk, new_driver }
 import ./testing/readings { record_of, whole_log }
 

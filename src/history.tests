@@ -1,9 +1,7 @@
 import test_tabs { css }
 import server/scenarios
-import ./arrivals { book }
-import ./cancellations { canceling }
 import ./main { play }
-import ./scale { rate }
+import ./testing/actions { book, canceling, rate }
 import ./testing/cast { add_driver, as_manager, new_clerk, new_driver }
 
 test "the history says what each visit did, ten to a page" with scenarios, test_tabs {

@@ -1,10 +1,9 @@
 import test_tabs { css }
 import server/scenarios { Checkpoint, checkpoint, last_as_reply, wait }
-import ./contests { contest, rule_on }
 import ./main { play }
 import ./people
-import ./scale { rate }
 import ./sign_ins
+import ./testing/actions { contest, rate, rule_on }
 import ./testing/cast { add_driver, as_manager, invited, new_clerk, new_driver, signed_in }
 
 with scenarios

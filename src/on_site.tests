@@ -1,11 +1,9 @@
 import test_tabs { css }
 import server/scenarios { kill, move_clock, start, wait }
-import ./arrivals { book, closing }
-import ./cancellations { canceling }
 import ./main { play }
-import ./ratings { taking_back }
-import ./scale { rate, seen_driver }
-import ./site_rules { change_policy }
+import ./ratings
+import ./scale
+import ./testing/actions { book, canceling, change_policy, closing, rate, seen_driver, taking_back }
 import ./testing/cast { add_driver, as_manager, invited, new_clerk }
 import ./testing/readings { record_of }
 

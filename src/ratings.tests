@@ -1,19 +1,12 @@
 import tasks
 import test_tabs { css }
 import server/scenarios { TestClient, wait }
-import ./arrivals { book }
-import ./contests { contest, contesting }
 import ./main { play }
-import ./scale { rate }
+import ./testing/actions { book, contest, contesting, rate, taking_back }
 import ./testing/cast { add_driver, as_manager, new_clerk, new_driver }
 import ./testing/readings { points_of, record_of }
 
 with scenarios
-
-// The call that takes back whatever is now the latest rating.
-pub fn taking_back(clerk: TestClient) -> calls.ExportCall<()> {
-  Server.ratings.take_back(Seen.of(clerk.send(Server.ratings.latest())[0].rating))
-}
 
 test "taking back a fifth clean visit brings back the mark that it erased" with test_tabs {
   play(() => {

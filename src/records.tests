@@ -1,11 +1,9 @@
 import test_tabs { css }
 import server/scenarios { kill, start, wait }
-import ./contests { contest, rule_on }
 import ./drivers
 import ./main { play }
 import ./policy { Fault }
-import ./ratings { taking_back }
-import ./scale { fault_worth, rate }
+import ./testing/actions { contest, fault_worth, rate, rule_on, taking_back }
 import ./testing/cast { add_driver, as_manager, new_clerk, new_driver }
 import ./testing/readings { record_of }
 

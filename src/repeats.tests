@@ -2,26 +2,17 @@
 import test_tabs { css }
 import extra/data_table { Query }
 import server/scenarios { TestClient, kill, start, wait }
-import ./arrivals { book }
 import ./cancellations
-import ./cancellations { cancel_mark }
-import ./contests { contest, rule_on }
 import ./drivers
 import ./history
 import ./main { play, play_on }
-import ./ratings { taking_back }
-import ./scale { rate, seen_driver }
-import ./site_rules { change_policy }
+import ./testing/actions {
+  book, cancel_mark, change_policy, contest, mark, rate, rule_on, taking_back,
+}
 import ./testing/cast { add_driver, as_manager, new_clerk, new_driver }
 import ./testing/readings { record_of, standing_of }
 
 with scenarios
-
-pub fn mark(clerk: TestClient, driver_id: Str, name: Str) {
-  faults = clerk.send(Server.site_rules.current()).faults
-  fault = faults.first_where(it => it.name == name) else panic("not listed")
-  clerk.send(Server.scale.mark_fault(seen_driver(clerk, driver_id), fault, ""))
-}
 
 // The points of every mark that the driver has had, oldest first.
 fn costs_of(reader: TestClient, driver_id: Str) -> List<Text> {

@@ -2,44 +2,13 @@ import tasks
 import test_tabs { css }
 import server/scenarios { TestClient, kill, start, wait }
 import ./main { play }
-import ./ratings { taking_back }
+import ./ratings
 import ./records
-import ./site_rules { change_policy }
+import ./testing/actions { change_policy, fault_worth, rate, seen_driver, taking_back }
 import ./testing/cast { add_driver, as_manager, invited, new_clerk }
 import ./testing/readings { points_of, record_of }
 
 with scenarios
-
-pub fn seen_driver(clerk: TestClient, driver_id: Str) -> Seen<SeenDriver> {
-  record = record_of(clerk, driver_id)
-  Seen.of(SeenDriver {
-    driver_id,
-    visit_count: record.visit_count,
-    last_visit: record.last_visit,
-    is_on_site: record.on_site is not none,
-    closing_count: record.closings.size,
-  })
-}
-
-// The first of the usual faults that has these points: 1 is the wheel wash, 2 is no hard hat, 3 is
-// an uncovered load, and 4 is ignoring directions.
-pub fn fault_worth(points: Int) -> Fault {
-  copy (policy.usual().faults.first_where(fault => fault.points == points) else panic("not listed"))
-}
-
-// Rates a visit for each letter of `history`. A dot is clean, and a digit is a fault's points.
-pub fn rate(clerk: TestClient, driver_id: Str, history: Str) {
-  for letter in history.bytes {
-    seen = seen_driver(clerk, driver_id)
-    clerk.send(
-      if letter == '.' {
-        Server.scale.rate_clean(seen)
-      } else {
-        Server.scale.mark_fault(seen, fault_worth(letter - '0'), "")
-      }
-    )
-  }
-}
 
 test "a record has the points, the handling and the way back" {
   play(() => {

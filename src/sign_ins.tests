@@ -3,16 +3,13 @@ import test_tabs { css }
 import extra/data_table { Query }
 import server/scenarios { TestClient, anonymous, checkpoint, kill, start, wait }
 import ./contest_queue
-import ./contests { contest, rule_on }
-import ./drivers { rename }
+import ./drivers
 import ./history
 import ./main { play, play_on }
 import ./people
-import ./records
 import ./reset
 import ./roles { Role }
-import ./scale { rate }
-import ./strangers { remove_stranger }
+import ./testing/actions { contest, rate, removal, remove_stranger, rename, rule_on }
 import ./testing/cast {
   add_driver, as_manager, id_of, invited, mailed_code, new_clerk, new_driver, new_sign_in,
   signed_in,
@@ -20,15 +17,6 @@ import ./testing/cast {
 import ./testing/readings { record_of }
 
 with scenarios
-
-pub fn removal(
-  staff: TestClient,
-  driver_id: Str,
-  holder: Holder? = :driver,
-) -> calls.ExportCall<()> {
-  shown = staff.send(Server.sign_ins.of_driver(driver_id)) else panic("they have none")
-  Server.sign_ins.remove(Seen.of(shown.sign_in), holder)
-}
 
 test "a clerk corrects a mistyped address, and the driver then sees their record" with test_tabs {
   play(() => {

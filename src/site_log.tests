@@ -1,16 +1,15 @@
 import tasks
 import test_tabs { css }
 import server/scenarios { TestClient, wait }
-import ./arrivals { book, booking, closing }
-import ./cancellations { canceling }
 import ./drivers
 import ./history
 import ./main { play, play_on }
 import ./on_site
-import ./ratings { taking_back }
 import ./records { Summary }
-import ./scale { rate, seen_driver }
-import ./site_rules { change_policy }
+import ./scale
+import ./testing/actions {
+  book, booking, canceling, change_policy, closing, rate, seen_driver, taking_back,
+}
 import ./testing/cast { add_driver, as_manager, invited, new_clerk }
 import ./testing/readings { record_of, whole_log }
 

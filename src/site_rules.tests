@@ -1,16 +1,10 @@
 import test_tabs { css }
 import server/scenarios { TestClient }
 import ./main { play }
+import ./testing/actions { change_policy }
 import ./testing/cast { as_manager, invited }
 
 with scenarios
-
-pub fn change_policy(manager: TestClient, make_edit: fn(edit Policy)) {
-  saved = manager.send(Server.site_rules.current())
-  var changed = copy saved
-  make_edit(edit changed)
-  _ = manager.send(Server.site_rules.change(Edit.of(saved, changed)))
-}
 
 test "a manager edits the rules, and a driver reads the new ones" with test_tabs {
   play(() => {

@@ -4,14 +4,10 @@ import test_tabs { css }
 import unicode
 import server/scenarios { TestClient }
 import ../share/spelling { key }
-import ./arrivals { book }
-import ./cancellations { cancel_mark }
-import ./drivers { Details, rename }
+import ./drivers { Details }
 import ./main { play, play_on }
-import ./repeats { mark }
 import ./rows { Name }
-import ./scale { rate }
-import ./site_rules { change_policy }
+import ./testing/actions { book, cancel_mark, change_details, change_policy, mark, rate, rename }
 import ./testing/cast { as_manager, new_clerk }
 import ./testing/readings { points_of, record_of }
 
@@ -84,12 +80,6 @@ fn driver(name: Name, haulier: Name = "Tor Haulage") -> Details {
   Details { name, haulier, plate: "AB 123" }
 }
 
-fn edit_details(clerk: TestClient, driver_id: Str, details: Details) {
-  _ = clerk.send(
-    Server.drivers.update(driver_id, Edit.of(record_of(clerk, driver_id).details, details))
-  )
-}
-
 test "a driver who is only respaced or recapitalized is already listed" with scenarios {
   (first, second) = each(
     (driver("Dan Reyes", haulier: "A&B Haulage"), driver("Dan Reyes", haulier: "A & B Haulage")),
@@ -104,7 +94,8 @@ test "a driver who is only respaced or recapitalized is already listed" with sce
     _ = cy.send(Server.drivers.add(first))
     expect cy.send(Server.drivers.add(second)) fails e and e.message.contains("already listed")
     eve = cy.send(Server.drivers.add(driver("Eve Marsh")))
-    expect edit_details(cy, eve, second) fails e and e.message.contains("already listed")
+    expect change_details(cy, eve, details => details = copy second) fails e
+      and e.message.contains("already listed")
   })
 }
 
@@ -178,8 +169,8 @@ test "saved names that are now the same still work, until an edit tells them apa
       mark(cy, id, "Overloaded(>44t)")
       rate(cy, id, ".")
       expect points_of(cy, id) == 5
-      replated = Details { ..record_of(cy, id).details, plate: "ZZ 9" }
-      expect edit_details(cy, id, replated) fails e and e.message.contains("already listed")
+      expect change_details(cy, id, details => details.plate = "ZZ 9") fails e
+        and e.message.contains("already listed")
     }
 
     rename(cy, twin, "Dan J. Reyes")

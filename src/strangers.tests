@@ -3,29 +3,19 @@ import tasks
 import test_tabs { css }
 import server/scenarios { TestClient, kill, move_clock, start, wait }
 import ./contest_queue
-import ./contests { contest, contesting, rule_on }
 import ./main { play }
 import ./people
-import ./ratings { taking_back }
+import ./ratings
 import ./records
 import ./rows { Verdict }
-import ./scale { rate }
 import ./sign_ins
-import ./sign_ins { removal }
+import ./testing/actions {
+  contest, contesting, rate, removal, remove_stranger, removing_stranger, rule_on, taking_back,
+}
 import ./testing/cast { add_driver, as_manager, id_of, invited, new_clerk, new_driver, new_sign_in }
 import ./testing/readings { record_of }
 
 with scenarios
-
-// The call that removes the record's sign-in as someone else's.
-pub fn removing_stranger(staff: TestClient, driver_id: Str) -> calls.ExportCall<()> {
-  told = staff.send(Server.sign_ins.of_driver(driver_id))?.to_set_aside else 0
-  removal(staff, driver_id, :someone_else(told))
-}
-
-pub fn remove_stranger(manager: TestClient, driver_id: Str) {
-  manager.send(removing_stranger(manager, driver_id))
-}
 
 // Dan has 7 points. A stranger has contested both of his marks, and the first has been upheld.
 fn contested_by_stranger(manager: TestClient, clerk: TestClient) -> Text {
