@@ -12,6 +12,7 @@ import ./testing/actions {
   seen_handling, taking_back,
 }
 import ./testing/cast { add_driver, as_manager, id_of, new_clerk, new_driver }
+import ./testing/races { expect_one_winner }
 import ./testing/readings { points_of, record_of }
 
 with scenarios
@@ -252,15 +253,15 @@ test "a rating or a closing is stopped if the driver has arrived or left since t
 
 test "if an arrival is rated just as it's closed, it ends in only one of those ways" {
   play(() => {
-    clerks = ["cy", "cleo"].map(name => new_clerk(name))
-    ida = add_driver(clerks[0], "Ida")
-    book(clerks[0], ida)
-    endings = [Server.scale.rate_clean(seen_driver(clerks[0], ida)), closing(clerks[0], ida)]
-    first = each(0, 1)
-    replies = tasks.map_index(2, i => clerks[i].post_call(endings[(first + i) % 2]))
-    expect replies.count(reply => reply.status() < 300) == 1
-    expect replies.all(reply => reply.status() < 500)
-    record = record_of(clerks[0], ida)
+    (cy, cleo) = (new_clerk("cy"), new_clerk("cleo"))
+    ida = add_driver(cy, "Ida")
+    book(cy, ida)
+    attempts = [
+      (copy cy, Server.scale.rate_clean(seen_driver(cy, ida))),
+      (copy cleo, closing(cy, ida)),
+    ]
+    _ = expect_one_winner(attempts)
+    record = record_of(cy, ida)
     expect record.on_site is none and record.visit_count + record.closings.size == 1
   })
 }

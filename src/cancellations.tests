@@ -1,6 +1,5 @@
-import tasks
 import test_tabs { css }
-import server/scenarios { TestClient, checkpoint, kill, last_as_reply, start, wait }
+import server/scenarios { checkpoint, kill, last_as_reply, start, wait }
 import ./contest_queue
 import ./main { play }
 import ./people
@@ -12,6 +11,7 @@ import ./testing/actions {
   taking_back,
 }
 import ./testing/cast { add_driver, as_manager, id_of, invited, new_clerk, new_driver, new_sign_in }
+import ./testing/races { expect_one_winner }
 import ./testing/readings { points_of, record_of }
 
 with scenarios
@@ -239,13 +239,6 @@ test "of a cancellation, another, a contest and a take-back at once, only one su
       (copy cy, taking_back(cy)),
     ]
 
-    first = each(0..4)
-    replies = tasks.map_index(4, i => {
-      (person, call) = attempts[(first + i) % 4]
-      person.post_call(call)
-    })
-
-    expect replies.count(reply => reply.status() < 300) == 1
-    expect replies.all(reply => reply.status() < 500)
+    _ = expect_one_winner(attempts)
   })
 }

@@ -1,9 +1,9 @@
-import tasks
 import test_tabs { css }
-import server/scenarios { TestClient, wait }
+import server/scenarios { wait }
 import ./main { play }
 import ./testing/actions { book, contest, contesting, rate, taking_back }
 import ./testing/cast { add_driver, as_manager, new_clerk, new_driver }
+import ./testing/races { expect_one_winner }
 import ./testing/readings { points_of, record_of }
 
 with scenarios
@@ -160,14 +160,7 @@ test "if a driver contests a mark just as the clerk takes it back, only one of t
     (dan, id) = new_driver(cy, "dan")
     rate(cy, id, "3")
     attempts = [(copy dan, contesting(dan, 1, "It was covered.")), (copy cy, taking_back(cy))]
-    first = each(0, 1)
-    replies = tasks.map_index(2, i => {
-      (person, call) = attempts[(first + i) % 2]
-      person.post_call(call)
-    })
-
-    expect replies.count(reply => reply.status() < 300) == 1
-    expect replies.all(reply => reply.status() < 500)
+    _ = expect_one_winner(attempts)
     expect record_of(dan, id).marks.all(mark => mark.contest is not none)
   })
 }

@@ -5,11 +5,12 @@ import server/scenarios { TestClient, kill, start, wait }
 import ./cancellations
 import ./drivers
 import ./history
-import ./main { play, play_on }
+import ./main { play }
 import ./testing/actions {
   book, cancel_mark, change_policy, contest, mark, rate, rule_on, taking_back,
 }
 import ./testing/cast { add_driver, as_manager, new_clerk, new_driver }
+import ./testing/old_stores { play_on_old_store }
 import ./testing/readings { record_of, standing_of }
 
 with scenarios
@@ -94,18 +95,9 @@ test "a fault that's respelled is the same, even at 20 points, and one that's re
   })
 }
 
-// The last release without repeats wrote these. It had marked Ida Overloaded twice.
-const old_snapshot: [u8] = embed "before_repeats/state.0"
-const old_changes: [u8] = embed "before_repeats/state.1"
-const old_end: [u8] = embed "before_repeats/state.end"
-
+// The last release without repeats wrote this store. It had marked Ida Overloaded twice.
 test "a mark from before there were repeats is never one, but can be repeated" {
-  files: [(Str, [u8])] = [
-    ("data/state.0", old_snapshot),
-    ("data/state.1", old_changes),
-    ("data/state.end", old_end),
-  ]
-  play_on(files, () => {
+  play_on_old_store(:before_repeats, () => {
     cy = new_clerk("cy")
     ida = cy.send(Server.drivers.list())[0].id
     expect standing_of(cy, ida) == (4, :warning) and costs_of(cy, ida) == ["2", "2"]

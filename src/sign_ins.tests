@@ -5,7 +5,7 @@ import server/scenarios { TestClient, anonymous, checkpoint, kill, start, wait }
 import ./contest_queue
 import ./drivers
 import ./history
-import ./main { play, play_on }
+import ./main { play }
 import ./people
 import ./reset
 import ./roles { Role }
@@ -14,6 +14,8 @@ import ./testing/cast {
   add_driver, as_manager, id_of, invited, mailed_code, new_clerk, new_driver, new_sign_in,
   signed_in,
 }
+import ./testing/old_stores { play_on_old_store }
+import ./testing/races { expect_one_winner }
 import ./testing/readings { record_of }
 
 with scenarios
@@ -305,14 +307,7 @@ test "an invitation that's accepted just as a clerk removes it is either in use 
       (anonymous(), Server.reset.set_password(mailed_code("gus", since), "a-password")),
       (copy cy, removal(cy, id)),
     ]
-    first = each(0, 1)
-    replies = tasks.map_index(2, i => {
-      (person, call) = attempts[(first + i) % 2]
-      person.post_call(call)
-    })
-
-    expect replies.count(reply => reply.status() < 300) == 1
-    is_accepted = replies[first].status() < 300
+    is_accepted = expect_one_winner(attempts) == 0
     expect (cy.post_call(Server.sign_ins.give(id, "cy2@example.com")).status() == 200)
       != is_accepted
   })
@@ -321,17 +316,8 @@ test "an invitation that's accepted just as a clerk removes it is either in use 
 // The last release that let a clerk do so wrote this store. Gus, who had contested a mark, and Ivy,
 // who hadn't, each had a sign-in removed that was in use. Hal and Zoe only had an invitation
 // removed, and Zoe's was a clerk's, whose account is still there.
-const old_snapshot: [u8] = embed "before_manager_links/state.0"
-const old_changes: [u8] = embed "before_manager_links/state.1"
-const old_end: [u8] = embed "before_manager_links/state.end"
-
 test "a sign-in that an earlier release removed counts too, if it was in use" {
-  files: [(Str, [u8])] = [
-    ("data/state.0", old_snapshot),
-    ("data/state.1", old_changes),
-    ("data/state.end", old_end),
-  ]
-  play_on(files, () => {
+  play_on_old_store(:before_manager_links, () => {
     cy = new_clerk("cy")
     [gus, ivy, hal, zoe] =
       cy.send(Server.drivers.list()).map(it => it.id) else panic("four are listed")

@@ -3,7 +3,7 @@ import test_tabs { css }
 import server/scenarios { TestClient, wait }
 import ./drivers
 import ./history
-import ./main { play, play_on }
+import ./main { play }
 import ./on_site
 import ./records { Summary }
 import ./scale
@@ -11,6 +11,7 @@ import ./testing/actions {
   book, booking, canceling, change_policy, closing, rate, seen_driver, taking_back,
 }
 import ./testing/cast { add_driver, as_manager, invited, new_clerk }
+import ./testing/old_stores { play_on_old_store }
 import ./testing/readings { record_of, whole_log }
 
 with scenarios
@@ -132,18 +133,9 @@ test "only a manager gets the log" {
   })
 }
 
-// The last release without arrivals wrote these. It had rated Dan "34." and Eve "3.....2.".
-const old_snapshot: [u8] = embed "before_arrivals/state.0"
-const old_changes: [u8] = embed "before_arrivals/state.1"
-const old_end: [u8] = embed "before_arrivals/state.end"
-
+// The last release without arrivals wrote this store. It had rated Dan "34." and Eve "3.....2.".
 test "visits from before there were arrivals keep their standing, and aren't in the log" {
-  files: [(Str, [u8])] = [
-    ("data/state.0", old_snapshot),
-    ("data/state.1", old_changes),
-    ("data/state.end", old_end),
-  ]
-  play_on(files, () => {
+  play_on_old_store(:before_arrivals, () => {
     manager = as_manager()
     ids = manager.send(Server.drivers.list()).map(driver => driver.id)
     expect ids.map(id => record_of(manager, id).summary) == [

@@ -1,15 +1,15 @@
 // Which names of drivers, hauliers and faults count as the same.
-import calls { Edit }
 import test_tabs { css }
 import unicode
-import server/scenarios { TestClient }
+import server/scenarios
 import ../share/spelling { key }
 import ./drivers { Details }
-import ./main { play, play_on }
+import ./main { play }
 import ./rows { Name }
 import ./testing/actions { book, cancel_mark, change_details, change_policy, mark, rate, rename }
 import ./testing/cast { as_manager, new_clerk }
-import ./testing/readings { points_of, record_of }
+import ./testing/old_stores { play_on_old_store }
+import ./testing/readings { points_of }
 
 // Each row is a different sign, with the ways of writing it that make no difference.
 table Sign    | is_word: Bool | ways: Str {
@@ -148,17 +148,8 @@ test "other punctuation, or a space in a word, makes another fault" with scenari
 // The last release that told these apart wrote this store. It has Dan Reyes of "A&B Haulage" and of
 // "A & B Haulage". Eve had 4 points, for "No hard hat/hi-vis" and then "No hard hat / hi-vis". The
 // list of faults ends in "Overloaded (>44t)" and "Overloaded(>44t)", of 2 points each.
-const old_snapshot: [u8] = embed "before_respacing/state.0"
-const old_changes: [u8] = embed "before_respacing/state.1"
-const old_end: [u8] = embed "before_respacing/state.end"
-
 test "saved names that are now the same still work, until an edit tells them apart" with scenarios {
-  files: [(Str, [u8])] = [
-    ("data/state.0", old_snapshot),
-    ("data/state.1", old_changes),
-    ("data/state.end", old_end),
-  ]
-  play_on(files, () => {
+  play_on_old_store(:before_respacing, () => {
     (manager, cy) = (as_manager(), new_clerk("cy"))
     [dan, twin, eve] =
       cy.send(Server.drivers.list()).map(it => it.id) else panic("three are listed")

@@ -1,5 +1,4 @@
 // A record's sign-in turns out to have been someone else's.
-import tasks
 import test_tabs { css }
 import server/scenarios { TestClient, kill, move_clock, start, wait }
 import ./contest_queue
@@ -13,6 +12,7 @@ import ./testing/actions {
   contest, contesting, rate, removal, remove_stranger, removing_stranger, rule_on, taking_back,
 }
 import ./testing/cast { add_driver, as_manager, id_of, invited, new_clerk, new_driver, new_sign_in }
+import ./testing/races { expect_one_winner }
 import ./testing/readings { record_of }
 
 with scenarios
@@ -246,14 +246,7 @@ test "a contest that's raised just as its sign-in is removed is never set aside 
       (copy stranger, contesting(stranger, 1, "Forged.")),
       (copy manager, removing_stranger(manager, id)),
     ]
-    first = each(0, 1)
-    replies = tasks.map_index(2, i => {
-      (person, call) = attempts[(first + i) % 2]
-      person.post_call(call)
-    })
-
-    expect replies.count(reply => reply.status() < 300) == 1
-    expect replies.all(reply => reply.status() < 500)
+    _ = expect_one_winner(attempts)
     expect (manager.send(Server.sign_ins.of_driver(id)) is none)
       == (manager.send(Server.contest_queue.waiting_count()) == 0)
   })
