@@ -1,5 +1,5 @@
 // Generated runs of a site that has three drivers. After each event, every record, history,
-// queue, list and log has to agree with site_model.tests.
+// queue, list and log has to agree with testing/model.tests.
 import calls { Seen }
 import extra/data_table { Query }
 import server/scenarios { TestClient, kill, start, wait }
@@ -14,19 +14,20 @@ import ./people
 import ./policy
 import ./policy { Fault, Policy }
 import ./ratings { Rating }
-import ./records { Summary, modeled_cost, modeled_points }
+import ./records { Summary }
 import ./rows { Name, Verdict }
 import ./scale { SeenDriver }
 import ./sign_ins
 import ./site_log { Closed, Ending, Rated, Start }
-import ./site_model {
-  ModelArrival, ModelVisit, modeled_effect, modeled_fate, modeled_summary, without_names, faults_of,
-}
 import ./standing { Points }
 import ./testing/actions {
   book, canceling, change_policy, contest, contesting, deciding, removal, remove_stranger,
 }
 import ./testing/cast { as_manager, id_of, new_clerk, new_driver }
+import ./testing/model {
+  ModelArrival, ModelVisit, faults_of, modeled_cost, modeled_effect, modeled_fate, modeled_points,
+  modeled_summary, without_names,
+}
 import ./testing/readings { record_of, whole_log }
 
 with scenarios

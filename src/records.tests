@@ -5,6 +5,7 @@ import ./main { play }
 import ./policy { Fault }
 import ./testing/actions { contest, fault_worth, rate, rule_on, taking_back }
 import ./testing/cast { add_driver, as_manager, new_clerk, new_driver }
+import ./testing/model { modeled_marks, modeled_points, then_clean }
 import ./testing/readings { record_of }
 
 with scenarios
@@ -79,48 +80,7 @@ test "a warned driver is told when the warnings end, and when each mark was give
   })
 }
 
-// ## Against a plain model
-
-// Each clean visit is handed to the earliest mark before it that hasn't had five. `visits` has the
-// fault of each, or none for a clean one, and this returns the numbers of the marks that are short.
-pub fn modeled_marks(visits: [Fault?]) -> List<Int> {
-  var paid = List.filled(visits.size, 0)
-  for i, fault in visits {
-    if fault is not none { continue }
-    for earlier in 0..i {
-      if visits[earlier] is not none and paid[earlier] < 5 {
-        paid[earlier] += 1
-        break
-      }
-    }
-  }
-
-  List
-    .filled_by(visits.size, i => i + 1)
-    .filter(number => visits[number - 1] is not none and paid[number - 1] < 5)
-}
-
-// What the mark on the visit that has this number costs.
-pub fn modeled_cost(visits: [Fault?], number: Int) -> standing.Cost {
-  fault = visits[number - 1] else panic("that visit was clean")
-  is_repeat = modeled_marks(visits[..number - 1])
-    .any(left => visits[left - 1] is some(earlier) and name_words(earlier) == name_words(fault))
-  standing.Cost { points: if is_repeat { fault.points + 1 } else { fault.points }, is_repeat }
-}
-
-// The runs of letters and digits in an ASCII name, and each of its other signs.
-fn name_words(fault: Fault) -> List<Text> {
-  var spaced = ""
-  for c in fault.name.lower_ascii().chars {
-    spaced.add(if c is 'a'..='z' | '0'..='9' { "{c}" } else { " {c} " })
-  }
-
-  spaced.words().list().map(word => Text(word))
-}
-
-pub fn modeled_points(visits: [Fault?]) -> Int {
-  modeled_marks(visits).sum(number => modeled_cost(visits, number).points)
-}
+// ## Against the plain model
 
 type Worth = Int where 1 <= it <= 4
 type Run = Int where 1 <= it <= 6
@@ -192,11 +152,4 @@ fn expect_as_modeled(record: Record, visits: [Fault?]) {
     expect modeled_points(then_clean(visits, visits_to_ease)) < limit
     expect modeled_points(then_clean(visits, visits_to_ease - 1)) >= limit
   }
-}
-
-pub fn then_clean(visits: [Fault?], count: Int) -> List<Fault?> {
-  var longer = List<Fault?>()
-  longer.extend(visits)
-  longer.grow_by(count, none)
-  longer
 }
