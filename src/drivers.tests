@@ -1,5 +1,5 @@
 import test_tabs { css }
-import server/scenarios { TestClient, wait }
+import server/scenarios { wait }
 import ./account
 import ./contest_queue
 import ./main { play }
@@ -29,65 +29,6 @@ test "a clerk adds a driver, whose details are tidied, and corrects them" with t
     expect tab.texts(css("tbody td"))
       == ["Dan Reyes", "Tor Haulage", "CD 456", "Load as usual", "0", "0", "Never"]
   })
-}
-
-test "nobody is listed twice, though two drivers may share a truck" {
-  play(() => {
-    cy = new_clerk("cy")
-    _ = add_driver(cy, "Dan Reyes")
-    expect add_driver(cy, " dan REYES", "ZZ 9") fails e and e.message.contains("already listed")
-    eve = add_driver(cy, "Eve Marsh")
-    expect rename(cy, eve, "Dan Reyes") fails e and e.message.contains("already listed")
-    expect cy.send(Server.drivers.list()).size == 2
-  })
-}
-
-test "an extra space doesn't give a driver a second, clean record" {
-  play(() => {
-    cy = new_clerk("cy")
-    rate(cy, add_driver(cy, "Dan Reyes"), "44")
-    expect add_driver(cy, "Dan  Reyes") fails e and e.message.contains("already listed")
-  })
-}
-
-// What typing or pasting can leave between two words, and what it can leave anywhere unseen.
-type Gap = space | two_spaces | no_break_space | tab
-type Unseen = nothing | zero_width_space | soft_hyphen | direction_mark
-
-table Gap.text(self) -> Str {
-  :space          => " "
-  :two_spaces     => "  "
-  :no_break_space => "\u{a0}"
-  :tab            => "\t"
-}
-
-table Unseen.text(self) -> Str {
-  :nothing          => ""
-  :zero_width_space => "\u{200b}"
-  :soft_hyphen      => "\u{ad}"
-  :direction_mark   => "\u{202a}"
-}
-
-pub data Typing { gap: Gap, unseen: Unseen, place: u8, is_upper: Bool }
-
-// Returns ASCII words as they might be typed or pasted, which read just the same.
-pub fn Typing.of(self, words: Str) -> Text {
-  place = Int(@place) % (words.size + 1)
-  typed = "{words[..place]}{@unseen.text()}{words[place..]}".replace(" ", @gap.text())
-  if @is_upper { typed.upper_ascii() } else { typed }
-}
-
-test "two drivers are the same just if their names and hauliers read the same" (
-  name: Typing,
-  haulier: Typing,
-) {
-  listed = Driver { name: "Dan Reyes", haulier: "Tor Haulage", plate: "AB 123" }
-  for other in ["Dan Reyes", "Dan Reyes B", "Da Nreyes", "Dan Reyez"] {
-    typed = Driver { name: name.of(other), haulier: haulier.of("Tor Haulage"), plate: "CD 456" }
-    expect (typed.identity() == listed.identity()) == (other == "Dan Reyes")
-  }
-
-  expect Driver { ..listed, haulier: haulier.of("Tor Transport") }.identity() != listed.identity()
 }
 
 test "renaming the record of someone who also drives doesn't change who gave or decided a mark" {

@@ -1,5 +1,3 @@
-import ./drivers { Typing }
-
 test "each limit applies from its own number of points" {
   expect [0, 2, 3, 5, 6, 40].map(points => usual().handling(points))
     == [:normal, :normal, :warning, :warning, :supervised, :supervised]
@@ -21,12 +19,4 @@ test "a policy needs distinct faults, and its limits in order" {
 
   many = List.filled_by(31, id => Fault { id, name: "Fault {id}", points: 1 })
   expect Policy { ..usual(), faults: many }.problem() == "List no more than 30 faults."
-}
-
-test "no two faults read the same" (typing: Typing) {
-  for name in ["Uncovered load", "Uncovered loads"] {
-    var longer = usual()
-    longer.faults.push(Fault { id: 9, name: typing.of(name), points: 5 })
-    expect (longer.problem() is none) == (name != "Uncovered load")
-  }
 }

@@ -1,25 +1,17 @@
 // A fault that's repeated before its last mark has been worked off costs one point more.
 import test_tabs { css }
 import extra/data_table { Query }
-import server/scenarios { TestClient, kill, start, wait }
+import server/scenarios { kill, start, wait }
 import ./cancellations
 import ./drivers
 import ./history
 import ./main { play }
-import ./testing/actions {
-  book, cancel_mark, change_policy, contest, mark, rate, rule_on, taking_back,
-}
+import ./testing/actions { book, cancel_mark, contest, mark, rate, rule_on, taking_back }
 import ./testing/cast { add_driver, as_manager, new_clerk, new_driver }
 import ./testing/old_stores { play_on_old_store }
-import ./testing/readings { record_of, standing_of }
+import ./testing/readings { costs_of, record_of, standing_of }
 
 with scenarios
-
-// The points of every mark that the driver has had, oldest first.
-fn costs_of(reader: TestClient, driver_id: Str) -> List<Text> {
-  marks = record_of(reader, driver_id).marks
-  marks.map(it => if it.cost.is_repeat { "{it.cost.points} repeat" } else { "{it.cost.points}" })
-}
 
 test "working off the earlier mark leaves the repeat its extra point" {
   play(() => {
@@ -67,31 +59,6 @@ test "a repeat leaves its arrival as it was, and is taken back with its extra po
     expect standing_of(cy, gus) == (3, :warning) and record_of(cy, gus).on_site == booked
     mark(cy, gus, "Speeding on site")
     expect standing_of(cy, gus) == (6, :supervised)
-  })
-}
-
-test "a fault that's respelled is the same, even at 20 points, and one that's renamed isn't" {
-  respelled = each("OVERLOADED", " overloaded  ")
-  play(() => {
-    (manager, cy) = (as_manager(), new_clerk("cy"))
-    hal = add_driver(cy, "Hal")
-    mark(cy, hal, "Overloaded")
-    change_policy(manager, rules => {
-      rules.faults[4].name = respelled
-      rules.faults[4].points = 20
-    })
-
-    mark(cy, hal, respelled)
-    expect standing_of(cy, hal) == (23, :supervised)
-    change_policy(manager, rules => rules.faults[4].name = "Too heavy")
-    mark(cy, hal, "Too heavy")
-    expect standing_of(cy, hal) == (43, :supervised)
-    expect costs_of(cy, hal) == ["2", "21 repeat", "20"]
-
-    // It's the name that counts, whichever entry in the list has it.
-    change_policy(manager, rules => rules.faults[0].name = "Overloaded")
-    mark(cy, hal, "Overloaded")
-    expect costs_of(cy, hal).last() == "4 repeat"
   })
 }
 

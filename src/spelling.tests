@@ -5,11 +5,15 @@ import server/scenarios
 import ../share/spelling { key }
 import ./drivers { Details }
 import ./main { play }
-import ./rows { Name }
+import ./policy
+import ./policy { Fault }
+import ./rows { Driver, Name }
 import ./testing/actions { book, cancel_mark, change_details, change_policy, mark, rate, rename }
-import ./testing/cast { as_manager, new_clerk }
+import ./testing/cast { add_driver, as_manager, new_clerk }
 import ./testing/old_stores { play_on_old_store }
-import ./testing/readings { points_of }
+import ./testing/readings { costs_of, points_of, standing_of }
+
+// ## Which names have the same key
 
 // Each row is a different sign, with the ways of writing it that make no difference.
 table Sign    | is_word: Bool | ways: Str {
@@ -76,8 +80,69 @@ test "no letter of any alphabet differs from its capital" {
   }
 }
 
+// What typing or pasting can leave between two words, and what it can leave anywhere unseen.
+type Gap = space | two_spaces | no_break_space | tab
+type Unseen = nothing | zero_width_space | soft_hyphen | direction_mark
+
+table Gap.text(self) -> Str {
+  :space          => " "
+  :two_spaces     => "  "
+  :no_break_space => "\u{a0}"
+  :tab            => "\t"
+}
+
+table Unseen.text(self) -> Str {
+  :nothing          => ""
+  :zero_width_space => "\u{200b}"
+  :soft_hyphen      => "\u{ad}"
+  :direction_mark   => "\u{202a}"
+}
+
+data Typing { gap: Gap, unseen: Unseen, place: u8, is_upper: Bool }
+
+// Returns ASCII words as they might be typed or pasted, which read just the same.
+fn Typing.of(self, words: Str) -> Text {
+  place = Int(@place) % (words.size + 1)
+  typed = "{words[..place]}{@unseen.text()}{words[place..]}".replace(" ", @gap.text())
+  if @is_upper { typed.upper_ascii() } else { typed }
+}
+
+// ## Drivers
+
 fn driver(name: Name, haulier: Name = "Tor Haulage") -> Details {
   Details { name, haulier, plate: "AB 123" }
+}
+
+test "two drivers are the same just if their names and hauliers read the same" (
+  name: Typing,
+  haulier: Typing,
+) {
+  listed = Driver { name: "Dan Reyes", haulier: "Tor Haulage", plate: "AB 123" }
+  for other in ["Dan Reyes", "Dan Reyes B", "Da Nreyes", "Dan Reyez"] {
+    typed = Driver { name: name.of(other), haulier: haulier.of("Tor Haulage"), plate: "CD 456" }
+    expect (typed.identity() == listed.identity()) == (other == "Dan Reyes")
+  }
+
+  expect Driver { ..listed, haulier: haulier.of("Tor Transport") }.identity() != listed.identity()
+}
+
+test "nobody is listed twice, though two drivers may share a truck" with scenarios {
+  play(() => {
+    cy = new_clerk("cy")
+    _ = add_driver(cy, "Dan Reyes")
+    expect add_driver(cy, " dan REYES", "ZZ 9") fails e and e.message.contains("already listed")
+    eve = add_driver(cy, "Eve Marsh")
+    expect rename(cy, eve, "Dan Reyes") fails e and e.message.contains("already listed")
+    expect cy.send(Server.drivers.list()).size == 2
+  })
+}
+
+test "an extra space doesn't give a driver a second, clean record" with scenarios {
+  play(() => {
+    cy = new_clerk("cy")
+    rate(cy, add_driver(cy, "Dan Reyes"), "44")
+    expect add_driver(cy, "Dan  Reyes") fails e and e.message.contains("already listed")
+  })
 }
 
 test "a driver who is only respaced or recapitalized is already listed" with scenarios {
@@ -105,6 +170,42 @@ test "a space in a word, or a Latin accent, makes another driver" with scenarios
     names: List<Name> = ["Ann Marie", "Annmarie", "René Roy", "Rene Roy"]
     for name in names { _ = cy.send(Server.drivers.add(driver(name))) }
     expect cy.send(Server.drivers.list()).size == 4
+  })
+}
+
+// ## Faults
+
+test "no two faults read the same" (typing: Typing) {
+  for name in ["Uncovered load", "Uncovered loads"] {
+    var longer = policy.usual()
+    longer.faults.push(Fault { id: 9, name: typing.of(name), points: 5 })
+    expect (longer.problem() is none) == (name != "Uncovered load")
+  }
+}
+
+test "a fault that's respelled is the same, even at 20 points, and one that's renamed isn't"
+    with scenarios {
+  respelled = each("OVERLOADED", " overloaded  ")
+  play(() => {
+    (manager, cy) = (as_manager(), new_clerk("cy"))
+    hal = add_driver(cy, "Hal")
+    mark(cy, hal, "Overloaded")
+    change_policy(manager, rules => {
+      rules.faults[4].name = respelled
+      rules.faults[4].points = 20
+    })
+
+    mark(cy, hal, respelled)
+    expect standing_of(cy, hal) == (23, :supervised)
+    change_policy(manager, rules => rules.faults[4].name = "Too heavy")
+    mark(cy, hal, "Too heavy")
+    expect standing_of(cy, hal) == (43, :supervised)
+    expect costs_of(cy, hal) == ["2", "21 repeat", "20"]
+
+    // It's the name that counts, whichever entry in the list has it.
+    change_policy(manager, rules => rules.faults[0].name = "Overloaded")
+    mark(cy, hal, "Overloaded")
+    expect costs_of(cy, hal).last() == "4 repeat"
   })
 }
 
@@ -144,6 +245,8 @@ test "other punctuation, or a space in a word, makes another fault" with scenari
     expect points_of(manager, dan) == 4
   })
 }
+
+// ## Names that were saved before they counted as the same
 
 // The last release that told these apart wrote this store. It has Dan Reyes of "A&B Haulage" and of
 // "A & B Haulage". Eve had 4 points, for "No hard hat/hi-vis" and then "No hard hat / hi-vis". The

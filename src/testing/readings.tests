@@ -18,6 +18,12 @@ pub fn standing_of(reader: TestClient, driver_id: Str) -> (Int, Handling) {
   (summary.points, summary.handling)
 }
 
+// What each mark that the driver has had costs, oldest first.
+pub fn costs_of(reader: TestClient, driver_id: Str) -> List<Text> {
+  marks = record_of(reader, driver_id).marks
+  marks.map(it => if it.cost.is_repeat { "{it.cost.points} repeat" } else { "{it.cost.points}" })
+}
+
 // Reads the whole log, a few entries at a time.
 pub fn whole_log(manager: TestClient, scope: Scope, page_size: Int = 4) -> List<Entry> {
   var entries = List<Entry>(), page = 1
