@@ -1,5 +1,5 @@
-import test_tabs { BrowserTab, css, open_tab }
-import server/scenarios { Checkpoint, TestClient, anonymous, as_user, becomes_true, last_as_reply }
+import test_tabs { css, open_tab }
+import server/scenarios { becomes_true }
 import ./main { play }
 import ./people
 import ./testing/cast { add_driver, as_manager, invited, sign_in_by_form }

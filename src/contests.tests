@@ -1,6 +1,6 @@
 import tasks
 import test_tabs { css }
-import server/scenarios { TestClient, wait }
+import server/scenarios { wait }
 import ./main { play }
 import ./people
 import ./testing/actions { contest, contesting, deciding, rate, rule_on }

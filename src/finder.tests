@@ -1,9 +1,9 @@
 // Finding a driver on the Scale screen.
 import test_tabs { BrowserTab, css }
-import server/scenarios { TestClient, wait }
+import server/scenarios { TestClient, kill, start, wait }
 import ./drivers { Details }
 import ./main { play }
-import ./testing/actions { book, rate }
+import ./testing/actions { book, rate, taking_back }
 import ./testing/cast { add_driver, new_clerk }
 import ./testing/readings { record_of }
 
@@ -20,6 +20,64 @@ fn add_rated(clerk: TestClient, name: Str, plate: Str, history: Str = ".") -> Te
 fn offered(tab: BrowserTab, typed: Str) -> List<Text> {
   tab.type("Find a driver", typed)
   tab.texts(css(".finder b"))
+}
+
+test "the search has the latest visitor first, and matches a name or a plate" {
+  play(() => {
+    cy = new_clerk("cy")
+    _ = add_driver(cy, "Ada Núñez", "KL-77")
+    rate(cy, add_driver(cy, "Dan Reyes", "AB 123"), "42")
+    wait(1m)
+    rate(cy, add_driver(cy, "Eve Marsh", "AB 999"), ".")
+    tab = cy.open_tab("/scale")
+    expect tab.texts(css(".finder b")) == ["Eve Marsh", "Dan Reyes", "Ada Núñez"]
+    expect tab.texts(css(".finder .badge"))
+      == ["Load as usual", "Supervised loading", "Load as usual"]
+    expect tab.texts(css(".latest a")) == ["Eve Marsh", "Dan Reyes", "Dan Reyes"]
+
+    tab.type("Find a driver", each("nunez", "kl77", "tor ada"))
+    expect tab.texts(css(".finder b")) == ["Ada Núñez"]
+  })
+}
+
+test "the search offers eight drivers, and says how many more there are" {
+  play(() => {
+    cy = new_clerk("cy")
+    for number in 1..=11 { _ = add_driver(cy, "Driver {number}") }
+    tab = cy.open_tab("/scale")
+    expect tab.count(css(".finder b")) == 8
+      and tab.is_visible("And 3 more. Type to narrow the list.")
+    tab.type("Find a driver", "zed")
+    expect tab.is_visible("Nobody by that name or plate. Add them as a new driver.")
+  })
+}
+
+test "a driver is listed, and found by today's plate, until they're rated" {
+  play(() => {
+    (cy, cleo) = (new_clerk("cy"), new_clerk("cleo"))
+    (dan, _) = (add_driver(cy, "Dan", "AB 123"), add_driver(cy, "Eve", "KL 77"))
+    rate(cy, dan, "34")
+    book(cy, dan, plate: "ZZ 9")
+    kill()
+    start([])
+    wait(25m)
+    tab = cleo.open_tab("/scale")
+    expect tab.texts(css(".on-site li p > *"))
+      == ["ZZ 9", "Dan", "25 min", "Supervised loading", "by Pat Okoro"]
+    tab.type("Find a driver", each("ZZ 9", "zz9", "dan zz", "AB 123"))
+    expect tab.texts(css(".finder :is(.plate, b, small)"))
+      == ["ZZ 9", "Dan", "Tor Haulage · On site"]
+
+    tab.click(css(".on-site a"))
+    tab.click("Clean visit")
+    expect tab.is_visible("Nobody is booked in.") and tab.count(css(".on-site li")) == 0
+    tab.type("Find a driver", "ZZ 9")
+    expect tab.count(css(".finder b")) == 0
+
+    cleo.send(taking_back(cleo))
+    wait(5s)
+    expect tab.texts(css(".on-site .time, .finder b")) == ["Dan", "25 min"]
+  })
 }
 
 test "a whole plate or name comes before those that only contain it" {

@@ -1,9 +1,9 @@
 import test_tabs { css }
-import server/scenarios { kill, move_clock, start, wait }
+import server/scenarios { move_clock, wait }
 import ./main { play }
 import ./ratings
 import ./scale
-import ./testing/actions { book, canceling, change_policy, closing, rate, seen_driver, taking_back }
+import ./testing/actions { book, canceling, change_policy, closing, rate, seen_driver }
 import ./testing/cast { add_driver, as_manager, invited, new_clerk }
 import ./testing/readings { record_of }
 
@@ -11,34 +11,6 @@ with scenarios
 
 expect not is_overdue(Moment.epoch(), Moment.epoch() + 2h)
 expect is_overdue(Moment.epoch(), Moment.epoch() + 2h + 1ms)
-
-test "a driver is listed, and found by today's plate, until they're rated" with test_tabs {
-  play(() => {
-    (cy, cleo) = (new_clerk("cy"), new_clerk("cleo"))
-    (dan, _) = (add_driver(cy, "Dan", "AB 123"), add_driver(cy, "Eve", "KL 77"))
-    rate(cy, dan, "34")
-    book(cy, dan, plate: "ZZ 9")
-    kill()
-    start([])
-    wait(25m)
-    tab = cleo.open_tab("/scale")
-    expect tab.texts(css(".on-site li p > *"))
-      == ["ZZ 9", "Dan", "25 min", "Supervised loading", "by Pat Okoro"]
-    tab.type("Find a driver", each("ZZ 9", "zz9", "dan zz", "AB 123"))
-    expect tab.texts(css(".finder :is(.plate, b, small)"))
-      == ["ZZ 9", "Dan", "Tor Haulage · On site"]
-
-    tab.click(css(".on-site a"))
-    tab.click("Clean visit")
-    expect tab.is_visible("Nobody is booked in.") and tab.count(css(".on-site li")) == 0
-    tab.type("Find a driver", "ZZ 9")
-    expect tab.count(css(".finder b")) == 0
-
-    cleo.send(taking_back(cleo))
-    wait(5s)
-    expect tab.texts(css(".on-site .time, .finder b")) == ["Dan", "25 min"]
-  })
-}
 
 test "the list has the handling that was booked, and the present one if it differs" with test_tabs {
   play(() => {

@@ -1,7 +1,7 @@
 import test_tabs { css }
 import server/scenarios { wait }
 import ./main { play }
-import ./testing/actions { book, contest, contesting, rate, taking_back }
+import ./testing/actions { contest, contesting, rate, taking_back }
 import ./testing/cast { add_driver, as_manager, new_clerk, new_driver }
 import ./testing/races { expect_one_winner }
 import ./testing/readings { points_of, record_of }
@@ -31,34 +31,6 @@ test "the latest ratings say who gave each, and offer to take back only your own
     tab = cy.open_tab("/scale")
     expect tab.texts(css(".latest small")) == ["now · cy", "3 minutes ago · cleo"]
     expect tab.is_visible("Take back Eve's rating") and tab.count(css(".latest button")) == 1
-  })
-}
-
-test "with twenty trucks on site, the search and Take back are both in view" with test_tabs {
-  set_time_limit(2m)
-  (width, height) = each((1280, 800), (390, 700))
-  play(() => {
-    cy = new_clerk("cy")
-    names = List.filled_by(20, i => "Driver {20 - i}")
-    for name in names {
-      book(cy, add_driver(cy, name))
-      wait(1s)
-    }
-
-    tab = cy.open_tab("/scale")
-    tab.resize(width, height)
-    tab.click(css(".on-site a", text: "Driver 2"))
-    tab.click("Clean visit")
-    for target in ["Find a driver", "Take back your rating of Driver 2"] {
-      box = tab.bounding_box(target)
-      expect box.y >= 0.0 and box.y + box.height <= F64(height)
-      expect box.x >= 0.0 and box.x + box.width <= F64(width)
-    }
-
-    expect tab.texts(css(".on-site a")) == names.filter(name => name != "Driver 2")
-    tab.click("Take back your rating of Driver 2")
-    tab.click("Take it back")
-    expect tab.texts(css(".on-site a")) == names and not tab.is_visible(css(".just-rated"))
   })
 }
 

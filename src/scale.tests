@@ -1,6 +1,6 @@
 import tasks
 import test_tabs { css }
-import server/scenarios { TestClient, kill, start, wait }
+import server/scenarios { kill, start, wait }
 import ./main { play }
 import ./ratings
 import ./records
@@ -180,36 +180,6 @@ test "the clerk is told how long ago the last visit was rated" with test_tabs {
     rate(cy, dan, ".")
     wait(5s)
     expect tab.has_text(css(".last-rated"), "less than a minute ago")
-  })
-}
-
-test "the search has the latest visitor first, and matches a name or a plate" with test_tabs {
-  play(() => {
-    cy = new_clerk("cy")
-    _ = add_driver(cy, "Ada Núñez", "KL-77")
-    rate(cy, add_driver(cy, "Dan Reyes", "AB 123"), "42")
-    wait(1m)
-    rate(cy, add_driver(cy, "Eve Marsh", "AB 999"), ".")
-    tab = cy.open_tab("/scale")
-    expect tab.texts(css(".finder b")) == ["Eve Marsh", "Dan Reyes", "Ada Núñez"]
-    expect tab.texts(css(".finder .badge"))
-      == ["Load as usual", "Supervised loading", "Load as usual"]
-    expect tab.texts(css(".latest a")) == ["Eve Marsh", "Dan Reyes", "Dan Reyes"]
-
-    tab.type("Find a driver", each("nunez", "kl77", "tor ada"))
-    expect tab.texts(css(".finder b")) == ["Ada Núñez"]
-  })
-}
-
-test "the search offers eight drivers, and says how many more there are" with test_tabs {
-  play(() => {
-    cy = new_clerk("cy")
-    for number in 1..=11 { _ = add_driver(cy, "Driver {number}") }
-    tab = cy.open_tab("/scale")
-    expect tab.count(css(".finder b")) == 8
-      and tab.is_visible("And 3 more. Type to narrow the list.")
-    tab.type("Find a driver", "zed")
-    expect tab.is_visible("Nobody by that name or plate. Add them as a new driver.")
   })
 }
 
