@@ -13,10 +13,12 @@ import ../share/spelling
 import ./standing { Outcome }
 import ./state { State }
 
+const only_a_manager = "Only the site manager can do that."
+
 pub fn check_manager(rank: Int) {
   claim succeeds == roles.is_manager(rank)
 
-  if not roles.is_manager(rank) { fail calls.forbidden("Only the site manager can do that.") }
+  if not roles.is_manager(rank) { fail calls.forbidden(only_a_manager) }
 }
 
 pub fn own_driver_id(db: State, user: User) -> Text? { db.sign_ins.get(user.id) }
@@ -24,31 +26,36 @@ pub fn own_driver_id(db: State, user: User) -> Text? { db.sign_ins.get(user.id) 
 fn is_own(db: State, user_id: Str, driver_id: Str) -> Bool { db.sign_ins.get(user_id) == driver_id }
 
 // Removing someone's sign-in doesn't make the record any less theirs.
-pub fn was_ever_own(db: State, user_id: Str, driver_id: Str) -> Bool {
+fn was_ever_own(db: State, user_id: Str, driver_id: Str) -> Bool {
   is_own(db, user_id, driver_id) or db.former_sign_ins.has((user_id, driver_id))
 }
 
-pub fn check_may_edit(db: State, tx: Tx, driver_id: Str) {
-  if was_ever_own(db, tx.user_id, driver_id) {
-    fail calls.forbidden("You can't edit your own record. Ask another clerk.")
-  }
+// What staff do to a record. Nobody does any of these to their own, and is told `if_own` instead.
+pub table Action | needs_manager: Bool | if_own: Str {
+  edit_details   | false               | "You can't edit your own record. Ask another clerk."
+  rate           | false               | "You can't rate your own visit. Ask another clerk."
+  book_in        | false               | "You can't book yourself in. Ask another clerk."
+  close          | false               | "You can't close your own arrival. Ask another clerk."
+  decide         | true                | "You can't decide your own contest. Ask another manager."
+  cancel         | true                | "You can't cancel a mark on your own record. Ask another manager."
+  set_aside      | true                | "You can't set contests aside on your own record. Ask another manager."
 }
 
-pub fn check_may_rate(db: State, tx: Tx, driver_id: Str) {
-  if was_ever_own(db, tx.user_id, driver_id) {
-    fail calls.forbidden("You can't rate your own visit. Ask another clerk.")
-  }
+// Returns why this person can't do that, or none if they can. Taking `Staff` is what keeps drivers
+// from the actions that need no manager.
+fn refusal(db: State, user_id: Str, rank: Int, action: Action, driver_id: Str) -> Str? {
+  if action.needs_manager and not roles.is_manager(rank) { return only_a_manager }
+  if was_ever_own(db, user_id, driver_id) { action.if_own } else { none }
 }
 
-pub fn check_may_book(db: State, tx: Tx, driver_id: Str) {
-  if was_ever_own(db, tx.user_id, driver_id) {
-    fail calls.forbidden("You can't book yourself in. Ask another clerk.")
-  }
+// For a query, so that the page offers only what `check_may` would allow.
+pub fn may(db: State, user: User, action: Action, driver_id: Str) -> Bool {
+  refusal(db, user.id, user.role, action, driver_id) is none
 }
 
-pub fn check_may_close(db: State, tx: Tx, driver_id: Str) {
-  if was_ever_own(db, tx.user_id, driver_id) {
-    fail calls.forbidden("You can't close your own arrival. Ask another clerk.")
+pub fn check_may(db: State, tx: Tx, action: Action, driver_id: Str) {
+  if refusal(db, tx.user_id, tx.role, action, driver_id) is some(reason) {
+    fail calls.forbidden(reason)
   }
 }
 
@@ -81,24 +88,6 @@ pub fn take_back_refusal(
   if db.set_aside.has(key) { return "This mark can no longer be taken back." }
 
   none
-}
-
-pub fn check_may_decide(db: State, tx: Tx, driver_id: Str) {
-  check_manager(tx.role)
-  if was_ever_own(db, tx.user_id, driver_id) {
-    fail calls.forbidden("You can't decide your own contest. Ask another manager.")
-  }
-}
-
-pub fn may_cancel(db: State, user: User, driver_id: Str) -> Bool {
-  roles.is_manager(user.role) and not was_ever_own(db, user.id, driver_id)
-}
-
-pub fn check_may_cancel(db: State, tx: Tx, driver_id: Str) {
-  check_manager(tx.role)
-  if was_ever_own(db, tx.user_id, driver_id) {
-    fail calls.forbidden("You can't cancel a mark on your own record. Ask another manager.")
-  }
 }
 
 // ## Sign-ins
@@ -136,16 +125,17 @@ pub fn unlink_refusal(user_id: Str, rank: Int, account: Member) -> Str? {
   "That sign-in is in use, so only the site manager can remove it."
 }
 
-pub fn check_may_set_aside(db: State, tx: Tx, driver_id: Str) {
-  check_manager(tx.role)
-  if was_ever_own(db, tx.user_id, driver_id) {
-    fail calls.forbidden("You can't set contests aside on your own record. Ask another manager.")
-  }
+// ## Accounts
+
+pub fn may_manage(user_id: Str, rank: Int, account_id: Str) -> Bool {
+  roles.is_manager(rank) and account_id != user_id
 }
 
 pub fn check_may_manage(tx: Tx, account_id: Str) {
   check_manager(tx.role)
-  if account_id == tx.user_id { fail calls.forbidden("You can't change your own account.") }
+  if not may_manage(tx.user_id, tx.role, account_id) {
+    fail calls.forbidden("You can't change your own account.")
+  }
 }
 
 // ## Records

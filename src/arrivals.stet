@@ -95,7 +95,7 @@ export mutation book_in(
 
   driver_id = seen.value.driver_id
   record = access.open_record(db, User.of_staff(staff), driver_id)
-  access.check_may_book(db, tx, driver_id)
+  access.check_may(db, tx, :book_in, driver_id)
   key = (copy driver_id, record.visit_count(db) + 1)
   if db.arrivals.has(key) {
     fail calls.invalid("{record.driver.name} is already on site.")
@@ -152,7 +152,7 @@ export mutation close(
 
   driver_id = seen.value.driver_id
   record = access.open_record(db, User.of_staff(staff), driver_id)
-  access.check_may_close(db, tx, driver_id)
+  access.check_may(db, tx, :close, driver_id)
   scale.check_as_seen(db, record, seen)
   key = (copy driver_id, record.visit_count(db) + 1)
   arrival = record.saved_arrival(db, key.1)

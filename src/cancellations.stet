@@ -57,7 +57,7 @@ export mutation cancel(
   claim db.policy == old db.policy
 
   ChosenMark { driver_id, visit, .. } = seen.value
-  access.check_may_cancel(db, tx, driver_id)
+  access.check_may(db, tx, :cancel, driver_id)
   record = access.open_record(db, User.of_staff(staff), driver_id)
   some(OpenVisit { at, mark: some(mark), .. }) = record.visit(db, visit)
     else fail calls.not_found("That mark isn't on the record. The clerk may have taken it back.")

@@ -106,7 +106,7 @@ fn waiting_case(db: State, user: User, key: VisitKey) -> Case {
     clerk: account.name_of_clerk(db, record.visit_at(db, number - 1)),
     if_upheld: records.summary(db.policy, outcomes),
     if_canceled: records.summary(db.policy, imagined),
-    may_decide: not access.was_ever_own(db, user.id, driver_id),
+    may_decide: access.may(db, user, :decide, driver_id),
   }
 }
 

@@ -86,7 +86,7 @@ export mutation decide(
   }
 
   SeenContest { driver_id, visit, .. } = seen.value
-  access.check_may_decide(db, tx, driver_id)
+  access.check_may(db, tx, :decide, driver_id)
   record = access.open_record(db, User.of_staff(staff), driver_id)
   seen.check_unchanged(
     SeenContest(db, record, visit),

@@ -75,7 +75,7 @@ export mutation update(
   details: Edit<Details>,
 ) -> Details {
   saved = access.open_record(db, User.of_staff(staff), id).driver
-  access.check_may_edit(db, tx, id)
+  access.check_may(db, tx, :edit_details, id)
   driver = tidied(details.over(Details(saved)))
   check_not_listed(db, id, driver)
   db.drivers.put(id, driver)

@@ -112,7 +112,7 @@ fn shown_record(db: State, user: User, record: OpenRecord) -> Record {
   Record {
     driver_id: record.driver_id(),
     is_own: record.is_own,
-    may_cancel: access.may_cancel(db, user, record.driver_id()),
+    may_cancel: access.may(db, user, :cancel, record.driver_id()),
     details: Details(record.driver),
     summary: summary(db.policy, outcomes),
     marks: shown_marks,

@@ -113,7 +113,7 @@ fn add_visit(staff: Staff, edit db: State, tx: Tx, seen: Seen<SeenDriver>, mark:
   driver_id = seen.value.driver_id
   record = access.open_record(db, User.of_staff(staff), driver_id)
   visit_count = record.visit_count(db)
-  access.check_may_rate(db, tx, driver_id)
+  access.check_may(db, tx, :rate, driver_id)
   check_as_seen(db, record, seen)
 
   due = if record.on_site(db) is not none {

@@ -31,7 +31,7 @@ export query of_driver(staff: Staff, driver_id: Text) -> ShownSignIn? {
     is_disabled: member.disabled,
     may_remove,
     to_set_aside: if may_remove and not member.invited {
-      strangers.count_to_set_aside(db, staff.id, record)
+      strangers.count_to_set_aside(db, User.of_staff(staff), record)
     } else {
       none
     },

@@ -1,22 +1,23 @@
 // What becomes of the contests that came through a sign-in which was someone else's.
 import calls
-import server/backend { Tx }
+import server/backend { Tx, User }
 import server/private_rows { Private }
 import ./access
 import ./access { OpenRecord }
 import ./rows { Contest, Stranger, VisitKey }
 import ./saved_record
 import ./state { State }
+import ./who
 
 // How many contests would be set aside, or none if this manager couldn't do that.
-pub fn count_to_set_aside(db: State, user_id: Str, record: OpenRecord) -> Int? {
+pub fn count_to_set_aside(db: State, user: User, record: OpenRecord) -> Int? {
   driver_id = record.driver_id()
   raised = db.contests.all()
     .under(driver_id)
     .keys()
     .filter_map(key => record.contest(db, key.1))
     .filter(contest => db.came_through_sign_in(driver_id, contest))
-  if not raised.is_empty() and access.was_ever_own(db, user_id, driver_id) { return none }
+  if not raised.is_empty() and not access.may(db, user, :set_aside, driver_id) { return none }
   raised.count(contest => not contest.is_canceled())
 }
 
@@ -24,7 +25,7 @@ pub fn count_to_set_aside(db: State, user_id: Str, record: OpenRecord) -> Int? {
 pub fn set_aside(edit db: State, tx: Tx, record: OpenRecord, email: Text, told: Int) {
   spec id = record.driver_id()
   spec finding = Stranger { email, manager_id: tx.user_id, at: tx.now }
-  spec may_judge = tx.role >= 5 and not access.was_ever_own(old db, tx.user_id, id)
+  spec may_judge = tx.role >= 5 and not who.was_ever_the_driver(old db, tx.user_id, id)
 
   // A manager has opened it, so no contest is hidden.
   require record.shows_words and record.shows_strangers
@@ -55,7 +56,7 @@ pub fn set_aside(edit db: State, tx: Tx, record: OpenRecord, email: Text, told: 
     contest = record.contest(db, key.1) else continue
     if not db.came_through_sign_in(key.0, contest) { continue }
 
-    access.check_may_set_aside(db, tx, key.0)
+    access.check_may(db, tx, :set_aside, key.0)
     theirs = Contest { ..contest, stranger }
     if contest.is_canceled() {
       db.contests.put(key, Private(key.0, theirs))
