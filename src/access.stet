@@ -1,16 +1,11 @@
-// Who may see and do what. Queries and mutations get their rows from these functions, and don't
-// test the user themselves.
+// Who may see and do what. Queries and mutations ask these functions, and don't test the user
+// themselves, beyond taking `Staff`. reading.stet gives them the rows that they may see.
 import calls
-import server/backend { Staff, Tx, User }
+import server/backend { Tx, User }
 import server/members { Member, Members }
-import server/private_rows
-import server/private_rows { Reader }
-import ./policy { Handling }
+import ./reading { OpenVisit }
 import ./roles
-import ./rows { Arrival, Cancellation, ClosingKey, Contest, Driver, Mark, Verdict, Visit, VisitKey }
-import ./saved_record
-import ../share/spelling
-import ./standing { Outcome }
+import ./rows { VisitKey }
 import ./state { State }
 
 const only_a_manager = "Only the site manager can do that."
@@ -21,9 +16,51 @@ pub fn check_manager(rank: Int) {
   if not roles.is_manager(rank) { fail calls.forbidden(only_a_manager) }
 }
 
+// ## Seeing a record
+
 pub fn own_driver_id(db: State, user: User) -> Text? { db.sign_ins.get(user.id) }
 
-fn is_own(db: State, user_id: Str, driver_id: Str) -> Bool { db.sign_ins.get(user_id) == driver_id }
+pub fn is_own(db: State, user_id: Str, driver_id: Str) -> Bool {
+  db.sign_ins.get(user_id) == driver_id
+}
+
+// The parts of a record that not all of its readers are shown.
+pub data Visibility {
+  // Who rated, booked, supervised or closed anything, why an arrival was closed, and what was due
+  // at a visit that wasn't booked in.
+  staff_details: Bool,
+  // What's written in a contest or a cancellation, and by which manager.
+  words: Bool,
+  // The contests that someone else raised in the driver's place.
+  strangers: Bool,
+}
+
+// Returns none if they may see nothing of this record.
+pub fn visibility(db: State, user: User, driver_id: Str) -> Visibility? {
+  // Staff can open any record, and a driver can open their own and no other.
+  claim (result is not none) == (user.role >= 1 or db.sign_ins.get(user.id) == driver_id)
+
+  // A driver isn't told which clerk rated them, or who booked them in or supervised them.
+  claim if result is some(shows) { shows.staff_details == (user.role >= 1) }
+
+  // What's written in a contest or a cancellation is for its driver and the managers.
+  claim if result is some(shows) {
+    shows.words == (user.role >= 5 or db.sign_ins.get(user.id) == driver_id)
+  }
+
+  // What someone else wrote in the driver's place is only for the managers.
+  claim if result is some(shows) { shows.strangers == (user.role >= 5) }
+
+  is_theirs = is_own(db, user.id, driver_id)
+  if not is_theirs and not roles.is_staff(user.role) { return none }
+  Visibility {
+    staff_details: roles.is_staff(user.role),
+    words: is_theirs or roles.is_manager(user.role),
+    strangers: roles.is_manager(user.role),
+  }
+}
+
+// ## Acting on a record
 
 // Removing someone's sign-in doesn't make the record any less theirs.
 fn was_ever_own(db: State, user_id: Str, driver_id: Str) -> Bool {
@@ -59,6 +96,14 @@ pub fn check_may(db: State, tx: Tx, action: Action, driver_id: Str) {
   }
 }
 
+pub fn driver_who_contests(db: State, tx: Tx) -> Text {
+  db.sign_ins.get(tx.user_id) else fail calls.forbidden("Only a driver can contest a mark.")
+}
+
+pub const take_back_time = 10m
+
+pub fn take_back_deadline(visit: OpenVisit) -> Moment { visit.at + take_back_time }
+
 // Returns why this member of staff can't take back a rating, or none if they can. The list asks
 // this too, so the page offers only what the server would allow.
 pub fn take_back_refusal(
@@ -69,7 +114,7 @@ pub fn take_back_refusal(
   visit: OpenVisit,
 ) -> Str? {
   if visit.clerk_id != user_id { return "Only the clerk who rated a visit can take it back." }
-  if now > visit.take_back_deadline() { return "A rating can only be taken back for ten minutes." }
+  if now > take_back_deadline(visit) { return "A rating can only be taken back for ten minutes." }
   if key.1 != db.visits.count_under(key.0) {
     return "The driver has made a later visit, so this one stays."
   }
@@ -136,229 +181,4 @@ pub fn check_may_manage(tx: Tx, account_id: Str) {
   if not may_manage(tx.user_id, tx.role, account_id) {
     fail calls.forbidden("You can't change your own account.")
   }
-}
-
-// ## Records
-
-// The right to read one driver's record. Only `open_record` makes one.
-pub check OpenRecord {
-  reader: Reader,
-  pub readonly driver: Driver,
-  pub readonly is_own: Bool,
-  shows_clerks: Bool,
-  pub readonly shows_words: Bool,
-  pub readonly shows_strangers: Bool,
-}
-
-pub fn open_record(db: State, user: User, driver_id: Str) -> OpenRecord {
-  // Staff can open any record, and a driver can open their own and no other.
-  claim succeeds
-    == (db.drivers.has(driver_id) and (user.role >= 1 or db.sign_ins.get(user.id) == driver_id))
-  claim if succeeds { result.reader.owner == driver_id }
-
-  // A driver isn't told which clerk rated them, or who booked them in or supervised them.
-  claim if succeeds { result.shows_clerks == (user.role >= 1) }
-
-  // What's written in a contest or a cancellation is for its driver and the managers.
-  claim if succeeds {
-    result.shows_words == (user.role >= 5 or db.sign_ins.get(user.id) == driver_id)
-  }
-
-  // What someone else wrote in the driver's place is only for the managers.
-  claim if succeeds { result.shows_strangers == (user.role >= 5) }
-
-  driver = db.drivers.get(driver_id) else fail no_such_record()
-  is_theirs = is_own(db, user.id, driver_id)
-  if not is_theirs and not roles.is_staff(user.role) { fail no_such_record() }
-  OpenRecord {
-    reader: private_rows.read_as(driver_id),
-    driver,
-    is_own: is_theirs,
-    shows_clerks: roles.is_staff(user.role),
-    shows_words: is_theirs or roles.is_manager(user.role),
-    shows_strangers: roles.is_manager(user.role),
-  }
-}
-
-pub fn record_to_contest(db: State, user: User, tx: Tx) -> OpenRecord {
-  driver_id =
-    db.sign_ins.get(tx.user_id) else fail calls.forbidden("Only a driver can contest a mark.")
-  open_record(db, user, driver_id)
-}
-
-pub fn all_records(db: State, staff: Staff) -> List<OpenRecord> {
-  db.drivers.all().keys().map(id => open_record(db, User.of_staff(staff), id))
-}
-
-// Someone else's record gets the same answer as one that doesn't exist.
-fn no_such_record() -> calls.CallError { calls.not_found("That record wasn't found.") }
-
-pub fn OpenRecord.driver_id(self) -> Str { @reader.owner }
-
-pub fn OpenRecord.visit_count(self, db: State) -> Size { db.visits.count_under(@driver_id()) }
-
-// `clerk_id` and `due` are none if the reader isn't told who rated it.
-pub data OpenVisit { at: Moment, clerk_id: Text?, mark: Mark?, due: Handling? }
-
-pub const take_back_time = 10m
-
-pub fn OpenVisit.take_back_deadline(self) -> Moment { @at + take_back_time }
-
-pub fn OpenRecord.visit(self, db: State, number: Int) -> OpenVisit? {
-  claim if result is some(visit) { (visit.clerk_id is not none) == @shows_clerks }
-
-  stored = try db.visits.get((@driver_id(), number))
-  Visit { at, clerk_id, mark, due } = try stored.read(@reader)
-  if not @shows_clerks { return OpenVisit { at, clerk_id: none, mark, due: none } }
-  OpenVisit { at, clerk_id, mark, due }
-}
-
-// `position` is the visit's place in `outcomes`.
-pub fn OpenRecord.visit_at(self, db: State, position: Size) -> OpenVisit {
-  @visit(db, position + 1) else panic("a driver's visits are numbered with no gaps")
-}
-
-// A driver is given no `clerk_id` or `supervisor`.
-pub data OpenArrival {
-  at: Moment,
-  plate: Text,
-  points: Int,
-  handling: Handling,
-  clerk_id: Text?,
-  supervisor: Text?,
-}
-
-// The arrival that the visit with this number was rated under, or is to be.
-pub fn OpenRecord.arrival(self, db: State, number: Int) -> OpenArrival? {
-  stored = try db.arrivals.get((@driver_id(), number))
-  @opened(stored.read(@reader) else panic("an arrival is filed under its owner"))
-}
-
-pub fn OpenRecord.on_site(self, db: State) -> OpenArrival? { @arrival(db, @visit_count(db) + 1) }
-
-// The row itself, for moving it when it's closed. It names people, so a driver is given none.
-pub fn OpenRecord.saved_arrival(self, db: State, number: Int) -> Arrival? {
-  claim if result is not none { @shows_clerks }
-
-  if not @shows_clerks { return none }
-  stored = try db.arrivals.get((@driver_id(), number))
-  stored.read(@reader)
-}
-
-// A driver is given no `clerk_id` or `reason`.
-pub data OpenClosing { arrival: OpenArrival, at: Moment, clerk_id: Text?, reason: Text? }
-
-// `key` is that of one of this driver's closings.
-pub fn OpenRecord.closing(self, db: State, key: ClosingKey) -> OpenClosing {
-  stored = db.closings.get(key) else panic("its key has just been listed")
-  closing = stored.read(@reader) else panic("a closing is filed under its owner")
-  OpenClosing {
-    arrival: @opened(closing.arrival),
-    at: closing.at,
-    clerk_id: if @shows_clerks { closing.clerk_id } else { none },
-    reason: if @shows_clerks { Text(closing.reason) } else { none },
-  }
-}
-
-// The driver's arrivals that were closed unrated, oldest first.
-pub fn OpenRecord.closings(self, db: State) -> List<OpenClosing> {
-  db.closings.all().under(@driver_id()).keys().map(key => @closing(db, key))
-}
-
-fn OpenRecord.opened(self, arrival: Arrival) -> OpenArrival {
-  Arrival { at, clerk_id, plate, points, precaution } = arrival
-  OpenArrival {
-    at,
-    plate,
-    points,
-    handling: precaution.handling(),
-    clerk_id: if @shows_clerks { clerk_id } else { none },
-    supervisor: if @shows_clerks and precaution is :supervised(name) { name } else { none },
-  }
-}
-
-// How a contest stands, which anyone who can open the record may know. `verdict` is none while it's
-// waiting.
-pub data ContestStatus { at: Moment, verdict: Verdict? }
-
-pub fn OpenRecord.contest_status(self, db: State, number: Int) -> ContestStatus? {
-  contest = try @any_contest(db, number)
-  ContestStatus { at: contest.at, verdict: contest.decision?.verdict }
-}
-
-// Returns none to a clerk, who isn't shown what was written, and to a driver if it wasn't theirs.
-pub fn OpenRecord.contest(self, db: State, number: Int) -> Contest? {
-  claim if result is some(contest) {
-    @shows_words and (contest.stranger is none or @shows_strangers)
-  }
-
-  if not @shows_words { return none }
-  contest = try @any_contest(db, number)
-  if contest.stranger is none or @shows_strangers { contest } else { none }
-}
-
-// The contests of this mark that have been set aside, oldest first. Only a manager is given any.
-pub fn OpenRecord.set_aside(self, db: State, number: Int) -> List<Contest> {
-  claim result.is_empty() or @shows_strangers
-
-  if not @shows_strangers { return [] }
-  stored = db.set_aside.get((@driver_id(), number)) else return []
-  stored.read(@reader) else panic("a contest is filed under its owner")
-}
-
-// Returns none to a clerk, who is only told that the mark was canceled.
-pub fn OpenRecord.cancellation(self, db: State, number: Int) -> Cancellation? {
-  claim if result is not none { @shows_words }
-
-  if not @shows_words { return none }
-  stored = try db.cancellations.get((@driver_id(), number))
-  stored.read(@reader)
-}
-
-fn OpenRecord.any_contest(self, db: State, number: Int) -> Contest? {
-  stored = try db.contests.get((@driver_id(), number))
-  stored.read(@reader)
-}
-
-// What came of each of the driver's visits, oldest first.
-pub fn OpenRecord.outcomes(self, db: State) -> List<Outcome> {
-  spec id = @driver_id()
-  claim if saved_record.is_in_order(db) { result == saved_record.history(db, id) }
-
-  var found = List<Outcome>(), keys = spelling.Keys()
-  for row in db.visits.all().under(@driver_id()) {
-    invariant found.size + _rest.rows_left().size() == saved_record.visit_count(db, id)
-    invariant if saved_record.is_in_order(db) {
-      every key: VisitKey {
-        _rest.rows_left().has(key)
-          == (key.0 == id and key.1 > found.size and db.visits.row(key) is not none)
-      }
-    }
-
-    invariant if saved_record.is_in_order(db) {
-      every i, outcome in found { outcome == saved_record.outcome(db, id, i + 1) }
-    }
-
-    // The walk is in order, so the visit before this one has been passed, and this is the next.
-    proof if saved_record.is_in_order(db) {
-      spec number = row.key().1
-      prove number > found.size
-      prove number == 1 or db.visits.row((id, number - 1)) is not none
-      prove number == 1 or not _rest.rows_left().has((id, number - 1))
-      prove number == found.size + 1
-    }
-
-    found.push(row.read(stored => {
-      visit = stored.read(@reader) else panic("a visit is filed under its owner")
-      if visit.mark is none { return Outcome.clean }
-      if db.cancellations.has(row.key()) { return visit.outcome(:canceled, edit keys) }
-      visit.outcome(@contest_status(db, row.key().1)?.verdict, edit keys)
-    }))
-
-    prove if saved_record.is_in_order(db) {
-      found.last() == saved_record.outcome(db, id, found.size)
-    }
-  }
-
-  found
 }

@@ -2,6 +2,7 @@
 // record behind by joining again.
 import server/backend { Password, Session, User }
 import ./access
+import ./reading
 import ./roles
 import ./roles { Role }
 import ./rows { Name }
@@ -24,7 +25,7 @@ pub fn current_name(db: State, user_id: Str, rank: Int) -> Text {
 }
 
 // For a screen that's only for staff.
-pub fn name_of_clerk(db: State, visit: access.OpenVisit) -> Text {
+pub fn name_of_clerk(db: State, visit: reading.OpenVisit) -> Text {
   name_of(db, visit.clerk_id else panic("staff are told who rated a visit"))
 }
 

@@ -5,9 +5,10 @@ import unicode
 import server/backend { Staff, Tx, User }
 import server/private_rows { Private }
 import ./access
-import ./access { OpenArrival, OpenClosing }
 import ./account
 import ./policy { Handling }
+import ./reading
+import ./reading { OpenArrival, OpenClosing }
 import ./records
 import ./records { Summary }
 import ./rows
@@ -94,7 +95,7 @@ export mutation book_in(
   }
 
   driver_id = seen.value.driver_id
-  record = access.open_record(db, User.of_staff(staff), driver_id)
+  record = reading.open_record(db, User.of_staff(staff), driver_id)
   access.check_may(db, tx, :book_in, driver_id)
   key = (copy driver_id, record.visit_count(db) + 1)
   if db.arrivals.has(key) {
@@ -151,7 +152,7 @@ export mutation close(
   }
 
   driver_id = seen.value.driver_id
-  record = access.open_record(db, User.of_staff(staff), driver_id)
+  record = reading.open_record(db, User.of_staff(staff), driver_id)
   access.check_may(db, tx, :close, driver_id)
   scale.check_as_seen(db, record, seen)
   key = (copy driver_id, record.visit_count(db) + 1)

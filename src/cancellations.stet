@@ -4,8 +4,9 @@ import calls { Seen }
 import server/backend { Staff, Tx, User }
 import server/private_rows { Private }
 import ./access
-import ./access { OpenVisit }
 import ./notices
+import ./reading
+import ./reading { OpenVisit }
 import ./records
 import ./records { Summary }
 import ./rows { Cancellation, ShortReason }
@@ -24,7 +25,7 @@ export query preview(staff: Staff, db: State, driver_id: Text, visit: Int) -> Su
   }
 
   access.check_manager(staff.role)
-  record = access.open_record(db, User.of_staff(staff), driver_id)
+  record = reading.open_record(db, User.of_staff(staff), driver_id)
   if record.visit(db, visit)?.mark is none { return none }
 
   var imagined = record.outcomes(db)
@@ -58,7 +59,7 @@ export mutation cancel(
 
   ChosenMark { driver_id, visit, .. } = seen.value
   access.check_may(db, tx, :cancel, driver_id)
-  record = access.open_record(db, User.of_staff(staff), driver_id)
+  record = reading.open_record(db, User.of_staff(staff), driver_id)
   some(OpenVisit { at, mark: some(mark), .. }) = record.visit(db, visit)
     else fail calls.not_found("That mark isn't on the record. The clerk may have taken it back.")
   seen.check_unchanged(

@@ -4,6 +4,7 @@ import ./access
 import ./account
 import ./contests { SeenContest }
 import ./drivers { Details }
+import ./reading
 import ./records
 import ./records { ShownMark, Summary }
 import ./rows { Verdict, VisitKey }
@@ -93,7 +94,7 @@ fn waiting_case(db: State, user: User, key: VisitKey) -> Case {
   claim if succeeds { result.driver_id == key.0 and result.mark.visit == key.1 }
 
   (driver_id, number) = key
-  record = access.open_record(db, user, driver_id)
+  record = reading.open_record(db, user, driver_id)
   outcomes = record.outcomes(db)
   var imagined = copy outcomes
   imagined[number - 1] = imagined[number - 1].once_canceled()
@@ -121,7 +122,7 @@ fn latest_decisions(db: State, user: User) -> List<DecidedCase> {
 
 fn decided_case(db: State, user: User, key: VisitKey) -> DecidedCase {
   (driver_id, number) = key
-  record = access.open_record(db, user, driver_id)
+  record = reading.open_record(db, user, driver_id)
   mark = record.visit(db, number)?.mark else panic("only a mark is decided on")
   decision = record.contest(db, number)?.decision
   DecidedCase {

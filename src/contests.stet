@@ -3,8 +3,9 @@ import calls { Seen }
 import server/backend { Staff, Tx, User }
 import server/private_rows { Private }
 import ./access
-import ./access { OpenRecord, OpenVisit }
 import ./notices
+import ./reading
+import ./reading { OpenRecord, OpenVisit }
 import ./rows { Contest, Decision, Note, Reason, Verdict }
 import ./saved_record
 import ./state { State }
@@ -31,7 +32,7 @@ export mutation raise(
     saved_record.history(db, id) == saved_record.history(old db, id)
   }
 
-  record = access.record_to_contest(db, user, tx)
+  record = reading.open_record(db, user, access.driver_who_contests(db, tx))
   visit = seen.value.visit
   some(OpenVisit { at, mark: some(mark), .. }) = record.visit(db, visit)
     else fail calls.not_found("That mark isn't on your record. The clerk may have taken it back.")
@@ -87,7 +88,7 @@ export mutation decide(
 
   SeenContest { driver_id, visit, .. } = seen.value
   access.check_may(db, tx, :decide, driver_id)
-  record = access.open_record(db, User.of_staff(staff), driver_id)
+  record = reading.open_record(db, User.of_staff(staff), driver_id)
   seen.check_unchanged(
     SeenContest(db, record, visit),
     message: "That contest has been set aside, so it can't be decided.",

@@ -4,8 +4,9 @@ import fields
 import unicode
 import server/backend { Staff, Tx, User }
 import ./access
-import ./access { OpenRecord }
 import ./policy { Handling }
+import ./reading
+import ./reading { OpenRecord }
 import ./records
 import ./records { Summary }
 import ./rows
@@ -41,7 +42,7 @@ export query list(staff: Staff, db: State) -> List<ListedDriver> {
     }
   }
 
-  access.all_records(db, staff).map(record => listed(db, record))
+  reading.all_records(db, staff).map(record => listed(db, record))
 }
 
 fn listed(db: State, record: OpenRecord) -> ListedDriver {
@@ -74,7 +75,7 @@ export mutation update(
   id: Text,
   details: Edit<Details>,
 ) -> Details {
-  saved = access.open_record(db, User.of_staff(staff), id).driver
+  saved = reading.open_record(db, User.of_staff(staff), id).driver
   access.check_may(db, tx, :edit_details, id)
   driver = tidied(details.over(Details(saved)))
   check_not_listed(db, id, driver)

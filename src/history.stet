@@ -3,12 +3,12 @@ import fields
 import extra/data_table { Query, ServerPage }
 import server/backend { User }
 import ../share/working_off { visits_per_mark }
-import ./access
-import ./access { OpenRecord }
 import ./account
 import ./arrivals
 import ./arrivals { ShownArrival }
 import ./policy { Handling }
+import ./reading
+import ./reading { OpenRecord }
 import ./saved_record
 import ./standing
 import ./standing { Effect, Step }
@@ -48,7 +48,7 @@ export query page(user: User, db: State, driver_id: Text, query: Query) -> Serve
     every line in result.rows { arrivals.names_nobody(line.arrival) }
   }
 
-  record = access.open_record(db, user, driver_id)
+  record = reading.open_record(db, user, driver_id)
   steps = standing.steps(record.outcomes(db))
   found = query.page_of(List.filled_by(steps.size, i => Size(steps.size - 1 - i)))
   rows = found.rows.map(position => line(db, record, position, steps[position]))

@@ -12,15 +12,15 @@ import server/earlier_pages
 import server/http
 import server/private_rows
 import server/saved_state
-import ./access
 import ./people
 import ./promises  // so that they are proved with the program
+import ./reading
 import ./routes
 import ./state
 import ./state { database }
 
 // Only these can look inside a saved visit, contest or arrival.
-claim never uses private_rows.read_as except [access.open_record, state.State.rules]
+claim never uses private_rows.read_as except [reading.open_record, state.State.rules]
 
 fn main() {
   system.private_file_modes()  // so that this machine's other users can't read what it saves

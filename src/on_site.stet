@@ -1,10 +1,10 @@
 // Who's on site now.
 import server/backend { Now, Staff }
-import ./access
-import ./access { OpenRecord }
 import ./arrivals
 import ./arrivals { ShownArrival }
 import ./policy { Handling }
+import ./reading
+import ./reading { OpenRecord }
 import ./records
 import ./saved_record
 import ./standing
@@ -40,7 +40,7 @@ export query list(staff: Staff, db: State, now: Now) -> List<OnSite> {
     every i in 1..result.size { result[i - 1].arrival.at <= result[i].arrival.at }
   }
 
-  everyone = access.all_records(db, staff)
+  everyone = reading.all_records(db, staff)
   prove every id: Text {
     if db.drivers.has(id) {
       any record in everyone { record.driver_id() == id }

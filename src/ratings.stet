@@ -4,8 +4,9 @@ import calls { Seen }
 import time
 import server/backend { Now, Staff, Tx, User }
 import ./access
-import ./access { OpenVisit }
 import ./account
+import ./reading
+import ./reading { OpenVisit }
 import ./rows { VisitKey }
 import ./saved_record
 import ./state { State }
@@ -42,14 +43,14 @@ export query latest(staff: Staff, db: State, now: Now) -> List<ListedRating> {
 }
 
 fn listed(db: State, user: User, now: Moment, key: VisitKey) -> ListedRating {
-  record = access.open_record(db, user, key.0)
+  record = reading.open_record(db, user, key.0)
   visit = record.visit(db, key.1) else panic("the index has just listed it")
   may_take_back = access.take_back_refusal(db, user.id, now, key, visit) is none
   ListedRating {
     rating: Rating(key, visit),
     driver: record.driver.name,
     clerk: account.name_of_clerk(db, visit),
-    time_to_take_back: if may_take_back { visit.take_back_deadline() - now } else { none },
+    time_to_take_back: if may_take_back { access.take_back_deadline(visit) - now } else { none },
   }
 }
 
@@ -67,7 +68,7 @@ export mutation take_back(staff: Staff, edit db: State, edit tx: Tx, seen: Seen<
   }
 
   key = (copy seen.value.driver_id, seen.value.visit)
-  visit = access.open_record(db, User.of_staff(staff), key.0).visit(db, key.1)
+  visit = reading.open_record(db, User.of_staff(staff), key.0).visit(db, key.1)
     else fail calls.not_found("That rating has already been taken back.")
   seen.check_unchanged(Rating(key, visit))
   if access.take_back_refusal(db, tx.user_id, tx.now, key, visit) is some(reason) {

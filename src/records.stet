@@ -3,12 +3,13 @@ part records_proofs
 
 import server/backend { User }
 import ./access
-import ./access { OpenRecord }
 import ./account
 import ./arrivals
 import ./arrivals { ShownArrival, ShownClosing }
 import ./drivers { Details }
 import ./policy { Fault, Handling, Policy }
+import ./reading
+import ./reading { OpenRecord }
 import ./rows { Contest, Mark, Verdict }
 import ./saved_record
 import ../share/spelling
@@ -85,7 +86,7 @@ export query get(user: User, db: State, driver_id: Text) -> Record {
   // A driver isn't told who booked, supervised or closed an arrival, or why.
   claim if succeeds and user.role < 1 { names_no_staff(result) }
 
-  shown_record(db, user, access.open_record(db, user, driver_id))
+  shown_record(db, user, reading.open_record(db, user, driver_id))
 }
 
 export query mine(user: User, db: State) -> Record? {
@@ -102,7 +103,7 @@ export query mine(user: User, db: State) -> Record? {
 
   claim if succeeds and user.role < 1 and result is some(record) { names_no_staff(record) }
 
-  shown_record(db, user, access.open_record(db, user, try access.own_driver_id(db, user)))
+  shown_record(db, user, reading.open_record(db, user, try access.own_driver_id(db, user)))
 }
 
 fn shown_record(db: State, user: User, record: OpenRecord) -> Record {
@@ -111,7 +112,7 @@ fn shown_record(db: State, user: User, record: OpenRecord) -> Record {
   latest = latest_costs(shown_marks, outcomes.size)
   Record {
     driver_id: record.driver_id(),
-    is_own: record.is_own,
+    is_own: access.is_own(db, user.id, record.driver_id()),
     may_cancel: access.may(db, user, :cancel, record.driver_id()),
     details: Details(record.driver),
     summary: summary(db.policy, outcomes),
@@ -195,16 +196,16 @@ fn marks_to_ease(policy: Policy, now: Standing) -> Size {
 
 pub fn marks(db: State, record: OpenRecord, outcomes: [Outcome]) -> List<ShownMark> {
   claim lists_the_marks(result, db, record.driver_id(), outcomes)
-  claim record.shows_words or every mark in result { has_no_words(mark) }
-  claim record.shows_strangers or every mark in result { has_nothing_of_strangers(mark) }
+  claim record.shows.words or every mark in result { has_no_words(mark) }
+  claim record.shows.strangers or every mark in result { has_nothing_of_strangers(mark) }
 
   var shown = List<ShownMark>()
   all_fates = fates(db, record, outcomes)
   costs = standing.costs(outcomes)
   for position, fate in all_fates {
     invariant every mark in shown { shows_saved_mark(mark, db, record.driver_id(), outcomes) }
-    invariant record.shows_words or every mark in shown { has_no_words(mark) }
-    invariant record.shows_strangers or every mark in shown { has_nothing_of_strangers(mark) }
+    invariant record.shows.words or every mark in shown { has_no_words(mark) }
+    invariant record.shows.strangers or every mark in shown { has_nothing_of_strangers(mark) }
     invariant shown.all_distinct(mark => mark.visit)
     invariant every mark in shown {
       every left, _ in all_fates { not _rest.has(left) or mark.visit != left + 1 }

@@ -5,9 +5,10 @@ import unicode
 import server/backend { Staff, Tx, User }
 import server/private_rows { Private }
 import ./access
-import ./access { OpenRecord }
 import ./notices
 import ./policy { Fault }
+import ./reading
+import ./reading { OpenRecord }
 import ./records
 import ./rows { Mark, Note, Visit }
 import ./saved_record
@@ -111,7 +112,7 @@ fn add_visit(staff: Staff, edit db: State, tx: Tx, seen: Seen<SeenDriver>, mark:
   claim if succeeds { ends_any_arrival(old db, db, seen.value.driver_id) }
 
   driver_id = seen.value.driver_id
-  record = access.open_record(db, User.of_staff(staff), driver_id)
+  record = reading.open_record(db, User.of_staff(staff), driver_id)
   visit_count = record.visit_count(db)
   access.check_may(db, tx, :rate, driver_id)
   check_as_seen(db, record, seen)

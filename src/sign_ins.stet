@@ -8,6 +8,7 @@ import server/password_reset
 import ./access
 import ./account_mail
 import ./people
+import ./reading
 import ./roles
 import ./rows { VisitKey }
 import ./saved_record
@@ -23,7 +24,7 @@ pub data ShownSignIn { sign_in: SignIn, is_disabled: Bool, may_remove: Bool, to_
 
 export query of_driver(staff: Staff, driver_id: Text) -> ShownSignIn? {
   db = database.state()
-  record = access.open_record(db, User.of_staff(staff), driver_id)
+  record = reading.open_record(db, User.of_staff(staff), driver_id)
   member = try database.members().get(try db.account_of(driver_id))
   may_remove = access.unlink_refusal(staff.id, staff.role, member) is none
   ShownSignIn {
@@ -59,7 +60,7 @@ data Invitation { driver_id: Text, email: Text }
 
 Invitation is backend.Change {
   fn save(self, staff: Staff, edit db: State, edit tx: Tx) {
-    driver = access.open_record(db, User.of_staff(staff), @driver_id).driver
+    driver = reading.open_record(db, User.of_staff(staff), @driver_id).driver
     existing = tx.members.by_name(@email)
     if db.account_of(@driver_id) is some(account_id) {
       if existing?.id != account_id or existing?.invited != true {
@@ -125,7 +126,7 @@ export mutation remove(
   if not member.invited {
     whose = holder else fail calls.invalid("Say whether it was the driver's own or someone else's.")
     if whose is :someone_else(told) {
-      record = access.open_record(db, User.of_staff(staff), driver_id)
+      record = reading.open_record(db, User.of_staff(staff), driver_id)
       strangers.set_aside(edit db, tx, record, member.name, told)
     }
   }

@@ -3,11 +3,12 @@ import fields
 import extra/data_table { Query, ServerPage }
 import server/backend { Now, Staff, User }
 import ./access
-import ./access { OpenRecord }
 import ./account
 import ./arrivals { ShownArrival, ShownClosing }
 import ./on_site
 import ./policy { Handling }
+import ./reading
+import ./reading { OpenRecord }
 import ./rows { VisitKey }
 import ./state { State }
 
@@ -65,7 +66,7 @@ export query page(
       total += db.arrivals.size() + db.visits.all_by(it => it.unbooked).count()
     }
     :exceptions => {
-      overdue = access.all_records(db, staff).filter_map(record => overdue_place(db, record, now))
+      overdue = reading.all_records(db, staff).filter_map(record => overdue_place(db, record, now))
       missed = db.visits.all_by(it => it.missed).reversed().limit(reach)
       total += overdue.size + db.visits.all_by(it => it.missed).count()
       places.append(overdue)
@@ -91,7 +92,7 @@ fn overdue_place(db: State, record: OpenRecord, now: Moment) -> Place? {
 
 fn entry(db: State, user: User, now: Moment, place: Place) -> Entry {
   (driver_id, number) = place.visit
-  record = access.open_record(db, user, driver_id)
+  record = reading.open_record(db, user, driver_id)
   (start, ending) = if place.closing is some(closing) {
     closed(ShownClosing(db, record.closing(db, (driver_id, number, closing))))
   } else {

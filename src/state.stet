@@ -31,7 +31,7 @@ pub type State {
   pub removals: store.Table<Text, Int> = store.Table(),
   pub policy: Policy = policy.usual(),
 
-  // Each of these rows is owned by its driver's id, and is read through access.stet.
+  // Each of these rows is owned by its driver's id, and is read through reading.stet.
   pub visits: store.Table<VisitKey, Private<Visit>, store.InMemory, VisitIndexes> = store.Table(),
   pub contests: store.Table<VisitKey, Private<Contest>, store.InMemory, ContestIndexes> =
     store.Table(),

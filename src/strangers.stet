@@ -3,7 +3,7 @@ import calls
 import server/backend { Tx, User }
 import server/private_rows { Private }
 import ./access
-import ./access { OpenRecord }
+import ./reading { OpenRecord }
 import ./rows { Contest, Stranger, VisitKey }
 import ./saved_record
 import ./state { State }
@@ -28,7 +28,7 @@ pub fn set_aside(edit db: State, tx: Tx, record: OpenRecord, email: Text, told: 
   spec may_judge = tx.role >= 5 and not who.was_ever_the_driver(old db, tx.user_id, id)
 
   // A manager has opened it, so no contest is hidden.
-  require record.shows_words and record.shows_strangers
+  require record.shows.words and record.shows.strangers
   claim only_contests_differ(old db, db)
   claim if succeeds {
     every key: VisitKey {
