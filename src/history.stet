@@ -11,7 +11,7 @@ import ./reading
 import ./reading { OpenRecord }
 import ./saved_record
 import ./standing
-import ./standing { Effect, Step }
+import ./standing { Effect, Outcome, Step }
 import ./state { State }
 
 // `fault` is none for a clean visit, and `clerk` is none if the reader isn't told who rated it.
@@ -49,9 +49,10 @@ export query page(user: User, db: State, driver_id: Text, query: Query) -> Serve
   }
 
   record = reading.open_record(db, user, driver_id)
-  steps = standing.steps(record.outcomes(db))
+  outcomes = record.outcomes(db)
+  steps = standing.steps(outcomes)
   found = query.page_of(List.filled_by(steps.size, i => Size(steps.size - 1 - i)))
-  rows = found.rows.map(position => line(db, record, position, steps[position]))
+  rows = found.rows.map(position => line(db, record, position, outcomes[position], steps[position]))
   ServerPage { rows, total: found.total, query: found.query }
 }
 
@@ -67,13 +68,13 @@ spec fn is_true_of(line: Line, db: State, driver_id: Str) -> Bool {
     and arrivals.shows(line.arrival, saved_record.arrival(db, driver_id, line.visit))
 }
 
-fn line(db: State, record: OpenRecord, position: Size, step: Step) -> Line {
+fn line(db: State, record: OpenRecord, position: Size, outcome: Outcome, step: Step) -> Line {
   visit = record.visit_at(db, position)
   Line {
     visit: position + 1,
     at: visit.at,
     fault: visit.mark.map(mark => Text(mark.fault.name)),
-    is_canceled: visit.mark is not none and step.effect is not :added_mark(_),
+    is_canceled: outcome is :canceled(_),
     effect: describe(step.effect),
     points_after: step.points_after,
     clerk: visit.clerk_id.map(id => account.name_of(db, id)),

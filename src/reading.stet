@@ -165,6 +165,12 @@ fn OpenRecord.any_contest(self, db: State, number: Int) -> Contest? {
 
 // ## Outcomes
 
+// Whether a manager has canceled this visit's mark, with a contest or without. A visit's row never
+// changes, so this is all that makes such a mark count as a clean visit.
+pub fn OpenRecord.is_canceled(self, db: State, number: Int) -> Bool {
+  db.cancellations.has((@driver_id(), number)) or @any_contest(db, number)?.is_canceled() == true
+}
+
 // What came of each of the driver's visits, oldest first.
 pub fn OpenRecord.outcomes(self, db: State) -> List<Outcome> {
   spec id = @driver_id()
@@ -195,15 +201,25 @@ pub fn OpenRecord.outcomes(self, db: State) -> List<Outcome> {
 
     found.push(row.read(stored => {
       visit = stored.read(@reader) else panic("a visit is filed under its owner")
-      if visit.mark is none { return Outcome.clean }
-      if db.cancellations.has(row.key()) { return visit.outcome(:canceled, edit keys) }
-      visit.outcome(@contest_status(db, row.key().1)?.verdict, edit keys)
+      @outcome(db, row.key().1, visit, edit keys)
     }))
-
-    prove if saved_record.is_in_order(db) {
-      found.last() == saved_record.outcome(db, id, found.size)
-    }
   }
 
   found
+}
+
+fn OpenRecord.outcome(
+  self,
+  db: State,
+  number: Int,
+  visit: Visit,
+  edit keys: spelling.Keys,
+) -> Outcome {
+  claim if saved_record.visit(db, @driver_id(), number) == visit {
+    result == saved_record.outcome(db, @driver_id(), number)
+  }
+
+  mark = visit.mark else return :clean
+  offense = mark.offense(edit keys)
+  if @is_canceled(db, number) { :canceled(offense) } else { :marked(offense) }
 }

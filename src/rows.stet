@@ -4,7 +4,7 @@ import server/private_rows { Private }
 import server/store
 import ./policy { Fault, Handling }
 import ../share/spelling
-import ./standing { Offense, Outcome }
+import ./standing { Offense }
 
 pub type Name = Text
   where not it.is_blank() and it.char_count() <= 100, "Enter a name of up to 100 characters."
@@ -169,21 +169,5 @@ pub data ClosingIndexes { booked: store.Index<Moment> }
 pub ClosingIndexes is store.Indexes<ClosingKey, Private<Closing>> {
   fn add_keys(edit self, _key: ClosingKey, stored: Private<Closing>) {
     @booked.add(stored.read_for_index(@booked).arrival.at)
-  }
-}
-
-// ## Outcomes
-
-// A visit's row never changes. This is what makes a canceled mark count as a clean visit.
-pub fn Visit.outcome(self, verdict: Verdict?, edit keys: spelling.Keys) -> Outcome {
-  claim (result is :clean) == (@mark is none)
-  claim (result is :canceled(_)) == (@mark is not none and verdict is some(:canceled))
-  claim if result is :marked(offense) { @mark?.fault.points == offense.points }
-
-  mark = @mark else return :clean
-  if verdict is some(:canceled) {
-    :canceled(mark.offense(edit keys))
-  } else {
-    :marked(mark.offense(edit keys))
   }
 }

@@ -120,7 +120,6 @@ fn ending_of(db: State, record: OpenRecord, number: Int, is_long_ago: Bool) -> E
     at: visit.at,
     clerk: account.name_of_clerk(db, visit),
     fault: visit.mark.map(mark => Text(mark.fault.name)),
-    is_canceled: record.cancellation(db, number) is not none
-      or record.contest_status(db, number)?.verdict is some(:canceled),
+    is_canceled: record.is_canceled(db, number),
   })
 }
