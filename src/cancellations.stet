@@ -27,10 +27,7 @@ export query preview(staff: Staff, db: State, driver_id: Text, visit: Int) -> Su
   access.check_manager(staff.role)
   record = reading.open_record(db, User.of_staff(staff), driver_id)
   if record.visit(db, visit)?.mark is none { return none }
-
-  var imagined = record.outcomes(db)
-  imagined[visit - 1] = imagined[visit - 1].once_canceled()
-  records.summary(db.policy, imagined)
+  records.summary_if_canceled(db.policy, record.outcomes(db), visit)
 }
 
 // A mark, as the manager saw it. `set_aside` is how many of its contests had been, so that one

@@ -96,8 +96,6 @@ fn waiting_case(db: State, user: User, key: VisitKey) -> Case {
   (driver_id, number) = key
   record = reading.open_record(db, user, driver_id)
   outcomes = record.outcomes(db)
-  var imagined = copy outcomes
-  imagined[number - 1] = imagined[number - 1].once_canceled()
   Case {
     driver_id,
     driver: Details(record.driver),
@@ -106,7 +104,7 @@ fn waiting_case(db: State, user: User, key: VisitKey) -> Case {
     contest: SeenContest(db, record, number),
     clerk: account.name_of_clerk(db, record.visit_at(db, number - 1)),
     if_upheld: records.summary(db.policy, outcomes),
-    if_canceled: records.summary(db.policy, imagined),
+    if_canceled: records.summary_if_canceled(db.policy, outcomes, number),
     may_decide: access.may(db, user, :decide, driver_id),
   }
 }

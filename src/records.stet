@@ -49,7 +49,7 @@ pub data ShownMark {
   fate: Fate,
   contest: ShownContest?,
   set_aside: List<ShownContest>,  // oldest first, and only for a manager
-  cancellation: Reply?,           // if it was canceled without a contest, and not for a clerk
+  cancellation: ManagersNote?,    // if it was canceled without a contest, and not for a clerk
 }
 
 pub type Fate = remaining(Progress) | worked_off(Moment) | canceled
@@ -60,8 +60,10 @@ pub data Progress { done: Int, needed: Int }
 
 // A clerk gets no `words`.
 pub data ShownContest { at: Moment, verdict: Verdict?, words: Words? }
-pub data Words { reason: Text, reply: Reply?, stranger: ShownStranger? }
-pub data Reply { manager: Text, at: Moment, text: Text }
+pub data Words { reason: Text, reply: ManagersNote?, stranger: ShownStranger? }
+
+// What a manager wrote, as their reply to a contest or as their reason for a cancellation.
+pub data ManagersNote { manager: Text, at: Moment, text: Text }
 
 // The address that raised a contest in the driver's place, and who removed its sign-in, and when.
 pub data ShownStranger { email: Text, manager: Text, at: Moment }
@@ -171,6 +173,14 @@ pub fn summary(policy: Policy, outcomes: [Outcome]) -> Summary {
   }
 }
 
+// The standing that canceling the mark on this visit would give.
+pub fn summary_if_canceled(policy: Policy, take outcomes: List<Outcome>, visit: Int) -> Summary {
+  claim sums_up(result, policy, saved_record.with_canceled(old outcomes, visit))
+
+  if outcomes[visit - 1] is :marked(offense) { outcomes[visit - 1] = :canceled(offense) }
+  summary(policy, outcomes)
+}
+
 // How many of the oldest marks have to go for the driver's handling to change.
 fn marks_to_ease(policy: Policy, now: Standing) -> Size {
   spec limit = limit_of(policy, policy.handling(now.points()))
@@ -227,7 +237,7 @@ pub fn marks(db: State, record: OpenRecord, outcomes: [Outcome]) -> List<ShownMa
       fate,
       contest: shown_contest(db, record, position + 1),
       set_aside: record.set_aside(db, position + 1).map(contest => shown_in_full(db, contest)),
-      cancellation: record.cancellation(db, position + 1).map(given => Reply {
+      cancellation: record.cancellation(db, position + 1).map(given => ManagersNote {
         manager: account.name_of(db, given.manager_id),
         at: given.at,
         text: given.reason,
@@ -253,7 +263,7 @@ fn shown_in_full(db: State, contest: Contest) -> ShownContest {
 }
 
 fn words(db: State, contest: Contest) -> Words {
-  reply = contest.decision.map(decision => Reply {
+  reply = contest.decision.map(decision => ManagersNote {
     manager: account.name_of(db, decision.manager_id),
     at: decision.at,
     text: decision.reply,

@@ -13,10 +13,6 @@ pub data Offense { fault: Text, points: Points, may_be_repeat: Bool }
 // What came of one visit. `canceled` is a visit whose mark the manager has canceled.
 pub type Outcome = clean | marked(Offense) | canceled(Offense)
 
-pub fn Outcome.once_canceled(self) -> Outcome {
-  if self is :marked(offense) { :canceled(offense) } else { self }
-}
-
 pub type MarkPoints = Int where 1 <= it <= 21
 
 // What a mark costs. `points` includes a repeat's extra one.

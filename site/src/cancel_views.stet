@@ -4,7 +4,7 @@ import locale
 import widgets/dialog
 import widgets/toasts
 import ../../src/cancellations { ChosenMark }
-import ../../src/records { Record, Reply, ShownMark }
+import ../../src/records { ManagersNote, Record, ShownMark }
 import ./contest_views { Said }
 import ./standing_views { Outcome }
 
@@ -55,7 +55,7 @@ pub view CancelDialog(record: Record, mark: ShownMark, on.close) {
 }
 
 // A clerk isn't sent the `cancellation`.
-pub view CancellationThread(cancellation: Reply?) {
+pub view CancellationThread(cancellation: ManagersNote?) {
   <div class="thread">
     if cancellation is some(said) {
       <p class="status success">"Canceled without a contest"</p>
