@@ -7,6 +7,7 @@ import ./reading { OpenVisit }
 import ./roles
 import ./rows { VisitKey }
 import ./state { State }
+import ./who
 
 const only_a_manager = "Only the site manager can do that."
 
@@ -38,18 +39,19 @@ pub data Visibility {
 // Returns none if they may see nothing of this record.
 pub fn visibility(db: State, user: User, driver_id: Str) -> Visibility? {
   // Staff can open any record, and a driver can open their own and no other.
-  claim (result is not none) == (user.role >= 1 or db.sign_ins.get(user.id) == driver_id)
+  claim (result is not none)
+    == (who.is_staff(user.role) or who.is_the_driver(db, user.id, driver_id))
 
   // A driver isn't told which clerk rated them, or who booked them in or supervised them.
-  claim if result is some(shows) { shows.staff_details == (user.role >= 1) }
+  claim if result is some(shows) { shows.staff_details == who.is_staff(user.role) }
 
   // What's written in a contest or a cancellation is for its driver and the managers.
   claim if result is some(shows) {
-    shows.words == (user.role >= 5 or db.sign_ins.get(user.id) == driver_id)
+    shows.words == (who.is_manager(user.role) or who.is_the_driver(db, user.id, driver_id))
   }
 
   // What someone else wrote in the driver's place is only for the managers.
-  claim if result is some(shows) { shows.strangers == (user.role >= 5) }
+  claim if result is some(shows) { shows.strangers == who.is_manager(user.role) }
 
   is_theirs = is_own(db, user.id, driver_id)
   if not is_theirs and not roles.is_staff(user.role) { return none }

@@ -10,6 +10,7 @@ import ./records { ShownMark, Summary }
 import ./rows { Verdict, VisitKey }
 import ./saved_record
 import ./state { State }
+import ./who
 
 // `waiting` has the oldest first, and `decided` the newest.
 pub data Queue { waiting: List<Case>, decided: List<DecidedCase> }
@@ -43,7 +44,7 @@ export query get(staff: Staff, db: State) -> Queue {
   }
 
   // Only a manager gets the queue, and no contest that's waiting is left out of it.
-  claim if succeeds { staff.role >= 5 }
+  claim if succeeds { who.is_manager(staff.role) }
   claim if succeeds {
     every key: VisitKey {
       if saved_record.contest(db, key.0, key.1) is some(contest) and contest.decision is none {

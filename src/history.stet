@@ -13,6 +13,7 @@ import ./saved_record
 import ./standing
 import ./standing { Effect, Outcome, Step }
 import ./state { State }
+import ./who
 
 // `fault` is none for a clean visit, and `clerk` is none if the reader isn't told who rated it.
 // Only staff are sent `due`, the handling just before a visit that wasn't booked in.
@@ -32,19 +33,18 @@ pub Line is fields.Fields
 
 // The newest visit comes first.
 export query page(user: User, db: State, driver_id: Text, query: Query) -> ServerPage<Line> {
-  claim succeeds
-    == (db.drivers.has(driver_id) and (user.role >= 1 or db.sign_ins.get(user.id) == driver_id))
+  claim succeeds == who.may_open(db, user, driver_id)
   claim if succeeds and saved_record.is_in_order(db) {
     every line in result.rows { is_true_of(line, db, driver_id) }
   }
 
   // A driver isn't told which clerk rated them.
   claim if succeeds {
-    every line in result.rows { (line.clerk is none) == (user.role < 1) }
+    every line in result.rows { (line.clerk is not none) == who.is_staff(user.role) }
   }
 
   // Nor who booked them in or supervised them.
-  claim if succeeds and user.role < 1 {
+  claim if succeeds and not who.is_staff(user.role) {
     every line in result.rows { arrivals.names_nobody(line.arrival) }
   }
 

@@ -12,13 +12,13 @@ import ./rows { Arrival, Cancellation, ClosingKey, Contest, Driver, Mark, Verdic
 import ./saved_record
 import ./standing { Outcome }
 import ./state { State }
+import ./who
 
 // The right to read one driver's record. Only `open_record` makes one.
 pub check OpenRecord { reader: Reader, pub readonly driver: Driver, pub readonly shows: Visibility }
 
 pub fn open_record(db: State, user: User, driver_id: Str) -> OpenRecord {
-  claim succeeds
-    == (db.drivers.has(driver_id) and (user.role >= 1 or db.sign_ins.get(user.id) == driver_id))
+  claim succeeds == who.may_open(db, user, driver_id)
   claim if succeeds { result.reader.owner == driver_id }
   claim if succeeds { result.shows == access.visibility(db, user, driver_id) }
 

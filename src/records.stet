@@ -16,6 +16,7 @@ import ../share/spelling
 import ./standing
 import ./standing { Cost, Outcome, Standing }
 import ./state { State }
+import ./who
 
 // `marks` has every mark that the driver has had, oldest first. `latest` has the cost of each of
 // their last few visits, in the same order, with none for one that counts as clean.
@@ -71,22 +72,23 @@ pub data ShownStranger { email: Text, manager: Text, at: Moment }
 const latest_count = 20
 
 export query get(user: User, db: State, driver_id: Text) -> Record {
-  claim succeeds
-    == (db.drivers.has(driver_id) and (user.role >= 1 or db.sign_ins.get(user.id) == driver_id))
+  claim succeeds == who.may_open(db, user, driver_id)
   claim if succeeds { is_true_of(result, db, driver_id) }
 
   // A clerk isn't sent what was written in a contest or a cancellation.
-  claim if succeeds and user.role < 5 and db.sign_ins.get(user.id) != driver_id {
+  claim if succeeds
+      and not who.is_manager(user.role)
+      and not who.is_the_driver(db, user.id, driver_id) {
     every mark in result.marks { has_no_words(mark) }
   }
 
   // Only a manager is sent what a stranger wrote, or was told.
-  claim if succeeds and user.role < 5 {
+  claim if succeeds and not who.is_manager(user.role) {
     every mark in result.marks { has_nothing_of_strangers(mark) }
   }
 
   // A driver isn't told who booked, supervised or closed an arrival, or why.
-  claim if succeeds and user.role < 1 { names_no_staff(result) }
+  claim if succeeds and not who.is_staff(user.role) { names_no_staff(result) }
 
   shown_record(db, user, reading.open_record(db, user, driver_id))
 }
@@ -99,11 +101,13 @@ export query mine(user: User, db: State) -> Record? {
     }
   }
 
-  claim if succeeds and user.role < 5 and result is some(record) {
+  claim if succeeds and not who.is_manager(user.role) and result is some(record) {
     every mark in record.marks { has_nothing_of_strangers(mark) }
   }
 
-  claim if succeeds and user.role < 1 and result is some(record) { names_no_staff(record) }
+  claim if succeeds and not who.is_staff(user.role) and result is some(record) {
+    names_no_staff(record)
+  }
 
   shown_record(db, user, reading.open_record(db, user, try access.own_driver_id(db, user)))
 }

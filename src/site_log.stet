@@ -11,6 +11,7 @@ import ./reading
 import ./reading { OpenRecord }
 import ./rows { VisitKey }
 import ./state { State }
+import ./who
 
 pub type Scope = everything | exceptions
 
@@ -45,7 +46,7 @@ export query page(
   scope: Scope,
   query: Query,
 ) -> ServerPage<Entry> {
-  claim if succeeds { staff.role >= 5 }
+  claim if succeeds { who.is_manager(staff.role) }
 
   access.check_manager(staff.role)
 

@@ -25,7 +25,7 @@ pub fn count_to_set_aside(db: State, user: User, record: OpenRecord) -> Int? {
 pub fn set_aside(edit db: State, tx: Tx, record: OpenRecord, email: Text, told: Int) {
   spec id = record.driver_id()
   spec finding = Stranger { email, manager_id: tx.user_id, at: tx.now }
-  spec may_judge = tx.role >= 5 and not who.was_ever_the_driver(old db, tx.user_id, id)
+  spec may_judge = who.is_manager(tx.role) and not who.was_ever_the_driver(old db, tx.user_id, id)
 
   // A manager has opened it, so no contest is hidden.
   require record.shows.words and record.shows.strangers
