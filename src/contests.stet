@@ -28,9 +28,7 @@ export mutation raise(
   }
 
   // A mark counts while its contest is waiting.
-  claim every id: Text {
-    saved_record.history(db, id) == saved_record.history(old db, id)
-  }
+  claim saved_record.keeps_every_standing(old db, db)
 
   record = reading.open_record(db, user, access.driver_who_contests(db, tx))
   visit = seen.value.visit

@@ -36,7 +36,7 @@ pub fn canceling_is_as_if_clean(
     prove (old db).visits.row((driver_id, visit)) is not none
     spec won = saved_record.history(db, driver_id)
     spec was_clean = saved_record.history(imagined, driver_id)
-    standing.only_marks_matter(won, was_clean)
+    standing.canceled_is_as_clean(won, was_clean)
     records.one_summary_is_true(real, as_if, db.policy, won, was_clean)
   }
 
@@ -64,7 +64,7 @@ pub fn canceling_outright_is_as_if_clean(
     prove saved_record.is_in_order(db)
     spec canceled = saved_record.history(db, driver_id)
     spec was_clean = saved_record.history(imagined, driver_id)
-    standing.only_marks_matter(canceled, was_clean)
+    standing.canceled_is_as_clean(canceled, was_clean)
     records.one_summary_is_true(real, as_if, db.policy, canceled, was_clean)
     records.one_summary_is_true(real, shown, db.policy, canceled, canceled)
   }

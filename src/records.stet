@@ -156,8 +156,6 @@ fn latest_costs(shown: [ShownMark], visit_count: Size) -> List<Cost?> {
 }
 
 pub fn summary(policy: Policy, outcomes: [Outcome]) -> Summary {
-  claim result.points == standing.points_left(outcomes)
-  claim result.handling == policy.handling(result.points)
   claim sums_up(result, policy, outcomes)
 
   now = standing.after(outcomes)

@@ -91,12 +91,7 @@ export mutation remove(
   holder: Holder?,
 ) {
   // Nobody's standing changes, whosever it was.
-  claim db.policy == old db.policy
-  claim if succeeds {
-    every id: Text {
-      saved_record.history(db, id) == saved_record.history(old db, id)
-    }
-  }
+  claim saved_record.keeps_every_standing(old db, db)
 
   claim if holder is not some(:someone_else(_)) {
     db.contests.contents() == (old db).contests.contents()

@@ -102,11 +102,12 @@ pub proof fn the_forecast_comes_true(outcomes: [Outcome], start: Size) {
 }
 
 // Canceling marks gives exactly the standing that would have followed if those visits had been
-// clean.
+// clean. The two histories may differ in any number of them.
 pub proof fn canceled_is_as_clean(real: [Outcome], imagined: [Outcome]) {
   require imagined.size == real.size
   require every i, outcome in real {
-    imagined[i] == if outcome is :canceled(_) { :clean } else { outcome }
+    imagined[i] == outcome
+      or (outcome is :canceled(_) | :clean and imagined[i] is :canceled(_) | :clean)
   }
 
   claim marks_left(real) == marks_left(imagined)
@@ -198,20 +199,6 @@ pub proof fn old_marks_cost_what_they_did(outcomes: [Outcome]) {
 }
 
 // ## Steps toward those
-
-// It makes no difference to a standing which of its clean visits were once marks.
-pub proof fn only_marks_matter(one: [Outcome], other: [Outcome]) {
-  require one.size == other.size
-  require every i, outcome in one {
-    outcome == other[i] or (is_clean(outcome) and is_clean(other[i]))
-  }
-
-  claim marks_left(one) == marks_left(other) and progress_made(one) == progress_made(other)
-
-  if one.size > 0 {
-    only_marks_matter(one[..one.size - 1], other[..one.size - 1])
-  }
-}
 
 pub proof fn takes_as_long(
   one: [Outcome],

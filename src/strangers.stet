@@ -30,6 +30,7 @@ pub fn set_aside(edit db: State, tx: Tx, record: OpenRecord, email: Text, told: 
   // A manager has opened it, so no contest is hidden.
   require record.shows.words and record.shows.strangers
   claim only_contests_differ(old db, db)
+  claim saved_record.keeps_every_standing(old db, db)
   claim if succeeds {
     every key: VisitKey {
       if key.0 == id and saved_record.is_from_sign_in(old db, key) {
