@@ -4,7 +4,7 @@ import server/scenarios { kill, start, wait }
 import ./main { play }
 import ./ratings
 import ./records
-import ./testing/actions { change_policy, fault_worth, rate, seen_driver, taking_back }
+import ./testing/actions { book, change_policy, fault_worth, rate, seen_driver, taking_back }
 import ./testing/cast { add_driver, as_manager, invited, new_clerk }
 import ./testing/readings { points_of, record_of }
 
@@ -148,6 +148,31 @@ test "a clerk adds a newcomer, marks a fault, and is told to warn them next time
     expect tab.is_visible("Left with the sheet rolled up.")
     tab.click("Clean visit")
     expect tab.texts(css(".latest .status")) == ["Clean", "Uncovered load"]
+  })
+}
+
+test "however a visit ends, the clerk is told what was done, back on the Scale screen"
+    with test_tabs {
+  play(() => {
+    cy = new_clerk("cy")
+    dan = add_driver(cy, "Dan")
+    book(cy, dan)
+    tab = cy.open_tab("/scale/{dan}")
+    done = each("clean visit", "Overloaded", "closed unrated")
+    match done {
+      "clean visit" => tab.click("Clean visit")
+      "Overloaded" => {
+        tab.click("Mark: Overloaded")
+        tab.click("Mark the fault")
+      }
+      else => {
+        tab.click("Close unrated")
+        tab.type("Why isn't it being rated?", "No order")
+        tab.click("Close the arrival")
+      }
+    }
+
+    expect tab.address() == "/scale" and tab.is_visible("Dan: {done}")
   })
 }
 

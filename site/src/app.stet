@@ -4,8 +4,8 @@ import router
 import ../../src/account
 import ./layout { Layout, Welcome }
 import ./account_screen
-import ./arrival_screen
 import ./contests_screen
+import ./driver_at_scale_screen
 import ./drivers_screen
 import ./log_screen
 import ./people_screen
