@@ -8,8 +8,8 @@
 .shell > header { border-bottom: 3px solid #f2b01e }
 /* A manager's tabs leave a tablet, or a phone on its side, no room for icons or names. */
 @media (48rem < width < 78rem) {
-  .shell > header:has(nav > :nth-child(6)) :is(.brand span, nav svg, .me .wide-only) { display: none }
-  .shell > header:has(nav > :nth-child(6)) nav a { padding-inline: .5rem }
+  .shell > header.manager :is(.brand span, nav svg, .me .wide-only) { display: none }
+  .shell > header.manager nav a { padding-inline: .5rem }
 }
 .me { display: flex; align-items: center; gap: .5rem; color: inherit; text-decoration: none }
 .badge.count { background: #f2b01e; color: #1c1917; font-weight: 700 }

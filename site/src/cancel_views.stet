@@ -6,7 +6,7 @@ import widgets/toasts
 import ../../src/cancellations { ChosenMark }
 import ../../src/records { ManagersNote, Record, ShownMark }
 import ./contest_views { Said }
-import ./standing_views { Outcome }
+import ./standing_views { SmallStanding }
 
 // `mark` is as it was when it was chosen, and doesn't follow the record. So if a clerk replaces it
 // meanwhile, the server refuses, and the manager is told.
@@ -35,8 +35,10 @@ pub view CancelDialog(record: Record, mark: ShownMark, on.close) {
         <p>"{record.details.name} · Visit {mark.visit} · {locale.date_time(mark.at)}"</p>
       </hgroup>
       <div class="outcomes">
-        <Outcome label="Now" summary={record.summary}/>
-        if @preview is some(some(summary)) { <Outcome label="If canceled" summary={summary}/> }
+        <SmallStanding label="Now" summary={record.summary}/>
+        if @preview is some(some(summary)) {
+          <SmallStanding label="If canceled" summary={summary}/>
+        }
       </div>
       if @preview.failure is some(error) { <p class="alert danger">{error.message}</p> }
       <label>

@@ -8,9 +8,9 @@ import ../../src/contest_queue { Case, DecidedCase }
 import ../../src/contests
 import ../../src/rows { Note, Verdict }
 import ./contest_views { Said }
-import ./handling { cost_text }
 import ./shell { Shell }
-import ./standing_views { Outcome }
+import ./standing_views { SmallStanding }
+import ./wording { cost_text }
 
 view ContestsScreen() at "/contests" in Shell {
   live queue = await Server.contest_queue.get()
@@ -57,8 +57,8 @@ view CaseCard(case: Case) {
       </p>
     }
     <div class="outcomes">
-      <Outcome label="If upheld" summary={case.if_upheld}/>
-      <Outcome label="If canceled" summary={case.if_canceled}/>
+      <SmallStanding label="If upheld" summary={case.if_upheld}/>
+      <SmallStanding label="If canceled" summary={case.if_canceled}/>
     </div>
     if case.may_decide {
       <DecisionForm case={case}/>

@@ -6,7 +6,7 @@ import widgets/relative_time { RelativeTime }
 import ../../src/arrivals
 import ../../src/records { PricedFault, Record }
 import ../../src/scale { SeenDriver }
-import ./handling { points_text }
+import ./wording { points_text }
 
 // `on.finish` is told what was done, such as "clean visit".
 pub view DeparturePanel(record: Record, on.finish: Text) {

@@ -1,7 +1,6 @@
 // How the page words and colors what the clerk does with a driver.
 import icons { Icon }
 import ../../src/policy { Handling }
-import ../../src/standing { Cost }
 
 pub table label(handling: Handling) -> Str {
   :normal     => "Load as usual"
@@ -34,10 +33,4 @@ pub view HandlingIcon(handling: Handling) {
 
 pub view HandlingBadge(handling: Handling) {
   <span class="badge {tone(handling)}"><HandlingIcon handling={handling}/>{label(handling)}</span>
-}
-
-pub fn points_text(points: Int) -> Text { points.with_noun("point", "points") }
-
-pub fn cost_text(cost: Cost) -> Text {
-  if cost.is_repeat { "Repeat · {points_text(cost.points)}" } else { points_text(cost.points) }
 }

@@ -4,9 +4,9 @@ import extra/data_table { Query }
 import ../../src/site_log { Ending, Entry, Scope, Start }
 import ./arrival_views
 import ./handling
-import ./handling { points_text }
 import ./shell { Shell }
 import ./standing_views { Plate }
+import ./wording { points_text }
 
 view LogScreen(
   edit show: Scope = :everything,

@@ -5,8 +5,7 @@ import ../../share/working_off { visits_per_mark }
 import ../../src/records { Progress, Record, ShownMark }
 import ./cancel_views { CancellationThread }
 import ./contest_views { ContestButton, ContestThread, SetAsideThread }
-import ./handling { cost_text }
-import ./standing_views { more_visits }
+import ./wording { cost_text, more_visits }
 
 // With `may_cancel`, each mark that's open to it has a button, which sends `on.cancel_mark`.
 pub view RemainingMarks(record: Record, may_cancel: Bool = false, on.cancel_mark: ShownMark) {

@@ -3,8 +3,9 @@ import ../../share/working_off { visits_per_mark }
 import ../../src/account
 import ../../src/policy { Handling }
 import ../../src/site_rules
-import ./handling { HandlingBadge, points_text }
+import ./handling { HandlingBadge }
 import ./shell { Shell }
+import ./wording { points_text }
 
 view RulesScreen() at "/rules" in Shell {
   live me = await Server.account.me()

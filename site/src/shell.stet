@@ -13,7 +13,7 @@ pub view Shell(children: view()) in Layout {
   task live { await Server.follow_changes() }
 
   <div class="shell">
-    <header class="dark">
+    <header class="dark" class.manager={@me.role is :manager}>
       <a class="brand" href="/" aria-label="Quarry scale">
         <Icon name={icons.mountain}/><span>"Quarry scale"</span>
       </a>

@@ -2,7 +2,8 @@
 import icons { Icon }
 import ../../src/policy { Handling }
 import ../../src/records { Record, Summary }
-import ./handling { HandlingBadge, HandlingIcon, points_text }
+import ./handling { HandlingBadge, HandlingIcon }
+import ./wording { more_visits, points_text }
 
 // `is_own` words it for the driver, and not for the clerk.
 pub view StandingBanner(summary: Summary, is_own: Bool = false) {
@@ -40,8 +41,6 @@ fn way_back(summary: Summary) -> Text {
   "{to_ease}, and {summary.visits_to_clear} in all will clear the record."
 }
 
-pub fn more_visits(count: Int) -> Text { count.with_noun("more clean visit", "more clean visits") }
-
 // A tile for each of the latest visits, with the newest last.
 pub view VisitStrip(record: Record) {
   if not record.latest.is_empty() {
@@ -77,7 +76,7 @@ fn strip_caption(shown: Int, total: Int) -> Text {
 pub view Plate(plate: Str) { <span class="plate">{plate}</span> }
 
 // A standing in small, for a manager who is about to decide.
-pub view Outcome(label: Str, summary: Summary) {
+pub view SmallStanding(label: Str, summary: Summary) {
   <div class="outcome">
     <small>{label}</small>
     <p class="row">
