@@ -58,6 +58,14 @@ test "someone else's record is refused as if it didn't exist" {
   })
 }
 
+test "a driver is refused the staff's screens, even of their own record" with test_tabs {
+  play(() => {
+    (dan, id) = new_driver(new_clerk("cy"), "dan")
+    cab = dan.open_tab("/{each("scale", "drivers")}/{id}")
+    expect cab.is_visible("Back to the start") and cab.count(css(".banner")) == 0
+  })
+}
+
 test "a driver has one sign-in, and a sign-in has one driver" {
   play(() => {
     manager = as_manager()

@@ -4,6 +4,7 @@ import extra/data_table { Query }
 import ../../src/site_log { Ending, Entry, Scope, Start }
 import ./arrival_views
 import ./handling
+import ./refreshing { keep_refreshing }
 import ./shell { Shell }
 import ./standing_views { Plate }
 import ./wording { points_text }
@@ -31,13 +32,7 @@ view LogScreen(
     on.query: (@page, @page_size) = (value.page, value.page_size),
   )
 
-  // An arrival becomes overdue without anything being saved.
-  task keep_time {
-    loop {
-      await sleep(30s)
-      Server.refresh()
-    }
-  }
+  task keep_time { await keep_refreshing() }
 
   <title>"Log"</title>
   <header>

@@ -1,17 +1,14 @@
 // The drivers who have been booked in, and haven't been rated yet.
 import ../../src/on_site { OnSite }
 import ./handling { HandlingBadge }
+import ./refreshing { keep_refreshing }
 import ./standing_views { Plate }
 
 pub view OnSiteList(lines: [OnSite]) {
-  // Time passes without anything being saved, and it's the server's clock that counts.
   task keep_time {
     run while not lines.is_empty()
 
-    loop {
-      await sleep(30s)
-      Server.refresh()
-    }
+    await keep_refreshing()
   }
 
   <section class="stack on-site">

@@ -4,7 +4,9 @@ import widgets/dialog
 import widgets/toasts
 import ../../src/sign_ins { Holder, ShownSignIn }
 
-// `refusal` is why the reader can't give one.
+// `refusal` is why the reader can't give one. Each screen that draws this awaits both queries,
+// since only a screen can. If the panel ran them, it would fill in after the rest of the screen,
+// and a driver would no longer be refused the staff's screens of their own record.
 pub view SignInPanel(driver_id: Text, shown: ShownSignIn?, refusal: Text?) {
   <section class="stack sign-in-panel" tabindex="-1">
     <h2>"Driver's sign-in"</h2>
