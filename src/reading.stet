@@ -201,25 +201,26 @@ pub fn OpenRecord.outcomes(self, db: State) -> List<Outcome> {
 
     found.push(row.read(stored => {
       visit = stored.read(@reader) else panic("a visit is filed under its owner")
-      @outcome(db, row.key().1, visit, edit keys)
+      mark = visit.mark else return Outcome.clean
+      @outcome_of(db, row.key().1, mark, edit keys)
     }))
   }
 
   found
 }
 
-fn OpenRecord.outcome(
+// `mark` is the one on the visit that has this number.
+fn OpenRecord.outcome_of(
   self,
   db: State,
   number: Int,
-  visit: Visit,
+  mark: Mark,
   edit keys: spelling.Keys,
 ) -> Outcome {
-  claim if saved_record.visit(db, @driver_id(), number) == visit {
+  claim if saved_record.visit(db, @driver_id(), number)?.mark == mark {
     result == saved_record.outcome(db, @driver_id(), number)
   }
 
-  mark = visit.mark else return :clean
   offense = mark.offense(edit keys)
   if @is_canceled(db, number) { :canceled(offense) } else { :marked(offense) }
 }
